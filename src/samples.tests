@@ -1,6 +1,6 @@
 // Short ways to write timetables in tests.
 import time
-import ./timetable { StopEntry, TrainEntry }
+import ./timetable { StopEntry, Times, TrainEntry }
 
 // A time such as "10:05" or "10:05:30", in Czech winter time on the day that scenes begin.
 pub fn at(clock: Str) -> Moment {
@@ -20,4 +20,8 @@ pub fn train(name: Str, limit_minutes: u32, route: Str) -> TrainEntry {
   stops[0].arrival = none
   stops[stops.size - 1].departure = none
   TrainEntry { name, waiting_limit_seconds: limit_minutes * 60, stops }
+}
+
+pub fn times(departure: Str, arrival: Str) -> Times {
+  Times { departure: at(departure), arrival: at(arrival) }
 }

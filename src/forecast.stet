@@ -1,0 +1,94 @@
+// Works out when each leg leaves and arrives: as early as all that it has to wait for allows.
+import ./timetable { Leg, LegId, Times }
+
+// The leg can't leave until `gap` after another leg has arrived.
+pub data Wait { leg: LegId, gap: Duration }
+
+// What limits a leg today, besides its schedule.
+pub data Bounds {
+  earliest: Times,
+  waits: List<Wait> = [],
+  has_arrived: Bool = false,  // then the arrival is a fact, however fast the train had to run
+}
+
+// For each leg, the time until which it's held, if it is.
+pub type Holds = [Moment?]
+
+// The waits mustn't form a cycle, or this wouldn't end.
+pub fn forecast(legs: [Leg], bounds: [Bounds], holds: Holds) -> List<Times> {
+  claim result.size == legs.size
+
+  // No train leaves before its scheduled time.
+  claim every id, leg in legs { result[id].departure >= leg.scheduled.departure }
+
+  // No delay is lost on its way, and none is made up.
+  claim every id, leg in legs { is_settled(leg, bounds[id], holds[id], result[id], result) }
+
+  // Nearly every wait is for an earlier leg, so one pass usually settles them all, and the second
+  // confirms it. It takes more where trains have taken a single track out of turn.
+  var times = legs.map(leg => leg.scheduled)
+  loop {
+    var has_changed = false
+    for id, leg in legs {
+      invariant times.size == legs.size
+      invariant has_changed or every done in 0..id {
+        is_settled(legs[done], bounds[done], holds[done], times[done], times)
+      }
+
+      next = earliest_times(leg, bounds[id], holds[id], times)
+      if next != times[id] {
+        times[id] = next
+        has_changed = true
+      }
+    }
+
+    if not has_changed { return times }
+  }
+}
+
+fn earliest_times(leg: Leg, bounds: Bounds, hold: Moment?, times: [Times]) -> Times {
+  claim is_settled(leg, bounds, hold, result, times)
+
+  var departure = max(leg.scheduled.departure, bounds.earliest.departure)
+  if hold is some(until) { departure = max(departure, until) }
+  for wait in bounds.waits {
+    departure = max(departure, times[wait.leg].arrival + wait.gap)
+  }
+
+  var arrival = max(leg.scheduled.arrival, bounds.earliest.arrival)
+  if not bounds.has_arrived { arrival = max(arrival, departure + leg.shortest_run) }
+
+  Times { departure, arrival }
+}
+
+// Each of the leg's `own` times respects every limit on it, and is exactly at one of them.
+pub spec fn is_settled(
+  leg: Leg,
+  bounds: Bounds,
+  hold: Moment?,
+  own: Times,
+  times: [Times],
+) -> Bool {
+  may_leave = own.departure >= leg.scheduled.departure
+    and own.departure >= bounds.earliest.departure
+    and (if hold is some(until) { own.departure >= until } else { true })
+    and every wait in bounds.waits {
+      wait.leg < times.size and own.departure >= times[wait.leg].arrival + wait.gap
+    }
+
+  leaves_at_once = own.departure == leg.scheduled.departure
+    or own.departure == bounds.earliest.departure
+    or own.departure == hold
+    or any wait in bounds.waits {
+      wait.leg < times.size and own.departure == times[wait.leg].arrival + wait.gap
+    }
+
+  may_arrive = own.arrival >= leg.scheduled.arrival
+    and own.arrival >= bounds.earliest.arrival
+    and (bounds.has_arrived or own.arrival >= own.departure + leg.shortest_run)
+  arrives_at_once = own.arrival == leg.scheduled.arrival
+    or own.arrival == bounds.earliest.arrival
+    or (not bounds.has_arrived and own.arrival == own.departure + leg.shortest_run)
+
+  may_leave and leaves_at_once and may_arrive and arrives_at_once
+}
