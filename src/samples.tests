@@ -1,6 +1,7 @@
-// Short ways to write timetables in tests.
+// Short ways to write timetables and reports in tests.
 import time
-import ./timetable { StopEntry, Times, TrainEntry }
+import ./reports { Event, Logbook, Report }
+import ./timetable { StopEntry, Times, Timetable, TrainEntry }
 
 // A time such as "10:05" or "10:05:30", in Czech winter time on the day that scenes begin.
 pub fn at(clock: Str) -> Moment {
@@ -24,4 +25,33 @@ pub fn train(name: Str, limit_minutes: u32, route: Str) -> TrainEntry {
 
 pub fn times(departure: Str, arrival: Str) -> Times {
   Times { departure: at(departure), arrival: at(arrival) }
+}
+
+// A report such as "Os 1, departed B 10:15" or "Os 1, arrived C 10:25 10:27". The second time is
+// when the train was seen, if that was later. The report's id is its own text.
+pub fn report(table: Timetable, text: Str) -> Report {
+  (name, some(rest)) = text.cut(',') else panic("a report needs a train")
+  words = rest.words().list()
+  event = Event.from_name(words[0]) else panic("not an event")
+  id = table.find_train(name) else panic("not a train")
+  leg = table.legs.first_where(
+    leg => leg.train == id and words[1] == if event == :arrived { leg.to } else { leg.from }
+  ) else panic("not a stop")
+  scheduled = if event == :arrived { leg.scheduled.arrival } else { leg.scheduled.departure }
+  seen_at = at(words[words.size - 1])
+  Report {
+    id: text,
+    train: name,
+    station: words[1],
+    event,
+    scheduled,
+    actual: at(words[2]),
+    seen_at,
+  }
+}
+
+pub fn logbook(table: Timetable, texts: [Str]) -> Logbook {
+  var book = Logbook()
+  for text in texts { book.record(table, report(table, text), at("23:59")) }
+  book
 }

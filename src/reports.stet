@@ -1,0 +1,122 @@
+// Running reports, and what they say about where each train is.
+import json { Json }
+import ./timetable { LegId, Name, Timetable, Train }
+
+// What a train does on each leg, in order: it stands at a station, leaves it and reaches the next.
+pub type Event = standing | departed | arrived
+
+// At `seen_at`, the last thing that the train had done was this event.
+pub data Report is Json {
+  id: Name,
+  train: Name,
+  station: Name,
+  event: Event,
+  scheduled: Moment,  // tells apart the runs of different days, and two calls at one station
+  actual: Moment,
+  seen_at: Moment,
+}
+
+// How far the reporting server's clock may be ahead of ours.
+const clock_tolerance = 1m
+
+pub table Rejection | reason: Str {
+  not_in_timetable  | "matches no stop in the timetable"
+  from_the_future   | "is dated in the future"
+  seen_too_soon     | "was seen before it happened"
+}
+
+// The newest report of each event.
+pub type Logbook { reports: Map<(LegId, Event), Report> }
+
+pub fn Logbook.new() -> Logbook { Logbook { reports: Map() } }
+
+pub fn Logbook.find(self, leg: LegId, event: Event) -> Report? { @reports.get((leg, event)) }
+
+// Reports may come in any order, and any number of times. The server may also report trains that
+// aren't in this timetable, which are passed over.
+pub fn Logbook.record(edit self, table: Timetable, report: Report, now: Moment) {
+  train = table.find_train(report.train) else return
+  leg = table.trains[train].legs.first_where(id => is_about(report, table.legs[id]))
+    else fail Rejection.not_in_timetable
+
+  // Such a report would look fresh for too long, and would outrank the true ones.
+  if report.seen_at > now + clock_tolerance { fail Rejection.from_the_future }
+  if report.seen_at < report.actual { fail Rejection.seen_too_soon }
+
+  if @find(leg, report.event) is some(known) and rank(known) >= rank(report) { return }
+  @reports[(leg, report.event)] = report
+}
+
+fn is_about(report: Report, leg: timetable.Leg) -> Bool {
+  match report.event {
+    :standing | :departed =>
+      report.station == leg.from and report.scheduled == leg.scheduled.departure
+    :arrived => report.station == leg.to and report.scheduled == leg.scheduled.arrival
+  }
+}
+
+// Ties are broken by content, so that it doesn't matter which report came first.
+fn rank(report: Report) -> (Moment, Moment, Str) { (report.seen_at, report.actual, report.id) }
+
+// All that's known of a train, in the order of its route.
+fn Logbook.history(self, train: Train) -> List<Report> {
+  train.legs.flat_map(leg => Event.all.filter_map(event => @find(leg, event)))
+}
+
+pub type Position =
+  | not_due  // there's no report, but it's too soon to miss one
+  | missing
+  | fresh(Report)
+  | stale(Report)
+  | disputed(furthest: Report, newer: Report)  // the newer report has the train further back
+  | finished(Report)
+
+pub table Position.needs_confirming(self) -> Bool {
+  :not_due or :fresh(_) or :finished(_)    => false
+  :missing or :stale(_) or :disputed(_, _) => true
+}
+
+pub fn Logbook.position(
+  self,
+  table: Timetable,
+  train: Train,
+  now: Moment,
+  stale_after: Duration,
+) -> Position {
+  start = table.legs[train.legs[0]].scheduled.departure
+  has_finished = @find(train.legs[train.legs.size - 1], :arrived) is not none
+  judge(@history(train), start, has_finished, now, stale_after)
+}
+
+fn judge(
+  history: [Report],
+  start: Moment,
+  has_finished: Bool,
+  now: Moment,
+  stale_after: Duration,
+) -> Position {
+  // A train that should be running, and that nobody has seen lately, has to be confirmed.
+  claim if not has_finished
+      and now - start > stale_after
+      and every report in history { now - report.seen_at > stale_after } {
+    result.needs_confirming()
+  }
+
+  // A position is the furthest report, and it's trusted only while it's both recent and the newest.
+  claim if history.last() is some(furthest) and not has_finished {
+    result.needs_confirming()
+      != (-1m <= now - furthest.seen_at <= stale_after
+        and every report in history { report.seen_at <= furthest.seen_at })
+  }
+
+  furthest = history.last() else return if now - start > stale_after { :missing } else { :not_due }
+  if history.last_where(report => report.seen_at > furthest.seen_at) is some(newer) {
+    return :disputed(furthest, newer)
+  }
+
+  if has_finished { return :finished(furthest) }
+
+  // The age can be far below zero if our clock has been set back, and then it says nothing.
+  age = now - furthest.seen_at
+  if -clock_tolerance <= age <= stale_after { :fresh(furthest) } else { :stale(furthest) }
+}

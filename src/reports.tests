@@ -1,0 +1,96 @@
+import random
+import ./samples { at, logbook, report, train }
+
+fn one_train(route: Str = "A 10:00, B 10:10-10:12, C 10:20") -> Timetable {
+  Timetable(timetable.Document { trains: [train("Os 1", 5, route)] })
+}
+
+fn position_at(now: Str, texts: [Str]) -> Position {
+  table = one_train()
+  logbook(table, texts).position(table, table.trains[0], at(now), 3m)
+}
+
+fn said(text: Str) -> Report { report(one_train(), text) }
+
+test "a position is fresh up to the limit, and stale after it" {
+  text = "Os 1, departed A 10:01 10:04"
+  expect position_at("10:07", [text]) == :fresh(said(text))
+  expect position_at("10:07:01", [text]) == :stale(said(text))
+}
+
+test "a position goes stale if the clock is set back" {
+  text = "Os 1, departed A 10:04"
+  expect position_at("10:03", [text]) == :fresh(said(text))
+  expect position_at("10:02:59", [text]) == :stale(said(text))
+}
+
+test "a train with no report is missed once it should have been heard from" {
+  expect position_at("10:03", []) == :not_due
+  expect position_at("10:03:01", []) == :missing
+}
+
+test "a train that has finished stays where it is" {
+  text = "Os 1, arrived C 10:20"
+  expect position_at("15:00", [text]) == :finished(said(text))
+}
+
+test "an old report that comes late doesn't move the train back" {
+  expect position_at("10:12", ["Os 1, arrived B 10:11", "Os 1, departed A 10:01"])
+    == :fresh(said("Os 1, arrived B 10:11"))
+}
+
+test "a newer report corrects the time of the same event" {
+  correction = "Os 1, arrived B 10:10 10:12"
+  expect position_at("10:12", [correction, "Os 1, arrived B 10:11"]) == :fresh(said(correction))
+}
+
+test "a newer report from further back puts the position in doubt" {
+  (furthest, newer) = ("Os 1, arrived C 10:11", "Os 1, arrived B 10:12")
+  expect position_at("10:12", [furthest, newer]) == :disputed(said(furthest), said(newer))
+}
+
+test "a report that can't be right is rejected, and changes nothing" {
+  table = one_train()
+  good = said("Os 1, arrived B 10:11")
+  var book = Logbook()
+  now = at("10:11")
+  yesterdays = Report { ..good, scheduled: good.scheduled - 24h }
+  expect book.record(table, yesterdays, now) fails :not_in_timetable
+  expect book.record(table, Report { ..good, station: "C" }, now) fails :not_in_timetable
+  expect book.record(table, good, at("10:09:59")) fails :from_the_future
+  expect book.record(table, Report { ..good, actual: at("10:12") }, now) fails :seen_too_soon
+  book.record(table, Report { ..good, train: "Pn 60000" }, now)
+  expect book == Logbook()
+}
+
+test "two calls at one station are told apart" {
+  table = one_train("A 10:00, B 10:10, C 10:20, B 10:30, D 10:40")
+  second_call = Report { ..said("Os 1, arrived B 10:31"), scheduled: at("10:30") }
+  var book = Logbook()
+  book.record(table, second_call, at("10:31"))
+  expect book.find(2, :arrived) == second_call and book.find(0, :arrived) is none
+}
+
+// There are few choices, so that reports often tie.
+type Few = Int where 0 <= it <= 2
+
+test "neither order nor repeats matter" (drawn: List<(Event, Few, Few, Few)>, seed: u64) {
+  table = one_train()
+  sent = drawn.map(((event, late, unseen, id)) => {
+    actual = at("10:12") + 1m * late
+    Report {
+      ..said("Os 1, {event.name} B 10:12"),
+      id: "{id}",
+      actual,
+      seen_at: actual + 1m * unseen,
+    }
+  })
+
+  var shuffled = sent + sent, rng = random.new(seed)
+  rng.shuffle(edit shuffled)
+
+  var first = Logbook(), second = Logbook()
+  for one in sent { first.record(table, one, at("11:00")) }
+  for one in shuffled { second.record(table, one, at("11:00")) }
+  expect first == second
+}
