@@ -59,7 +59,7 @@ fn is_about(report: Report, leg: timetable.Leg) -> Bool {
 fn rank(report: Report) -> (Moment, Moment, Str) { (report.seen_at, report.actual, report.id) }
 
 // All that's known of a train, in the order of its route.
-fn Logbook.history(self, train: Train) -> List<Report> {
+pub fn Logbook.history(self, train: Train) -> List<Report> {
   train.legs.flat_map(leg => Event.all.filter_map(event => @find(leg, event)))
 }
 

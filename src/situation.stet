@@ -1,0 +1,74 @@
+// Joins the reports to the timetable: what has happened so far, and what each leg still waits for.
+import ./forecast { Bounds, Wait }
+import ./reports { Logbook, Position, Report }
+import ./timetable { LegId, Times, Timetable, Train }
+
+// `done` has the report of the leg's arrival or, failing that, of the next event that was reported.
+pub type Progress = ahead | under_way | done(Report)
+
+pub type Situation {
+  pub readonly now: Moment,
+  pub readonly positions: List<Position>,  // for each train
+  pub readonly progress: List<Progress>,   // for each leg
+  pub readonly bounds: List<Bounds>,       // for each leg
+}
+
+pub fn Situation.new(
+  table: Timetable,
+  book: Logbook,
+  now: Moment,
+  stale_after: Duration,
+) -> Situation {
+  var situation = Situation {
+    now,
+    positions: table.trains.map(train => book.position(table, train, now, stale_after)),
+    progress: List.filled(table.legs.size, Progress.ahead),
+    bounds: table.legs.map(leg => Bounds { earliest: leg.scheduled }),
+  }
+
+  for train in table.trains {
+    situation.apply_reports(book, train)
+    situation.link_stops(table, train)
+  }
+
+  situation
+}
+
+// An event that the train has passed with no report is given the time of the next that has one.
+// That can only be too late, so it never cuts a transfer short.
+fn Situation.apply_reports(edit self, book: Logbook, train: Train) {
+  furthest = book.history(train).last() else return
+  var next: Report? = none
+  for id in reverse train.legs {
+    arrival = book.find(id, :arrived) else next
+    departure = book.find(id, :departed) else arrival
+    @progress[id] = if arrival is some(report) {
+      :done(report)
+    } else if departure is none {
+      :ahead
+    } else {
+      :under_way
+    }
+
+    // What hadn't happened when the train was last seen can't happen before that.
+    earliest = Times {
+      departure: departure?.actual else furthest.seen_at,
+      arrival: arrival?.actual else furthest.seen_at,
+    }
+
+    @bounds[id] = Bounds { earliest, has_arrived: arrival is not none }
+    next = book.find(id, :standing) else departure
+  }
+}
+
+fn Situation.link_stops(edit self, table: Timetable, train: Train) {
+  for index in 1..train.legs.size {
+    id = train.legs[index]
+    @add_wait(id, Wait { leg: train.legs[index - 1], gap: table.legs[id].shortest_stop })
+  }
+}
+
+// A leg that has left waits for nothing.
+fn Situation.add_wait(edit self, id: LegId, wait: Wait) {
+  if @progress[id] is :ahead { @bounds[id].waits.push(wait) }
+}
