@@ -1,8 +1,8 @@
 import random
-import ./samples { at, logbook, report, train }
+import ./samples { at, logbook, network, report, train }
 
 fn one_train(route: Str = "A 10:00, B 10:10-10:12, C 10:20") -> Timetable {
-  Timetable(timetable.Document { trains: [train("Os 1", 5, route)] })
+  Timetable(network([train("Os 1", 5, route)]))
 }
 
 fn position_at(now: Str, texts: [Str]) -> Position {

@@ -1,7 +1,7 @@
 // Short ways to write timetables and reports in tests.
 import time
 import ./reports { Event, Logbook, Report }
-import ./timetable { StopEntry, Times, Timetable, TrainEntry }
+import ./timetable { Document, SectionEntry, StopEntry, Times, Timetable, TrainEntry }
 
 // A time such as "10:05" or "10:05:30", in Czech winter time on the day that scenes begin.
 pub fn at(clock: Str) -> Moment {
@@ -21,6 +21,16 @@ pub fn train(name: Str, limit_minutes: u32, route: Str) -> TrainEntry {
   stops[0].arrival = none
   stops[stops.size - 1].departure = none
   TrainEntry { name, waiting_limit_seconds: limit_minutes * 60, stops }
+}
+
+// A single track looks like "A B C", and takes a minute to clear.
+pub fn network(trains: List<TrainEntry>, single_track: [Str] = []) -> Document {
+  sections = single_track.map(line => SectionEntry {
+    stations: line.words().map(word => "{word}"),
+    clearance_seconds: 60,
+  })
+
+  Document { trains, single_track: sections }
 }
 
 pub fn times(departure: Str, arrival: Str) -> Times {

@@ -1,7 +1,7 @@
 // Joins the reports to the timetable: what has happened so far, and what each leg still waits for.
 import ./forecast { Bounds, Wait }
 import ./reports { Logbook, Position, Report }
-import ./timetable { LegId, Times, Timetable, Train }
+import ./timetable { LegId, Section, Times, Timetable, Train, TrainId }
 
 // `done` has the report of the leg's arrival or, failing that, of the next event that was reported.
 pub type Progress = ahead | under_way | done(Report)
@@ -31,7 +31,16 @@ pub fn Situation.new(
     situation.link_stops(table, train)
   }
 
+  for section in table.sections { situation.link_meetings(table, section) }
+
   situation
+}
+
+// Whether the train was never reported, and should have finished by now. Most likely it ran before
+// the reports that we have began.
+fn Situation.is_unseen_and_over(self, table: Timetable, train: TrainId) -> Bool {
+  @positions[train] is :missing
+    and table.trains[train].legs.all(id => table.legs[id].scheduled.arrival < @now)
 }
 
 // An event that the train has passed with no report is given the time of the next that has one.
@@ -65,6 +74,26 @@ fn Situation.link_stops(edit self, table: Timetable, train: Train) {
   for index in 1..train.legs.size {
     id = train.legs[index]
     @add_wait(id, Wait { leg: train.legs[index - 1], gap: table.legs[id].shortest_stop })
+  }
+}
+
+// Trains take a single track in their scheduled order, after those that have entered it already,
+// even out of turn. What remains of such a passage waits for no other train, so this adds no cycle.
+fn Situation.link_meetings(edit self, table: Timetable, section: Section) {
+  entered = section.passages.filter(passage => @progress[passage.entry] is not :ahead)
+  var in_front = entered.map(passage => passage.exit)
+  for passage in section.passages {
+    if @progress[passage.entry] is not :ahead { continue }
+
+    // Otherwise one train that we never heard of would stay at the head of the queue all day.
+    was_passed = entered.last() is some(latest) and latest.entry > passage.entry
+    if was_passed and @is_unseen_and_over(table, table.legs[passage.entry].train) { continue }
+
+    for leg in in_front {
+      @add_wait(passage.entry, Wait { leg, gap: section.clearance })
+    }
+
+    in_front = [passage.exit]
   }
 }
 

@@ -1,4 +1,4 @@
-import ./samples { at, logbook, times, train }
+import ./samples { at, logbook, network, times, train }
 import ./timetable { Document }
 
 fn forecast_at(now: Str, document: Document, texts: [Str]) -> List<Times> {
@@ -12,7 +12,7 @@ fn stopping_train() -> Document {
   var entry = train("Os 1", 5, "A 10:00, B 10:10-10:13, C 10:20")
   entry.stops[1].spare_running_seconds = 60
   entry.stops[1].spare_standing_seconds = 120
-  Document { trains: [entry] }
+  network([entry])
 }
 
 test "a train with no report runs to schedule" {
@@ -45,4 +45,38 @@ test "an arrival keeps its reported time, or else takes that of the next report"
     == at("10:12")
   expect forecast_at("10:16", stopping_train(), [left])
     == [times("10:16", "10:16"), times("10:16", "10:23")]
+}
+
+// Os 2 meets Os 1 at B and Os 3 at A.
+fn branch_line() -> Document {
+  trains = [
+    train("Os 1", 5, "A 10:00, H 10:05, B 10:10"),
+    train("Os 2", 5, "B 10:12, A 10:22"),
+    train("Os 3", 5, "A 10:25, B 10:35"),
+  ]
+  network(trains, ["A H B"])
+}
+
+test "a delay passes from train to train on a single track" {
+  expect forecast_at("10:06", branch_line(), ["Os 1, departed A 10:06"])[1..]
+    == [times("10:11", "10:16"), times("10:17", "10:27"), times("10:28", "10:38")]
+}
+
+test "a train that was passed over waits for the one that went out of turn" {
+  texts = ["Os 1, standing A 09:55 10:13", "Os 2, departed B 10:13"]
+  expect forecast_at("10:13", branch_line(), texts) == [
+    times("10:24", "10:29"),
+    times("10:29", "10:34"),
+    times("10:13", "10:23"),
+    times("10:35", "10:45"),
+  ]
+}
+
+test "a train that was never reported loses its turn once its run should be over" {
+  expect forecast_at("10:13", branch_line(), ["Os 2, departed B 10:13"])[3]
+    == times("10:25", "10:35")
+
+  var slow = branch_line()
+  slow.trains[0] = train("Os 1", 5, "A 10:00, H 10:05, B 10:10, C 11:00")
+  expect forecast_at("10:13", slow, ["Os 2, departed B 10:13"])[4] == times("10:35", "10:45")
 }

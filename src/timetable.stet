@@ -10,7 +10,9 @@ fn is_printable(text: Str) -> Bool {
 
 // ## As it's sent
 
-pub data Document is Json { trains: List<TrainEntry> }
+// No list has a default, so that a misspelled name can't pass for an empty list.
+pub data Document is Json { trains: List<TrainEntry>, single_track: List<SectionEntry> }
+
 pub data TrainEntry { name: Name, waiting_limit_seconds: u32, stops: List<StopEntry> }
 
 pub data StopEntry {
@@ -20,6 +22,9 @@ pub data StopEntry {
   spare_running_seconds: u32 = 0,   // what a late train can make up on its way here
   spare_standing_seconds: u32 = 0,  // what it can make up by a shorter stop here
 }
+
+// The stations are in order along the line, and trains can pass only at the first and the last.
+pub data SectionEntry { stations: List<Name>, clearance_seconds: u32 }
 
 // ## As it's used
 
@@ -41,9 +46,16 @@ pub data Leg {
 
 pub data Train { name: Text, waiting_limit: Duration, legs: List<LegId> }
 
+// A train's way through a section, from the first of its legs there to the last.
+pub data Passage { entry: LegId, exit: LegId }
+
+// A stretch of single track. A train may enter it `clearance` after the last one has left.
+pub data Section { clearance: Duration, passages: List<Passage> }  // in scheduled order
+
 pub type Timetable {
   pub readonly trains: List<Train>,
   pub readonly legs: List<Leg>,  // in order of scheduled departure
+  pub readonly sections: List<Section>,
   train_ids: Map<Text, TrainId>,
 }
 
@@ -51,7 +63,7 @@ pub type Timetable {
 pub data Invalid { reason: Text }
 
 pub fn Timetable.new(document: Document) -> Timetable {
-  var table = Timetable { trains: [], legs: [], train_ids: Map() }
+  var table = Timetable { trains: [], legs: [], sections: [], train_ids: Map() }
   for id, entry in document.trains {
     if table.train_ids.has(entry.name) { fail Invalid { reason: "{entry.name} is listed twice" } }
     table.train_ids[entry.name] = id
@@ -64,6 +76,7 @@ pub fn Timetable.new(document: Document) -> Timetable {
   table.legs.sort_by(leg => leg.scheduled.departure)
   for id, leg in table.legs { table.trains[leg.train].legs.push(id) }
 
+  table.sections = sections_of(table, document.single_track)
   table
 }
 
@@ -113,4 +126,81 @@ fn legs_of(train: TrainId, entry: TrainEntry) -> List<Leg> {
 
 fn bad_stop(train: TrainEntry, stop: StopEntry, problem: Str) -> Invalid {
   Invalid { reason: "{train.name} at {stop.station} {problem}" }
+}
+
+fn sections_of(table: Timetable, entries: [SectionEntry]) -> List<Section> {
+  var legs_from = Map<Text, List<LegId>>()
+  for id, leg in table.legs {
+    legs_from.get_or_insert(leg.from, []).push(id)
+    _ = legs_from.get_or_insert(leg.to, [])
+  }
+
+  var sections = List<Section>(), is_on_single_track = List.filled(table.legs.size, false)
+  for entry in entries {
+    stations = Set.of(entry.stations)
+    if stations.size < 2 {
+      fail Invalid { reason: "a single track needs at least two stations" }
+    }
+
+    var inside = List<LegId>()
+    for station in stations {
+      leaving = legs_from.get(station)
+        else fail Invalid { reason: "no train calls at {station}, on a single track" }
+      inside.append(leaving.filter(id => stations.has(table.legs[id].to)))
+    }
+
+    for id in inside {
+      if replace(edit is_on_single_track[id], true) {
+        leg = table.legs[id]
+        fail Invalid { reason: "{leg.from} to {leg.to} is on two single tracks" }
+      }
+    }
+
+    section = Section {
+      clearance: seconds(entry.clearance_seconds),
+      passages: passages_of(table, entry, inside.sorted()),
+    }
+
+    check_spacing(table, section)
+    sections.push(section)
+  }
+
+  sections
+}
+
+// A train that stops between the ends of a section keeps the track while it stands there.
+fn passages_of(table: Timetable, section: SectionEntry, inside: [LegId]) -> List<Passage> {
+  var passages = List<Passage>()
+  for id in inside {
+    leg = table.legs[id]
+    is_at_an_end = leg.from == section.stations.first() or leg.from == section.stations.last()
+    if not is_at_an_end
+        and table.previous_leg(id) is some(previous)
+        and edit passages.last_where(passage => passage.exit == previous) is some(passage) {
+      passage.exit = id
+    } else {
+      passages.push(Passage { entry: id, exit: id })
+    }
+  }
+
+  passages
+}
+
+fn Timetable.previous_leg(self, id: LegId) -> LegId? {
+  @trains[@legs[id].train].legs.last_where(other => other < id)
+}
+
+// This also keeps trains from waiting for each other in a cycle, since each then waits only for
+// what's scheduled before it.
+fn check_spacing(table: Timetable, section: Section) {
+  for index in 1..section.passages.size {
+    leaving = table.legs[section.passages[index - 1].exit]
+    entering = table.legs[section.passages[index].entry]
+    if entering.scheduled.departure < leaving.scheduled.arrival + section.clearance {
+      (first, second) = (table.trains[leaving.train].name, table.trains[entering.train].name)
+      fail Invalid {
+        reason: "{second} leaves {entering.from} before {first} has cleared the single track",
+      }
+    }
+  }
 }

@@ -1,19 +1,17 @@
-import ./samples { at, train }
+import ./samples { at, network, train }
 
 fn refusal(document: Document) -> Text {
   _ = Timetable(document) catch e { return e.reason }
   "accepted"
 }
 
-fn refusal_of(entry: TrainEntry) -> Text { refusal(Document { trains: [entry] }) }
+fn refusal_of(entry: TrainEntry) -> Text { refusal(network([entry])) }
 
 test "legs are in order of departure, and each train knows its own" {
-  table = Timetable(Document {
-    trains: [
-      train("Os 1", 5, "A 10:00, B 10:10-10:12, C 10:20"),
-      train("Os 2", 0, "D 10:05, E 10:09"),
-    ],
-  })
+  table = Timetable(network([
+    train("Os 1", 5, "A 10:00, B 10:10-10:12, C 10:20"),
+    train("Os 2", 0, "D 10:05, E 10:09"),
+  ]))
 
   expect table.legs.map(leg => leg.from + leg.to) == ["AB", "DE", "BC"]
   expect table.trains[0] == Train { name: "Os 1", waiting_limit: 5m, legs: [0, 2] }
@@ -24,14 +22,14 @@ test "spare time shortens a run and a stop" {
   var entry = train("Os 1", 5, "A 10:00, B 10:10-10:12, C 10:20")
   entry.stops[1].spare_running_seconds = 60
   entry.stops[1].spare_standing_seconds = 90
-  legs = Timetable(Document { trains: [entry] }).legs
+  legs = Timetable(network([entry])).legs
   expect legs[0].shortest_run == 9m
   expect legs[1].shortest_stop == 30s and legs[1].shortest_run == 8m
 }
 
 test "a train that can't run as written is refused" {
   good = train("Os 1", 5, "A 10:00, B 10:10-10:12, C 10:20")
-  expect refusal(Document { trains: [good, good] }) == "Os 1 is listed twice"
+  expect refusal(network([good, good])) == "Os 1 is listed twice"
   expect refusal_of(train("Os 1", 5, "A 10:00")) == "Os 1 needs at least two stops"
   expect refusal_of(train("Os 1", 5, "A 10:00, B 10:00"))
     == "Os 1 at B must arrive after its last departure"
@@ -54,11 +52,33 @@ test "a train that can't run as written is refused" {
 }
 
 test "the JSON is checked as it's read" {
-  text = `{"trains": [{"name": "Os 1", "waiting_limit_seconds": 300, "stops": [`
+  text = `{"single_track": [], "trains": [{"name": "Os 1", "waiting_limit_seconds": 300, "stops": [`
     + `{"station": "Tábor", "departure": "2027-03-01T10:00:00+01:00"},`
     + `{"station": "Slapy", "arrival": "2027-03-01T09:10:00Z"}]}]}`
   expect json.decode<Document>(text).trains == [train("Os 1", 5, "Tábor 10:00, Slapy 10:10")]
+  expect json.decode<Document>(text.replace("single_track", "single")) fails json.Error { .. }
   expect json.decode<Document>(text.replace("300", "-1")) fails json.Error { .. }
   expect json.decode<Document>(text.replace("Slapy", `\u001b[2J`)) fails json.Error { .. }
   expect json.decode<Document>(text.replace("Os 1", " ")) fails json.Error { .. }
+}
+
+test "a passage covers the halts in a section, and ends where the train turns back" {
+  trains = [
+    train("Os 1", 5, "X 09:50, A 10:00, H 10:05, B 10:10-10:15, H 10:20, A 10:25"),
+    train("Os 2", 5, "A 10:26, B 10:33, Y 10:40"),
+  ]
+  expect Timetable(network(trains, ["A H B"])).sections[0].passages
+    == [Passage { entry: 1, exit: 2 }, Passage { entry: 3, exit: 4 }, Passage { entry: 5, exit: 5 }]
+}
+
+test "a single track that can't be worked as written is refused" {
+  down = train("Os 1", 5, "A 10:00, H 10:04-10:20, B 10:25")
+  expect refusal(network([down], ["A"])) == "a single track needs at least two stations"
+  expect refusal(network([down], ["A Z"])) == "no train calls at Z, on a single track"
+  expect refusal(network([down], ["A H B", "H B"])) == "H to B is on two single tracks"
+
+  clash = "Os 2 leaves B before Os 1 has cleared the single track"
+  expect refusal(network([down, train("Os 2", 5, "B 10:08, A 10:15")], ["A H B"])) == clash
+  expect refusal(network([down, train("Os 2", 5, "B 10:25:59, A 10:35")], ["A H B"])) == clash
+  expect refusal(network([down, train("Os 2", 5, "B 10:26, A 10:35")], ["A H B"])) == "accepted"
 }
