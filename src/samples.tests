@@ -1,7 +1,9 @@
 // Short ways to write timetables and reports in tests.
 import time
 import ./reports { Event, Logbook, Report }
-import ./timetable { Document, SectionEntry, StopEntry, Times, Timetable, TrainEntry }
+import ./timetable {
+  ConnectionEntry, Document, SectionEntry, StopEntry, Times, Timetable, TrainEntry,
+}
 
 // A time such as "10:05" or "10:05:30", in Czech winter time on the day that scenes begin.
 pub fn at(clock: Str) -> Moment {
@@ -24,13 +26,21 @@ pub fn train(name: Str, limit_minutes: u32, route: Str) -> TrainEntry {
 }
 
 // A single track looks like "A B C", and takes a minute to clear.
-pub fn network(trains: List<TrainEntry>, single_track: [Str] = []) -> Document {
+pub fn network(
+  trains: List<TrainEntry>,
+  single_track: [Str] = [],
+  connections: List<ConnectionEntry> = [],
+) -> Document {
   sections = single_track.map(line => SectionEntry {
     stations: line.words().map(word => "{word}"),
     clearance_seconds: 60,
   })
 
-  Document { trains, single_track: sections }
+  Document { trains, connections, single_track: sections }
+}
+
+pub fn change(from: Str, to: Str, station: Str, minutes: u32) -> ConnectionEntry {
+  ConnectionEntry { station, from, to, transfer_seconds: minutes * 60 }
 }
 
 pub fn times(departure: Str, arrival: Str) -> Times {

@@ -11,7 +11,11 @@ fn is_printable(text: Str) -> Bool {
 // ## As it's sent
 
 // No list has a default, so that a misspelled name can't pass for an empty list.
-pub data Document is Json { trains: List<TrainEntry>, single_track: List<SectionEntry> }
+pub data Document is Json {
+  trains: List<TrainEntry>,
+  connections: List<ConnectionEntry>,
+  single_track: List<SectionEntry>,
+}
 
 pub data TrainEntry { name: Name, waiting_limit_seconds: u32, stops: List<StopEntry> }
 
@@ -22,6 +26,9 @@ pub data StopEntry {
   spare_running_seconds: u32 = 0,   // what a late train can make up on its way here
   spare_standing_seconds: u32 = 0,  // what it can make up by a shorter stop here
 }
+
+// Passengers change from one train to the other at the station.
+pub data ConnectionEntry { station: Name, from: Name, to: Name, transfer_seconds: u32 }
 
 // The stations are in order along the line, and trains can pass only at the first and the last.
 pub data SectionEntry { stations: List<Name>, clearance_seconds: u32 }
@@ -46,6 +53,12 @@ pub data Leg {
 
 pub data Train { name: Text, waiting_limit: Duration, legs: List<LegId> }
 
+// `feeder` is the leg that brings the passengers.
+pub data Connection { feeder: LegId, transfer: Duration }
+
+// A departure that passengers change to. It gets one piece of advice, however many trains feed it.
+pub data Interchange { leg: LegId, connections: List<Connection> }
+
 // A train's way through a section, from the first of its legs there to the last.
 pub data Passage { entry: LegId, exit: LegId }
 
@@ -54,7 +67,8 @@ pub data Section { clearance: Duration, passages: List<Passage> }  // in schedul
 
 pub type Timetable {
   pub readonly trains: List<Train>,
-  pub readonly legs: List<Leg>,  // in order of scheduled departure
+  pub readonly legs: List<Leg>,                  // in order of scheduled departure
+  pub readonly interchanges: List<Interchange>,  // in the order of their legs
   pub readonly sections: List<Section>,
   train_ids: Map<Text, TrainId>,
 }
@@ -63,7 +77,7 @@ pub type Timetable {
 pub data Invalid { reason: Text }
 
 pub fn Timetable.new(document: Document) -> Timetable {
-  var table = Timetable { trains: [], legs: [], sections: [], train_ids: Map() }
+  var table = Timetable { trains: [], legs: [], interchanges: [], sections: [], train_ids: Map() }
   for id, entry in document.trains {
     if table.train_ids.has(entry.name) { fail Invalid { reason: "{entry.name} is listed twice" } }
     table.train_ids[entry.name] = id
@@ -76,6 +90,7 @@ pub fn Timetable.new(document: Document) -> Timetable {
   table.legs.sort_by(leg => leg.scheduled.departure)
   for id, leg in table.legs { table.trains[leg.train].legs.push(id) }
 
+  table.interchanges = interchanges_of(table, document.connections)
   table.sections = sections_of(table, document.single_track)
   table
 }
@@ -126,6 +141,42 @@ fn legs_of(train: TrainId, entry: TrainEntry) -> List<Leg> {
 
 fn bad_stop(train: TrainEntry, stop: StopEntry, problem: Str) -> Invalid {
   Invalid { reason: "{train.name} at {stop.station} {problem}" }
+}
+
+fn interchanges_of(table: Timetable, entries: [ConnectionEntry]) -> List<Interchange> {
+  var by_leg = Map<LegId, List<Connection>>()
+  for entry in entries {
+    (leg, connection) = resolve(table, entry)
+    by_leg.get_or_insert(leg, []).push(connection)
+  }
+
+  by_leg.map((leg, connections) => Interchange { leg, connections }).sorted_by(one => one.leg)
+}
+
+// If either train calls at the station twice, this takes the closest pair of calls that works.
+fn resolve(table: Timetable, entry: ConnectionEntry) -> (LegId, Connection) {
+  from = table.find_train(entry.from) else fail bad_connection(entry, "names an unknown train")
+  to = table.find_train(entry.to) else fail bad_connection(entry, "names an unknown train")
+  if from == to { fail bad_connection(entry, "needs two trains") }
+
+  var pairs = List<(Duration, LegId, LegId)>()
+  for feeder in table.trains[from].legs.filter(id => table.legs[id].to == entry.station) {
+    for leg in table.trains[to].legs.filter(id => table.legs[id].from == entry.station) {
+      gap = table.legs[leg].scheduled.departure - table.legs[feeder].scheduled.arrival
+      pairs.push((gap, feeder, leg))
+    }
+  }
+
+  if pairs.is_empty() { fail bad_connection(entry, "isn't on both routes") }
+
+  transfer = seconds(entry.transfer_seconds)
+  (_, feeder, leg) = pairs.filter(pair => pair.0 >= transfer).min()
+    else fail bad_connection(entry, "is too tight even on schedule")
+  (leg, Connection { feeder, transfer })
+}
+
+fn bad_connection(entry: ConnectionEntry, problem: Str) -> Invalid {
+  Invalid { reason: "the connection from {entry.from} to {entry.to} at {entry.station} {problem}" }
 }
 
 fn sections_of(table: Timetable, entries: [SectionEntry]) -> List<Section> {

@@ -1,4 +1,4 @@
-import ./samples { at, network, train }
+import ./samples { at, change, network, train }
 
 fn refusal(document: Document) -> Text {
   _ = Timetable(document) catch e { return e.reason }
@@ -52,7 +52,7 @@ test "a train that can't run as written is refused" {
 }
 
 test "the JSON is checked as it's read" {
-  text = `{"single_track": [], "trains": [{"name": "Os 1", "waiting_limit_seconds": 300, "stops": [`
+  text = `{"connections": [], "single_track": [], "trains": [{"name": "Os 1", "waiting_limit_seconds": 300, "stops": [`
     + `{"station": "Tábor", "departure": "2027-03-01T10:00:00+01:00"},`
     + `{"station": "Slapy", "arrival": "2027-03-01T09:10:00Z"}]}]}`
   expect json.decode<Document>(text).trains == [train("Os 1", 5, "Tábor 10:00, Slapy 10:10")]
@@ -81,4 +81,38 @@ test "a single track that can't be worked as written is refused" {
   expect refusal(network([down, train("Os 2", 5, "B 10:08, A 10:15")], ["A H B"])) == clash
   expect refusal(network([down, train("Os 2", 5, "B 10:25:59, A 10:35")], ["A H B"])) == clash
   expect refusal(network([down, train("Os 2", 5, "B 10:26, A 10:35")], ["A H B"])) == "accepted"
+}
+
+fn junction(connections: List<ConnectionEntry>) -> Document {
+  trains = [
+    train("R 1", 0, "X 09:00, J 09:30, Y 09:40, J 09:56"),
+    train("R 2", 0, "Z 09:10, J 09:55"),
+    train("Os 3", 5, "J 10:00, B 10:10"),
+  ]
+  network(trains, connections: connections)
+}
+
+test "connections to one departure are gathered, each from the last call that leaves enough time" {
+  for (minutes, feeder) in [(u32(4), 3), (5, 0)] {
+    table =
+      Timetable(junction([change("R 1", "Os 3", "J", minutes), change("R 2", "Os 3", "J", 5)]))
+    connections: List<Connection> = [
+      Connection { feeder, transfer: 1m * minutes },
+      Connection { feeder: 1, transfer: 5m },
+    ]
+    expect table.interchanges == [Interchange { leg: 4, connections }]
+  }
+}
+
+test "a connection that can't be made is refused" {
+  for (entry, problem) in [
+    (change("R 9", "Os 3", "J", 4), "names an unknown train"),
+    (change("R 1", "Os 9", "J", 4), "names an unknown train"),
+    (change("R 1", "R 1", "J", 0), "needs two trains"),
+    (change("R 1", "Os 3", "Y", 4), "isn't on both routes"),
+    (change("R 2", "Os 3", "J", 6), "is too tight even on schedule"),
+  ] {
+    expect refusal(junction([entry]))
+      == "the connection from {entry.from} to {entry.to} at {entry.station} {problem}"
+  }
 }
