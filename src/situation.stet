@@ -38,7 +38,7 @@ pub fn Situation.new(
 
 // Whether the train was never reported, and should have finished by now. Most likely it ran before
 // the reports that we have began.
-fn Situation.is_unseen_and_over(self, table: Timetable, train: TrainId) -> Bool {
+pub fn Situation.is_unseen_and_over(self, table: Timetable, train: TrainId) -> Bool {
   @positions[train] is :missing
     and table.trains[train].legs.all(id => table.legs[id].scheduled.arrival < @now)
 }

@@ -1,0 +1,149 @@
+// Decides which departures to hold. They're weighed in scheduled order, and each is weighed on top
+// of the holds before it, so that the advice can all be followed together.
+import ./forecast { forecast }
+import ./situation { Situation }
+import ./timetable { Connection, Interchange, LegId, Times, Timetable }
+
+// A leg that a wait would make later, and its times then.
+pub data Delay { leg: LegId, times: Times }
+
+pub type Outcome =
+  | needs_no_wait
+  | can_wait
+  | over_own_limit   // the held train would pass its limit right here
+  | over_limit       // a train would pass its limit as the wait spreads
+  | delays_a_feeder  // the wait would spread to a train whose arrival some advice counts on
+
+// What would become of one feeder's passengers. They're `ready` once they've changed trains.
+pub data Transfer {
+  connection: Connection,
+  arrival: Moment,
+  ready: Moment,
+  outcome: Outcome,
+  delays: List<Delay>,  // if the wait was possible enough to follow
+}
+
+pub type Verdict = hold | release
+
+pub data Advice { leg: LegId, verdict: Verdict, departure: Moment, transfers: List<Transfer> }
+
+pub type Plan {
+  pub readonly advice: List<Advice>,
+  pub readonly holds: List<Moment?>,  // for each leg
+  pub readonly times: List<Times>,    // the forecast, if all the advice is followed
+}
+
+// A hold that has been tried out, and the forecast with it.
+data Trial { until: Moment, holds: List<Moment?>, times: List<Times> }
+
+// Advises on each departure that hasn't happened and is scheduled within `ahead` from now.
+pub fn Plan.new(table: Timetable, situation: Situation, ahead: Duration) -> Plan {
+  holds: List<Moment?> = List.filled(table.legs.size, none)
+  var plan = Plan { advice: [], holds, times: forecast(table.legs, situation.bounds, holds) }
+  for interchange in table.interchanges {
+    if is_open(table, situation, interchange.leg, ahead) {
+      plan.advise(table, situation, interchange)
+    }
+  }
+
+  plan
+}
+
+fn is_open(table: Timetable, situation: Situation, id: LegId, ahead: Duration) -> Bool {
+  leg = table.legs[id]
+  situation.progress[id] is :ahead
+    and leg.scheduled.departure <= situation.now + ahead
+    and not situation.is_unseen_and_over(table, leg.train)
+}
+
+fn Plan.advise(edit self, table: Timetable, situation: Situation, interchange: Interchange) {
+  var transfers = List<Transfer>(), longest: Trial? = none
+  for connection in interchange.connections {
+    (transfer, allowed) = @weigh(table, situation, interchange, connection)
+    transfers.push(transfer)
+    if allowed is some(trial) and (longest is not some(other) or trial.until > other.until) {
+      longest = trial
+    }
+  }
+
+  leg = interchange.leg
+  if longest is some(trial) {
+    @holds = trial.holds
+    @times = trial.times
+    @advice.push(Advice { leg, verdict: :hold, departure: trial.until, transfers })
+  } else {
+    @advice.push(Advice {
+      leg,
+      verdict: :release,
+      departure: @next_departure(situation, leg),
+      transfers,
+    })
+  }
+}
+
+// A train that's still there can't leave in the past.
+fn Plan.next_departure(self, situation: Situation, leg: LegId) -> Moment {
+  max(@times[leg].departure, situation.now)
+}
+
+// Also returns the hold for this connection, if it needs one and may have it.
+fn Plan.weigh(
+  self,
+  table: Timetable,
+  situation: Situation,
+  interchange: Interchange,
+  connection: Connection,
+) -> (Transfer, Trial?) {
+  leg = interchange.leg
+  arrival = @times[connection.feeder].arrival
+  ready = arrival + connection.transfer
+  transfer = Transfer { connection, arrival, ready, outcome: :needs_no_wait, delays: [] }
+  if ready <= @next_departure(situation, leg) { return (transfer, none) }
+  if is_over_limit(table, leg, ready) {
+    return (Transfer { ..transfer, outcome: :over_own_limit }, none)
+  }
+
+  var holds = @holds
+  holds[leg] = ready
+  times = forecast(table.legs, situation.bounds, holds)
+  delays = delays_between(@times, times)
+  outcome: Outcome = if delays.any(
+    delay => is_over_limit(table, delay.leg, delay.times.departure)
+  ) {
+    :over_limit
+  } else if @moves_a_feeder(interchange, times) {
+    :delays_a_feeder
+  } else {
+    :can_wait
+  }
+
+  trial: Trial? = if outcome is :can_wait { Trial { until: ready, holds, times } } else { none }
+  (Transfer { ..transfer, outcome, delays }, trial)
+}
+
+pub fn is_over_limit(table: Timetable, id: LegId, departure: Moment) -> Bool {
+  leg = table.legs[id]
+  departure - leg.scheduled.departure > table.trains[leg.train].waiting_limit
+}
+
+fn delays_between(before: [Times], after: [Times]) -> List<Delay> {
+  var delays = List<Delay>()
+  for leg, times in after {
+    if times != before[leg] { delays.push(Delay { leg, times }) }
+  }
+
+  delays
+}
+
+// A wait normally spreads only to later legs. It can reach a feeder that has been weighed already
+// when the held train is on a single track out of turn, and the feeder is queuing for that track.
+fn Plan.moves_a_feeder(self, interchange: Interchange, times: [Times]) -> Bool {
+  interchange.connections.any(
+    connection => times[connection.feeder].arrival != @times[connection.feeder].arrival
+  )
+    or @advice.any(
+      advice => advice.transfers.any(
+        transfer => times[transfer.connection.feeder].arrival != transfer.arrival
+      )
+    )
+}

@@ -1,0 +1,114 @@
+import ./samples { at, change, logbook, network, times, train }
+import ./timetable { Document }
+
+fn advice_at(now: Str, document: Document, texts: [Str]) -> List<Advice> {
+  table = Timetable(document)
+  Plan(table, Situation(table, logbook(table, texts), at(now), 3m), 1h).advice
+}
+
+fn Advice.outcomes(self) -> List<Outcome> { @transfers.map(transfer => transfer.outcome) }
+
+// Passengers from R 1 have a minute in hand at J. Os 2 then meets Os 3 at B, with two more.
+fn junction(opposing_limit: u32 = 10) -> Document {
+  trains = [
+    train("R 1", 0, "X 09:30, J 09:55"),
+    train("Os 2", 8, "J 10:00, B 10:10"),
+    train("Os 3", opposing_limit, "B 10:13, J 10:23"),
+  ]
+  network(trains, ["J B"], [change("R 1", "Os 2", "J", 4)])
+}
+
+fn when_express_leaves(time: Str, document: Document = junction()) -> Advice {
+  [only] = advice_at(time, document, ["R 1, departed X {time}"]) else panic("one departure")
+  only
+}
+
+test "a connection that's just made needs no hold" {
+  advice = when_express_leaves("09:31")
+  expect advice.verdict == :release and advice.departure == at("10:00")
+  expect advice.outcomes() == [:needs_no_wait]
+}
+
+test "a train is held for exactly the transfer time, and the wait spreads" {
+  advice = when_express_leaves("09:36")
+  expect advice.verdict == :hold and advice.departure == at("10:05")
+  expect advice.transfers[0].delays == [
+    Delay { leg: 1, times: times("10:05", "10:15") },
+    Delay { leg: 2, times: times("10:16", "10:26") },
+  ]
+}
+
+test "a train may wait up to its own limit, and not a second more" {
+  expect when_express_leaves("09:39").verdict == :hold
+  advice = when_express_leaves("09:39:01")
+  expect advice.verdict == :release and advice.departure == at("10:00")
+  expect advice.outcomes() == [:over_own_limit]
+}
+
+test "the limit of a train that it meets counts too" {
+  expect when_express_leaves("09:36", junction(3)).verdict == :hold
+  advice = when_express_leaves("09:36:01", junction(3))
+  expect advice.verdict == :release and advice.outcomes() == [:over_limit]
+}
+
+test "a train that's past its limit stops only a hold that would add to its delay" {
+  var document = junction()
+  document.trains[2] = train("Os 3", 1, "C 09:20, B 10:00-10:13, J 10:23")
+  for (left, verdict) in [("09:23", Verdict.hold), ("09:22", :release)] {
+    texts: [Str] = ["R 1, departed X 09:36", "Os 3, departed C {left} 09:36"]
+    expect advice_at("09:36", document, texts)[0].verdict == verdict
+  }
+}
+
+test "once the passengers are aboard, the hold is over" {
+  texts = ["R 1, arrived J 10:01", "Os 2, standing J 09:50 10:04"]
+  expect advice_at("10:04:59", junction(), texts)[0].verdict == :hold
+  advice = advice_at("10:05", junction(), texts)[0]
+  expect advice.verdict == :release and advice.departure == at("10:05")
+  expect advice.outcomes() == [:needs_no_wait]
+}
+
+test "there's no advice on a departure that's gone or far off" {
+  expect advice_at("08:59", junction(), []).is_empty()
+  expect advice_at("09:00", junction(), []).size == 1
+  expect advice_at("10:01", junction(), ["Os 2, departed J 10:00"]).is_empty()
+  expect advice_at("10:11", junction(), []).is_empty()
+}
+
+test "a departure waits for the latest of its feeders that it may" {
+  var document = junction()
+  for name in ["R 4", "R 5", "R 6"] {
+    document.trains.push(train(name, 0, "Y 09:30, J 09:55"))
+    document.connections.push(change(name, "Os 2", "J", 4))
+  }
+
+  texts = [
+    "R 1, departed X 09:33 09:45",
+    "R 4, departed Y 09:37 09:45",
+    "R 5, departed Y 09:45",
+    "R 6, departed Y 09:35 09:45",
+  ]
+  advice = advice_at("09:45", document, texts)[0]
+  expect advice.verdict == :hold and advice.departure == at("10:06")
+  expect advice.outcomes() == [:can_wait, :can_wait, :over_own_limit, :can_wait]
+}
+
+test "a held train's own connections are weighed with its delay" {
+  var document = junction()
+  document.trains.push(train("Os 4", 5, "B 10:13, D 10:30"))
+  document.connections.push(change("Os 2", "Os 4", "B", 2))
+  advice = advice_at("09:36", document, ["R 1, departed X 09:36"])
+  expect advice.map(one => (one.verdict, one.departure))
+    == [(:hold, at("10:05")), (:hold, at("10:17"))]
+}
+
+test "a train isn't held for a feeder that it's keeping off the single track" {
+  trains = [
+    train("Os 1", 60, "A 10:00, H 10:05, B 10:10"),
+    train("Os 2", 60, "B 10:12, H 10:17, A 10:22"),
+  ]
+  document = network(trains, ["A H B"], [change("Os 1", "Os 2", "H", 2)])
+  advice =
+    advice_at("10:13", document, ["Os 1, standing A 09:55 10:13", "Os 2, departed B 10:12"])[0]
+  expect advice.verdict == :release and advice.outcomes() == [:delays_a_feeder]
+}
