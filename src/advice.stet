@@ -1,8 +1,9 @@
 // Decides which departures to hold. They're weighed in scheduled order, and each is weighed on top
 // of the holds before it, so that the advice can all be followed together.
+import graph
 import ./forecast { forecast }
 import ./situation { Situation }
-import ./timetable { Connection, Interchange, LegId, Times, Timetable }
+import ./timetable { Connection, Interchange, LegId, Times, Timetable, TrainId }
 
 // A leg that a wait would make later, and its times then.
 pub data Delay { leg: LegId, times: Times }
@@ -23,9 +24,15 @@ pub data Transfer {
   delays: List<Delay>,  // if the wait was possible enough to follow
 }
 
-pub type Verdict = hold | release
+pub type Verdict = hold | release | confirm
 
-pub data Advice { leg: LegId, verdict: Verdict, departure: Moment, transfers: List<Transfer> }
+pub data Advice {
+  leg: LegId,
+  verdict: Verdict,
+  departure: Moment,
+  transfers: List<Transfer>,
+  relies_on: List<TrainId>,  // the trains whose positions could change it
+}
 
 pub type Plan {
   pub readonly advice: List<Advice>,
@@ -67,18 +74,25 @@ fn Plan.advise(edit self, table: Timetable, situation: Situation, interchange: I
   }
 
   leg = interchange.leg
-  if longest is some(trial) {
+  relies_on = @trains_relied_on(table, situation, leg, transfers)
+  var advice = Advice {
+    leg,
+    verdict: :release,
+    departure: @next_departure(situation, leg),
+    transfers,
+    relies_on,
+  }
+
+  if relies_on.any(train => situation.positions[train].needs_confirming()) {
+    advice.verdict = :confirm
+  } else if longest is some(trial) {
+    advice.verdict = :hold
+    advice.departure = trial.until
     @holds = trial.holds
     @times = trial.times
-    @advice.push(Advice { leg, verdict: :hold, departure: trial.until, transfers })
-  } else {
-    @advice.push(Advice {
-      leg,
-      verdict: :release,
-      departure: @next_departure(situation, leg),
-      transfers,
-    })
   }
+
+  @advice.push(advice)
 }
 
 // A train that's still there can't leave in the past.
@@ -146,4 +160,46 @@ fn Plan.moves_a_feeder(self, interchange: Interchange, times: [Times]) -> Bool {
         transfer => times[transfer.connection.feeder].arrival != transfer.arrival
       )
     )
+}
+
+// The train itself, its feeders, the trains that a wait could reach, and every train that any of
+// those still has to wait for on the way. If one of them may be held itself, then also whatever
+// that decision relies on.
+fn Plan.trains_relied_on(
+  self,
+  table: Timetable,
+  situation: Situation,
+  leg: LegId,
+  transfers: [Transfer],
+) -> List<TrainId> {
+  var legs: List<LegId> = [leg]
+  for transfer in transfers { legs.push(transfer.connection.feeder) }
+  for transfer in transfers {
+    for delay in transfer.delays { legs.push(delay.leg) }
+    legs.append(legs_within_reach(table, situation, transfer.delays))
+  }
+
+  awaited = graph.reachable(legs, id => situation.awaited_legs(id))
+  var trains = Set<TrainId>()
+  for id in awaited { trains.add(table.legs[id].train) }
+  for earlier in @advice {
+    if awaited.has(earlier.leg) { trains.extend(earlier.relies_on) }
+  }
+
+  trains.keys()
+}
+
+// The legs that these delays would hold up if they were on time. The forecast may spare one only
+// because it has that train late anyway, and then that train's position matters.
+fn legs_within_reach(table: Timetable, situation: Situation, delays: [Delay]) -> List<LegId> {
+  var legs = List<LegId>()
+  for delay in delays {
+    for follower in situation.followers[delay.leg] {
+      if delay.times.arrival + follower.gap > table.legs[follower.leg].scheduled.departure {
+        legs.push(follower.leg)
+      }
+    }
+  }
+
+  legs
 }

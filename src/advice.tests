@@ -112,3 +112,41 @@ test "a train isn't held for a feeder that it's keeping off the single track" {
     advice_at("10:13", document, ["Os 1, standing A 09:55 10:13", "Os 2, departed B 10:12"])[0]
   expect advice.verdict == :release and advice.outcomes() == [:delays_a_feeder]
 }
+
+test "a stale feeder is to be confirmed, whether it looks early, late or hopeless" {
+  for left in ["09:30", "09:36", "09:50"] {
+    advice = advice_at("09:54", junction(), ["R 1, departed X {left}"])[0]
+    expect advice.verdict == :confirm and advice.departure == at("10:00")
+  }
+}
+
+test "so is a feeder that was never reported, and a stale connecting train" {
+  expect advice_at("09:40", junction(), [])[0].verdict == :confirm
+  texts: [Str] = ["R 1, departed X 09:40", "Os 2, standing J 09:36"]
+  expect advice_at("09:40", junction(), texts)[0].verdict == :confirm
+}
+
+test "a stale train matters once a wait could reach it, even if it was last seen too late to mind" {
+  var document = junction()
+  document.trains[2] = train("Os 3", 1, "C 09:00, B 10:00-10:13, J 10:23")
+  stale = "Os 3, departed C 09:20"
+  for (left, verdict) in [("09:33", Verdict.hold), ("09:34", :confirm)] {
+    expect advice_at(left, document, ["R 1, departed X {left}", stale])[0].verdict == verdict
+  }
+}
+
+test "a stale train that the feeder has yet to meet matters, until it has cleared the track" {
+  trains = junction().trains + [train("Os 7", 5, "J 09:00, X 09:25, W 10:30")]
+  document = network(trains, ["X J"], junction().connections)
+  express = "R 1, standing X 09:20 09:33"
+  expect advice_at("09:33", document, [express, "Os 7, departed J 09:00"])[0].verdict == :confirm
+  expect advice_at("09:33", document, [express, "Os 7, arrived X 09:25"])[0].verdict == :hold
+}
+
+test "doubt about a hold passes to the held train's own connections" {
+  var document = junction()
+  document.trains.push(train("Os 4", 5, "B 10:13, D 10:30"))
+  document.connections.push(change("Os 2", "Os 4", "B", 2))
+  advice = advice_at("09:40", document, ["R 1, departed X 09:36"])
+  expect advice.map(one => one.verdict) == [:confirm, :confirm]
+}

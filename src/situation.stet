@@ -6,11 +6,15 @@ import ./timetable { LegId, Section, Times, Timetable, Train, TrainId }
 // `done` has the report of the leg's arrival or, failing that, of the next event that was reported.
 pub type Progress = ahead | under_way | done(Report)
 
+// A leg that waits until `gap` after another has arrived.
+pub data Follower { leg: LegId, gap: Duration }
+
 pub type Situation {
   pub readonly now: Moment,
-  pub readonly positions: List<Position>,  // for each train
-  pub readonly progress: List<Progress>,   // for each leg
-  pub readonly bounds: List<Bounds>,       // for each leg
+  pub readonly positions: List<Position>,        // for each train
+  pub readonly progress: List<Progress>,         // for each leg
+  pub readonly bounds: List<Bounds>,             // for each leg
+  pub readonly followers: List<List<Follower>>,  // for each leg
 }
 
 pub fn Situation.new(
@@ -24,6 +28,7 @@ pub fn Situation.new(
     positions: table.trains.map(train => book.position(table, train, now, stale_after)),
     progress: List.filled(table.legs.size, Progress.ahead),
     bounds: table.legs.map(leg => Bounds { earliest: leg.scheduled }),
+    followers: List.filled(table.legs.size, List<Follower>()),
   }
 
   for train in table.trains {
@@ -41,6 +46,25 @@ pub fn Situation.new(
 pub fn Situation.is_unseen_and_over(self, table: Timetable, train: TrainId) -> Bool {
   @positions[train] is :missing
     and table.trains[train].legs.all(id => table.legs[id].scheduled.arrival < @now)
+}
+
+// The legs that this one waits for, and that haven't arrived yet.
+pub fn Situation.awaited_legs(self, id: LegId) -> List<LegId> {
+  @bounds[id].waits.map(wait => wait.leg).filter(leg => @progress[leg] is not :done(_))
+}
+
+// Every train whose position is in doubt, whether or not any advice relies on it.
+pub fn Situation.trains_to_confirm(self, table: Timetable) -> List<TrainId> {
+  claim every train, position in @positions {
+    if position is :stale(_) { result.has(train) }
+  }
+
+  var trains = List<TrainId>()
+  for train, position in @positions {
+    if position.needs_confirming() and not @is_unseen_and_over(table, train) { trains.push(train) }
+  }
+
+  trains
 }
 
 // An event that the train has passed with no report is given the time of the next that has one.
@@ -99,5 +123,7 @@ fn Situation.link_meetings(edit self, table: Timetable, section: Section) {
 
 // A leg that has left waits for nothing.
 fn Situation.add_wait(edit self, id: LegId, wait: Wait) {
-  if @progress[id] is :ahead { @bounds[id].waits.push(wait) }
+  if @progress[id] is not :ahead { return }
+  @bounds[id].waits.push(wait)
+  @followers[wait.leg].push(Follower { leg: id, gap: wait.gap })
 }

@@ -80,3 +80,14 @@ test "a train that was never reported loses its turn once its run should be over
   slow.trains[0] = train("Os 1", 5, "A 10:00, H 10:05, B 10:10, C 11:00")
   expect forecast_at("10:13", slow, ["Os 2, departed B 10:13"])[4] == times("10:35", "10:45")
 }
+
+test "stale and missing trains are to be confirmed, but not one that ran before our reports" {
+  table = Timetable(branch_line())
+  expect Situation(table, Logbook(), at("10:03"), 3m).trains_to_confirm(table).is_empty()
+  expect Situation(table, Logbook(), at("10:10"), 3m).trains_to_confirm(table) == [0]
+
+  book = logbook(table, ["Os 2, departed B 10:12"])
+  expect Situation(table, book, at("10:15"), 3m).trains_to_confirm(table).is_empty()
+  expect Situation(table, book, at("10:30"), 3m).trains_to_confirm(table) == [1, 2]
+  expect Situation(table, book, at("23:00"), 3m).trains_to_confirm(table) == [1]
+}
