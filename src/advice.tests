@@ -1,4 +1,4 @@
-import ./samples { at, change, logbook, network, times, train }
+import ./samples { at, change, junction, logbook, network, times, train }
 import ./timetable { Document }
 
 fn advice_at(now: Str, document: Document, texts: [Str]) -> List<Advice> {
@@ -7,16 +7,6 @@ fn advice_at(now: Str, document: Document, texts: [Str]) -> List<Advice> {
 }
 
 fn Advice.outcomes(self) -> List<Outcome> { @transfers.map(transfer => transfer.outcome) }
-
-// Passengers from R 1 have a minute in hand at J. Os 2 then meets Os 3 at B, with two more.
-fn junction(opposing_limit: u32 = 10) -> Document {
-  trains = [
-    train("R 1", 0, "X 09:30, J 09:55"),
-    train("Os 2", 8, "J 10:00, B 10:10"),
-    train("Os 3", opposing_limit, "B 10:13, J 10:23"),
-  ]
-  network(trains, ["J B"], [change("R 1", "Os 2", "J", 4)])
-}
 
 fn when_express_leaves(time: Str, document: Document = junction()) -> Advice {
   [only] = advice_at(time, document, ["R 1, departed X {time}"]) else panic("one departure")

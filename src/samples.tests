@@ -75,3 +75,13 @@ pub fn logbook(table: Timetable, texts: [Str]) -> Logbook {
   for text in texts { book.record(table, report(table, text), at("23:59")) }
   book
 }
+
+// Passengers from R 1 have a minute in hand at J. Os 2 then meets Os 3 at B, with two more.
+pub fn junction(opposing_limit: u32 = 10) -> Document {
+  trains = [
+    train("R 1", 0, "X 09:30, J 09:55"),
+    train("Os 2", 8, "J 10:00, B 10:10"),
+    train("Os 3", opposing_limit, "B 10:13, J 10:23"),
+  ]
+  network(trains, ["J B"], [change("R 1", "Os 2", "J", 4)])
+}

@@ -97,6 +97,10 @@ pub fn Timetable.new(document: Document) -> Timetable {
 
 pub fn Timetable.find_train(self, name: Str) -> TrainId? { @train_ids.get(name) }
 
+pub fn Timetable.calls_at(self, train: TrainId, station: Str) -> Bool {
+  @trains[train].legs.any(id => @legs[id].from == station or @legs[id].to == station)
+}
+
 fn seconds(count: u32) -> Duration { Duration.from_seconds(count) }
 
 fn legs_of(train: TrainId, entry: TrainEntry) -> List<Leg> {
