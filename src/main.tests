@@ -1,0 +1,122 @@
+// These tests run the real main against fake servers. Each begins at 10:00, Czech time.
+import server/scenarios {
+  Behavior, CommandResult, FakeResponse, PeerRequest, Peers, checkpoint, peer_address, run_command,
+  set_peer, set_peer_behavior,
+}
+import ./samples { at, change, network, report, train }
+import ./timetable { Document }
+
+with scenarios
+
+fn document() -> Document {
+  trains = [
+    train("R 1", 0, "X 09:50, J 10:25"),
+    train("Os 2", 8, "J 10:30, B 10:40"),
+    train("Os 3", 10, "B 10:43, J 10:53"),
+  ]
+  network(trains, ["J B"], [change("R 1", "Os 2", "J", 4)])
+}
+
+fn report_json(text: Str) -> Text { json.encode(report(Timetable(document()), text)) }
+
+shared type Railway { reports: List<Text> = [] }
+
+fn Railway.publish(edit self, take reports: List<Text>) { @reports = reports }
+
+Railway is Peers {
+  fn respond(edit self, request: PeerRequest) -> FakeResponse {
+    match (request.peer, request.route) {
+      ("timetable", ["GET", "today.json"]) => FakeResponse { body: json.encode(document()) }
+      ("reports", ["GET", "live"]) if request.query.get("area") == "south" => {
+        FakeResponse { body: json.object().raw_list("reports", @reports).finish() }
+      }
+      else => FakeResponse { status: 404 }
+    }
+  }
+}
+
+with Peers = Railway {}
+
+fn with_railway(scene: fn()) {
+  variables: [Str] = [
+    "TIMETABLE_URL={peer_address("timetable")}/today.json",
+    "REPORTS_URL={peer_address("reports")}/live?area=south",
+  ]
+  scenarios.run(main, autostart: false, settings: variables, () => {
+    Peers.publish([report_json("R 1, departed X 09:56 10:00")])
+    scene()
+  })
+}
+
+test "it fetches the timetable and the reports, and advises" {
+  with_railway(() => {
+    run = run_command("")
+    expect run.exit_code == 0 and run.stderr == ""
+    expect run.stdout.lines()[2] == "HOLD Os 2 at J until 10:35 (+5 min)"
+  })
+}
+
+test "the options choose what's shown and what's stale" {
+  with_railway(() => {
+    Peers.publish([report_json("R 1, departed X 09:56")])
+    expect run_command("").stdout.lines()[2].starts_with("CONFIRM the position of R 1")
+    expect run_command("--stale-after 5m --station J").stdout.lines()[2].starts_with("HOLD")
+    expect run_command("--station B").stdout.lines()[2] == "No connections are coming up."
+    expect run_command("--ahead 20m").stdout.lines()[2] == "No connections are coming up."
+  })
+}
+
+test "a mistake in the options or settings exits with 2" {
+  with_railway(() => {
+    expect run_command("--station Brno") == CommandResult {
+      exit_code: 2,
+      stderr: "connections: no train in the timetable calls at Brno\n",
+    }
+
+    expect run_command("--stale-after 0s").exit_code == 2
+    expect run_command("REPORTS_URL=nowhere").exit_code == 2
+  })
+}
+
+test "bad reports are named, and the good ones still count" {
+  with_railway(() => {
+    future = report_json("R 1, arrived J 10:25")
+    Peers.publish([future, `{"id": 7}`, "null", report_json("R 1, departed X 09:56 10:00")])
+    run = run_command("")
+    expect run.exit_code == 0 and run.stdout.contains("HOLD Os 2 at J until 10:35")
+    expect run.stderr
+      == "connections: ignored 3 of 4 reports. "
+        + "The first: R 1, arrived J 10:25 is dated in the future\n"
+  })
+}
+
+test "without reports, it asks to confirm and exits with 1" {
+  with_railway(() => {
+    set_peer("reports", :status(503))
+    run = run_command("")
+    expect run.exit_code == 1 and run.stderr.contains("can't get the running reports")
+    expect run.stdout.lines()[2].starts_with("CONFIRM the position of R 1")
+  })
+}
+
+test "without a timetable that it can use, it gives no advice" {
+  with_railway(() => {
+    set_peer("timetable", :status(503))
+    since = checkpoint()
+    down = run_command("")
+    expect down.exit_code == 1
+      and down.stdout == ""
+      and down.stderr.contains("can't get the timetable")
+    expect since.outgoing_calls("GET /today.json").size == 3
+
+    set_peer_behavior("timetable", Behavior { body: "<html>" })
+    expect run_command("").exit_code == 1
+
+    twice = Document { ..document(), trains: document().trains + document().trains }
+    set_peer_behavior("timetable", Behavior { body: json.encode(twice) })
+    expect run_command("") == CommandResult {
+      exit_code: 1,
+      stderr: "connections: can't use the timetable: R 1 is listed twice\n",
+    }
+  })
+}
