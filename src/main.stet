@@ -3,9 +3,10 @@ import cli
 import io
 import json { RawJson }
 import system { unquoted_line }
+import tasks
 import ./advice { Plan }
 import ./board
-import ./reports { Logbook, Rejection, Report }
+import ./reports { Logbook, Report }
 import ./servers { Servers }
 import ./situation { Situation }
 import ./timetable { Timetable }
@@ -14,6 +15,8 @@ import ./timetable { Timetable }
 // from REPORTS_URL.
 data Options {
   station: Text?,            // show only this station's departures and trains
+  once: Bool,                // poll once, print the advice and stop
+  every: Period = 30s,       // how long to wait between polls
   ahead: Period = 1h,        // how far ahead to advise
   stale_after: Period = 3m,  // a position older than this has to be confirmed
 }
@@ -38,13 +41,29 @@ fn main() -> u8 {
     return io.report(2, "connections: no train in the timetable calls at {name}")
   }
 
+  watch(sources, table, options)
+}
+
+// Prints a board after each poll, and returns the exit code.
+fn watch(sources: Servers, table: Timetable, options: Options) -> u8 {
   var book = Logbook()
-  has_polled = poll(sources, table, edit book)
-  situation = Situation(table, book, Clock.now(), options.stale_after)
-  Console.print(
-    board.render(table, situation, Plan(table, situation, options.ahead), options.station)
-  )
-  if has_polled { 0 } else { 1 }
+  loop {
+    has_polled = poll(sources, table, edit book)
+
+    // The clock is read after the poll, so that a slow reply can't make a position look fresher.
+    situation = Situation(table, book, Clock.now(), options.stale_after)
+    plan = Plan(table, situation, options.ahead)
+    Console.print(board.render(table, situation, plan, options.station))
+    if plan.advice.is_empty() and table.is_over(situation.now) {
+      return io.report(3, "connections: the timetable has run out, so start again with a newer one")
+    }
+
+    if options.once {
+      return if has_polled { 0 } else { 1 }
+    }
+
+    if tasks.sleep(options.every) is not :woke { return 0 }
+  }
 }
 
 // Adds the server's reports to the logbook, and returns whether it got them. If not, the old ones

@@ -1,7 +1,7 @@
 // These tests run the real main against fake servers. Each begins at 10:00, Czech time.
 import server/scenarios {
-  Behavior, CommandResult, FakeResponse, PeerRequest, Peers, checkpoint, peer_address, run_command,
-  set_peer, set_peer_behavior,
+  Behavior, CommandResult, FakeResponse, HostProcess, PeerRequest, Peers, checkpoint, peer_address,
+  run_command, set_peer, set_peer_behavior, start_command, wait,
 }
 import ./samples { at, change, network, report, train }
 import ./timetable { Document }
@@ -50,7 +50,7 @@ fn with_railway(scene: fn()) {
 
 test "it fetches the timetable and the reports, and advises" {
   with_railway(() => {
-    run = run_command("")
+    run = run_command("--once")
     expect run.exit_code == 0 and run.stderr == ""
     expect run.stdout.lines()[2] == "HOLD Os 2 at J until 10:35 (+5 min)"
   })
@@ -59,10 +59,10 @@ test "it fetches the timetable and the reports, and advises" {
 test "the options choose what's shown and what's stale" {
   with_railway(() => {
     Peers.publish([report_json("R 1, departed X 09:56")])
-    expect run_command("").stdout.lines()[2].starts_with("CONFIRM the position of R 1")
-    expect run_command("--stale-after 5m --station J").stdout.lines()[2].starts_with("HOLD")
-    expect run_command("--station B").stdout.lines()[2] == "No connections are coming up."
-    expect run_command("--ahead 20m").stdout.lines()[2] == "No connections are coming up."
+    expect run_command("--once").stdout.lines()[2].starts_with("CONFIRM the position of R 1")
+    expect run_command("--once --stale-after 5m --station J").stdout.lines()[2].starts_with("HOLD")
+    expect run_command("--once --station B").stdout.lines()[2] == "No connections are coming up."
+    expect run_command("--once --ahead 20m").stdout.lines()[2] == "No connections are coming up."
   })
 }
 
@@ -82,7 +82,7 @@ test "bad reports are named, and the good ones still count" {
   with_railway(() => {
     future = report_json("R 1, arrived J 10:25")
     Peers.publish([future, `{"id": 7}`, "null", report_json("R 1, departed X 09:56 10:00")])
-    run = run_command("")
+    run = run_command("--once")
     expect run.exit_code == 0 and run.stdout.contains("HOLD Os 2 at J until 10:35")
     expect run.stderr
       == "connections: ignored 3 of 4 reports. "
@@ -93,7 +93,7 @@ test "bad reports are named, and the good ones still count" {
 test "without reports, it asks to confirm and exits with 1" {
   with_railway(() => {
     set_peer("reports", :status(503))
-    run = run_command("")
+    run = run_command("--once")
     expect run.exit_code == 1 and run.stderr.contains("can't get the running reports")
     expect run.stdout.lines()[2].starts_with("CONFIRM the position of R 1")
   })
@@ -103,20 +103,81 @@ test "without a timetable that it can use, it gives no advice" {
   with_railway(() => {
     set_peer("timetable", :status(503))
     since = checkpoint()
-    down = run_command("")
+    down = run_command("--once")
     expect down.exit_code == 1
       and down.stdout == ""
       and down.stderr.contains("can't get the timetable")
     expect since.outgoing_calls("GET /today.json").size == 3
 
     set_peer_behavior("timetable", Behavior { body: "<html>" })
-    expect run_command("").exit_code == 1
+    expect run_command("--once").exit_code == 1
 
     twice = Document { ..document(), trains: document().trains + document().trains }
     set_peer_behavior("timetable", Behavior { body: json.encode(twice) })
-    expect run_command("") == CommandResult {
+    expect run_command("--once") == CommandResult {
       exit_code: 1,
       stderr: "connections: can't use the timetable: R 1 is listed twice\n",
     }
+  })
+}
+
+// The first line of advice on the latest board.
+fn headline(process: HostProcess) -> Text {
+  boards = process.stdout().split_text("== 2027").list()
+  boards[boards.size - 1].lines()[2]
+}
+
+test "the advice follows the express, whatever order its reports come in" {
+  with_railway(() => {
+    process = start_command("--every 1m")
+    wait(30s)
+    expect headline(process) == "HOLD Os 2 at J until 10:35 (+5 min)"
+
+    Peers.publish([report_json("R 1, standing X 09:45 09:55")])
+    wait(1m)
+    expect headline(process) == "HOLD Os 2 at J until 10:35 (+5 min)"
+
+    Peers.publish([report_json("R 1, departed X 10:01")])
+    wait(1m)
+    expect headline(process) == "RELEASE Os 2 at J, to leave at 10:30 (on time)"
+    expect process.stdout().count("== 2027") == 3
+  })
+}
+
+test "while the reports are down, a hold turns into a request to confirm, and then comes back" {
+  with_railway(() => {
+    process = start_command("")
+    wait(10s)
+    set_peer("reports", each(:status(500), :stall, :drop))
+    wait(2m)
+    expect headline(process).starts_with("HOLD")
+    wait(2m)
+    expect headline(process).starts_with("CONFIRM the position of R 1")
+
+    set_peer("reports", :ok)
+    Peers.publish([report_json("R 1, departed X 09:56 10:04")])
+    wait(1m)
+    expect headline(process).starts_with("HOLD")
+  })
+}
+
+test "whatever fails, the advice is the right hold or a request to confirm" {
+  with_railway(() => {
+    run = simulate(() => run_command("--once"))
+    for line in run.stdout.lines() {
+      expect not line.starts_with("RELEASE")
+      expect not line.starts_with("HOLD") or line == "HOLD Os 2 at J until 10:35 (+5 min)"
+    }
+
+    expect run.exit_code != 0 or run.stdout.contains("HOLD")
+  })
+}
+
+test "it stops when the timetable has run out" {
+  with_railway(() => {
+    process = start_command("--every 10m")
+    wait(55m)
+    expect process.exit_code() is none
+    expect process.wait_for_exit(10m) == 3 and process.stderr().contains("has run out")
   })
 }

@@ -101,6 +101,10 @@ pub fn Timetable.calls_at(self, train: TrainId, station: Str) -> Bool {
   @trains[train].legs.any(id => @legs[id].from == station or @legs[id].to == station)
 }
 
+pub fn Timetable.is_over(self, now: Moment) -> Bool {
+  @legs.all(leg => leg.scheduled.arrival < now)
+}
+
 fn seconds(count: u32) -> Duration { Duration.from_seconds(count) }
 
 fn legs_of(train: TrainId, entry: TrainEntry) -> List<Leg> {
