@@ -163,7 +163,7 @@ fn Plan.moves_a_feeder(self, interchange: Interchange, times: [Times]) -> Bool {
 }
 
 // The train itself, its feeders, the trains that a wait could reach, and every train that any of
-// those still has to wait for on the way. If one of them may be held itself, then also whatever
+// those may have to wait for on the way. If one of them may be held itself, then also whatever
 // that decision relies on.
 fn Plan.trains_relied_on(
   self,
@@ -181,7 +181,11 @@ fn Plan.trains_relied_on(
 
   awaited = graph.reachable(legs, id => situation.awaited_legs(id))
   var trains = Set<TrainId>()
-  for id in awaited { trains.add(table.legs[id].train) }
+  for id in awaited {
+    trains.add(table.legs[id].train)
+    if situation.rivals.get(id) is some(rivals) { trains.extend(rivals) }
+  }
+
   for earlier in @advice {
     if awaited.has(earlier.leg) { trains.extend(earlier.relies_on) }
   }

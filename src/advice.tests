@@ -140,3 +140,16 @@ test "doubt about a hold passes to the held train's own connections" {
   advice = advice_at("09:40", document, ["R 1, departed X 09:36"])
   expect advice.map(one => one.verdict) == [:confirm, :confirm]
 }
+
+test "a stale train that could have taken the feeder's track out of turn matters" {
+  trains = [
+    train("R 1", 0, "X 09:30, Y 09:35, J 09:55"),
+    train("Os 2", 8, "J 10:00, B 10:10"),
+    train("Os 7", 5, "Y 09:36, X 09:45"),
+  ]
+  document = network(trains, ["X Y"], [change("R 1", "Os 2", "J", 4)])
+  for (now, verdict) in [("09:35", Verdict.hold), ("09:36", :confirm)] {
+    texts: [Str] = ["R 1, standing X 09:25 {now}", "Os 7, standing Y 09:20"]
+    expect advice_at(now, document, texts)[0].verdict == verdict
+  }
+}

@@ -15,6 +15,10 @@ pub type Situation {
   pub readonly progress: List<Progress>,         // for each leg
   pub readonly bounds: List<Bounds>,             // for each leg
   pub readonly followers: List<List<Follower>>,  // for each leg
+
+  // For the first leg in the queue for a single track, the queuing trains that are due in already.
+  // Any of them may have gone ahead of it since it was last seen.
+  pub readonly rivals: Map<LegId, List<TrainId>> = Map(),
 }
 
 pub fn Situation.new(
@@ -105,20 +109,25 @@ fn Situation.link_stops(edit self, table: Timetable, train: Train) {
 // even out of turn. What remains of such a passage waits for no other train, so this adds no cycle.
 fn Situation.link_meetings(edit self, table: Timetable, section: Section) {
   entered = section.passages.filter(passage => @progress[passage.entry] is not :ahead)
-  var in_front = entered.map(passage => passage.exit)
-  for passage in section.passages {
-    if @progress[passage.entry] is not :ahead { continue }
-
+  queue = section.passages.filter(passage => {
     // Otherwise one train that we never heard of would stay at the head of the queue all day.
     was_passed = entered.last() is some(latest) and latest.entry > passage.entry
-    if was_passed and @is_unseen_and_over(table, table.legs[passage.entry].train) { continue }
+    is_gone = was_passed and @is_unseen_and_over(table, table.legs[passage.entry].train)
+    @progress[passage.entry] is :ahead and not is_gone
+  })
 
+  var in_front = entered.map(passage => passage.exit)
+  for passage in queue {
     for leg in in_front {
       @add_wait(passage.entry, Wait { leg, gap: section.clearance })
     }
 
     in_front = [passage.exit]
   }
+
+  first = queue.first() else return
+  due = queue.filter(passage => table.legs[passage.entry].scheduled.departure <= @now)
+  @rivals[first.entry] = due.map(passage => table.legs[passage.entry].train)
 }
 
 // A leg that has left waits for nothing.
