@@ -1,7 +1,9 @@
 // Decides which departures to hold. They're weighed in scheduled order, and each is weighed on top
 // of the holds before it, so that the advice can all be followed together.
+part advice_rules
+
 import graph
-import ./forecast { forecast }
+import ./forecast { forecast, is_settled }
 import ./situation { Situation }
 import ./timetable { Connection, Interchange, LegId, Times, Timetable, TrainId }
 
@@ -21,7 +23,7 @@ pub data Transfer {
   arrival: Moment,
   ready: Moment,
   outcome: Outcome,
-  delays: List<Delay>,  // if the wait was possible enough to follow
+  delays: List<Delay>,  // empty if no wait is needed, or if it's over the train's own limit
 }
 
 pub type Verdict = hold | release | confirm
@@ -45,9 +47,33 @@ data Trial { until: Moment, holds: List<Moment?>, times: List<Times> }
 
 // Advises on each departure that hasn't happened and is scheduled within `ahead` from now.
 pub fn Plan.new(table: Timetable, situation: Situation, ahead: Duration) -> Plan {
-  holds: List<Moment?> = List.filled(table.legs.size, none)
+  claim result.is_sound(table, situation)
+
+  // No departure that's coming up is left out, and nor is any of its feeders.
+  claim every interchange in table.interchanges {
+    if is_open(table, situation, interchange.leg, ahead) { result.covers(interchange) }
+  }
+
+  // With all the holds in place, any train that they make later is within its waiting limit, and
+  // its position isn't in doubt.
+  claim spares_trains(
+    table,
+    situation,
+    forecast(table.legs, situation.bounds, no_holds(table)),
+    result.times,
+  )
+
+  holds = no_holds(table)
   var plan = Plan { advice: [], holds, times: forecast(table.legs, situation.bounds, holds) }
-  for interchange in table.interchanges {
+  spec unheld = plan.times
+  for index, interchange in table.interchanges {
+    invariant every done in table.interchanges[..index] {
+      if is_open(table, situation, done.leg, ahead) { plan.covers(done) }
+    }
+
+    invariant plan.is_sound(table, situation)
+      and spares_trains(table, situation, unheld, plan.times)
+
     if is_open(table, situation, interchange.leg, ahead) {
       plan.advise(table, situation, interchange)
     }
@@ -55,6 +81,8 @@ pub fn Plan.new(table: Timetable, situation: Situation, ahead: Duration) -> Plan
 
   plan
 }
+
+fn no_holds(table: Timetable) -> List<Moment?> { List.filled(table.legs.size, none) }
 
 fn is_open(table: Timetable, situation: Situation, id: LegId, ahead: Duration) -> Bool {
   leg = table.legs[id]
@@ -64,15 +92,12 @@ fn is_open(table: Timetable, situation: Situation, id: LegId, ahead: Duration) -
 }
 
 fn Plan.advise(edit self, table: Timetable, situation: Situation, interchange: Interchange) {
-  var transfers = List<Transfer>(), longest: Trial? = none
-  for connection in interchange.connections {
-    (transfer, allowed) = @weigh(table, situation, interchange, connection)
-    transfers.push(transfer)
-    if allowed is some(trial) and (longest is not some(other) or trial.until > other.until) {
-      longest = trial
-    }
-  }
+  proved require @is_sound(table, situation)
+  claim @is_sound(table, situation)
+  claim spares_trains(table, situation, old @times, @times)
+  claim @covers(interchange) and every one in old @advice { @advice.has(one) }
 
+  (transfers, longest) = @weigh_all(table, situation, interchange)
   leg = interchange.leg
   relies_on = @trains_relied_on(table, situation, leg, transfers)
   var advice = Advice {
@@ -100,6 +125,33 @@ fn Plan.next_departure(self, situation: Situation, leg: LegId) -> Moment {
   max(@times[leg].departure, situation.now)
 }
 
+// Also returns the longest hold that's allowed, which serves the passengers of the shorter ones
+// too.
+fn Plan.weigh_all(
+  self,
+  table: Timetable,
+  situation: Situation,
+  interchange: Interchange,
+) -> (List<Transfer>, Trial?) {
+  proved require is_forecast(table, situation, @holds, @times)
+  claim result.0.map(transfer => transfer.connection) == interchange.connections
+  claim @is_weighed(table, situation, interchange, result.0, result.1)
+
+  var transfers = List<Transfer>(), longest: Trial? = none
+  for index, connection in interchange.connections {
+    invariant transfers.map(transfer => transfer.connection) == interchange.connections[..index]
+    invariant @is_weighed(table, situation, interchange, transfers, longest)
+
+    (transfer, allowed) = @weigh(table, situation, interchange, connection)
+    transfers.push(transfer)
+    if allowed is some(trial) and (longest is not some(other) or trial.until > other.until) {
+      longest = trial
+    }
+  }
+
+  (transfers, longest)
+}
+
 // Also returns the hold for this connection, if it needs one and may have it.
 fn Plan.weigh(
   self,
@@ -108,6 +160,14 @@ fn Plan.weigh(
   interchange: Interchange,
   connection: Connection,
 ) -> (Transfer, Trial?) {
+  proved require is_forecast(table, situation, @holds, @times)
+  claim result.0.connection == connection
+    and @describes(table, situation, interchange.leg, result.0)
+  claim (result.0.outcome is :can_wait) == (result.1 is not none)
+  claim if result.1 is some(trial) {
+    trial.is_for(result.0, @times) and @allows(table, situation, interchange, trial)
+  }
+
   leg = interchange.leg
   arrival = @times[connection.feeder].arrival
   ready = arrival + connection.transfer
@@ -121,9 +181,8 @@ fn Plan.weigh(
   holds[leg] = ready
   times = forecast(table.legs, situation.bounds, holds)
   delays = delays_between(@times, times)
-  outcome: Outcome = if delays.any(
-    delay => is_over_limit(table, delay.leg, delay.times.departure)
-  ) {
+  breaks_a_limit = delays.any(delay => is_over_limit(table, delay.leg, delay.times.departure))
+  outcome: Outcome = if breaks_a_limit {
     :over_limit
   } else if @moves_a_feeder(interchange, times) {
     :delays_a_feeder
@@ -141,6 +200,11 @@ pub fn is_over_limit(table: Timetable, id: LegId, departure: Moment) -> Bool {
 }
 
 fn delays_between(before: [Times], after: [Times]) -> List<Delay> {
+  claim every delay in result { delay.leg < after.size and delay.times == after[delay.leg] }
+  claim every id in 0..after.size {
+    id < before.size and (after[id] == before[id] or any delay in result { delay.leg == id })
+  }
+
   var delays = List<Delay>()
   for leg, times in after {
     if times != before[leg] { delays.push(Delay { leg, times }) }
@@ -172,25 +236,39 @@ fn Plan.trains_relied_on(
   leg: LegId,
   transfers: [Transfer],
 ) -> List<TrainId> {
-  var legs: List<LegId> = [leg]
-  for transfer in transfers { legs.push(transfer.connection.feeder) }
-  for transfer in transfers {
-    for delay in transfer.delays { legs.push(delay.leg) }
-    legs.append(legs_within_reach(table, situation, transfer.delays))
+  claim has_train_of(table, result, leg)
+  claim every transfer in transfers {
+    has_train_of(table, result, transfer.connection.feeder)
+      and every delay in transfer.delays { has_train_of(table, result, delay.leg) }
   }
 
-  awaited = graph.reachable(legs, id => situation.awaited_legs(id))
-  var trains = Set<TrainId>()
-  for id in awaited {
-    trains.add(table.legs[id].train)
-    if situation.rivals.get(id) is some(rivals) { trains.extend(rivals) }
+  at_stake = graph.reachable(
+    legs_at_stake(table, situation, leg, transfers),
+    id => situation.awaited_legs(id),
+  )
+  legs = at_stake.keys()
+  trains = legs.map(id => table.legs[id].train)
+  rivals = legs.filter_map(id => situation.rivals.get(id)).join([])
+  inherited =
+    @advice.filter(earlier => at_stake.has(earlier.leg)).flat_map(earlier => earlier.relies_on)
+  Set.of(trains + rivals + inherited).keys()
+}
+
+fn legs_at_stake(
+  table: Timetable,
+  situation: Situation,
+  leg: LegId,
+  transfers: [Transfer],
+) -> List<LegId> {
+  claim result.has(leg)
+  claim every transfer in transfers {
+    result.has(transfer.connection.feeder)
+      and every delay in transfer.delays { result.has(delay.leg) }
   }
 
-  for earlier in @advice {
-    if awaited.has(earlier.leg) { trains.extend(earlier.relies_on) }
-  }
-
-  trains.keys()
+  feeders = transfers.map(transfer => transfer.connection.feeder)
+  delays = transfers.flat_map(transfer => transfer.delays)
+  [leg] + feeders + delays.map(delay => delay.leg) + legs_within_reach(table, situation, delays)
 }
 
 // The legs that these delays would hold up if they were on time. The forecast may spare one only

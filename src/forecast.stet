@@ -16,6 +16,7 @@ pub type Holds = [Moment?]
 
 // The waits mustn't form a cycle, or this wouldn't end.
 pub fn forecast(legs: [Leg], bounds: [Bounds], holds: Holds) -> List<Times> {
+  require bounds.size == legs.size and holds.size == legs.size
   claim result.size == legs.size
 
   // No train leaves before its scheduled time.

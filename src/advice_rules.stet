@@ -1,0 +1,184 @@
+// What's proved of a plan.
+part of advice
+
+spec fn Plan.is_sound(self, table: Timetable, situation: Situation) -> Bool {
+  is_forecast(table, situation, @holds, @times) and every one in @advice {
+    one.leg < table.legs.size
+      and one.is_not_early(table)
+      and one.gives_transfer_time(@holds, @times)
+      and one.confirms_doubts(table, situation)
+  }
+}
+
+spec fn Plan.covers(self, interchange: Interchange) -> Bool {
+  any one in @advice {
+    one.leg == interchange.leg
+      and one.transfers.map(transfer => transfer.connection) == interchange.connections
+  }
+}
+
+spec fn is_forecast(
+  table: Timetable,
+  situation: Situation,
+  holds: [Moment?],
+  times: [Times],
+) -> Bool {
+  times.size == table.legs.size and holds.size == table.legs.size and every id, leg in table.legs {
+    id < situation.bounds.size
+      and is_settled(leg, situation.bounds[id], holds[id], times[id], times)
+  }
+}
+
+// Neither the advice nor any wait that it describes has a train leaving before its time.
+spec fn Advice.is_not_early(self, table: Timetable) -> Bool {
+  is_on_or_after_schedule(table, @leg, @departure) and every transfer in @transfers {
+    every delay in transfer.delays {
+      is_on_or_after_schedule(table, delay.leg, delay.times.departure)
+    }
+  }
+}
+
+spec fn is_on_or_after_schedule(table: Timetable, id: LegId, departure: Moment) -> Bool {
+  id < table.legs.size and departure >= table.legs[id].scheduled.departure
+}
+
+// A hold is for somebody, and is part of the forecast. Everyone who is said to make the train has
+// their whole transfer time, by the forecast with every hold in it.
+spec fn Advice.gives_transfer_time(self, holds: [Moment?], times: [Times]) -> Bool {
+  is_real_hold = @leg < holds.size
+    and holds[@leg] is some(until)
+    and until >= @departure
+    and any transfer in @transfers {
+      transfer.outcome is :can_wait and transfer.ready == @departure
+    }
+
+  (@verdict is not :hold or is_real_hold) and every transfer in @transfers {
+    transfer.is_true_to(times)
+      and (@verdict is :confirm
+        or transfer.outcome is not (:can_wait | :needs_no_wait)
+        or transfer.ready <= @departure)
+  }
+}
+
+spec fn Transfer.is_true_to(self, times: [Times]) -> Bool {
+  @connection.feeder < times.size
+    and @arrival == times[@connection.feeder].arrival
+    and @ready == @arrival + @connection.transfer
+}
+
+// There's no advice to hold or release while the train, a feeder or a train that a wait would delay
+// is in doubt.
+spec fn Advice.confirms_doubts(self, table: Timetable, situation: Situation) -> Bool {
+  @verdict is :confirm
+    or (is_trusted(table, situation, @leg) and every transfer in @transfers {
+      is_trusted(table, situation, transfer.connection.feeder)
+        and every delay in transfer.delays { is_trusted(table, situation, delay.leg) }
+    })
+}
+
+spec fn is_trusted(table: Timetable, situation: Situation, id: LegId) -> Bool {
+  id < table.legs.size
+    and table.legs[id].train < situation.positions.size
+    and situation.positions[table.legs[id].train] is :not_due | :fresh(_) | :finished(_)
+}
+
+spec fn spares_trains(
+  table: Timetable,
+  situation: Situation,
+  before: [Times],
+  after: [Times],
+) -> Bool {
+  before.size == table.legs.size
+    and after.size == table.legs.size
+    and every id in 0..table.legs.size {
+      if after[id].departure > before[id].departure {
+        is_within_limit(table, id, after[id].departure) and is_trusted(table, situation, id)
+      }
+    }
+}
+
+spec fn is_within_limit(table: Timetable, id: LegId, departure: Moment) -> Bool {
+  id < table.legs.size
+    and table.legs[id].train < table.trains.size
+    and departure - table.legs[id].scheduled.departure
+      <= table.trains[table.legs[id].train].waiting_limit
+}
+
+// ## What's known while one departure is weighed
+
+spec fn Plan.is_weighed(
+  self,
+  table: Timetable,
+  situation: Situation,
+  interchange: Interchange,
+  transfers: [Transfer],
+  longest: Trial?,
+) -> Bool {
+  (every transfer in transfers {
+    @describes(table, situation, interchange.leg, transfer)
+      and (transfer.outcome is not :can_wait
+        or (longest is some(trial) and transfer.ready <= trial.until))
+  })
+    and (longest is not some(trial)
+      or (@allows(table, situation, interchange, trial)
+        and any transfer in transfers { trial.is_for(transfer, @times) }))
+}
+
+spec fn Plan.describes(
+  self,
+  table: Timetable,
+  situation: Situation,
+  leg: LegId,
+  transfer: Transfer,
+) -> Bool {
+  leg < @times.size
+    and transfer.is_true_to(@times)
+    and (transfer.outcome is :needs_no_wait)
+      == (transfer.ready <= max(@times[leg].departure, situation.now))
+    and every delay in transfer.delays {
+      is_on_or_after_schedule(table, delay.leg, delay.times.departure)
+    }
+}
+
+// The trial is this transfer's hold, and the transfer lists every leg that it changes.
+spec fn Trial.is_for(self, transfer: Transfer, before: [Times]) -> Bool {
+  transfer.outcome is :can_wait
+    and transfer.ready == @until
+    and before.size == @times.size
+    and every id in 0..@times.size {
+      @times[id] == before[id] or any delay in transfer.delays { delay.leg == id }
+    }
+}
+
+spec fn Plan.allows(
+  self,
+  table: Timetable,
+  situation: Situation,
+  interchange: Interchange,
+  trial: Trial,
+) -> Bool {
+  is_forecast(table, situation, trial.holds, trial.times)
+    and @times.size == table.legs.size
+    and @holds.size == table.legs.size
+    and interchange.leg < table.legs.size
+    and (every id in 0..table.legs.size {
+      trial.holds[id] == (if id == interchange.leg { some(trial.until) } else { @holds[id] })
+    })
+    and (every id in 0..table.legs.size {
+      trial.times[id] == @times[id] or is_within_limit(table, id, trial.times[id].departure)
+    })
+    and (every connection in interchange.connections {
+      connection.feeder < @times.size
+        and trial.times[connection.feeder].arrival == @times[connection.feeder].arrival
+    })
+    and every one in @advice {
+      every transfer in one.transfers {
+        transfer.connection.feeder < @times.size
+          and trial.times[transfer.connection.feeder].arrival == transfer.arrival
+      }
+    }
+}
+
+spec fn has_train_of(table: Timetable, trains: [TrainId], id: LegId) -> Bool {
+  id < table.legs.size and trains.has(table.legs[id].train)
+}
