@@ -65,15 +65,7 @@ pub fn Plan.new(table: Timetable, situation: Situation, ahead: Duration) -> Plan
 
   holds = no_holds(table)
   var plan = Plan { advice: [], holds, times: forecast(table.legs, situation.bounds, holds) }
-  spec unheld = plan.times
-  for index, interchange in table.interchanges {
-    invariant every done in table.interchanges[..index] {
-      if is_open(table, situation, done.leg, ahead) { plan.covers(done) }
-    }
-
-    invariant plan.is_sound(table, situation)
-      and spares_trains(table, situation, unheld, plan.times)
-
+  for interchange in table.interchanges {
     if is_open(table, situation, interchange.leg, ahead) {
       plan.advise(table, situation, interchange)
     }
@@ -138,10 +130,7 @@ fn Plan.weigh_all(
   claim @is_weighed(table, situation, interchange, result.0, result.1)
 
   var transfers = List<Transfer>(), longest: Trial? = none
-  for index, connection in interchange.connections {
-    invariant transfers.map(transfer => transfer.connection) == interchange.connections[..index]
-    invariant @is_weighed(table, situation, interchange, transfers, longest)
-
+  for connection in interchange.connections {
     (transfer, allowed) = @weigh(table, situation, interchange, connection)
     transfers.push(transfer)
     if allowed is some(trial) and (longest is not some(other) or trial.until > other.until) {

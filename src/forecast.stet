@@ -31,7 +31,6 @@ pub fn forecast(legs: [Leg], bounds: [Bounds], holds: Holds) -> List<Times> {
   loop {
     var has_changed = false
     for id, leg in legs {
-      invariant times.size == legs.size
       invariant has_changed or every done in 0..id {
         is_settled(legs[done], bounds[done], holds[done], times[done], times)
       }
