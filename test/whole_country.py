@@ -1,0 +1,73 @@
+#!/usr/bin/env python3
+# Runs the built program on a day about as big as the Czech network's: 10,000 trains of 16 stops,
+# with every express late, and a report of everything that has happened so far.
+import datetime
+import http.server
+import json
+import os
+import subprocess
+import threading
+import time
+
+now = datetime.datetime.now(datetime.timezone.utc).replace(microsecond=0)
+trains, connections, single_track, reports = [], [], [], []
+
+
+def at(minute):
+    return (now + datetime.timedelta(minutes=minute)).isoformat()
+
+
+# It takes 90 s from one stop to the next, of which 6 are spare.
+def add_train(name, stations, start, late):
+    stops = [{"station": station, "arrival": at(start + 1.5 * i), "departure": at(start + 1.5 * i), "spare_running_seconds": 6}
+             for i, station in enumerate(stations)]
+    trains.append({"name": name, "waiting_limit_seconds": 600, "stops": stops})
+    events = [("standing", 0, min(start, 0))] if start < 30 else []
+    for i in range(len(stations)):
+        actual = start + 1.5 * i + late
+        if actual <= 0:
+            events += [("arrived", i, actual)] * (i > 0) + [("departed", i, actual)] * (i < len(stations) - 1)
+    for index, (event, i, actual) in enumerate(events):
+        is_last = index == len(events) - 1
+        reports.append({"id": str(len(reports)), "train": name, "station": stations[i], "event": event,
+                        "scheduled": stops[i]["departure"], "actual": at(actual), "seen_at": at(0 if is_last else actual)})
+
+
+for line in range(200):
+    branch = [f"B{line}-{i}" for i in range(16)]
+    main = [f"M{line}-{i}" for i in range(15)] + branch[:1]
+    single_track.append({"stations": branch, "clearance_seconds": 60})
+    for hour in range(-8, 9):
+        express, down, up = (f"{kind} {line}/{hour}" for kind in ["R", "Down", "Up"])
+        add_train(express, main, hour * 60 - 20, 4 + line % 12 if hour == 0 else 0)
+        add_train(down, branch, hour * 60 + 7, 0)
+        add_train(up, branch[::-1], hour * 60 + 32, 0)
+        connections.append({"station": branch[0], "from": express, "to": down, "transfer_seconds": 240})
+
+bodies = {
+    "/timetable": json.dumps({"trains": trains, "connections": connections, "single_track": single_track}).encode(),
+    "/reports": json.dumps({"reports": reports[::-1]}).encode(),
+}
+
+
+class Railway(http.server.BaseHTTPRequestHandler):
+    def do_GET(self):
+        self.send_response(200)
+        self.send_header("Content-Length", str(len(bodies[self.path])))
+        self.end_headers()
+        self.wfile.write(bodies[self.path])
+
+
+server = http.server.HTTPServer(("127.0.0.1", int(os.environ["PORT"])), Railway)
+threading.Thread(target=server.serve_forever, daemon=True).start()
+url = f"http://127.0.0.1:{server.server_port}"
+settings = {"TIMETABLE_URL": f"{url}/timetable", "REPORTS_URL": f"{url}/reports"}
+began = time.monotonic()
+run = subprocess.run([os.environ["PROGRAM"], "--once"], env={**os.environ, **settings}, capture_output=True, text=True, timeout=120)
+print(f"{len(trains)} trains and {len(reports)} reports took {time.monotonic() - began:.1f} s")
+assert (run.returncode, run.stderr) == (0, ""), run.stderr
+
+# Its passengers have 30 s in hand and it makes up about a minute, so an express that left up to 11
+# minutes late needs a wait within the limit of 10.
+verdicts = {line.split()[2]: line.split()[0] for line in run.stdout.splitlines() if line.startswith(("HOLD", "RELEASE", "CONFIRM"))}
+assert verdicts == {f"{line}/0": "HOLD" if 4 + line % 12 <= 11 else "RELEASE" for line in range(200)}, verdicts
