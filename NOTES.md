@@ -9,9 +9,14 @@ The spec is a brief, so these were decided without the owner.
    from the schedule, which is the stricter reading. So no hold may add to a train that's already
    past its limit.
 3. **Can a train that has finished its run be stale?** No. Its report of arriving at its last
-   station stays good, since it has no position left to confirm.
+   station doesn't age, since it has no position left to confirm.
 4. **What about cancellations?** The spec has none, so no report can cancel a train. A cancelled
    train has to be taken out of the timetable, and the command started again.
+5. **What about a train that was never reported?** It's taken to be on time until its first
+   departure is `--stale-after` in the past, and then has to be confirmed. Once its whole run
+   should be over, it's taken to have run before our reports began: it gets no advice, leaves the
+   list to confirm, and loses its turn on any single track that a later train has entered. Advice
+   that still relies on it asks to confirm.
 
 ## Rules that must always hold
 1. No forecast has a train leaving before its scheduled time.
@@ -21,3 +26,23 @@ The spec is a brief, so these were decided without the owner.
    on one.
 5. The order in which reports come makes no difference to the advice.
 6. A connection that can be held within these rules isn't given up.
+
+## Other rules
+- Departures are weighed in scheduled order, so an earlier hold has first call on a train's limit.
+- A departure with several feeders gets one verdict, and waits for the latest that the limits allow.
+- A hold is refused if it would delay a feeder of its own, or of a departure weighed before it.
+- A hold turns into a release once its time has come.
+- Trains take a single track in scheduled order, behind any that have entered it out of turn.
+  Moving a meeting to another station is never proposed.
+- A train that runs early counts as on time.
+- A train's position is its furthest report along the route. A newer report from further back makes
+  it conflicting, which has to be confirmed.
+- Of two reports of one event, the one seen later counts.
+- An arrival that wasn't reported is given the time of the train's next reported event.
+- A report is ignored, and counted on standard error, if it's malformed, matches no stop of its
+  train, was seen before it happened, or is dated over a minute ahead of our clock.
+- A timetable that contradicts itself is refused whole, as when two trains share a single track or
+  a connection is too tight on schedule. Train names must be unique.
+- If a train calls twice at a connection's station, the closest pair of calls that works is meant.
+- Printed times and delays are rounded up to the second.
+- A server's reply may have up to 256 MB.
