@@ -92,7 +92,7 @@ Proved, for any timetable and positions:
 
 Those proofs take as given what each train has to wait for. Working that out from the stops, the
 single tracks and the reports is only tested, against a minute-by-minute model on 10,000 random
-days. So is this:
+days. These are also only tested, on such days:
 
 - A connection that can be held isn't given up.
 - Advice that's given while some other train is stale is what its true position would have led to.
