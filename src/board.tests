@@ -1,9 +1,15 @@
-import ./samples { at, junction, logbook }
+import ./samples { at, change, junction, logbook, network, train }
 import ./timetable { Document }
 
-fn board_at(now: Str, document: Document, texts: [Str], station: Str? = none) -> Text {
+fn board_at(
+  now: Str,
+  document: Document,
+  texts: [Str],
+  station: Str? = none,
+  stale_after: Duration = 3m,
+) -> Text {
   table = Timetable(document)
-  situation = Situation(table, logbook(table, texts), at(now), 3m)
+  situation = Situation(table, logbook(table, texts), at(now), stale_after)
   render(table, situation, Plan(table, situation, 1h), station)
 }
 
@@ -69,4 +75,74 @@ test "a station's board leaves out other stations' departures and trains" {
 test "a fraction of a second is rounded up" {
   expect board_at("09:32", junction(), ["R 1, departed X 09:31:00.001"]).lines()[2]
     == "HOLD Os 2 at J until 10:00:01 (+1 s)"
+}
+
+// ## A feeder that's overdue
+
+fn tabor(limit: u32 = 10, transfer: u32 = 2) -> Document {
+  trains = [
+    train("R 711", 0, "Olbramovice 09:30, Tábor 09:55"),
+    train("Os 1", limit, "Tábor 09:59, Bechyně 10:20"),
+  ]
+  network(trains, [], [change("R 711", "Os 1", "Tábor", transfer)])
+}
+
+const on_its_way = "R 711, departed Olbramovice 09:30 09:58"
+const last_seen_long_ago = "R 711, departed Olbramovice 09:30 09:35"
+const waiting = "Os 1, standing Tábor 09:50 10:00"
+
+const hold_at_tabor: [Str] = [
+  "HOLD Os 1 at Tábor until 10:02 (+3 min)",
+  "  R 711 arrives at 10:00 (+5 min), and its passengers need until 10:02. Wait for them:",
+  "    Os 1 (limit 10 min): Tábor +3 min, reaches Bechyně +3 min",
+]
+
+test "a train is held for an express that hasn't come in" {
+  expect board_at("10:00", tabor(), [on_its_way, waiting]).lines()[2..5] == hold_at_tabor
+}
+
+test "the whole transfer time is counted from the time of the board" {
+  expect board_at("10:00", tabor(transfer: 4), [on_its_way, waiting]).lines()[2]
+    == "HOLD Os 1 at Tábor until 10:04 (+5 min)"
+}
+
+test "an express that's reported in keeps its reported time" {
+  arrived = "R 711, arrived Tábor 09:58 09:59"
+  expect board_at("10:00", tabor(), [on_its_way, waiting, arrived]).lines()[2..4] == [
+    "RELEASE Os 1 at Tábor, to leave at 10:00 (+1 min)",
+    "  R 711 had arrived by 09:58 (+3 min, report {arrived}), and its passengers need until 10:00. No wait is needed.",
+  ]
+}
+
+test "the wait for an overdue express has to be within the limit" {
+  refused = board_at("10:00", tabor(limit: 2), [on_its_way, waiting]).lines()
+  expect refused[2] == "RELEASE Os 1 at Tábor, to leave at 10:00 (+1 min)"
+  expect refused[3].ends_with("Don't wait: +3 min is over the limit of 2 min.")
+  expect board_at("10:00", tabor(limit: 3), [on_its_way, waiting]).lines()[2] == hold_at_tabor[0]
+}
+
+test "an overdue express that's stale is to be confirmed, and keeps its forecast" {
+  expect board_at("10:00", tabor(), [last_seen_long_ago, waiting]).lines()[2..4] == [
+    "CONFIRM the position of R 711 before deciding on Os 1 at Tábor (due out at 09:59)",
+    "  R 711 arrives at 09:55 (on time), if the reports are right.",
+  ]
+}
+
+test "trusting an old report, or the lack of one, doesn't make an overdue express on time" {
+  expect board_at("10:00", tabor(), [last_seen_long_ago, waiting], stale_after: 30m).lines()[2..5]
+    == hold_at_tabor
+  expect board_at("10:00", tabor(), [waiting], stale_after: 30m).lines()[2..5] == hold_at_tabor
+}
+
+test "an overdue express is late for its later connections too" {
+  var document = tabor()
+  document.trains[0] = train("R 711", 0, "Olbramovice 09:30, Tábor 09:55-09:57, Veselí 10:15")
+  document.trains.push(train("Os 2", 10, "Veselí 10:20, Třeboň 10:45"))
+  document.connections.push(change("R 711", "Os 2", "Veselí", 4))
+  lines = board_at("10:00", document, [on_its_way, waiting]).lines()
+  expect lines[2..5] == hold_at_tabor
+  expect lines[9..11] == [
+    "HOLD Os 2 at Veselí until 10:24 (+4 min)",
+    "  R 711 arrives at 10:20 (+5 min), and its passengers need until 10:24. Wait for them:",
+  ]
 }

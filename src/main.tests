@@ -144,6 +144,23 @@ test "the advice follows the express, whatever order its reports come in" {
   })
 }
 
+test "until the express is reported in, the hold grows, and then the limit ends it" {
+  with_railway(() => {
+    Peers.publish([report_json("R 1, departed X 09:50 10:00")])
+    process = start_command("--every 2m --stale-after 1h")
+    wait(29m)
+
+    // Each board comes a fraction of a second after its poll began, which is rounded up.
+    for until in ["10:32:01 (+2 min 1 s)", "10:34:01 (+4 min 1 s)", "10:36:01 (+6 min 1 s)"] {
+      expect headline(process) == "HOLD Os 2 at J until {until}"
+      wait(2m)
+    }
+
+    expect headline(process) == "RELEASE Os 2 at J, to leave at 10:34:01 (+4 min 1 s)"
+    expect process.stdout().contains("Don't wait: +8 min 1 s is over the limit of 8 min.")
+  })
+}
+
 test "while the reports are down, a hold turns into a request to confirm, and then comes back" {
   with_railway(() => {
     process = start_command("")
