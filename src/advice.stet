@@ -4,7 +4,7 @@ part advice_rules
 
 import graph
 import ./forecast { forecast, is_settled }
-import ./situation { Situation }
+import ./situation { Situation, is_trusted }
 import ./timetable { Connection, Interchange, LegId, Times, Timetable, TrainId }
 
 // A leg that a wait would make later, and its times then.
@@ -47,7 +47,9 @@ data Trial { until: Moment, holds: List<Moment?>, times: List<Times> }
 
 // Advises on each departure that hasn't happened and is scheduled within `ahead` from now.
 pub fn Plan.new(table: Timetable, situation: Situation, ahead: Duration) -> Plan {
+  proved require situation.awaits_feeders(table)
   claim result.is_sound(table, situation)
+  claim every one in result.advice { one.assumes_no_past_arrival(situation) }
 
   // No departure that's coming up is left out, and nor is any of its feeders.
   claim every interchange in table.interchanges {

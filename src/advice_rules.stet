@@ -66,6 +66,15 @@ spec fn Transfer.is_true_to(self, times: [Times]) -> Bool {
     and @ready == @arrival + @connection.transfer
 }
 
+// Advice to hold or release counts transfer time from the past only if a report has the feeder in.
+spec fn Advice.assumes_no_past_arrival(self, situation: Situation) -> Bool {
+  @verdict is :confirm or every transfer in @transfers {
+    feeder = transfer.connection.feeder
+    transfer.arrival >= situation.now
+      or (feeder < situation.progress.size and situation.progress[feeder] is :done(_))
+  }
+}
+
 // There's no advice to hold or release while the train, a feeder or a train that a wait would delay
 // is in doubt.
 spec fn Advice.confirms_doubts(self, table: Timetable, situation: Situation) -> Bool {
@@ -74,12 +83,6 @@ spec fn Advice.confirms_doubts(self, table: Timetable, situation: Situation) -> 
       is_trusted(table, situation, transfer.connection.feeder)
         and every delay in transfer.delays { is_trusted(table, situation, delay.leg) }
     })
-}
-
-spec fn is_trusted(table: Timetable, situation: Situation, id: LegId) -> Bool {
-  id < table.legs.size
-    and table.legs[id].train < situation.positions.size
-    and situation.positions[table.legs[id].train] is :not_due | :fresh(_) | :finished(_)
 }
 
 spec fn spares_trains(

@@ -131,7 +131,15 @@ fn Railway.document(self) -> Document {
 // Each train has run a fixed number of minutes late so far, with no regard for the others. So
 // trains often take a single track out of turn.
 
-data Day { railway: Railway, now: Int, late: List<Int> }
+data Day {
+  railway: Railway,
+  now: Int,
+  late: List<Int>,       // for each train
+  last_seen: List<Int>,  // for each train, or `unseen`
+}
+
+// Reports begin at minute 0.
+const unseen = -1
 
 fn random_day(edit rng: random.Rng) -> Day {
   railway = random_railway(edit rng)
@@ -140,15 +148,24 @@ fn random_day(edit rng: random.Rng) -> Day {
     late.push(if rng.below(2) == 0 { 0 } else { rng.below(20) })
   }
 
-  Day { railway, now: 25 + rng.below(30), late }
+  now = 25 + rng.below(30)
+  Day { railway, now, late, last_seen: late.map(_ => now) }
 }
 
-// The program's plan, when each train was last seen at the given minute.
-fn Day.plan(self, last_seen: [Int]) -> Plan {
-  table = Timetable(@railway.document())
-  var book = Logbook()
+// Most trains were last seen a while ago, and some never.
+fn random_day_with_old_reports(edit rng: random.Rng) -> Day {
+  var day = random_day(edit rng)
+  for edit seen in day.last_seen {
+    seen = if rng.below(8) == 0 { unseen } else { day.now - rng.below(10) }
+  }
+
+  day
+}
+
+fn Day.reports(self) -> List<Report> {
+  var reports = List<Report>()
   for hop in @railway.hops {
-    (late, seen) = (@late[hop.train], last_seen[hop.train])
+    (late, seen) = (@late[hop.train], @last_seen[hop.train])
     var events: List<(Event, Int, Int, Int)> = [
       (:departed, hop.from, hop.departs, hop.departs + late),
       (:arrived, hop.to, hop.arrives, hop.arrives + late),
@@ -156,7 +173,7 @@ fn Day.plan(self, last_seen: [Int]) -> Plan {
     if hop.index == 0 { events.push((:standing, hop.from, hop.departs, 0)) }
     for (event, station, scheduled, actual) in events {
       if actual > seen { continue }
-      report = Report {
+      reports.push(Report {
         id: "r",
         train: "T{hop.train}",
         station: "S{station}",
@@ -164,38 +181,45 @@ fn Day.plan(self, last_seen: [Int]) -> Plan {
         scheduled: moment(scheduled),
         actual: moment(actual),
         seen_at: moment(seen),
-      }
-
-      book.record(table, report, moment(@now))
+      })
     }
   }
 
-  Plan(table, Situation(table, book, moment(@now), 3m), 24h)
+  reports
+}
+
+// The program's plan.
+fn Day.plan(self, reports: [Report], stale_after: Duration = 3m) -> Plan {
+  table = Timetable(@railway.document())
+  var book = Logbook()
+  for report in reports { book.record(table, report, moment(@now)) }
+  Plan(table, Situation(table, book, moment(@now), stale_after), 24h)
 }
 
 // ## The model
 
-// When each hop leaves and arrives.
+// When each hop leaves and arrives, if every train's position is trusted.
 fn Day.play(self, holds: Map<Int, Int>) -> List<(Int, Int)> {
   hops = @railway.hops
   var runs: List<(Int, Int)?> = List.filled(hops.size, none)
   for id, hop in hops {
     (left, arrived) = (hop.departs + @late[hop.train], hop.arrives + @late[hop.train])
-    if arrived <= @now {
+    if arrived <= @last_seen[hop.train] {
       runs[id] = (left, arrived)
-    } else if left <= @now {
-      runs[id] = (left, max(max(@now, hop.arrives), arrived - hop.spare))
+    } else if left <= @last_seen[hop.train] {
+      runs[id] = (left, @unreported_arrival(id, left))
     }
   }
 
-  var minute = @now
+  var minute = 0
   while runs.any(run => run is none) {
     for id, hop in hops {
       if runs[id] is none
           and minute >= hop.departs
+          and minute >= @last_seen[hop.train]
           and minute >= (holds.get(id) else 0)
           and @may_go(id, minute, runs) {
-        runs[id] = (minute, max(hop.arrives, minute + hop.arrives - hop.departs - hop.spare))
+        runs[id] = (minute, @unreported_arrival(id, minute))
       }
     }
 
@@ -203,6 +227,14 @@ fn Day.play(self, holds: Map<Int, Int>) -> List<(Int, Int)> {
   }
 
   runs.filter_map(run => run)
+}
+
+// It comes after the train was last seen, and where passengers change from it, not before now.
+fn Day.unreported_arrival(self, id: Size, left: Int) -> Int {
+  hop = @railway.hops[id]
+  is_feeder = @railway.changes.any(change => change.from == id)
+  earliest = if is_feeder { @now } else { @last_seen[hop.train] }
+  max(max(earliest, hop.arrives), left + hop.arrives - hop.departs - hop.spare)
 }
 
 fn Day.may_go(self, id: Size, minute: Int, runs: [(Int, Int)?]) -> Bool {
@@ -226,11 +258,11 @@ fn Day.holds(self) -> Map<Int, Int> {
   var holds = Map<Int, Int>()
   for id, hop in @railway.hops {
     changes = @railway.changes.filter(change => change.to == id)
-    if changes.is_empty() or hop.departs + @late[hop.train] <= @now { continue }
+    if changes.is_empty() or hop.departs + @late[hop.train] <= @last_seen[hop.train] { continue }
 
     before = @play(holds)
     for ready in changes.map(change => before[change.from].1 + change.transfer).sorted() {
-      if ready <= before[id].0 { continue }
+      if ready <= max(before[id].0, @now) { continue }
       var trial = holds
       trial[id] = ready
       var is_allowed = true
@@ -250,13 +282,14 @@ fn Day.holds(self) -> Map<Int, Int> {
 
 // ## Tests
 
-test "with fresh reports, the holds and the forecast are the model's" {
+test "while every position is trusted, the holds and the forecast are the model's" {
   set_time_limit(120s)
+  has_old_reports = each(false, true)
   var hold_count = 0, refusal_count = 0
   for seed in 0..10_000 {
     var rng = random.new(u64(seed))
-    day = random_day(edit rng)
-    plan = day.plan(day.late.map(_ => day.now))
+    day = if has_old_reports { random_day_with_old_reports(edit rng) } else { random_day(edit rng) }
+    plan = day.plan(day.reports(), stale_after: if has_old_reports { 1h } else { 3m })
     holds = day.holds()
     expect plan.advice.filter(one => one.verdict is :hold).map(one => (Int(one.leg), one.departure))
       == holds.map((id, until) => (id, moment(until)))
@@ -276,14 +309,18 @@ test "with fresh reports, the holds and the forecast are the model's" {
 
 test "advice that's given despite a stale train is what its true position would have led to" {
   set_time_limit(120s)
+  others_are_older = each(false, true)
   var given_count = 0
   for seed in 0..10_000 {
     var rng = random.new(u64(seed))
-    day = random_day(edit rng)
-    var last_seen = day.late.map(_ => day.now)
-    informed = day.plan(last_seen)
-    last_seen[rng.below(last_seen.size)] -= 4 + rng.below(15)
-    for one in day.plan(last_seen).advice {
+    var day = random_day(edit rng)
+    if others_are_older {
+      for edit seen in day.last_seen { seen -= rng.below(4) }
+    }
+
+    informed = day.plan(day.reports())
+    day.last_seen[rng.below(day.last_seen.size)] -= 4 + rng.below(15)
+    for one in day.plan(day.reports()).advice {
       if one.verdict is :confirm { continue }
       right = informed.advice.first_where(other => other.leg == one.leg) else panic("it had left")
       expect (seed, one.verdict, one.departure, one.transfers)
@@ -293,4 +330,29 @@ test "advice that's given despite a stale train is what its true position would 
   }
 
   expect given_count > 1000
+}
+
+test "whichever reports are old or lost, advice counts from a past arrival only if the train was in" {
+  set_time_limit(120s)
+  var past_count = 0
+  for seed in 0..10_000 {
+    var rng = random.new(u64(seed))
+    day = random_day_with_old_reports(edit rng)
+    var reports = List<Report>()
+    for report in day.reports() {
+      if rng.below(4) > 0 { reports.push(report) }
+    }
+
+    plan = day.plan(reports, stale_after: 1m * (1 + rng.below(30)))
+    for one in plan.advice.filter(one => one.verdict is not :confirm) {
+      for transfer in one.transfers.filter(transfer => transfer.arrival < moment(day.now)) {
+        hop = day.railway.hops[transfer.connection.feeder]
+        came_in = hop.arrives + day.late[hop.train]
+        expect came_in <= day.last_seen[hop.train] and moment(came_in) <= transfer.arrival
+        past_count += 1
+      }
+    }
+  }
+
+  expect past_count > 1000
 }

@@ -27,6 +27,8 @@ pub fn Situation.new(
   now: Moment,
   stale_after: Duration,
 ) -> Situation {
+  claim result.awaits_feeders(table)
+
   var situation = Situation {
     now,
     positions: table.trains.map(train => book.position(table, train, now, stale_after)),
@@ -43,6 +45,25 @@ pub fn Situation.new(
   for section in table.sections { situation.link_meetings(table, section) }
 
   situation
+}
+
+// No trusted feeder can be forecast to have come in before now, unless a report has it in.
+pub spec fn Situation.awaits_feeders(self, table: Timetable) -> Bool {
+  every interchange in table.interchanges {
+    every connection in interchange.connections {
+      id = connection.feeder
+      if is_trusted(table, self, id) {
+        (id < @progress.size and @progress[id] is :done(_))
+          or (id < @bounds.size and @bounds[id].earliest.arrival >= @now)
+      }
+    }
+  }
+}
+
+pub spec fn is_trusted(table: Timetable, situation: Situation, id: LegId) -> Bool {
+  id < table.legs.size
+    and table.legs[id].train < situation.positions.size
+    and situation.positions[table.legs[id].train] is :not_due | :fresh(_) | :finished(_)
 }
 
 // Whether the train was never reported, and should have finished by now. Most likely it ran before
