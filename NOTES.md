@@ -26,6 +26,8 @@ The spec is a brief, so these were decided without the owner.
    on one.
 5. The order in which reports come makes no difference to the advice.
 6. A connection that can be held within these rules isn't given up.
+7. Advice to hold or release never counts transfer time from an arrival that lies in the past and
+   that no report bears out.
 
 ## Other rules
 - Departures are weighed in scheduled order, so an earlier hold has first call on a train's limit.

@@ -14,6 +14,20 @@ CONFIRM, with the delays that would follow and the reports that it relied on. Ti
         R 711: left Olbramovice at 13:44 (report a17, as of 13:46)
         Os 28406: no report yet, so taken to be ready at its first station
 
+## When a feeder is overdue
+
+The reports can't say whether a train has come in since it was last seen. So a feeder is taken to
+reach the connection's station no earlier than the time of the board, unless that arrival or a later
+event of its run has been reported. All else follows as from any late arrival: the hold, the limits,
+the spread, and the feeder's own later stops, meetings and connections.
+
+Until the arrival is reported, the hold therefore grows at each poll, and may turn into a release
+for the waiting limit, even if the feeder has in fact come in.
+
+The rule covers every feeder whose position is trusted, including one that has no report and isn't
+missed yet. A train that has to be confirmed, and an arrival that no connection starts from, are
+forecast from the reports alone, so they can still be put in the past.
+
 ## Running it
 
 Build it, and try it on a made-up railway:
@@ -84,6 +98,8 @@ Proved, for any timetable and positions:
 - No forecast, advice or described wait has a train leaving before its scheduled time.
 - Every hold is for a feeder's passengers. Everyone who is said to make the train has their full
   transfer time, in the forecast that includes all the holds.
+- A hold or a release never counts transfer time from before the time of the board, unless the
+  feeder is marked as having come in. That only a report marks it so is tested, below.
 - Any departure that the holds make later, alone or together, is within its train's waiting limit.
 - A departure gets a request to confirm if the position of its train, a feeder or a train that a
   wait would delay is stale, missing or conflicting. Every stale train is on the list to confirm.
@@ -92,9 +108,10 @@ Proved, for any timetable and positions:
 
 Those proofs take as given what each train has to wait for. Working that out from the stops, the
 single tracks and the reports is only tested, against a minute-by-minute model on 10,000 random
-days. These are also only tested, on such days:
+days, each with up-to-date reports and with old ones. These are also only tested, on such days:
 
 - A connection that can be held isn't given up.
+- Whichever reports are lost, a past arrival that a hold or a release counts on had really happened.
 - Advice that's given while some other train is stale is what its true position would have led to.
 
 Reading the timetable, matching reports to it in any order, the wording, and polling through

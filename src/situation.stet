@@ -43,6 +43,7 @@ pub fn Situation.new(
   }
 
   for section in table.sections { situation.link_meetings(table, section) }
+  situation.await_feeders(table)
 
   situation
 }
@@ -116,6 +117,23 @@ fn Situation.apply_reports(edit self, book: Logbook, train: Train) {
 
     @bounds[id] = Bounds { earliest, has_arrived: arrival is not none }
     next = book.find(id, :standing) else departure
+  }
+}
+
+// The reports can't say whether a feeder has come in since it was last seen, so it's taken to be
+// still on its way. One that's in doubt is left as reported, since it has to be confirmed anyway.
+fn Situation.await_feeders(edit self, table: Timetable) {
+  claim @awaits_feeders(table)
+
+  for interchange in table.interchanges {
+    for connection in interchange.connections {
+      id = connection.feeder
+      if @progress[id] is :done(_) or @positions[table.legs[id].train].needs_confirming() {
+        continue
+      }
+
+      @bounds[id].earliest.arrival = max(@bounds[id].earliest.arrival, @now)
+    }
   }
 }
 

@@ -1,4 +1,4 @@
-import ./samples { at, logbook, network, times, train }
+import ./samples { at, change, logbook, network, times, train }
 import ./timetable { Document }
 
 fn forecast_at(now: Str, document: Document, texts: [Str]) -> List<Times> {
@@ -45,6 +45,33 @@ test "an arrival keeps its reported time, or else takes that of the next report"
     == at("10:12")
   expect forecast_at("10:16", stopping_train(), [left])
     == [times("10:16", "10:16"), times("10:16", "10:23")]
+}
+
+// Passengers change from Os 1 at B, but not at C.
+fn feeding_train() -> Document {
+  trains = stopping_train().trains + [train("Os 2", 5, "B 10:12, D 10:40")]
+  network(trains, [], [change("Os 1", "Os 2", "B", 2)])
+}
+
+test "a feeder isn't in before now, even if the train that it feeds has gone" {
+  texts: [Str] = ["Os 1, departed A 10:00 10:16", "Os 2, departed B 10:12"]
+  legs = forecast_at("10:18", feeding_train(), texts)
+  expect legs[0] == times("10:00", "10:18") and legs[2] == times("10:19", "10:26")
+}
+
+test "a later event bears out a feeder's arrival, and one that feeds nothing may be in the past" {
+  expect forecast_at("10:18", feeding_train(), ["Os 1, standing B 10:12 10:16"])[0].arrival
+    == at("10:12")
+  legs = forecast_at("10:26", feeding_train(), ["Os 1, departed B 10:13 10:24"])
+  expect legs[0].arrival == at("10:13") and legs[2].arrival == at("10:24")
+}
+
+test "a feeder that's stale, missing or conflicting is forecast by its reports alone" {
+  expect forecast_at("10:18", feeding_train(), ["Os 1, departed A 10:00 10:14"])[0].arrival
+    == at("10:14")
+  expect forecast_at("10:18", feeding_train(), [])[0].arrival == at("10:10")
+  conflicting: [Str] = ["Os 1, departed A 10:00 10:16", "Os 1, standing A 09:55 10:17"]
+  expect forecast_at("10:18", feeding_train(), conflicting)[0].arrival == at("10:16")
 }
 
 // Os 2 meets Os 1 at B and Os 3 at A.
