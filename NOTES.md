@@ -1,22 +1,7 @@
 # Notes
 
 ## Open questions
-The spec is a brief, so these were decided without the owner.
-
-1. **Which servers?** It names none, so the command reads two JSON formats of its own, which
-   README.md gives. A real feed needs an adapter.
-2. **Is a waiting limit on the whole delay, or on what a hold adds?** On the whole delay, counted
-   from the schedule, which is the stricter reading. So no hold may add to a train that's already
-   past its limit.
-3. **Can a train that has finished its run be stale?** No. Its report of arriving at its last
-   station doesn't age, since it has no position left to confirm.
-4. **What about cancellations?** The spec has none, so no report can cancel a train. A cancelled
-   train has to be taken out of the timetable, and the command started again.
-5. **What about a train that was never reported?** It's taken to be on time until its first
-   departure is `--stale-after` in the past, and then has to be confirmed. Once its whole run
-   should be over, it's taken to have run before our reports began: it gets no advice, leaves the
-   list to confirm, and loses its turn on any single track that a later train has entered. Advice
-   that still relies on it asks to confirm.
+None.
 
 ## Rules that must always hold
 1. No forecast has a train leaving before its scheduled time.
@@ -30,6 +15,17 @@ The spec is a brief, so these were decided without the owner.
    that no report bears out.
 
 ## Other rules
+- The command reads only the two JSON formats in README.md. A real feed needs an adapter.
+- A waiting limit is on a train's whole delay, so no hold may add to one that's already past it.
+- A train that has finished its run is never stale: its report of arriving at its last station
+  doesn't age.
+- No report can cancel a train. A cancelled train has to be taken out of the timetable, and the
+  command started again.
+- A train that was never reported is taken to be on time until its first departure is
+  `--stale-after` in the past, except as an overdue feeder, and then has to be confirmed. Once its
+  whole run should be over too, it's taken to have run before our reports began: it gets no advice,
+  leaves the list to confirm, and loses its turn on any single track that a later train has entered.
+  Advice that still relies on it asks to confirm.
 - Departures are weighed in scheduled order, so an earlier hold has first call on a train's limit.
 - A departure with several feeders gets one verdict, and waits for the latest that the limits allow.
 - A hold is refused if it would delay a feeder of its own, or of a departure weighed before it.
