@@ -1,7 +1,10 @@
 # Notes
 
 ## Open questions
-None.
+1. **Should a connection with a transfer time of 0 wait for an overdue feeder?** The feeder is taken
+   to arrive at the time of the board, so its passengers are ready at once, and a train that's due
+   out is released with "No wait is needed". Likewise, a hold for a transfer that's shorter than
+   `--every` runs out before the next board extends it. Both follow from the rule as it was given.
 
 ## Rules that must always hold
 1. No forecast has a train leaving before its scheduled time.

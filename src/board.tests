@@ -106,6 +106,13 @@ test "the whole transfer time is counted from the time of the board" {
     == "HOLD Os 1 at Tábor until 10:04 (+5 min)"
 }
 
+test "with no transfer time, an overdue express needs no wait" {
+  expect board_at("10:00", tabor(transfer: 0), [on_its_way, waiting]).lines()[2..4] == [
+    "RELEASE Os 1 at Tábor, to leave at 10:00 (+1 min)",
+    "  R 711 arrives at 10:00 (+5 min), and its passengers need until 10:00. No wait is needed.",
+  ]
+}
+
 test "an express that's reported in keeps its reported time" {
   arrived = "R 711, arrived Tábor 09:58 09:59"
   expect board_at("10:00", tabor(), [on_its_way, waiting, arrived]).lines()[2..4] == [
