@@ -99,7 +99,7 @@ Proved, for any timetable and positions:
 - Every hold is for a feeder's passengers. Everyone who is said to make the train has their full
   transfer time, in the forecast that includes all the holds.
 - A hold or a release never counts transfer time from before the time of the board, unless the
-  feeder is marked as having come in. That only a report marks it so is tested, below.
+  feeder was found to have come in. Finding that in the reports is only tested.
 - Any departure that the holds make later, alone or together, is within its train's waiting limit.
 - A departure gets a request to confirm if the position of its train, a feeder or a train that a
   wait would delay is stale, missing or conflicting. Every stale train is on the list to confirm.
