@@ -44,6 +44,8 @@
   train, was seen before it happened, or is dated over a minute ahead of our clock.
 - A timetable that contradicts itself is refused whole, as when two trains share a single track or
   a connection is too tight on schedule. Train names must be unique.
+- A train may start, finish or turn back at a halt, or leave it by another single track. Any other
+  line that branches off there needs the halt to be made an end.
 - If a train calls twice at a connection's station, the closest pair of calls that works is meant.
 - Printed times and delays are rounded up to the second.
 - A server's reply may have up to 256 MB.

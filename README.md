@@ -75,6 +75,7 @@ or setting, and with 3 when the timetable has run out.
   if left out.
 - A single track runs from one passing place to the next, with any halts between, and takes one
   train at a time. A train that uses it must list both ends as stops, even if it runs through.
+  The timetable is refused if a train gets to or from a halt without listing the end that it passes.
 
 `REPORTS_URL` is polled:
 

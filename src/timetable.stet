@@ -38,6 +38,7 @@ pub data SectionEntry { stations: List<Name>, clearance_seconds: u32 }
 // Positions in a Timetable's lists.
 pub type TrainId = Size
 pub type LegId = Size
+pub type SectionId = Size
 
 pub data Times { departure: Moment, arrival: Moment }
 
@@ -70,6 +71,7 @@ pub type Timetable {
   pub readonly legs: List<Leg>,                  // in order of scheduled departure
   pub readonly interchanges: List<Interchange>,  // in the order of their legs
   pub readonly sections: List<Section>,
+  pub readonly section_of: List<SectionId?>,  // for each leg, the single track that it's on
   train_ids: Map<Text, TrainId>,
 }
 
@@ -77,7 +79,15 @@ pub type Timetable {
 pub data Invalid { reason: Text }
 
 pub fn Timetable.new(document: Document) -> Timetable {
-  var table = Timetable { trains: [], legs: [], interchanges: [], sections: [], train_ids: Map() }
+  var table = Timetable {
+    trains: [],
+    legs: [],
+    interchanges: [],
+    sections: [],
+    section_of: [],
+    train_ids: Map(),
+  }
+
   for id, entry in document.trains {
     if table.train_ids.has(entry.name) { fail Invalid { reason: "{entry.name} is listed twice" } }
     table.train_ids[entry.name] = id
@@ -91,7 +101,10 @@ pub fn Timetable.new(document: Document) -> Timetable {
   for id, leg in table.legs { table.trains[leg.train].legs.push(id) }
 
   table.interchanges = interchanges_of(table, document.connections)
-  table.sections = sections_of(table, document.single_track)
+  (sections, section_of) = sections_of(table, document.single_track)
+  check_ends(table, document.single_track, section_of)
+  table.sections = sections
+  table.section_of = section_of
   table
 }
 
@@ -187,15 +200,17 @@ fn bad_connection(entry: ConnectionEntry, problem: Str) -> Invalid {
   Invalid { reason: "the connection from {entry.from} to {entry.to} at {entry.station} {problem}" }
 }
 
-fn sections_of(table: Timetable, entries: [SectionEntry]) -> List<Section> {
+// Also returns the section that each leg is on.
+fn sections_of(table: Timetable, entries: [SectionEntry]) -> (List<Section>, List<SectionId?>) {
   var legs_from = Map<Text, List<LegId>>()
   for id, leg in table.legs {
     legs_from.get_or_insert(leg.from, []).push(id)
     _ = legs_from.get_or_insert(leg.to, [])
   }
 
-  var sections = List<Section>(), is_on_single_track = List.filled(table.legs.size, false)
-  for entry in entries {
+  var sections = List<Section>()
+  var section_of: List<SectionId?> = List.filled(table.legs.size, none)
+  for index, entry in entries {
     stations = Set.of(entry.stations)
     if stations.size < 2 {
       fail Invalid { reason: "a single track needs at least two stations" }
@@ -209,7 +224,7 @@ fn sections_of(table: Timetable, entries: [SectionEntry]) -> List<Section> {
     }
 
     for id in inside {
-      if replace(edit is_on_single_track[id], true) {
+      if replace(edit section_of[id], index) is not none {
         leg = table.legs[id]
         fail Invalid { reason: "{leg.from} to {leg.to} is on two single tracks" }
       }
@@ -224,7 +239,23 @@ fn sections_of(table: Timetable, entries: [SectionEntry]) -> List<Section> {
     sections.push(section)
   }
 
-  sections
+  (sections, section_of)
+}
+
+// Only single track leads to a halt. So a leg that gets there from outside has run past an end, and
+// nothing says when, which leaves no way to fit it into the meetings.
+fn check_ends(table: Timetable, entries: [SectionEntry], section_of: [SectionId?]) {
+  var halts = Set<Text>()
+  for entry in entries { halts.extend(entry.stations[1..entry.stations.size - 1]) }
+
+  for id, leg in table.legs {
+    if section_of[id] is none and (halts.has(leg.from) or halts.has(leg.to)) {
+      name = table.trains[leg.train].name
+      fail Invalid {
+        reason: "{name} runs from {leg.from} to {leg.to} past an end of a single track that it doesn't list",
+      }
+    }
+  }
 }
 
 // A train that stops between the ends of a section keeps the track while it stands there.

@@ -83,6 +83,31 @@ test "a single track that can't be worked as written is refused" {
   expect refusal(network([down, train("Os 2", 5, "B 10:26, A 10:35")], ["A H B"])) == "accepted"
 }
 
+test "a train that calls at a halt can't leave out an end of its single track" {
+  local = train("Os 1", 5, "A 09:00, H 09:05, B 09:10, K 09:15, C 09:20")
+  for (route, run) in [
+    ("X 10:00, H 10:10, B 10:20", "X to H"),
+    ("A 10:00, H 10:10, Y 10:20", "H to Y"),
+    ("X 10:00, H 10:10, Y 10:20", "X to H"),
+    ("A 10:00, H 10:10, K 10:20, C 10:30", "H to K"),
+    ("A 10:00, K 10:20", "A to K"),
+  ] {
+    expect refusal(network([local, train("R 2", 5, route)], ["A H B", "B K C"]))
+      == "R 2 runs from {run} past an end of a single track that it doesn't list"
+  }
+}
+
+test "a train may start, finish or turn back at a halt, or leave it by another single track" {
+  others = [train("Os 1", 5, "A 09:00, H 09:05, B 09:10"), train("Os 2", 5, "H 09:20, D 09:30")]
+  route = each(
+    "H 10:00, B 10:10, Y 10:20",
+    "X 10:00, A 10:10, H 10:20",
+    "A 10:00, H 10:10, A 10:20",
+    "A 10:00, H 10:10, D 10:20",
+  )
+  expect refusal(network(others + [train("R 3", 5, route)], ["A H B", "H D"])) == "accepted"
+}
+
 fn junction(connections: List<ConnectionEntry>) -> Document {
   trains = [
     train("R 1", 0, "X 09:00, J 09:30, Y 09:40, J 09:56"),
