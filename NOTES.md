@@ -5,6 +5,10 @@
    to arrive at the time of the board, so its passengers are ready at once, and a train that's due
    out is released with "No wait is needed". Likewise, a hold for a transfer that's shorter than
    `--every` runs out before the next board extends it. Both follow from the rule as it was given.
+2. **Should a train that only seems to skip an end of a single track be refused?** If it calls at no
+   halt, the timetable can't show whether it takes that track or another line. So it gets a warning
+   at most, and no hold is weighed against its limit there. To be sure, the timetable would have to
+   name the line that each run takes.
 
 ## Rules that must always hold
 1. No forecast has a train leaving before its scheduled time.
@@ -16,6 +20,7 @@
 6. A connection that can be held within these rules isn't given up.
 7. Advice to hold or release never counts transfer time from an arrival that lies in the past and
    that no report bears out.
+8. A train whose stops put it on a single track is never left out of the meetings there.
 
 ## Other rules
 - The command reads only the two JSON formats in README.md. A real feed needs an adapter.

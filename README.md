@@ -76,6 +76,9 @@ or setting, and with 3 when the timetable has run out.
 - A single track runs from one passing place to the next, with any halts between, and takes one
   train at a time. A train that uses it must list both ends as stops, even if it runs through.
   The timetable is refused if a train gets to or from a halt without listing the end that it passes.
+- A train that skips an end and calls at no halt may be on another line, so it meets no trains
+  there. If some other train takes a single track between the same two stations, the command warns
+  of that on standard error as it starts. Otherwise it can't tell.
 
 `REPORTS_URL` is polled:
 

@@ -6,6 +6,7 @@ import system { unquoted_line }
 import tasks
 import ./advice { Plan }
 import ./board
+import ./bypass
 import ./reports { Logbook, Report }
 import ./servers { Servers }
 import ./situation { Situation }
@@ -39,6 +40,10 @@ fn main() -> u8 {
   if options.station is some(name)
       and not table.legs.any(leg => leg.from == name or leg.to == name) {
     return io.report(2, "connections: no train in the timetable calls at {name}")
+  }
+
+  for suspect in bypass.find_all(table) {
+    Log.line("connections: {unquoted_line(suspect.warning(table))}")
   }
 
   watch(sources, table, options)

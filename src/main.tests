@@ -121,6 +121,20 @@ test "without a timetable that it can use, it gives no advice" {
   })
 }
 
+test "it warns of a train that seems to skip an end of a single track, and still advises" {
+  with_railway(() => {
+    var skipping = document()
+    skipping.trains[2] = train("Os 3", 10, "B 10:43, J 10:53, X 11:30")
+    skipping.trains.push(train("R 4", 0, "X 10:10, B 10:50"))
+    set_peer_behavior("timetable", Behavior { body: json.encode(skipping) })
+    run = run_command("--once")
+    expect run.exit_code == 0 and run.stdout.contains("HOLD Os 2 at J until 10:35")
+    expect run.stderr
+      == "connections: R 4 meets no trains between X and B, where Os 3 takes a single track. "
+        + "If it takes that track too, list both ends as its stops.\n"
+  })
+}
+
 // The first line of advice on the latest board.
 fn headline(process: HostProcess) -> Text {
   boards = process.stdout().split_text("== 2027").list()
