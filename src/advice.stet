@@ -73,6 +73,12 @@ pub fn Plan.new(table: Timetable, situation: Situation, ahead: Duration) -> Plan
     }
   }
 
+  for index in 0..plan.advice.size {
+    if plan.advice[index].verdict is :release {
+      plan.allow_for_later_holds(table, situation, index)
+    }
+  }
+
   plan
 }
 
@@ -112,6 +118,27 @@ fn Plan.advise(edit self, table: Timetable, situation: Situation, interchange: I
   }
 
   @advice.push(advice)
+}
+
+// A released train may be queuing for a single track that another has taken out of turn. If that
+// one is held at a halt, it was weighed afterwards, and the release's time depends on its advice.
+fn Plan.allow_for_later_holds(edit self, table: Timetable, situation: Situation, index: Size) {
+  proved require @is_sound(table, situation)
+  proved require index < @advice.size and @advice[index].verdict is :release
+  claim @is_sound(table, situation)
+
+  leg = @advice[index].leg
+  awaited = graph.reachable([leg], id => situation.awaited_legs(id))
+  inherited =
+    @advice[index + 1..].filter(later => awaited.has(later.leg)).flat_map(later => later.relies_on)
+  departure = @next_departure(situation, leg)
+
+  edit advice = @advice[index]
+  advice.departure = max(advice.departure, departure)
+  for train in inherited { advice.relies_on.push_unique(train) }
+  if inherited.any(train => situation.positions[train].needs_confirming()) {
+    advice.verdict = :confirm
+  }
 }
 
 // A train that's still there can't leave in the past.

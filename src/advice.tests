@@ -1,5 +1,5 @@
 import ./samples { at, change, junction, logbook, network, times, train }
-import ./timetable { Document }
+import ./timetable { ConnectionEntry, Document }
 
 fn advice_at(now: Str, document: Document, texts: [Str]) -> List<Advice> {
   table = Timetable(document)
@@ -101,6 +101,30 @@ test "a train isn't held for a feeder that it's keeping off the single track" {
   advice =
     advice_at("10:13", document, ["Os 1, standing A 09:55 10:13", "Os 2, departed B 10:12"])[0]
   expect advice.verdict == :release and advice.outcomes() == [:delays_a_feeder]
+}
+
+test "a release allows for a hold on the train that went ahead of it, or for doubt about one" {
+  trains = [
+    train("R 1", 0, "X 09:30, A 09:55"),
+    train("Os 2", 60, "A 10:00, H 10:05, B 10:10"),
+    train("Os 3", 60, "B 10:12, H 10:17, A 10:22"),
+    train("Os 4", 0, "D 10:00, H 10:15"),
+  ]
+  changes: List<ConnectionEntry> = [change("R 1", "Os 2", "A", 2), change("Os 4", "Os 3", "H", 2)]
+  document = network(trains, ["A H B", "H D"], changes)
+  texts: List<Str> = [
+    "R 1, arrived A 09:55",
+    "Os 2, standing A 09:55 10:13",
+    "Os 3, departed B 10:12",
+  ]
+
+  held = advice_at("10:13", document, texts + ["Os 4, departed D 10:04 10:13"])
+  expect held.map(one => (one.verdict, one.departure))
+    == [(:release, at("10:27")), (:hold, at("10:21"))]
+  expect held[0].relies_on.has(3)
+
+  doubted = advice_at("10:13", document, texts + ["Os 4, departed D 10:04"])
+  expect doubted.map(one => one.verdict) == [:confirm, :confirm]
 }
 
 test "a stale feeder is to be confirmed, whether it looks early, late or hopeless" {

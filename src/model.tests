@@ -1,14 +1,17 @@
 // Compares the advice with a slow model, which plays out a small railway a minute at a time. The
 // model shares no code with the program.
 import random
-import ./advice { Plan }
+import ./advice { Outcome, Plan }
 import ./reports { Event, Logbook, Report }
 import ./samples { at }
 import ./situation { Situation }
-import ./timetable { ConnectionEntry, Document, SectionEntry, StopEntry, Timetable, TrainEntry }
+import ./timetable {
+  ConnectionEntry, Document, Name, SectionEntry, StopEntry, Timetable, TrainEntry,
+}
 
 // ## A random railway
-// Stations 0 to 4 are in a line. All times are in minutes, and a single track takes one to clear.
+// Stations 0 to 5 are in a line. All times are in minutes, and a single track takes one to clear.
+const last_station = 5
 
 // A train's run from one station to the next. `index` counts along that train's route.
 data Hop {
@@ -24,53 +27,90 @@ data Hop {
 
 data Change { from: Size, to: Size, transfer: Int }  // between hops
 
-data Railway { hops: List<Hop>, limits: List<Int>, single: List<Bool>, changes: List<Change> }
+// A single track. The stations between its ends are halts.
+data Track { first: Int, last: Int }
 
-fn Hop.track(self) -> Int { min(@from, @to) }
+data Railway { hops: List<Hop>, limits: List<Int>, tracks: List<Track>, changes: List<Change> }
+
+fn Railway.is_halt(self, station: Int) -> Bool {
+  @tracks.any(track => track.first < station < track.last)
+}
+
+fn Railway.track_of(self, hop: Hop) -> Track? {
+  @tracks.first_where(
+    track => track.first <= min(hop.from, hop.to) and max(hop.from, hop.to) <= track.last
+  )
+}
+
+fn random_tracks(edit rng: random.Rng) -> List<Track> {
+  var tracks = List<Track>(), first = 0
+  while first < last_station {
+    last = min(first + if rng.below(2) == 0 { 1 } else { 2 + rng.below(2) }, last_station)
+    if rng.below(3) > 0 { tracks.push(Track { first, last }) }
+    first = last
+  }
+
+  tracks
+}
+
+// A train may start or finish at a halt, and some run through the halts on their way.
+fn Railway.add_train(edit self, edit rng: random.Rng) {
+  train = @limits.size
+  @limits.push(rng.below(if rng.below(3) == 0 { 3 } else { 60 }))
+  step = if rng.below(2) == 0 { 1 } else { -1 }
+  is_express = rng.below(4) == 0
+  var from = rng.below(last_station) + if step < 0 { 1 } else { 0 }
+  var ready = 20 + rng.below(20), stop = 0, stretch = List<Hop>()
+  last_index = rng.below(4)
+  for index in 0..=last_index {
+    var to = from + step
+    if not 0 <= to <= last_station { break }
+    while is_express and @is_halt(to) { to += step }
+    arrives = ready + 3 + rng.below(4)
+    stretch.push(Hop { train, index, from, to, departs: ready, arrives, spare: rng.below(3), stop })
+    delay = if index == last_index or not @is_halt(to) {
+      @fit_in(replace(edit stretch, []))
+    } else {
+      0
+    }
+
+    stop = rng.below(3)
+    ready = arrives + delay + stop + rng.below(3)
+    from = to
+  }
+}
+
+// Adds a train's hops up to its next passing place, as soon as the line is free for all of them.
+// Returns how much later that is.
+fn Railway.fit_in(edit self, stretch: [Hop]) -> Int {
+  (departs, arrives) = (stretch[0].departs, stretch[stretch.size - 1].arrives)
+  track = @track_of(stretch[0])
+  taken = @hops
+    .filter(hop => track is not none and @track_of(hop) == track)
+    .chunks_by(hop => hop.train)
+    .map(own => (own[0].departs, own[own.size - 1].arrives))
+  var delay = 0
+  while taken.any(((from, until)) => from <= arrives + delay and departs + delay <= until) {
+    delay += 1
+  }
+
+  for hop in stretch {
+    @hops.push(Hop { ..hop, departs: hop.departs + delay, arrives: hop.arrives + delay })
+  }
+
+  delay
+}
 
 fn random_railway(edit rng: random.Rng) -> Railway {
-  var railway = Railway { hops: [], limits: [], single: [], changes: [] }
-  for _ in 0..4 { railway.single.push(rng.below(3) > 0) }
-  for train in 0..9 {
-    railway.limits.push(if rng.below(2) == 0 { rng.below(3) } else { 5 + rng.below(15) })
-    step = if rng.below(2) == 0 { 1 } else { -1 }
-    var from = rng.below(4) + if step < 0 { 1 } else { 0 }
-    var ready = 20 + rng.below(30), stop = 0
-    for index in 0..=rng.below(3) {
-      if not 0 <= from + step <= 4 { break }
-      run = 3 + rng.below(4)
-      var hop = Hop {
-        train,
-        index,
-        from,
-        to: from + step,
-        departs: ready,
-        arrives: ready + run,
-        spare: rng.below(3),
-        stop,
-      }
-
-      while railway.single[hop.track()]
-          and railway.hops.any(
-            other => other.track() == hop.track()
-              and other.departs <= hop.arrives
-              and hop.departs <= other.arrives
-          ) {
-        hop.departs += 1
-        hop.arrives += 1
-      }
-
-      railway.hops.push(hop)
-      stop = rng.below(3)
-      ready = hop.arrives + stop + rng.below(3)
-      from = hop.to
-    }
-  }
+  var railway = Railway { hops: [], limits: [], tracks: random_tracks(edit rng), changes: [] }
+  for _ in 0..10 { railway.add_train(edit rng) }
 
   railway.hops.sort_by(hop => (hop.departs, hop.train))
   for to, leaving in railway.hops {
+    // A train gets to a halt long after its feeder, so only a long transfer makes it wait there.
+    longest_transfer = if railway.is_halt(leaving.from) { 25 } else { 3 }
     for from, coming in railway.hops {
-      transfer = rng.below(4)
+      transfer = rng.below(longest_transfer + 1)
       if coming.train != leaving.train
           and coming.to == leaving.from
           and 0 <= leaving.departs - coming.arrives - transfer <= 8 {
@@ -114,14 +154,15 @@ fn Railway.document(self) -> Document {
     transfer_seconds: u32(change.transfer * 60),
   })
 
+  // The timetable can't name a station that no train calls at.
   var single_track = List<SectionEntry>()
-  for track, is_single in @single {
-    if is_single and @hops.any(hop => hop.track() == track) {
-      single_track.push(SectionEntry {
-        stations: ["S{track}", "S{track + 1}"],
-        clearance_seconds: 60,
-      })
+  for track in @tracks.filter(track => @hops.any(hop => @track_of(hop) == track)) {
+    var stations = List<Name>()
+    for station in track.first..=track.last {
+      if @hops.any(hop => hop.from == station or hop.to == station) { stations.push("S{station}") }
     }
+
+    single_track.push(SectionEntry { stations, clearance_seconds: 60 })
   }
 
   Document { trains, connections, single_track }
@@ -145,10 +186,19 @@ fn random_day(edit rng: random.Rng) -> Day {
   railway = random_railway(edit rng)
   var late = List<Int>()
   for _ in railway.limits {
-    late.push(if rng.below(2) == 0 { 0 } else { rng.below(20) })
+    late.push(if rng.below(2) == 0 { 0 } else { rng.below(30) })
   }
 
-  now = 25 + rng.below(30)
+  // Few minutes catch a train on its way to a late connection at a halt, so those are sought out.
+  var now = 25 + rng.below(30)
+  at_halts = railway.changes.filter(change => railway.is_halt(railway.hops[change.to].from))
+  if rng.below(2) == 0 and rng.choice(at_halts) is some(change) {
+    hop = railway.hops[change.to]
+    late[railway.hops[change.from].train] += rng.below(30)
+    late[hop.train] = rng.below(5)
+    now = hop.departs + late[hop.train] - 1 - rng.below(4)
+  }
+
   Day { railway, now, late, last_seen: late.map(_ => now) }
 }
 
@@ -237,15 +287,25 @@ fn Day.unreported_arrival(self, id: Size, left: Int) -> Int {
   max(max(earliest, hop.arrives), left + hop.arrives - hop.departs - hop.spare)
 }
 
+// A train that has entered a single track has it until its last hop there is over, halts and all.
 fn Day.may_go(self, id: Size, minute: Int, runs: [(Int, Int)?]) -> Bool {
-  hop = @railway.hops[id]
-  for other_id, other in @railway.hops {
-    is_previous = other.train == hop.train and other.index == hop.index - 1
-    shares_track = other_id != id and other.track() == hop.track() and @railway.single[hop.track()]
+  hops = @railway.hops
+  hop = hops[id]
+  if hops.find_where(other => other.train == hop.train and other.index == hop.index - 1)
+      is some(previous) {
+    (_, arrives) = runs[previous] else return false
+    if minute < arrives + hop.stop { return false }
+    if @railway.is_halt(hop.from) { return true }
+  }
+
+  track = @railway.track_of(hop) else return true
+  var has_entered = Set<Int>()
+  for other_id, other in hops {
+    if other.train == hop.train or @railway.track_of(other) != track { continue }
     if runs[other_id] is some((_, arrives)) {
-      if is_previous and minute < arrives + hop.stop { return false }
-      if shares_track and minute < arrives + 1 { return false }
-    } else if is_previous or (shares_track and other.departs < hop.departs) {
+      has_entered.add(other.train)
+      if minute < arrives + 1 { return false }
+    } else if has_entered.has(other.train) or other.departs < hop.departs {
       return false
     }
   }
@@ -253,20 +313,23 @@ fn Day.may_go(self, id: Size, minute: Int, runs: [(Int, Int)?]) -> Bool {
   true
 }
 
-// Takes each departure in turn, and holds it for the last passengers that the limits allow.
+// Takes each departure in turn, and holds it for the last passengers that the limits allow, unless
+// that would delay a feeder of this departure or an earlier one.
 fn Day.holds(self) -> Map<Int, Int> {
-  var holds = Map<Int, Int>()
+  var holds = Map<Int, Int>(), feeders = List<Size>()
   for id, hop in @railway.hops {
     changes = @railway.changes.filter(change => change.to == id)
     if changes.is_empty() or hop.departs + @late[hop.train] <= @last_seen[hop.train] { continue }
 
     before = @play(holds)
+    feeders.append(changes.map(change => change.from))
     for ready in changes.map(change => before[change.from].1 + change.transfer).sorted() {
       if ready <= max(before[id].0, @now) { continue }
       var trial = holds
       trial[id] = ready
-      var is_allowed = true
-      for other_id, (leaves, _) in @play(trial) {
+      after = @play(trial)
+      var is_allowed = feeders.all(feeder => after[feeder].1 == before[feeder].1)
+      for other_id, (leaves, _) in after {
         other = @railway.hops[other_id]
         if leaves > before[other_id].0 and leaves - other.departs > @railway.limits[other.train] {
           is_allowed = false
@@ -285,26 +348,31 @@ fn Day.holds(self) -> Map<Int, Int> {
 test "while every position is trusted, the holds and the forecast are the model's" {
   set_time_limit(120s)
   has_old_reports = each(false, true)
-  var hold_count = 0, refusal_count = 0
+  var hold_count = 0, halt_count = 0, outcomes = Map<Outcome, Int>()
   for seed in 0..10_000 {
     var rng = random.new(u64(seed))
     day = if has_old_reports { random_day_with_old_reports(edit rng) } else { random_day(edit rng) }
-    plan = day.plan(day.reports(), stale_after: if has_old_reports { 1h } else { 3m })
+    plan = day.plan(day.reports(), stale_after: if has_old_reports { 24h } else { 3m })
     holds = day.holds()
     expect plan.advice.filter(one => one.verdict is :hold).map(one => (Int(one.leg), one.departure))
       == holds.map((id, until) => (id, moment(until)))
     expect plan.times.map(times => (times.departure, times.arrival))
       == day.play(holds).map(((leaves, arrives)) => (moment(leaves), moment(arrives)))
     expect plan.advice.all(one => one.verdict is not :confirm)
+    for one in plan.advice.filter(one => one.verdict is :release) {
+      expect one.departure == max(plan.times[one.leg].departure, moment(day.now))
+    }
 
     hold_count += holds.size
-    refusal_count += plan.advice.count(
-      one => one.transfers.any(transfer => transfer.outcome is :over_limit)
-    )
+    halt_count += holds.count((id, _) => day.railway.is_halt(day.railway.hops[id].from))
+    for one in plan.advice {
+      for transfer in one.transfers { outcomes.increment(transfer.outcome) }
+    }
   }
 
   // The days are varied enough to mean something.
-  expect hold_count > 300 and refusal_count > 100
+  expect hold_count > 300 and halt_count > 100
+  expect outcomes[:over_limit] > 100 and outcomes[:delays_a_feeder] > 10
 }
 
 test "advice that's given despite a stale train is what its true position would have led to" {
