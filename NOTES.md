@@ -44,7 +44,8 @@
   Moving a meeting to another station is never proposed.
 - A train that runs early counts as on time.
 - A train's position is its furthest report along the route. A newer report from further back makes
-  it conflicting, which has to be confirmed.
+  it conflicting, which has to be confirmed. The board cites the furthest and the newest. Advice
+  that depends on a single track between the two has to be confirmed too.
 - Of two reports of one event, the one seen later counts.
 - An arrival that wasn't reported is given the time of the train's next reported event.
 - A report is ignored, and counted on standard error, if it's malformed, matches no stop of its

@@ -266,7 +266,7 @@ fn Plan.trains_relied_on(
   )
   legs = at_stake.keys()
   trains = legs.map(id => table.legs[id].train)
-  rivals = legs.filter_map(id => situation.rivals.get(id)).join([])
+  rivals = legs.flat_map(id => situation.rivals_of(table, id))
   inherited =
     @advice.filter(earlier => at_stake.has(earlier.leg)).flat_map(earlier => earlier.relies_on)
   Set.of(trains + rivals + inherited).keys()

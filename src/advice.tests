@@ -177,3 +177,16 @@ test "a stale train that could have taken the feeder's track out of turn matters
     expect advice_at(now, document, texts)[0].verdict == verdict
   }
 }
+
+test "a train that one report has past a single track matters, while a newer one has it short of the end" {
+  trains = junction().trains + [train("Os 7", 5, "V 08:40, J 08:58-09:00, X 09:25, W 10:30")]
+  document = network(trains, ["X J"], junction().connections)
+  texts: List<Str> = ["R 1, standing X 09:20 09:33", "Os 7, departed X 09:26"]
+  for (newer, verdict) in [
+    ("Os 7, arrived J 09:32", Verdict.confirm),
+    ("Os 7, departed J 09:32", :confirm),
+    ("Os 7, arrived X 09:25 09:32", :hold),
+  ] {
+    expect advice_at("09:33", document, texts + [newer])[0].verdict == verdict
+  }
+}

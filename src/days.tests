@@ -213,18 +213,24 @@ pub fn random_day_with_old_reports(edit rng: random.Rng) -> Day {
 
 pub fn Day.reports(self) -> List<Report> {
   var reports = List<Report>()
-  for hop in @railway.hops {
-    (late, seen) = (@late[hop.train], @last_seen[hop.train])
-    var events: List<(Event, Int, Int, Int)> = [
-      (:departed, hop.from, hop.departs, hop.departs + late),
-      (:arrived, hop.to, hop.arrives, hop.arrives + late),
-    ]
+  for train, seen in @last_seen { reports.append(@reports_of(train, seen)) }
+  reports
+}
+
+// What the train had done by then, in the order of its route.
+fn Day.reports_of(self, train: Int, seen: Int) -> List<Report> {
+  var reports = List<Report>()
+  late = @late[train]
+  for hop in @railway.hops.filter(hop => hop.train == train) {
+    var events = List<(Event, Int, Int, Int)>()
     if hop.index == 0 { events.push((:standing, hop.from, hop.departs, 0)) }
+    events.push((:departed, hop.from, hop.departs, hop.departs + late))
+    events.push((:arrived, hop.to, hop.arrives, hop.arrives + late))
     for (event, station, scheduled, actual) in events {
       if actual > seen { continue }
       reports.push(Report {
-        id: "r",
-        train: "T{hop.train}",
+        id: "r{train}.{reports.size}",
+        train: "T{train}",
         station: "S{station}",
         event,
         scheduled: moment(scheduled),
@@ -235,6 +241,65 @@ pub fn Day.reports(self) -> List<Report> {
   }
 
   reports
+}
+
+// The same news in another order, with repeats, and with wrong times that were corrected since.
+pub fn muddled(reports: [Report], edit rng: random.Rng) -> List<Report> {
+  var sent = List<Report>()
+  for report in reports {
+    sent.grow_by(1 + rng.below(2), report)
+    for _ in 0..rng.below(3) {
+      seen_at = report.seen_at - 1m * (1 + rng.below(10))
+      sent.push(Report { ..report, id: "wrong", actual: seen_at - 1m * rng.below(10), seen_at })
+    }
+  }
+
+  rng.shuffle(edit sent)
+  sent
+}
+
+// Why a train's position is in doubt. The last two are conflicts, with either report the false one.
+pub type Doubt = stale | missing | put_back | put_ahead
+
+// Reports that leave some trains in doubt, and which trains those are.
+pub fn Day.reports_with_doubts(self, edit rng: random.Rng) -> (List<Report>, Map<Int, Doubt>) {
+  var reports = List<Report>(), doubts = Map<Int, Doubt>()
+  for train, seen in @last_seen {
+    doubt = Doubt.all[rng.below(Doubt.all.size)]
+    if rng.below(3) == 0 and @doubtful_reports(train, doubt, edit rng) is some(own) {
+      reports.extend(own)
+      doubts[train] = doubt
+    } else {
+      reports.append(@reports_of(train, seen))
+    }
+  }
+
+  (reports, doubts)
+}
+
+// This is none if the train can't be in that kind of doubt now.
+fn Day.doubtful_reports(self, train: Int, doubt: Doubt, edit rng: random.Rng) -> List<Report>? {
+  seen = @last_seen[train]
+  (known, whole_run) = (@reports_of(train, seen), @reports_of(train, 1000))
+  match doubt {
+    :stale => {
+      older = @reports_of(train, seen - 4 - rng.below(10))
+      if 0 < older.size < whole_run.size { older } else { none }
+    }
+    :missing => {
+      (start, end) = (whole_run[0].scheduled, whole_run[whole_run.size - 1].scheduled)
+      if start + 3m < moment(@now) <= end { List<Report>() } else { none }
+    }
+    :put_back => {
+      behind = try rng.choice(known[..known.size - 1])
+      known + [Report { ..behind, id: "back", seen_at: moment(seen) + 30s }]
+    }
+    :put_ahead => {
+      ahead = try rng.choice(whole_run[known.size..])
+      when = moment(seen - 1 - rng.below(3))
+      known + [Report { ..ahead, id: "ahead", actual: when, seen_at: when }]
+    }
+  }
 }
 
 // ## What the program makes of it

@@ -2,7 +2,7 @@
 // model shares no code with the program.
 import random
 import ./advice { Outcome }
-import ./days { Day, moment, random_day, random_day_with_old_reports }
+import ./days { Advised, Day, Doubt, moment, muddled, random_day, random_day_with_old_reports }
 import ./reports { Report }
 
 // ## The model
@@ -157,6 +157,43 @@ test "advice that's given despite a stale train is what its true position would 
   }
 
   expect given_count > 1000
+}
+
+test "with several trains stale, missing or in conflict, any advice is what the truth would lead to" {
+  set_time_limit(120s)
+  var given_despite = Map<Doubt, Int>(), hold_count = 0
+  for seed in 0..10_000 {
+    var rng = random.new(u64(seed))
+    var day = random_day(edit rng)
+    for edit seen in day.last_seen { seen -= rng.below(4) }
+
+    informed = day.plan(day.reports())
+    (reports, doubts) = day.reports_with_doubts(edit rng)
+    Advised { table, situation, plan } = day.advise(muddled(reports, edit rng))
+    expect (seed, situation.trains_to_confirm(table).map(train => Int(train)))
+      == (seed, doubts.keys())
+    for one in plan.advice.filter(one => one.verdict is not :confirm) {
+      right = informed.advice.first_where(other => other.leg == one.leg) else panic("it had left")
+      expect (seed, one.verdict, one.departure, one.transfers)
+        == (seed, right.verdict, right.departure, right.transfers)
+      for _, doubt in doubts { given_despite.increment(doubt) }
+      if one.verdict is :hold and doubts.size > 1 { hold_count += 1 }
+    }
+  }
+
+  expect Doubt.all.all(doubt => given_despite[doubt] > 1000) and hold_count > 100
+}
+
+test "repeated, corrected and shuffled reports lead to the same plan" {
+  set_time_limit(120s)
+  for seed in 0..3000 {
+    var rng = random.new(u64(seed))
+    day = random_day(edit rng)
+    (reports, _) = day.reports_with_doubts(edit rng)
+    (plain, other) = (day.advise(reports), day.advise(muddled(reports, edit rng)))
+    expect (seed, other.situation.positions, other.plan.advice, other.plan.times)
+      == (seed, plain.situation.positions, plain.plan.advice, plain.plan.times)
+  }
 }
 
 test "whichever reports are old or lost, advice counts from a past arrival only if the train was in" {

@@ -68,7 +68,7 @@ pub type Position =
   | missing
   | fresh(Report)
   | stale(Report)
-  | disputed(furthest: Report, newer: Report)  // the newer report has the train further back
+  | disputed(furthest: Report, newer: Report)  // the newest report has the train further back
   | finished(Report)
 
 pub table Position.needs_confirming(self) -> Bool {
@@ -110,9 +110,12 @@ fn judge(
   }
 
   furthest = history.last() else return if now - start > stale_after { :missing } else { :not_due }
-  if history.last_where(report => report.seen_at > furthest.seen_at) is some(newer) {
-    return :disputed(furthest, newer)
+  var newest = furthest
+  for report in reverse history {
+    if report.seen_at > newest.seen_at { newest = report }
   }
+
+  if newest.seen_at > furthest.seen_at { return :disputed(furthest, newest) }
 
   if has_finished { return :finished(furthest) }
 

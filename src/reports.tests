@@ -47,6 +47,9 @@ test "a newer report corrects the time of the same event" {
 test "a newer report from further back puts the position in doubt" {
   (furthest, newer) = ("Os 1, arrived C 10:11", "Os 1, arrived B 10:12")
   expect position_at("10:12", [furthest, newer]) == :disputed(said(furthest), said(newer))
+
+  newest = "Os 1, departed A 10:01 10:13"
+  expect position_at("10:13", [furthest, newer, newest]) == :disputed(said(furthest), said(newest))
 }
 
 test "a report that can't be right is rejected, and changes nothing" {

@@ -18,7 +18,11 @@ pub type Situation {
 
   // For the first leg in the queue for a single track, the queuing trains that are due in already.
   // Any of them may have gone ahead of it since it was last seen.
-  pub readonly rivals: Map<LegId, List<TrainId>> = Map(),
+  rivals: Map<LegId, List<TrainId>> = Map(),
+
+  // For each single track, the trains that one report has on it or past it, and a newer one
+  // doesn't.
+  disputed_users: List<List<TrainId>> = [],
 }
 
 pub fn Situation.new(
@@ -42,7 +46,11 @@ pub fn Situation.new(
     situation.link_stops(table, train)
   }
 
-  for section in table.sections { situation.link_meetings(table, section) }
+  for section in table.sections {
+    situation.link_meetings(table, section)
+    situation.disputed_users.push(situation.disputed_users_of(table, section))
+  }
+
   situation.await_feeders(table)
 
   situation
@@ -77,6 +85,17 @@ pub fn Situation.is_unseen_and_over(self, table: Timetable, train: TrainId) -> B
 // The legs that this one waits for, and that haven't arrived yet.
 pub fn Situation.awaited_legs(self, id: LegId) -> List<LegId> {
   @bounds[id].waits.map(wait => wait.leg).filter(leg => @progress[leg] is not :done(_))
+}
+
+// The trains that may be in this leg's way on a single track, or it in theirs, though neither is
+// forecast to wait for the other.
+pub fn Situation.rivals_of(self, table: Timetable, id: LegId) -> List<TrainId> {
+  var trains = copy (@rivals.get(id) else [])
+  if @progress[id] is :ahead and table.section_of[id] is some(section) {
+    trains.extend(@disputed_users[section])
+  }
+
+  trains
 }
 
 // Every train whose position is in doubt, whether or not any advice relies on it.
@@ -167,6 +186,15 @@ fn Situation.link_meetings(edit self, table: Timetable, section: Section) {
   first = queue.first() else return
   due = queue.filter(passage => table.legs[passage.entry].scheduled.departure <= @now)
   @rivals[first.entry] = due.map(passage => table.legs[passage.entry].train)
+}
+
+fn Situation.disputed_users_of(self, table: Timetable, section: Section) -> List<TrainId> {
+  section.passages.filter_map(passage => {
+    exit = table.legs[passage.exit]
+    :disputed(_, newer) = @positions[exit.train] else return none
+    has_entered = @progress[passage.entry] is not :ahead
+    if has_entered and newer.scheduled < exit.scheduled.arrival { exit.train } else { none }
+  })
 }
 
 // A leg that has left waits for nothing.
