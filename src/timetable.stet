@@ -1,4 +1,6 @@
 // The timetable as its server sends it, and the checked form that the rest of the program uses.
+part timetable_rules
+
 import json { Json }
 
 // Names are printed on a dispatcher's terminal, so they can't hold control characters.
@@ -74,11 +76,29 @@ pub type Timetable {
   pub readonly section_of: List<SectionId?>,  // for each leg, the single track that it's on
   train_ids: Map<Text, TrainId>,
 }
+  claim is_in_time_order(@legs)
+  claim lists_routes(@trains, @legs)
+  claim every name, id in @train_ids { id < @trains.size and @trains[id].name == name }
+  claim every index, section in @sections { section.is_complete(index, @legs, @section_of) }
 
 // The timetable contradicts itself.
 pub data Invalid { reason: Text }
 
 pub fn Timetable.new(document: Document) -> Timetable {
+  // A run between two stations of a single track takes part in the meetings there, and so does any
+  // run to or from a halt.
+  claim if succeeds {
+    result.sections.size == document.single_track.size
+      and result.section_of.size == result.legs.size
+      and every id, leg in result.legs {
+        every index, entry in document.single_track {
+          entry.carries(leg) == (result.section_of[id] == index)
+            and (result.section_of[id] is not none
+              or not (entry.has_halt(leg.from) or entry.has_halt(leg.to)))
+        }
+      }
+  }
+
   var table = Timetable {
     trains: [],
     legs: [],
@@ -98,7 +118,7 @@ pub fn Timetable.new(document: Document) -> Timetable {
 
   // A train's departures are strictly in order, so its legs stay in the order that it runs them.
   table.legs.sort_by(leg => leg.scheduled.departure)
-  for id, leg in table.legs { table.trains[leg.train].legs.push(id) }
+  list_routes(edit table.trains, table.legs)
 
   table.interchanges = interchanges_of(table, document.connections)
   (sections, section_of) = sections_of(table, document.single_track)
@@ -106,6 +126,19 @@ pub fn Timetable.new(document: Document) -> Timetable {
   table.sections = sections
   table.section_of = section_of
   table
+}
+
+fn list_routes(edit trains: List<Train>, legs: [Leg]) {
+  proved require every train in trains { train.legs.is_empty() }
+  claim lists_routes(trains, legs)
+  claim trains.size == (old trains).size
+    and every id, train in trains { train.name == (old trains)[id].name }
+
+  for id, leg in legs {
+    invariant lists_routes(trains, legs[..id])
+
+    trains[leg.train].legs.push(id)
+  }
 }
 
 pub fn Timetable.find_train(self, name: Str) -> TrainId? { @train_ids.get(name) }
@@ -121,6 +154,10 @@ pub fn Timetable.is_over(self, now: Moment) -> Bool {
 fn seconds(count: u32) -> Duration { Duration.from_seconds(count) }
 
 fn legs_of(train: TrainId, entry: TrainEntry) -> List<Leg> {
+  claim if succeeds {
+    every leg in result { leg.scheduled.departure < leg.scheduled.arrival }
+  }
+
   if entry.stops.size < 2 {
     fail Invalid { reason: "{entry.name} needs at least two stops" }
   }
@@ -202,37 +239,32 @@ fn bad_connection(entry: ConnectionEntry, problem: Str) -> Invalid {
 
 // Also returns the section that each leg is on.
 fn sections_of(table: Timetable, entries: [SectionEntry]) -> (List<Section>, List<SectionId?>) {
-  var legs_from = Map<Text, List<LegId>>()
-  for id, leg in table.legs {
-    legs_from.get_or_insert(leg.from, []).push(id)
-    _ = legs_from.get_or_insert(leg.to, [])
+  claim if succeeds {
+    (sections, section_of) = result
+    sections.size == entries.size
+      and section_of.size == table.legs.size
+      and (every index, section in sections { section.is_complete(index, table.legs, section_of) })
+      and every id, leg in table.legs {
+        every index, entry in entries { entry.carries(leg) == (section_of[id] == index) }
+      }
   }
 
+  legs_from = legs_by_station(table.legs)
   var sections = List<Section>()
   var section_of: List<SectionId?> = List.filled(table.legs.size, none)
   for index, entry in entries {
-    stations = Set.of(entry.stations)
-    if stations.size < 2 {
-      fail Invalid { reason: "a single track needs at least two stations" }
+    invariant sections.size == index and section_of.size == table.legs.size
+    invariant every section in section_of { section is not some(done) or done < index }
+    invariant every done, section in sections { section.is_complete(done, table.legs, section_of) }
+    invariant every id, leg in table.legs {
+      every done in 0..index { entries[done].carries(leg) == (section_of[id] == done) }
     }
 
-    var inside = List<LegId>()
-    for station in stations {
-      leaving = legs_from.get(station)
-        else fail Invalid { reason: "no train calls at {station}, on a single track" }
-      inside.append(leaving.filter(id => stations.has(table.legs[id].to)))
-    }
-
-    for id in inside {
-      if replace(edit section_of[id], index) is not none {
-        leg = table.legs[id]
-        fail Invalid { reason: "{leg.from} to {leg.to} is on two single tracks" }
-      }
-    }
-
+    inside = legs_on(table.legs, legs_from, entry)
+    put_on_section(edit section_of, table.legs, inside, index)
     section = Section {
       clearance: seconds(entry.clearance_seconds),
-      passages: passages_of(table, entry, inside.sorted()),
+      passages: passages_of(table, entry, inside),
     }
 
     check_spacing(table, section)
@@ -242,11 +274,96 @@ fn sections_of(table: Timetable, entries: [SectionEntry]) -> (List<Section>, Lis
   (sections, section_of)
 }
 
+fn put_on_section(
+  edit section_of: List<SectionId?>,
+  legs: [Leg],
+  inside: [LegId],
+  index: SectionId,
+) {
+  claim section_of.size == (old section_of).size
+  claim if succeeds {
+    every id, before in old section_of {
+      if inside.has(id) {
+        before is none and section_of[id] == index
+      } else {
+        section_of[id] == before
+      }
+    }
+  }
+
+  for id in inside {
+    if replace(edit section_of[id], index) is not none {
+      fail Invalid { reason: "{legs[id].from} to {legs[id].to} is on two single tracks" }
+    }
+  }
+}
+
+// The legs that leave from each station, which is none for one where trains only finish.
+fn legs_by_station(legs: [Leg]) -> Map<Text, List<LegId>> {
+  claim lists_departures(result, legs)
+
+  var legs_from = Map<Text, List<LegId>>()
+  for id, leg in legs {
+    invariant lists_departures(legs_from, legs[..id])
+
+    legs_from.get_or_insert(leg.from, []).push(id)
+    _ = legs_from.get_or_insert(leg.to, [])
+  }
+
+  legs_from
+}
+
+fn legs_on(legs: [Leg], legs_from: Map<Text, List<LegId>>, entry: SectionEntry) -> List<LegId> {
+  proved require lists_departures(legs_from, legs)
+  claim if succeeds {
+    every id, leg in legs { result.has(id) == entry.carries(leg) }
+  }
+
+  stations = Set.of(entry.stations)
+  if stations.size < 2 {
+    fail Invalid { reason: "a single track needs at least two stations" }
+  }
+
+  prove every leg in legs {
+    entry.carries(leg) == (stations.has(leg.from) and stations.has(leg.to))
+  }
+
+  var inside = List<LegId>()
+  for station in stations {
+    invariant every id, leg in legs {
+      inside.has(id)
+        == (stations.has(leg.from) and not _rest.has(leg.from) and stations.has(leg.to))
+    }
+
+    leaving = legs_from.get(station)
+      else fail Invalid { reason: "no train calls at {station}, on a single track" }
+    inside.append(leaving.filter(id => stations.has(legs[id].to)))
+  }
+
+  inside.sorted()
+}
+
 // Only single track leads to a halt. So a leg that gets there from outside has run past an end, and
 // nothing says when, which leaves no way to fit it into the meetings.
 fn check_ends(table: Timetable, entries: [SectionEntry], section_of: [SectionId?]) {
+  claim if succeeds {
+    every id, leg in table.legs {
+      every entry in entries {
+        if entry.has_halt(leg.from) or entry.has_halt(leg.to) {
+          id < section_of.size and section_of[id] is not none
+        }
+      }
+    }
+  }
+
   var halts = Set<Text>()
-  for entry in entries { halts.extend(entry.stations[1..entry.stations.size - 1]) }
+  for done, entry in entries {
+    invariant every earlier in entries[..done] {
+      every index in 1..earlier.stations.size - 1 { halts.has(earlier.stations[index]) }
+    }
+
+    halts.extend(entry.stations[1..entry.stations.size - 1])
+  }
 
   for id, leg in table.legs {
     if section_of[id] is none and (halts.has(leg.from) or halts.has(leg.to)) {
@@ -260,6 +377,16 @@ fn check_ends(table: Timetable, entries: [SectionEntry], section_of: [SectionId?
 
 // A train that stops between the ends of a section keeps the track while it stands there.
 fn passages_of(table: Timetable, section: SectionEntry, inside: [LegId]) -> List<Passage> {
+  claim every passage in result {
+    passage.has(table.legs, passage.exit) and every id in 0..table.legs.size {
+      if passage.has(table.legs, id) { inside.has(id) }
+    }
+  }
+
+  claim every id in inside {
+    any passage in result { passage.has(table.legs, id) }
+  }
+
   var passages = List<Passage>()
   for id in inside {
     leg = table.legs[id]
@@ -277,12 +404,18 @@ fn passages_of(table: Timetable, section: SectionEntry, inside: [LegId]) -> List
 }
 
 fn Timetable.previous_leg(self, id: LegId) -> LegId? {
+  claim if result is some(previous) { is_next_leg(@legs, previous, id) }
+
   @trains[@legs[id].train].legs.last_where(other => other < id)
 }
 
 // This also keeps trains from waiting for each other in a cycle, since each then waits only for
 // what's scheduled before it.
 fn check_spacing(table: Timetable, section: Section) {
+  proved require section.clearance >= 0s
+  proved require every passage in section.passages { passage.entry <= passage.exit }
+  claim if succeeds { section.is_one_at_a_time() }
+
   for index in 1..section.passages.size {
     leaving = table.legs[section.passages[index - 1].exit]
     entering = table.legs[section.passages[index].entry]

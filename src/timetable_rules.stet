@@ -1,0 +1,76 @@
+// What's proved of a timetable.
+part of timetable
+
+spec fn is_in_time_order(legs: [Leg]) -> Bool {
+  (every leg in legs { leg.scheduled.departure < leg.scheduled.arrival })
+    and every later in 0..legs.size {
+      every earlier in 0..later {
+        legs[earlier].scheduled.departure <= legs[later].scheduled.departure
+      }
+    }
+}
+
+// Each train lists all its own legs in order, and no others.
+spec fn lists_routes(trains: [Train], legs: [Leg]) -> Bool {
+  (every id, train in trains {
+    train.is_in_order() and every leg in train.legs { leg < legs.size and legs[leg].train == id }
+  }) and every id, leg in legs { leg.train < trains.size and trains[leg.train].legs.has(id) }
+}
+
+pub spec fn Train.is_in_order(self) -> Bool {
+  every later in 0..@legs.size {
+    every earlier in 0..later { @legs[earlier] < @legs[later] }
+  }
+}
+
+// The same train runs both legs, `id` straight after `previous`.
+pub spec fn is_next_leg(legs: [Leg], previous: LegId, id: LegId) -> Bool {
+  previous < id < legs.size
+    and legs[previous].train == legs[id].train
+    and every between in previous + 1..id { legs[between].train != legs[id].train }
+}
+
+pub spec fn Passage.has(self, legs: [Leg], id: LegId) -> Bool {
+  @entry <= id <= @exit and @exit < legs.size and legs[id].train == legs[@entry].train
+}
+
+// The passages follow one another, and their legs are exactly those that are on this section.
+pub spec fn Section.is_complete(
+  self,
+  index: SectionId,
+  legs: [Leg],
+  section_of: [SectionId?],
+) -> Bool {
+  @is_one_at_a_time()
+    and (every passage in @passages {
+      passage.has(legs, passage.exit) and every id in 0..legs.size {
+        if passage.has(legs, id) { id < section_of.size and section_of[id] == index }
+      }
+    })
+    and every id, section in section_of {
+      if section == index {
+        any passage in @passages { passage.has(legs, id) }
+      }
+    }
+}
+
+pub spec fn Section.is_one_at_a_time(self) -> Bool {
+  every later in 0..@passages.size {
+    every earlier in 0..later { @passages[earlier].exit < @passages[later].entry }
+  }
+}
+
+spec fn SectionEntry.carries(self, leg: Leg) -> Bool {
+  (any station in @stations { leg.from == station[..] })
+    and any station in @stations { leg.to == station[..] }
+}
+
+spec fn SectionEntry.has_halt(self, station: Str) -> Bool {
+  any index in 1..@stations.size - 1 { station == @stations[index][..] }
+}
+
+spec fn lists_departures(legs_from: Map<Text, List<LegId>>, legs: [Leg]) -> Bool {
+  (every station, ids in legs_from {
+    every id in ids { id < legs.size and legs[id].from == station }
+  }) and every id, leg in legs { legs_from.get(leg.from) is some(ids) and ids.has(id) }
+}
