@@ -1,4 +1,6 @@
 // Running reports, and what they say about where each train is.
+part reports_rules
+
 import json { Json }
 import ./timetable { LegId, Name, Timetable, Train }
 
@@ -35,6 +37,14 @@ pub fn Logbook.find(self, leg: LegId, event: Event) -> Report? { @reports.get((l
 // Reports may come in any order, and any number of times. The server may also report trains that
 // aren't in this timetable, which are passed over.
 pub fn Logbook.record(edit self, table: Timetable, report: Report, now: Moment) {
+  // A report is filed under its own train, stop and event, and nothing else changes.
+  claim every id: LegId {
+    every event: Event {
+      @find(id, event)
+        == kept((old self).find(id, event), report, report.is_valid_for(table, id, event, now))
+    }
+  }
+
   train = table.find_train(report.train) else return
   leg = table.trains[train].legs.first_where(id => is_about(report, table.legs[id]))
     else fail Rejection.not_in_timetable
@@ -60,6 +70,16 @@ fn rank(report: Report) -> (Moment, Moment, Str) { (report.seen_at, report.actua
 
 // All that's known of a train, in the order of its route.
 pub fn Logbook.history(self, train: Train) -> List<Report> {
+  claim every report in result {
+    any leg in train.legs { @has_at(leg, report) }
+  }
+
+  claim every leg in train.legs {
+    every event: Event { @find(leg, event) is not some(report) or result.has(report) }
+  }
+
+  claim if result.last() is some(report) { @is_furthest(train, report) }
+
   train.legs.flat_map(leg => Event.all.filter_map(event => @find(leg, event)))
 }
 
@@ -83,9 +103,21 @@ pub fn Logbook.position(
   now: Moment,
   stale_after: Duration,
 ) -> Position {
+  claim @bears_out(result, table, train, now, stale_after)
+
   start = table.legs[train.legs[0]].scheduled.departure
   has_finished = @find(train.legs[train.legs.size - 1], :arrived) is not none
-  judge(@history(train), start, has_finished, now, stale_after)
+  history = @history(train)
+  prove if history.is_empty() { @has_nothing_on(train) }
+  prove if has_finished {
+    history.last() == @find(train.legs[train.legs.size - 1], :arrived)
+  }
+
+  prove every report in history {
+    if is_newest_of(history, report) { @is_newest(train, report) }
+  }
+
+  judge(history, start, has_finished, now, stale_after)
 }
 
 fn judge(
@@ -107,6 +139,23 @@ fn judge(
     result.needs_confirming()
       != (-1m <= now - furthest.seen_at <= stale_after
         and every report in history { report.seen_at <= furthest.seen_at })
+  }
+
+  claim match result {
+    :not_due => history.is_empty() and now - start <= stale_after
+    :missing => history.is_empty() and now - start > stale_after
+    :fresh(report) => history.last() == report
+      and not has_finished
+      and is_recent(report, now, stale_after)
+      and is_newest_of(history, report)
+    :stale(report) => history.last() == report
+      and not has_finished
+      and not is_recent(report, now, stale_after)
+      and is_newest_of(history, report)
+    :disputed(furthest, newer) => history.last() == furthest
+      and newer.seen_at > furthest.seen_at
+      and is_newest_of(history, newer)
+    :finished(report) => history.last() == report and has_finished and is_newest_of(history, report)
   }
 
   furthest = history.last() else return if now - start > stale_after { :missing } else { :not_due }

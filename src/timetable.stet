@@ -78,7 +78,9 @@ pub type Timetable {
 }
   claim is_in_time_order(@legs)
   claim lists_routes(@trains, @legs)
+  claim runs_one_leg_at_a_time(@legs)
   claim every name, id in @train_ids { id < @trains.size and @trains[id].name == name }
+  claim every id, train in @trains { @train_ids.get(train.name) == id }
   claim every index, section in @sections { section.is_complete(index, @legs, @section_of) }
 
 // The timetable contradicts itself.
@@ -109,6 +111,8 @@ pub fn Timetable.new(document: Document) -> Timetable {
   }
 
   for id, entry in document.trains {
+    invariant runs_one_leg_at_a_time(table.legs) and every leg in table.legs { leg.train < id }
+
     if table.train_ids.has(entry.name) { fail Invalid { reason: "{entry.name} is listed twice" } }
     table.train_ids[entry.name] = id
     waiting_limit = seconds(entry.waiting_limit_seconds)
@@ -155,7 +159,9 @@ fn seconds(count: u32) -> Duration { Duration.from_seconds(count) }
 
 fn legs_of(train: TrainId, entry: TrainEntry) -> List<Leg> {
   claim if succeeds {
-    every leg in result { leg.scheduled.departure < leg.scheduled.arrival }
+    runs_one_leg_at_a_time(result) and every leg in result {
+      leg.train == train and leg.scheduled.departure < leg.scheduled.arrival
+    }
   }
 
   if entry.stops.size < 2 {
@@ -164,6 +170,10 @@ fn legs_of(train: TrainId, entry: TrainEntry) -> List<Leg> {
 
   var legs = List<Leg>()
   for index in 1..entry.stops.size {
+    invariant every leg in legs {
+      entry.stops[index - 1].arrival is some(arrival) and leg.scheduled.arrival <= arrival
+    }
+
     from = entry.stops[index - 1]
     to = entry.stops[index]
     departure = from.departure else fail bad_stop(entry, from, "has no departure")

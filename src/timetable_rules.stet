@@ -10,6 +10,17 @@ spec fn is_in_time_order(legs: [Leg]) -> Bool {
     }
 }
 
+spec fn runs_one_leg_at_a_time(legs: [Leg]) -> Bool {
+  every later in 0..legs.size {
+    every earlier in 0..later {
+      if legs[earlier].train == legs[later].train {
+        legs[earlier].scheduled.arrival <= legs[later].scheduled.departure
+          or legs[later].scheduled.arrival <= legs[earlier].scheduled.departure
+      }
+    }
+  }
+}
+
 // Each train lists all its own legs in order, and no others.
 spec fn lists_routes(trains: [Train], legs: [Leg]) -> Bool {
   (every id, train in trains {

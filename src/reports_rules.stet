@@ -1,0 +1,113 @@
+// What's proved of the reports that are kept, and of the positions that they give.
+part of reports
+
+// The position is the one that this train's reports give.
+pub spec fn Logbook.bears_out(
+  self,
+  position: Position,
+  table: Timetable,
+  train: Train,
+  now: Moment,
+  stale_after: Duration,
+) -> Bool {
+  first = train.legs.first() else return false
+  if first >= table.legs.size { return false }
+  is_overdue = now - table.legs[first].scheduled.departure > stale_after
+  final = @find(train.legs[train.legs.size - 1], :arrived)
+  match position {
+    :not_due => @has_nothing_on(train) and not is_overdue
+    :missing => @has_nothing_on(train) and is_overdue
+    :fresh(report) => @is_furthest(train, report)
+      and @is_newest(train, report)
+      and final is none
+      and is_recent(report, now, stale_after)
+    :stale(report) => @is_furthest(train, report)
+      and @is_newest(train, report)
+      and final is none
+      and not is_recent(report, now, stale_after)
+    :disputed(furthest, newer) => @is_furthest(train, furthest)
+      and @is_newest(train, newer)
+      and newer.seen_at > furthest.seen_at
+    :finished(report) => final == report and @is_newest(train, report)
+  }
+}
+
+spec fn is_recent(report: Report, now: Moment, stale_after: Duration) -> Bool {
+  -1m <= now - report.seen_at <= stale_after
+}
+
+pub spec fn Logbook.has_nothing_on(self, train: Train) -> Bool {
+  every leg in train.legs { @has_nothing_at(leg) }
+}
+
+pub spec fn Logbook.has_nothing_at(self, leg: LegId) -> Bool {
+  @find(leg, :standing) is none and @find(leg, :departed) is none and @find(leg, :arrived) is none
+}
+
+pub spec fn Logbook.has_at(self, leg: LegId, report: Report) -> Bool {
+  @find(leg, :standing) == report
+    or @find(leg, :departed) == report
+    or @find(leg, :arrived) == report
+}
+
+spec fn Logbook.is_furthest(self, train: Train, report: Report) -> Bool {
+  any index, leg in train.legs {
+    (@find(leg, :arrived) else @find(leg, :departed) else @find(leg, :standing)) == report
+      and every later in index + 1..train.legs.size { @has_nothing_at(train.legs[later]) }
+  }
+}
+
+spec fn Logbook.is_newest(self, train: Train, report: Report) -> Bool {
+  (any leg in train.legs { @has_at(leg, report) }) and every leg in train.legs {
+    every event: Event {
+      @find(leg, event) is not some(other) or other.seen_at <= report.seen_at
+    }
+  }
+}
+
+spec fn is_newest_of(history: [Report], report: Report) -> Bool {
+  history.has(report) and every other in history { other.seen_at <= report.seen_at }
+}
+
+// It's the report of this event on this leg, and its dates are possible.
+spec fn Report.is_valid_for(self, table: Timetable, id: LegId, event: Event, now: Moment) -> Bool {
+  if id >= table.legs.size { return false }
+  leg = table.legs[id]
+  names_the_stop = if event is :arrived {
+    leg.to == @station[..] and leg.scheduled.arrival == @scheduled
+  } else {
+    leg.from == @station[..] and leg.scheduled.departure == @scheduled
+  }
+
+  table.trains[leg.train].name == @train[..]
+    and @event == event
+    and names_the_stop
+    and @actual <= @seen_at <= now + 1m
+}
+
+// What's kept for one event, once this report has come.
+spec fn kept(known: Report?, report: Report, is_valid: Bool) -> Report? {
+  claim if is_valid { result is some(newest) and newest.seen_at >= report.seen_at }
+  claim if known is some(before) { result is some(newest) and newest.seen_at >= before.seen_at }
+
+  if not is_valid { return known }
+  other = known else return report
+  if rank(other) >= rank(report) { other } else { report }
+}
+
+// Two reports leave the same thing in the logbook in either order, and a repeat changes nothing.
+pub proof fn order_is_ignored(
+  table: Timetable,
+  id: LegId,
+  event: Event,
+  now: Moment,
+  known: Report?,
+  a: Report,
+  b: Report,
+) {
+  spec is_a_valid = a.is_valid_for(table, id, event, now)
+  spec is_b_valid = b.is_valid_for(table, id, event, now)
+  claim kept(kept(known, a, is_a_valid), b, is_b_valid)
+    == kept(kept(known, b, is_b_valid), a, is_a_valid)
+  claim kept(kept(known, a, is_a_valid), a, is_a_valid) == kept(known, a, is_a_valid)
+}
