@@ -69,7 +69,7 @@ fn is_about(report: Report, leg: timetable.Leg) -> Bool {
 fn rank(report: Report) -> (Moment, Moment, Str) { (report.seen_at, report.actual, report.id) }
 
 // All that's known of a train, in the order of its route.
-pub fn Logbook.history(self, train: Train) -> List<Report> {
+fn Logbook.history(self, train: Train) -> List<Report> {
   claim every report in result {
     any leg in train.legs { @has_at(leg, report) }
   }
@@ -94,6 +94,13 @@ pub type Position =
 pub table Position.needs_confirming(self) -> Bool {
   :not_due or :fresh(_) or :finished(_)    => false
   :missing or :stale(_) or :disputed(_, _) => true
+}
+
+pub fn Position.furthest(self) -> Report? {
+  match self {
+    :not_due | :missing => none
+    :fresh(report) | :stale(report) | :disputed(report, _) | :finished(report) => report
+  }
 }
 
 pub fn Logbook.position(

@@ -1,4 +1,6 @@
 // Joins the reports to the timetable: what has happened so far, and what each leg still waits for.
+part situation_rules
+
 import ./forecast { Bounds, Wait }
 import ./reports { Logbook, Position, Report }
 import ./timetable { LegId, Section, Times, Timetable, Train, TrainId }
@@ -31,6 +33,8 @@ pub fn Situation.new(
   now: Moment,
   stale_after: Duration,
 ) -> Situation {
+  claim result.now == now and result.has_positions_from(table, book, stale_after)
+  claim result.has_progress_from(table, book)
   claim result.awaits_feeders(table)
 
   var situation = Situation {
@@ -41,19 +45,39 @@ pub fn Situation.new(
     followers: List.filled(table.legs.size, List<Follower>()),
   }
 
-  for train in table.trains {
-    situation.apply_reports(book, train)
-    situation.link_stops(table, train)
-  }
-
-  for section in table.sections {
-    situation.link_meetings(table, section)
-    situation.disputed_users.push(situation.disputed_users_of(table, section))
-  }
-
+  situation.apply_reports(table, book)
   situation.await_feeders(table)
-
+  situation.link_legs(table)
   situation
+}
+
+fn Situation.apply_reports(edit self, table: Timetable, book: Logbook) {
+  proved require @fits(table) and every id in 0..table.legs.size { @is_blank(table, id) }
+  proved require every id, train in table.trains {
+    @positions[id].furthest() is not none or book.has_nothing_on(train)
+  }
+
+  claim @has_progress_from(table, book)
+
+  for train in 0..table.trains.size {
+    invariant @fits(table) and every id, leg in table.legs {
+      if leg.train < train { @follows(table, book, id) } else { @is_blank(table, id) }
+    }
+
+    if @positions[train].furthest() is some(furthest) {
+      @follow_train(table, book, train, furthest)
+    }
+  }
+}
+
+fn Situation.link_legs(edit self, table: Timetable) {
+  claim @has_times_of(old self)
+
+  for train in table.trains { @link_stops(table, train) }
+  for section in table.sections {
+    @link_meetings(table, section)
+    @disputed_users.push(@disputed_users_of(table, section))
+  }
 }
 
 // No trusted feeder can be forecast to have come in before now, unless a report has it in.
@@ -114,10 +138,39 @@ pub fn Situation.trains_to_confirm(self, table: Timetable) -> List<TrainId> {
 
 // An event that the train has passed with no report is given the time of the next that has one.
 // That can only be too late, so it never cuts a transfer short.
-fn Situation.apply_reports(edit self, book: Logbook, train: Train) {
-  furthest = book.history(train).last() else return
+fn Situation.follow_train(
+  edit self,
+  table: Timetable,
+  book: Logbook,
+  train: TrainId,
+  furthest: Report,
+) {
+  proved require @fits(table)
+    and train < table.trains.size
+    and @positions[train].furthest() == furthest
+  claim @fits(table) and every id, leg in table.legs {
+    if leg.train == train {
+      @follows(table, book, id)
+    } else {
+      @progress[id] == (old @progress)[id] and @bounds[id] == (old @bounds)[id]
+    }
+  }
+
+  route = table.trains[train].legs
   var next: Report? = none
-  for id in reverse train.legs {
+  for index, id in reverse route {
+    invariant @fits(table)
+    invariant every done in index..route.size { @follows(table, book, route[done]) }
+    invariant every other, leg in table.legs {
+      leg.train == train
+        or (@progress[other] == (old @progress)[other] and @bounds[other] == (old @bounds)[other])
+    }
+
+    invariant match next {
+      some(report) => any done in index..route.size { book.has_at(route[done], report) }
+      none => every done in index..route.size { book.has_nothing_at(route[done]) }
+    }
+
     arrival = book.find(id, :arrived) else next
     departure = book.find(id, :departed) else arrival
     @progress[id] = if arrival is some(report) {
@@ -143,6 +196,17 @@ fn Situation.apply_reports(edit self, book: Logbook, train: Train) {
 // still on its way. One that's in doubt is left as reported, since it has to be confirmed anyway.
 fn Situation.await_feeders(edit self, table: Timetable) {
   claim @awaits_feeders(table)
+  claim @bounds.size == (old @bounds).size and every id, before in old @bounds {
+    after = @bounds[id]
+    after.waits == before.waits
+      and after.has_arrived == before.has_arrived
+      and after.earliest.departure == before.earliest.departure
+      and (after.earliest.arrival == before.earliest.arrival
+        or (id < @progress.size
+          and @progress[id] is not :done(_)
+          and before.earliest.arrival < after.earliest.arrival
+          and after.earliest.arrival == @now))
+  }
 
   for interchange in table.interchanges {
     for connection in interchange.connections {
