@@ -3,7 +3,7 @@ part situation_rules
 
 import ./forecast { Bounds, Wait }
 import ./reports { Logbook, Position, Report }
-import ./timetable { LegId, Section, Times, Timetable, Train, TrainId }
+import ./timetable { LegId, Passage, Section, Times, Timetable, TrainId, is_next_leg }
 
 // `done` has the report of the leg's arrival or, failing that, of the next event that was reported.
 pub type Progress = ahead | under_way | done(Report)
@@ -36,6 +36,7 @@ pub fn Situation.new(
   claim result.now == now and result.has_positions_from(table, book, stale_after)
   claim result.has_progress_from(table, book)
   claim result.awaits_feeders(table)
+  claim result.has_right_waits(table)
 
   var situation = Situation {
     now,
@@ -58,10 +59,15 @@ fn Situation.apply_reports(edit self, table: Timetable, book: Logbook) {
   }
 
   claim @has_progress_from(table, book)
+  claim every bounds in @bounds { bounds.waits.is_empty() }
 
   for train in 0..table.trains.size {
     invariant @fits(table) and every id, leg in table.legs {
-      if leg.train < train { @follows(table, book, id) } else { @is_blank(table, id) }
+      if leg.train < train {
+        @follows(table, book, id) and @bounds[id].waits.is_empty()
+      } else {
+        @is_blank(table, id)
+      }
     }
 
     if @positions[train].furthest() is some(furthest) {
@@ -71,10 +77,22 @@ fn Situation.apply_reports(edit self, table: Timetable, book: Logbook) {
 }
 
 fn Situation.link_legs(edit self, table: Timetable) {
+  proved require @fits(table) and every bounds in @bounds { bounds.waits.is_empty() }
   claim @has_times_of(old self)
+  claim @has_right_waits(table)
 
-  for train in table.trains { @link_stops(table, train) }
-  for section in table.sections {
+  @link_stops(table)
+  for index, section in table.sections {
+    invariant @has_times_of(old self)
+    invariant every id: LegId {
+      every wait: Wait {
+        @has_wait(id, wait)
+          == ((old self).is_stop(table, id, wait) or any done in 0..index {
+            (old self).is_meeting(table, table.sections[done], id, wait)
+          })
+      }
+    }
+
     @link_meetings(table, section)
     @disputed_users.push(@disputed_users_of(table, section))
   }
@@ -102,6 +120,8 @@ pub spec fn is_trusted(table: Timetable, situation: Situation, id: LegId) -> Boo
 // Whether the train was never reported, and should have finished by now. Most likely it ran before
 // the reports that we have began.
 pub fn Situation.is_unseen_and_over(self, table: Timetable, train: TrainId) -> Bool {
+  claim result == @ran_unseen(table, train)
+
   @positions[train] is :missing
     and table.trains[train].legs.all(id => table.legs[id].scheduled.arrival < @now)
 }
@@ -125,7 +145,8 @@ pub fn Situation.rivals_of(self, table: Timetable, id: LegId) -> List<TrainId> {
 // Every train whose position is in doubt, whether or not any advice relies on it.
 pub fn Situation.trains_to_confirm(self, table: Timetable) -> List<TrainId> {
   claim every train, position in @positions {
-    if position is :stale(_) { result.has(train) }
+    result.has(train)
+      == (position is :stale(_) | :disputed(_, _) | :missing and not @ran_unseen(table, train))
   }
 
   var trains = List<TrainId>()
@@ -150,7 +171,7 @@ fn Situation.follow_train(
     and @positions[train].furthest() == furthest
   claim @fits(table) and every id, leg in table.legs {
     if leg.train == train {
-      @follows(table, book, id)
+      @follows(table, book, id) and @bounds[id].waits.is_empty()
     } else {
       @progress[id] == (old @progress)[id] and @bounds[id] == (old @bounds)[id]
     }
@@ -160,7 +181,10 @@ fn Situation.follow_train(
   var next: Report? = none
   for index, id in reverse route {
     invariant @fits(table)
-    invariant every done in index..route.size { @follows(table, book, route[done]) }
+    invariant every done in index..route.size {
+      @follows(table, book, route[done]) and @bounds[route[done]].waits.is_empty()
+    }
+
     invariant every other, leg in table.legs {
       leg.train == train
         or (@progress[other] == (old @progress)[other] and @bounds[other] == (old @bounds)[other])
@@ -220,36 +244,105 @@ fn Situation.await_feeders(edit self, table: Timetable) {
   }
 }
 
-fn Situation.link_stops(edit self, table: Timetable, train: Train) {
-  for index in 1..train.legs.size {
-    id = train.legs[index]
-    @add_wait(id, Wait { leg: train.legs[index - 1], gap: table.legs[id].shortest_stop })
+fn Situation.link_stops(edit self, table: Timetable) {
+  claim @has_times_of(old self)
+  claim every id: LegId {
+    every wait: Wait {
+      @has_wait(id, wait) == ((old self).has_wait(id, wait) or @is_stop(table, id, wait))
+    }
+  }
+
+  for id, leg in table.legs {
+    invariant @has_times_of(old self)
+    invariant every other: LegId {
+      every wait: Wait {
+        @has_wait(other, wait)
+          == ((old self).has_wait(other, wait) or (other < id and @is_stop(table, other, wait)))
+      }
+    }
+
+    if table.previous_leg(id) is some(previous) {
+      @add_wait(id, Wait { leg: previous, gap: leg.shortest_stop })
+    }
   }
 }
 
-// Trains take a single track in their scheduled order, after those that have entered it already,
-// even out of turn. What remains of such a passage waits for no other train, so this adds no cycle.
-fn Situation.link_meetings(edit self, table: Timetable, section: Section) {
-  entered = section.passages.filter(passage => @progress[passage.entry] is not :ahead)
-  queue = section.passages.filter(passage => {
+// The passages that are still to enter the section.
+fn Situation.queue(self, table: Timetable, section: Section) -> List<Passage> {
+  proved require @fits(table) and table.sections.has(section)
+  claim every passage: Passage {
+    result.has(passage) == (section.passages.has(passage) and @is_queuing(table, section, passage))
+  }
+
+  claim every later in 0..result.size {
+    every earlier in 0..later { result[earlier].entry < result[later].entry }
+  }
+
+  latest = section.passages.last_where(passage => @progress[passage.entry] is not :ahead)
+  section.passages.filter(passage => {
     // Otherwise one train that we never heard of would stay at the head of the queue all day.
-    was_passed = entered.last() is some(latest) and latest.entry > passage.entry
+    was_passed = latest is some(entered) and entered.entry > passage.entry
     is_gone = was_passed and @is_unseen_and_over(table, table.legs[passage.entry].train)
     @progress[passage.entry] is :ahead and not is_gone
   })
+}
 
-  var in_front = entered.map(passage => passage.exit)
-  for passage in queue {
-    for leg in in_front {
-      @add_wait(passage.entry, Wait { leg, gap: section.clearance })
+// Trains take a single track in their scheduled order, after those that have entered it already,
+// even out of turn.
+fn Situation.link_meetings(edit self, table: Timetable, section: Section) {
+  proved require @fits(table) and table.sections.has(section)
+  claim @has_times_of(old self)
+  claim every id: LegId {
+    every wait: Wait {
+      @has_wait(id, wait)
+        == ((old self).has_wait(id, wait) or (old self).is_meeting(table, section, id, wait))
+    }
+  }
+
+  queue = @queue(table, section)
+  var in_front = section.passages.filter(passage => @progress[passage.entry] is not :ahead)
+  for index, passage in queue {
+    invariant @has_times_of(old self)
+    invariant index == queue.size or every front: Passage {
+      in_front.has(front)
+        == (section.passages.has(front)
+          and (old self).is_in_front(table, section, front, queue[index]))
     }
 
-    in_front = [passage.exit]
+    invariant every id: LegId {
+      every wait: Wait {
+        @has_wait(id, wait)
+          == ((old self).has_wait(id, wait)
+            or ((old self).is_meeting(table, section, id, wait)
+              and (index == queue.size or id < queue[index].entry)))
+      }
+    }
+
+    @queue_behind(passage, in_front, section.clearance)
+    in_front = [passage]
   }
 
   first = queue.first() else return
   due = queue.filter(passage => table.legs[passage.entry].scheduled.departure <= @now)
   @rivals[first.entry] = due.map(passage => table.legs[passage.entry].train)
+}
+
+fn Situation.queue_behind(edit self, passage: Passage, in_front: [Passage], clearance: Duration) {
+  claim @has_times_of(old self)
+  claim every id: LegId {
+    every wait: Wait {
+      @has_wait(id, wait)
+        == ((old self).has_wait(id, wait)
+          or (id == passage.entry
+            and @is_ahead(id)
+            and wait.gap == clearance
+            and any front in in_front { front.exit == wait.leg }))
+    }
+  }
+
+  for front in in_front {
+    @add_wait(passage.entry, Wait { leg: front.exit, gap: clearance })
+  }
 }
 
 fn Situation.disputed_users_of(self, table: Timetable, section: Section) -> List<TrainId> {
@@ -263,6 +356,14 @@ fn Situation.disputed_users_of(self, table: Timetable, section: Section) -> List
 
 // A leg that has left waits for nothing.
 fn Situation.add_wait(edit self, id: LegId, wait: Wait) {
+  claim @has_times_of(old self)
+  claim every leg: LegId {
+    every other: Wait {
+      @has_wait(leg, other)
+        == ((old self).has_wait(leg, other) or (leg == id and other == wait and @is_ahead(id)))
+    }
+  }
+
   if @progress[id] is not :ahead { return }
   @bounds[id].waits.push(wait)
   @followers[wait.leg].push(Follower { leg: id, gap: wait.gap })

@@ -86,4 +86,82 @@ spec fn Situation.is_blank(self, table: Timetable, id: LegId) -> Bool {
     and @progress[id] is :ahead
     and @bounds[id].earliest == table.legs[id].scheduled
     and not @bounds[id].has_arrived
+    and @bounds[id].waits.is_empty()
+}
+
+// ## What each leg waits for
+
+// A leg that hasn't left waits for its train's last leg, and for the train in front on a single
+// track. Nothing else waits.
+spec fn Situation.has_right_waits(self, table: Timetable) -> Bool {
+  every id: LegId {
+    every wait: Wait {
+      @has_wait(id, wait)
+        == (@is_stop(table, id, wait)
+          or any section in table.sections { @is_meeting(table, section, id, wait) })
+    }
+  }
+}
+
+spec fn Situation.has_wait(self, id: LegId, wait: Wait) -> Bool {
+  id < @bounds.size and @bounds[id].waits.has(wait)
+}
+
+spec fn Situation.is_ahead(self, id: LegId) -> Bool {
+  id < @progress.size and @progress[id] is :ahead
+}
+
+spec fn Situation.is_stop(self, table: Timetable, id: LegId, wait: Wait) -> Bool {
+  @is_ahead(id)
+    and is_next_leg(table.legs, wait.leg, id)
+    and wait.gap == table.legs[id].shortest_stop
+}
+
+spec fn Situation.is_meeting(
+  self,
+  table: Timetable,
+  section: Section,
+  id: LegId,
+  wait: Wait,
+) -> Bool {
+  wait.gap == section.clearance and any passage in section.passages {
+    passage.entry == id and any front in section.passages {
+      front.exit == wait.leg and @is_in_front(table, section, front, passage)
+    }
+  }
+}
+
+// In front of a queuing train is the one before it in the queue or, if it's the first, every train
+// that has entered.
+spec fn Situation.is_in_front(
+  self,
+  table: Timetable,
+  section: Section,
+  front: Passage,
+  passage: Passage,
+) -> Bool {
+  @is_queuing(table, section, passage)
+    and (not @is_ahead(front.entry)
+      or (@is_queuing(table, section, front) and front.entry < passage.entry))
+    and every other in section.passages {
+      if other.entry < passage.entry and @is_queuing(table, section, other) {
+        @is_ahead(front.entry) and other.entry <= front.entry
+      }
+    }
+}
+
+// A train queues until it has entered, unless it's taken to have run before our reports began and a
+// later one has entered.
+spec fn Situation.is_queuing(self, table: Timetable, section: Section, passage: Passage) -> Bool {
+  @is_ahead(passage.entry)
+    and passage.entry < table.legs.size
+    and not (@ran_unseen(table, table.legs[passage.entry].train) and any other in section.passages {
+      other.entry > passage.entry and not @is_ahead(other.entry)
+    })
+}
+
+pub spec fn Situation.ran_unseen(self, table: Timetable, train: TrainId) -> Bool {
+  train < @positions.size and @positions[train] is :missing and every leg in table.legs {
+    if leg.train == train { leg.scheduled.arrival < @now }
+  }
 }

@@ -413,8 +413,8 @@ fn passages_of(table: Timetable, section: SectionEntry, inside: [LegId]) -> List
   passages
 }
 
-fn Timetable.previous_leg(self, id: LegId) -> LegId? {
-  claim if result is some(previous) { is_next_leg(@legs, previous, id) }
+pub fn Timetable.previous_leg(self, id: LegId) -> LegId? {
+  claim every other: LegId { (result == other) == is_next_leg(@legs, other, id) }
 
   @trains[@legs[id].train].legs.last_where(other => other < id)
 }
