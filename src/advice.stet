@@ -3,7 +3,7 @@
 part advice_rules
 
 import graph
-import ./forecast { forecast, is_settled }
+import ./forecast { forecast, has_no_cycle, is_settled }
 import ./situation { Situation, is_trusted }
 import ./timetable { Connection, Interchange, LegId, Times, Timetable, TrainId }
 
@@ -47,13 +47,13 @@ data Trial { until: Moment, holds: List<Moment?>, times: List<Times> }
 
 // Advises on each departure that hasn't happened and is scheduled within `ahead` from now.
 pub fn Plan.new(table: Timetable, situation: Situation, ahead: Duration) -> Plan {
-  proved require situation.awaits_feeders(table)
+  proved require situation.awaits_feeders(table) and has_no_cycle(situation.bounds)
   claim result.is_sound(table, situation)
   claim every one in result.advice { one.assumes_no_past_arrival(situation) }
 
   // No departure that's coming up is left out, and nor is any of its feeders.
   claim every interchange in table.interchanges {
-    if is_open(table, situation, interchange.leg, ahead) { result.covers(interchange) }
+    if is_coming_up(table, situation, interchange.leg, ahead) { result.covers(interchange) }
   }
 
   // With all the holds in place, any train that they make later is within its waiting limit, and
@@ -73,7 +73,10 @@ pub fn Plan.new(table: Timetable, situation: Situation, ahead: Duration) -> Plan
     }
   }
 
+  spec weighed = plan.advice
   for index in 0..plan.advice.size {
+    invariant plan.is_sound(table, situation) and plan.has_same_weighing(weighed)
+
     if plan.advice[index].verdict is :release {
       plan.allow_for_later_holds(table, situation, index)
     }
@@ -85,6 +88,8 @@ pub fn Plan.new(table: Timetable, situation: Situation, ahead: Duration) -> Plan
 fn no_holds(table: Timetable) -> List<Moment?> { List.filled(table.legs.size, none) }
 
 fn is_open(table: Timetable, situation: Situation, id: LegId, ahead: Duration) -> Bool {
+  claim result == is_coming_up(table, situation, id, ahead)
+
   leg = table.legs[id]
   situation.progress[id] is :ahead
     and leg.scheduled.departure <= situation.now + ahead
@@ -126,6 +131,7 @@ fn Plan.allow_for_later_holds(edit self, table: Timetable, situation: Situation,
   proved require @is_sound(table, situation)
   proved require index < @advice.size and @advice[index].verdict is :release
   claim @is_sound(table, situation)
+  claim @has_same_weighing(old @advice)
 
   leg = @advice[index].leg
   awaited = graph.reachable([leg], id => situation.awaited_legs(id))

@@ -17,16 +17,30 @@ spec fn Plan.covers(self, interchange: Interchange) -> Bool {
   }
 }
 
+spec fn is_coming_up(table: Timetable, situation: Situation, id: LegId, ahead: Duration) -> Bool {
+  is_still_there(table, situation, id)
+    and table.legs[id].scheduled.departure <= situation.now + ahead
+}
+
+spec fn is_still_there(table: Timetable, situation: Situation, id: LegId) -> Bool {
+  id < table.legs.size
+    and situation.is_ahead(id)
+    and not situation.ran_unseen(table, table.legs[id].train)
+}
+
 spec fn is_forecast(
   table: Timetable,
   situation: Situation,
   holds: [Moment?],
   times: [Times],
 ) -> Bool {
-  times.size == table.legs.size and holds.size == table.legs.size and every id, leg in table.legs {
-    id < situation.bounds.size
-      and is_settled(leg, situation.bounds[id], holds[id], times[id], times)
-  }
+  has_no_cycle(situation.bounds)
+    and times.size == table.legs.size
+    and holds.size == table.legs.size
+    and every id, leg in table.legs {
+      id < situation.bounds.size
+        and is_settled(leg, situation.bounds[id], holds[id], times[id], times)
+    }
 }
 
 // Neither the advice nor any wait that it describes has a train leaving before its time.
@@ -180,6 +194,18 @@ spec fn Plan.allows(
           and trial.times[transfer.connection.feeder].arrival == transfer.arrival
       }
     }
+}
+
+// At most, a release has changed its time or become a request to confirm.
+spec fn Plan.has_same_weighing(self, before: [Advice]) -> Bool {
+  @advice.size == before.size and every index, one in before {
+    now = @advice[index]
+    now == one
+      or (one.verdict is :release
+        and now.verdict is not :hold
+        and now.leg == one.leg
+        and now.transfers == one.transfers)
+  }
 }
 
 spec fn has_train_of(table: Timetable, trains: [TrainId], id: LegId) -> Bool {

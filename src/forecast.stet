@@ -14,9 +14,10 @@ pub data Bounds {
 // For each leg, the time until which it's held, if it is.
 pub type Holds = [Moment?]
 
-// The waits mustn't form a cycle, or this wouldn't end.
 pub fn forecast(legs: [Leg], bounds: [Bounds], holds: Holds) -> List<Times> {
   require bounds.size == legs.size and holds.size == legs.size
+  proved require has_no_cycle(bounds)
+  claim terminates
   claim result.size == legs.size
 
   // No train leaves before its scheduled time.
@@ -26,16 +27,33 @@ pub fn forecast(legs: [Leg], bounds: [Bounds], holds: Holds) -> List<Times> {
   claim every id, leg in legs { is_settled(leg, bounds[id], holds[id], result[id], result) }
 
   // Nearly every wait is for an earlier leg, so one pass usually settles them all, and the second
-  // confirms it. It takes more where trains have taken a single track out of turn.
+  // confirms it. It takes a third where trains have taken a single track out of turn.
   var times = legs.map(leg => leg.scheduled)
+  spec var passes = 0
   loop {
+    decreases 2 - passes
+    invariant 0 <= passes <= 2 and times.size == legs.size
+    invariant every id in 0..legs.size {
+      if is_due(bounds, id, passes) {
+        is_settled(legs[id], bounds[id], holds[id], times[id], times)
+      }
+    }
+
     var has_changed = false
     for id, leg in legs {
+      invariant times.size == legs.size and (passes < 2 or not has_changed)
+      invariant every other in 0..legs.size {
+        if is_due(bounds, other, if other < id { passes + 1 } else { passes }) {
+          is_settled(legs[other], bounds[other], holds[other], times[other], times)
+        }
+      }
+
       invariant has_changed or every done in 0..id {
         is_settled(legs[done], bounds[done], holds[done], times[done], times)
       }
 
       next = earliest_times(leg, bounds[id], holds[id], times)
+      proof settles_one_way(leg, bounds[id], holds[id], times[id], next, times)
       if next != times[id] {
         times[id] = next
         has_changed = true
@@ -43,6 +61,7 @@ pub fn forecast(legs: [Leg], bounds: [Bounds], holds: Holds) -> List<Times> {
     }
 
     if not has_changed { return times }
+    spec passes += 1
   }
 }
 
@@ -91,4 +110,37 @@ pub spec fn is_settled(
     or (not bounds.has_arrived and own.arrival == own.departure + leg.shortest_run)
 
   may_leave and leaves_at_once and may_arrive and arrives_at_once
+}
+
+proof fn settles_one_way(
+  leg: Leg,
+  bounds: Bounds,
+  hold: Moment?,
+  a: Times,
+  b: Times,
+  times: [Times],
+) {
+  claim if is_settled(leg, bounds, hold, a, times) and is_settled(leg, bounds, hold, b, times) {
+    a == b
+  }
+}
+
+// Each wait is for an earlier leg, or else for one that only ever looks back.
+pub spec fn has_no_cycle(bounds: [Bounds]) -> Bool {
+  every id, own in bounds {
+    every wait in own.waits { wait.leg < id or looks_back(bounds, wait.leg) }
+  }
+}
+
+// The leg waits only for earlier legs, and so do they.
+pub spec fn looks_back(bounds: [Bounds], id: LegId) -> Bool {
+  decreases id
+
+  id < bounds.size
+    and every wait in bounds[id].waits { wait.leg < id and looks_back(bounds, wait.leg) }
+}
+
+// Whether the leg is sure to be settled after this many passes.
+spec fn is_due(bounds: [Bounds], id: LegId, passes: Int) -> Bool {
+  passes >= 2 or (passes == 1 and looks_back(bounds, id))
 }

@@ -1,9 +1,9 @@
 // Joins the reports to the timetable: what has happened so far, and what each leg still waits for.
 part situation_rules
 
-import ./forecast { Bounds, Wait }
+import ./forecast { Bounds, Wait, has_no_cycle, looks_back }
 import ./reports { Logbook, Position, Report }
-import ./timetable { LegId, Passage, Section, Times, Timetable, TrainId, is_next_leg }
+import ./timetable { LegId, Passage, Section, SectionId, Times, Timetable, TrainId, is_next_leg }
 
 // `done` has the report of the leg's arrival or, failing that, of the next event that was reported.
 pub type Progress = ahead | under_way | done(Report)
@@ -37,6 +37,7 @@ pub fn Situation.new(
   claim result.has_progress_from(table, book)
   claim result.awaits_feeders(table)
   claim result.has_right_waits(table)
+  claim has_no_cycle(result.bounds)
 
   var situation = Situation {
     now,
@@ -49,6 +50,7 @@ pub fn Situation.new(
   situation.apply_reports(table, book)
   situation.await_feeders(table)
   situation.link_legs(table)
+  proof waits_have_no_cycle(table, situation)
   situation
 }
 

@@ -107,7 +107,7 @@ spec fn Situation.has_wait(self, id: LegId, wait: Wait) -> Bool {
   id < @bounds.size and @bounds[id].waits.has(wait)
 }
 
-spec fn Situation.is_ahead(self, id: LegId) -> Bool {
+pub spec fn Situation.is_ahead(self, id: LegId) -> Bool {
   id < @progress.size and @progress[id] is :ahead
 }
 
@@ -163,5 +163,46 @@ spec fn Situation.is_queuing(self, table: Timetable, section: Section, passage: 
 pub spec fn Situation.ran_unseen(self, table: Timetable, train: TrainId) -> Bool {
   train < @positions.size and @positions[train] is :missing and every leg in table.legs {
     if leg.train == train { leg.scheduled.arrival < @now }
+  }
+}
+
+// Only a wait for a train that has entered a single track can be for a later leg.
+proof fn waits_have_no_cycle(table: Timetable, situation: Situation) {
+  require situation.fits(table) and situation.has_right_waits(table)
+  claim has_no_cycle(situation.bounds)
+
+  prove every index in 0..table.sections.size {
+    every passage in table.sections[index].passages {
+      if not situation.is_ahead(passage.entry) { looks_back(situation.bounds, passage.exit) }
+    }
+  } by {
+    entered_looks_back(table, situation, index, passage, passage.exit)
+  }
+
+  prove every id, own in situation.bounds {
+    every wait in own.waits { situation.has_wait(id, wait) }
+  }
+}
+
+// What remains of a passage that has begun waits for no other train.
+proof fn entered_looks_back(
+  table: Timetable,
+  situation: Situation,
+  index: SectionId,
+  passage: Passage,
+  id: LegId,
+) {
+  require situation.fits(table) and situation.has_right_waits(table)
+  require index < table.sections.size and table.sections[index].passages.has(passage)
+  require not situation.is_ahead(passage.entry) and passage.has(table.legs, id)
+  claim looks_back(situation.bounds, id)
+  decreases id
+
+  prove every wait in situation.bounds[id].waits {
+    wait.leg < id and looks_back(situation.bounds, wait.leg)
+  } by {
+    prove situation.has_wait(id, wait)
+    prove every section in table.sections { not situation.is_meeting(table, section, id, wait) }
+    entered_looks_back(table, situation, index, passage, wait.leg)
   }
 }
