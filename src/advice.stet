@@ -3,7 +3,7 @@
 part advice_rules
 
 import graph
-import ./forecast { forecast, has_no_cycle, is_settled }
+import ./forecast { forecast, has_no_cycle, holds_only_delay, is_no_earlier, settles_all }
 import ./situation { Situation, is_trusted }
 import ./timetable { Connection, Interchange, LegId, Times, Timetable, TrainId }
 
@@ -51,6 +51,12 @@ pub fn Plan.new(table: Timetable, situation: Situation, ahead: Duration) -> Plan
   claim result.is_sound(table, situation)
   claim every one in result.advice { one.assumes_no_past_arrival(situation) }
 
+  // A train is held only as advised, and a released train leaves as soon as it can.
+  claim result.holds_as_advised()
+  claim every one in result.advice {
+    one.verdict is not :release or one.departure == result.soonest(situation, one.leg)
+  }
+
   // No departure that's coming up is left out, and nor is any of its feeders.
   claim every interchange in table.interchanges {
     if is_coming_up(table, situation, interchange.leg, ahead) { result.covers(interchange) }
@@ -67,7 +73,12 @@ pub fn Plan.new(table: Timetable, situation: Situation, ahead: Duration) -> Plan
 
   holds = no_holds(table)
   var plan = Plan { advice: [], holds, times: forecast(table.legs, situation.bounds, holds) }
-  for interchange in table.interchanges {
+  for index, interchange in table.interchanges {
+    invariant plan.is_sound(table, situation) and plan.holds_as_advised()
+    invariant every one in plan.advice {
+      any done in 0..index { table.interchanges[done].leg == one.leg }
+    }
+
     if is_open(table, situation, interchange.leg, ahead) {
       plan.advise(table, situation, interchange)
     }
@@ -76,6 +87,10 @@ pub fn Plan.new(table: Timetable, situation: Situation, ahead: Duration) -> Plan
   spec weighed = plan.advice
   for index in 0..plan.advice.size {
     invariant plan.is_sound(table, situation) and plan.has_same_weighing(weighed)
+    invariant every done in 0..index {
+      one = plan.advice[done]
+      one.verdict is not :release or one.departure == plan.soonest(situation, one.leg)
+    }
 
     if plan.advice[index].verdict is :release {
       plan.allow_for_later_holds(table, situation, index)
@@ -97,8 +112,12 @@ fn is_open(table: Timetable, situation: Situation, id: LegId, ahead: Duration) -
 }
 
 fn Plan.advise(edit self, table: Timetable, situation: Situation, interchange: Interchange) {
-  proved require @is_sound(table, situation)
-  claim @is_sound(table, situation)
+  proved require @is_sound(table, situation) and @holds_as_advised()
+  proved require every one in @advice { one.leg < interchange.leg }
+  claim @is_sound(table, situation) and @holds_as_advised()
+  claim @advice.size == (old @advice).size + 1
+    and @advice[..@advice.size - 1] == old @advice
+    and @advice[@advice.size - 1].leg == interchange.leg
   claim spares_trains(table, situation, old @times, @times)
   claim @covers(interchange) and every one in old @advice { @advice.has(one) }
 
@@ -132,6 +151,8 @@ fn Plan.allow_for_later_holds(edit self, table: Timetable, situation: Situation,
   proved require index < @advice.size and @advice[index].verdict is :release
   claim @is_sound(table, situation)
   claim @has_same_weighing(old @advice)
+  claim every other, one in old @advice { other == index or @advice[other] == one }
+  claim @advice[index].departure == @soonest(situation, @advice[index].leg)
 
   leg = @advice[index].leg
   awaited = graph.reachable([leg], id => situation.awaited_legs(id))
@@ -140,9 +161,9 @@ fn Plan.allow_for_later_holds(edit self, table: Timetable, situation: Situation,
   departure = @next_departure(situation, leg)
 
   edit advice = @advice[index]
-  advice.departure = max(advice.departure, departure)
-  for train in inherited { advice.relies_on.push_unique(train) }
-  if inherited.any(train => situation.positions[train].needs_confirming()) {
+  advice.departure = departure
+  advice.relies_on = Set.of(advice.relies_on + inherited).keys()
+  if advice.relies_on.any(train => situation.positions[train].needs_confirming()) {
     advice.verdict = :confirm
   }
 }
@@ -204,6 +225,7 @@ fn Plan.weigh(
   var holds = @holds
   holds[leg] = ready
   times = forecast(table.legs, situation.bounds, holds)
+  proof holds_only_delay(table.legs, situation.bounds, @holds, @times, holds, times)
   delays = delays_between(@times, times)
   breaks_a_limit = delays.any(delay => is_over_limit(table, delay.leg, delay.times.departure))
   outcome: Outcome = if breaks_a_limit {

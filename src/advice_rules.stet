@@ -7,6 +7,20 @@ spec fn Plan.is_sound(self, table: Timetable, situation: Situation) -> Bool {
       and one.is_not_early(table)
       and one.gives_transfer_time(@holds, @times)
       and one.confirms_doubts(table, situation)
+      and one.asks_only_in_doubt(situation)
+      and (one.verdict is not :release or one.departure <= @soonest(situation, one.leg))
+  }
+}
+
+spec fn Plan.soonest(self, situation: Situation, leg: LegId) -> Moment {
+  if leg < @times.size { max(@times[leg].departure, situation.now) } else { situation.now }
+}
+
+spec fn Plan.holds_as_advised(self) -> Bool {
+  every id, hold in @holds {
+    hold is not some(until) or any one in @advice {
+      one.leg == id and one.verdict is :hold and one.departure == until
+    }
   }
 }
 
@@ -34,13 +48,7 @@ spec fn is_forecast(
   holds: [Moment?],
   times: [Times],
 ) -> Bool {
-  has_no_cycle(situation.bounds)
-    and times.size == table.legs.size
-    and holds.size == table.legs.size
-    and every id, leg in table.legs {
-      id < situation.bounds.size
-        and is_settled(leg, situation.bounds[id], holds[id], times[id], times)
-    }
+  has_no_cycle(situation.bounds) and settles_all(table.legs, situation.bounds, holds, times)
 }
 
 // Neither the advice nor any wait that it describes has a train leaving before its time.
@@ -97,6 +105,14 @@ spec fn Advice.confirms_doubts(self, table: Timetable, situation: Situation) -> 
       is_trusted(table, situation, transfer.connection.feeder)
         and every delay in transfer.delays { is_trusted(table, situation, delay.leg) }
     })
+}
+
+// It's a request to confirm just when a train that it says it relies on is in doubt.
+spec fn Advice.asks_only_in_doubt(self, situation: Situation) -> Bool {
+  (@verdict is :confirm) == any train in @relies_on {
+    train < situation.positions.size
+      and situation.positions[train] is :missing | :stale(_) | :disputed(_, _)
+  }
 }
 
 spec fn spares_trains(
@@ -184,6 +200,7 @@ spec fn Plan.allows(
     and (every id in 0..table.legs.size {
       trial.times[id] == @times[id] or is_within_limit(table, id, trial.times[id].departure)
     })
+    and (every id in 0..table.legs.size { is_no_earlier(trial.times[id], @times[id]) })
     and (every connection in interchange.connections {
       connection.feeder < @times.size
         and trial.times[connection.feeder].arrival == @times[connection.feeder].arrival

@@ -144,3 +144,58 @@ pub spec fn looks_back(bounds: [Bounds], id: LegId) -> Bool {
 spec fn is_due(bounds: [Bounds], id: LegId, passes: Int) -> Bool {
   passes >= 2 or (passes == 1 and looks_back(bounds, id))
 }
+
+pub spec fn settles_all(legs: [Leg], bounds: [Bounds], holds: Holds, times: [Times]) -> Bool {
+  bounds.size == legs.size
+    and holds.size == legs.size
+    and times.size == legs.size
+    and every id, leg in legs { is_settled(leg, bounds[id], holds[id], times[id], times) }
+}
+
+pub spec fn is_no_earlier(after: Times, before: Times) -> Bool {
+  after.departure >= before.departure and after.arrival >= before.arrival
+}
+
+// Each hold of the first forecast is over by the time that its leg leaves in the second.
+pub spec fn outlasts(after: [Times], holds: Holds) -> Bool {
+  every id, hold in holds {
+    hold is not some(until) or (id < after.size and until <= after[id].departure)
+  }
+}
+
+// Adding or lengthening holds makes nothing earlier. So the same holds have only one forecast.
+pub proof fn holds_only_delay(
+  legs: [Leg],
+  bounds: [Bounds],
+  holds: Holds,
+  before: [Times],
+  longer: Holds,
+  after: [Times],
+) {
+  require has_no_cycle(bounds) and outlasts(after, holds)
+  require settles_all(legs, bounds, holds, before) and settles_all(legs, bounds, longer, after)
+  claim every id in 0..legs.size { is_no_earlier(after[id], before[id]) } by {
+    leg_only_delayed(legs, bounds, holds, before, longer, after, id)
+  }
+}
+
+proof fn leg_only_delayed(
+  legs: [Leg],
+  bounds: [Bounds],
+  holds: Holds,
+  before: [Times],
+  longer: Holds,
+  after: [Times],
+  id: LegId,
+) {
+  require has_no_cycle(bounds) and outlasts(after, holds) and id < legs.size
+  require settles_all(legs, bounds, holds, before) and settles_all(legs, bounds, longer, after)
+  claim is_no_earlier(after[id], before[id])
+  decreases (if looks_back(bounds, id) { 0 } else { 1 }, id)
+
+  prove every wait in bounds[id].waits {
+    wait.leg < legs.size and is_no_earlier(after[wait.leg], before[wait.leg])
+  } by {
+    leg_only_delayed(legs, bounds, holds, before, longer, after, wait.leg)
+  }
+}

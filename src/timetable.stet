@@ -78,6 +78,7 @@ pub type Timetable {
 }
   claim is_in_time_order(@legs)
   claim lists_routes(@trains, @legs)
+  claim has_each_leg_once(@interchanges)
   claim runs_one_leg_at_a_time(@legs)
   claim every name, id in @train_ids { id < @trains.size and @trains[id].name == name }
   claim every id, train in @trains { @train_ids.get(train.name) == id }
@@ -212,6 +213,8 @@ fn bad_stop(train: TrainEntry, stop: StopEntry, problem: Str) -> Invalid {
 }
 
 fn interchanges_of(table: Timetable, entries: [ConnectionEntry]) -> List<Interchange> {
+  claim if succeeds { has_each_leg_once(result) }
+
   var by_leg = Map<LegId, List<Connection>>()
   for entry in entries {
     (leg, connection) = resolve(table, entry)

@@ -34,6 +34,12 @@ pub spec fn Train.is_in_order(self) -> Bool {
   }
 }
 
+spec fn has_each_leg_once(interchanges: [Interchange]) -> Bool {
+  every later in 0..interchanges.size {
+    every earlier in 0..later { interchanges[earlier].leg < interchanges[later].leg }
+  }
+}
+
 // The same train runs both legs, `id` straight after `previous`.
 pub spec fn is_next_leg(legs: [Leg], previous: LegId, id: LegId) -> Bool {
   previous < id < legs.size
