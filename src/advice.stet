@@ -51,6 +51,11 @@ pub fn Plan.new(table: Timetable, situation: Situation, ahead: Duration) -> Plan
   claim result.is_sound(table, situation)
   claim every one in result.advice { one.assumes_no_past_arrival(situation) }
 
+  // No connection is given up unless holding for it, on top of the earlier holds, would do harm.
+  claim every one in result.advice {
+    are_judged(table, situation, one.leg, one.transfers, held_before(result.holds, one.leg))
+  }
+
   // A train is held only as advised, and a released train leaves as soon as it can.
   claim result.holds_as_advised()
   claim every one in result.advice {
@@ -78,6 +83,8 @@ pub fn Plan.new(table: Timetable, situation: Situation, ahead: Duration) -> Plan
     invariant every one in plan.advice {
       any done in 0..index { table.interchanges[done].leg == one.leg }
     }
+
+    invariant plan.keeps_connections(table, situation)
 
     if is_open(table, situation, interchange.leg, ahead) {
       plan.advise(table, situation, interchange)
@@ -114,6 +121,10 @@ fn is_open(table: Timetable, situation: Situation, id: LegId, ahead: Duration) -
 fn Plan.advise(edit self, table: Timetable, situation: Situation, interchange: Interchange) {
   proved require @is_sound(table, situation) and @holds_as_advised()
   proved require every one in @advice { one.leg < interchange.leg }
+  proved require @keeps_connections(table, situation)
+  proved require table.interchanges.has(interchange)
+    and is_still_there(table, situation, interchange.leg)
+  claim @keeps_connections(table, situation)
   claim @is_sound(table, situation) and @holds_as_advised()
   claim @advice.size == (old @advice).size + 1
     and @advice[..@advice.size - 1] == old @advice
@@ -122,6 +133,8 @@ fn Plan.advise(edit self, table: Timetable, situation: Situation, interchange: I
   claim @covers(interchange) and every one in old @advice { @advice.has(one) }
 
   (transfers, longest) = @weigh_all(table, situation, interchange)
+  prove held_before(@holds, interchange.leg) == @holds
+  prove are_judged(table, situation, interchange.leg, transfers, @holds)
   leg = interchange.leg
   relies_on = @trains_relied_on(table, situation, leg, transfers)
   var advice = Advice {
@@ -139,6 +152,12 @@ fn Plan.advise(edit self, table: Timetable, situation: Situation, interchange: I
     advice.departure = trial.until
     @holds = trial.holds
     @times = trial.times
+  }
+
+  prove advice.confirms_doubts(table, situation) and advice.asks_only_in_doubt(situation)
+  prove advice.is_not_early(table) and advice.gives_transfer_time(@holds, @times)
+  prove every leg_id in 0..=leg {
+    held_before(@holds, leg_id) == held_before(old @holds, leg_id)
   }
 
   @advice.push(advice)
@@ -182,7 +201,12 @@ fn Plan.weigh_all(
   interchange: Interchange,
 ) -> (List<Transfer>, Trial?) {
   proved require is_forecast(table, situation, @holds, @times)
+  proved require @counts_on_feeders(table, situation, interchange)
   claim result.0.map(transfer => transfer.connection) == interchange.connections
+  claim every transfer in result.0 {
+    transfer.is_judged(table, situation, interchange.leg, @holds, @times)
+  }
+
   claim @is_weighed(table, situation, interchange, result.0, result.1)
 
   var transfers = List<Transfer>(), longest: Trial? = none
@@ -206,6 +230,8 @@ fn Plan.weigh(
   connection: Connection,
 ) -> (Transfer, Trial?) {
   proved require is_forecast(table, situation, @holds, @times)
+  proved require @counts_on_feeders(table, situation, interchange)
+  claim result.0.is_judged(table, situation, interchange.leg, @holds, @times)
   claim result.0.connection == connection
     and @describes(table, situation, interchange.leg, result.0)
   claim (result.0.outcome is :can_wait) == (result.1 is not none)
@@ -246,10 +272,7 @@ pub fn is_over_limit(table: Timetable, id: LegId, departure: Moment) -> Bool {
 }
 
 fn delays_between(before: [Times], after: [Times]) -> List<Delay> {
-  claim every delay in result { delay.leg < after.size and delay.times == after[delay.leg] }
-  claim every id in 0..after.size {
-    id < before.size and (after[id] == before[id] or any delay in result { delay.leg == id })
-  }
+  claim lists_changes(result, before, after)
 
   var delays = List<Delay>()
   for leg, times in after {

@@ -137,6 +137,96 @@ spec fn is_within_limit(table: Timetable, id: LegId, departure: Moment) -> Bool 
       <= table.trains[table.legs[id].train].waiting_limit
 }
 
+// ## Which connections are kept
+
+// The holds on departures that are scheduled before this one.
+spec fn held_before(holds: [Moment?], leg: Int) -> [Moment?] {
+  range_list(0, holds.size).map(id => if 0 <= id < min(leg, holds.size) { holds[id] } else { none })
+}
+
+spec fn are_judged(
+  table: Timetable,
+  situation: Situation,
+  leg: LegId,
+  transfers: [Transfer],
+  holds: [Moment?],
+) -> Bool {
+  any before: List<Times> {
+    is_forecast(table, situation, holds, before)
+      and every transfer in transfers { transfer.is_judged(table, situation, leg, holds, before) }
+  }
+}
+
+// The outcome gives the true reason, and the delays are exactly those that the wait would cause.
+spec fn Transfer.is_judged(
+  self,
+  table: Timetable,
+  situation: Situation,
+  leg: LegId,
+  holds: [Moment?],
+  before: [Times],
+) -> Bool {
+  if leg >= before.size or leg >= holds.size or not @is_true_to(before) { return false }
+  if @ready <= max(before[leg].departure, situation.now) {
+    return @outcome is :needs_no_wait and @delays.is_empty()
+  }
+
+  if not is_within_limit(table, leg, @ready) {
+    return @outcome is :over_own_limit and @delays.is_empty()
+  }
+
+  any after: List<Times> {
+    is_forecast(table, situation, holds.with_item_at(leg, some(@ready)), after)
+      and lists_changes(@delays, before, after)
+      and match @outcome {
+        :can_wait => true
+        :over_limit => puts_over_limit(table, before, after)
+        :delays_a_feeder => delays_a_feeder(table, situation, leg, before, after)
+        :needs_no_wait | :over_own_limit => false
+      }
+  }
+}
+
+spec fn lists_changes(delays: [Delay], before: [Times], after: [Times]) -> Bool {
+  after.size <= before.size
+    and (every delay in delays {
+      delay.leg < after.size
+        and delay.times == after[delay.leg]
+        and delay.times != before[delay.leg]
+    })
+    and every id in 0..after.size {
+      after[id] == before[id] or any delay in delays { delay.leg == id }
+    }
+}
+
+spec fn puts_over_limit(table: Timetable, before: [Times], after: [Times]) -> Bool {
+  any id in 0..min(before.size, after.size) {
+    after[id].departure > before[id].departure
+      and not is_within_limit(table, id, after[id].departure)
+  }
+}
+
+spec fn delays_a_feeder(
+  table: Timetable,
+  situation: Situation,
+  leg: LegId,
+  before: [Times],
+  after: [Times],
+) -> Bool {
+  any id in 0..min(before.size, after.size) {
+    after[id].arrival > before[id].arrival and is_counted_on(table, situation, leg, id)
+  }
+}
+
+// It feeds this departure, or an earlier one that's still there.
+spec fn is_counted_on(table: Timetable, situation: Situation, leg: LegId, feeder: LegId) -> Bool {
+  any interchange in table.interchanges {
+    interchange.leg <= leg
+      and is_still_there(table, situation, interchange.leg)
+      and any connection in interchange.connections { connection.feeder == feeder }
+  }
+}
+
 // ## What's known while one departure is weighed
 
 spec fn Plan.is_weighed(
@@ -209,6 +299,33 @@ spec fn Plan.allows(
       every transfer in one.transfers {
         transfer.connection.feeder < @times.size
           and trial.times[transfer.connection.feeder].arrival == transfer.arrival
+      }
+    }
+}
+
+spec fn Plan.keeps_connections(self, table: Timetable, situation: Situation) -> Bool {
+  every one in @advice {
+    are_judged(table, situation, one.leg, one.transfers, held_before(@holds, one.leg))
+      and every transfer in one.transfers {
+        is_counted_on(table, situation, one.leg, transfer.connection.feeder)
+      }
+  }
+}
+
+// A wait is refused for a feeder's sake only if it's one of these.
+spec fn Plan.counts_on_feeders(
+  self,
+  table: Timetable,
+  situation: Situation,
+  interchange: Interchange,
+) -> Bool {
+  (every connection in interchange.connections {
+    is_counted_on(table, situation, interchange.leg, connection.feeder)
+  })
+    and every one in @advice {
+      every transfer in one.transfers {
+        transfer.is_true_to(@times)
+          and is_counted_on(table, situation, interchange.leg, transfer.connection.feeder)
       }
     }
 }
