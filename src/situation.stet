@@ -1,7 +1,7 @@
 // Joins the reports to the timetable: what has happened so far, and what each leg still waits for.
 part situation_rules
 
-import ./forecast { Bounds, Wait, has_no_cycle, looks_back }
+import ./forecast { Bounds, Holds, Wait, has_no_cycle, looks_back, settles_all }
 import ./reports { Logbook, Position, Report }
 import ./timetable { LegId, Passage, Section, SectionId, Times, Timetable, TrainId, is_next_leg }
 

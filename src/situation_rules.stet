@@ -166,6 +166,68 @@ pub spec fn Situation.ran_unseen(self, table: Timetable, train: TrainId) -> Bool
   }
 }
 
+// Whatever is held, no train is forecast to enter a single track until every train that has entered
+// it, and every one before it in the queue, has cleared it.
+pub proof fn keeps_track_clear(
+  table: Timetable,
+  book: Logbook,
+  situation: Situation,
+  holds: Holds,
+  times: [Times],
+  section: Section,
+  passage: Passage,
+  other: Passage,
+) {
+  require situation.has_progress_from(table, book) and situation.has_right_waits(table)
+  require settles_all(table.legs, situation.bounds, holds, times)
+  require table.sections.has(section)
+    and section.passages.has(passage)
+    and section.passages.has(other)
+  require situation.is_queuing(table, section, passage)
+  require not situation.is_ahead(other.entry)
+    or (situation.is_queuing(table, section, other) and other.entry < passage.entry)
+  claim times[passage.entry].departure >= times[other.exit].arrival + section.clearance
+  decreases passage.entry
+
+  before = section.passages.last_where(
+    one => one.entry < passage.entry and situation.is_queuing(table, section, one)
+  )
+  front = before else other
+  prove situation.is_in_front(table, section, front, passage)
+  prove situation.has_wait(passage.entry, Wait { leg: front.exit, gap: section.clearance })
+  if front != other {
+    keeps_track_clear(table, book, situation, holds, times, section, front, other)
+    runs_forward(table, book, situation, holds, times, front.entry, front.exit)
+  }
+}
+
+// A train that has yet to start on one leg finishes a later one after that.
+proof fn runs_forward(
+  table: Timetable,
+  book: Logbook,
+  situation: Situation,
+  holds: Holds,
+  times: [Times],
+  first: LegId,
+  last: LegId,
+) {
+  require situation.has_progress_from(table, book) and situation.has_right_waits(table)
+  require settles_all(table.legs, situation.bounds, holds, times)
+  require situation.is_ahead(first) and (first == last or is_later_leg(table, first, last))
+  claim times[last].arrival >= times[first].departure
+  decreases last
+
+  prove situation.follows(table, book, first) and situation.follows(table, book, last)
+  prove situation.is_ahead(last)
+
+  if first < last
+      and table.legs[..last].find_last_where(leg => leg.train == table.legs[last].train)
+        is some(previous) {
+    prove situation.has_wait(last, Wait { leg: previous, gap: table.legs[last].shortest_stop })
+    runs_forward(table, book, situation, holds, times, first, previous)
+  }
+}
+
 // Only a wait for a train that has entered a single track can be for a later leg.
 proof fn waits_have_no_cycle(table: Timetable, situation: Situation) {
   require situation.fits(table) and situation.has_right_waits(table)

@@ -77,6 +77,7 @@ pub type Timetable {
   train_ids: Map<Text, TrainId>,
 }
   claim is_in_time_order(@legs)
+  claim every leg in @legs { leg.takes_time() }
   claim lists_routes(@trains, @legs)
   claim has_each_leg_once(@interchanges)
   claim runs_one_leg_at_a_time(@legs)
@@ -160,9 +161,8 @@ fn seconds(count: u32) -> Duration { Duration.from_seconds(count) }
 
 fn legs_of(train: TrainId, entry: TrainEntry) -> List<Leg> {
   claim if succeeds {
-    runs_one_leg_at_a_time(result) and every leg in result {
-      leg.train == train and leg.scheduled.departure < leg.scheduled.arrival
-    }
+    runs_one_leg_at_a_time(result)
+      and every leg in result { leg.train == train and leg.takes_time() }
   }
 
   if entry.stops.size < 2 {

@@ -1,13 +1,16 @@
 // What's proved of a timetable.
 part of timetable
 
+spec fn Leg.takes_time(self) -> Bool {
+  @scheduled.departure < @scheduled.arrival and @shortest_stop >= 0s and @shortest_run > 0s
+}
+
 spec fn is_in_time_order(legs: [Leg]) -> Bool {
-  (every leg in legs { leg.scheduled.departure < leg.scheduled.arrival })
-    and every later in 0..legs.size {
-      every earlier in 0..later {
-        legs[earlier].scheduled.departure <= legs[later].scheduled.departure
-      }
+  every later in 0..legs.size {
+    every earlier in 0..later {
+      legs[earlier].scheduled.departure <= legs[later].scheduled.departure
     }
+  }
 }
 
 spec fn runs_one_leg_at_a_time(legs: [Leg]) -> Bool {
@@ -58,7 +61,8 @@ pub spec fn Section.is_complete(
   legs: [Leg],
   section_of: [SectionId?],
 ) -> Bool {
-  @is_one_at_a_time()
+  @clearance >= 0s
+    and @is_one_at_a_time()
     and (every passage in @passages {
       passage.has(legs, passage.exit) and every id in 0..legs.size {
         if passage.has(legs, id) { id < section_of.size and section_of[id] == index }
