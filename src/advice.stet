@@ -311,16 +311,21 @@ fn Plan.trains_relied_on(
       and every delay in transfer.delays { has_train_of(table, result, delay.leg) }
   }
 
-  at_stake = graph.reachable(
-    legs_at_stake(table, situation, leg, transfers),
-    id => situation.awaited_legs(id),
-  )
+  starts = legs_at_stake(table, situation, leg, transfers)
+  at_stake = graph.reachable(starts, id => situation.awaited_legs(id))
   legs = at_stake.keys()
   trains = legs.map(id => table.legs[id].train)
+
+  // Without this step and the next, the search for a proof is long, and sometimes misses.
+  prove every id in starts { has_train_of(table, trains, id) }
   rivals = legs.flat_map(id => situation.rivals_of(table, id))
   inherited =
     @advice.filter(earlier => at_stake.has(earlier.leg)).flat_map(earlier => earlier.relies_on)
-  Set.of(trains + rivals + inherited).keys()
+  relied_on = Set.of(trains + rivals + inherited).keys()
+
+  // Dropping the repeats loses no train.
+  prove every id in starts { has_train_of(table, relied_on, id) }
+  relied_on
 }
 
 fn legs_at_stake(
