@@ -94,10 +94,6 @@ pub fn Plan.new(table: Timetable, situation: Situation, ahead: Duration) -> Plan
   spec weighed = plan.advice
   for index in 0..plan.advice.size {
     invariant plan.is_sound(table, situation) and plan.has_same_weighing(weighed)
-    invariant every done in 0..index {
-      one = plan.advice[done]
-      one.verdict is not :release or one.departure == plan.soonest(situation, one.leg)
-    }
 
     if plan.advice[index].verdict is :release {
       plan.allow_for_later_holds(table, situation, index)
@@ -134,7 +130,6 @@ fn Plan.advise(edit self, table: Timetable, situation: Situation, interchange: I
 
   (transfers, longest) = @weigh_all(table, situation, interchange)
   prove held_before(@holds, interchange.leg) == @holds
-  prove are_judged(table, situation, interchange.leg, transfers, @holds)
   leg = interchange.leg
   relies_on = @trains_relied_on(table, situation, leg, transfers)
   var advice = Advice {

@@ -32,7 +32,6 @@ pub fn forecast(legs: [Leg], bounds: [Bounds], holds: Holds) -> List<Times> {
   spec var passes = 0
   loop {
     decreases 2 - passes
-    invariant 0 <= passes <= 2 and times.size == legs.size
     invariant every id in 0..legs.size {
       if is_due(bounds, id, passes) {
         is_settled(legs[id], bounds[id], holds[id], times[id], times)
@@ -53,6 +52,8 @@ pub fn forecast(legs: [Leg], bounds: [Bounds], holds: Holds) -> List<Times> {
       }
 
       next = earliest_times(leg, bounds[id], holds[id], times)
+
+      // A leg that's settled already is left alone, so nothing that waits for it is upset.
       proof settles_one_way(leg, bounds[id], holds[id], times[id], next, times)
       if next != times[id] {
         times[id] = next

@@ -115,10 +115,6 @@ pub fn Logbook.position(
   start = table.legs[train.legs[0]].scheduled.departure
   has_finished = @find(train.legs[train.legs.size - 1], :arrived) is not none
   history = @history(train)
-  prove if history.is_empty() { @has_nothing_on(train) }
-  prove if has_finished {
-    history.last() == @find(train.legs[train.legs.size - 1], :arrived)
-  }
 
   prove every report in history {
     if is_newest_of(history, report) { @is_newest(train, report) }

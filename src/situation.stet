@@ -182,7 +182,6 @@ fn Situation.follow_train(
   route = table.trains[train].legs
   var next: Report? = none
   for index, id in reverse route {
-    invariant @fits(table)
     invariant every done in index..route.size {
       @follows(table, book, route[done]) and @bounds[route[done]].waits.is_empty()
     }
@@ -304,7 +303,6 @@ fn Situation.link_meetings(edit self, table: Timetable, section: Section) {
   queue = @queue(table, section)
   var in_front = section.passages.filter(passage => @progress[passage.entry] is not :ahead)
   for index, passage in queue {
-    invariant @has_times_of(old self)
     invariant index == queue.size or every front: Passage {
       in_front.has(front)
         == (section.passages.has(front)

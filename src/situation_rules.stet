@@ -218,7 +218,6 @@ proof fn runs_forward(
   decreases last
 
   prove situation.follows(table, book, first) and situation.follows(table, book, last)
-  prove situation.is_ahead(last)
 
   if first < last
       and table.legs[..last].find_last_where(leg => leg.train == table.legs[last].train)
@@ -240,10 +239,6 @@ proof fn waits_have_no_cycle(table: Timetable, situation: Situation) {
   } by {
     entered_looks_back(table, situation, index, passage, passage.exit)
   }
-
-  prove every id, own in situation.bounds {
-    every wait in own.waits { situation.has_wait(id, wait) }
-  }
 }
 
 // What remains of a passage that has begun waits for no other train.
@@ -264,6 +259,8 @@ proof fn entered_looks_back(
     wait.leg < id and looks_back(situation.bounds, wait.leg)
   } by {
     prove situation.has_wait(id, wait)
+
+    // A leg is on one section at most, so no other passage begins inside this one.
     prove every section in table.sections { not situation.is_meeting(table, section, id, wait) }
     entered_looks_back(table, situation, index, passage, wait.leg)
   }

@@ -140,11 +140,7 @@ fn list_routes(edit trains: List<Train>, legs: [Leg]) {
   claim trains.size == (old trains).size
     and every id, train in trains { train.name == (old trains)[id].name }
 
-  for id, leg in legs {
-    invariant lists_routes(trains, legs[..id])
-
-    trains[leg.train].legs.push(id)
-  }
+  for id, leg in legs { trains[leg.train].legs.push(id) }
 }
 
 pub fn Timetable.find_train(self, name: Str) -> TrainId? { @train_ids.get(name) }
