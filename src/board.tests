@@ -162,8 +162,10 @@ test "an overdue express is late for its later connections too" {
 // What a line says, without the words that only join it up.
 type Fact = key(Text) | train(Text) | station(Text) | cites(Text) | clock(Moment) | span(Duration)
 
-const key_words: List<Text> = "HOLD RELEASE CONFIRM No Wait Don't OVER delay arrives arrived Relies no NO STALE CONFLICTING standing left reached reaches".words()
-  .map(word => "{word}")
+const key_words: List<Text> = [
+  "HOLD", "RELEASE", "CONFIRM", "No", "Wait", "Don't", "OVER", "delay", "arrives", "arrived",
+  "Relies", "no", "NO", "STALE", "CONFLICTING", "standing", "left", "reached", "reaches",
+]
 
 fn read_line(line: Str) -> List<Fact> {
   words = line.words().map(word => word.trim_chars(ascii_set("()+,.:")))

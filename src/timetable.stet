@@ -307,7 +307,7 @@ fn put_on_section(
   }
 }
 
-// The legs that leave from each station, which is none for one where trains only finish.
+// The legs that leave from each station, with an empty list where trains only finish.
 fn legs_by_station(legs: [Leg]) -> Map<Text, List<LegId>> {
   claim lists_departures(result, legs)
 
