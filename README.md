@@ -97,27 +97,62 @@ or setting, and with 3 when the timetable has run out.
 
 ## What's proved, and what's tested
 
-Proved, for any timetable and positions:
+Proved, for any timetable that's accepted and any reports. All of it is about the plan, before it's
+put into words.
 
+**The reports**
+- A report is filed under its own train, stop and event, unless its dates are impossible. Of two for
+  one event, the one seen later is kept. Swapping two in a poll, or repeating one, changes nothing.
+- A train's position is its furthest report. It's trusted only if no newer one contradicts it, and
+  it's recent or ends the run. A train with no report is trusted only until it's missed.
+- The list to confirm has exactly the trains that are stale, conflicting or missing, except those
+  taken to have run before our reports began.
+- An arrival counts as done just when it, or a later event of that train, was reported, and it's
+  given that report's time. That this is the *next* such event is only tested.
+
+**The forecast**
 - No forecast, advice or described wait has a train leaving before its scheduled time.
-- Every hold is for a feeder's passengers. Everyone who is said to make the train has their full
-  transfer time, in the forecast that includes all the holds.
-- A hold or a release never counts transfer time from before the time of the board, unless the
-  feeder was found to have come in. Finding that in the reports is only tested.
+- A train that hasn't left waits for its own last leg and for the train in front on a single track,
+  and for no other. Each time is the earliest that those waits, the reports and the holds allow.
+- No train is forecast to enter a single track before every train that has entered it, or is ahead
+  in the queue, has cleared it. One taken to have run before our reports began can lose its turn.
+- Every run between two stations of a single track takes part in the meetings there, and every run
+  to or from a halt is on a single track.
+- Trains never wait for each other in a cycle, and working out a forecast always ends.
+
+**The advice**
+- Every departure that's coming up gets advice, which covers all its feeders.
+- Every hold is for a feeder's passengers, and ends when they're ready. Everyone who is said to make
+  the train has their full transfer time, in the forecast that includes all the holds.
+- A hold or a release counts transfer time from the past only if a report has the feeder in.
 - Any departure that the holds make later, alone or together, is within its train's waiting limit.
-- A departure gets a request to confirm if the position of its train, a feeder or a train that a
-  wait would delay is stale, missing or conflicting. Every stale train is on the list to confirm.
-- Among the reports found for a train that hasn't finished, the furthest is trusted only if it's
-  recent and no newer one contradicts it.
+- A hold or a release gives up a connection only if waiting for it, on top of the holds on earlier
+  departures, would put a train over its limit or delay a feeder of this or an earlier departure.
+  The reason that's given is true, and the delays that are listed are exactly those of that wait.
+- A train is held only as advised, and a release names the soonest time that the forecast allows.
+- A departure gets a request to confirm just when a train that it relies on is stale, missing or
+  conflicting. Those include its own train, its feeders and any train that's listed as delayed.
+  Which other trains it relies on is only tested.
 
-Those proofs take as given what each train has to wait for. Working that out from the stops, the
-single tracks and the reports is only tested, against a minute-by-minute model on 10,000 random
-days, each with up-to-date reports and with old ones. These are also only tested, on such days:
+The proofs start from the timetable's legs, limits and connections. Reading those from the JSON is
+only tested, and so is where one train's turn on a single track ends, at a passing place and not at
+a halt. They're about calls that return, so they don't rule out a panic: indexes and sums are
+checked as the program runs.
 
-- A connection that can be held isn't given up.
-- Whichever reports are lost, a past arrival that a hold or a release counts on had really happened.
-- Advice that's given while some other train is stale is what its true position would have led to.
+Tested on random days, on a line with halts where trains often go out of turn:
 
-Reading the timetable, matching reports to it in any order, the wording, and polling through
-failures are only tested too. A day of 10,000 trains and 150,000 reports takes under 4 s and 120 MB
-to fetch and advise on.
+- With every position trusted, the holds and the forecast are those of a minute-by-minute model, and
+  nothing asks to confirm (10,000 days, each with up-to-date reports and with old ones).
+- With one or several trains stale, missing or conflicting, any hold or release is what their true
+  positions would have led to (10,000 days of each). That leaves out a train that's very late, was
+  never reported, and so is taken to have run.
+- Whichever reports are lost, a past arrival that a hold or a release counts on had really happened
+  (10,000 days).
+- Repeated, corrected and shuffled reports lead to the same plan (3,000 days).
+- The printed board, read back, has the plan's verdicts, times, delays and reports, both in full and
+  for one station (1,500 days).
+
+The wording, the options, polling through failures, and the warning about a skipped end are tested
+by examples.
+
+A day of 10,000 trains and 150,000 reports takes under 4 s and 120 MB to fetch and advise on.
