@@ -92,6 +92,22 @@ test "a held train's own connections are weighed with its delay" {
     == [(:hold, at("10:05")), (:hold, at("10:17"))]
 }
 
+test "a train that's released late is as late for its own connections and meetings" {
+  var document = junction()
+  document.trains.append([
+    train("Os 4", 5, "B 10:13, D 10:30"),
+    train("R 5", 0, "Y 10:06, B 10:10"),
+  ])
+
+  document.connections.append([change("Os 2", "Os 4", "B", 2), change("R 5", "Os 3", "B", 2)])
+  texts = ["R 1, arrived J 10:01", "Os 2, standing J 09:50 10:02"]
+
+  // The hold on Os 2 runs out between these two boards, and nothing else changes.
+  (now, verdict) = each(("10:04:59", Verdict.hold), ("10:05", Verdict.release))
+  expect advice_at(now, document, texts).map(one => (one.verdict, one.departure))
+    == [(verdict, at("10:05")), (:release, at("10:16")), (:hold, at("10:17"))]
+}
+
 test "a train isn't held for a feeder that it's keeping off the single track" {
   trains = [
     train("Os 1", 60, "A 10:00, H 10:05, B 10:10"),
