@@ -62,6 +62,10 @@ pub fn Plan.new(table: Timetable, situation: Situation, ahead: Duration) -> Plan
     one.verdict is not :release or one.departure == result.soonest(situation, one.leg)
   }
 
+  // All the advice can be followed together: none counts on a train leaving sooner than it's told
+  // to.
+  claim every one in result.advice { one.is_followed_in(result.times) }
+
   // No departure that's coming up is left out, and nor is any of its feeders.
   claim every interchange in table.interchanges {
     if is_coming_up(table, situation, interchange.leg, ahead) { result.covers(interchange) }

@@ -88,6 +88,10 @@ spec fn Transfer.is_true_to(self, times: [Times]) -> Bool {
     and @ready == @arrival + @connection.transfer
 }
 
+spec fn Advice.is_followed_in(self, times: [Times]) -> Bool {
+  @verdict is :confirm or (@leg < times.size and times[@leg].departure >= @departure)
+}
+
 // Advice to hold or release counts transfer time from the past only if a report has the feeder in.
 spec fn Advice.assumes_no_past_arrival(self, situation: Situation) -> Bool {
   @verdict is :confirm or every transfer in @transfers {
