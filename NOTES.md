@@ -21,6 +21,7 @@
 7. Advice to hold or release never counts transfer time from an arrival that lies in the past and
    that no report bears out.
 8. A train whose stops put it on a single track is never left out of the meetings there.
+9. No advice counts on a train leaving sooner than the same board tells it to.
 
 ## Other rules
 - The command reads only the two JSON formats in README.md. A real feed needs an adapter.
@@ -39,7 +40,8 @@
 - A hold is refused if it would delay a feeder of its own, or of a departure weighed before it.
 - A release's time allows for every hold, even one weighed after it, and has to be confirmed if
   that one does. A hold's time is when its passengers are ready, even if the line isn't free then.
-- A hold turns into a release once its time has come.
+- A hold turns into a release once its time has come. Until the train is reported gone, it's taken
+  to leave no earlier than the time of the board, and is that late for its meetings and connections.
 - Trains take a single track in scheduled order, behind any that have entered it out of turn.
   Moving a meeting to another station is never proposed.
 - A train that runs early counts as on time.

@@ -130,6 +130,7 @@ put into words.
   departures, would put a train over its limit or delay a feeder of this or an earlier departure.
   The reason that's given is true, and the delays that are listed are exactly those of that wait.
 - A train is held only as advised, and a release names the soonest time that the forecast allows.
+  The forecast never has a train leaving sooner than it's told to.
 - A departure gets a request to confirm just when a train that it relies on is stale, missing or
   conflicting. Those include its own train, its feeders and any train that's listed as delayed.
   Which other trains it relies on is only tested.

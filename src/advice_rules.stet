@@ -8,7 +8,8 @@ spec fn Plan.is_sound(self, table: Timetable, situation: Situation) -> Bool {
       and one.gives_transfer_time(@holds, @times)
       and one.confirms_doubts(table, situation)
       and one.asks_only_in_doubt(situation)
-      and (one.verdict is not :release or one.departure <= @soonest(situation, one.leg))
+      and one.is_followed_in(@times)
+      and (one.verdict is :confirm or one.departure >= situation.now)
   }
 }
 

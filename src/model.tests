@@ -7,7 +7,8 @@ import ./reports { Report }
 
 // ## The model
 
-// When each hop leaves and arrives, if every train's position is trusted.
+// When each hop leaves and arrives, if every train's position is trusted. One that gets advice
+// can't leave before the advice is given.
 fn Day.play(self, holds: Map<Int, Int>) -> List<(Int, Int)> {
   hops = @railway.hops
   var runs: List<(Int, Int)?> = List.filled(hops.size, none)
@@ -26,6 +27,7 @@ fn Day.play(self, holds: Map<Int, Int>) -> List<(Int, Int)> {
       if runs[id] is none
           and minute >= hop.departs
           and minute >= @last_seen[hop.train]
+          and (minute >= @now or not @railway.changes.any(change => change.to == id))
           and minute >= (holds.get(id) else 0)
           and @may_go(id, minute, runs) {
         runs[id] = (minute, @unreported_arrival(id, minute))
@@ -83,7 +85,7 @@ fn Day.holds(self) -> Map<Int, Int> {
     before = @play(holds)
     feeders.append(changes.map(change => change.from))
     for ready in changes.map(change => before[change.from].1 + change.transfer).sorted() {
-      if ready <= max(before[id].0, @now) { continue }
+      if ready <= before[id].0 { continue }
       var trial = holds
       trial[id] = ready
       after = @play(trial)
@@ -119,7 +121,7 @@ test "while every position is trusted, the holds and the forecast are the model'
       == day.play(holds).map(((leaves, arrives)) => (moment(leaves), moment(arrives)))
     expect plan.advice.all(one => one.verdict is not :confirm)
     for one in plan.advice.filter(one => one.verdict is :release) {
-      expect one.departure == max(plan.times[one.leg].departure, moment(day.now))
+      expect one.departure == plan.times[one.leg].departure
     }
 
     hold_count += holds.size

@@ -35,7 +35,7 @@ pub fn Situation.new(
 ) -> Situation {
   claim result.now == now and result.has_positions_from(table, book, stale_after)
   claim result.has_progress_from(table, book)
-  claim result.awaits_feeders(table)
+  claim result.awaits_feeders(table) and result.awaits_departures(table)
   claim result.has_right_waits(table)
   claim has_no_cycle(result.bounds)
 
@@ -49,6 +49,7 @@ pub fn Situation.new(
 
   situation.apply_reports(table, book)
   situation.await_feeders(table)
+  situation.await_departures(table)
   situation.link_legs(table)
   proof waits_have_no_cycle(table, situation)
   situation
@@ -109,6 +110,17 @@ pub spec fn Situation.awaits_feeders(self, table: Timetable) -> Bool {
         (id < @progress.size and @progress[id] is :done(_))
           or (id < @bounds.size and @bounds[id].earliest.arrival >= @now)
       }
+    }
+  }
+}
+
+// No trusted train can be forecast to have left an interchange before now, unless a report has it
+// gone.
+pub spec fn Situation.awaits_departures(self, table: Timetable) -> Bool {
+  every interchange in table.interchanges {
+    id = interchange.leg
+    if is_trusted(table, self, id) and @is_ahead(id) {
+      id < @bounds.size and @bounds[id].earliest.departure >= @now
     }
   }
 }
@@ -241,6 +253,28 @@ fn Situation.await_feeders(edit self, table: Timetable) {
       }
 
       @bounds[id].earliest.arrival = max(@bounds[id].earliest.arrival, @now)
+    }
+  }
+}
+
+// A departure that gets advice is taken to be still to come, so all that follows it has to be too.
+fn Situation.await_departures(edit self, table: Timetable) {
+  claim @awaits_departures(table)
+  claim @bounds.size == (old @bounds).size and every id, before in old @bounds {
+    after = @bounds[id]
+    after.waits == before.waits
+      and after.has_arrived == before.has_arrived
+      and after.earliest.arrival == before.earliest.arrival
+      and (after.earliest.departure == before.earliest.departure
+        or (@is_awaited(table, id)
+          and before.earliest.departure < after.earliest.departure
+          and after.earliest.departure == @now))
+  }
+
+  for interchange in table.interchanges {
+    id = interchange.leg
+    if @progress[id] is :ahead and not @positions[table.legs[id].train].needs_confirming() {
+      @bounds[id].earliest.departure = max(@bounds[id].earliest.departure, @now)
     }
   }
 }

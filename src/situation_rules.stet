@@ -67,7 +67,10 @@ spec fn Situation.is_bounded(self, table: Timetable, book: Logbook, id: LegId) -
   has_departure = if book.find(id, :departed) is some(report) {
     bounds.earliest.departure == report.actual
   } else {
-    @progress[id] is :done(_) or bounds.earliest.departure == (seen_at else leg.scheduled.departure)
+    ready = seen_at else leg.scheduled.departure
+    @progress[id] is :done(_)
+      or bounds.earliest.departure == ready
+      or (@is_awaited(table, id) and bounds.earliest.departure == max(ready, @now))
   }
 
   has_departure
@@ -77,6 +80,13 @@ spec fn Situation.is_bounded(self, table: Timetable, book: Logbook, id: LegId) -
       soonest = seen_at else leg.scheduled.arrival
       not bounds.has_arrived and soonest <= bounds.earliest.arrival <= max(soonest, @now)
     }
+}
+
+// Passengers change to this leg, and its train is trusted not to have left.
+spec fn Situation.is_awaited(self, table: Timetable, id: LegId) -> Bool {
+  @is_ahead(id)
+    and is_trusted(table, self, id)
+    and any interchange in table.interchanges { interchange.leg == id }
 }
 
 // Nothing has been made of the reports yet.
