@@ -119,6 +119,12 @@ test "a train isn't held for a feeder that it's keeping off the single track" {
   expect advice.verdict == :release and advice.outcomes() == [:delays_a_feeder]
 }
 
+test "a single track is free once an early train has been reported off it" {
+  texts = ["R 1, arrived J 09:58", "Os 3, departed B 09:45", "Os 3, arrived J 09:55"]
+  advice = advice_at("09:59", junction(), texts)[0]
+  expect advice.verdict == :hold and advice.departure == at("10:02")
+}
+
 test "a release allows for a hold on the train that went ahead of it, or for doubt about one" {
   trains = [
     train("R 1", 0, "X 09:30, A 09:55"),
