@@ -211,6 +211,16 @@ pub fn random_day_with_old_reports(edit rng: random.Rng) -> Day {
   day
 }
 
+// Some of the trains that would have been on time run early instead.
+pub fn random_day_with_early_trains(edit rng: random.Rng) -> Day {
+  var day = random_day(edit rng)
+  for edit late in day.late {
+    if late == 0 { late = -rng.below(20) }
+  }
+
+  day
+}
+
 pub fn Day.reports(self) -> List<Report> {
   var reports = List<Report>()
   for train, seen in @last_seen { reports.append(@reports_of(train, seen)) }

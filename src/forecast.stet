@@ -23,6 +23,11 @@ pub fn forecast(legs: [Leg], bounds: [Bounds], holds: Holds) -> List<Times> {
   // No train leaves before its scheduled time.
   claim every id, leg in legs { result[id].departure >= leg.scheduled.departure }
 
+  // An arrival that has happened keeps its time.
+  claim every id, own in bounds {
+    not own.has_arrived or result[id].arrival == own.earliest.arrival
+  }
+
   // No delay is lost on its way, and none is made up.
   claim every id, leg in legs { is_settled(leg, bounds[id], holds[id], result[id], result) }
 

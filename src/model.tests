@@ -2,7 +2,10 @@
 // model shares no code with the program.
 import random
 import ./advice { Outcome }
-import ./days { Advised, Day, Doubt, moment, muddled, random_day, random_day_with_old_reports }
+import ./days {
+  Advised, Day, Doubt, moment, muddled, random_day, random_day_with_early_trains,
+  random_day_with_old_reports,
+}
 import ./reports { Report }
 
 // ## The model
@@ -14,10 +17,11 @@ fn Day.play(self, holds: Map<Int, Int>) -> List<(Int, Int)> {
   var runs: List<(Int, Int)?> = List.filled(hops.size, none)
   for id, hop in hops {
     (left, arrived) = (hop.departs + @late[hop.train], hop.arrives + @late[hop.train])
+    shown = max(left, hop.departs)  // No forecast has a train leaving early, even one that did.
     if arrived <= @last_seen[hop.train] {
-      runs[id] = (left, arrived)
+      runs[id] = (shown, arrived)
     } else if left <= @last_seen[hop.train] {
-      runs[id] = (left, @unreported_arrival(id, left))
+      runs[id] = (shown, @unreported_arrival(id, shown))
     }
   }
 
@@ -106,14 +110,21 @@ fn Day.holds(self) -> Map<Int, Int> {
 
 // ## Tests
 
+type Kind = up_to_date | old_reports | early_trains
+
 test "while every position is trusted, the holds and the forecast are the model's" {
   set_time_limit(120s)
-  has_old_reports = each(false, true)
+  kind = each(Kind.all)
   var hold_count = 0, halt_count = 0, outcomes = Map<Outcome, Int>()
   for seed in 0..10_000 {
     var rng = random.new(u64(seed))
-    day = if has_old_reports { random_day_with_old_reports(edit rng) } else { random_day(edit rng) }
-    plan = day.plan(day.reports(), stale_after: if has_old_reports { 24h } else { 3m })
+    day = match kind {
+      :up_to_date => random_day(edit rng)
+      :old_reports => random_day_with_old_reports(edit rng)
+      :early_trains => random_day_with_early_trains(edit rng)
+    }
+
+    plan = day.plan(day.reports(), stale_after: if kind is :old_reports { 24h } else { 3m })
     holds = day.holds()
     expect plan.advice.filter(one => one.verdict is :hold).map(one => (Int(one.leg), one.departure))
       == holds.map((id, until) => (id, moment(until)))
