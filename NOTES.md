@@ -44,7 +44,8 @@
   to leave no earlier than the time of the board, and is that late for its meetings and connections.
 - Trains take a single track in scheduled order, behind any that have entered it out of turn.
   Moving a meeting to another station is never proposed.
-- A train that runs early counts as on time.
+- A train that runs early is forecast, and shown, as on time. But an arrival that's reported keeps
+  its time, and frees the single track.
 - A train's position is its furthest report along the route. A newer report from further back makes
   it conflicting, which has to be confirmed. The board cites the furthest and the newest. Advice
   that depends on a single track between the two has to be confirmed too.

@@ -143,7 +143,7 @@ checked as the program runs.
 Tested on random days, on a line with halts where trains often go out of turn:
 
 - With every position trusted, the holds and the forecast are those of a minute-by-minute model, and
-  nothing asks to confirm (10,000 days, each with up-to-date reports and with old ones).
+  nothing asks to confirm (10,000 days each with up-to-date reports, old ones and early trains).
 - With one or several trains stale, missing or conflicting, any hold or release is what their true
   positions would have led to (10,000 days of each). That leaves out a train that's very late, was
   never reported, and so is taken to have run.

@@ -138,7 +138,7 @@ fn Board.clock(self, moment: Moment) -> Text {
 }
 
 fn lateness(delay: Duration) -> Text {
-  if delay == 0s { "on time" } else { "+{span(delay)}" }
+  if delay <= 0s { "on time" } else { "+{span(delay)}" }
 }
 
 fn span(length: Duration) -> Text {

@@ -46,6 +46,12 @@ test "a release says why" {
   expect blocked[5] == "    Os 3 (limit 2 min): B +3 min (OVER), reaches J +3 min"
 }
 
+test "a feeder that came in early keeps its time, and counts as on time" {
+  expect board_at("09:56", junction(), ["R 1, arrived J 09:50"]).lines()[3]
+    == "  R 1 had arrived by 09:50 (on time, report R 1, arrived J 09:50), "
+      + "and its passengers need until 09:54. No wait is needed."
+}
+
 test "a request to confirm gives no advice either way" {
   expect board_at("09:40", junction(), ["R 1, departed X 09:36"]) == """
     == 2027-03-01 09:40:00 CET ==
@@ -201,7 +207,11 @@ fn clock(moment: Moment) -> Fact {
   :clock(days.moment(0) + whole_seconds(moment - days.moment(0)))
 }
 
-fn delay(moment: Moment, due: Int) -> Fact { :span(whole_seconds(moment - days.moment(due))) }
+// An early train counts as on time.
+fn delay(moment: Moment, due: Int) -> Fact {
+  :span(whole_seconds(max(moment - days.moment(due), 0s)))
+}
+
 fn whole_seconds(length: Duration) -> Duration { 1s * length.ms().ceil_div(1000) }
 
 // The facts that a board has to give. Names and schedules come from the railway itself.

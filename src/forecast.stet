@@ -8,7 +8,7 @@ pub data Wait { leg: LegId, gap: Duration }
 pub data Bounds {
   earliest: Times,
   waits: List<Wait> = [],
-  has_arrived: Bool = false,  // then the arrival is a fact, however fast the train had to run
+  has_arrived: Bool = false,  // then the arrival is a fact, however early or fast the train was
 }
 
 // For each leg, the time until which it's held, if it is.
@@ -80,8 +80,10 @@ fn earliest_times(leg: Leg, bounds: Bounds, hold: Moment?, times: [Times]) -> Ti
     departure = max(departure, times[wait.leg].arrival + wait.gap)
   }
 
-  var arrival = max(leg.scheduled.arrival, bounds.earliest.arrival)
-  if not bounds.has_arrived { arrival = max(arrival, departure + leg.shortest_run) }
+  var arrival = bounds.earliest.arrival
+  if not bounds.has_arrived {
+    arrival = max(max(arrival, leg.scheduled.arrival), departure + leg.shortest_run)
+  }
 
   Times { departure, arrival }
 }
@@ -108,12 +110,16 @@ pub spec fn is_settled(
       wait.leg < times.size and own.departure == times[wait.leg].arrival + wait.gap
     }
 
+  if bounds.has_arrived {
+    return may_leave and leaves_at_once and own.arrival == bounds.earliest.arrival
+  }
+
   may_arrive = own.arrival >= leg.scheduled.arrival
     and own.arrival >= bounds.earliest.arrival
-    and (bounds.has_arrived or own.arrival >= own.departure + leg.shortest_run)
+    and own.arrival >= own.departure + leg.shortest_run
   arrives_at_once = own.arrival == leg.scheduled.arrival
     or own.arrival == bounds.earliest.arrival
-    or (not bounds.has_arrived and own.arrival == own.departure + leg.shortest_run)
+    or own.arrival == own.departure + leg.shortest_run
 
   may_leave and leaves_at_once and may_arrive and arrives_at_once
 }
