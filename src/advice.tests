@@ -200,6 +200,34 @@ test "a stale train that could have taken the feeder's track out of turn matters
   }
 }
 
+test "a train matters if a wait is refused for its feeder's sake, or would be if it's still there" {
+  trains = [
+    train("Os 1", 60, "A 10:00, B 10:10"),
+    train("Os 2", 60, "B 10:12, H 10:17, A 10:22"),
+    train("Os 3", 0, "B 10:13, Z 10:35"),
+    train("Os 4", 0, "D 10:00, H 10:15"),
+  ]
+  changes: List<ConnectionEntry> = [change("Os 1", "Os 3", "B", 2), change("Os 4", "Os 2", "H", 2)]
+  document = network(trains, ["A H B", "H D"], changes)
+  texts: List<Str> = [
+    "Os 1, standing A 09:55 10:15",
+    "Os 2, departed B 10:12 10:15",
+    "Os 4, departed D 10:03 10:15",
+  ]
+
+  (gone, there) = ("Os 3, departed B 10:13", "Os 3, standing B 10:05 10:15")
+  cases: List<(List<Str>, Verdict)> = [
+    ([gone], :hold),
+    ([there], :release),
+    (["Os 3, standing B 10:05 10:08"], :confirm),
+    ([gone, there], :confirm),
+    (["Os 3, departed B 10:10"], :hold),  // It's stale, but has left all the same.
+  ]
+  for (own, verdict) in cases {
+    expect advice_at("10:15", document, texts + own).last()?.verdict == verdict
+  }
+}
+
 test "a train that one report has past a single track matters, while a newer one has it short of the end" {
   trains = junction().trains + [train("Os 7", 5, "V 08:40, J 08:58-09:00, X 09:25, W 10:30")]
   document = network(trains, ["X J"], junction().connections)
