@@ -9,7 +9,8 @@ import ./timetable {
 }
 
 // ## A random railway
-// Stations 0 to 5 are in a line. All times are in minutes, and a single track takes one to clear.
+// Stations 0 to 5 are in a line, and any others are each at the end of a branch. All times are in
+// minutes, and a single track takes one to clear.
 const last_station = 5
 
 // A train's run from one station to the next. `index` counts along that train's route.
@@ -27,25 +28,26 @@ pub data Hop {
 pub data Change { from: Size, to: Size, transfer: Int }  // between hops
 
 // A single track. The stations between its ends are halts.
-pub data Track { first: Int, last: Int }
+pub data Track { stations: List<Int> }
 
 pub data Railway { hops: List<Hop>, limits: List<Int>, tracks: List<Track>, changes: List<Change> }
 
 pub fn Railway.is_halt(self, station: Int) -> Bool {
-  @tracks.any(track => track.first < station < track.last)
+  @tracks.any(track => track.stations[1..track.stations.size - 1].has(station))
 }
 
 pub fn Railway.track_of(self, hop: Hop) -> Track? {
-  @tracks.first_where(
-    track => track.first <= min(hop.from, hop.to) and max(hop.from, hop.to) <= track.last
-  )
+  @tracks.first_where(track => track.stations.has(hop.from) and track.stations.has(hop.to))
 }
 
 fn random_tracks(edit rng: random.Rng) -> List<Track> {
   var tracks = List<Track>(), first = 0
   while first < last_station {
     last = min(first + if rng.below(2) == 0 { 1 } else { 2 + rng.below(2) }, last_station)
-    if rng.below(3) > 0 { tracks.push(Track { first, last }) }
+    if rng.below(3) > 0 {
+      tracks.push(Track { stations: List.filled_by(last - first + 1, i => first + i) })
+    }
+
     first = last
   }
 
@@ -100,9 +102,31 @@ fn Railway.fit_in(edit self, stretch: [Hop]) -> Int {
   delay
 }
 
-fn random_railway(edit rng: random.Rng) -> Railway {
+// A train with a branch of its own, which it takes to meet this hop or to go on from it. Only a
+// connection ties it to the other trains.
+fn Railway.add_branch_train(edit self, edit rng: random.Rng, hop: Hop) {
+  train = @limits.size
+  @limits.push(rng.below(20))
+  (end, run, gap) = (last_station + train, 3 + rng.below(10), rng.below(6))
+  (from, to, departs) = if @is_halt(hop.from) {
+    (end, hop.from, hop.departs - gap - run)
+  } else {
+    (hop.to, end, hop.arrives + gap)
+  }
+
+  @tracks.push(Track { stations: [from, to] })
+  @hops.push(Hop { train, index: 0, from, to, departs, arrives: departs + run, spare: 0, stop: 0 })
+}
+
+fn random_railway(edit rng: random.Rng, has_branches: Bool) -> Railway {
   var railway = Railway { hops: [], limits: [], tracks: random_tracks(edit rng), changes: [] }
   for _ in 0..10 { railway.add_train(edit rng) }
+
+  if has_branches {
+    for hop in railway.hops.filter(hop => railway.track_of(hop) is not none) {
+      railway.add_branch_train(edit rng, hop)
+    }
+  }
 
   railway.hops.sort_by(hop => (hop.departs, hop.train))
   for to, leaving in railway.hops {
@@ -157,7 +181,7 @@ pub fn Railway.document(self) -> Document {
   var single_track = List<SectionEntry>()
   for track in @tracks.filter(track => @hops.any(hop => @track_of(hop) == track)) {
     var stations = List<Name>()
-    for station in track.first..=track.last {
+    for station in track.stations {
       if @hops.any(hop => hop.from == station or hop.to == station) { stations.push("S{station}") }
     }
 
@@ -182,7 +206,7 @@ pub data Day {
 pub const unseen = -1
 
 pub fn random_day(edit rng: random.Rng) -> Day {
-  railway = random_railway(edit rng)
+  railway = random_railway(edit rng, has_branches: false)
   var late = List<Int>()
   for _ in railway.limits {
     late.push(if rng.below(2) == 0 { 0 } else { rng.below(30) })
@@ -219,6 +243,34 @@ pub fn random_day_with_early_trains(edit rng: random.Rng) -> Day {
   }
 
   day
+}
+
+// A train is on its way to a late connection at a halt, and the one that was due on that single
+// track before it has yet to enter. So a wait there can spread back to earlier departures.
+pub fn random_day_with_branches(edit rng: random.Rng) -> Day {
+  var railway = random_railway(edit rng, has_branches: true)
+  for edit limit in railway.limits { limit += 20 }
+
+  at_halts = railway.changes.filter(change => railway.is_halt(railway.hops[change.to].from))
+  change = rng.choice(at_halts) else return random_day(edit rng)
+  hop = railway.hops[change.to]
+  now = hop.departs - 1 - rng.below(2)
+
+  var late = List<Int>()
+  for _ in railway.limits {
+    late.push(if rng.below(4) > 0 { 0 } else { rng.below(10) })
+  }
+
+  late[hop.train] = 0
+  late[railway.hops[change.from].train] = 1 + rng.below(12)
+  before = railway.hops[..change.to].last_where(
+    other => other.train != hop.train and railway.track_of(other) == railway.track_of(hop)
+  )
+  if before is some(passed) {
+    late[passed.train] = now - passed.departs + 1 + rng.below(10)
+  }
+
+  Day { railway, now, late, last_seen: late.map(_ => now) }
 }
 
 pub fn Day.reports(self) -> List<Report> {

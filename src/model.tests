@@ -3,8 +3,8 @@
 import random
 import ./advice { Outcome }
 import ./days {
-  Advised, Day, Doubt, moment, muddled, random_day, random_day_with_early_trains,
-  random_day_with_old_reports,
+  Advised, Day, Doubt, moment, muddled, random_day, random_day_with_branches,
+  random_day_with_early_trains, random_day_with_old_reports,
 }
 import ./reports { Report }
 
@@ -110,7 +110,7 @@ fn Day.holds(self) -> Map<Int, Int> {
 
 // ## Tests
 
-type Kind = up_to_date | old_reports | early_trains
+type Kind = up_to_date | old_reports | early_trains | branches
 
 test "while every position is trusted, the holds and the forecast are the model's" {
   set_time_limit(120s)
@@ -122,6 +122,7 @@ test "while every position is trusted, the holds and the forecast are the model'
       :up_to_date => random_day(edit rng)
       :old_reports => random_day_with_old_reports(edit rng)
       :early_trains => random_day_with_early_trains(edit rng)
+      :branches => random_day_with_branches(edit rng)
     }
 
     plan = day.plan(day.reports(), stale_after: if kind is :old_reports { 24h } else { 3m })
@@ -174,10 +175,11 @@ test "advice that's given despite a stale train is what its true position would 
 
 test "with several trains stale, missing or in conflict, any advice is what the truth would lead to" {
   set_time_limit(120s)
+  has_branches = each(false, true)
   var given_despite = Map<Doubt, Int>(), hold_count = 0
   for seed in 0..10_000 {
     var rng = random.new(u64(seed))
-    var day = random_day(edit rng)
+    var day = if has_branches { random_day_with_branches(edit rng) } else { random_day(edit rng) }
     for edit seen in day.last_seen { seen -= rng.below(4) }
 
     informed = day.plan(day.reports())
