@@ -37,7 +37,8 @@
   Advice that still relies on it asks to confirm.
 - Departures are weighed in scheduled order, so an earlier hold has first call on a train's limit.
 - A departure with several feeders gets one verdict, and waits for the latest that the limits allow.
-- A hold is refused if it would delay a feeder of its own, or of a departure weighed before it.
+- A hold is refused if it would delay a feeder of its own, or of a departure weighed before it. If
+  it's in doubt whether that departure has gone, the board asks to confirm.
 - A release's time allows for every hold, even one weighed after it, and has to be confirmed if
   that one does. A hold's time is when its passengers are ready, even if the line isn't free then.
 - A hold turns into a release once its time has come. Until the train is reported gone, it's taken

@@ -297,7 +297,7 @@ fn Plan.moves_a_feeder(self, interchange: Interchange, times: [Times]) -> Bool {
 
 // The train itself, its feeders, the trains that a wait could reach, and every train that any of
 // those may have to wait for on the way. If one of them may be held itself, then also whatever
-// that decision relies on.
+// that decision relies on. And any train for whose passengers a wait may be refused.
 fn Plan.trains_relied_on(
   self,
   table: Timetable,
@@ -321,11 +321,34 @@ fn Plan.trains_relied_on(
   rivals = legs.flat_map(id => situation.rivals_of(table, id))
   inherited =
     @advice.filter(earlier => at_stake.has(earlier.leg)).flat_map(earlier => earlier.relies_on)
-  relied_on = Set.of(trains + rivals + inherited).keys()
+  fed = transfers.flat_map(transfer => trains_fed_late(table, situation, leg, transfer.delays))
+  relied_on = Set.of(trains + rivals + inherited + fed).keys()
 
   // Dropping the repeats loses no train.
   prove every id in starts { has_train_of(table, relied_on, id) }
   relied_on
+}
+
+// The trains that are due out before this leg, and whose feeders its wait would delay. Whether the
+// wait is allowed depends on whether they've gone.
+fn trains_fed_late(
+  table: Timetable,
+  situation: Situation,
+  leg: LegId,
+  delays: [Delay],
+) -> List<TrainId> {
+  var trains = List<TrainId>()
+  for delay in delays.filter(delay => delay.leg < leg) {
+    for interchange in table.interchanges {
+      if interchange.leg < leg
+          and interchange.connections.any(connection => connection.feeder == delay.leg)
+          and situation.may_not_have_left(table, interchange.leg) {
+        trains.push(table.legs[interchange.leg].train)
+      }
+    }
+  }
+
+  trains
 }
 
 fn legs_at_stake(

@@ -140,6 +140,13 @@ pub fn Situation.is_unseen_and_over(self, table: Timetable, train: TrainId) -> B
     and table.trains[train].legs.all(id => table.legs[id].scheduled.arrival < @now)
 }
 
+// Where reports conflict, the one that has the train gone may be false.
+pub fn Situation.may_not_have_left(self, table: Timetable, id: LegId) -> Bool {
+  train = table.legs[id].train
+  @positions[train] is :disputed(_, _)
+    or (@progress[id] is :ahead and not @is_unseen_and_over(table, train))
+}
+
 // The legs that this one waits for, and that haven't arrived yet.
 pub fn Situation.awaited_legs(self, id: LegId) -> List<LegId> {
   @bounds[id].waits.map(wait => wait.leg).filter(leg => @progress[leg] is not :done(_))
