@@ -71,6 +71,9 @@ pub fn Plan.new(table: Timetable, situation: Situation, ahead: Duration) -> Plan
     if is_coming_up(table, situation, interchange.leg, ahead) { result.covers(interchange) }
   }
 
+  // There's no advice on a train that has left, or on one that's far off.
+  claim every one in result.advice { is_coming_up(table, situation, one.leg, ahead) }
+
   // With all the holds in place, any train that they make later is within its waiting limit, and
   // its position isn't in doubt.
   claim spares_trains(

@@ -246,7 +246,8 @@ fn Situation.await_feeders(edit self, table: Timetable) {
       and after.has_arrived == before.has_arrived
       and after.earliest.departure == before.earliest.departure
       and (after.earliest.arrival == before.earliest.arrival
-        or (id < @progress.size
+        or (@is_trusted_feeder(table, id)
+          and id < @progress.size
           and @progress[id] is not :done(_)
           and before.earliest.arrival < after.earliest.arrival
           and after.earliest.arrival == @now))

@@ -59,7 +59,8 @@ spec fn is_later_leg(table: Timetable, id: LegId, later: LegId) -> Bool {
   id < later < table.legs.size and table.legs[later].train == table.legs[id].train
 }
 
-// What was reported keeps its time, and what wasn't comes after the train was last seen.
+// What was reported keeps its time, and what wasn't comes after the train was last seen. Only a
+// trusted train's part in a connection is put off until now.
 spec fn Situation.is_bounded(self, table: Timetable, book: Logbook, id: LegId) -> Bool {
   if not (@fits(table) and id < table.legs.size) { return false }
   (leg, bounds) = (table.legs[id], @bounds[id])
@@ -78,8 +79,16 @@ spec fn Situation.is_bounded(self, table: Timetable, book: Logbook, id: LegId) -
       bounds.has_arrived and bounds.earliest.arrival == report.actual
     } else {
       soonest = seen_at else leg.scheduled.arrival
-      not bounds.has_arrived and soonest <= bounds.earliest.arrival <= max(soonest, @now)
+      not bounds.has_arrived
+        and (bounds.earliest.arrival == soonest
+          or (@is_trusted_feeder(table, id) and bounds.earliest.arrival == max(soonest, @now)))
     }
+}
+
+spec fn Situation.is_trusted_feeder(self, table: Timetable, id: LegId) -> Bool {
+  is_trusted(table, self, id) and any interchange in table.interchanges {
+    any connection in interchange.connections { connection.feeder == id }
+  }
 }
 
 // Passengers change to this leg, and its train is trusted not to have left.
