@@ -9,6 +9,24 @@
    halt, the timetable can't show whether it takes that track or another line. So it gets a warning
    at most, and no hold is weighed against its limit there. To be sure, the timetable would have to
    name the line that each run takes.
+3. **Does a train that waits at a junction halt block the line through it?** If it's leaving by
+   another single track, it's taken to be off the one that it came by. So it can be held there while
+   a train is due through, whose limit isn't weighed. The alternative is that it keeps both tracks.
+4. **Should a release wait until the single track is reported clear?** An overdue train on it that
+   feeds no connection is forecast from its last report, so the board can say to leave now while
+   that train may still be on the track. It could be taken to be on its way, as a feeder is.
+5. **Should a hold be refused for a feeder whose connection is lost anyway?** Any delay to an
+   earlier departure's feeder rules a hold out, so both connections can be given up where one could
+   be kept. The alternative is to refuse only if someone who would make their train then doesn't.
+6. **Should a train that's running early be forecast to arrive early?** Until it's reported in, it
+   keeps its single track up to its scheduled arrival, so the next train's time there is too late.
+7. **Should a hold's time allow for the line?** It's when the passengers are ready, even if a later
+   hold keeps the track taken for longer. Only that later advice shows the full delay.
+8. **When may a train that's no longer reported be forgotten?** Today, never. If it was last seen on
+   a single track, advice there asks to confirm all day, even after other trains have been through.
+   If it had a connection ahead, the command never says that the timetable has run out. But a train
+   that was never reported is dropped once its run should be over, even if it's still waiting for
+   its feeder.
 
 ## Rules that must always hold
 1. No forecast has a train leaving before its scheduled time.
@@ -17,7 +35,8 @@
 4. A stale position always produces a request to confirm, and no advice to hold or release rests
    on one.
 5. The order in which reports come makes no difference to the advice.
-6. A connection that can be held within these rules isn't given up.
+6. A connection that can be held within these rules isn't given up, unless the wait would delay a
+   feeder of that departure or an earlier one.
 7. Advice to hold or release never counts transfer time from an arrival that lies in the past and
    that no report bears out.
 8. A train whose stops put it on a single track is never left out of the meetings there.
@@ -55,7 +74,8 @@
 - A report is ignored, and counted on standard error, if it's malformed, matches no stop of its
   train, was seen before it happened, or is dated over a minute ahead of our clock.
 - A timetable that contradicts itself is refused whole, as when two trains share a single track or
-  a connection is too tight on schedule. Train names must be unique.
+  a connection is too tight on schedule. Train names must be unique, and some train must call at
+  each station of a single track.
 - A train may start, finish or turn back at a halt, or leave it by another single track. Any other
   line that branches off there needs the halt to be made an end.
 - If a train calls twice at a connection's station, the closest pair of calls that works is meant.

@@ -28,6 +28,9 @@ The rule covers every feeder whose position is trusted, including one that has n
 missed yet. A train that has to be confirmed, and an arrival that no connection starts from, are
 forecast from the reports alone, so they can still be put in the past.
 
+Likewise, a trusted train that passengers change to is taken to leave no earlier than the time of
+the board, until it's reported gone.
+
 ## Running it
 
 Build it, and try it on a made-up railway:
@@ -47,7 +50,7 @@ To use your own servers, set `TIMETABLE_URL` and `REPORTS_URL`, and run `tmp/mai
 
 If a poll fails, it says so and carries on with the reports that it has, until they go stale. It
 exits with 1 if it has no usable timetable or the poll of `--once` fails, with 2 for a wrong option
-or setting, and with 3 when the timetable has run out.
+or setting, and with 3 when the timetable has run out and no departure is left to advise on.
 
 ## What the servers send
 
@@ -113,7 +116,8 @@ put into words.
 **The forecast**
 - No forecast, advice or described wait has a train leaving before its scheduled time.
 - A train that hasn't left waits for its own last leg and for the train in front on a single track,
-  and for no other. Each time is the earliest that those waits, the reports and the holds allow.
+  and for no other. Each time is the earliest that the schedule, those waits, the reports, the holds
+  and the rules for overdue trains allow.
 - No train is forecast to enter a single track before every train that has entered it, or is ahead
   in the queue, has cleared it. One taken to have run before our reports began can lose its turn.
 - Every run between two stations of a single track takes part in the meetings there, and every run
@@ -121,7 +125,8 @@ put into words.
 - Trains never wait for each other in a cycle, and working out a forecast always ends.
 
 **The advice**
-- Every departure that's coming up gets advice, which covers all its feeders.
+- Every departure that's coming up gets advice, which covers all its feeders. One that's reported
+  gone gets none.
 - Every hold is for a feeder's passengers, and ends when they're ready. Everyone who is said to make
   the train has their full transfer time, in the forecast that includes all the holds.
 - A hold or a release counts transfer time from the past only if a report has the feeder in.
@@ -137,16 +142,19 @@ put into words.
 
 The proofs start from the timetable's legs, limits and connections. Reading those from the JSON is
 only tested, and so is where one train's turn on a single track ends, at a passing place and not at
-a halt. They're about calls that return, so they don't rule out a panic: indexes and sums are
-checked as the program runs.
+a halt. A track that's clear in the forecast may not have been reported clear, and a limit is weighed
+only where the timetable shows a meeting (see the open questions in NOTES.md). The proofs are about
+calls that return, so they don't rule out a panic: indexes and sums are checked as the program runs.
 
 Tested on random days, on a line with halts where trains often go out of turn:
 
 - With every position trusted, the holds and the forecast are those of a minute-by-minute model, and
-  nothing asks to confirm (10,000 days each with up-to-date reports, old ones and early trains).
+  nothing asks to confirm (10,000 days each with up-to-date reports, old ones, early trains and
+  branch lines).
 - With one or several trains stale, missing or conflicting, any hold or release is what their true
-  positions would have led to (10,000 days of each). That leaves out a train that's very late, was
-  never reported, and so is taken to have run.
+  positions would have led to (10,000 days of each, and as many with branch lines). That leaves out
+  a train in doubt that has run early, and one that's very late, was never reported, and so is taken
+  to have run.
 - Whichever reports are lost, a past arrival that a hold or a release counts on had really happened
   (10,000 days).
 - Repeated, corrected and shuffled reports lead to the same plan (3,000 days).
@@ -156,4 +164,5 @@ Tested on random days, on a line with halts where trains often go out of turn:
 The wording, the options, polling through failures, and the warning about a skipped end are tested
 by examples.
 
-A day of 10,000 trains and 150,000 reports takes under 4 s and 120 MB to fetch and advise on.
+A day of 10,000 trains and 150,000 reports, with 200 late connections, takes under 4 s and 120 MB to
+fetch and advise on. Each further late connection adds about 4 ms.
