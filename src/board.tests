@@ -162,6 +162,52 @@ test "an overdue express is late for its later connections too" {
   ]
 }
 
+// ## A train that's overdue on a single track
+
+fn slapy() -> Document {
+  trains = [
+    train("R 711", 0, "Olbramovice 09:30, Tábor 09:54"),
+    train("Os 9", 5, "Slapy 09:48, Tábor 09:57"),
+    train("Os 1", 10, "Tábor 09:59, Slapy 10:08"),
+  ]
+  var document = network(trains, ["Tábor Slapy"], [change("R 711", "Os 1", "Tábor", 4)])
+  document.single_track[0].clearance_seconds = 120
+  document
+}
+
+const express_is_in = "R 711, arrived Tábor 09:54"
+const on_the_track = "Os 9, departed Slapy 09:48 09:58"
+
+test "a release waits for a train that isn't reported off the track, and cites its report" {
+  board = board_at("10:00", slapy(), [express_is_in, waiting, on_the_track])
+  expect board.lines()[2] == "RELEASE Os 1 at Tábor, to leave at 10:02 (+3 min)"
+  expect board.contains("Os 9: left Slapy at 09:48 (report {on_the_track}, as of 09:58)")
+}
+
+test "once that train is reported in, the clearance counts from its reported time" {
+  texts = [express_is_in, waiting, on_the_track, "Os 9, arrived Tábor 09:58 09:59"]
+  expect board_at("10:00", slapy(), texts).lines()[2]
+    == "RELEASE Os 1 at Tábor, to leave at 10:00 (+1 min)"
+}
+
+test "the wait for the track spreads to the released train's own connections" {
+  var document = slapy()
+  document.trains.push(train("Os 3", 10, "Slapy 10:12, Libějice 10:20"))
+  document.connections.push(change("Os 1", "Os 3", "Slapy", 4))
+  lines = board_at("10:00", document, [express_is_in, waiting, on_the_track]).lines()
+  expect lines[2] == "RELEASE Os 1 at Tábor, to leave at 10:02 (+3 min)"
+  expect lines[9..11] == [
+    "HOLD Os 3 at Slapy until 10:15 (+3 min)",
+    "  Os 1 arrives at 10:11 (+3 min), and its passengers need until 10:15. Wait for them:",
+  ]
+}
+
+test "a stale train on the track is to be confirmed" {
+  texts: [Str] = [express_is_in, waiting, "Os 9, departed Slapy 09:48 09:50"]
+  expect board_at("10:00", slapy(), texts).lines()[2]
+    == "CONFIRM the position of Os 9 before deciding on Os 1 at Tábor (due out at 09:59)"
+}
+
 // ## Random days
 // Each board is read back as a dispatcher would read it, and set beside the plan.
 
