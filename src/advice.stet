@@ -4,8 +4,9 @@ part advice_rules
 
 import graph
 import ./forecast { forecast, has_no_cycle, holds_only_delay, is_no_earlier, settles_all }
-import ./situation { Situation, is_trusted }
-import ./timetable { Connection, Interchange, LegId, Times, Timetable, TrainId }
+import ./reports { Logbook }
+import ./situation { Situation, is_trusted, keeps_track_clear }
+import ./timetable { Connection, Interchange, LegId, Passage, Section, Times, Timetable, TrainId }
 
 // A leg that a wait would make later, and its times then.
 pub data Delay { leg: LegId, times: Times }

@@ -142,6 +142,36 @@ spec fn is_within_limit(table: Timetable, id: LegId, departure: Moment) -> Bool 
       <= table.trains[table.legs[id].train].waiting_limit
 }
 
+// No train is released onto a single track on the strength of a guess that another has come off it.
+// The other is any trusted train that has entered the track, or is due onto it first.
+pub proof fn release_waits_for_track(
+  table: Timetable,
+  book: Logbook,
+  now: Moment,
+  stale_after: Duration,
+  ahead: Duration,
+  section: Section,
+  passage: Passage,
+  other: Passage,
+  one: Advice,
+) {
+  spec situation = Situation(table, book, now, stale_after)
+  spec plan = Plan(table, situation, ahead)
+
+  require table.sections.has(section)
+    and section.passages.has(passage)
+    and section.passages.has(other)
+  require situation.is_expected(table, other.exit)
+  require not situation.is_ahead(other.entry) or other.entry < passage.entry
+  require plan.advice.has(one) and one.verdict is :release and one.leg == passage.entry
+  claim one.departure >= now + section.clearance
+
+  prove is_still_there(table, situation, passage.entry)
+  prove one.departure >= plan.times[passage.entry].departure
+  keeps_track_clear(table, book, situation, plan.holds, plan.times, section, passage, other)
+  prove plan.times[other.exit].arrival >= now
+}
+
 // ## Which connections are kept
 
 // The holds on departures that are scheduled before this one.

@@ -40,6 +40,12 @@ pub fn Railway.track_of(self, hop: Hop) -> Track? {
   @tracks.first_where(track => track.stations.has(hop.from) and track.stations.has(hop.to))
 }
 
+// The train comes off a single track with this hop, at a passing place or the end of its run.
+pub fn Railway.leaves_track(self, hop: Hop) -> Bool {
+  goes_on = @hops.any(next => next.train == hop.train and next.index == hop.index + 1)
+  @track_of(hop) is not none and not (@is_halt(hop.to) and goes_on)
+}
+
 fn random_tracks(edit rng: random.Rng) -> List<Track> {
   var tracks = List<Track>(), first = 0
   while first < last_station {
@@ -276,6 +282,16 @@ pub fn random_day_with_branches(edit rng: random.Rng) -> Day {
 pub fn Day.reports(self) -> List<Report> {
   var reports = List<Report>()
   for train, seen in @last_seen { reports.append(@reports_of(train, seen)) }
+  reports
+}
+
+// About a quarter of the reports never come.
+pub fn Day.reports_with_losses(self, edit rng: random.Rng) -> List<Report> {
+  var reports = List<Report>()
+  for report in @reports() {
+    if rng.below(4) > 0 { reports.push(report) }
+  }
+
   reports
 }
 

@@ -3,7 +3,7 @@
 import random
 import ./advice { Outcome }
 import ./days {
-  Advised, Day, Doubt, moment, muddled, random_day, random_day_with_branches,
+  Advised, Day, Doubt, Hop, moment, muddled, random_day, random_day_with_branches,
   random_day_with_early_trains, random_day_with_old_reports,
 }
 import ./reports { Report }
@@ -44,11 +44,12 @@ fn Day.play(self, holds: Map<Int, Int>) -> List<(Int, Int)> {
   runs.filter_map(run => run)
 }
 
-// It comes after the train was last seen, and where passengers change from it, not before now.
+// It comes after the train was last seen. Where passengers change from it, or it leaves a single
+// track, it isn't before now.
 fn Day.unreported_arrival(self, id: Size, left: Int) -> Int {
   hop = @railway.hops[id]
   is_feeder = @railway.changes.any(change => change.from == id)
-  earliest = if is_feeder { @now } else { @last_seen[hop.train] }
+  earliest = if is_feeder or @railway.leaves_track(hop) { @now } else { @last_seen[hop.train] }
   max(max(earliest, hop.arrives), left + hop.arrives - hop.departs - hop.spare)
 }
 
@@ -217,12 +218,7 @@ test "whichever reports are old or lost, advice counts from a past arrival only 
   for seed in 0..10_000 {
     var rng = random.new(u64(seed))
     day = random_day_with_old_reports(edit rng)
-    var reports = List<Report>()
-    for report in day.reports() {
-      if rng.below(4) > 0 { reports.push(report) }
-    }
-
-    plan = day.plan(reports, stale_after: 1m * (1 + rng.below(30)))
+    plan = day.plan(day.reports_with_losses(edit rng), stale_after: 1m * (1 + rng.below(30)))
     for one in plan.advice.filter(one => one.verdict is not :confirm) {
       for transfer in one.transfers.filter(transfer => transfer.arrival < moment(day.now)) {
         hop = day.railway.hops[transfer.connection.feeder]
@@ -234,4 +230,40 @@ test "whichever reports are old or lost, advice counts from a past arrival only 
   }
 
   expect past_count > 1000
+}
+
+// Whether a train that has entered this hop's single track, or is due onto it first, may be on it.
+fn Day.may_be_taken(self, hop: Hop, reports: [Report]) -> Bool {
+  track = @railway.track_of(hop) else return false
+  if hop.index > 0 and @railway.is_halt(hop.from) { return false }
+  @railway.hops.any(other => {
+    if other.train == hop.train or @railway.track_of(other) != track { return false }
+    own = reports.filter(report => report.train == "T{other.train}")
+    has_entered = own.any(report => match report.event {
+      :departed => report.scheduled >= moment(other.departs)
+      :standing | :arrived => report.scheduled > moment(other.departs)
+    })
+
+    is_in = own.any(report => report.scheduled >= moment(other.arrives))
+    not own.is_empty() and (has_entered or other.departs < hop.departs) and not is_in
+  })
+}
+
+test "whichever reports are old or lost, no train is sent off at once onto a track that may be taken" {
+  set_time_limit(120s)
+  var waiting_count = 0
+  for seed in 0..10_000 {
+    var rng = random.new(u64(seed))
+    day = random_day_with_old_reports(edit rng)
+    reports = day.reports_with_losses(edit rng)
+    plan = day.plan(reports, stale_after: 1m * (1 + rng.below(30)))
+    for one in plan.advice.filter(one => one.verdict is :release) {
+      if day.may_be_taken(day.railway.hops[one.leg], reports) {
+        expect one.departure > moment(day.now)
+        waiting_count += 1
+      }
+    }
+  }
+
+  expect waiting_count > 1000
 }

@@ -36,6 +36,7 @@ pub fn Situation.new(
   claim result.now == now and result.has_positions_from(table, book, stale_after)
   claim result.has_progress_from(table, book)
   claim result.awaits_feeders(table) and result.awaits_departures(table)
+  claim result.awaits_exits(table)
   claim result.has_right_waits(table)
   claim has_no_cycle(result.bounds)
 
@@ -112,6 +113,22 @@ pub spec fn Situation.awaits_feeders(self, table: Timetable) -> Bool {
       }
     }
   }
+}
+
+// No trusted train can be forecast to have come off a single track before now, unless a report has
+// it off.
+spec fn Situation.awaits_exits(self, table: Timetable) -> Bool {
+  every section in table.sections {
+    every passage in section.passages {
+      id = passage.exit
+      if @is_expected(table, id) { id < @bounds.size and @bounds[id].earliest.arrival >= @now }
+    }
+  }
+}
+
+// The train's position is trusted, and no report has it in at the end of this leg.
+pub spec fn Situation.is_expected(self, table: Timetable, id: LegId) -> Bool {
+  is_trusted(table, self, id) and id < @progress.size and @progress[id] is not :done(_)
 }
 
 // No trusted train can be forecast to have left an interchange before now, unless a report has it
