@@ -12,17 +12,14 @@
 3. **Does a train that waits at a junction halt block the line through it?** If it's leaving by
    another single track, it's taken to be off the one that it came by. So it can be held there while
    a train is due through, whose limit isn't weighed. The alternative is that it keeps both tracks.
-4. **Should a release wait until the single track is reported clear?** An overdue train on it that
-   feeds no connection is forecast from its last report, so the board can say to leave now while
-   that train may still be on the track. It could be taken to be on its way, as a feeder is.
-5. **Should a hold be refused for a feeder whose connection is lost anyway?** Any delay to an
+4. **Should a hold be refused for a feeder whose connection is lost anyway?** Any delay to an
    earlier departure's feeder rules a hold out, so both connections can be given up where one could
    be kept. The alternative is to refuse only if someone who would make their train then doesn't.
-6. **Should a train that's running early be forecast to arrive early?** Until it's reported in, it
+5. **Should a train that's running early be forecast to arrive early?** Until it's reported in, it
    keeps its single track up to its scheduled arrival, so the next train's time there is too late.
-7. **Should a hold's time allow for the line?** It's when the passengers are ready, even if a later
+6. **Should a hold's time allow for the line?** It's when the passengers are ready, even if a later
    hold keeps the track taken for longer. Only that later advice shows the full delay.
-8. **When may a train that's no longer reported be forgotten?** Today, never. If it was last seen on
+7. **When may a train that's no longer reported be forgotten?** Today, never. If it was last seen on
    a single track, advice there asks to confirm all day, even after other trains have been through.
    If it had a connection ahead, the command never says that the timetable has run out. But a train
    that was never reported is dropped once its run should be over, even if it's still waiting for
@@ -41,6 +38,8 @@
    that no report bears out.
 8. A train whose stops put it on a single track is never left out of the meetings there.
 9. No advice counts on a train leaving sooner than the same board tells it to.
+10. No train is released to enter a single track at once while a train in front of it, whose
+    position is trusted, isn't reported off that track.
 
 ## Other rules
 - The command reads only the two JSON formats in README.md. A real feed needs an adapter.
@@ -50,7 +49,7 @@
 - No report can cancel a train. A cancelled train has to be taken out of the timetable, and the
   command started again.
 - A train that was never reported is taken to be on time until its first departure is
-  `--stale-after` in the past, except as an overdue feeder, and then has to be confirmed. Once its
+  `--stale-after` in the past, except for an overdue arrival, and then has to be confirmed. Once its
   whole run should be over too, it's taken to have run before our reports began: it gets no advice,
   leaves the list to confirm, and loses its turn on any single track that a later train has entered.
   Advice that still relies on it asks to confirm.

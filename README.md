@@ -14,19 +14,21 @@ CONFIRM, with the delays that would follow and the reports that it relied on. Ti
         R 711: left Olbramovice at 13:44 (report a17, as of 13:46)
         Os 28406: no report yet, so taken to be ready at its first station
 
-## When a feeder is overdue
+## When a train is overdue
 
 The reports can't say whether a train has come in since it was last seen. So a feeder is taken to
 reach the connection's station no earlier than the time of the board, unless that arrival or a later
-event of its run has been reported. All else follows as from any late arrival: the hold, the limits,
-the spread, and the feeder's own later stops, meetings and connections.
+event of its run has been reported. The same goes for a train coming off a single track, whether or
+not it feeds a connection. All else follows as from any late arrival: the hold, the limits, the
+spread, and the train's own later stops, meetings and connections.
 
-Until the arrival is reported, the hold therefore grows at each poll, and may turn into a release
-for the waiting limit, even if the feeder has in fact come in.
+Until the arrival is reported, a hold therefore grows at each poll, and may turn into a release for
+the waiting limit, even if the feeder has in fact come in. A release onto that single track gets
+later at each poll in the same way.
 
-The rule covers every feeder whose position is trusted, including one that has no report and isn't
-missed yet. A train that has to be confirmed, and an arrival that no connection starts from, are
-forecast from the reports alone, so they can still be put in the past.
+The rule covers every train whose position is trusted, including one that has no report and isn't
+missed yet. A train that has to be confirmed, and any other arrival, are forecast from the reports
+alone, so they can still be put in the past.
 
 Likewise, a trusted train that passengers change to is taken to leave no earlier than the time of
 the board, until it's reported gone.

@@ -164,6 +164,7 @@ pub proof fn release_waits_for_track(
   require situation.is_expected(table, other.exit)
   require not situation.is_ahead(other.entry) or other.entry < passage.entry
   require plan.advice.has(one) and one.verdict is :release and one.leg == passage.entry
+
   claim one.departure >= now + section.clearance
 
   prove is_still_there(table, situation, passage.entry)

@@ -49,7 +49,7 @@ pub fn Situation.new(
   }
 
   situation.apply_reports(table, book)
-  situation.await_feeders(table)
+  situation.await_arrivals(table)
   situation.await_departures(table)
   situation.link_legs(table)
   proof waits_have_no_cycle(table, situation)
@@ -253,33 +253,25 @@ fn Situation.follow_train(
   }
 }
 
-// The reports can't say whether a feeder has come in since it was last seen, so it's taken to be
-// still on its way. One that's in doubt is left as reported, since it has to be confirmed anyway.
-fn Situation.await_feeders(edit self, table: Timetable) {
-  claim @awaits_feeders(table)
-  claim @bounds.size == (old @bounds).size and every id, before in old @bounds {
-    after = @bounds[id]
-    after.waits == before.waits
-      and after.has_arrived == before.has_arrived
-      and after.earliest.departure == before.earliest.departure
-      and (after.earliest.arrival == before.earliest.arrival
-        or (@is_trusted_feeder(table, id)
-          and id < @progress.size
-          and @progress[id] is not :done(_)
-          and before.earliest.arrival < after.earliest.arrival
-          and after.earliest.arrival == @now))
-  }
+// The reports can't say whether a train has come in since it was last seen. So where passengers
+// change from it, or it leaves a single track, it's taken to be still on its way.
+fn Situation.await_arrivals(edit self, table: Timetable) {
+  claim @awaits_feeders(table) and @awaits_exits(table)
+  claim @only_puts_off_arrivals(table, old self)
 
   for interchange in table.interchanges {
-    for connection in interchange.connections {
-      id = connection.feeder
-      if @progress[id] is :done(_) or @positions[table.legs[id].train].needs_confirming() {
-        continue
-      }
-
-      @bounds[id].earliest.arrival = max(@bounds[id].earliest.arrival, @now)
-    }
+    for connection in interchange.connections { @await_arrival(table, connection.feeder) }
   }
+
+  for section in table.sections {
+    for passage in section.passages { @await_arrival(table, passage.exit) }
+  }
+}
+
+// A train that's in doubt is left as reported, since it has to be confirmed anyway.
+fn Situation.await_arrival(edit self, table: Timetable, id: LegId) {
+  if @progress[id] is :done(_) or @positions[table.legs[id].train].needs_confirming() { return }
+  @bounds[id].earliest.arrival = max(@bounds[id].earliest.arrival, @now)
 }
 
 // A departure that gets advice is taken to be still to come, so all that follows it has to be too.

@@ -89,6 +89,20 @@ test "a delay passes from train to train on a single track" {
     == [times("10:11", "10:16"), times("10:17", "10:27"), times("10:28", "10:38")]
 }
 
+test "a trusted train comes off a single track no earlier than now, but may be past a halt on it" {
+  var document = branch_line()
+  document.trains[0] = train("Os 1", 5, "A 10:00, H 10:09, B 10:10")
+  expect forecast_at("10:12", document, ["Os 1, departed A 10:00 10:09"])[..3]
+    == [times("10:00", "10:09"), times("10:09", "10:12"), times("10:13", "10:23")]
+}
+
+test "a train in doubt comes off a single track as its reports alone would have it" {
+  conflicting: List<Str> = ["Os 1, departed H 10:05 10:09", "Os 1, arrived H 10:05 10:10"]
+  for texts in [conflicting, ["Os 1, departed A 10:00"], []] {
+    expect forecast_at("10:12", branch_line(), texts)[1].arrival == at("10:10")
+  }
+}
+
 test "a train that was passed over waits for the one that went out of turn" {
   texts = ["Os 1, standing A 09:55 10:13", "Os 2, departed B 10:13"]
   expect forecast_at("10:13", branch_line(), texts) == [

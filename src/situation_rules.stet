@@ -60,7 +60,7 @@ spec fn is_later_leg(table: Timetable, id: LegId, later: LegId) -> Bool {
 }
 
 // What was reported keeps its time, and what wasn't comes after the train was last seen. Only a
-// trusted train's part in a connection is put off until now.
+// trusted train's part in a connection, or its exit from a single track, is put off until now.
 spec fn Situation.is_bounded(self, table: Timetable, book: Logbook, id: LegId) -> Bool {
   if not (@fits(table) and id < table.legs.size) { return false }
   (leg, bounds) = (table.legs[id], @bounds[id])
@@ -81,13 +81,34 @@ spec fn Situation.is_bounded(self, table: Timetable, book: Logbook, id: LegId) -
       soonest = seen_at else leg.scheduled.arrival
       not bounds.has_arrived
         and (bounds.earliest.arrival == soonest
-          or (@is_trusted_feeder(table, id) and bounds.earliest.arrival == max(soonest, @now)))
+          or (@is_awaited_in(table, id) and bounds.earliest.arrival == max(soonest, @now)))
     }
 }
 
-spec fn Situation.is_trusted_feeder(self, table: Timetable, id: LegId) -> Bool {
-  is_trusted(table, self, id) and any interchange in table.interchanges {
+// Passengers change from this leg or it leaves a single track, and its train is trusted not to be
+// in.
+spec fn Situation.is_awaited_in(self, table: Timetable, id: LegId) -> Bool {
+  is_feeder = any interchange in table.interchanges {
     any connection in interchange.connections { connection.feeder == id }
+  }
+
+  is_exit = any section in table.sections {
+    any passage in section.passages { passage.exit == id }
+  }
+
+  @is_expected(table, id) and (is_feeder or is_exit)
+}
+
+spec fn Situation.only_puts_off_arrivals(self, table: Timetable, other: Situation) -> Bool {
+  @bounds.size == other.bounds.size and every id, before in other.bounds {
+    after = @bounds[id]
+    after.waits == before.waits
+      and after.has_arrived == before.has_arrived
+      and after.earliest.departure == before.earliest.departure
+      and (after.earliest.arrival == before.earliest.arrival
+        or (@is_awaited_in(table, id)
+          and before.earliest.arrival < after.earliest.arrival
+          and after.earliest.arrival == @now))
   }
 }
 
