@@ -114,13 +114,6 @@ test "the whole transfer time is counted from the time of the board" {
     == "HOLD Os 1 at Tábor until 10:04 (+5 min)"
 }
 
-test "with no transfer time, an overdue express needs no wait" {
-  expect board_at("10:00", tabor(transfer: 0), [on_its_way, waiting]).lines()[2..4] == [
-    "RELEASE Os 1 at Tábor, to leave at 10:00 (+1 min)",
-    "  R 711 arrives at 10:00 (+5 min), and its passengers need until 10:00. No wait is needed.",
-  ]
-}
-
 test "an express that's reported in keeps its reported time" {
   arrived = "R 711, arrived Tábor 09:58 09:59"
   expect board_at("10:00", tabor(), [on_its_way, waiting, arrived]).lines()[2..4] == [
@@ -206,6 +199,54 @@ test "a stale train on the track is to be confirmed" {
   texts: [Str] = [express_is_in, waiting, "Os 9, departed Slapy 09:48 09:50"]
   expect board_at("10:00", slapy(), texts).lines()[2]
     == "CONFIRM the position of Os 9 before deciding on Os 1 at Tábor (due out at 09:59)"
+}
+
+// ## A transfer or a clearance of under a minute
+
+fn cross_platform(limit: u32 = 10) -> Document {
+  trains = [
+    train("R 711", 0, "Olbramovice 09:30, Tábor 09:54"),
+    train("Os 1", limit, "Tábor 09:59, Slapy 10:08"),
+  ]
+  network(trains, [], [change("R 711", "Os 1", "Tábor", 0)])
+}
+
+test "with no transfer time, a train still waits a minute for an express that isn't reported in" {
+  expect board_at("10:00", cross_platform(), [on_its_way, waiting]).lines()[2..4] == [
+    "HOLD Os 1 at Tábor until 10:01 (+2 min)",
+    "  R 711 arrives at 10:00 (+6 min), and its passengers need until 10:01. Wait for them:",
+  ]
+}
+
+test "that minute has to be within the limit" {
+  expect board_at("10:00", cross_platform(limit: 1), [on_its_way, waiting]).lines()[2..4] == [
+    "RELEASE Os 1 at Tábor, to leave at 10:00 (+1 min)",
+    "  R 711 arrives at 10:00 (+6 min), and its passengers need until 10:01. "
+      + "Don't wait: +2 min is over the limit of 1 min.",
+  ]
+}
+
+test "the minute counts from the time of the board, and only until the express is reported in" {
+  for (express, headline) in [
+    ("R 711, departed Olbramovice 09:36:30 10:00", "HOLD Os 1 at Tábor until 10:01 (+2 min)"),
+    ("R 711, departed Olbramovice 09:38 10:00", "HOLD Os 1 at Tábor until 10:02 (+3 min)"),
+    ("R 711, arrived Tábor 10:00", "RELEASE Os 1 at Tábor, to leave at 10:00 (+1 min)"),
+  ] {
+    expect board_at("10:00", cross_platform(), [express, waiting]).lines()[2] == headline
+  }
+}
+
+test "with a short clearance, a release still waits a minute for a train that isn't reported in" {
+  var document = slapy()
+  document.single_track[0].clearance_seconds = each(0, 30)
+  for (ahead, leaving) in [
+    (on_the_track, "10:01 (+2 min)"),
+    ("Os 9, departed Slapy 09:51:20 10:00", "10:01 (+2 min)"),
+    ("Os 9, arrived Tábor 09:59:30", "10:00 (+1 min)"),
+  ] {
+    expect board_at("10:00", document, [express_is_in, waiting, ahead]).lines()[2]
+      == "RELEASE Os 1 at Tábor, to leave at {leaving}"
+  }
 }
 
 // ## Random days
