@@ -52,6 +52,7 @@ pub fn Plan.new(table: Timetable, situation: Situation, ahead: Duration) -> Plan
   proved require has_no_cycle(situation.bounds)
   claim result.is_sound(table, situation)
   claim every one in result.advice { one.assumes_no_past_arrival(situation) }
+  claim every one in result.advice { one.leaves_nobody_behind(situation) }
 
   // No connection is given up unless holding for it, on top of the earlier holds, would do harm.
   claim every one in result.advice {

@@ -102,6 +102,16 @@ spec fn Advice.assumes_no_past_arrival(self, situation: Situation) -> Bool {
   }
 }
 
+// If passengers are said to make the train, and no report has their feeder in, it stays for at least
+// another minute.
+spec fn Advice.leaves_nobody_behind(self, situation: Situation) -> Bool {
+  @verdict is :confirm or @departure >= situation.now + 1m or every transfer in @transfers {
+    feeder = transfer.connection.feeder
+    transfer.outcome is not (:can_wait | :needs_no_wait)
+      or (feeder < situation.progress.size and situation.progress[feeder] is :done(_))
+  }
+}
+
 // There's no advice to hold or release while the train, a feeder or a train that a wait would delay
 // is in doubt.
 spec fn Advice.confirms_doubts(self, table: Timetable, situation: Situation) -> Bool {
@@ -165,7 +175,7 @@ pub proof fn release_waits_for_track(
   require not situation.is_ahead(other.entry) or other.entry < passage.entry
   require plan.advice.has(one) and one.verdict is :release and one.leg == passage.entry
 
-  claim one.departure >= now + section.clearance
+  claim one.departure >= now + max(section.clearance, 1m)
 
   prove is_still_there(table, situation, passage.entry)
   prove one.departure >= plan.times[passage.entry].departure

@@ -10,7 +10,7 @@ import ./timetable {
 
 // ## A random railway
 // Stations 0 to 5 are in a line, and any others are each at the end of a branch. All times are in
-// minutes, and a single track takes one to clear.
+// minutes, and a single track takes at most one to clear.
 const last_station = 5
 
 // A train's run from one station to the next. `index` counts along that train's route.
@@ -28,7 +28,7 @@ pub data Hop {
 pub data Change { from: Size, to: Size, transfer: Int }  // between hops
 
 // A single track. The stations between its ends are halts.
-pub data Track { stations: List<Int> }
+pub data Track { stations: List<Int>, clearance: Int }
 
 pub data Railway { hops: List<Hop>, limits: List<Int>, tracks: List<Track>, changes: List<Change> }
 
@@ -51,7 +51,8 @@ fn random_tracks(edit rng: random.Rng) -> List<Track> {
   while first < last_station {
     last = min(first + if rng.below(2) == 0 { 1 } else { 2 + rng.below(2) }, last_station)
     if rng.below(3) > 0 {
-      tracks.push(Track { stations: List.filled_by(last - first + 1, i => first + i) })
+      stations = List.filled_by(last - first + 1, i => first + i)
+      tracks.push(Track { stations, clearance: first % 2 })
     }
 
     first = last
@@ -120,7 +121,7 @@ fn Railway.add_branch_train(edit self, edit rng: random.Rng, hop: Hop) {
     (hop.to, end, hop.arrives + gap)
   }
 
-  @tracks.push(Track { stations: [from, to] })
+  @tracks.push(Track { stations: [from, to], clearance: 1 })
   @hops.push(Hop { train, index: 0, from, to, departs, arrives: departs + run, spare: 0, stop: 0 })
 }
 
@@ -191,7 +192,7 @@ pub fn Railway.document(self) -> Document {
       if @hops.any(hop => hop.from == station or hop.to == station) { stations.push("S{station}") }
     }
 
-    single_track.push(SectionEntry { stations, clearance_seconds: 60 })
+    single_track.push(SectionEntry { stations, clearance_seconds: u32(track.clearance * 60) })
   }
 
   Document { trains, connections, single_track }

@@ -53,6 +53,13 @@ fn Day.unreported_arrival(self, id: Size, left: Int) -> Int {
   max(max(earliest, hop.arrives), left + hop.arrives - hop.departs - hop.spare)
 }
 
+// When a transfer or a clearance is over. Until the train is reported in, that's a minute off at
+// least.
+fn Day.end_of_gap(self, hop: Hop, arrives: Int, gap: Int) -> Int {
+  is_reported = hop.arrives + @late[hop.train] <= @last_seen[hop.train]
+  if is_reported { arrives + gap } else { max(arrives + gap, @now + 1) }
+}
+
 // A train that has entered a single track has it until its last hop there is over, halts and all.
 fn Day.may_go(self, id: Size, minute: Int, runs: [(Int, Int)?]) -> Bool {
   hops = @railway.hops
@@ -70,7 +77,7 @@ fn Day.may_go(self, id: Size, minute: Int, runs: [(Int, Int)?]) -> Bool {
     if other.train == hop.train or @railway.track_of(other) != track { continue }
     if runs[other_id] is some((_, arrives)) {
       has_entered.add(other.train)
-      if minute < arrives + 1 { return false }
+      if minute < @end_of_gap(other, arrives, track.clearance) { return false }
     } else if has_entered.has(other.train) or other.departs < hop.departs {
       return false
     }
@@ -89,7 +96,10 @@ fn Day.holds(self) -> Map<Int, Int> {
 
     before = @play(holds)
     feeders.append(changes.map(change => change.from))
-    for ready in changes.map(change => before[change.from].1 + change.transfer).sorted() {
+    ends = changes.map(
+      change => @end_of_gap(@railway.hops[change.from], before[change.from].1, change.transfer)
+    )
+    for ready in ends.sorted() {
       if ready <= before[id].0 { continue }
       var trial = holds
       trial[id] = ready
@@ -212,7 +222,7 @@ test "repeated, corrected and shuffled reports lead to the same plan" {
   }
 }
 
-test "whichever reports are old or lost, advice counts from a past arrival only if the train was in" {
+test "whichever reports are old or lost, advice takes a feeder to be in only if it was" {
   set_time_limit(120s)
   var past_count = 0
   for seed in 0..10_000 {
@@ -220,7 +230,8 @@ test "whichever reports are old or lost, advice counts from a past arrival only 
     day = random_day_with_old_reports(edit rng)
     plan = day.plan(day.reports_with_losses(edit rng), stale_after: 1m * (1 + rng.below(30)))
     for one in plan.advice.filter(one => one.verdict is not :confirm) {
-      for transfer in one.transfers.filter(transfer => transfer.arrival < moment(day.now)) {
+      for transfer in one.transfers {
+        if transfer.arrival >= moment(day.now) and transfer.ready > moment(day.now) { continue }
         hop = day.railway.hops[transfer.connection.feeder]
         came_in = hop.arrives + day.late[hop.train]
         expect came_in <= day.last_seen[hop.train] and moment(came_in) <= transfer.arrival
