@@ -1,25 +1,21 @@
 # Notes
 
 ## Open questions
-1. **Should a connection with a transfer time of 0 wait for an overdue feeder?** The feeder is taken
-   to arrive at the time of the board, so its passengers are ready at once, and a train that's due
-   out is released with "No wait is needed". Likewise, a hold for a transfer that's shorter than
-   `--every` runs out before the next board extends it. Both follow from the rule as it was given.
-2. **Should a train that only seems to skip an end of a single track be refused?** If it calls at no
+1. **Should a train that only seems to skip an end of a single track be refused?** If it calls at no
    halt, the timetable can't show whether it takes that track or another line. So it gets a warning
    at most, and no hold is weighed against its limit there. To be sure, the timetable would have to
    name the line that each run takes.
-3. **Does a train that waits at a junction halt block the line through it?** If it's leaving by
+2. **Does a train that waits at a junction halt block the line through it?** If it's leaving by
    another single track, it's taken to be off the one that it came by. So it can be held there while
    a train is due through, whose limit isn't weighed. The alternative is that it keeps both tracks.
-4. **Should a hold be refused for a feeder whose connection is lost anyway?** Any delay to an
+3. **Should a hold be refused for a feeder whose connection is lost anyway?** Any delay to an
    earlier departure's feeder rules a hold out, so both connections can be given up where one could
    be kept. The alternative is to refuse only if someone who would make their train then doesn't.
-5. **Should a train that's running early be forecast to arrive early?** Until it's reported in, it
+4. **Should a train that's running early be forecast to arrive early?** Until it's reported in, it
    keeps its single track up to its scheduled arrival, so the next train's time there is too late.
-6. **Should a hold's time allow for the line?** It's when the passengers are ready, even if a later
+5. **Should a hold's time allow for the line?** It's when the passengers are ready, even if a later
    hold keeps the track taken for longer. Only that later advice shows the full delay.
-7. **When may a train that's no longer reported be forgotten?** Today, never. If it was last seen on
+6. **When may a train that's no longer reported be forgotten?** Today, never. If it was last seen on
    a single track, advice there asks to confirm all day, even after other trains have been through.
    If it had a connection ahead, the command never says that the timetable has run out. But a train
    that was never reported is dropped once its run should be over, even if it's still waiting for
@@ -40,6 +36,7 @@
 9. No advice counts on a train leaving sooner than the same board tells it to.
 10. No train is released to enter a single track at once while a train in front of it, whose
     position is trusted, isn't reported off that track.
+11. No train is told to leave at once with "No wait is needed" for a feeder that no report has in.
 
 ## Other rules
 - The command reads only the two JSON formats in README.md. A real feed needs an adapter.

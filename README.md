@@ -22,11 +22,15 @@ event of its run has been reported. The same goes for a train coming off a singl
 not it feeds a connection. All else follows as from any late arrival: the hold, the limits, the
 spread, and the train's own later stops, meetings and connections.
 
+A transfer time or a clearance that counts from such an arrival ends no sooner than 1 min after the
+time of the board, even if it's 0. The arrival's own time stays as it is, and the waiting limits
+apply to that minute as to any other wait.
+
 Until the arrival is reported, a hold therefore grows at each poll, and may turn into a release for
 the waiting limit, even if the feeder has in fact come in. A release onto that single track gets
 later at each poll in the same way.
 
-The rule covers every train whose position is trusted, including one that has no report and isn't
+These rules cover every train whose position is trusted, including one that has no report and isn't
 missed yet. A train that has to be confirmed, and any other arrival, are forecast from the reports
 alone, so they can still be put in the past.
 

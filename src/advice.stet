@@ -94,6 +94,9 @@ pub fn Plan.new(table: Timetable, situation: Situation, ahead: Duration) -> Plan
     }
 
     invariant plan.keeps_connections(table, situation)
+    invariant every done in table.interchanges[..index] {
+      if is_coming_up(table, situation, done.leg, ahead) { plan.covers(done) }
+    }
 
     if is_open(table, situation, interchange.leg, ahead) {
       plan.advise(table, situation, interchange)
@@ -160,7 +163,7 @@ fn Plan.advise(edit self, table: Timetable, situation: Situation, interchange: I
   }
 
   prove advice.confirms_doubts(table, situation) and advice.asks_only_in_doubt(situation)
-  prove advice.is_not_early(table) and advice.gives_transfer_time(@holds, @times)
+  prove advice.is_not_early(table) and advice.gives_transfer_time(table, situation, @holds, @times)
   prove every leg_id in 0..=leg {
     held_before(@holds, leg_id) == held_before(old @holds, leg_id)
   }
@@ -246,7 +249,7 @@ fn Plan.weigh(
 
   leg = interchange.leg
   arrival = @times[connection.feeder].arrival
-  ready = arrival + connection.transfer
+  ready = situation.wait_for(table, connection.feeder, connection.transfer).end(@times)
   transfer = Transfer { connection, arrival, ready, outcome: :needs_no_wait, delays: [] }
   if ready <= @next_departure(situation, leg) { return (transfer, none) }
   if is_over_limit(table, leg, ready) {

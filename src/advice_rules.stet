@@ -5,7 +5,7 @@ spec fn Plan.is_sound(self, table: Timetable, situation: Situation) -> Bool {
   is_forecast(table, situation, @holds, @times) and every one in @advice {
     one.leg < table.legs.size
       and one.is_not_early(table)
-      and one.gives_transfer_time(@holds, @times)
+      and one.gives_transfer_time(table, situation, @holds, @times)
       and one.confirms_doubts(table, situation)
       and one.asks_only_in_doubt(situation)
       and one.is_followed_in(@times)
@@ -67,7 +67,13 @@ spec fn is_on_or_after_schedule(table: Timetable, id: LegId, departure: Moment) 
 
 // A hold is for somebody, and is part of the forecast. Everyone who is said to make the train has
 // their whole transfer time, by the forecast with every hold in it.
-spec fn Advice.gives_transfer_time(self, holds: [Moment?], times: [Times]) -> Bool {
+spec fn Advice.gives_transfer_time(
+  self,
+  table: Timetable,
+  situation: Situation,
+  holds: [Moment?],
+  times: [Times],
+) -> Bool {
   is_real_hold = @leg < holds.size
     and holds[@leg] is some(until)
     and until >= @departure
@@ -76,17 +82,18 @@ spec fn Advice.gives_transfer_time(self, holds: [Moment?], times: [Times]) -> Bo
     }
 
   (@verdict is not :hold or is_real_hold) and every transfer in @transfers {
-    transfer.is_true_to(times)
+    transfer.is_true_to(table, situation, times)
       and (@verdict is :confirm
         or transfer.outcome is not (:can_wait | :needs_no_wait)
         or transfer.ready <= @departure)
   }
 }
 
-spec fn Transfer.is_true_to(self, times: [Times]) -> Bool {
+spec fn Transfer.is_true_to(self, table: Timetable, situation: Situation, times: [Times]) -> Bool {
+  changed = @arrival + @connection.transfer
   @connection.feeder < times.size
     and @arrival == times[@connection.feeder].arrival
-    and @ready == @arrival + @connection.transfer
+    and @ready == max(changed, situation.soonest_end(table, @connection.feeder) else changed)
 }
 
 spec fn Advice.is_followed_in(self, times: [Times]) -> Bool {
@@ -102,8 +109,8 @@ spec fn Advice.assumes_no_past_arrival(self, situation: Situation) -> Bool {
   }
 }
 
-// If passengers are said to make the train, and no report has their feeder in, it stays for at least
-// another minute.
+// If passengers are said to make the train, and no report has their feeder in, it stays for at
+// least another minute.
 spec fn Advice.leaves_nobody_behind(self, situation: Situation) -> Bool {
   @verdict is :confirm or @departure >= situation.now + 1m or every transfer in @transfers {
     feeder = transfer.connection.feeder
@@ -212,7 +219,10 @@ spec fn Transfer.is_judged(
   holds: [Moment?],
   before: [Times],
 ) -> Bool {
-  if leg >= before.size or leg >= holds.size or not @is_true_to(before) { return false }
+  if leg >= before.size or leg >= holds.size or not @is_true_to(table, situation, before) {
+    return false
+  }
+
   if @ready <= max(before[leg].departure, situation.now) {
     return @outcome is :needs_no_wait and @delays.is_empty()
   }
@@ -301,7 +311,7 @@ spec fn Plan.describes(
   transfer: Transfer,
 ) -> Bool {
   leg < @times.size
-    and transfer.is_true_to(@times)
+    and transfer.is_true_to(table, situation, @times)
     and (transfer.outcome is :needs_no_wait)
       == (transfer.ready <= max(@times[leg].departure, situation.now))
     and every delay in transfer.delays {
@@ -370,7 +380,7 @@ spec fn Plan.counts_on_feeders(
   })
     and every one in @advice {
       every transfer in one.transfers {
-        transfer.is_true_to(@times)
+        transfer.is_true_to(table, situation, @times)
           and is_counted_on(table, situation, interchange.leg, transfer.connection.feeder)
       }
     }

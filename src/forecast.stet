@@ -1,8 +1,13 @@
 // Works out when each leg leaves and arrives: as early as all that it has to wait for allows.
 import ./timetable { Leg, LegId, Times }
 
-// The leg can't leave until `gap` after another leg has arrived.
-pub data Wait { leg: LegId, gap: Duration }
+// It lasts until `gap` after the leg has arrived, and at least until `soonest_end`.
+pub data Wait { leg: LegId, gap: Duration, soonest_end: Moment? = none }
+
+pub fn Wait.end(self, times: [Times]) -> Moment {
+  end = times[@leg].arrival + @gap
+  if @soonest_end is some(soonest) { max(end, soonest) } else { end }
+}
 
 // What limits a leg today, besides its schedule.
 pub data Bounds {
@@ -76,9 +81,7 @@ fn earliest_times(leg: Leg, bounds: Bounds, hold: Moment?, times: [Times]) -> Ti
 
   var departure = max(leg.scheduled.departure, bounds.earliest.departure)
   if hold is some(until) { departure = max(departure, until) }
-  for wait in bounds.waits {
-    departure = max(departure, times[wait.leg].arrival + wait.gap)
-  }
+  for wait in bounds.waits { departure = max(departure, wait.end(times)) }
 
   var arrival = bounds.earliest.arrival
   if not bounds.has_arrived {
@@ -100,14 +103,17 @@ pub spec fn is_settled(
     and own.departure >= bounds.earliest.departure
     and (if hold is some(until) { own.departure >= until } else { true })
     and every wait in bounds.waits {
-      wait.leg < times.size and own.departure >= times[wait.leg].arrival + wait.gap
+      wait.leg < times.size
+        and own.departure >= times[wait.leg].arrival + wait.gap
+        and (wait.soonest_end is not some(soonest) or own.departure >= soonest)
     }
 
   leaves_at_once = own.departure == leg.scheduled.departure
     or own.departure == bounds.earliest.departure
     or own.departure == hold
     or any wait in bounds.waits {
-      wait.leg < times.size and own.departure == times[wait.leg].arrival + wait.gap
+      own.departure == wait.soonest_end
+        or (wait.leg < times.size and own.departure == times[wait.leg].arrival + wait.gap)
     }
 
   if bounds.has_arrived {

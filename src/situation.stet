@@ -5,6 +5,9 @@ import ./forecast { Bounds, Holds, Wait, has_no_cycle, looks_back, settles_all }
 import ./reports { Logbook, Position, Report }
 import ./timetable { LegId, Passage, Section, SectionId, Times, Timetable, TrainId, is_next_leg }
 
+// A transfer or a clearance lasts at least this much longer while its train isn't reported in.
+const shortest_wait = 1m
+
 // `done` has the report of the leg's arrival or, failing that, of the next event that was reported.
 pub type Progress = ahead | under_way | done(Report)
 
@@ -128,7 +131,12 @@ spec fn Situation.awaits_exits(self, table: Timetable) -> Bool {
 
 // The train's position is trusted, and no report has it in at the end of this leg.
 pub spec fn Situation.is_expected(self, table: Timetable, id: LegId) -> Bool {
-  is_trusted(table, self, id) and id < @progress.size and @progress[id] is not :done(_)
+  is_trusted(table, self, id) and not (id < @progress.size and @progress[id] is :done(_))
+}
+
+// While a trusted train isn't reported in, no transfer or clearance from it ends within a minute.
+pub spec fn Situation.soonest_end(self, table: Timetable, id: LegId) -> Moment? {
+  if @is_expected(table, id) { some(@now + 1m) } else { none }
 }
 
 // No trusted train can be forecast to have left an interchange before now, unless a report has it
@@ -162,6 +170,19 @@ pub fn Situation.may_not_have_left(self, table: Timetable, id: LegId) -> Bool {
   train = table.legs[id].train
   @positions[train] is :disputed(_, _)
     or (@progress[id] is :ahead and not @is_unseen_and_over(table, train))
+}
+
+// The wait for a transfer or a clearance that counts from this leg's arrival.
+pub fn Situation.wait_for(self, table: Timetable, id: LegId, gap: Duration) -> Wait {
+  claim result.leg == id and result.gap == gap and result.soonest_end == @soonest_end(table, id)
+
+  soonest_end: Moment? = if @is_yet_to_arrive(table, id) { @now + shortest_wait } else { none }
+  Wait { leg: id, gap, soonest_end }
+}
+
+// A train that's in doubt is left as reported, since it has to be confirmed anyway.
+fn Situation.is_yet_to_arrive(self, table: Timetable, id: LegId) -> Bool {
+  @progress[id] is not :done(_) and not @positions[table.legs[id].train].needs_confirming()
 }
 
 // The legs that this one waits for, and that haven't arrived yet.
@@ -268,9 +289,8 @@ fn Situation.await_arrivals(edit self, table: Timetable) {
   }
 }
 
-// A train that's in doubt is left as reported, since it has to be confirmed anyway.
 fn Situation.await_arrival(edit self, table: Timetable, id: LegId) {
-  if @progress[id] is :done(_) or @positions[table.legs[id].train].needs_confirming() { return }
+  if not @is_yet_to_arrive(table, id) { return }
   @bounds[id].earliest.arrival = max(@bounds[id].earliest.arrival, @now)
 }
 
@@ -369,7 +389,7 @@ fn Situation.link_meetings(edit self, table: Timetable, section: Section) {
       }
     }
 
-    @queue_behind(passage, in_front, section.clearance)
+    @queue_behind(table, passage, in_front, section.clearance)
     in_front = [passage]
   }
 
@@ -378,7 +398,13 @@ fn Situation.link_meetings(edit self, table: Timetable, section: Section) {
   @rivals[first.entry] = due.map(passage => table.legs[passage.entry].train)
 }
 
-fn Situation.queue_behind(edit self, passage: Passage, in_front: [Passage], clearance: Duration) {
+fn Situation.queue_behind(
+  edit self,
+  table: Timetable,
+  passage: Passage,
+  in_front: [Passage],
+  clearance: Duration,
+) {
   claim @has_times_of(old self)
   claim every id: LegId {
     every wait: Wait {
@@ -387,12 +413,13 @@ fn Situation.queue_behind(edit self, passage: Passage, in_front: [Passage], clea
           or (id == passage.entry
             and @is_ahead(id)
             and wait.gap == clearance
+            and wait.soonest_end == @soonest_end(table, wait.leg)
             and any front in in_front { front.exit == wait.leg }))
     }
   }
 
   for front in in_front {
-    @add_wait(passage.entry, Wait { leg: front.exit, gap: clearance })
+    @add_wait(passage.entry, @wait_for(table, front.exit, clearance))
   }
 }
 

@@ -155,6 +155,7 @@ spec fn Situation.is_stop(self, table: Timetable, id: LegId, wait: Wait) -> Bool
   @is_ahead(id)
     and is_next_leg(table.legs, wait.leg, id)
     and wait.gap == table.legs[id].shortest_stop
+    and wait.soonest_end is none
 }
 
 spec fn Situation.is_meeting(
@@ -164,11 +165,13 @@ spec fn Situation.is_meeting(
   id: LegId,
   wait: Wait,
 ) -> Bool {
-  wait.gap == section.clearance and any passage in section.passages {
-    passage.entry == id and any front in section.passages {
-      front.exit == wait.leg and @is_in_front(table, section, front, passage)
+  wait.gap == section.clearance
+    and wait.soonest_end == @soonest_end(table, wait.leg)
+    and any passage in section.passages {
+      passage.entry == id and any front in section.passages {
+        front.exit == wait.leg and @is_in_front(table, section, front, passage)
+      }
     }
-  }
 }
 
 // In front of a queuing train is the one before it in the queue or, if it's the first, every train
@@ -227,6 +230,10 @@ pub proof fn keeps_track_clear(
   require not situation.is_ahead(other.entry)
     or (situation.is_queuing(table, section, other) and other.entry < passage.entry)
   claim times[passage.entry].departure >= times[other.exit].arrival + section.clearance
+  claim if situation.is_expected(table, other.exit) {
+    times[passage.entry].departure >= situation.now + 1m
+  }
+
   decreases passage.entry
 
   before = section.passages.last_where(
@@ -234,7 +241,13 @@ pub proof fn keeps_track_clear(
   )
   front = before else other
   prove situation.is_in_front(table, section, front, passage)
-  prove situation.has_wait(passage.entry, Wait { leg: front.exit, gap: section.clearance })
+  soonest_end = situation.soonest_end(table, front.exit)
+  prove situation.has_wait(passage.entry, Wait {
+    leg: front.exit,
+    gap: section.clearance,
+    soonest_end,
+  })
+
   if front != other {
     keeps_track_clear(table, book, situation, holds, times, section, front, other)
     runs_forward(table, book, situation, holds, times, front.entry, front.exit)
