@@ -1,6 +1,6 @@
 import random
 import ./days { Advised, Hop, Railway, random_day }
-import ./samples { at, change, junction, logbook, network, train }
+import ./samples { at, change, junction, logbook, network, short_run, train }
 import ./timetable { Document }
 
 fn board_at(
@@ -247,6 +247,24 @@ test "with a short clearance, a release still waits a minute for a train that is
     expect board_at("10:00", document, [express_is_in, waiting, ahead]).lines()[2]
       == "RELEASE Os 1 at Tábor, to leave at {leaving}"
   }
+}
+
+// ## A train that was never reported
+
+const running_late = "R 711, departed Olbramovice 09:46 10:00"
+
+test "a train that may still be waiting is to be confirmed, though its scheduled run is over" {
+  board = board_at("10:00", short_run(each(1200, 60)), [running_late])
+  expect board.lines()[2]
+    == "CONFIRM the position of Os 1 before deciding on Os 1 at Tábor (due out at 09:50)"
+  expect board.ends_with(
+    "CONFIRM these positions\n  Os 1: NO REPORT, though it should have started\n"
+  )
+}
+
+test "it's taken to have run once its last arrival is more than its limit in the past" {
+  expect board_at("10:00", short_run(59), [running_late]).lines()[2..]
+    == ["No connections are coming up."]
 }
 
 // ## Random days

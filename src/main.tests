@@ -3,7 +3,7 @@ import server/scenarios {
   Behavior, CommandResult, FakeResponse, HostProcess, PeerRequest, Peers, checkpoint, peer_address,
   run_command, set_peer, set_peer_behavior, start_command, wait,
 }
-import ./samples { at, change, network, report, train }
+import ./samples { at, change, network, report, short_run, train }
 import ./timetable { Document }
 
 with scenarios
@@ -201,6 +201,17 @@ test "whatever fails, the advice is the right hold or a request to confirm" {
     }
 
     expect run.exit_code != 0 or run.stdout.contains("HOLD")
+  })
+}
+
+test "the timetable hasn't run out while a train that was never reported may still be waiting" {
+  with_railway(() => {
+    (limit_seconds, exit_code) = each((u32(1200), 0), (u32(59), 3))
+    timetable = short_run(limit_seconds)
+    express = report(Timetable(timetable), "R 711, departed Olbramovice 09:46 10:00")
+    set_peer_behavior("timetable", Behavior { body: json.encode(timetable) })
+    Peers.publish([json.encode(express)])
+    expect run_command("--once").exit_code == exit_code
   })
 }
 

@@ -76,6 +76,15 @@ pub fn logbook(table: Timetable, texts: [Str]) -> Logbook {
   book
 }
 
+// Os 1 has a run of 9 minutes, and may wait at Tábor for longer than that.
+pub fn short_run(limit_seconds: u32) -> Document {
+  trains = [
+    train("R 711", 0, "Olbramovice 09:30, Tábor 09:46"),
+    TrainEntry { ..train("Os 1", 0, "Tábor 09:50, Slapy 09:59"), waiting_limit_seconds: limit_seconds },
+  ]
+  network(trains, [], [change("R 711", "Os 1", "Tábor", 4)])
+}
+
 // Passengers from R 1 have a minute in hand at J. Os 2 then meets Os 3 at B, with two more.
 pub fn junction(opposing_limit: u32 = 10) -> Document {
   trains = [

@@ -122,6 +122,13 @@ test "a train that was never reported loses its turn once its run should be over
   expect forecast_at("10:13", slow, ["Os 2, departed B 10:13"])[4] == times("10:35", "10:45")
 }
 
+test "it keeps its turn, and is to be confirmed, until its waiting limit has passed too" {
+  table = Timetable(branch_line())
+  texts: [Str] = ["Os 2, departed B 10:13 10:15"]
+  expect forecast_at("10:15", branch_line(), texts)[3] == times("10:35", "10:45")
+  expect Situation(table, logbook(table, texts), at("10:15"), 3m).trains_to_confirm(table) == [0]
+}
+
 test "stale and missing trains are to be confirmed, but not one that ran before our reports" {
   table = Timetable(branch_line())
   expect Situation(table, Logbook(), at("10:03"), 3m).trains_to_confirm(table).is_empty()
