@@ -73,6 +73,11 @@ pub fn Plan.new(table: Timetable, situation: Situation, ahead: Duration) -> Plan
     if is_coming_up(table, situation, interchange.leg, ahead) { result.covers(interchange) }
   }
 
+  // Nor is a train forgotten while it could still be waiting within its limit.
+  claim every interchange in table.interchanges {
+    if may_be_waiting(table, situation, interchange.leg, ahead) { result.covers(interchange) }
+  }
+
   // There's no advice on a train that has left, or on one that's far off.
   claim every one in result.advice { is_coming_up(table, situation, one.leg, ahead) }
 

@@ -37,6 +37,12 @@ spec fn is_coming_up(table: Timetable, situation: Situation, id: LegId, ahead: D
     and table.legs[id].scheduled.departure <= situation.now + ahead
 }
 
+spec fn may_be_waiting(table: Timetable, situation: Situation, id: LegId, ahead: Duration) -> Bool {
+  situation.is_ahead(id)
+    and is_within_limit(table, id, situation.now)
+    and table.legs[id].scheduled.departure <= situation.now + ahead
+}
+
 spec fn is_still_there(table: Timetable, situation: Situation, id: LegId) -> Bool {
   id < table.legs.size
     and situation.is_ahead(id)

@@ -367,7 +367,8 @@ fn Day.doubtful_reports(self, train: Int, doubt: Doubt, edit rng: random.Rng) ->
     }
     :missing => {
       (start, end) = (whole_run[0].scheduled, whole_run[whole_run.size - 1].scheduled)
-      if start + 3m < moment(@now) <= end { List<Report>() } else { none }
+      limit = 1m * @railway.limits[train]
+      if start + 3m < moment(@now) <= end + limit { List<Report>() } else { none }
     }
     :put_back => {
       behind = try rng.choice(known[..known.size - 1])
