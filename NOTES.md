@@ -17,9 +17,7 @@
    hold keeps the track taken for longer. Only that later advice shows the full delay.
 6. **When may a train that's no longer reported be forgotten?** Today, never. If it was last seen on
    a single track, advice there asks to confirm all day, even after other trains have been through.
-   If it had a connection ahead, the command never says that the timetable has run out. But a train
-   that was never reported is dropped once its run should be over, even if it's still waiting for
-   its feeder.
+   If it had a connection ahead, the command never says that the timetable has run out.
 
 ## Rules that must always hold
 1. No forecast has a train leaving before its scheduled time.
@@ -45,11 +43,9 @@
   doesn't age.
 - No report can cancel a train. A cancelled train has to be taken out of the timetable, and the
   command started again.
-- A train that was never reported is taken to be on time until its first departure is
-  `--stale-after` in the past, except for an overdue arrival, and then has to be confirmed. Once its
-  whole run should be over too, it's taken to have run before our reports began: it gets no advice,
-  leaves the list to confirm, and loses its turn on any single track that a later train has entered.
-  Advice that still relies on it asks to confirm.
+- A train that's taken to have run before our reports began gets no advice, leaves the list to
+  confirm, and loses its turn on any single track that a later train has entered. Advice that still
+  relies on it asks to confirm.
 - Departures are weighed in scheduled order, so an earlier hold has first call on a train's limit.
 - A departure with several feeders gets one verdict, and waits for the latest that the limits allow.
 - A hold is refused if it would delay a feeder of its own, or of a departure weighed before it. If

@@ -37,6 +37,13 @@ alone, so they can still be put in the past.
 Likewise, a trusted train that passengers change to is taken to leave no earlier than the time of
 the board, until it's reported gone.
 
+## When a train was never reported
+
+It's taken to be ready at its first station until its first departure is `--stale-after` in the
+past. Then it's missing: it has to be confirmed, and it keeps its turn on a single track. Only once
+its last scheduled arrival is more than its waiting limit in the past is it taken to have run before
+our reports began.
+
 ## Running it
 
 Build it, and try it on a made-up railway:

@@ -62,7 +62,7 @@ test "there's no advice on a departure that's gone or far off" {
   expect advice_at("08:59", junction(), []).is_empty()
   expect advice_at("09:00", junction(), []).size == 1
   expect advice_at("10:01", junction(), ["Os 2, departed J 10:00"]).is_empty()
-  expect advice_at("10:11", junction(), []).is_empty()
+  expect advice_at("10:18:01", junction(), []).is_empty()
 }
 
 test "a departure waits for the latest of its feeders that it may" {

@@ -80,7 +80,10 @@ pub fn logbook(table: Timetable, texts: [Str]) -> Logbook {
 pub fn short_run(limit_seconds: u32) -> Document {
   trains = [
     train("R 711", 0, "Olbramovice 09:30, Tábor 09:46"),
-    TrainEntry { ..train("Os 1", 0, "Tábor 09:50, Slapy 09:59"), waiting_limit_seconds: limit_seconds },
+    TrainEntry {
+      ..train("Os 1", 0, "Tábor 09:50, Slapy 09:59"),
+      waiting_limit_seconds: limit_seconds,
+    },
   ]
   network(trains, [], [change("R 711", "Os 1", "Tábor", 4)])
 }

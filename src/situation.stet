@@ -156,13 +156,14 @@ pub spec fn is_trusted(table: Timetable, situation: Situation, id: LegId) -> Boo
     and situation.positions[table.legs[id].train] is :not_due | :fresh(_) | :finished(_)
 }
 
-// Whether the train was never reported, and should have finished by now. Most likely it ran before
-// the reports that we have began.
+// Whether the train was never reported, and should have finished by now even if it had waited for
+// as long as it may. Most likely it ran before the reports that we have began.
 pub fn Situation.is_unseen_and_over(self, table: Timetable, train: TrainId) -> Bool {
   claim result == @ran_unseen(table, train)
 
+  limit = table.trains[train].waiting_limit
   @positions[train] is :missing
-    and table.trains[train].legs.all(id => table.legs[id].scheduled.arrival < @now)
+    and table.trains[train].legs.all(id => @now - table.legs[id].scheduled.arrival > limit)
 }
 
 // Where reports conflict, the one that has the train gone may be false.

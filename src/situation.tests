@@ -114,12 +114,12 @@ test "a train that was passed over waits for the one that went out of turn" {
 }
 
 test "a train that was never reported loses its turn once its run should be over" {
-  expect forecast_at("10:13", branch_line(), ["Os 2, departed B 10:13"])[3]
+  expect forecast_at("10:15:01", branch_line(), ["Os 2, departed B 10:13"])[3]
     == times("10:25", "10:35")
 
   var slow = branch_line()
   slow.trains[0] = train("Os 1", 5, "A 10:00, H 10:05, B 10:10, C 11:00")
-  expect forecast_at("10:13", slow, ["Os 2, departed B 10:13"])[4] == times("10:35", "10:45")
+  expect forecast_at("10:15:01", slow, ["Os 2, departed B 10:13"])[4] == times("10:35", "10:45")
 }
 
 test "it keeps its turn, and is to be confirmed, until its waiting limit has passed too" {
@@ -134,8 +134,8 @@ test "stale and missing trains are to be confirmed, but not one that ran before 
   expect Situation(table, Logbook(), at("10:03"), 3m).trains_to_confirm(table).is_empty()
   expect Situation(table, Logbook(), at("10:10"), 3m).trains_to_confirm(table) == [0]
 
-  book = logbook(table, ["Os 2, departed B 10:12"])
-  expect Situation(table, book, at("10:15"), 3m).trains_to_confirm(table).is_empty()
+  book = logbook(table, ["Os 2, departed B 10:13"])
+  expect Situation(table, book, at("10:15:01"), 3m).trains_to_confirm(table).is_empty()
   expect Situation(table, book, at("10:30"), 3m).trains_to_confirm(table) == [1, 2]
   expect Situation(table, book, at("23:00"), 3m).trains_to_confirm(table) == [1]
 }

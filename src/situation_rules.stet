@@ -204,9 +204,14 @@ spec fn Situation.is_queuing(self, table: Timetable, section: Section, passage: 
 }
 
 pub spec fn Situation.ran_unseen(self, table: Timetable, train: TrainId) -> Bool {
-  train < @positions.size and train < table.trains.size and @positions[train] is :missing and every leg in table.legs {
-    if leg.train == train { @now - leg.scheduled.arrival > table.trains[train].waiting_limit }
-  }
+  train < @positions.size
+    and train < table.trains.size
+    and @positions[train] is :missing
+    and every leg in table.legs {
+      if leg.train == train {
+        @now - leg.scheduled.arrival > table.trains[train].waiting_limit
+      }
+    }
 }
 
 // Whatever is held, no train is forecast to enter a single track until every train that has entered
