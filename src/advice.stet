@@ -98,6 +98,7 @@ pub fn Plan.new(table: Timetable, situation: Situation, ahead: Duration) -> Plan
       any done in 0..index { table.interchanges[done].leg == one.leg }
     }
 
+    // A later hold leaves the reasons for earlier advice true, and no advice is dropped.
     invariant plan.keeps_connections(table, situation)
     invariant every done in table.interchanges[..index] {
       if is_coming_up(table, situation, done.leg, ahead) { plan.covers(done) }
@@ -110,6 +111,7 @@ pub fn Plan.new(table: Timetable, situation: Situation, ahead: Duration) -> Plan
 
   spec weighed = plan.advice
   for index in 0..plan.advice.size {
+    // This pass changes no hold, and no outcome for a feeder's passengers.
     invariant plan.is_sound(table, situation) and plan.has_same_weighing(weighed)
 
     if plan.advice[index].verdict is :release {

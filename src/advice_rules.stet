@@ -191,9 +191,7 @@ pub proof fn release_waits_for_track(
   claim one.departure >= now + max(section.clearance, 1m)
 
   prove is_still_there(table, situation, passage.entry)
-  prove one.departure >= plan.times[passage.entry].departure
   keeps_track_clear(table, book, situation, plan.holds, plan.times, section, passage, other)
-  prove plan.times[other.exit].arrival >= now
 }
 
 // ## Which connections are kept

@@ -90,7 +90,6 @@ fn Situation.link_legs(edit self, table: Timetable) {
 
   @link_stops(table)
   for index, section in table.sections {
-    invariant @has_times_of(old self)
     invariant every id: LegId {
       every wait: Wait {
         @has_wait(id, wait)
@@ -326,7 +325,6 @@ fn Situation.link_stops(edit self, table: Timetable) {
   }
 
   for id, leg in table.legs {
-    invariant @has_times_of(old self)
     invariant every other: LegId {
       every wait: Wait {
         @has_wait(other, wait)

@@ -316,8 +316,6 @@ proof fn entered_looks_back(
   prove every wait in situation.bounds[id].waits {
     wait.leg < id and looks_back(situation.bounds, wait.leg)
   } by {
-    prove situation.has_wait(id, wait)
-
     // A leg is on one section at most, so no other passage begins inside this one.
     prove every section in table.sections { not situation.is_meeting(table, section, id, wait) }
     entered_looks_back(table, situation, index, passage, wait.leg)
