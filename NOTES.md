@@ -1,23 +1,7 @@
 # Notes
 
 ## Open questions
-1. **Should a train that only seems to skip an end of a single track be refused?** If it calls at no
-   halt, the timetable can't show whether it takes that track or another line. So it gets a warning
-   at most, and no hold is weighed against its limit there. To be sure, the timetable would have to
-   name the line that each run takes.
-2. **Does a train that waits at a junction halt block the line through it?** If it's leaving by
-   another single track, it's taken to be off the one that it came by. So it can be held there while
-   a train is due through, whose limit isn't weighed. The alternative is that it keeps both tracks.
-3. **Should a hold be refused for a feeder whose connection is lost anyway?** Any delay to an
-   earlier departure's feeder rules a hold out, so both connections can be given up where one could
-   be kept. The alternative is to refuse only if someone who would make their train then doesn't.
-4. **Should a train that's running early be forecast to arrive early?** Until it's reported in, it
-   keeps its single track up to its scheduled arrival, so the next train's time there is too late.
-5. **Should a hold's time allow for the line?** It's when the passengers are ready, even if a later
-   hold keeps the track taken for longer. Only that later advice shows the full delay.
-6. **When may a train that's no longer reported be forgotten?** Today, never. If it was last seen on
-   a single track, advice there asks to confirm all day, even after other trains have been through.
-   If it had a connection ahead, the command never says that the timetable has run out.
+There are none.
 
 ## Rules that must always hold
 1. No forecast has a train leaving before its scheduled time.
@@ -43,21 +27,27 @@
   doesn't age.
 - No report can cancel a train. A cancelled train has to be taken out of the timetable, and the
   command started again.
+- A train that has been reported is never forgotten just because time passes. If it was last seen on
+  a single track, advice there asks to confirm all day. If it had a connection ahead, the command
+  never says that the timetable has run out.
 - A train that's taken to have run before our reports began gets no advice, leaves the list to
   confirm, and loses its turn on any single track that a later train has entered. Advice that still
   relies on it asks to confirm.
+- Only a departure that gets advice keeps the command going once the timetable has run out. A
+  position that's still to be confirmed doesn't.
 - Departures are weighed in scheduled order, so an earlier hold has first call on a train's limit.
 - A departure with several feeders gets one verdict, and waits for the latest that the limits allow.
-- A hold is refused if it would delay a feeder of its own, or of a departure weighed before it. If
-  it's in doubt whether that departure has gone, the board asks to confirm.
+- A hold is refused if it would delay a feeder of its own, or of a departure weighed before it, even
+  if that connection is lost anyway. If it's in doubt whether that departure has gone, the board
+  asks to confirm.
 - A release's time allows for every hold, even one weighed after it, and has to be confirmed if
   that one does. A hold's time is when its passengers are ready, even if the line isn't free then.
 - A hold turns into a release once its time has come. Until the train is reported gone, it's taken
   to leave no earlier than the time of the board, and is that late for its meetings and connections.
 - Trains take a single track in scheduled order, behind any that have entered it out of turn.
   Moving a meeting to another station is never proposed.
-- A train that runs early is forecast, and shown, as on time. But an arrival that's reported keeps
-  its time, and frees the single track.
+- A train that runs early is forecast, and shown, as on time, so it keeps a single track up to its
+  scheduled arrival. But an arrival that's reported keeps its time, and frees the track.
 - A train's position is its furthest report along the route. A newer report from further back makes
   it conflicting, which has to be confirmed. The board cites the furthest and the newest. Advice
   that depends on a single track between the two has to be confirmed too.

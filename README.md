@@ -44,6 +44,14 @@ past. Then it's missing: it has to be confirmed, and it keeps its turn on a sing
 its last scheduled arrival is more than its waiting limit in the past is it taken to have run before
 our reports began.
 
+## What the advice doesn't cover
+
+- A train that leaves a junction halt by another single track is taken to stand clear of the one
+  that it came by. So it can be held there while another train is due through, and that train's
+  limit isn't weighed.
+- With `--every` over a minute, a hold for a feeder that isn't reported in can run out between
+  boards, before the next one extends it. So can the wait for a single track to be reported clear.
+
 ## Running it
 
 Build it, and try it on a made-up railway:
@@ -139,10 +147,16 @@ put into words.
 
 **The advice**
 - Every departure that's coming up gets advice, which covers all its feeders. One that's reported
-  gone gets none.
+  gone gets none. A train that was never reported isn't dropped while it could still be waiting
+  within its limit.
 - Every hold is for a feeder's passengers, and ends when they're ready. Everyone who is said to make
   the train has their full transfer time, in the forecast that includes all the holds.
-- A hold or a release counts transfer time from the past only if a report has the feeder in.
+- A hold or a release counts transfer time from the past only if a report has the feeder in. If
+  passengers are said to make the train and no report has their feeder in, it stays for at least
+  another minute.
+- While a trusted train that has entered a single track, or is due onto it first, isn't reported off
+  it, a release onto that track is at least the clearance, and at least a minute, after the time of
+  the board.
 - Any departure that the holds make later, alone or together, is within its train's waiting limit.
 - A hold or a release gives up a connection only if waiting for it, on top of the holds on earlier
   departures, would put a train over its limit or delay a feeder of this or an earlier departure.
@@ -155,9 +169,9 @@ put into words.
 
 The proofs start from the timetable's legs, limits and connections. Reading those from the JSON is
 only tested, and so is where one train's turn on a single track ends, at a passing place and not at
-a halt. A track that's clear in the forecast may not have been reported clear, and a limit is weighed
-only where the timetable shows a meeting (see the open questions in NOTES.md). The proofs are about
-calls that return, so they don't rule out a panic: indexes and sums are checked as the program runs.
+a halt. A limit is weighed only where the timetable shows a meeting, so not at a junction halt or a
+skipped end. The proofs are about calls that return, so they don't rule out a panic: indexes and
+sums are checked as the program runs.
 
 Tested on random days, on a line with halts where trains often go out of turn:
 
@@ -166,10 +180,11 @@ Tested on random days, on a line with halts where trains often go out of turn:
   branch lines).
 - With one or several trains stale, missing or conflicting, any hold or release is what their true
   positions would have led to (10,000 days of each, and as many with branch lines). That leaves out
-  a train in doubt that has run early, and one that's very late, was never reported, and so is taken
-  to have run.
-- Whichever reports are lost, a past arrival that a hold or a release counts on had really happened
-  (10,000 days).
+  a train in doubt that has run early, and one that was never reported and is so late that it's
+  taken to have run.
+- Whichever reports are lost, a feeder that a hold or a release takes to be in had really arrived,
+  and no train is sent off at once onto a single track while a reported train in front, trusted or
+  not, may still be on it (10,000 days each).
 - Repeated, corrected and shuffled reports lead to the same plan (3,000 days).
 - The printed board, read back, has the plan's verdicts, times, delays and reports, both in full and
   for one station (1,500 days).

@@ -180,7 +180,8 @@ pub fn Situation.wait_for(self, table: Timetable, id: LegId, gap: Duration) -> W
   Wait { leg: id, gap, soonest_end }
 }
 
-// A train that's in doubt is left as reported, since it has to be confirmed anyway.
+// This is false of a train in doubt, which is left as reported, since it has to be confirmed
+// anyway.
 fn Situation.is_yet_to_arrive(self, table: Timetable, id: LegId) -> Bool {
   @progress[id] is not :done(_) and not @positions[table.legs[id].train].needs_confirming()
 }
