@@ -1,32 +1,52 @@
 # Notes
 
 ## Open questions
-There are none.
+- A train is cancelled, but reported gone from that stop and already off the next single track. Does
+  advice on that track have to be confirmed? For now it does, as between two conflicting reports,
+  until the dispatcher deletes the line or sets the report aside.
+- A train is reported standing at its first station, which is a halt, and is cancelled from there.
+  Is it on the single track? For now it isn't, like any train that has yet to start from a halt or
+  has finished at one, so other trains are released past it.
 
 ## Rules that must always hold
 1. No forecast has a train leaving before its scheduled time.
 2. A hold is advised only if the passengers it's for get their full transfer time.
 3. Holds never push a train past its waiting limit, alone or all together.
 4. A stale position always produces a request to confirm, and no advice to hold or release rests
-   on one.
+   on one. An answer goes stale like a report.
 5. The order in which reports come makes no difference to the advice.
 6. A connection that can be held within these rules isn't given up, unless the wait would delay a
    feeder of that departure or an earlier one.
 7. Advice to hold or release never counts transfer time from an arrival that lies in the past and
    that no report bears out.
-8. A train whose stops put it on a single track is never left out of the meetings there.
+8. A train whose stops put it on a single track is never left out of the meetings there, unless
+   it's cancelled before it enters.
 9. No advice counts on a train leaving sooner than the same board tells it to.
 10. No train is released to enter a single track at once while a train in front of it, whose
     position is trusted, isn't reported off that track.
 11. No train is told to leave at once with "No wait is needed" for a feeder that no report has in.
+12. No cancellation frees a single track that a report or an answer, unless set aside, has the train
+    on.
+13. The file of answers is never written to, and only what it held when it was last read counts.
+
+An answer counts as a report in all these rules, and a report that's set aside doesn't.
 
 ## Other rules
 - The command reads only the two JSON formats in README.md. A real feed needs an adapter.
 - A waiting limit is on a train's whole delay, so no hold may add to one that's already past it.
 - A train that has finished its run is never stale: its report of arriving at its last station
-  doesn't age.
-- No report can cancel a train. A cancelled train has to be taken out of the timetable, and the
-  command started again.
+  doesn't age. Nor does one that has it in or standing where it's cancelled from.
+- No report can cancel a train. Only a line in the file of answers can.
+- Of two cancellations from the same stop, the one further up the file is cited.
+- A cancellation's time only picks the departure, so it needn't be exactly the scheduled one.
+- No train can be cancelled from a halt after its first station, even if it turns back there, or
+  comes or goes by another single track.
+- A train that was never reported, and is cancelled from a later stop, stays missing for as long as
+  if it weren't cancelled.
+- If two dates put a line's time equally near when it was learned, the earlier is meant.
+- The file of answers is UTF-8, with or without a byte-order mark. A line that isn't is malformed,
+  unless it's a comment. Hours have two digits, and names are spelled exactly as in the timetable,
+  so a name with a semicolon can't be given.
 - A train that has been reported is never forgotten just because time passes. If it was last seen on
   a single track, advice there asks to confirm all day. If it had a connection ahead, the command
   never says that the timetable has run out.
