@@ -1,17 +1,16 @@
 // Puts the advice into words for a dispatcher.
 import time
-import tzdata
 import zone { Zone }
 import ./advice { Advice, Delay, Plan, Transfer, is_over_limit }
 import ./reports { Event, Report }
 import ./situation { Situation }
-import ./timetable { LegId, Timetable, TrainId }
+import ./timetable { LegId, Timetable, TrainId, czech_zone }
 
 type Board { table: read Timetable, situation: read Situation, zone: Zone }
 
 // With a station, it covers only the departures from there and the trains that call there.
 pub fn render(table: Timetable, situation: Situation, plan: Plan, station: Str?) -> Text {
-  prague = tzdata.load("Europe/Prague") else panic("the built-in database has Prague")
+  prague = czech_zone()
   board = Board { table, situation, zone: prague }
 
   var sections: List<Text> = ["== {prague.format("%F %T %Z", situation.now)} ==\n"]

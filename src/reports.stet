@@ -2,10 +2,19 @@
 part reports_rules
 
 import json { Json }
-import ./timetable { LegId, Name, Timetable, Train }
+import ./timetable { Leg, LegId, Name, Timetable, Train }
 
 // What a train does on each leg, in order: it stands at a station, leaves it and reaches the next.
 pub type Event = standing | departed | arrived
+
+pub fn Event.station(self, leg: Leg) -> Str {
+  if self is :arrived { leg.to } else { leg.from }
+}
+
+// A standing train is waiting for its departure.
+pub fn Event.scheduled(self, leg: Leg) -> Moment {
+  if self is :arrived { leg.scheduled.arrival } else { leg.scheduled.departure }
+}
 
 // At `seen_at`, the last thing that the train had done was this event.
 pub data Report is Json {
@@ -18,8 +27,8 @@ pub data Report is Json {
   seen_at: Moment,
 }
 
-// How far the reporting server's clock may be ahead of ours.
-const clock_tolerance = 1m
+// How far the reporting server's clock, or the dispatcher's, may be ahead of ours.
+pub const clock_tolerance = 1m
 
 pub table Rejection | reason: Str {
   not_in_timetable  | "matches no stop in the timetable"
@@ -57,12 +66,8 @@ pub fn Logbook.record(edit self, table: Timetable, report: Report, now: Moment) 
   @reports[(leg, report.event)] = report
 }
 
-fn is_about(report: Report, leg: timetable.Leg) -> Bool {
-  match report.event {
-    :standing | :departed =>
-      report.station == leg.from and report.scheduled == leg.scheduled.departure
-    :arrived => report.station == leg.to and report.scheduled == leg.scheduled.arrival
-  }
+fn is_about(report: Report, leg: Leg) -> Bool {
+  report.station == report.event.station(leg) and report.scheduled == report.event.scheduled(leg)
 }
 
 // Ties are broken by content, so that it doesn't matter which report came first.

@@ -2,6 +2,13 @@
 part timetable_rules
 
 import json { Json }
+import tzdata
+import zone { Zone }
+
+// The dispatcher reads and writes times in this zone.
+pub fn czech_zone() -> Zone {
+  tzdata.load("Europe/Prague") else panic("the built-in database has Prague")
+}
 
 // Names are printed on a dispatcher's terminal, so they can't hold control characters.
 pub type Name = Text where is_printable(it), "must be a name on one line"

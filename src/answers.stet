@@ -1,0 +1,114 @@
+// The file in which the dispatcher answers the board.
+import time { Date, TimeOfDay }
+import unicode
+import zone { LocalTime, Zone }
+import ./reports { Event, clock_tolerance }
+import ./timetable { LegId, Timetable, TrainId, czech_zone }
+
+// A line that makes sense. Its event happened on this leg at `time`.
+data Entry { line: Int, learned: Moment, leg: LegId, event: Event, time: Moment }
+
+pub data BadLine { line: Int, problem: Problem }
+
+pub table Problem   | reason: Str {
+  not_utf8          | "isn't UTF-8"
+  wrong_fields      | "doesn't have five fields, with semicolons between them"
+  bad_learned       | "doesn't begin with a date and a time, as YYYY-MM-DD HH:MM"
+  bad_event         | "has an event other than arrived, departed or standing"
+  bad_time          | "doesn't end with a time, as HH:MM"
+  clock_change      | "has a time that a clock change skips or repeats"
+  no_such_train     | "names no train in the timetable"
+  no_such_arrival   | "names no arrival of that train"
+  no_such_departure | "names no departure of that train"
+  far_from_schedule | "has a time over 12 hours from the scheduled one"
+  from_the_future   | "was learned in the future"
+  learned_too_soon  | "was learned before it happened"
+}
+
+const furthest_from_schedule = 12h
+const byte_order_mark = "\u{feff}"
+
+// Each line is decoded by itself, so that one in another encoding doesn't lose the rest.
+fn read_entries(table: Timetable, contents: [u8], now: Moment) -> (List<Entry>, List<BadLine>) {
+  prague = czech_zone()
+  var entries = List<Entry>(), bad_lines = List<BadLine>()
+  for index, bytes in (contents.strip_prefix(byte_order_mark) else contents).split('\n').list() {
+    if is_skipped(bytes) { continue }
+    line = index + 1
+    entry = read_entry(table, prague, bytes, line, now) catch problem {
+      bad_lines.push(BadLine { line, problem })
+      continue
+    }
+
+    entries.push(entry)
+  }
+
+  (entries, bad_lines)
+}
+
+fn is_skipped(bytes: [u8]) -> Bool {
+  text = bytes.utf8_lossy()
+  trimmed = unicode.trim(text)
+  trimmed.is_empty() or trimmed.starts_with("#")
+}
+
+fn read_entry(table: Timetable, prague: Zone, bytes: [u8], line: Int, now: Moment) -> Entry {
+  text = bytes.utf8() else fail Problem.not_utf8
+  [first, name, word, station, last] =
+    text.split(';').map(field => unicode.trim(field)) else fail Problem.wrong_fields
+  written = parse_date_and_time(first) else fail Problem.bad_learned
+  event = Event.from_name(word) else fail Problem.bad_event
+  time_of_day = parse_time(last) else fail Problem.bad_time
+
+  :unique(learned) = prague.to_moment(written) else fail Problem.clock_change
+  time = nearest_moment(prague, time_of_day, written.date, learned) else fail Problem.clock_change
+  train = table.find_train(name) else fail Problem.no_such_train
+  leg = nearest_leg(table, train, event, station, time)
+    else fail if event is :arrived { Problem.no_such_arrival } else { Problem.no_such_departure }
+
+  if distance(event.scheduled(table.legs[leg]), time) > furthest_from_schedule {
+    fail Problem.far_from_schedule
+  }
+
+  if learned > now + clock_tolerance { fail Problem.from_the_future }
+  if learned < time { fail Problem.learned_too_soon }
+  Entry { line, learned, leg, event, time }
+}
+
+fn parse_date_and_time(text: Str) -> LocalTime? {
+  [date, clock] = text.words().list() else return none
+  LocalTime { date: try Date.parse(date), time: try parse_time(clock) }
+}
+
+// The library's parser would also take a fraction of a second.
+fn parse_time(text: Str) -> TimeOfDay? {
+  if text.has('.') { none } else { TimeOfDay.parse(text) }
+}
+
+// That time of day, on `date` or a day next to it, whichever is nearest `near`. This is none if a
+// clock change skips or repeats it on that day.
+fn nearest_moment(prague: Zone, clock: TimeOfDay, date: Date, near: Moment) -> Moment? {
+  dates = [-1, 0, 1].filter_map(days => date.plus_days(days))
+  choices = dates.map(day => prague.to_moment(LocalTime { date: day, time: clock }))
+  nearest = choices.min_by(choice => match choice {
+    :unique(moment) => distance(moment, near)
+    :ambiguous(one, other) | :skipped(one, other) => min(distance(one, near), distance(other, near))
+  })
+
+  if nearest is some(:unique(moment)) { moment } else { none }
+}
+
+// Of the train's legs with this event at the station, the one that's scheduled nearest the time, or
+// the earlier on a tie.
+fn nearest_leg(
+  table: Timetable,
+  train: TrainId,
+  event: Event,
+  station: Str,
+  time: Moment,
+) -> LegId? {
+  calls = table.trains[train].legs.filter(id => event.station(table.legs[id]) == station)
+  calls.min_by(id => distance(event.scheduled(table.legs[id]), time))
+}
+
+fn distance(one: Moment, other: Moment) -> Duration { max(one - other, other - one) }

@@ -1,0 +1,127 @@
+import ./samples { at, network, train }
+
+fn one_train(route: Str = "A 10:00, B 10:10-10:12, C 10:20") -> Timetable {
+  Timetable(network([train("Os 1", 5, route)]))
+}
+
+// The same train, with its first departure moved to a time such as "2027-03-28T01:50:00+01:00".
+fn leaving_at(start: Str) -> Timetable {
+  shift = moment(start) - at("10:00")
+  var entry = train("Os 1", 5, "A 10:00, B 10:10-10:12, C 10:20")
+  for edit stop in entry.stops {
+    stop.arrival = stop.arrival.map(time => time + shift)
+    stop.departure = stop.departure.map(time => time + shift)
+  }
+
+  Timetable(network([entry]))
+}
+
+fn moment(text: Str) -> Moment { time.parse(text) else panic("not a timestamp") }
+
+fn read_one(text: [u8], table: Timetable = one_train(), now: Moment = at("23:00")) -> Entry {
+  read_entry(table, czech_zone(), text, 1, now)
+}
+
+test "a line gives when it was learned, and an event on a leg" {
+  expect read_one("2027-03-01 10:13; Os 1; arrived; B; 10:11")
+    == Entry { line: 1, learned: at("10:13"), leg: 0, event: :arrived, time: at("10:11") }
+  expect read_one(" 2027-03-01 10:13:20;Os 1 ;\tstanding;B;10:11:05 ")
+    == Entry { line: 1, learned: at("10:13:20"), leg: 1, event: :standing, time: at("10:11:05") }
+}
+
+test "comments and blank lines are skipped but counted, and a file from Windows is read" {
+  good = "2027-03-01 10:13; Os 1; departed; B; 10:12"
+  in_windows_1250: List<u8> = ['T', 0xe1, 'b', 'o', 'r']
+  contents = concat([
+    "\u{feff}# morning\r\n\r\n{good}\r\n  \n  # ",
+    in_windows_1250,
+    "\n",
+    in_windows_1250,
+    "\n{good}",
+  ])
+
+  (entries, bad_lines) = read_entries(one_train(), contents, at("10:13"))
+  expect entries.map(entry => entry.line) == [3, 7]
+  expect bad_lines == [BadLine { line: 6, problem: :not_utf8 }]
+}
+
+test "a bad line says what's wrong with it" {
+  cases: List<(Str, Problem)> = [
+    ("2027-03-01 10:13; Os 1; arrived; B", :wrong_fields),
+    ("2027-03-01 10:13; Os 1; arrived; B; 10:11;", :wrong_fields),
+    ("10:13; Os 1; arrived; B; 10:11", :bad_learned),
+    ("2027-02-29 10:13; Os 1; arrived; B; 10:11", :bad_learned),
+    ("2027-03-01 10:13; Os 1; left; B; 10:11", :bad_event),
+    ("2027-03-01 10:13; Os 1; arrived; B; 24:00", :bad_time),
+    ("2027-03-01 10:13; Os 1; arrived; B; 10:11:60", :bad_time),
+    ("2027-03-01 10:13; Os 1; arrived; B; 10:11:00.5", :bad_time),
+    ("2027-03-01 10:13; Os 1; arrived; B;", :bad_time),
+    ("2027-03-01 10:13; Os 2; arrived; B; 10:11", :no_such_train),
+    ("2027-03-01 10:13; Os 1; arrived; A; 10:11", :no_such_arrival),
+    ("2027-03-01 10:13; Os 1; departed; D; 10:11", :no_such_departure),
+    ("2027-03-01 10:23; Os 1; standing; C; 10:21", :no_such_departure),
+    ("2027-03-01 10:10:59; Os 1; arrived; B; 10:11", :learned_too_soon),
+    ("2027-02-28 10:13; Os 1; arrived; B; 10:11", :far_from_schedule),
+    ("0000-01-01 00:00; Os 1; arrived; B; 23:59", :far_from_schedule),
+    ("9999-12-31 23:59; Os 1; arrived; B; 00:00", :far_from_schedule),
+  ]
+  for (text, problem) in cases {
+    expect read_entries(one_train(), text, at("23:00")).1 == [BadLine { line: 1, problem }]
+  }
+}
+
+test "a line may be a minute ahead of our clock, and 12 hours from the schedule" {
+  line = "2027-03-01 10:11; Os 1; arrived; B; 10:11"
+  expect read_one(line, now: at("10:10")).learned == at("10:11")
+  expect read_one(line, now: at("10:09:59.999")) fails :from_the_future
+
+  expect read_one("2027-03-01 22:11; Os 1; arrived; B; 22:10").time == at("22:10")
+  expect read_one("2027-03-01 22:11; Os 1; arrived; B; 22:10:01") fails :far_from_schedule
+  expect read_one("2027-02-28 22:11; Os 1; arrived; B; 22:10").time == at("22:10") - 24h
+  expect read_one("2027-02-28 22:11; Os 1; arrived; B; 22:09:59") fails :far_from_schedule
+}
+
+test "the time takes the nearest date, or the earlier of two" {
+  (table, now) = (one_train("A 23:40, B 23:58"), at("12:00") + 24h)
+  expect read_one("2027-03-02 00:02; Os 1; arrived; B; 23:59", table, now).time == at("23:59")
+  expect read_one("2027-03-02 11:59; Os 1; arrived; B; 23:59", table, now).time == at("23:59")
+  expect read_one("2027-03-01 23:59; Os 1; arrived; B; 00:01", table, now) fails :learned_too_soon
+}
+
+test "of several calls at a station, the nearest is meant, or the earlier on a tie" {
+  table = one_train("A 10:00, B 10:10-10:12, C 10:20, B 10:30-10:32, D 10:40")
+  for (event, clock, leg) in [
+    ("arrived", "10:20", 0),
+    ("arrived", "10:20:01", 2),
+    ("departed", "10:22", 1),
+    ("standing", "10:22:01", 3),
+  ] {
+    expect read_one("2027-03-01 11:00; Os 1; {event}; B; {clock}", table).leg == leg
+  }
+}
+
+test "a time that a clock change skips or repeats is refused, and those around it are Czech" {
+  (day, before, after) =
+    each(("2027-03-28", "+01:00", "+02:00"), ("2027-10-31", "+02:00", "+01:00"))
+  (table, now) = (leaving_at("{day}T01:45:00{before}"), moment("{day}T12:00:00Z"))
+  expect read_one("{day} 02:30; Os 1; arrived; B; 01:59", table, now) fails :clock_change
+  expect read_one("{day} 03:00; Os 1; arrived; B; 02:00", table, now) fails :clock_change
+
+  entry = read_one("{day} 03:00; Os 1; arrived; B; 01:59:59", table, now)
+  expect entry.learned == moment("{day}T03:00:00{after}")
+  expect entry.time == moment("{day}T01:59:59{before}")
+}
+
+test "a clock change on the day before doesn't spoil a time" {
+  table = leaving_at("2027-03-29T02:00:00+02:00")
+  now = moment("2027-03-29T02:15:00+02:00")
+  expect read_one("2027-03-29 02:15; Os 1; arrived; B; 02:11", table, now).time == now - 4m
+}
+
+test "a damaged line doesn't lose the lines after it" (at_byte: u8, junk: List<u8>) {
+  good = "2027-03-01 10:13:00; Os 1; arrived; B; 10:11:00"
+  cut = at_byte % good.size
+  contents = concat([good.bytes[..cut], junk, good.bytes[cut + 1..], "\n{good}\n"])
+  (entries, _) = read_entries(one_train(), contents, at("10:13"))
+  expect entries.last()?.line == 2 + junk.count(byte => byte == '\n')
+}
