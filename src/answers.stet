@@ -2,7 +2,7 @@
 import time { Date, TimeOfDay }
 import unicode
 import zone { LocalTime, Zone }
-import ./reports { Event, clock_tolerance }
+import ./reports { Event, Logbook, Report, clock_tolerance }
 import ./timetable { LegId, Timetable, TrainId, czech_zone }
 
 // A line that makes sense. Its event happened on this leg at `time`.
@@ -27,6 +27,30 @@ pub table Problem   | reason: Str {
 
 const furthest_from_schedule = 12h
 const byte_order_mark = "\u{feff}"
+
+// Adds what the file says to the server's reports, and returns the lines that were ignored.
+pub fn apply(edit book: Logbook, table: Timetable, contents: [u8], now: Moment) -> List<BadLine> {
+  (entries, bad_lines) = read_entries(table, contents, now)
+  for entry in entries.sorted_by(entry => (entry.learned, entry.line)) {
+    book.answer(table, entry.leg, entry.report(table))
+  }
+
+  bad_lines
+}
+
+fn Entry.report(self, table: Timetable) -> Report {
+  leg = table.legs[@leg]
+  Report {
+    id: "{@line}",
+    train: table.trains[leg.train].name,
+    station: @event.station(leg),
+    event: @event,
+    scheduled: @event.scheduled(leg),
+    actual: @time,
+    seen_at: @learned,
+    is_answer: true,
+  }
+}
 
 // Each line is decoded by itself, so that one in another encoding doesn't lose the rest.
 fn read_entries(table: Timetable, contents: [u8], now: Moment) -> (List<Entry>, List<BadLine>) {

@@ -1,4 +1,4 @@
-import ./samples { at, network, train }
+import ./samples { at, logbook, network, train }
 
 fn one_train(route: Str = "A 10:00, B 10:10-10:12, C 10:20") -> Timetable {
   Timetable(network([train("Os 1", 5, route)]))
@@ -124,4 +124,67 @@ test "a damaged line doesn't lose the lines after it" (at_byte: u8, junk: List<u
   contents = concat([good.bytes[..cut], junk, good.bytes[cut + 1..], "\n{good}\n"])
   (entries, _) = read_entries(one_train(), contents, at("10:13"))
   expect entries.last()?.line == 2 + junk.count(byte => byte == '\n')
+}
+
+// ## What an answer sets aside
+
+// The events of Os 1, in the order of its route.
+const steps: [(LegId, Event, Str); 6] = [
+  (0, :standing, "A"),
+  (0, :departed, "A"),
+  (0, :arrived, "B"),
+  (1, :standing, "B"),
+  (1, :departed, "B"),
+  (1, :arrived, "C"),
+]
+
+// There are few choices, so that they often tie.
+type Step = Int where 0 <= it <= 5
+type Minute = Int where 0 <= it <= 3
+
+// A report or, if it has a line, an answer.
+data News { id: Text, step: Step, seen: Minute, line: Int? }
+
+// This and `counted` are the rules as the owner put them, with every report kept.
+fn News.sets_aside(self, other: News) -> Bool {
+  line = @line else return false
+  is_later = @seen > other.seen or (@seen == other.seen and line > (other.line else 0))
+  is_later and other.step >= @step
+}
+
+fn counted(news: [News], step: Int) -> Text? {
+  left = news.filter(one => one.step == step and not news.any(other => other.sets_aside(one)))
+  left.max_by(one => one.seen)?.id
+}
+
+test "of each event, the newest that no answer sets aside counts" (
+  reported: List<(Step, Minute)>,
+  answered: List<(Step, Minute)>,
+) {
+  var news = List<News>(), texts = List<Text>(), contents = ""
+  for (step, seen) in reported {
+    (_, event, station) = steps[step]
+    id = "Os 1, {event.name} {station} 10:00 10:0{seen}"
+    texts.push(id)
+    news.push(News { id, step, seen, line: none })
+  }
+
+  for index, (step, seen) in answered {
+    (_, event, station) = steps[step]
+    contents.add("2027-03-01 10:0{seen}; Os 1; {event.name}; {station}; 10:00\n")
+    news.push(News { id: "{index + 1}", step, seen, line: index + 1 })
+  }
+
+  table = one_train()
+  var book = logbook(table, texts.map(text => text[..]))
+  expect apply(edit book, table, contents, at("10:03")) == []
+  for step, (leg, event, _) in steps { expect book.find(leg, event)?.id == counted(news, step) }
+}
+
+test "an answer leaves other trains' reports alone" {
+  table =
+    Timetable(network([train("Os 1", 5, "A 10:00, B 10:10"), train("Os 2", 5, "A 10:01, B 10:11")]))
+  var book = logbook(table, ["Os 2, departed A 10:01"])
+  _ = apply(edit book, table, "2027-03-01 10:05; Os 1; standing; A; 10:00", at("10:05"))
+  expect book.find(0, :standing)?.id == "1" and book.find(1, :departed) is not none
 }

@@ -68,7 +68,7 @@ fn Board.arrival(self, transfer: Transfer) -> Text {
   (name, time) = (@name(leg.train), @clock(transfer.arrival))
   late = lateness(transfer.arrival - leg.scheduled.arrival)
   if @situation.progress[transfer.connection.feeder] is :done(report) {
-    "{name} had arrived by {time} ({late}, report {report.id})"
+    "{name} had arrived by {time} ({late}, {source(report)})"
   } else {
     "{name} arrives at {time} ({late})"
   }
@@ -125,7 +125,11 @@ table phrases(event: Event) -> (Str, Str) {
 
 fn Board.report(self, report: Report) -> Text {
   (verb, preposition) = phrases(report.event)
-  "{verb} {report.station} {preposition} {@clock(report.actual)} (report {report.id}, as of {@clock(report.seen_at)})"
+  "{verb} {report.station} {preposition} {@clock(report.actual)} ({source(report)}, as of {@clock(report.seen_at)})"
+}
+
+fn source(report: Report) -> Text {
+  if report.is_answer { "line {report.id}" } else { "report {report.id}" }
 }
 
 fn Board.name(self, train: TrainId) -> Text { @table.trains[train].name }

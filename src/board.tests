@@ -1,5 +1,7 @@
 import random
+import ./answers
 import ./days { Advised, Hop, Railway, random_day }
+import ./reports { Logbook }
 import ./samples { at, change, junction, logbook, network, short_run, train }
 import ./timetable { Document }
 
@@ -265,6 +267,73 @@ test "a train that may still be waiting is to be confirmed, though its scheduled
 test "it's taken to have run once its last arrival is more than its limit in the past" {
   expect board_at("10:00", short_run(59), [running_late]).lines()[2..]
     == ["No connections are coming up."]
+}
+
+// ## The dispatcher's answers
+
+// The board at 10:00, with these lines in the file. The reports' ids are the letters before them.
+fn answered(document: Document, texts: [Str], lines: [Str], station: Str? = none) -> Text {
+  (table, now) = (Timetable(document), at("10:00"))
+  var book = Logbook()
+  for text in texts {
+    book.record(table, Report { ..samples.report(table, text[3..]), id: text[..1] }, now)
+  }
+
+  expect answers.apply(edit book, table, lines.join("\n"), now) == []
+  situation = Situation(table, book, now, 3m)
+  render(table, situation, Plan(table, situation, 1h), station)
+}
+
+const report_a = "a: R 711, arrived Tábor 09:54"
+const report_b = "b: Os 1, standing Tábor 09:50 10:00"
+const report_c = "c: Os 9, departed Slapy 09:48 09:50"
+
+const confirm_os_9 =
+  "CONFIRM the position of Os 9 before deciding on Os 1 at Tábor (due out at 09:59)"
+
+test "an answer settles a request to confirm" {
+  texts: [Str] = [report_a, report_b, report_c]
+  expect answered(slapy(), texts, []).lines()[2] == confirm_os_9
+
+  board = answered(slapy(), texts, ["2027-03-01 10:00; Os 9; arrived; Tábor; 09:59"])
+  expect board.lines()[2] == "RELEASE Os 1 at Tábor, to leave at 10:01 (+2 min)"
+  expect not board.contains("CONFIRM")
+}
+
+const still_on_the_track = "2027-03-01 09:59; Os 9; departed; Slapy; 09:48"
+
+test "an answer is cited by its line, and goes stale like a report" {
+  texts: [Str] = [report_a, report_b, report_c]
+  fresh = answered(slapy(), texts, [still_on_the_track]).lines()
+  expect fresh[2] == "RELEASE Os 1 at Tábor, to leave at 10:02 (+3 min)"
+  expect fresh.last() == "    Os 9: left Slapy at 09:48 (line 1, as of 09:59)"
+
+  stale = answered(slapy(), texts, ["2027-03-01 09:56; Os 9; departed; Slapy; 09:48"]).lines()
+  expect stale[2] == confirm_os_9
+  expect stale.last() == "  Os 9: STALE, left Slapy at 09:48 (line 1, as of 09:56)"
+
+  expect answered(slapy(), [], ["", "2027-03-01 09:56; R 711; arrived; Tábor; 09:55"])
+    .contains("R 711 had arrived by 09:55 (+1 min, line 2)")
+}
+
+test "an answer sets aside a report from further on, unless that was seen after it" {
+  for (seen, leaving) in [
+    ("09:57", "10:02 (+3 min)"),
+    ("09:59", "10:02 (+3 min)"),
+    ("10:00", "10:00 (+1 min)"),
+  ] {
+    report_d = "d: Os 9, arrived Tábor 09:57 {seen}"
+    board = answered(slapy(), [report_a, report_b, report_c, report_d], [still_on_the_track])
+    expect board.lines()[2] == "RELEASE Os 1 at Tábor, to leave at {leaving}"
+    expect not board.contains("CONFLICTING")
+  }
+}
+
+test "a newer report from further back conflicts with an answer" {
+  texts: [Str] = [report_a, report_b, "c: Os 9, departed Slapy 09:48 10:00"]
+  expect answered(slapy(), texts, ["2027-03-01 09:59; Os 9; arrived; Tábor; 09:58"]).lines().last()
+    == "  Os 9: CONFLICTING, reached Tábor at 09:58 (line 1, as of 09:59), "
+      + "but left Slapy at 09:48 (report c, as of 10:00)"
 }
 
 // ## Random days

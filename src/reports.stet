@@ -17,15 +17,18 @@ pub fn Event.scheduled(self, leg: Leg) -> Moment {
 }
 
 // At `seen_at`, the last thing that the train had done was this event.
-pub data Report is Json {
-  id: Name,
+pub data Report {
+  id: Name,  // of an answer, its line number
   train: Name,
   station: Name,
   event: Event,
   scheduled: Moment,  // tells apart the runs of different days, and two calls at one station
   actual: Moment,
   seen_at: Moment,
+  is_answer: Bool = false,  // it's from the dispatcher, and not from the server
 }
+
+pub Report is Json { skip is_answer }
 
 // How far the reporting server's clock, or the dispatcher's, may be ahead of ours.
 pub const clock_tolerance = 1m
@@ -66,12 +69,30 @@ pub fn Logbook.record(edit self, table: Timetable, report: Report, now: Moment) 
   @reports[(leg, report.event)] = report
 }
 
+// The dispatcher's answer sets aside what was known by then of this event and of the train's later
+// ones. So answers have to be given in the order that they were learned, and after the reports.
+pub fn Logbook.answer(edit self, table: Timetable, leg: LegId, answer: Report) {
+  for id in table.trains[table.legs[leg].train].legs {
+    for event in Event.all {
+      if (id, Int(event)) >= (leg, Int(answer.event))
+          and @find(id, event) is some(known)
+          and known.seen_at <= answer.seen_at {
+        _ = @reports.swap_remove((id, event))
+      }
+    }
+  }
+
+  _ = @reports.get_or_insert((leg, answer.event), answer)
+}
+
 fn is_about(report: Report, leg: Leg) -> Bool {
   report.station == report.event.station(leg) and report.scheduled == report.event.scheduled(leg)
 }
 
 // Ties are broken by content, so that it doesn't matter which report came first.
-fn rank(report: Report) -> (Moment, Moment, Str) { (report.seen_at, report.actual, report.id) }
+fn rank(report: Report) -> (Moment, Moment, Str, Bool) {
+  (report.seen_at, report.actual, report.id, report.is_answer)
+}
 
 // All that's known of a train, in the order of its route.
 fn Logbook.history(self, train: Train) -> List<Report> {

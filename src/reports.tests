@@ -97,3 +97,8 @@ test "neither order nor repeats matter" (drawn: List<(Event, Few, Few, Few)>, se
   for one in shuffled { second.record(table, one, at("11:00")) }
   expect first == second
 }
+
+test "the server can't pass a report off as the dispatcher's answer" {
+  report = said("Os 1, arrived B 10:11")
+  expect json.decode<Report>(`{"is_answer": true,` + json.encode(report)[1..]) == report
+}
