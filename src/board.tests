@@ -2,7 +2,7 @@ import random
 import ./answers
 import ./days { Advised, Hop, Railway, random_day }
 import ./reports { Logbook }
-import ./samples { at, change, junction, logbook, network, short_run, train }
+import ./samples { at, change, junction, logbook, network, short_run, slapy, train }
 import ./timetable { Document }
 
 fn board_at(
@@ -158,17 +158,6 @@ test "an overdue express is late for its later connections too" {
 }
 
 // ## A train that's overdue on a single track
-
-fn slapy() -> Document {
-  trains = [
-    train("R 711", 0, "Olbramovice 09:30, Tábor 09:54"),
-    train("Os 9", 5, "Slapy 09:48, Tábor 09:57"),
-    train("Os 1", 10, "Tábor 09:59, Slapy 10:08"),
-  ]
-  var document = network(trains, ["Tábor Slapy"], [change("R 711", "Os 1", "Tábor", 4)])
-  document.single_track[0].clearance_seconds = 120
-  document
-}
 
 const express_is_in = "R 711, arrived Tábor 09:54"
 const on_the_track = "Os 9, departed Slapy 09:48 09:58"

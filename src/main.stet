@@ -5,6 +5,7 @@ import json { RawJson }
 import system { unquoted_line }
 import tasks
 import ./advice { Plan }
+import ./answers
 import ./board
 import ./bypass
 import ./reports { Logbook, Report }
@@ -20,15 +21,20 @@ data Options {
   every: Period = 30s,       // how long to wait between polls
   ahead: Period = 1h,        // how far ahead to advise
   stale_after: Period = 3m,  // a position older than this has to be confirmed
+  answers: cli.File?,        // the dispatcher's answers and cancellations, read for every board
 }
 
-Options is cli.Cli { station as "--station NAME" }
+Options is cli.Cli { station as "--station NAME", answers as "--answers FILE" }
 
 type Period = Duration where it >= 1s, "must be at least 1s"
 
 fn main() -> u8 {
   options = cli.read<Options>("connections") catch e { return cli.report(e) }
   sources = Servers.from_settings() catch e { return io.report(2, "connections: {e}") }
+  written = read_answers(options) catch e {
+    return io.report(2, "connections: can't read the answers: {e}")
+  }
+
   document = sources.fetch_timetable() catch e {
     return io.report(1, "connections: can't get the timetable: {e}")
   }
@@ -46,17 +52,28 @@ fn main() -> u8 {
     Log.line("connections: {unquoted_line(suspect.warning(table))}")
   }
 
-  watch(sources, table, options)
+  watch(sources, table, options, written)
 }
 
-// Prints a board after each poll, and returns the exit code.
-fn watch(sources: Servers, table: Timetable, options: Options) -> u8 {
+// Prints a board after each poll, and returns the exit code. `written` is what the file of answers
+// held when it was last read.
+fn watch(sources: Servers, table: Timetable, options: Options, take written: List<u8>) -> u8 {
   var book = Logbook()
   loop {
     has_polled = poll(sources, table, edit book)
+    written = read_answers(options) catch e {
+      Log.line("connections: can't read the answers, so those last read still count: {e}")
+      written
+    }
 
     // The clock is read after the poll, so that a slow reply can't make a position look fresher.
-    situation = Situation(table, book, Clock.now(), options.stale_after)
+    now = Clock.now()
+    situation = if written.is_empty() {
+      Situation(table, book, now, options.stale_after)
+    } else {
+      Situation(table, with_answers(table, copy book, written, now), now, options.stale_after)
+    }
+
     plan = Plan(table, situation, options.ahead)
     Console.print(board.render(table, situation, plan, options.station))
     if plan.advice.is_empty() and table.is_over(situation.now) {
@@ -69,6 +86,22 @@ fn watch(sources: Servers, table: Timetable, options: Options) -> u8 {
 
     if tasks.sleep(options.every) is not :woke { return 0 }
   }
+}
+
+fn read_answers(options: Options) -> List<u8> {
+  file = options.answers else return []
+  io.read(file.path())
+}
+
+// The answers go into a copy of the logbook, so that deleting a line brings back what it set aside.
+fn with_answers(table: Timetable, take book: Logbook, written: [u8], now: Moment) -> Logbook {
+  for bad in answers.apply(edit book, table, written, now) {
+    Log.line(
+      "connections: ignored line {bad.line} of the answers: it {unquoted_line(bad.problem.reason)}"
+    )
+  }
+
+  book
 }
 
 // Adds the server's reports to the logbook, and returns whether it got them. If not, the old ones

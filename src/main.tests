@@ -1,9 +1,9 @@
 // These tests run the real main against fake servers. Each begins at 10:00, Czech time.
 import server/scenarios {
   Behavior, CommandResult, FakeResponse, HostProcess, PeerRequest, Peers, checkpoint, peer_address,
-  run_command, set_peer, set_peer_behavior, start_command, wait,
+  read_file, remove_file, run_command, set_peer, set_peer_behavior, start_command, wait, write_file,
 }
-import ./samples { at, change, network, report, short_run, train }
+import ./samples { at, change, network, report, short_run, slapy, train }
 import ./timetable { Document }
 
 with scenarios
@@ -221,5 +221,107 @@ test "it stops when the timetable has run out" {
     wait(55m)
     expect process.exit_code() is none
     expect process.wait_for_exit(10m) == 3 and process.stderr().contains("has run out")
+  })
+}
+
+// ## The dispatcher's answers
+
+// R 711 is in, and Os 1 is waiting. There's also this report of Os 9.
+fn at_tabor(os_9: Str, scene: fn()) {
+  with_railway(() => {
+    set_peer_behavior("timetable", Behavior { body: json.encode(slapy()) })
+    texts: [Str] = ["R 711, arrived Tábor 09:54", "Os 1, standing Tábor 09:50 10:00", os_9]
+    Peers.publish(texts.map(text => json.encode(report(Timetable(slapy()), text))))
+    scene()
+  })
+}
+
+const left_slapy = "Os 9, departed Slapy 09:48 09:50"
+const came_in = "2027-03-01 10:00; Os 9; arrived; Tábor; 09:59"
+const release_at_10_01 = "RELEASE Os 1 at Tábor, to leave at 10:01 (+2 min)"
+
+test "bad lines are named, and the good ones still count" {
+  at_tabor(left_slapy, () => {
+    contents = """
+      # morning shift
+      2027-02-28 09:45; Os 1; departed; Tábor; 09:59
+      2027-03-01 10:00; Os 99; arrived; Tábor; 09:59
+      2027-03-01 09:58; Os 1; departed; Tábor; 09:59
+      2027-03-01 10:00; Os 9; arrived; Tábor
+      2027-03-01 10:00:00;Os 9 ; arrived;Tábor;09:59:00
+      """
+    write_file("answers.txt", contents)
+    run = run_command("--once --answers answers.txt")
+    expect run.exit_code == 0 and run.stdout.lines()[2] == release_at_10_01
+    expect not run.stdout.contains("CONFIRM")
+    expect run.stderr.lines() == [
+      "connections: ignored line 2 of the answers: it has a time over 12 hours from the scheduled one",
+      "connections: ignored line 3 of the answers: it names no train in the timetable",
+      "connections: ignored line 4 of the answers: it was learned before it happened",
+      "connections: ignored line 5 of the answers: it doesn't have five fields, with semicolons between them",
+    ]
+
+    expect read_file("answers.txt") == contents
+  })
+}
+
+test "an empty file changes nothing, and a missing one exits with 2" {
+  at_tabor(left_slapy, () => {
+    missing = run_command("--once --answers answers.txt")
+    expect missing.exit_code == 2 and missing.stdout == ""
+    expect missing.stderr.starts_with("connections: can't read the answers: ")
+    expect read_file("answers.txt") is none
+
+    write_file("answers.txt", "")
+    expect run_command("--once --answers answers.txt") == run_command("--once")
+  })
+}
+
+test "deleting a line brings back a report that the server no longer sends" {
+  at_tabor("Os 9, arrived Tábor 09:57", () => {
+    write_file("answers.txt", "2027-03-01 09:59; Os 9; departed; Slapy; 09:48")
+    process = start_command("--answers answers.txt")
+    wait(10s)
+    expect headline(process) == "RELEASE Os 1 at Tábor, to leave at 10:02:01 (+3 min 1 s)"
+
+    Peers.publish([])
+    write_file("answers.txt", "")
+    wait(30s)
+    expect headline(process) == "RELEASE Os 1 at Tábor, to leave at 10:00:31 (+1 min 31 s)"
+  })
+}
+
+test "the file is read even after a failed poll" {
+  at_tabor(left_slapy, () => {
+    write_file("answers.txt", "")
+    process = start_command("--answers answers.txt")
+    wait(10s)
+    expect headline(process).starts_with("CONFIRM the position of Os 9")
+
+    set_peer("reports", :status(503))
+    write_file("answers.txt", came_in)
+    wait(30s)
+    expect headline(process) == release_at_10_01
+  })
+}
+
+test "while the file can't be read, the lines last read count, and are judged at every board" {
+  at_tabor(left_slapy, () => {
+    write_file("answers.txt", "nonsense\n2027-03-01 10:01:20; Os 9; arrived; Tábor; 09:59")
+    process = start_command("--answers answers.txt")
+    wait(10s)
+    expect headline(process).starts_with("CONFIRM the position of Os 9")
+
+    remove_file("answers.txt")
+    wait(30s)
+    expect headline(process) == release_at_10_01
+    expect process.stderr().count("can't read the answers") == 1
+    expect process.stderr().count("ignored line 1") == 2
+    expect process.stderr().count("ignored line 2 of the answers: it was learned in the future")
+      == 1
+
+    write_file("answers.txt", "")
+    wait(30s)
+    expect headline(process).starts_with("CONFIRM the position of Os 9")
   })
 }

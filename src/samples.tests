@@ -97,3 +97,15 @@ pub fn junction(opposing_limit: u32 = 10) -> Document {
   ]
   network(trains, ["J B"], [change("R 1", "Os 2", "J", 4)])
 }
+
+// Os 1 waits at Tábor for passengers from R 711, and for Os 9 to come off the single track.
+pub fn slapy() -> Document {
+  trains = [
+    train("R 711", 0, "Olbramovice 09:30, Tábor 09:54"),
+    train("Os 9", 5, "Slapy 09:48, Tábor 09:57"),
+    train("Os 1", 10, "Tábor 09:59, Slapy 10:08"),
+  ]
+  var document = network(trains, ["Tábor Slapy"], [change("R 711", "Os 1", "Tábor", 4)])
+  document.single_track[0].clearance_seconds = 120
+  document
+}
