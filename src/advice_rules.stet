@@ -139,7 +139,7 @@ spec fn Advice.confirms_doubts(self, table: Timetable, situation: Situation) -> 
 spec fn Advice.asks_only_in_doubt(self, situation: Situation) -> Bool {
   (@verdict is :confirm) == any train in @relies_on {
     train < situation.positions.size
-      and situation.positions[train] is :missing | :stale(_) | :disputed(_, _)
+      and situation.positions[train] is :missing | :stale(_) | :disputed(_, _) | :overrun(_, _, _)
   }
 }
 

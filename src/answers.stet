@@ -5,8 +5,16 @@ import zone { LocalTime, Zone }
 import ./reports { Event, Logbook, Report, clock_tolerance }
 import ./timetable { LegId, Timetable, TrainId, czech_zone }
 
-// A line that makes sense. Its event happened on this leg at `time`.
-data Entry { line: Int, learned: Moment, leg: LegId, event: Event, time: Moment }
+// A line that makes sense. Its event happened on this leg at `time`, or else it's a departure
+// that's cancelled.
+data Entry {
+  line: Int,
+  learned: Moment,
+  leg: LegId,
+  event: Event,
+  time: Moment,
+  is_cancelled: Bool = false,
+}
 
 pub data BadLine { line: Int, problem: Problem }
 
@@ -14,7 +22,7 @@ pub table Problem   | reason: Str {
   not_utf8          | "isn't UTF-8"
   wrong_fields      | "doesn't have five fields, with semicolons between them"
   bad_learned       | "doesn't begin with a date and a time, as YYYY-MM-DD HH:MM"
-  bad_event         | "has an event other than arrived, departed or standing"
+  bad_event         | "has an event other than arrived, departed, standing or cancelled"
   bad_time          | "doesn't end with a time, as HH:MM"
   clock_change      | "has a time that a clock change skips or repeats"
   no_such_train     | "names no train in the timetable"
@@ -23,6 +31,7 @@ pub table Problem   | reason: Str {
   far_from_schedule | "has a time over 12 hours from the scheduled one"
   from_the_future   | "was learned in the future"
   learned_too_soon  | "was learned before it happened"
+  cancels_at_a_halt | "cancels from a halt inside a single track"
 }
 
 const furthest_from_schedule = 12h
@@ -31,7 +40,10 @@ const byte_order_mark = "\u{feff}"
 // Adds what the file says to the server's reports, and returns the lines that were ignored.
 pub fn apply(edit book: Logbook, table: Timetable, contents: [u8], now: Moment) -> List<BadLine> {
   (entries, bad_lines) = read_entries(table, contents, now)
-  for entry in entries.sorted_by(entry => (entry.learned, entry.line)) {
+  for entry in entries.filter(entry => entry.is_cancelled) { book.cancel(entry.leg, entry.line) }
+
+  answers = entries.filter(entry => not entry.is_cancelled)
+  for entry in answers.sorted_by(entry => (entry.learned, entry.line)) {
     book.answer(table, entry.leg, entry.report(table))
   }
 
@@ -81,7 +93,8 @@ fn read_entry(table: Timetable, prague: Zone, bytes: [u8], line: Int, now: Momen
   [first, name, word, station, last] =
     text.split(';').map(field => unicode.trim(field)) else fail Problem.wrong_fields
   written = parse_date_and_time(first) else fail Problem.bad_learned
-  event = Event.from_name(word) else fail Problem.bad_event
+  is_cancelled = word == "cancelled"
+  event = Event.from_name(if is_cancelled { "departed" } else { word }) else fail Problem.bad_event
   time_of_day = parse_time(last) else fail Problem.bad_time
 
   :unique(learned) = prague.to_moment(written) else fail Problem.clock_change
@@ -95,8 +108,9 @@ fn read_entry(table: Timetable, prague: Zone, bytes: [u8], line: Int, now: Momen
   }
 
   if learned > now + clock_tolerance { fail Problem.from_the_future }
-  if learned < time { fail Problem.learned_too_soon }
-  Entry { line, learned, leg, event, time }
+  if not is_cancelled and learned < time { fail Problem.learned_too_soon }
+  if is_cancelled and not table.may_cancel_from(leg) { fail Problem.cancels_at_a_halt }
+  Entry { line, learned, leg, event, time, is_cancelled }
 }
 
 fn parse_date_and_time(text: Str) -> LocalTime? {

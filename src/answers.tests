@@ -118,6 +118,28 @@ test "a clock change on the day before doesn't spoil a time" {
   expect read_one("2027-03-29 02:15; Os 1; arrived; B; 02:11", table, now).time == now - 4m
 }
 
+test "a cancellation may be learned before its time, but not in the future" {
+  line = "2027-03-01 09:00; Os 1; cancelled; B; 10:12"
+  expect read_one(line).is_cancelled and read_one(line).leg == 1
+  expect read_one(line, now: at("08:58")) fails :from_the_future
+  expect read_one("2027-03-01 09:00; Os 1; cancelled; C; 10:20") fails :no_such_departure
+}
+
+test "a train can't be cancelled from a halt, unless it starts there" {
+  trains = [
+    train("Os 2", 0, "Malšice 11:03, Slapy 11:11-11:12, Tábor 11:21, Chýnov 11:30"),
+    train("Os 3", 0, "Slapy 12:00, Tábor 12:09-12:11, Slapy 12:20, Malšice 12:30"),
+  ]
+  table = Timetable(network(trains, ["Tábor Slapy Malšice"]))
+  for line in ["Os 2; cancelled; Slapy; 11:12", "Os 3; cancelled; Slapy; 12:20"] {
+    expect read_one("2027-03-01 09:55; {line}", table) fails :cancels_at_a_halt
+  }
+
+  for line in ["Os 2; cancelled; Tábor; 11:21", "Os 3; cancelled; Slapy; 12:00"] {
+    expect read_one("2027-03-01 09:55; {line}", table).is_cancelled
+  }
+}
+
 test "a damaged line doesn't lose the lines after it" (at_byte: u8, junk: List<u8>) {
   good = "2027-03-01 10:13:00; Os 1; arrived; B; 10:11:00"
   cut = at_byte % good.size

@@ -2,7 +2,7 @@
 import time
 import zone { Zone }
 import ./advice { Advice, Delay, Plan, Transfer, is_over_limit }
-import ./reports { Event, Report }
+import ./reports { Cancellation, Event, Report }
 import ./situation { Situation }
 import ./timetable { LegId, Timetable, TrainId, czech_zone }
 
@@ -112,6 +112,9 @@ fn Board.position(self, train: TrainId) -> Text {
     :fresh(report) | :finished(report) => @report(report)
     :stale(report) => "STALE, {@report(report)}"
     :disputed(furthest, newer) => "CONFLICTING, {@report(furthest)}, but {@report(newer)}"
+    :not_running => "cancelled from its first station"
+    :overrun(furthest, _, cancellation) =>
+      "CONFLICTING, {@report(furthest)}, but cancelled {@cancellation(cancellation)}"
   }
 
   "{@name(train)}: {details}"
@@ -126,6 +129,10 @@ table phrases(event: Event) -> (Str, Str) {
 fn Board.report(self, report: Report) -> Text {
   (verb, preposition) = phrases(report.event)
   "{verb} {report.station} {preposition} {@clock(report.actual)} ({source(report)}, as of {@clock(report.seen_at)})"
+}
+
+fn Board.cancellation(self, cancellation: Cancellation) -> Text {
+  "from {@table.legs[cancellation.leg].from} (line {cancellation.line})"
 }
 
 fn source(report: Report) -> Text {

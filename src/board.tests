@@ -325,6 +325,38 @@ test "a newer report from further back conflicts with an answer" {
       + "but left Slapy at 09:48 (report c, as of 10:00)"
 }
 
+// ## Cancellations
+
+const os_9_is_cancelled = "2027-03-01 09:45; Os 9; cancelled; Slapy; 09:48"
+
+test "a train that's reported gone from where it's cancelled is conflicting" {
+  texts: [Str] = [report_a, report_b, "c: Os 9, departed Slapy 09:48 09:58"]
+  board = answered(slapy(), texts, [os_9_is_cancelled]).lines()
+  expect board[2] == confirm_os_9
+  expect board.last_items(2) == [
+    "CONFIRM these positions",
+    "  Os 9: CONFLICTING, left Slapy at 09:48 (report c, as of 09:58), but cancelled from Slapy (line 1)",
+  ]
+}
+
+test "that wording replaces any other, and the track that it has passed is to be confirmed" {
+  arrived = "d: Os 9, arrived Tábor 09:57"
+  other = each(report_c, "c: Os 9, departed Slapy 09:48 09:59")
+  board = answered(slapy(), [report_a, report_b, other, arrived], [os_9_is_cancelled]).lines()
+  expect board[2] == confirm_os_9
+  expect board.last()
+    == "  Os 9: CONFLICTING, reached Tábor at 09:57 (report d, as of 09:57), but cancelled from Slapy (line 1)"
+}
+
+test "a cancellation further on doesn't settle a conflict over a single track" {
+  var document = slapy()
+  document.trains[1] = train("Os 9", 5, "Slapy 09:48, Tábor 09:57, Chýnov 10:10")
+  further = each("d: Os 9, arrived Tábor 09:57", "d: Os 9, departed Tábor 09:57")
+  texts: [Str] = [report_a, report_b, further, "c: Os 9, departed Slapy 09:48 09:59"]
+  expect answered(document, texts, ["2027-03-01 09:45; Os 9; cancelled; Tábor; 09:57"]).lines()[2]
+    == confirm_os_9
+}
+
 // ## Random days
 // Each board is read back as a dispatcher would read it, and set beside the plan.
 
@@ -467,6 +499,7 @@ fn Expected.add_position(edit self, train: Int) {
     :fresh(report) | :finished(report) => citation(report)
     :stale(report) => [Fact.key("STALE")] + citation(report)
     :disputed(furthest, newer) => [Fact.key("CONFLICTING")] + citation(furthest) + citation(newer)
+    :not_running | :overrun(_, _, _) => panic("nothing is cancelled on these days")
   }
 
   @lines.push([Fact.train("T{train}")] + facts)

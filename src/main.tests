@@ -244,7 +244,7 @@ test "bad lines are named, and the good ones still count" {
   at_tabor(left_slapy, () => {
     contents = """
       # morning shift
-      2027-02-28 09:45; Os 1; departed; Tábor; 09:59
+      2027-02-28 09:45; Os 1; cancelled; Tábor; 09:59
       2027-03-01 10:00; Os 99; arrived; Tábor; 09:59
       2027-03-01 09:58; Os 1; departed; Tábor; 09:59
       2027-03-01 10:00; Os 9; arrived; Tábor

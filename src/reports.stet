@@ -2,7 +2,7 @@
 part reports_rules
 
 import json { Json }
-import ./timetable { Leg, LegId, Name, Timetable, Train }
+import ./timetable { Leg, LegId, Name, Timetable, Train, is_next_leg }
 
 // What a train does on each leg, in order: it stands at a station, leaves it and reaches the next.
 pub type Event = standing | departed | arrived
@@ -39,8 +39,13 @@ pub table Rejection | reason: Str {
   seen_too_soon     | "was seen before it happened"
 }
 
-// The newest report of each event.
-pub type Logbook { reports: Map<(LegId, Event), Report> }
+// The dispatcher says, on this line of the file, that a train won't start on this leg.
+pub data Cancellation { leg: LegId, line: Int }
+
+pub type Logbook {
+  reports: Map<(LegId, Event), Report>,  // the newest report of each event
+  cancelling_lines: Map<LegId, Int> = Map(),
+}
 
 pub fn Logbook.new() -> Logbook { Logbook { reports: Map() } }
 
@@ -85,6 +90,33 @@ pub fn Logbook.answer(edit self, table: Timetable, leg: LegId, answer: Report) {
   _ = @reports.get_or_insert((leg, answer.event), answer)
 }
 
+pub fn Logbook.cancel(edit self, leg: LegId, line: Int) {
+  _ = @cancelling_lines.get_or_insert(leg, line)
+}
+
+// Only the earliest stop's is considered, whether or not it counts.
+fn Logbook.first_cancellation(self, train: Train) -> Cancellation? {
+  leg = try train.legs.first_where(id => @cancelling_lines.has(id))
+  Cancellation { leg, line: @cancelling_lines[leg] }
+}
+
+// Whether some report has the train gone from the station where this leg starts.
+fn Logbook.has_gone(self, train: Train, leg: LegId) -> Bool {
+  train.legs.any(
+    id => Event.all.any(
+      event => (id > leg or (id == leg and event is not :standing)) and @find(id, event) is not none
+    )
+  )
+}
+
+// Whether the train is reported in at its last station, or at the one that it's cancelled from.
+fn Logbook.has_finished(self, table: Timetable, train: Train) -> Bool {
+  if @find(train.legs[train.legs.size - 1], :arrived) is not none { return true }
+  Cancellation { leg, .. } = @first_cancellation(train) else return false
+  @find(leg, :standing) is not none
+    or (table.previous_leg(leg) is some(previous) and @find(previous, :arrived) is not none)
+}
+
 fn is_about(report: Report, leg: Leg) -> Bool {
   report.station == report.event.station(leg) and report.scheduled == report.event.scheduled(leg)
 }
@@ -116,16 +148,19 @@ pub type Position =
   | stale(Report)
   | disputed(furthest: Report, newer: Report)  // the newest report has the train further back
   | finished(Report)
+  | not_running  // there's no report, and it's cancelled from its first station
+  | overrun(furthest: Report, newest: Report, cancellation: Cancellation)  // it's past that stop
 
 pub table Position.needs_confirming(self) -> Bool {
-  :not_due or :fresh(_) or :finished(_)    => false
-  :missing or :stale(_) or :disputed(_, _) => true
+  :not_due or :fresh(_) or :finished(_) or :not_running         => false
+  :missing or :stale(_) or :disputed(_, _) or :overrun(_, _, _) => true
 }
 
 pub fn Position.furthest(self) -> Report? {
   match self {
-    :not_due | :missing => none
-    :fresh(report) | :stale(report) | :disputed(report, _) | :finished(report) => report
+    :not_due | :missing | :not_running => none
+    :fresh(report) | :stale(report) | :finished(report) => report
+    :disputed(report, _) | :overrun(report, _, _) => report
   }
 }
 
@@ -139,14 +174,20 @@ pub fn Logbook.position(
   claim @bears_out(result, table, train, now, stale_after)
 
   start = table.legs[train.legs[0]].scheduled.departure
-  has_finished = @find(train.legs[train.legs.size - 1], :arrived) is not none
   history = @history(train)
 
   prove every report in history {
     if is_newest_of(history, report) { @is_newest(train, report) }
   }
 
-  judge(history, start, has_finished, now, stale_after)
+  position = judge(history, start, @has_finished(table, train), now, stale_after)
+  cancellation = @first_cancellation(train) else return position
+  furthest = position.furthest()
+    else return if cancellation.leg == train.legs[0] { :not_running } else { position }
+  if not @has_gone(train, cancellation.leg) { return position }
+
+  newest = if position is :disputed(_, newer) { newer } else { furthest }
+  :overrun(furthest, newest, cancellation)
 }
 
 fn judge(
@@ -185,6 +226,7 @@ fn judge(
       and newer.seen_at > furthest.seen_at
       and is_newest_of(history, newer)
     :finished(report) => history.last() == report and has_finished and is_newest_of(history, report)
+    :not_running | :overrun(_, _, _) => false
   }
 
   furthest = history.last() else return if now - start > stale_after { :missing } else { :not_due }

@@ -102,3 +102,35 @@ test "the server can't pass a report off as the dispatcher's answer" {
   report = said("Os 1, arrived B 10:11")
   expect json.decode<Report>(`{"is_answer": true,` + json.encode(report)[1..]) == report
 }
+
+// ## A cancelled train
+
+fn cancelled_position(legs: [LegId], texts: [Str]) -> Position {
+  table = one_train()
+  var book = logbook(table, texts)
+  for index, leg in legs { book.cancel(leg, index + 1) }
+  book.position(table, table.trains[0], at("11:00"), 3m)
+}
+
+test "a train that's cancelled from its first station needs no confirming" {
+  expect cancelled_position([0], []) == :not_running
+  standing = "Os 1, standing A 09:50"
+  expect cancelled_position([0], [standing]) == :finished(said(standing))
+}
+
+test "one that's cancelled further on runs as usual, and has finished once it's there" {
+  expect cancelled_position([1], []) == :missing
+  left = "Os 1, departed A 10:00"
+  expect cancelled_position([1], [left]) == :stale(said(left))
+
+  there = each("Os 1, arrived B 10:10", "Os 1, standing B 10:10")
+  expect cancelled_position([1], [left, there]) == :finished(said(there))
+  newer = "Os 1, departed A 10:00 10:11"
+  expect cancelled_position([1], [newer, there]) == :disputed(said(there), said(newer))
+}
+
+test "only the earliest stop's cancellation is considered, even if the train has gone from there" {
+  gone = each("Os 1, departed A 10:00", "Os 1, standing B 10:10", "Os 1, arrived C 10:20")
+  expect cancelled_position([1, 0, 0], [gone])
+    == :overrun(said(gone), said(gone), Cancellation { leg: 0, line: 2 })
+}

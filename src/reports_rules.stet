@@ -13,23 +13,52 @@ pub spec fn Logbook.bears_out(
   first = train.legs.first() else return false
   if first >= table.legs.size { return false }
   is_overdue = now - table.legs[first].scheduled.departure > stale_after
-  final = @find(train.legs[train.legs.size - 1], :arrived)
+  is_there = @is_at_end_of_run(table, train)
+  cancelled = @first_cancelled_leg(train)
+  if (position is :overrun(_, _, _)) != (cancelled is some(leg) and @is_gone_from(train, leg)) {
+    return false
+  }
+
   match position {
-    :not_due => @has_nothing_on(train) and not is_overdue
-    :missing => @has_nothing_on(train) and is_overdue
+    :not_due => @has_nothing_on(train) and cancelled != first and not is_overdue
+    :missing => @has_nothing_on(train) and cancelled != first and is_overdue
+    :not_running => @has_nothing_on(train) and cancelled == first
     :fresh(report) => @is_furthest(train, report)
       and @is_newest(train, report)
-      and final is none
+      and not is_there
       and is_recent(report, now, stale_after)
     :stale(report) => @is_furthest(train, report)
       and @is_newest(train, report)
-      and final is none
+      and not is_there
       and not is_recent(report, now, stale_after)
     :disputed(furthest, newer) => @is_furthest(train, furthest)
       and @is_newest(train, newer)
       and newer.seen_at > furthest.seen_at
-    :finished(report) => final == report and @is_newest(train, report)
+    :finished(report) => @is_furthest(train, report) and @is_newest(train, report) and is_there
+    :overrun(furthest, newest, cancellation) => @is_furthest(train, furthest)
+      and @is_newest(train, newest)
+      and cancelled == cancellation.leg
+      and @cancelling_lines.get(cancellation.leg) == cancellation.line
   }
+}
+
+spec fn Logbook.first_cancelled_leg(self, train: Train) -> LegId? {
+  train.legs.first_where(id => @cancelling_lines.has(id))
+}
+
+spec fn Logbook.is_gone_from(self, train: Train, leg: LegId) -> Bool {
+  @find(leg, :departed) is not none
+    or @find(leg, :arrived) is not none
+    or any later in train.legs { later > leg and not @has_nothing_at(later) }
+}
+
+// It's reported in at its last station, or else in or standing where it's cancelled from.
+spec fn Logbook.is_at_end_of_run(self, table: Timetable, train: Train) -> Bool {
+  (train.legs.last() is some(last) and @find(last, :arrived) is not none)
+    or (@first_cancelled_leg(train) is some(leg)
+      and (@find(leg, :standing) is not none or any previous in 0..table.legs.size {
+        is_next_leg(table.legs, previous, leg) and @find(previous, :arrived) is not none
+      }))
 }
 
 spec fn is_recent(report: Report, now: Moment, stale_after: Duration) -> Bool {

@@ -26,7 +26,7 @@ pub type Situation {
   rivals: Map<LegId, List<TrainId>> = Map(),
 
   // For each single track, the trains that one report has on it or past it, and a newer one
-  // doesn't.
+  // or a cancellation doesn't.
   disputed_users: List<List<TrainId>> = [],
 }
 
@@ -152,7 +152,10 @@ pub spec fn Situation.awaits_departures(self, table: Timetable) -> Bool {
 pub spec fn is_trusted(table: Timetable, situation: Situation, id: LegId) -> Bool {
   id < table.legs.size
     and table.legs[id].train < situation.positions.size
-    and situation.positions[table.legs[id].train] is :not_due | :fresh(_) | :finished(_)
+    and situation.positions[table.legs[id].train] is :not_due
+      | :fresh(_)
+      | :finished(_)
+      | :not_running
 }
 
 // Whether the train was never reported, and should have finished by now even if it had waited for
@@ -168,7 +171,7 @@ pub fn Situation.is_unseen_and_over(self, table: Timetable, train: TrainId) -> B
 // Where reports conflict, the one that has the train gone may be false.
 pub fn Situation.may_not_have_left(self, table: Timetable, id: LegId) -> Bool {
   train = table.legs[id].train
-  @positions[train] is :disputed(_, _)
+  @positions[train] is :disputed(_, _) | :overrun(_, _, _)
     or (@progress[id] is :ahead and not @is_unseen_and_over(table, train))
 }
 
@@ -206,7 +209,8 @@ pub fn Situation.rivals_of(self, table: Timetable, id: LegId) -> List<TrainId> {
 pub fn Situation.trains_to_confirm(self, table: Timetable) -> List<TrainId> {
   claim every train, position in @positions {
     result.has(train)
-      == (position is :stale(_) | :disputed(_, _) | :missing and not @ran_unseen(table, train))
+      == (position is :stale(_) | :disputed(_, _) | :overrun(_, _, _) | :missing
+        and not @ran_unseen(table, train))
   }
 
   var trains = List<TrainId>()
@@ -426,9 +430,15 @@ fn Situation.queue_behind(
 fn Situation.disputed_users_of(self, table: Timetable, section: Section) -> List<TrainId> {
   section.passages.filter_map(passage => {
     exit = table.legs[passage.exit]
-    :disputed(_, newer) = @positions[exit.train] else return none
+    furthest_back = match @positions[exit.train] {
+      :disputed(_, newer) => newer.scheduled
+      :overrun(_, newest, cancellation) =>
+        min(newest.scheduled, table.legs[cancellation.leg].scheduled.departure)
+      else => return none
+    }
+
     has_entered = @progress[passage.entry] is not :ahead
-    if has_entered and newer.scheduled < exit.scheduled.arrival { exit.train } else { none }
+    if has_entered and furthest_back < exit.scheduled.arrival { exit.train } else { none }
   })
 }
 

@@ -81,6 +81,7 @@ pub type Timetable {
   pub readonly interchanges: List<Interchange>,  // in the order of their legs
   pub readonly sections: List<Section>,
   pub readonly section_of: List<SectionId?>,  // for each leg, the single track that it's on
+  halts: Set<Text>,                           // the stations between the ends of a single track
   train_ids: Map<Text, TrainId>,
 }
   claim is_in_time_order(@legs)
@@ -116,6 +117,7 @@ pub fn Timetable.new(document: Document) -> Timetable {
     interchanges: [],
     sections: [],
     section_of: [],
+    halts: halts_of(document.single_track),
     train_ids: Map(),
   }
 
@@ -135,7 +137,7 @@ pub fn Timetable.new(document: Document) -> Timetable {
 
   table.interchanges = interchanges_of(table, document.connections)
   (sections, section_of) = sections_of(table, document.single_track)
-  check_ends(table, document.single_track, section_of)
+  check_ends(table, section_of)
   table.sections = sections
   table.section_of = section_of
   table
@@ -154,6 +156,11 @@ pub fn Timetable.find_train(self, name: Str) -> TrainId? { @train_ids.get(name) 
 
 pub fn Timetable.calls_at(self, train: TrainId, station: Str) -> Bool {
   @trains[train].legs.any(id => @legs[id].from == station or @legs[id].to == station)
+}
+
+// A train that stopped for good at a halt would block the single track, and not free it.
+pub fn Timetable.may_cancel_from(self, id: LegId) -> Bool {
+  not @halts.has(@legs[id].from) or @previous_leg(id) is none
 }
 
 pub fn Timetable.is_over(self, now: Moment) -> Bool {
@@ -359,30 +366,32 @@ fn legs_on(legs: [Leg], legs_from: Map<Text, List<LegId>>, entry: SectionEntry) 
   inside.sorted()
 }
 
-// Only single track leads to a halt. So a leg that gets there from outside has run past an end, and
-// nothing says when, which leaves no way to fit it into the meetings.
-fn check_ends(table: Timetable, entries: [SectionEntry], section_of: [SectionId?]) {
-  claim if succeeds {
-    every id, leg in table.legs {
-      every entry in entries {
-        if entry.has_halt(leg.from) or entry.has_halt(leg.to) {
-          id < section_of.size and section_of[id] is not none
-        }
-      }
-    }
-  }
-
+fn halts_of(entries: [SectionEntry]) -> Set<Text> {
   var halts = Set<Text>()
   for done, entry in entries {
     invariant every earlier in entries[..done] {
       every index in 1..earlier.stations.size - 1 { halts.has(earlier.stations[index]) }
     }
 
-    halts.extend(entry.stations[1..entry.stations.size - 1])
+    if entry.stations.size > 2 { halts.extend(entry.stations[1..entry.stations.size - 1]) }
+  }
+
+  halts
+}
+
+// Only single track leads to a halt. So a leg that gets there from outside has run past an end, and
+// nothing says when, which leaves no way to fit it into the meetings.
+fn check_ends(table: Timetable, section_of: [SectionId?]) {
+  claim if succeeds {
+    every id, leg in table.legs {
+      if table.halts.has(leg.from) or table.halts.has(leg.to) {
+        id < section_of.size and section_of[id] is not none
+      }
+    }
   }
 
   for id, leg in table.legs {
-    if section_of[id] is none and (halts.has(leg.from) or halts.has(leg.to)) {
+    if section_of[id] is none and (table.halts.has(leg.from) or table.halts.has(leg.to)) {
       name = table.trains[leg.train].name
       fail Invalid {
         reason: "{name} runs from {leg.from} to {leg.to} past an end of a single track that it doesn't list",
