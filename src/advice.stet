@@ -33,8 +33,8 @@ pub data Advice {
   leg: LegId,
   verdict: Verdict,
   departure: Moment,
-  transfers: List<Transfer>,
-  relies_on: List<TrainId>,  // the trains whose positions could change it
+  transfers: List<Transfer>,  // for each feeder that isn't cancelled
+  relies_on: List<TrainId>,   // the trains whose positions could change it
 }
 
 pub type Plan {
@@ -225,7 +225,7 @@ fn Plan.weigh_all(
   claim @is_weighed(table, situation, interchange, result.0, result.1)
 
   var transfers = List<Transfer>(), longest: Trial? = none
-  for connection in interchange.connections {
+  for connection in situation.running_connections(interchange) {
     (transfer, allowed) = @weigh(table, situation, interchange, connection)
     transfers.push(transfer)
     if allowed is some(trial) and (longest is not some(other) or trial.until > other.until) {

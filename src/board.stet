@@ -4,7 +4,7 @@ import zone { Zone }
 import ./advice { Advice, Delay, Plan, Transfer, is_over_limit }
 import ./reports { Cancellation, Event, Report }
 import ./situation { Situation }
-import ./timetable { LegId, Timetable, TrainId, czech_zone }
+import ./timetable { Connection, LegId, Timetable, TrainId, czech_zone }
 
 type Board { table: read Timetable, situation: read Situation, zone: Zone }
 
@@ -26,25 +26,44 @@ pub fn render(table: Timetable, situation: Situation, plan: Plan, station: Str?)
     )
   }
 
+  var cancelled = ""
+  for cancellation in situation.cancellations(table) {
+    train = table.legs[cancellation.leg].train
+    if station is not some(name) or table.calls_at(train, name) {
+      cancelled.add("  {board.name(train)}: {board.cancellation(cancellation)}\n")
+    }
+  }
+
+  if not cancelled.is_empty() { sections.push("Cancelled\n{cancelled}") }
+
   sections.join("\n")
 }
 
 fn Board.advice(self, one: Advice) -> Text {
   var text = "{@headline(one)}\n"
-  for transfer in one.transfers {
-    // An outcome that rests on a doubtful position could be taken for advice, so it's left out.
-    if one.verdict is :confirm {
-      text.add("  {@arrival(transfer)}, if the reports are right.\n")
-      continue
-    }
-
-    text.add("  {@arrival(transfer)}, and its passengers need until {@clock(transfer.ready)}. ")
-    text.add("{@outcome(one.leg, transfer)}\n")
-    for line in @spread(transfer.delays) { text.add("    {line}\n") }
-  }
+  interchange = @table.interchanges.first_where(other => other.leg == one.leg)
+    else panic("advice is on an interchange")
+  for connection in interchange.connections { text.add(@feeder(one, connection)) }
 
   text.add("  Relies on:\n")
   for train in one.relies_on { text.add("    {@position(train)}\n") }
+  text
+}
+
+fn Board.feeder(self, one: Advice, connection: Connection) -> Text {
+  if @situation.progress[connection.feeder] is :cancelled(cancellation) {
+    return "  {@name(@table.legs[connection.feeder].train)} is cancelled {@cancellation(cancellation)}.\n"
+  }
+
+  transfer = one.transfers.first_where(other => other.connection == connection)
+    else panic("advice covers every feeder that runs")
+
+  // An outcome that rests on a doubtful position could be taken for advice, so it's left out.
+  if one.verdict is :confirm { return "  {@arrival(transfer)}, if the reports are right.\n" }
+
+  var text = "  {@arrival(transfer)}, and its passengers need until {@clock(transfer.ready)}. "
+  text.add("{@outcome(one.leg, transfer)}\n")
+  for line in @spread(transfer.delays) { text.add("    {line}\n") }
   text
 }
 

@@ -329,6 +329,125 @@ test "a newer report from further back conflicts with an answer" {
 
 const os_9_is_cancelled = "2027-03-01 09:45; Os 9; cancelled; Slapy; 09:48"
 
+test "a cancelled train takes no turn on a single track, and is listed at the end" {
+  board = answered(slapy(), [report_a, report_b], [os_9_is_cancelled])
+  expect board == """
+    == 2027-03-01 10:00:00 CET ==
+
+    RELEASE Os 1 at Tábor, to leave at 10:00 (+1 min)
+      R 711 had arrived by 09:54 (on time, report a), and its passengers need until 09:58. No wait is needed.
+      Relies on:
+        Os 1: standing at Tábor since 09:50 (report b, as of 10:00)
+        R 711: reached Tábor at 09:54 (report a, as of 09:54)
+
+    Cancelled
+      Os 9: from Slapy (line 1)
+
+    """
+
+  // It's the same once a report that has the train gone is set aside.
+  texts: [Str] = [report_a, report_b, "c: Os 9, departed Slapy 09:48 09:58"]
+  lines: [Str] = [os_9_is_cancelled, "2027-03-01 09:59; Os 9; standing; Slapy; 09:40"]
+  expect answered(slapy(), texts, lines) == board
+}
+
+fn without_os_9() -> Document {
+  var document = slapy()
+  _ = document.trains.remove(1)
+  document
+}
+
+const express_is_cancelled = "2027-03-01 09:20; R 711; cancelled; Olbramovice; 09:30"
+const os_1_is_cancelled = "2027-03-01 09:55; Os 1; cancelled; Tábor; 09:59"
+
+test "a departure doesn't wait for a cancelled feeder, or rely on it" {
+  expect answered(without_os_9(), [report_b], [express_is_cancelled]).lines()[2..] == [
+    "RELEASE Os 1 at Tábor, to leave at 10:00 (+1 min)",
+    "  R 711 is cancelled from Olbramovice (line 1).",
+    "  Relies on:",
+    "    Os 1: standing at Tábor since 09:50 (report b, as of 10:00)",
+    "",
+    "Cancelled",
+    "  R 711: from Olbramovice (line 1)",
+  ]
+}
+
+test "a cancelled departure gets no advice, and the list is in the timetable's order" {
+  expect answered(without_os_9(), [report_b], [express_is_cancelled, os_1_is_cancelled])
+      .lines()[2..]
+    == [
+      "No connections are coming up.",
+      "",
+      "Cancelled",
+      "  R 711: from Olbramovice (line 1)",
+      "  Os 1: from Tábor (line 2)",
+    ]
+
+  lines: [Str] = [os_1_is_cancelled, os_9_is_cancelled, express_is_cancelled]
+  expect answered(slapy(), [], lines).lines()[5..] == [
+    "  R 711: from Olbramovice (line 3)",
+    "  Os 9: from Slapy (line 2)",
+    "  Os 1: from Tábor (line 1)",
+  ]
+  expect answered(slapy(), [], lines, "Slapy").lines()[5..]
+    == ["  Os 9: from Slapy (line 2)", "  Os 1: from Tábor (line 1)"]
+  expect not answered(slapy(), [], [os_9_is_cancelled], "Olbramovice").contains("Cancelled")
+}
+
+test "a cancelled feeder keeps its place among the others under any verdict, even if it's stale" {
+  var document = without_os_9()
+  document.trains[0] = train("R 711", 0, "Benešov 09:15, Olbramovice 09:30, Tábor 09:54")
+  document.trains.push(train("R 5", 0, "Veselí 09:30, Tábor 09:54"))
+  document.connections.push(change("R 5", "Os 1", "Tábor", 4))
+  for (other, verdict) in [
+    ("f: R 5, departed Veselí 09:38 10:00", "HOLD"),
+    ("f: R 5, arrived Tábor 09:54", "RELEASE"),
+    ("f: R 5, departed Veselí 09:38", "CONFIRM the position of R 5 before"),
+  ] {
+    texts: [Str] = ["a: R 711, departed Benešov 09:15", report_b, other]
+    board = answered(document, texts, [express_is_cancelled]).lines()
+    expect board[2].starts_with(verdict)
+    expect board[3] == "  R 711 is cancelled from Olbramovice (line 1)."
+    expect board[4].starts_with("  R 5 ")
+    expect board.has("  R 711: STALE, left Benešov at 09:15 (report a, as of 09:15)")
+  }
+}
+
+const report_e = "e: R 711, departed Olbramovice 09:38 10:00"
+
+test "a train that's cancelled from the connection's station still brings its passengers" {
+  var document = without_os_9()
+  document.trains[0] = train("R 711", 0, "Olbramovice 09:30, Tábor 09:54-09:56, Veselí 10:15")
+  lines: [Str] = ["2027-03-01 09:55; R 711; cancelled; Tábor; 09:56"]
+  expect answered(document, [report_b, report_e], lines).lines()[2]
+    == "HOLD Os 1 at Tábor until 10:06 (+7 min)"
+}
+
+test "a cancelled train has no limit to weigh, or delay to show" {
+  var document = without_os_9()
+  document.trains.push(train("Os 2", 0, "Malšice 10:03, Slapy 10:11-10:12, Tábor 10:21"))
+  refused = answered(document, [report_b, report_e], []).lines()
+  expect refused[2] == "RELEASE Os 1 at Tábor, to leave at 10:00 (+1 min)"
+  expect refused[5].starts_with("    Os 2 (limit 0 min): Slapy +5 min (OVER)")
+
+  lines: [Str] = ["2027-03-01 09:55; Os 2; cancelled; Slapy; 10:12"]
+  expect answered(document, [report_b, report_e], lines).lines()[2..6] == [
+    "HOLD Os 1 at Tábor until 10:06 (+7 min)",
+    "  R 711 arrives at 10:02 (+8 min), and its passengers need until 10:06. Wait for them:",
+    "    Os 1 (limit 10 min): Tábor +7 min, reaches Slapy +7 min",
+    "  Relies on:",
+  ]
+}
+
+test "cancelling the next train in the queue doesn't free a track that another is on" {
+  var document = slapy()
+  document.trains[1] = train("Os 9", 5, "Slapy 09:30, Tábor 09:39")
+  document.trains.push(train("Os 7", 5, "Tábor 09:45, Slapy 09:54"))
+  texts: [Str] = [report_a, report_b, "c: Os 9, departed Slapy 09:48 09:59"]
+  expect answered(document, texts, ["2027-03-01 09:55; Os 7; cancelled; Tábor; 09:45"]).lines()[2]
+    == "RELEASE Os 1 at Tábor, to leave at 10:02 (+3 min)"
+}
+
 test "a train that's reported gone from where it's cancelled is conflicting" {
   texts: [Str] = [report_a, report_b, "c: Os 9, departed Slapy 09:48 09:58"]
   board = answered(slapy(), texts, [os_9_is_cancelled]).lines()
@@ -453,6 +572,7 @@ fn Expected.arrival(self, transfer: Transfer) -> List<Fact> {
   match @situation.progress[transfer.connection.feeder] {
     :done(report) => [name, :key("arrived"), time, late, :cites(report.id)]
     :ahead | :under_way => [name, :key("arrives"), time, late]
+    :cancelled(_) => panic("nothing is cancelled on these days")
   }
 }
 

@@ -325,3 +325,13 @@ test "while the file can't be read, the lines last read count, and are judged at
     expect headline(process).starts_with("CONFIRM the position of Os 9")
   })
 }
+
+test "cancelling the last train doesn't end the timetable sooner" {
+  at_tabor("Os 9, arrived Tábor 09:57", () => {
+    write_file("answers.txt", "2027-03-01 09:55; Os 1; cancelled; Tábor; 09:59")
+    process = start_command("--answers answers.txt --every 1m")
+    wait(7m + 30s)
+    expect headline(process) == "No connections are coming up." and process.exit_code() is none
+    expect process.wait_for_exit(1m) == 3
+  })
+}

@@ -100,6 +100,12 @@ fn Logbook.first_cancellation(self, train: Train) -> Cancellation? {
   Cancellation { leg, line: @cancelling_lines[leg] }
 }
 
+// The cancellation that counts, which none does while the train is reported gone from that stop.
+pub fn Logbook.cancellation(self, train: Train) -> Cancellation? {
+  first = try @first_cancellation(train)
+  if @has_gone(train, first.leg) { none } else { first }
+}
+
 // Whether some report has the train gone from the station where this leg starts.
 fn Logbook.has_gone(self, train: Train, leg: LegId) -> Bool {
   train.legs.any(

@@ -2,14 +2,23 @@
 part situation_rules
 
 import ./forecast { Bounds, Holds, Wait, has_no_cycle, looks_back, settles_all }
-import ./reports { Logbook, Position, Report }
-import ./timetable { LegId, Passage, Section, SectionId, Times, Timetable, TrainId, is_next_leg }
+import ./reports { Cancellation, Logbook, Position, Report }
+import ./timetable {
+  Connection, Interchange, LegId, Passage, Section, SectionId, Times, Timetable, TrainId,
+  is_next_leg,
+}
 
 // A transfer or a clearance lasts at least this much longer while its train isn't reported in.
 const shortest_wait = 1m
 
 // `done` has the report of the leg's arrival or, failing that, of the next event that was reported.
-pub type Progress = ahead | under_way | done(Report)
+// A cancelled leg waits for nothing and nothing waits for it, so its forecast is never used.
+pub type Progress = ahead | under_way | done(Report) | cancelled(Cancellation)
+
+pub table Progress.has_left(self) -> Bool {
+  :under_way or :done(_)  => true
+  :ahead or :cancelled(_) => false
+}
 
 // A leg that waits until `gap` after another has arrived.
 pub data Follower { leg: LegId, gap: Duration }
@@ -52,6 +61,7 @@ pub fn Situation.new(
   }
 
   situation.apply_reports(table, book)
+  situation.apply_cancellations(table, book)
   situation.await_arrivals(table)
   situation.await_departures(table)
   situation.link_legs(table)
@@ -79,6 +89,15 @@ fn Situation.apply_reports(edit self, table: Timetable, book: Logbook) {
 
     if @positions[train].furthest() is some(furthest) {
       @follow_train(table, book, train, furthest)
+    }
+  }
+}
+
+fn Situation.apply_cancellations(edit self, table: Timetable, book: Logbook) {
+  for train in table.trains {
+    cancellation = book.cancellation(train) else continue
+    for id in train.legs {
+      if id >= cancellation.leg { @progress[id] = :cancelled(cancellation) }
     }
   }
 }
@@ -170,6 +189,7 @@ pub fn Situation.is_unseen_and_over(self, table: Timetable, train: TrainId) -> B
 
 // Where reports conflict, the one that has the train gone may be false.
 pub fn Situation.may_not_have_left(self, table: Timetable, id: LegId) -> Bool {
+  if @progress[id] is :cancelled(_) { return false }
   train = table.legs[id].train
   @positions[train] is :disputed(_, _) | :overrun(_, _, _)
     or (@progress[id] is :ahead and not @is_unseen_and_over(table, train))
@@ -219,6 +239,19 @@ pub fn Situation.trains_to_confirm(self, table: Timetable) -> List<TrainId> {
   }
 
   trains
+}
+
+// The connections whose feeders still get to the interchange.
+pub fn Situation.running_connections(self, interchange: Interchange) -> List<Connection> {
+  interchange.connections.filter(connection => @progress[connection.feeder] is not :cancelled(_))
+}
+
+// Those that count, in the timetable's order of trains.
+pub fn Situation.cancellations(self, table: Timetable) -> List<Cancellation> {
+  table.trains.filter_map(train => {
+    :cancelled(cancellation) = @progress[train.legs[train.legs.size - 1]] else return none
+    cancellation
+  })
 }
 
 // An event that the train has passed with no report is given the time of the next that has one.
@@ -354,7 +387,7 @@ fn Situation.queue(self, table: Timetable, section: Section) -> List<Passage> {
     every earlier in 0..later { result[earlier].entry < result[later].entry }
   }
 
-  latest = section.passages.last_where(passage => @progress[passage.entry] is not :ahead)
+  latest = section.passages.last_where(passage => @progress[passage.entry].has_left())
   section.passages.filter(passage => {
     // Otherwise one train that we never heard of would stay at the head of the queue all day.
     was_passed = latest is some(entered) and entered.entry > passage.entry
@@ -376,7 +409,7 @@ fn Situation.link_meetings(edit self, table: Timetable, section: Section) {
   }
 
   queue = @queue(table, section)
-  var in_front = section.passages.filter(passage => @progress[passage.entry] is not :ahead)
+  var in_front = section.passages.filter(passage => @progress[passage.entry].has_left())
   for index, passage in queue {
     invariant index == queue.size or every front: Passage {
       in_front.has(front)
@@ -437,12 +470,12 @@ fn Situation.disputed_users_of(self, table: Timetable, section: Section) -> List
       else => return none
     }
 
-    has_entered = @progress[passage.entry] is not :ahead
+    has_entered = @progress[passage.entry].has_left()
     if has_entered and furthest_back < exit.scheduled.arrival { exit.train } else { none }
   })
 }
 
-// A leg that has left waits for nothing.
+// A leg that has left, or is cancelled, waits for nothing.
 fn Situation.add_wait(edit self, id: LegId, wait: Wait) {
   claim @has_times_of(old self)
   claim every leg: LegId {
