@@ -1,11 +1,12 @@
 // Random days on a small railway, for the tests of the advice and of the board.
 import random
 import ./advice { Plan }
+import ./answers
 import ./reports { Event, Logbook, Report }
 import ./samples { at }
 import ./situation { Situation }
 import ./timetable {
-  ConnectionEntry, Document, Name, SectionEntry, StopEntry, Timetable, TrainEntry,
+  ConnectionEntry, Document, Name, SectionEntry, StopEntry, Timetable, TrainEntry, czech_zone,
 }
 
 // ## A random railway
@@ -35,6 +36,8 @@ pub data Railway { hops: List<Hop>, limits: List<Int>, tracks: List<Track>, chan
 pub fn Railway.is_halt(self, station: Int) -> Bool {
   @tracks.any(track => track.stations[1..track.stations.size - 1].has(station))
 }
+
+pub fn Railway.may_cancel_from(self, hop: Hop) -> Bool { hop.index == 0 or not @is_halt(hop.from) }
 
 pub fn Railway.track_of(self, hop: Hop) -> Track? {
   @tracks.first_where(track => track.stations.has(hop.from) and track.stations.has(hop.to))
@@ -207,6 +210,24 @@ pub data Day {
   now: Int,
   late: List<Int>,       // for each train
   last_seen: List<Int>,  // for each train, or `unseen`
+  cancelled_from: List<Hop> = [],
+}
+
+pub fn Day.is_cancelled(self, hop: Hop) -> Bool {
+  @cancelled_from.any(first => first.train == hop.train and first.index <= hop.index)
+}
+
+pub fn Day.has_left(self, hop: Hop) -> Bool {
+  not @is_cancelled(hop) and hop.departs + @late[hop.train] <= @last_seen[hop.train]
+}
+
+// Some trains are cancelled, a few of them twice, and some have stopped there already.
+pub fn Day.cancel_some(edit self, edit rng: random.Rng) {
+  for hop in @railway.hops {
+    if @railway.may_cancel_from(hop) and rng.below(10) == 0 { @cancelled_from.push(hop) }
+  }
+
+  rng.shuffle(edit @cancelled_from)
 }
 
 // Reports begin at minute 0.
@@ -306,7 +327,7 @@ fn Day.reports_of(self, train: Int, seen: Int) -> List<Report> {
     events.push((:departed, hop.from, hop.departs, hop.departs + late))
     events.push((:arrived, hop.to, hop.arrives, hop.arrives + late))
     for (event, station, scheduled, actual) in events {
-      if actual > seen { continue }
+      if actual > seen or (@is_cancelled(hop) and event is not :standing) { continue }
       reports.push(Report {
         id: "r{train}.{reports.size}",
         train: "T{train}",
@@ -368,7 +389,11 @@ fn Day.doubtful_reports(self, train: Int, doubt: Doubt, edit rng: random.Rng) ->
     :missing => {
       (start, end) = (whole_run[0].scheduled, whole_run[whole_run.size - 1].scheduled)
       limit = 1m * @railway.limits[train]
-      if start + 3m < moment(@now) <= end + limit { List<Report>() } else { none }
+      if whole_run.size > 1 and start + 3m < moment(@now) <= end + limit {
+        List<Report>()
+      } else {
+        none
+      }
     }
     :put_back => {
       behind = try rng.choice(known[..known.size - 1])
@@ -386,10 +411,21 @@ fn Day.doubtful_reports(self, train: Int, doubt: Doubt, edit rng: random.Rng) ->
 
 pub data Advised { table: Timetable, situation: Situation, plan: Plan }
 
+fn Day.file_of_answers(self) -> Text {
+  @cancelled_from
+    .map(hop => {
+      (learned, due) =
+        (czech_zone().format("%F %R", moment(@now)), czech_zone().format("%R", moment(hop.departs)))
+      "{learned}; T{hop.train}; cancelled; S{hop.from}; {due}\n"
+    })
+    .join("")
+}
+
 pub fn Day.advise(self, reports: [Report], stale_after: Duration = 3m) -> Advised {
   table = Timetable(@railway.document())
   var book = Logbook()
   for report in reports { book.record(table, report, moment(@now)) }
+  expect answers.apply(edit book, table, @file_of_answers(), moment(@now)) == []
   situation = Situation(table, book, moment(@now), stale_after)
   plan = Plan(table, situation, 24h)
   Advised { table, situation, plan }

@@ -11,14 +11,17 @@ import ./reports { Report }
 // ## The model
 
 // When each hop leaves and arrives, if every train's position is trusted. One that gets advice
-// can't leave before the advice is given.
+// can't leave before the advice is given. A cancelled hop keeps its schedule, and is in nobody's
+// way.
 fn Day.play(self, holds: Map<Int, Int>) -> List<(Int, Int)> {
   hops = @railway.hops
   var runs: List<(Int, Int)?> = List.filled(hops.size, none)
   for id, hop in hops {
     (left, arrived) = (hop.departs + @late[hop.train], hop.arrives + @late[hop.train])
     shown = max(left, hop.departs)  // No forecast has a train leaving early, even one that did.
-    if arrived <= @last_seen[hop.train] {
+    if @is_cancelled(hop) {
+      runs[id] = (hop.departs, hop.arrives)
+    } else if arrived <= @last_seen[hop.train] {
       runs[id] = (shown, arrived)
     } else if left <= @last_seen[hop.train] {
       runs[id] = (shown, @unreported_arrival(id, shown))
@@ -74,7 +77,10 @@ fn Day.may_go(self, id: Size, minute: Int, runs: [(Int, Int)?]) -> Bool {
   track = @railway.track_of(hop) else return true
   var has_entered = Set<Int>()
   for other_id, other in hops {
-    if other.train == hop.train or @railway.track_of(other) != track { continue }
+    if other.train == hop.train or @railway.track_of(other) != track or @is_cancelled(other) {
+      continue
+    }
+
     if runs[other_id] is some((_, arrives)) {
       has_entered.add(other.train)
       if minute < @end_of_gap(other, arrives, track.clearance) { return false }
@@ -91,8 +97,10 @@ fn Day.may_go(self, id: Size, minute: Int, runs: [(Int, Int)?]) -> Bool {
 fn Day.holds(self) -> Map<Int, Int> {
   var holds = Map<Int, Int>(), feeders = List<Size>()
   for id, hop in @railway.hops {
-    changes = @railway.changes.filter(change => change.to == id)
-    if changes.is_empty() or hop.departs + @late[hop.train] <= @last_seen[hop.train] { continue }
+    changes = @railway.changes.filter(
+      change => change.to == id and not @is_cancelled(@railway.hops[change.from])
+    )
+    if changes.is_empty() or @has_left(hop) or @is_cancelled(hop) { continue }
 
     before = @play(holds)
     feeders.append(changes.map(change => change.from))
@@ -121,7 +129,13 @@ fn Day.holds(self) -> Map<Int, Int> {
 
 // ## Tests
 
-type Kind = up_to_date | old_reports | early_trains | branches
+type Kind =
+  | up_to_date
+  | old_reports
+  | early_trains
+  | branches
+  | cancellations
+  | cancellations_on_branches
 
 test "while every position is trusted, the holds and the forecast are the model's" {
   set_time_limit(120s)
@@ -129,19 +143,32 @@ test "while every position is trusted, the holds and the forecast are the model'
   var hold_count = 0, halt_count = 0, outcomes = Map<Outcome, Int>()
   for seed in 0..10_000 {
     var rng = random.new(u64(seed))
-    day = match kind {
-      :up_to_date => random_day(edit rng)
+    var day = match kind {
+      :up_to_date | :cancellations => random_day(edit rng)
       :old_reports => random_day_with_old_reports(edit rng)
       :early_trains => random_day_with_early_trains(edit rng)
-      :branches => random_day_with_branches(edit rng)
+      :branches | :cancellations_on_branches => random_day_with_branches(edit rng)
     }
+
+    if kind is :cancellations | :cancellations_on_branches { day.cancel_some(edit rng) }
 
     plan = day.plan(day.reports(), stale_after: if kind is :old_reports { 24h } else { 3m })
     holds = day.holds()
     expect plan.advice.filter(one => one.verdict is :hold).map(one => (Int(one.leg), one.departure))
       == holds.map((id, until) => (id, moment(until)))
-    expect plan.times.map(times => (times.departure, times.arrival))
-      == day.play(holds).map(((leaves, arrives)) => (moment(leaves), moment(arrives)))
+    played = day.play(holds)
+    expect plan.times.size == played.size
+    for id, (leaves, arrives) in played {
+      if day.is_cancelled(day.railway.hops[id]) { continue }
+      expect (plan.times[id].departure, plan.times[id].arrival) == (moment(leaves), moment(arrives))
+    }
+
+    for id, hop in day.railway.hops {
+      is_open = not day.has_left(hop) and not day.is_cancelled(hop)
+      expect plan.advice.any(one => one.leg == id)
+        == (is_open and day.railway.changes.any(change => change.to == id))
+    }
+
     expect plan.advice.all(one => one.verdict is not :confirm)
     for one in plan.advice.filter(one => one.verdict is :release) {
       expect one.departure == plan.times[one.leg].departure
@@ -186,12 +213,13 @@ test "advice that's given despite a stale train is what its true position would 
 
 test "with several trains stale, missing or in conflict, any advice is what the truth would lead to" {
   set_time_limit(120s)
-  has_branches = each(false, true)
+  (has_branches, has_cancellations) = each((false, false), (true, false), (true, true))
   var given_despite = Map<Doubt, Int>(), hold_count = 0
   for seed in 0..10_000 {
     var rng = random.new(u64(seed))
     var day = if has_branches { random_day_with_branches(edit rng) } else { random_day(edit rng) }
     for edit seen in day.last_seen { seen -= rng.below(4) }
+    if has_cancellations { day.cancel_some(edit rng) }
 
     informed = day.plan(day.reports())
     (reports, doubts) = day.reports_with_doubts(edit rng)
@@ -208,6 +236,32 @@ test "with several trains stale, missing or in conflict, any advice is what the 
   }
 
   expect Doubt.all.all(doubt => given_despite[doubt] > 1000) and hold_count > 100
+}
+
+test "a train that's cancelled by mistake, after it has left, changes no hold or release that's given" {
+  set_time_limit(120s)
+  var given_count = 0
+  for seed in 0..5000 {
+    var rng = random.new(u64(seed))
+    var day = if seed % 2 == 0 { random_day_with_branches(edit rng) } else { random_day(edit rng) }
+    reports = day.reports()
+    informed = day.plan(reports)
+    gone = day.railway.hops.filter(hop => day.has_left(hop) and day.railway.may_cancel_from(hop))
+    hop = rng.choice(gone) else continue
+    day.cancelled_from = [hop]
+
+    Advised { table, situation, plan } = day.advise(reports)
+    expect situation.trains_to_confirm(table).map(train => Int(train)) == [hop.train]
+    expect situation.cancellations(table) == []
+    expect plan.advice.size == informed.advice.size
+    for index, one in plan.advice {
+      if one.verdict is :confirm { continue }
+      expect (seed, one) == (seed, informed.advice[index])
+      given_count += 1
+    }
+  }
+
+  expect given_count > 1000
 }
 
 test "repeated, corrected and shuffled reports lead to the same plan" {
@@ -256,17 +310,22 @@ fn Day.may_be_taken(self, hop: Hop, reports: [Report]) -> Bool {
     })
 
     is_in = own.any(report => report.scheduled >= moment(other.arrives))
-    not own.is_empty() and (has_entered or other.departs < hop.departs) and not is_in
+    is_due_first = other.departs < hop.departs and not @is_cancelled(other)
+    not own.is_empty() and (has_entered or is_due_first) and not is_in
   })
 }
 
 test "whichever reports are old or lost, no train is sent off at once onto a track that may be taken" {
   set_time_limit(120s)
+  has_cancellations = each(false, true)
   var waiting_count = 0
   for seed in 0..10_000 {
     var rng = random.new(u64(seed))
-    day = random_day_with_old_reports(edit rng)
+    var day = random_day_with_old_reports(edit rng)
     reports = day.reports_with_losses(edit rng)
+
+    // The reports take no notice of the cancellations, so many of those trains have gone anyway.
+    if has_cancellations { day.cancel_some(edit rng) }
     plan = day.plan(reports, stale_after: 1m * (1 + rng.below(30)))
     for one in plan.advice.filter(one => one.verdict is :release) {
       if day.may_be_taken(day.railway.hops[one.leg], reports) {
