@@ -8,6 +8,7 @@ import os
 import subprocess
 import threading
 import time
+import zoneinfo
 
 now = datetime.datetime.now(datetime.timezone.utc).replace(microsecond=0)
 trains, connections, single_track, reports = [], [], [], []
@@ -62,12 +63,41 @@ server = http.server.HTTPServer(("127.0.0.1", int(os.environ["PORT"])), Railway)
 threading.Thread(target=server.serve_forever, daemon=True).start()
 url = f"http://127.0.0.1:{server.server_port}"
 settings = {"TIMETABLE_URL": f"{url}/timetable", "REPORTS_URL": f"{url}/reports"}
-began = time.monotonic()
-run = subprocess.run([os.environ["PROGRAM"], "--once"], env={**os.environ, **settings}, capture_output=True, text=True, timeout=120)
-print(f"{len(trains)} trains and {len(reports)} reports took {time.monotonic() - began:.1f} s")
-assert (run.returncode, run.stderr) == (0, ""), run.stderr
+
+
+def board(*options):
+    began = time.monotonic()
+    run = subprocess.run([os.environ["PROGRAM"], "--once", *options], env={**os.environ, **settings}, capture_output=True, text=True, timeout=120)
+    print(f"{len(trains)} trains and {len(reports)} reports, with options {options}, took {time.monotonic() - began:.1f} s")
+    assert (run.returncode, run.stderr) == (0, ""), run.stderr
+    return run.stdout
+
+
+def verdicts(text):
+    return {line.split()[2]: line.split()[0] for line in text.splitlines() if line.startswith(("HOLD", "RELEASE", "CONFIRM"))}
+
 
 # Its passengers have 30 s in hand and it makes up about a minute, so an express that left up to 11
 # minutes late needs a wait within the limit of 10.
-verdicts = {line.split()[2]: line.split()[0] for line in run.stdout.splitlines() if line.startswith(("HOLD", "RELEASE", "CONFIRM"))}
-assert verdicts == {f"{line}/0": "HOLD" if 4 + line % 12 <= 11 else "RELEASE" for line in range(200)}, verdicts
+expected = {f"{line}/0": "HOLD" if 4 + line % 12 <= 11 else "RELEASE" for line in range(200)}
+given = verdicts(board())
+assert given == expected, given
+
+
+def czech(timestamp):
+    return datetime.datetime.fromisoformat(timestamp).astimezone(zoneinfo.ZoneInfo("Europe/Prague"))
+
+
+def answer(learned, train, event, station, when):
+    return f"{czech(learned):%F %T}; {train}; {event}; {station}; {czech(when):%T}\n"
+
+
+# The dispatcher repeats every report, and cancels every other line's next departure. On the day of
+# a clock change, some of those times couldn't be given.
+if czech(at(-600)).utcoffset() == czech(at(120)).utcoffset():
+    with open("answers.txt", "w") as file:
+        file.writelines(answer(one["seen_at"], one["train"], one["event"], one["station"], one["actual"]) for one in reports)
+        file.writelines(answer(at(0), f"Down {line}/0", "cancelled", f"B{line}-0", at(7)) for line in range(0, 200, 2))
+    answered = board("--answers", "answers.txt")
+    assert verdicts(answered) == {f"{line}/0": expected[f"{line}/0"] for line in range(1, 200, 2)}, verdicts(answered)
+    assert "(report " not in answered and answered.split("\nCancelled\n")[1].count("(line ") == 100
