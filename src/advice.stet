@@ -5,7 +5,9 @@ part advice_rules
 import graph
 import ./forecast { forecast, has_no_cycle, holds_only_delay, is_no_earlier, settles_all }
 import ./reports { Logbook }
-import ./situation { Situation, is_trusted, keeps_track_clear }
+import ./situation {
+  Situation, cancelled_leg_waits_for_nothing, cancels_whole_passage, is_trusted, keeps_track_clear,
+}
 import ./timetable { Connection, Interchange, LegId, Passage, Section, Times, Timetable, TrainId }
 
 // A leg that a wait would make later, and its times then.
@@ -68,17 +70,21 @@ pub fn Plan.new(table: Timetable, situation: Situation, ahead: Duration) -> Plan
   // No advice counts on a train leaving sooner than that train is told to.
   claim every one in result.advice { one.is_followed_in(result.times) }
 
-  // No departure that's coming up is left out, and nor is any of its feeders.
+  // No departure that's coming up is left out, and nor is any of its feeders that runs.
   claim every interchange in table.interchanges {
-    if is_coming_up(table, situation, interchange.leg, ahead) { result.covers(interchange) }
+    if is_coming_up(table, situation, interchange.leg, ahead) {
+      result.covers(situation, interchange)
+    }
   }
 
   // Nor is a train forgotten while it could still be waiting within its limit.
   claim every interchange in table.interchanges {
-    if may_be_waiting(table, situation, interchange.leg, ahead) { result.covers(interchange) }
+    if may_be_waiting(table, situation, interchange.leg, ahead) {
+      result.covers(situation, interchange)
+    }
   }
 
-  // There's no advice on a train that has left, or on one that's far off.
+  // There's no advice on a train that has left or is cancelled, or on one that's far off.
   claim every one in result.advice { is_coming_up(table, situation, one.leg, ahead) }
 
   // With all the holds in place, any train that they make later is within its waiting limit, and
@@ -101,7 +107,7 @@ pub fn Plan.new(table: Timetable, situation: Situation, ahead: Duration) -> Plan
     // A later hold leaves the reasons for earlier advice true, and no advice is dropped.
     invariant plan.keeps_connections(table, situation)
     invariant every done in table.interchanges[..index] {
-      if is_coming_up(table, situation, done.leg, ahead) { plan.covers(done) }
+      if is_coming_up(table, situation, done.leg, ahead) { plan.covers(situation, done) }
     }
 
     if is_open(table, situation, interchange.leg, ahead) {
@@ -146,7 +152,7 @@ fn Plan.advise(edit self, table: Timetable, situation: Situation, interchange: I
     and @advice[..@advice.size - 1] == old @advice
     and @advice[@advice.size - 1].leg == interchange.leg
   claim spares_trains(table, situation, old @times, @times)
-  claim @covers(interchange) and every one in old @advice { @advice.has(one) }
+  claim @covers(situation, interchange) and every one in old @advice { @advice.has(one) }
 
   (transfers, longest) = @weigh_all(table, situation, interchange)
   prove held_before(@holds, interchange.leg) == @holds
@@ -217,7 +223,7 @@ fn Plan.weigh_all(
 ) -> (List<Transfer>, Trial?) {
   proved require is_forecast(table, situation, @holds, @times)
   proved require @counts_on_feeders(table, situation, interchange)
-  claim result.0.map(transfer => transfer.connection) == interchange.connections
+  claim result.0.map(transfer => transfer.connection) == running_connections(situation, interchange)
   claim every transfer in result.0 {
     transfer.is_judged(table, situation, interchange.leg, @holds, @times)
   }

@@ -25,11 +25,16 @@ spec fn Plan.holds_as_advised(self) -> Bool {
   }
 }
 
-spec fn Plan.covers(self, interchange: Interchange) -> Bool {
+spec fn Plan.covers(self, situation: Situation, interchange: Interchange) -> Bool {
   any one in @advice {
     one.leg == interchange.leg
-      and one.transfers.map(transfer => transfer.connection) == interchange.connections
+      and one.transfers.map(transfer => transfer.connection)
+        == running_connections(situation, interchange)
   }
+}
+
+spec fn running_connections(situation: Situation, interchange: Interchange) -> [Connection] {
+  interchange.connections.filter(connection => not situation.is_cancelled(connection.feeder))
 }
 
 spec fn is_coming_up(table: Timetable, situation: Situation, id: LegId, ahead: Duration) -> Bool {
@@ -178,6 +183,8 @@ pub proof fn release_waits_for_track(
   other: Passage,
   one: Advice,
 ) {
+  require book.strands_no_train(table)
+
   spec situation = Situation(table, book, now, stale_after)
   spec plan = Plan(table, situation, ahead)
 
@@ -185,13 +192,78 @@ pub proof fn release_waits_for_track(
     and section.passages.has(passage)
     and section.passages.has(other)
   require situation.is_expected(table, other.exit)
-  require not situation.is_ahead(other.entry) or other.entry < passage.entry
+  require situation.has_left(other.entry)
+    or (situation.is_ahead(other.entry) and other.entry < passage.entry)
   require plan.advice.has(one) and one.verdict is :release and one.leg == passage.entry
 
   claim one.departure >= now + max(section.clearance, 1m)
 
   prove is_still_there(table, situation, passage.entry)
   keeps_track_clear(table, book, situation, plan.holds, plan.times, section, passage, other)
+}
+
+// Whatever is cancelled, a release waits for every train that a report or an answer has on the
+// track, and at least a minute from now if that train is trusted and isn't reported off it.
+pub proof fn cancelling_frees_no_track(
+  table: Timetable,
+  book: Logbook,
+  now: Moment,
+  stale_after: Duration,
+  ahead: Duration,
+  section: Section,
+  passage: Passage,
+  other: Passage,
+  one: Advice,
+) {
+  require book.strands_no_train(table)
+
+  spec situation = Situation(table, book, now, stale_after)
+  spec plan = Plan(table, situation, ahead)
+
+  require table.sections.has(section)
+    and section.passages.has(passage)
+    and section.passages.has(other)
+  require book.is_gone_from(table.trains[table.legs[other.entry].train], other.entry)
+  require plan.advice.has(one) and one.verdict is :release and one.leg == passage.entry
+
+  claim not situation.is_cancelled(other.exit)
+  claim one.departure >= plan.times[other.exit].arrival + section.clearance
+  claim if situation.is_expected(table, other.exit) {
+    one.departure >= now + max(section.clearance, 1m)
+  }
+
+  prove is_still_there(table, situation, passage.entry)
+  prove situation.has_left(other.entry)
+  cancels_whole_passage(table, book, situation, section, other)
+  keeps_track_clear(table, book, situation, plan.holds, plan.times, section, passage, other)
+}
+
+// No wait delays a cancelled leg, so none is refused for the sake of its limit.
+pub proof fn cancelled_leg_is_not_delayed(
+  table: Timetable,
+  book: Logbook,
+  now: Moment,
+  stale_after: Duration,
+  ahead: Duration,
+  one: Advice,
+  transfer: Transfer,
+  delay: Delay,
+) {
+  require book.strands_no_train(table)
+
+  spec situation = Situation(table, book, now, stale_after)
+  spec plan = Plan(table, situation, ahead)
+
+  require plan.advice.has(one) and one.transfers.has(transfer) and transfer.delays.has(delay)
+
+  claim not situation.is_cancelled(delay.leg)
+
+  spec holds = held_before(plan.holds, one.leg)
+  prove is_still_there(table, situation, one.leg)
+  prove are_judged(table, situation, one.leg, one.transfers, holds)
+  prove if situation.is_cancelled(delay.leg) { situation.bounds[delay.leg].waits.is_empty() } by {
+    cancelled_leg_waits_for_nothing(table, situation, delay.leg)
+  }
 }
 
 // ## Which connections are kept

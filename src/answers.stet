@@ -39,6 +39,8 @@ const byte_order_mark = "\u{feff}"
 
 // Adds what the file says to the server's reports, and returns the lines that were ignored.
 pub fn apply(edit book: Logbook, table: Timetable, contents: [u8], now: Moment) -> List<BadLine> {
+  claim if (old book).strands_no_train(table) { book.strands_no_train(table) }
+
   (entries, bad_lines) = read_entries(table, contents, now)
   for entry in entries.filter(entry => entry.is_cancelled) { book.cancel(entry.leg, entry.line) }
 
@@ -66,6 +68,8 @@ fn Entry.report(self, table: Timetable) -> Report {
 
 // Each line is decoded by itself, so that one in another encoding doesn't lose the rest.
 fn read_entries(table: Timetable, contents: [u8], now: Moment) -> (List<Entry>, List<BadLine>) {
+  claim every entry in result.0 { entry.is_possible(table, now) }
+
   prague = czech_zone()
   var entries = List<Entry>(), bad_lines = List<BadLine>()
   for index, bytes in (contents.strip_prefix(byte_order_mark) else contents).split('\n').list() {
@@ -89,6 +93,8 @@ fn is_skipped(bytes: [u8]) -> Bool {
 }
 
 fn read_entry(table: Timetable, prague: Zone, bytes: [u8], line: Int, now: Moment) -> Entry {
+  claim if succeeds { result.is_possible(table, now) }
+
   text = bytes.utf8() else fail Problem.not_utf8
   [first, name, word, station, last] =
     text.split(';').map(field => unicode.trim(field)) else fail Problem.wrong_fields
@@ -111,6 +117,13 @@ fn read_entry(table: Timetable, prague: Zone, bytes: [u8], line: Int, now: Momen
   if not is_cancelled and learned < time { fail Problem.learned_too_soon }
   if is_cancelled and not table.may_cancel_from(leg) { fail Problem.cancels_at_a_halt }
   Entry { line, learned, leg, event, time, is_cancelled }
+}
+
+// It isn't from the future. An answer had happened by then, and a cancellation leaves no train on a
+// single track.
+spec fn Entry.is_possible(self, table: Timetable, now: Moment) -> Bool {
+  @learned <= now + 1m
+    and if @is_cancelled { not table.is_inside_passage(@leg) } else { @time <= @learned }
 }
 
 fn parse_date_and_time(text: Str) -> LocalTime? {

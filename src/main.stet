@@ -60,6 +60,8 @@ fn main() -> u8 {
 fn watch(sources: Servers, table: Timetable, options: Options, take written: List<u8>) -> u8 {
   var book = Logbook()
   loop {
+    invariant book.strands_no_train(table)
+
     has_polled = poll(sources, table, edit book)
     written = read_answers(options) catch e {
       Log.line("connections: can't read the answers, so those last read still count: {e}")
@@ -95,6 +97,9 @@ fn read_answers(options: Options) -> List<u8> {
 
 // The answers go into a copy of the logbook, so that deleting a line brings back what it set aside.
 fn with_answers(table: Timetable, take book: Logbook, written: [u8], now: Moment) -> Logbook {
+  proved require book.strands_no_train(table)
+  claim result.strands_no_train(table)
+
   for bad in answers.apply(edit book, table, written, now) {
     Log.line(
       "connections: ignored line {bad.line} of the answers: it {unquoted_line(bad.problem.reason)}"

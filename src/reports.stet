@@ -77,17 +77,56 @@ pub fn Logbook.record(edit self, table: Timetable, report: Report, now: Moment) 
 // The dispatcher's answer sets aside what was known by then of this event and of the train's later
 // ones. So answers have to be given in the order that they were learned, and after the reports.
 pub fn Logbook.answer(edit self, table: Timetable, leg: LegId, answer: Report) {
-  for id in table.trains[table.legs[leg].train].legs {
-    for event in Event.all {
-      if (id, Int(event)) >= (leg, Int(answer.event))
-          and @find(id, event) is some(known)
-          and known.seen_at <= answer.seen_at {
-        _ = @reports.swap_remove((id, event))
+  claim every id: LegId {
+    every event: Event {
+      known = (old self).find(id, event)
+      left = if known is some(report) and sets_aside(table, leg, answer, id, event, report) {
+        none
+      } else {
+        known
       }
+
+      @find(id, event)
+        == if left is none and id == leg and event == answer.event { some(answer) } else { left }
+    }
+  }
+
+  route = table.trains[table.legs[leg].train].legs
+  for index, id in route {
+    invariant every other: LegId {
+      every event: Event {
+        known = (old self).find(other, event)
+        is_gone = route[..index].has(other)
+          and known is some(report)
+          and sets_aside(table, leg, answer, other, event, report)
+        @find(other, event) == if is_gone { none } else { known }
+      }
+    }
+
+    if id >= leg {
+      @set_aside(id, if id == leg { answer.event } else { :standing }, answer.seen_at)
     }
   }
 
   _ = @reports.get_or_insert((leg, answer.event), answer)
+}
+
+// Drops the leg's reports of this event and later ones, unless they were seen after `until`.
+fn Logbook.set_aside(edit self, leg: LegId, first: Event, until: Moment) {
+  claim every id: LegId {
+    every event: Event {
+      known = (old self).find(id, event)
+      is_gone =
+        id == leg and Int(event) >= Int(first) and known is some(report) and report.seen_at <= until
+      @find(id, event) == if is_gone { none } else { known }
+    }
+  }
+
+  for event in Event.all {
+    if Int(event) >= Int(first) and @find(leg, event) is some(known) and known.seen_at <= until {
+      _ = @reports.swap_remove((leg, event))
+    }
+  }
 }
 
 pub fn Logbook.cancel(edit self, leg: LegId, line: Int) {
@@ -102,12 +141,16 @@ fn Logbook.first_cancellation(self, train: Train) -> Cancellation? {
 
 // The cancellation that counts, which none does while the train is reported gone from that stop.
 pub fn Logbook.cancellation(self, train: Train) -> Cancellation? {
+  claim result?.leg == @cancelled_from(train)
+
   first = try @first_cancellation(train)
   if @has_gone(train, first.leg) { none } else { first }
 }
 
 // Whether some report has the train gone from the station where this leg starts.
 fn Logbook.has_gone(self, train: Train, leg: LegId) -> Bool {
+  claim if train.legs.has(leg) { result == @is_gone_from(train, leg) }
+
   train.legs.any(
     id => Event.all.any(
       event => (id > leg or (id == leg and event is not :standing)) and @find(id, event) is not none
@@ -117,6 +160,8 @@ fn Logbook.has_gone(self, train: Train, leg: LegId) -> Bool {
 
 // Whether the train is reported in at its last station, or at the one that it's cancelled from.
 fn Logbook.has_finished(self, table: Timetable, train: Train) -> Bool {
+  claim result == @is_at_end_of_run(table, train)
+
   if @find(train.legs[train.legs.size - 1], :arrived) is not none { return true }
   Cancellation { leg, .. } = @first_cancellation(train) else return false
   @find(leg, :standing) is not none

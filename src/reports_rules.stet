@@ -46,7 +46,17 @@ spec fn Logbook.first_cancelled_leg(self, train: Train) -> LegId? {
   train.legs.first_where(id => @cancelling_lines.has(id))
 }
 
-spec fn Logbook.is_gone_from(self, train: Train, leg: LegId) -> Bool {
+// The leg of the cancellation that counts.
+pub spec fn Logbook.cancelled_from(self, train: Train) -> LegId? {
+  leg = try @first_cancelled_leg(train)
+  if @is_gone_from(train, leg) { none } else { some(leg) }
+}
+
+pub spec fn Logbook.strands_no_train(self, table: Timetable) -> Bool {
+  every leg, _ in @cancelling_lines { not table.is_inside_passage(leg) }
+}
+
+pub spec fn Logbook.is_gone_from(self, train: Train, leg: LegId) -> Bool {
   @find(leg, :departed) is not none
     or @find(leg, :arrived) is not none
     or any later in train.legs { later > leg and not @has_nothing_at(later) }
@@ -112,6 +122,21 @@ spec fn Report.is_valid_for(self, table: Timetable, id: LegId, event: Event, now
     and @event == event
     and names_the_stop
     and @actual <= @seen_at <= now + 1m
+}
+
+// The report is of the answer's train, of its event or a later one, and was seen no later.
+spec fn sets_aside(
+  table: Timetable,
+  leg: LegId,
+  answer: Report,
+  id: LegId,
+  event: Event,
+  report: Report,
+) -> Bool {
+  leg <= id < table.legs.size
+    and table.legs[id].train == table.legs[leg].train
+    and (id > leg or Int(event) >= Int(answer.event))
+    and report.seen_at <= answer.seen_at
 }
 
 // What's kept for one event, once this report has come.

@@ -45,8 +45,9 @@ pub fn Situation.new(
   now: Moment,
   stale_after: Duration,
 ) -> Situation {
+  proved require book.strands_no_train(table)
   claim result.now == now and result.has_positions_from(table, book, stale_after)
-  claim result.has_progress_from(table, book)
+  claim result.has_progress_from(table, book) and result.has_cancellations_from(table, book)
   claim result.awaits_feeders(table) and result.awaits_departures(table)
   claim result.awaits_exits(table)
   claim result.has_right_waits(table)
@@ -77,11 +78,12 @@ fn Situation.apply_reports(edit self, table: Timetable, book: Logbook) {
 
   claim @has_progress_from(table, book)
   claim every bounds in @bounds { bounds.waits.is_empty() }
+  claim every id in 0..table.legs.size { not @is_cancelled(id) }
 
   for train in 0..table.trains.size {
     invariant @fits(table) and every id, leg in table.legs {
       if leg.train < train {
-        @follows(table, book, id) and @bounds[id].waits.is_empty()
+        @follows(table, book, id) and @bounds[id].waits.is_empty() and not @is_cancelled(id)
       } else {
         @is_blank(table, id)
       }
@@ -94,9 +96,30 @@ fn Situation.apply_reports(edit self, table: Timetable, book: Logbook) {
 }
 
 fn Situation.apply_cancellations(edit self, table: Timetable, book: Logbook) {
-  for train in table.trains {
+  proved require @fits(table) and every id in 0..table.legs.size { not @is_cancelled(id) }
+  claim @fits(table) and @has_cancellations_from(table, book)
+  claim every id, before in old @progress { @is_cancelled(id) or @progress[id] == before }
+
+  for done, train in table.trains {
+    invariant @fits(table) and every id, leg in table.legs {
+      if leg.train < done and is_called_off(table, book, id) {
+        @is_cancelled(id)
+      } else {
+        @progress[id] == (old @progress)[id]
+      }
+    }
+
     cancellation = book.cancellation(train) else continue
-    for id in train.legs {
+    spec before = @progress
+    for index, id in train.legs {
+      invariant @fits(table) and every other in 0..table.legs.size {
+        if other >= cancellation.leg and train.legs[..index].has(other) {
+          @is_cancelled(other)
+        } else {
+          @progress[other] == before[other]
+        }
+      }
+
       if id >= cancellation.leg { @progress[id] = :cancelled(cancellation) }
     }
   }
@@ -268,7 +291,7 @@ fn Situation.follow_train(
     and @positions[train].furthest() == furthest
   claim @fits(table) and every id, leg in table.legs {
     if leg.train == train {
-      @follows(table, book, id) and @bounds[id].waits.is_empty()
+      @follows(table, book, id) and @bounds[id].waits.is_empty() and not @is_cancelled(id)
     } else {
       @progress[id] == (old @progress)[id] and @bounds[id] == (old @bounds)[id]
     }
@@ -278,7 +301,9 @@ fn Situation.follow_train(
   var next: Report? = none
   for index, id in reverse route {
     invariant every done in index..route.size {
-      @follows(table, book, route[done]) and @bounds[route[done]].waits.is_empty()
+      @follows(table, book, route[done])
+        and @bounds[route[done]].waits.is_empty()
+        and not @is_cancelled(route[done])
     }
 
     invariant every other, leg in table.legs {

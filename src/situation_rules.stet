@@ -25,6 +25,25 @@ spec fn Situation.follows(self, table: Timetable, book: Logbook, id: LegId) -> B
     and @is_bounded(table, book, id)
 }
 
+// A leg is cancelled just when a cancellation counts from there or from an earlier stop.
+pub spec fn Situation.has_cancellations_from(self, table: Timetable, book: Logbook) -> Bool {
+  every id in 0..table.legs.size { @is_cancelled(id) == is_called_off(table, book, id) }
+}
+
+spec fn is_called_off(table: Timetable, book: Logbook, id: LegId) -> Bool {
+  id < table.legs.size
+    and book.cancelled_from(table.trains[table.legs[id].train]) is some(first)
+    and first <= id
+}
+
+pub spec fn Situation.is_cancelled(self, id: LegId) -> Bool {
+  id < @progress.size and @progress[id] is :cancelled(_)
+}
+
+pub spec fn Situation.has_left(self, id: LegId) -> Bool {
+  id < @progress.size and @progress[id] is :under_way | :done(_)
+}
+
 spec fn Situation.has_times_of(self, other: Situation) -> Bool {
   @bounds.size == other.bounds.size and every id, bounds in @bounds {
     bounds.earliest == other.bounds[id].earliest
@@ -48,7 +67,7 @@ spec fn is_reported(table: Timetable, book: Logbook, id: LegId, progress: Progre
     }
   } else {
     book.find(id, :arrived) is none
-      and (progress is :ahead) == (book.find(id, :departed) is none)
+      and (progress is :under_way) == (book.find(id, :departed) is not none)
       and every later in 0..table.legs.size {
         if is_later_leg(table, id, later) { book.has_nothing_at(later) }
       }
@@ -114,7 +133,7 @@ spec fn Situation.only_puts_off_arrivals(self, table: Timetable, other: Situatio
 
 // Passengers change to this leg, and its train is trusted not to have left.
 spec fn Situation.is_awaited(self, table: Timetable, id: LegId) -> Bool {
-  @is_ahead(id)
+  not @has_left(id)
     and is_trusted(table, self, id)
     and any interchange in table.interchanges { interchange.leg == id }
 }
@@ -184,7 +203,7 @@ spec fn Situation.is_in_front(
   passage: Passage,
 ) -> Bool {
   @is_queuing(table, section, passage)
-    and (not @is_ahead(front.entry)
+    and (@has_left(front.entry)
       or (@is_queuing(table, section, front) and front.entry < passage.entry))
     and every other in section.passages {
       if other.entry < passage.entry and @is_queuing(table, section, other) {
@@ -193,14 +212,13 @@ spec fn Situation.is_in_front(
     }
 }
 
-// A train queues until it has entered, unless it's taken to have run before our reports began and a
-// later one has entered.
+// A train queues until it has entered, unless it's cancelled, or it's taken to have run before our
+// reports began and a later one has entered.
 spec fn Situation.is_queuing(self, table: Timetable, section: Section, passage: Passage) -> Bool {
   @is_ahead(passage.entry)
     and passage.entry < table.legs.size
-    and not (@ran_unseen(table, table.legs[passage.entry].train) and any other in section.passages {
-      other.entry > passage.entry and not @is_ahead(other.entry)
-    })
+    and not (@ran_unseen(table, table.legs[passage.entry].train)
+      and any other in section.passages { other.entry > passage.entry and @has_left(other.entry) })
 }
 
 pub spec fn Situation.ran_unseen(self, table: Timetable, train: TrainId) -> Bool {
@@ -227,12 +245,13 @@ pub proof fn keeps_track_clear(
   other: Passage,
 ) {
   require situation.has_progress_from(table, book) and situation.has_right_waits(table)
+  require situation.has_cancellations_from(table, book) and book.strands_no_train(table)
   require settles_all(table.legs, situation.bounds, holds, times)
   require table.sections.has(section)
     and section.passages.has(passage)
     and section.passages.has(other)
   require situation.is_queuing(table, section, passage)
-  require not situation.is_ahead(other.entry)
+  require situation.has_left(other.entry)
     or (situation.is_queuing(table, section, other) and other.entry < passage.entry)
   claim times[passage.entry].departure >= times[other.exit].arrival + section.clearance
   claim if situation.is_expected(table, other.exit) {
@@ -255,8 +274,31 @@ pub proof fn keeps_track_clear(
 
   if front != other {
     keeps_track_clear(table, book, situation, holds, times, section, front, other)
+    cancels_whole_passage(table, book, situation, section, front)
     runs_forward(table, book, situation, holds, times, front.entry, front.exit)
   }
+}
+
+pub proof fn cancelled_leg_waits_for_nothing(table: Timetable, situation: Situation, id: LegId) {
+  require situation.has_right_waits(table)
+    and situation.is_cancelled(id)
+    and id < situation.bounds.size
+  claim situation.bounds[id].waits.is_empty()
+
+  if situation.bounds[id].waits.first() is some(wait) { prove not situation.has_wait(id, wait) }
+}
+
+// A train that enters a single track is never cancelled before it has come off.
+pub proof fn cancels_whole_passage(
+  table: Timetable,
+  book: Logbook,
+  situation: Situation,
+  section: Section,
+  passage: Passage,
+) {
+  require situation.has_cancellations_from(table, book) and book.strands_no_train(table)
+  require table.sections.has(section) and section.passages.has(passage)
+  claim situation.is_cancelled(passage.exit) == situation.is_cancelled(passage.entry)
 }
 
 // A train that has yet to start on one leg finishes a later one after that.
@@ -271,6 +313,7 @@ proof fn runs_forward(
 ) {
   require situation.has_progress_from(table, book) and situation.has_right_waits(table)
   require settles_all(table.legs, situation.bounds, holds, times)
+  require situation.has_cancellations_from(table, book) and not situation.is_cancelled(last)
   require situation.is_ahead(first) and (first == last or is_later_leg(table, first, last))
   claim times[last].arrival >= times[first].departure
   decreases last
@@ -292,7 +335,7 @@ proof fn waits_have_no_cycle(table: Timetable, situation: Situation) {
 
   prove every index in 0..table.sections.size {
     every passage in table.sections[index].passages {
-      if not situation.is_ahead(passage.entry) { looks_back(situation.bounds, passage.exit) }
+      if situation.has_left(passage.entry) { looks_back(situation.bounds, passage.exit) }
     }
   } by {
     entered_looks_back(table, situation, index, passage, passage.exit)
@@ -309,7 +352,7 @@ proof fn entered_looks_back(
 ) {
   require situation.fits(table) and situation.has_right_waits(table)
   require index < table.sections.size and table.sections[index].passages.has(passage)
-  require not situation.is_ahead(passage.entry) and passage.has(table.legs, id)
+  require situation.has_left(passage.entry) and passage.has(table.legs, id)
   claim looks_back(situation.bounds, id)
   decreases id
 

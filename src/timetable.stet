@@ -92,6 +92,7 @@ pub type Timetable {
   claim every name, id in @train_ids { id < @trains.size and @trains[id].name == name }
   claim every id, train in @trains { @train_ids.get(train.name) == id }
   claim every index, section in @sections { section.is_complete(index, @legs, @section_of) }
+  claim every section in @sections { section.stops_only_at(@halts, @legs) }
 
 // The timetable contradicts itself.
 pub data Invalid { reason: Text }
@@ -160,6 +161,8 @@ pub fn Timetable.calls_at(self, train: TrainId, station: Str) -> Bool {
 
 // A train that stopped for good at a halt would block the single track, and not free it.
 pub fn Timetable.may_cancel_from(self, id: LegId) -> Bool {
+  claim if result { not @is_inside_passage(id) }
+
   not @halts.has(@legs[id].from) or @previous_leg(id) is none
 }
 
@@ -262,11 +265,13 @@ fn bad_connection(entry: ConnectionEntry, problem: Str) -> Invalid {
 
 // Also returns the section that each leg is on.
 fn sections_of(table: Timetable, entries: [SectionEntry]) -> (List<Section>, List<SectionId?>) {
+  proved require lists_halts(table.halts, entries)
   claim if succeeds {
     (sections, section_of) = result
     sections.size == entries.size
       and section_of.size == table.legs.size
       and (every index, section in sections { section.is_complete(index, table.legs, section_of) })
+      and (every section in sections { section.stops_only_at(table.halts, table.legs) })
       and every id, leg in table.legs {
         every index, entry in entries { entry.carries(leg) == (section_of[id] == index) }
       }
@@ -279,6 +284,7 @@ fn sections_of(table: Timetable, entries: [SectionEntry]) -> (List<Section>, Lis
     invariant sections.size == index and section_of.size == table.legs.size
     invariant every section in section_of { section is not some(done) or done < index }
     invariant every done, section in sections { section.is_complete(done, table.legs, section_of) }
+    invariant every section in sections { section.stops_only_at(table.halts, table.legs) }
     invariant every id, leg in table.legs {
       every done in 0..index { entries[done].carries(leg) == (section_of[id] == done) }
     }
@@ -367,6 +373,8 @@ fn legs_on(legs: [Leg], legs_from: Map<Text, List<LegId>>, entry: SectionEntry) 
 }
 
 fn halts_of(entries: [SectionEntry]) -> Set<Text> {
+  claim lists_halts(result, entries)
+
   var halts = Set<Text>()
   for done, entry in entries {
     invariant every earlier in entries[..done] {
@@ -410,6 +418,12 @@ fn passages_of(table: Timetable, section: SectionEntry, inside: [LegId]) -> List
 
   claim every id in inside {
     any passage in result { passage.has(table.legs, id) }
+  }
+
+  claim every passage in result {
+    every id in passage.entry + 1..table.legs.size {
+      if passage.has(table.legs, id) { not section.has_end(table.legs[id].from) }
+    }
   }
 
   var passages = List<Passage>()

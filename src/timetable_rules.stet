@@ -90,6 +90,33 @@ spec fn SectionEntry.has_halt(self, station: Str) -> Bool {
   any index in 1..@stations.size - 1 { station == @stations[index][..] }
 }
 
+spec fn SectionEntry.has_end(self, station: Str) -> Bool {
+  @stations.size > 0
+    and (station == @stations[0][..] or station == @stations[@stations.size - 1][..])
+}
+
+spec fn lists_halts(halts: Set<Text>, entries: [SectionEntry]) -> Bool {
+  every entry in entries {
+    every index in 1..entry.stations.size - 1 { halts.has(entry.stations[index]) }
+  }
+}
+
+// Once a train has entered, each leg of its passage starts from a halt.
+pub spec fn Section.stops_only_at(self, halts: Set<Text>, legs: [Leg]) -> Bool {
+  every passage in @passages {
+    every id in passage.entry + 1..legs.size {
+      if passage.has(legs, id) { halts.has(legs[id].from) }
+    }
+  }
+}
+
+// The train would have to stop for good on a single track, to be cancelled from this leg.
+pub spec fn Timetable.is_inside_passage(self, id: LegId) -> Bool {
+  any section in @sections {
+    any passage in section.passages { passage.entry < id and passage.has(@legs, id) }
+  }
+}
+
 spec fn lists_departures(legs_from: Map<Text, List<LegId>>, legs: [Leg]) -> Bool {
   (every station, ids in legs_from {
     every id in ids { id < legs.size and legs[id].from == station }
