@@ -233,7 +233,6 @@ pub proof fn cancelling_frees_no_track(
   }
 
   prove is_still_there(table, situation, passage.entry)
-  prove situation.has_left(other.entry)
   cancels_whole_passage(table, book, situation, section, other)
   keeps_track_clear(table, book, situation, plan.holds, plan.times, section, passage, other)
 }

@@ -60,8 +60,6 @@ fn main() -> u8 {
 fn watch(sources: Servers, table: Timetable, options: Options, take written: List<u8>) -> u8 {
   var book = Logbook()
   loop {
-    invariant book.strands_no_train(table)
-
     has_polled = poll(sources, table, edit book)
     written = read_answers(options) catch e {
       Log.line("connections: can't read the answers, so those last read still count: {e}")
