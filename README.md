@@ -14,6 +14,79 @@ CONFIRM, with the delays that would follow and the reports that it relied on. Ti
         R 711: left Olbramovice at 13:44 (report a17, as of 13:46)
         Os 28406: no report yet, so taken to be ready at its first station
 
+## Answering back
+
+With `--answers FILE`, the dispatcher can confirm a position or cancel a train by editing a text file
+while the command runs. Every board reads it afresh, even after a failed poll. Only what it then
+holds counts, so deleting a line undoes it. The command never writes to it.
+
+    # when you learned it; train; event; station; time
+    2027-03-01 09:20; R 711; cancelled; Olbramovice; 09:30
+    2027-03-01 10:00; Os 9; arrived; Tábor; 09:59
+
+- The event is `arrived`, `departed`, `standing` or `cancelled`. For `standing`, the time is since
+  when. For `cancelled`, it's the scheduled departure.
+- Times are Czech, with optional seconds. The last field takes the date that puts it nearest the
+  first, so to cancel a departure that's over 12 hours off, wait until it's nearer.
+- If the train has several such arrivals or departures there, the one scheduled nearest the line's
+  time is meant, or the earlier on a tie.
+- Spaces around fields, blank lines and lines that start with `#` are skipped. Windows line ends are
+  accepted. Line numbers count every line.
+
+### Positions
+
+The first three events are answers. An answer counts as a report seen when you learned it, and goes
+stale like one. The board cites its line:
+
+    Os 9: reached Tábor at 09:59 (line 3, as of 10:00)
+
+It sets aside its train's reports and answers, of that event or a later one, that were seen no later
+than it. So `standing` takes back a false report that the train has left. Of two answers learned
+together, the one further down is later. Reports seen after an answer count as usual.
+
+### Cancellations
+
+`cancelled` means that the train won't leave that station. Of several for one train, only the
+earliest stop's is considered.
+
+- From there on, the train gets no advice, takes no turn on a single track, and has no limit to weigh
+  or delay to show. Before there, it runs as usual.
+- Once it's reported in or standing there, its run is finished. Cancelled from its first station, it
+  needs no confirming.
+- A departure that it no longer feeds still gets advice, which doesn't wait for it or rely on it.
+- The board ends with the cancellations that count, in the timetable's order of trains. `--station`
+  keeps those of trains that call there.
+- Cancelling doesn't change when the timetable runs out.
+
+```
+RELEASE Os 1 at Tábor, to leave at 10:00 (+1 min)
+  R 711 is cancelled from Olbramovice (line 2).
+  Relies on:
+    Os 1: standing at Tábor since 09:50 (report b, as of 10:00)
+
+Cancelled
+  R 711: from Olbramovice (line 2)
+```
+
+While a report or an answer that isn't set aside has the train gone from that stop, the cancellation
+doesn't count, and the train has to be confirmed. So does advice on any single track that it has
+entered since that stop. Delete the line, or answer that the train is standing there.
+
+    Os 9: CONFLICTING, left Slapy at 09:48 (report c, as of 09:58), but cancelled from Slapy (line 1)
+
+### Bad lines
+
+At every board, each bad line is ignored and named on standard error, by number and reason. That
+doesn't change the exit code. A line is bad if it:
+
+- is malformed, or names no such train, or no such arrival or departure
+- was learned over a minute ahead of our clock, or, for an answer, before it happened
+- has a time over 12 hours from the scheduled one, or a time that a clock change skips or repeats
+- cancels from a halt inside a single track, unless that's the train's first station.
+
+If the file can't be read at the start, the command exits with 2. Later, it says so on standard error
+and keeps the lines last read.
+
 ## When a train is overdue
 
 The reports can't say whether a train has come in since it was last seen. So a feeder is taken to
@@ -51,6 +124,10 @@ our reports began.
   limit isn't weighed.
 - With `--every` over a minute, a hold for a feeder that isn't reported in can run out between
   boards, before the next one extends it. So can the wait for a single track to be reported clear.
+- A train that's cancelled from its first station is taken to stand clear of the line, even if that's
+  a halt.
+- A cancellation is believed until a report or an answer has the train gone, even while the train's
+  position is stale.
 
 ## Running it
 
@@ -68,10 +145,12 @@ To use your own servers, set `TIMETABLE_URL` and `REPORTS_URL`, and run `tmp/mai
 | `--every 30s` | How long to wait between polls |
 | `--ahead 1h` | How far ahead to advise |
 | `--stale-after 3m` | A position older than this has to be confirmed |
+| `--answers FILE` | Read the dispatcher's answers and cancellations from this file, for every board |
 
 If a poll fails, it says so and carries on with the reports that it has, until they go stale. It
 exits with 1 if it has no usable timetable or the poll of `--once` fails, with 2 for a wrong option
-or setting, and with 3 when the timetable has run out and no departure is left to advise on.
+or setting or a file of answers that it can't read at the start, and with 3 when the timetable has
+run out and no departure is left to advise on.
 
 ## What the servers send
 
@@ -121,34 +200,50 @@ or setting, and with 3 when the timetable has run out and no departure is left t
 
 ## What's proved, and what's tested
 
-Proved, for any timetable that's accepted and any reports. All of it is about the plan, before it's
-put into words.
+Proved, for any timetable that's accepted and any reports, answers and cancellations. All of it is
+about the plan, before it's put into words. An answer counts as a report here, and a report that's
+set aside doesn't.
 
 **The reports**
 - A report is filed under its own train, stop and event, unless its dates are impossible. Of two for
   one event, the one seen later is kept. Swapping two in a poll, or repeating one, changes nothing.
 - A train's position is its furthest report. It's trusted only if no newer one contradicts it, and
-  it's recent or ends the run. A train with no report is trusted only until it's missed.
+  it's recent or ends the run. A train with no report is trusted only until it's missed, unless
+  it's cancelled from its first station.
 - The list to confirm has exactly the trains that are stale, conflicting or missing, except those
   taken to have run before our reports began.
 - An arrival counts as done just when it, or a later event of that train, was reported, and it's
   given that report's time. That this is the *next* such event is only tested.
 
+**Answers and cancellations**
+- An answer sets aside exactly its train's reports of that event or a later one that were seen no
+  later than it, and stands unless a later report of its event is left. That the file's answers are
+  taken in the order that they were learned is only tested.
+- No line counts that was learned over a minute ahead of our clock, nor an answer that was learned
+  before it happened, nor a cancellation that would end a run inside a single track that the train
+  has entered.
+- A train is cancelled from its earliest cancelled stop on, just when no report has it gone from
+  there. Otherwise it's conflicting. A report that has it in or standing there ends its run.
+- A cancelled departure gets no advice, no wait delays it, and no train queues behind it.
+- No cancellation frees a single track that a report has the train on. A release onto that track
+  comes at least the clearance after that train is forecast to be off it. That it's a request to
+  confirm instead, if that train is in doubt, is only tested.
+
 **The forecast**
 - No forecast, advice or described wait has a train leaving before its scheduled time.
-- A train that hasn't left waits for its own last leg and for the train in front on a single track,
-  and for no other. Each time is the earliest that the schedule, those waits, the reports, the holds
-  and the rules for overdue trains allow.
+- A train that hasn't left, and isn't cancelled, waits for its own last leg and for the train in
+  front on a single track, and for no other. Each time is the earliest that the schedule, those
+  waits, the reports, the holds and the rules for overdue trains allow.
 - No train is forecast to enter a single track before every train that has entered it, or is ahead
   in the queue, has cleared it. One taken to have run before our reports began can lose its turn.
-- Every run between two stations of a single track takes part in the meetings there, and every run
-  to or from a halt is on a single track.
+- Every run between two stations of a single track takes part in the meetings there unless it's
+  cancelled, and every run to or from a halt is on a single track.
 - Trains never wait for each other in a cycle, and working out a forecast always ends.
 
 **The advice**
-- Every departure that's coming up gets advice, which covers all its feeders. One that's reported
-  gone gets none. A train that was never reported isn't dropped while it could still be waiting
-  within its limit.
+- Every departure that's coming up gets advice, which covers exactly the feeders that aren't
+  cancelled. One that's reported gone gets none. A train that was never reported, and isn't
+  cancelled, isn't dropped while it could still be waiting within its limit.
 - Every hold is for a feeder's passengers, and ends when they're ready. Everyone who is said to make
   the train has their full transfer time, in the forecast that includes all the holds.
 - A hold or a release counts transfer time from the past only if a report has the feeder in. If
@@ -168,29 +263,34 @@ put into words.
   Which other trains it relies on is only tested.
 
 The proofs start from the timetable's legs, limits and connections. Reading those from the JSON is
-only tested, and so is where one train's turn on a single track ends, at a passing place and not at
-a halt. A limit is weighed only where the timetable shows a meeting, so not at a junction halt or a
-skipped end. The proofs are about calls that return, so they don't rule out a panic: indexes and
-sums are checked as the program runs.
+only tested, and so is which train, stop and time a line of the file means, and where one train's
+turn on a single track ends, at a passing place and not at a halt. A limit is weighed only where the
+timetable shows a meeting, so not at a junction halt or a skipped end. The proofs are about calls
+that return, so they don't rule out a panic: indexes and sums are checked as the program runs.
 
 Tested on random days, on a line with halts where trains often go out of turn:
 
 - With every position trusted, the holds and the forecast are those of a minute-by-minute model, and
   nothing asks to confirm (10,000 days each with up-to-date reports, old ones, early trains and
-  branch lines).
+  branch lines, and 20,000 with cancellations).
 - With one or several trains stale, missing or conflicting, any hold or release is what their true
-  positions would have led to (10,000 days of each, and as many with branch lines). That leaves out
-  a train in doubt that has run early, and one that was never reported and is so late that it's
-  taken to have run.
+  positions would have led to (10,000 days of each, and as many with branch lines and with
+  cancellations). That leaves out a train in doubt that has run early, and one that was never
+  reported and is so late that it's taken to have run.
+- A train that's cancelled by mistake, after it has left, has to be confirmed, and changes no hold or
+  release that's still given (5,000 days).
 - Whichever reports are lost, a feeder that a hold or a release takes to be in had really arrived,
   and no train is sent off at once onto a single track while a reported train in front, trusted or
-  not, may still be on it (10,000 days each).
+  not, may still be on it (10,000 days each, and as many for the track with cancellations, right or
+  wrong).
 - Repeated, corrected and shuffled reports lead to the same plan (3,000 days).
 - The printed board, read back, has the plan's verdicts, times, delays and reports, both in full and
   for one station (1,500 days).
 
-The wording, the options, polling through failures, and the warning about a skipped end are tested
-by examples.
+What's left of generated reports and answers is compared with a plain model. The wording, the
+options, bad lines, rereading the file, polling through failures, and the warning about a skipped end
+are tested by examples.
 
 A day of 10,000 trains and 150,000 reports, with 200 late connections, takes under 4 s and 120 MB to
-fetch and advise on. Each further late connection adds about 4 ms.
+fetch and advise on. Each further late connection adds about 4 ms. A file of 150,000 answers
+adds about 30 MB, and little time.
