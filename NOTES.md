@@ -1,12 +1,12 @@
 # Notes
 
 ## Open questions
-- A train is cancelled, but reported gone from that stop and already off the next single track. Does
-  advice on that track have to be confirmed? For now it does, as between two conflicting reports,
-  until the dispatcher deletes the line or sets the report aside.
-- A train is reported standing at its first station, which is a halt, and is cancelled from there.
-  Is it on the single track? For now it isn't, like any train that has yet to start from a halt or
-  has finished at one, so other trains are released past it.
+- A wait is allowed to the second, but its whole minute would put a train over its limit, or delay a
+  feeder. Should that hold be given with seconds? For now it is, and ends when its passengers are
+  ready, since rounding up would break rule 3 or 2, and letting them miss the train would break rule 6.
+- The seconds that rounding adds can cost a later departure its connection, which a hold to the
+  second would have kept. Should the earlier hold keep its seconds then? For now it doesn't, since
+  later connections follow from the hold as it's given, and an earlier hold has first call on a limit.
 
 ## Rules that must always hold
 1. No forecast has a train leaving before its scheduled time.
@@ -28,6 +28,8 @@
 12. No cancellation frees a single track that a report or an answer, unless set aside, has the train
     on.
 13. The file of answers is never written to, and only what it held when it was last read counts.
+14. A hold never ends before its passengers are ready.
+15. A hold ends less than a minute after the last of them are ready.
 
 An answer counts as a report in all these rules, and a report that's set aside doesn't.
 
@@ -61,9 +63,13 @@ An answer counts as a report in all these rules, and a report that's set aside d
   if that connection is lost anyway. If it's in doubt whether that departure has gone, the board
   asks to confirm.
 - A release's time allows for every hold, even one weighed after it, and has to be confirmed if
-  that one does. A hold's time is when its passengers are ready, even if the line isn't free then.
-- A hold turns into a release once its time has come. Until the train is reported gone, it's taken
-  to leave no earlier than the time of the board, and is that late for its meetings and connections.
+  that one does. A hold's time is the first whole minute at which its passengers are ready, even if
+  the line isn't free then.
+- A hold that keeps its seconds relies on the trains that its whole minute would have reached, unless
+  that minute is over the held train's own limit. If one is in doubt, the board asks to confirm.
+- A hold turns into a release once its passengers are ready, even if its minute hasn't come. Until
+  the train is reported gone, it's taken to leave no earlier than the time of the board, and is that
+  late for its meetings and connections.
 - Trains take a single track in scheduled order, behind any that have entered it out of turn.
   Moving a meeting to another station is never proposed.
 - A train that runs early is forecast, and shown, as on time, so it keeps a single track up to its
