@@ -517,13 +517,11 @@ fn read_line(line: Str) -> List<Fact> {
 }
 
 // Times and delays are shown to the second, and never as less than they are.
-fn clock(moment: Moment) -> Fact {
-  :clock(days.moment(0) + whole_seconds(moment - days.moment(0)))
-}
+fn clock(moment: Moment) -> Fact { :clock(at("10:00") + whole_seconds(moment - at("10:00"))) }
 
 // An early train counts as on time.
-fn delay(moment: Moment, due: Int) -> Fact {
-  :span(whole_seconds(max(moment - days.moment(due), 0s)))
+fn Expected.delay(self, moment: Moment, due: Int) -> Fact {
+  :span(whole_seconds(max(moment - @railway.moment(due), 0s)))
 }
 
 fn whole_seconds(length: Duration) -> Duration { 1s * length.ms().ceil_div(1000) }
@@ -541,7 +539,7 @@ fn Expected.add_board(edit self, plan: Plan, station: Int?) {
 fn Expected.add_advice(edit self, one: Advice) {
   hop = @railway.hops[one.leg]
   departure: List<Fact> = [:train("T{hop.train}"), :station("S{hop.from}")]
-  leaving: List<Fact> = [clock(one.departure), delay(one.departure, hop.departs)]
+  leaving: List<Fact> = [clock(one.departure), @delay(one.departure, hop.departs)]
   doubted = one.relies_on.filter(train => @situation.positions[train].needs_confirming())
   @lines.push(match one.verdict {
     :hold => [Fact.key("HOLD")] + departure + leaving
@@ -549,7 +547,7 @@ fn Expected.add_advice(edit self, one: Advice) {
     :confirm => [Fact.key("CONFIRM")]
       + doubted.map(train => Fact.train("T{train}"))
       + departure
-      + [clock(days.moment(hop.departs))]
+      + [clock(@railway.moment(hop.departs))]
   })
 
   for transfer in one.transfers {
@@ -568,7 +566,7 @@ fn Expected.add_advice(edit self, one: Advice) {
 fn Expected.arrival(self, transfer: Transfer) -> List<Fact> {
   feeder = @railway.hops[transfer.connection.feeder]
   name = Fact.train("T{feeder.train}")
-  (time, late) = (clock(transfer.arrival), delay(transfer.arrival, feeder.arrives))
+  (time, late) = (clock(transfer.arrival), @delay(transfer.arrival, feeder.arrives))
   match @situation.progress[transfer.connection.feeder] {
     :done(report) => [name, :key("arrived"), time, late, :cites(report.id)]
     :ahead | :under_way => [name, :key("arrives"), time, late]
@@ -581,7 +579,7 @@ fn Expected.outcome(self, hop: Hop, transfer: Transfer) -> List<Fact> {
   match transfer.outcome {
     :needs_no_wait => [:key("No")]
     :can_wait => [:key("Wait")]
-    :over_own_limit => [:key("Don't"), delay(transfer.ready, hop.departs), limit]
+    :over_own_limit => [:key("Don't"), @delay(transfer.ready, hop.departs), limit]
     :over_limit => [:key("Don't")]
     :delays_a_feeder => [:key("Don't"), :key("delay")]
   }
@@ -593,9 +591,9 @@ fn Expected.add_spread(edit self, delays: [Delay]) {
     var line: List<Fact> = [:train("T{train}"), :span(1m * limit)], end = List<Fact>()
     for one in delays.filter(one => @railway.hops[one.leg].train == train) {
       hop = @railway.hops[one.leg]
-      line.append([:station("S{hop.from}"), delay(one.times.departure, hop.departs)])
-      if one.times.departure > days.moment(hop.departs + limit) { line.push(:key("OVER")) }
-      end = [:key("reaches"), :station("S{hop.to}"), delay(one.times.arrival, hop.arrives)]
+      line.append([:station("S{hop.from}"), @delay(one.times.departure, hop.departs)])
+      if one.times.departure > @railway.moment(hop.departs + limit) { line.push(:key("OVER")) }
+      end = [:key("reaches"), :station("S{hop.to}"), @delay(one.times.arrival, hop.arrives)]
     }
 
     @lines.push(line + end)
@@ -652,7 +650,7 @@ test "a board gives the plan's verdicts, times and reports, for every station an
     // Some trains that aren't due yet have no report, and events fall between whole seconds.
     reports = sent
       .filter(
-        report => report.scheduled <= days.moment(day.now)
+        report => report.scheduled <= day.moment(day.now)
           or report.event is not :standing
           or doubts.size > 1
       )

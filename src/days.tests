@@ -11,7 +11,7 @@ import ./timetable {
 
 // ## A random railway
 // Stations 0 to 5 are in a line, and any others are each at the end of a branch. All times are in
-// minutes, and a single track takes at most one to clear.
+// ticks, and a single track takes at most one to clear.
 const last_station = 5
 
 // A train's run from one station to the next. `index` counts along that train's route.
@@ -31,7 +31,13 @@ pub data Change { from: Size, to: Size, transfer: Int }  // between hops
 // A single track. The stations between its ends are halts.
 pub data Track { stations: List<Int>, clearance: Int }
 
-pub data Railway { hops: List<Hop>, limits: List<Int>, tracks: List<Track>, changes: List<Change> }
+pub data Railway {
+  hops: List<Hop>,
+  limits: List<Int>,
+  tracks: List<Track>,
+  changes: List<Change>,
+  tick: Duration = 1m,  // a minute is a whole number of these
+}
 
 pub fn Railway.is_halt(self, station: Int) -> Bool {
   @tracks.any(track => track.stations[1..track.stations.size - 1].has(station))
@@ -155,7 +161,9 @@ fn random_railway(edit rng: random.Rng, has_branches: Bool) -> Railway {
   railway
 }
 
-pub fn moment(minute: Int) -> Moment { at("10:00") + 1m * minute }
+pub fn Railway.moment(self, ticks: Int) -> Moment { at("10:00") + @tick * ticks }
+
+fn Railway.seconds(self, ticks: Int) -> u32 { u32((@tick * ticks).seconds()) }
 
 pub fn Railway.document(self) -> Document {
   var trains = List<TrainEntry>()
@@ -163,28 +171,28 @@ pub fn Railway.document(self) -> Document {
     var stops = List<StopEntry>(), arrived = 0
     for hop in @hops.filter(hop => hop.train == train) {
       if hop.index == 0 { stops.push(StopEntry { station: "S{hop.from}" }) }
-      stops[hop.index].departure = moment(hop.departs)
+      stops[hop.index].departure = @moment(hop.departs)
       if hop.index > 0 {
-        stops[hop.index].spare_standing_seconds = u32((hop.departs - arrived - hop.stop) * 60)
+        stops[hop.index].spare_standing_seconds = @seconds(hop.departs - arrived - hop.stop)
       }
 
       stops.push(StopEntry {
         station: "S{hop.to}",
-        arrival: moment(hop.arrives),
-        spare_running_seconds: u32(hop.spare * 60),
+        arrival: @moment(hop.arrives),
+        spare_running_seconds: @seconds(hop.spare),
       })
 
       arrived = hop.arrives
     }
 
-    trains.push(TrainEntry { name: "T{train}", waiting_limit_seconds: u32(limit * 60), stops })
+    trains.push(TrainEntry { name: "T{train}", waiting_limit_seconds: @seconds(limit), stops })
   }
 
   connections = @changes.map(change => ConnectionEntry {
     station: "S{@hops[change.to].from}",
     from: "T{@hops[change.from].train}",
     to: "T{@hops[change.to].train}",
-    transfer_seconds: u32(change.transfer * 60),
+    transfer_seconds: @seconds(change.transfer),
   })
 
   // The timetable can't name a station that no train calls at.
@@ -195,14 +203,14 @@ pub fn Railway.document(self) -> Document {
       if @hops.any(hop => hop.from == station or hop.to == station) { stations.push("S{station}") }
     }
 
-    single_track.push(SectionEntry { stations, clearance_seconds: u32(track.clearance * 60) })
+    single_track.push(SectionEntry { stations, clearance_seconds: @seconds(track.clearance) })
   }
 
   Document { trains, connections, single_track }
 }
 
 // ## A day on it
-// Each train has run a fixed number of minutes late so far, with no regard for the others. So
+// Each train has run a fixed number of ticks late so far, with no regard for the others. So
 // trains often take a single track out of turn.
 
 pub data Day {
@@ -212,6 +220,8 @@ pub data Day {
   last_seen: List<Int>,  // for each train, or `unseen`
   cancelled_from: List<Hop> = [],
 }
+
+pub fn Day.moment(self, ticks: Int) -> Moment { @railway.moment(ticks) }
 
 pub fn Day.is_cancelled(self, hop: Hop) -> Bool {
   @cancelled_from.any(first => first.train == hop.train and first.index <= hop.index)
@@ -230,7 +240,7 @@ pub fn Day.cancel_some(edit self, edit rng: random.Rng) {
   rng.shuffle(edit @cancelled_from)
 }
 
-// Reports begin at minute 0.
+// Reports begin at tick 0.
 pub const unseen = -1
 
 pub fn random_day(edit rng: random.Rng) -> Day {
@@ -240,7 +250,7 @@ pub fn random_day(edit rng: random.Rng) -> Day {
     late.push(if rng.below(2) == 0 { 0 } else { rng.below(30) })
   }
 
-  // Few minutes catch a train on its way to a late connection at a halt, so those are sought out.
+  // Few ticks catch a train on its way to a late connection at a halt, so those are sought out.
   var now = 25 + rng.below(30)
   at_halts = railway.changes.filter(change => railway.is_halt(railway.hops[change.to].from))
   if rng.below(2) == 0 and rng.choice(at_halts) is some(change) {
@@ -333,9 +343,9 @@ fn Day.reports_of(self, train: Int, seen: Int) -> List<Report> {
         train: "T{train}",
         station: "S{station}",
         event,
-        scheduled: moment(scheduled),
-        actual: moment(actual),
-        seen_at: moment(seen),
+        scheduled: @moment(scheduled),
+        actual: @moment(actual),
+        seen_at: @moment(seen),
       })
     }
   }
@@ -388,8 +398,8 @@ fn Day.doubtful_reports(self, train: Int, doubt: Doubt, edit rng: random.Rng) ->
     }
     :missing => {
       (start, end) = (whole_run[0].scheduled, whole_run[whole_run.size - 1].scheduled)
-      limit = 1m * @railway.limits[train]
-      if whole_run.size > 1 and start + 3m < moment(@now) <= end + limit {
+      limit = @railway.tick * @railway.limits[train]
+      if whole_run.size > 1 and start + @railway.tick * 3 < @moment(@now) <= end + limit {
         List<Report>()
       } else {
         none
@@ -397,11 +407,11 @@ fn Day.doubtful_reports(self, train: Int, doubt: Doubt, edit rng: random.Rng) ->
     }
     :put_back => {
       behind = try rng.choice(known[..known.size - 1])
-      known + [Report { ..behind, id: "back", seen_at: moment(seen) + 30s }]
+      known + [Report { ..behind, id: "back", seen_at: @moment(seen) + @railway.tick / 2 }]
     }
     :put_ahead => {
       ahead = try rng.choice(whole_run[known.size..])
-      when = moment(seen - 1 - rng.below(3))
+      when = @moment(seen - 1 - rng.below(3))
       known + [Report { ..ahead, id: "ahead", actual: when, seen_at: when }]
     }
   }
@@ -414,23 +424,26 @@ pub data Advised { table: Timetable, situation: Situation, plan: Plan }
 fn Day.file_of_answers(self) -> Text {
   @cancelled_from
     .map(hop => {
-      (learned, due) =
-        (czech_zone().format("%F %R", moment(@now)), czech_zone().format("%R", moment(hop.departs)))
+      (learned, due) = (
+        czech_zone().format("%F %T", @moment(@now)),
+        czech_zone().format("%T", @moment(hop.departs)),
+      )
       "{learned}; T{hop.train}; cancelled; S{hop.from}; {due}\n"
     })
     .join("")
 }
 
-pub fn Day.advise(self, reports: [Report], stale_after: Duration = 3m) -> Advised {
+// A position goes stale after three ticks, unless `stale_after` is given.
+pub fn Day.advise(self, reports: [Report], stale_after: Duration? = none) -> Advised {
   table = Timetable(@railway.document())
   var book = Logbook()
-  for report in reports { book.record(table, report, moment(@now)) }
-  expect answers.apply(edit book, table, @file_of_answers(), moment(@now)) == []
-  situation = Situation(table, book, moment(@now), stale_after)
+  for report in reports { book.record(table, report, @moment(@now)) }
+  expect answers.apply(edit book, table, @file_of_answers(), @moment(@now)) == []
+  situation = Situation(table, book, @moment(@now), stale_after else (@railway.tick * 3))
   plan = Plan(table, situation, 24h)
   Advised { table, situation, plan }
 }
 
-pub fn Day.plan(self, reports: [Report], stale_after: Duration = 3m) -> Plan {
+pub fn Day.plan(self, reports: [Report], stale_after: Duration? = none) -> Plan {
   @advise(reports, stale_after).plan
 }

@@ -1,9 +1,9 @@
-// Compares the advice with a slow model, which plays out a small railway a minute at a time. The
-// model shares no code with the program.
+// Compares the advice with a slow model, which plays out a small railway a tick at a time. The
+// model shares no code with the program. A tick is a minute, or 20 s on days that need seconds.
 import random
 import ./advice { Outcome }
 import ./days {
-  Advised, Day, Doubt, Hop, moment, muddled, random_day, random_day_with_branches,
+  Advised, Day, Doubt, Hop, muddled, random_day, random_day_with_branches,
   random_day_with_early_trains, random_day_with_old_reports,
 }
 import ./reports { Report }
@@ -28,20 +28,20 @@ fn Day.play(self, holds: Map<Int, Int>) -> List<(Int, Int)> {
     }
   }
 
-  var minute = 0
+  var tick = 0
   while runs.any(run => run is none) {
     for id, hop in hops {
       if runs[id] is none
-          and minute >= hop.departs
-          and minute >= @last_seen[hop.train]
-          and (minute >= @now or not @railway.changes.any(change => change.to == id))
-          and minute >= (holds.get(id) else 0)
-          and @may_go(id, minute, runs) {
-        runs[id] = (minute, @unreported_arrival(id, minute))
+          and tick >= hop.departs
+          and tick >= @last_seen[hop.train]
+          and (tick >= @now or not @railway.changes.any(change => change.to == id))
+          and tick >= (holds.get(id) else 0)
+          and @may_go(id, tick, runs) {
+        runs[id] = (tick, @unreported_arrival(id, tick))
       }
     }
 
-    minute += 1
+    tick += 1
   }
 
   runs.filter_map(run => run)
@@ -60,17 +60,19 @@ fn Day.unreported_arrival(self, id: Size, left: Int) -> Int {
 // least.
 fn Day.end_of_gap(self, hop: Hop, arrives: Int, gap: Int) -> Int {
   is_reported = hop.arrives + @late[hop.train] <= @last_seen[hop.train]
-  if is_reported { arrives + gap } else { max(arrives + gap, @now + 1) }
+  if is_reported { arrives + gap } else { max(arrives + gap, @now + @ticks_in_a_minute()) }
 }
 
+fn Day.ticks_in_a_minute(self) -> Int { 60 / @railway.tick.seconds() }
+
 // A train that has entered a single track has it until its last hop there is over, halts and all.
-fn Day.may_go(self, id: Size, minute: Int, runs: [(Int, Int)?]) -> Bool {
+fn Day.may_go(self, id: Size, tick: Int, runs: [(Int, Int)?]) -> Bool {
   hops = @railway.hops
   hop = hops[id]
   if hops.find_where(other => other.train == hop.train and other.index == hop.index - 1)
       is some(previous) {
     (_, arrives) = runs[previous] else return false
-    if minute < arrives + hop.stop { return false }
+    if tick < arrives + hop.stop { return false }
     if @railway.is_halt(hop.from) { return true }
   }
 
@@ -83,7 +85,7 @@ fn Day.may_go(self, id: Size, minute: Int, runs: [(Int, Int)?]) -> Bool {
 
     if runs[other_id] is some((_, arrives)) {
       has_entered.add(other.train)
-      if minute < @end_of_gap(other, arrives, track.clearance) { return false }
+      if tick < @end_of_gap(other, arrives, track.clearance) { return false }
     } else if has_entered.has(other.train) or other.departs < hop.departs {
       return false
     }
@@ -139,7 +141,7 @@ type Kind =
 
 test "while every position is trusted, the holds and the forecast are the model's" {
   set_time_limit(120s)
-  kind = each(Kind.all)
+  (kind, tick) = (each(Kind.all), each(1m, 20s))
   var hold_count = 0, halt_count = 0, outcomes = Map<Outcome, Int>()
   for seed in 0..10_000 {
     var rng = random.new(u64(seed))
@@ -150,17 +152,19 @@ test "while every position is trusted, the holds and the forecast are the model'
       :branches | :cancellations_on_branches => random_day_with_branches(edit rng)
     }
 
+    day.railway.tick = tick
     if kind is :cancellations | :cancellations_on_branches { day.cancel_some(edit rng) }
 
-    plan = day.plan(day.reports(), stale_after: if kind is :old_reports { 24h } else { 3m })
+    plan = day.plan(day.reports(), stale_after: if kind is :old_reports { 24h } else { tick * 3 })
     holds = day.holds()
     expect plan.advice.filter(one => one.verdict is :hold).map(one => (Int(one.leg), one.departure))
-      == holds.map((id, until) => (id, moment(until)))
+      == holds.map((id, until) => (id, day.moment(until)))
     played = day.play(holds)
     expect plan.times.size == played.size
     for id, (leaves, arrives) in played {
       if day.is_cancelled(day.railway.hops[id]) { continue }
-      expect (plan.times[id].departure, plan.times[id].arrival) == (moment(leaves), moment(arrives))
+      expect (plan.times[id].departure, plan.times[id].arrival)
+        == (day.moment(leaves), day.moment(arrives))
     }
 
     for id, hop in day.railway.hops {
@@ -188,11 +192,12 @@ test "while every position is trusted, the holds and the forecast are the model'
 
 test "advice that's given despite a stale train is what its true position would have led to" {
   set_time_limit(120s)
-  others_are_older = each(false, true)
+  (others_are_older, tick) = (each(false, true), each(1m, 20s))
   var given_count = 0
   for seed in 0..10_000 {
     var rng = random.new(u64(seed))
     var day = random_day(edit rng)
+    day.railway.tick = tick
     if others_are_older {
       for edit seen in day.last_seen { seen -= rng.below(4) }
     }
@@ -214,10 +219,12 @@ test "advice that's given despite a stale train is what its true position would 
 test "with several trains stale, missing or in conflict, any advice is what the truth would lead to" {
   set_time_limit(120s)
   (has_branches, has_cancellations) = each((false, false), (true, false), (true, true))
+  tick = each(1m, 20s)
   var given_despite = Map<Doubt, Int>(), hold_count = 0
   for seed in 0..10_000 {
     var rng = random.new(u64(seed))
     var day = if has_branches { random_day_with_branches(edit rng) } else { random_day(edit rng) }
+    day.railway.tick = tick
     for edit seen in day.last_seen { seen -= rng.below(4) }
     if has_cancellations { day.cancel_some(edit rng) }
 
@@ -285,10 +292,13 @@ test "whichever reports are old or lost, advice takes a feeder to be in only if 
     plan = day.plan(day.reports_with_losses(edit rng), stale_after: 1m * (1 + rng.below(30)))
     for one in plan.advice.filter(one => one.verdict is not :confirm) {
       for transfer in one.transfers {
-        if transfer.arrival >= moment(day.now) and transfer.ready > moment(day.now) { continue }
+        if transfer.arrival >= day.moment(day.now) and transfer.ready > day.moment(day.now) {
+          continue
+        }
+
         hop = day.railway.hops[transfer.connection.feeder]
         came_in = hop.arrives + day.late[hop.train]
-        expect came_in <= day.last_seen[hop.train] and moment(came_in) <= transfer.arrival
+        expect came_in <= day.last_seen[hop.train] and day.moment(came_in) <= transfer.arrival
         past_count += 1
       }
     }
@@ -305,11 +315,11 @@ fn Day.may_be_taken(self, hop: Hop, reports: [Report]) -> Bool {
     if other.train == hop.train or @railway.track_of(other) != track { return false }
     own = reports.filter(report => report.train == "T{other.train}")
     has_entered = own.any(report => match report.event {
-      :departed => report.scheduled >= moment(other.departs)
-      :standing | :arrived => report.scheduled > moment(other.departs)
+      :departed => report.scheduled >= @moment(other.departs)
+      :standing | :arrived => report.scheduled > @moment(other.departs)
     })
 
-    is_in = own.any(report => report.scheduled >= moment(other.arrives))
+    is_in = own.any(report => report.scheduled >= @moment(other.arrives))
     is_due_first = other.departs < hop.departs and not @is_cancelled(other)
     not own.is_empty() and (has_entered or is_due_first) and not is_in
   })
@@ -329,7 +339,7 @@ test "whichever reports are old or lost, no train is sent off at once onto a tra
     plan = day.plan(reports, stale_after: 1m * (1 + rng.below(30)))
     for one in plan.advice.filter(one => one.verdict is :release) {
       if day.may_be_taken(day.railway.hops[one.leg], reports) {
-        expect one.departure > moment(day.now)
+        expect one.departure > day.moment(day.now)
         waiting_count += 1
       }
     }
