@@ -25,8 +25,12 @@ pub data Transfer {
   connection: Connection,
   arrival: Moment,
   ready: Moment,
+  until: Moment,  // `ready`, rounded up to a whole minute if that wait is needed and allowed
   outcome: Outcome,
   delays: List<Delay>,  // empty if no wait is needed, or if it's over the train's own limit
+
+  // If the train can wait only to the second, the delays that ruled out the whole minute.
+  delays_if_rounded: List<Delay> = [],
 }
 
 pub type Verdict = hold | release | confirm
@@ -260,17 +264,48 @@ fn Plan.weigh(
     trial.is_for(result.0, @times) and @allows(table, situation, interchange, trial)
   }
 
-  leg = interchange.leg
   arrival = @times[connection.feeder].arrival
   ready = situation.wait_for(table, connection.feeder, connection.transfer).end(@times)
-  transfer = Transfer { connection, arrival, ready, outcome: :needs_no_wait, delays: [] }
-  if ready <= @next_departure(situation, leg) { return (transfer, none) }
-  if is_over_limit(table, leg, ready) {
+  transfer = Transfer {
+    connection,
+    arrival,
+    ready,
+    until: ready,
+    outcome: :needs_no_wait,
+    delays: [],
+  }
+
+  if ready <= @next_departure(situation, interchange.leg) { return (transfer, none) }
+
+  minute = ready.round_up(1m)
+  (rounded, rounded_trial) =
+    @try_wait(table, situation, interchange, Transfer { ..transfer, until: minute })
+  if rounded_trial is not none or minute == ready { return (rounded, rounded_trial) }
+
+  // Rounding never costs these passengers their train, so the wait is weighed to the second too.
+  (exact, exact_trial) = @try_wait(table, situation, interchange, transfer)
+  if exact_trial is none { return (exact, none) }
+  (Transfer { ..exact, delays_if_rounded: rounded.delays }, exact_trial)
+}
+
+// Fills in the outcome and the delays of waiting until the transfer's `until`. Also returns that
+// hold, if it's allowed.
+fn Plan.try_wait(
+  self,
+  table: Timetable,
+  situation: Situation,
+  interchange: Interchange,
+  transfer: Transfer,
+) -> (Transfer, Trial?) {
+  proved require is_forecast(table, situation, @holds, @times)
+
+  (leg, until) = (interchange.leg, transfer.until)
+  if is_over_limit(table, leg, until) {
     return (Transfer { ..transfer, outcome: :over_own_limit }, none)
   }
 
   var holds = @holds
-  holds[leg] = ready
+  holds[leg] = until
   times = forecast(table.legs, situation.bounds, holds)
   proof holds_only_delay(table.legs, situation.bounds, @holds, @times, holds, times)
   delays = delays_between(@times, times)
@@ -283,9 +318,12 @@ fn Plan.weigh(
     :can_wait
   }
 
-  trial: Trial? = if outcome is :can_wait { Trial { until: ready, holds, times } } else { none }
+  trial: Trial? = if outcome is :can_wait { Trial { until, holds, times } } else { none }
   (Transfer { ..transfer, outcome, delays }, trial)
 }
+
+// The delays of each wait that the outcome depends on.
+fn Transfer.weighed_delays(self) -> List<Delay> { @delays + @delays_if_rounded }
 
 pub fn is_over_limit(table: Timetable, id: LegId, departure: Moment) -> Bool {
   leg = table.legs[id]
@@ -342,7 +380,9 @@ fn Plan.trains_relied_on(
   rivals = legs.flat_map(id => situation.rivals_of(table, id))
   inherited =
     @advice.filter(earlier => at_stake.has(earlier.leg)).flat_map(earlier => earlier.relies_on)
-  fed = transfers.flat_map(transfer => trains_fed_late(table, situation, leg, transfer.delays))
+  fed = transfers.flat_map(
+    transfer => trains_fed_late(table, situation, leg, transfer.weighed_delays())
+  )
   relied_on = Set.of(trains + rivals + inherited + fed).keys()
 
   // Dropping the repeats loses no train.
@@ -385,7 +425,7 @@ fn legs_at_stake(
   }
 
   feeders = transfers.map(transfer => transfer.connection.feeder)
-  delays = transfers.flat_map(transfer => transfer.delays)
+  delays = transfers.flat_map(transfer => transfer.weighed_delays())
   [leg] + feeders + delays.map(delay => delay.leg) + legs_within_reach(table, situation, delays)
 }
 

@@ -228,6 +228,33 @@ test "a train matters if a wait is refused for its feeder's sake, or would be if
   }
 }
 
+test "a hold keeps its seconds if its whole minute would delay a feeder of an earlier departure" {
+  trains = [
+    train("Os 1", 60, "C 09:00, A 09:59-10:00, B 10:10"),
+    train("Os 2", 60, "B 10:12, H 10:17, A 10:22"),
+    train("Os 3", 0, "B 10:13, Z 10:35"),
+    train("Os 4", 0, "D 10:00, H 10:15"),
+  ]
+  changes: List<ConnectionEntry> = [change("Os 1", "Os 3", "B", 2), change("Os 4", "Os 2", "H", 2)]
+  document = network(trains, ["A H B", "H D"], changes)
+
+  // Os 1 can't leave A before 10:26:30 anyway, so Os 2 may stay at H until 10:20:30.
+  texts: List<Str> = [
+    "Os 1, departed C 09:26:30 10:15",
+    "Os 2, departed B 10:12 10:15",
+    "Os 4, departed D 10:03:20 10:15",
+  ]
+
+  for (own, verdict, departure) in [
+    ("Os 3, standing B 10:05 10:15", Verdict.hold, "10:20:20"),
+    ("Os 3, departed B 10:13", :hold, "10:21"),
+    ("Os 3, standing B 10:05 10:08", :confirm, "10:17"),
+  ] {
+    advice = advice_at("10:15", document, texts + [own]).last() else panic("Os 2 gets advice")
+    expect (advice.verdict, advice.departure) == (verdict, at(departure))
+  }
+}
+
 test "a train that one report has past a single track matters, while a newer one has it short of the end" {
   trains = junction().trains + [train("Os 7", 5, "V 08:40, J 08:58-09:00, X 09:25, W 10:30")]
   document = network(trains, ["X J"], junction().connections)

@@ -3,7 +3,7 @@ import ./answers
 import ./days { Advised, Hop, Railway, random_day }
 import ./reports { Logbook }
 import ./samples { at, change, junction, logbook, network, short_run, slapy, train }
-import ./timetable { Document }
+import ./timetable { Document, SectionEntry }
 
 fn board_at(
   now: Str,
@@ -83,8 +83,10 @@ test "a station's board leaves out other stations' departures and trains" {
 }
 
 test "a fraction of a second is rounded up" {
-  expect board_at("09:32", junction(), ["R 1, departed X 09:31:00.001"]).lines()[2]
-    == "HOLD Os 2 at J until 10:00:01 (+1 s)"
+  expect board_at("09:32", junction(), ["R 1, departed X 09:31:00.001"]).lines()[2..4] == [
+    "HOLD Os 2 at J until 10:01 (+1 min)",
+    "  R 1 arrives at 09:56:01 (+1 min 1 s), and its passengers need until 10:00:01. Wait for them:",
+  ]
 }
 
 // ## A feeder that's overdue
@@ -474,6 +476,158 @@ test "a cancellation further on doesn't settle a conflict over a single track" {
   texts: [Str] = [report_a, report_b, further, "c: Os 9, departed Slapy 09:48 09:59"]
   expect answered(document, texts, ["2027-03-01 09:45; Os 9; cancelled; Tábor; 09:57"]).lines()[2]
     == confirm_os_9
+}
+
+// ## Holds in whole minutes
+
+fn branch_line() -> Document {
+  network(cross_platform().trains, [], [change("R 711", "Os 1", "Tábor", 4)])
+}
+
+// The board's lines at 10:00, from its first advice on.
+fn when_express_left(
+  time: Str,
+  document: Document = branch_line(),
+  others: [Str] = [],
+) -> List<Text> {
+  express = "e: R 711, departed Olbramovice {time} 10:00"
+  answered(document, [report_b, express[..]] + others, []).lines()[2..].map(line => "{line}")
+}
+
+const rounded_hold: List<Text> = [
+  "HOLD Os 1 at Tábor until 10:06 (+7 min)",
+  "  R 711 arrives at 10:01:20 (+7 min 20 s), and its passengers need until 10:05:20. Wait for them:",
+  "    Os 1 (limit 10 min): Tábor +7 min, reaches Slapy +7 min",
+]
+
+test "a hold ends on the first whole minute at which its passengers are ready" {
+  expect when_express_left("09:37:20")[..3] == rounded_hold
+  expect when_express_left("09:37:00")[0] == "HOLD Os 1 at Tábor until 10:05 (+6 min)"
+  expect when_express_left("09:37:01")[0] == "HOLD Os 1 at Tábor until 10:06 (+7 min)"
+}
+
+fn on_the_half_minute() -> Document {
+  var document = branch_line()
+  document.trains[1] = train("Os 1", 10, "Tábor 09:59:30, Slapy 10:08:30")
+  document
+}
+
+test "it's the clock time that's rounded, and not the delay" {
+  expect when_express_left("09:37:20", on_the_half_minute())[0]
+    == "HOLD Os 1 at Tábor until 10:06 (+6 min 30 s)"
+}
+
+fn with_os_3(limit: u32) -> Document {
+  var document = branch_line()
+  document.trains.push(train("Os 3", limit, "Slapy 10:12, Libějice 10:20"))
+  document.connections.push(change("Os 1", "Os 3", "Slapy", 0))
+  document.connections[1].transfer_seconds = 210
+  document
+}
+
+test "later connections follow from the hold as it's given" {
+  lines = when_express_left("09:37:20", with_os_3(limit: 10))
+  expect lines[..3] == rounded_hold
+  expect lines[7..9] == [
+    "HOLD Os 3 at Slapy until 10:19 (+7 min)",
+    "  Os 1 arrives at 10:15 (+7 min), and its passengers need until 10:18:30. Wait for them:",
+  ]
+
+  // They do even where a hold to the second would have left this one within its limit.
+  tight = when_express_left("09:37:20", with_os_3(limit: 6))
+  expect tight[..3] == rounded_hold
+  expect tight[8].ends_with("Don't wait: +6 min 30 s is over the limit of 6 min.")
+}
+
+fn with_os_2(limit: u32) -> Document {
+  var document = branch_line()
+  document.trains.push(train("Os 2", limit, "Slapy 10:12, Tábor 10:21"))
+  document.single_track.push(SectionEntry { stations: ["Tábor", "Slapy"], clearance_seconds: 90 })
+  document
+}
+
+test "so do meetings, and the other train's delay keeps its seconds" {
+  lines = when_express_left("09:37:20", with_os_2(limit: 10))
+  expect lines[..3] == rounded_hold
+  expect lines[3] == "    Os 2 (limit 10 min): Slapy +4 min 30 s, reaches Tábor +4 min 30 s"
+}
+
+fn with_os_7(take document: Document) -> Document {
+  document.trains.push(train("Os 7", 5, "Planá 09:45, Tábor 09:53"))
+  document.connections.push(change("Os 7", "Os 1", "Tábor", 4))
+  document
+}
+
+const report_f = "f: Os 7, arrived Tábor 09:58:10 09:59"
+
+test "each feeder's delays are those of its own whole minute, and the hold ends at the latest" {
+  lines = when_express_left("09:37:20", with_os_7(branch_line()), [report_f])
+  expect lines[..3] == rounded_hold
+  expect lines[3].ends_with("need until 10:02:10. Wait for them:")
+  expect lines[4] == "    Os 1 (limit 10 min): Tábor +4 min, reaches Slapy +4 min"
+}
+
+test "once the passengers are ready the hold turns into a release, even before its minute" {
+  texts = ["Os 1, standing Tábor 09:50 10:05", "R 711, arrived Tábor 10:01:20 10:02"]
+  expect board_at("10:05:00", branch_line(), texts).lines()[2] == rounded_hold[0]
+  released = board_at("10:05:30", branch_line(), texts).lines()
+  expect released[2] == "RELEASE Os 1 at Tábor, to leave at 10:05:30 (+6 min 30 s)"
+  expect released[3].ends_with("No wait is needed.")
+}
+
+test "a wait that's too long even to the second is refused with its exact figures" {
+  own = when_express_left("09:43:20")
+  expect own[0] == "RELEASE Os 1 at Tábor, to leave at 10:00 (+1 min)"
+  expect own[1].ends_with(
+    "its passengers need until 10:11:20. Don't wait: +12 min 20 s is over the limit of 10 min."
+  )
+
+  other = when_express_left("09:37:20", with_os_2(limit: 3))
+  expect other[0] == own[0]
+  expect other[2..4] == [
+    "    Os 1 (limit 10 min): Tábor +6 min 20 s, reaches Slapy +6 min 20 s",
+    "    Os 2 (limit 3 min): Slapy +3 min 50 s (OVER), reaches Tábor +3 min 50 s",
+  ]
+
+  // The whole minute would be over the train's own limit, but that isn't the reason that's given.
+  var document = with_os_2(limit: 3)
+  document.trains[1].waiting_limit_seconds = 400
+  expect when_express_left("09:37:20", document)[1] == other[1]
+}
+
+test "a hold keeps its seconds if its whole minute would be over the train's own limit" {
+  for (left, headline) in [
+    ("09:40:50", "HOLD Os 1 at Tábor until 10:09 (+9 min 30 s)"),
+    ("09:41:10", "HOLD Os 1 at Tábor until 10:09:10 (+9 min 40 s)"),
+    ("09:41:10.001", "HOLD Os 1 at Tábor until 10:09:11 (+9 min 41 s)"),
+    ("09:41:30", "HOLD Os 1 at Tábor until 10:09:30 (+10 min)"),
+    ("09:41:31", "RELEASE Os 1 at Tábor, to leave at 10:00 (+30 s)"),
+  ] {
+    expect when_express_left(left, on_the_half_minute())[0] == headline
+  }
+}
+
+test "or over another train's, though an earlier feeder's wait is still rounded" {
+  lines = when_express_left("09:37:20", with_os_7(with_os_2(limit: 4)), [report_f])
+  expect lines[..4] == [
+    "HOLD Os 1 at Tábor until 10:05:20 (+6 min 20 s)",
+    rounded_hold[1],
+    "    Os 1 (limit 10 min): Tábor +6 min 20 s, reaches Slapy +6 min 20 s",
+    "    Os 2 (limit 4 min): Slapy +3 min 50 s, reaches Tábor +3 min 50 s",
+  ]
+  expect lines[5] == "    Os 1 (limit 10 min): Tábor +4 min, reaches Slapy +4 min"
+}
+
+test "a hold relies on a train that only its whole minute would reach, whether or not that's allowed" {
+  (limit, until) = each((u32(1), "10:06 (+7 min)"), (u32(0), "10:05:20 (+6 min 20 s)"))
+  var document = with_os_2(limit)
+  document.trains[2] = train("Os 2", limit, "Slapy 10:16, Tábor 10:25")
+
+  fresh = when_express_left("09:37:20", document, ["h: Os 2, standing Slapy 09:50 10:00"])
+  expect fresh[0] == "HOLD Os 1 at Tábor until {until}"
+  expect fresh.last() == "    Os 2: standing at Slapy since 09:50 (report h, as of 10:00)"
+  expect when_express_left("09:37:20", document, ["h: Os 2, standing Slapy 09:50"])[0]
+    == "CONFIRM the position of Os 2 before deciding on Os 1 at Tábor (due out at 09:59)"
 }
 
 // ## Random days

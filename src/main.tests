@@ -164,8 +164,9 @@ test "until the express is reported in, the hold grows, and then the limit ends 
     process = start_command("--every 2m --stale-after 1h")
     wait(29m)
 
-    // Each board comes a fraction of a second after its poll began, which is rounded up.
-    for until in ["10:32:01 (+2 min 1 s)", "10:34:01 (+4 min 1 s)", "10:36:01 (+6 min 1 s)"] {
+    // Each board comes a fraction of a second after its poll began, so its hold takes another
+    // minute.
+    for until in ["10:33 (+3 min)", "10:35 (+5 min)", "10:37 (+7 min)"] {
       expect headline(process) == "HOLD Os 2 at J until {until}"
       wait(2m)
     }

@@ -95,7 +95,8 @@ fn Day.may_go(self, id: Size, tick: Int, runs: [(Int, Int)?]) -> Bool {
 }
 
 // Takes each departure in turn, and holds it for the last passengers that the limits allow, unless
-// that would delay a feeder of this departure or an earlier one.
+// that would delay a feeder of this departure or an earlier one. The hold runs on to the next whole
+// minute, if that's allowed too.
 fn Day.holds(self) -> Map<Int, Int> {
   var holds = Map<Int, Int>(), feeders = List<Size>()
   for id, hop in @railway.hops {
@@ -109,10 +110,12 @@ fn Day.holds(self) -> Map<Int, Int> {
     ends = changes.map(
       change => @end_of_gap(@railway.hops[change.from], before[change.from].1, change.transfer)
     )
-    for ready in ends.sorted() {
-      if ready <= before[id].0 { continue }
+    for until in ends
+        .filter(ready => ready > before[id].0)
+        .flat_map(ready => @ends_of_hold(ready))
+        .sorted() {
       var trial = holds
-      trial[id] = ready
+      trial[id] = until
       after = @play(trial)
       var is_allowed = feeders.all(feeder => after[feeder].1 == before[feeder].1)
       for other_id, (leaves, _) in after {
@@ -129,6 +132,12 @@ fn Day.holds(self) -> Map<Int, Int> {
   holds
 }
 
+fn Day.ends_of_hold(self, ready: Int) -> List<Int> {
+  var minute = ready
+  while minute % @ticks_in_a_minute() != 0 { minute += 1 }
+  if minute == ready { [ready] } else { [ready, minute] }
+}
+
 // ## Tests
 
 type Kind =
@@ -143,6 +152,7 @@ test "while every position is trusted, the holds and the forecast are the model'
   set_time_limit(120s)
   (kind, tick) = (each(Kind.all), each(1m, 20s))
   var hold_count = 0, halt_count = 0, outcomes = Map<Outcome, Int>()
+  var rounded_count = 0, unrounded_count = 0
   for seed in 0..10_000 {
     var rng = random.new(u64(seed))
     var day = match kind {
@@ -182,12 +192,15 @@ test "while every position is trusted, the holds and the forecast are the model'
     halt_count += holds.count((id, _) => day.railway.is_halt(day.railway.hops[id].from))
     for one in plan.advice {
       for transfer in one.transfers { outcomes.increment(transfer.outcome) }
+      rounded_count += one.transfers.count(transfer => transfer.until > transfer.ready)
+      unrounded_count += one.transfers.count(transfer => not transfer.delays_if_rounded.is_empty())
     }
   }
 
   // The days are varied enough to mean something.
   expect hold_count > 300 and halt_count > 100
   expect outcomes[:over_limit] > 100 and outcomes[:delays_a_feeder] > 10
+  expect tick == 1m or (rounded_count > 300 and unrounded_count > 10)
 }
 
 test "advice that's given despite a stale train is what its true position would have led to" {
