@@ -5,6 +5,7 @@ import datetime
 import http.server
 import json
 import os
+import re
 import subprocess
 import threading
 import time
@@ -80,8 +81,13 @@ def verdicts(text):
 # Its passengers have 30 s in hand and it makes up about a minute, so an express that left up to 11
 # minutes late needs a wait within the limit of 10.
 expected = {f"{line}/0": "HOLD" if 4 + line % 12 <= 11 else "RELEASE" for line in range(200)}
-given = verdicts(board())
+plain = board()
+given = verdicts(plain)
 assert given == expected, given
+
+# Each hold ends on a whole minute. Only after 11 minutes can that be over the limit.
+for line, until in re.findall(r"^HOLD Down (\d+)/0 at \S+ until (\S+)", plain, re.MULTILINE):
+    assert re.fullmatch(r"\d\d:\d\d", until) or 4 + int(line) % 12 == 11, (line, until)
 
 
 def czech(timestamp):
