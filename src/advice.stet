@@ -60,7 +60,11 @@ pub fn Plan.new(table: Timetable, situation: Situation, ahead: Duration) -> Plan
   claim every one in result.advice { one.assumes_no_past_arrival(situation) }
   claim every one in result.advice { one.leaves_nobody_behind(situation) }
 
+  // No hold ends before its passengers are ready, or as much as a minute after.
+  claim every one in result.advice { one.waits_just_long_enough() }
+
   // No connection is given up unless holding for it, on top of the earlier holds, would do harm.
+  // Nor does a wait keep its seconds unless its whole minute would.
   claim every one in result.advice {
     are_judged(table, situation, one.leg, one.transfers, held_before(result.holds, one.leg))
   }
@@ -298,6 +302,24 @@ fn Plan.try_wait(
   transfer: Transfer,
 ) -> (Transfer, Trial?) {
   proved require is_forecast(table, situation, @holds, @times)
+  proved require @counts_on_feeders(table, situation, interchange)
+  proved require interchange.leg < @times.size
+    and transfer.until > @times[interchange.leg].departure
+  proved require transfer.delays.is_empty()
+  claim result.0 == Transfer { ..transfer, outcome: result.0.outcome, delays: result.0.delays }
+  claim is_tried(
+    table, situation, interchange.leg, @holds, @times, transfer.until, result.0.outcome,
+    result.0.delays,
+  )
+  claim result.0.outcome is not :needs_no_wait
+  claim every delay in result.0.delays {
+    is_on_or_after_schedule(table, delay.leg, delay.times.departure)
+  }
+
+  claim (result.0.outcome is :can_wait) == (result.1 is not none)
+  claim if result.1 is some(trial) {
+    trial.is_for(result.0, @times) and @allows(table, situation, interchange, trial)
+  }
 
   (leg, until) = (interchange.leg, transfer.until)
   if is_over_limit(table, leg, until) {
@@ -367,7 +389,9 @@ fn Plan.trains_relied_on(
   claim has_train_of(table, result, leg)
   claim every transfer in transfers {
     has_train_of(table, result, transfer.connection.feeder)
-      and every delay in transfer.delays { has_train_of(table, result, delay.leg) }
+      and every delay in transfer.delays + transfer.delays_if_rounded {
+        has_train_of(table, result, delay.leg)
+      }
   }
 
   starts = legs_at_stake(table, situation, leg, transfers)
@@ -421,7 +445,7 @@ fn legs_at_stake(
   claim result.has(leg)
   claim every transfer in transfers {
     result.has(transfer.connection.feeder)
-      and every delay in transfer.delays { result.has(delay.leg) }
+      and every delay in transfer.delays + transfer.delays_if_rounded { result.has(delay.leg) }
   }
 
   feeders = transfers.map(transfer => transfer.connection.feeder)

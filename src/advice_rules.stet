@@ -76,8 +76,8 @@ spec fn is_on_or_after_schedule(table: Timetable, id: LegId, departure: Moment) 
   id < table.legs.size and departure >= table.legs[id].scheduled.departure
 }
 
-// A hold is for somebody, and is part of the forecast. Everyone who is said to make the train has
-// their whole transfer time, by the forecast with every hold in it.
+// A hold is the longest of the waits that are allowed, and is part of the forecast. Everyone who is
+// said to make the train has their whole transfer time, by the forecast with every hold in it.
 spec fn Advice.gives_transfer_time(
   self,
   table: Timetable,
@@ -88,8 +88,11 @@ spec fn Advice.gives_transfer_time(
   is_real_hold = @leg < holds.size
     and holds[@leg] is some(until)
     and until >= @departure
-    and any transfer in @transfers {
-      transfer.outcome is :can_wait and transfer.ready == @departure
+    and (any transfer in @transfers {
+      transfer.outcome is :can_wait and transfer.until == @departure
+    })
+    and every transfer in @transfers {
+      transfer.outcome is not :can_wait or transfer.until <= @departure
     }
 
   (@verdict is not :hold or is_real_hold) and every transfer in @transfers {
@@ -105,6 +108,17 @@ spec fn Transfer.is_true_to(self, table: Timetable, situation: Situation, times:
   @connection.feeder < times.size
     and @arrival == times[@connection.feeder].arrival
     and @ready == max(changed, situation.soonest_end(table, @connection.feeder) else changed)
+    and 0s <= @until - @ready < 1m
+}
+
+spec fn Advice.waits_just_long_enough(self) -> Bool {
+  @verdict is not :hold
+    or ((every transfer in @transfers {
+      transfer.outcome is not :can_wait or transfer.ready <= @departure
+    })
+      and any transfer in @transfers {
+        transfer.outcome is :can_wait and @departure - transfer.ready < 1m
+      })
 }
 
 spec fn Advice.is_followed_in(self, times: [Times]) -> Bool {
@@ -131,12 +145,14 @@ spec fn Advice.leaves_nobody_behind(self, situation: Situation) -> Bool {
 }
 
 // There's no advice to hold or release while the train, a feeder or a train that a wait would delay
-// is in doubt.
+// is in doubt. That includes a wait to the whole minute that was ruled out.
 spec fn Advice.confirms_doubts(self, table: Timetable, situation: Situation) -> Bool {
   @verdict is :confirm
     or (is_trusted(table, situation, @leg) and every transfer in @transfers {
       is_trusted(table, situation, transfer.connection.feeder)
-        and every delay in transfer.delays { is_trusted(table, situation, delay.leg) }
+        and every delay in transfer.delays + transfer.delays_if_rounded {
+          is_trusted(table, situation, delay.leg)
+        }
     })
 }
 
@@ -253,7 +269,9 @@ pub proof fn cancelled_leg_is_not_delayed(
   spec situation = Situation(table, book, now, stale_after)
   spec plan = Plan(table, situation, ahead)
 
-  require plan.advice.has(one) and one.transfers.has(transfer) and transfer.delays.has(delay)
+  require plan.advice.has(one)
+    and one.transfers.has(transfer)
+    and (transfer.delays + transfer.delays_if_rounded).has(delay)
 
   claim not situation.is_cancelled(delay.leg)
 
@@ -263,6 +281,8 @@ pub proof fn cancelled_leg_is_not_delayed(
   prove if situation.is_cancelled(delay.leg) { situation.bounds[delay.leg].waits.is_empty() } by {
     cancelled_leg_waits_for_nothing(table, situation, delay.leg)
   }
+
+  prove if transfer.delays.has(delay) { not situation.is_cancelled(delay.leg) }
 }
 
 // ## Which connections are kept
@@ -285,7 +305,8 @@ spec fn are_judged(
   }
 }
 
-// The outcome gives the true reason, and the delays are exactly those that the wait would cause.
+// The outcome gives the true reason, and the delays are exactly those that the wait would cause. A
+// wait is refused only to the second, and is allowed to its whole minute unless that does harm.
 spec fn Transfer.is_judged(
   self,
   table: Timetable,
@@ -299,17 +320,39 @@ spec fn Transfer.is_judged(
   }
 
   if @ready <= max(before[leg].departure, situation.now) {
-    return @outcome is :needs_no_wait and @delays.is_empty()
+    return @outcome is :needs_no_wait and @delays.is_empty() and @delays_if_rounded.is_empty()
   }
 
-  if not is_within_limit(table, leg, @ready) {
-    return @outcome is :over_own_limit and @delays.is_empty()
+  if not is_tried(table, situation, leg, holds, before, @until, @outcome, @delays) { return false }
+  if @outcome is not :can_wait { return @until == @ready and @delays_if_rounded.is_empty() }
+
+  minute = @ready.round_up(1m)
+  if @until == minute { return @delays_if_rounded.is_empty() }
+  @until == @ready and any refusal: Outcome {
+    refusal is not :can_wait
+      and is_tried(table, situation, leg, holds, before, minute, refusal, @delays_if_rounded)
+  }
+}
+
+// This is what would come of holding the leg until then.
+spec fn is_tried(
+  table: Timetable,
+  situation: Situation,
+  leg: LegId,
+  holds: [Moment?],
+  before: [Times],
+  until: Moment,
+  outcome: Outcome,
+  delays: [Delay],
+) -> Bool {
+  if not is_within_limit(table, leg, until) {
+    return outcome is :over_own_limit and delays.is_empty()
   }
 
-  any after: List<Times> {
-    is_forecast(table, situation, holds.with_item_at(leg, some(@ready)), after)
-      and lists_changes(@delays, before, after)
-      and match @outcome {
+  leg < holds.size and any after: List<Times> {
+    is_forecast(table, situation, holds.with_item_at(leg, some(until)), after)
+      and lists_changes(delays, before, after)
+      and match outcome {
         :can_wait => true
         :over_limit => puts_over_limit(table, before, after)
         :delays_a_feeder => delays_a_feeder(table, situation, leg, before, after)
@@ -371,7 +414,7 @@ spec fn Plan.is_weighed(
   (every transfer in transfers {
     @describes(table, situation, interchange.leg, transfer)
       and (transfer.outcome is not :can_wait
-        or (longest is some(trial) and transfer.ready <= trial.until))
+        or (longest is some(trial) and transfer.until <= trial.until))
   })
     and (longest is not some(trial)
       or (@allows(table, situation, interchange, trial)
@@ -397,7 +440,7 @@ spec fn Plan.describes(
 // The trial is this transfer's hold, and the transfer lists every leg that it changes.
 spec fn Trial.is_for(self, transfer: Transfer, before: [Times]) -> Bool {
   transfer.outcome is :can_wait
-    and transfer.ready == @until
+    and transfer.until == @until
     and before.size == @times.size
     and every id in 0..@times.size {
       @times[id] == before[id] or any delay in transfer.delays { delay.leg == id }
