@@ -14,6 +14,29 @@ CONFIRM, with the delays that would follow and the reports that it relied on. Ti
         R 711: left Olbramovice at 13:44 (report a17, as of 13:46)
         Os 28406: no report yet, so taken to be ready at its first station
 
+## Holds in whole minutes
+
+A hold ends on the first whole minute of the clock at or after the time when its passengers are
+ready. It's the time that's rounded, so a train that's due out on a half minute gets a delay with
+seconds.
+
+    HOLD Os 1 at Tábor until 10:06 (+7 min)
+      R 711 arrives at 10:01:20 (+7 min 20 s), and its passengers need until 10:05:20. Wait for them:
+        Os 1 (limit 10 min): Tábor +7 min, reaches Slapy +7 min
+
+- The delays under a feeder that's waited for are those of waiting until its own whole minute. With
+  several, the hold ends at the latest.
+- The train's later stops, meetings and connections follow from the hold as it's given. So the added
+  seconds can put the wait for a later connection over its limit.
+- If the whole minute would put a train over its limit or delay a feeder, and the exact wait wouldn't,
+  the hold keeps its seconds, as in `until 10:05:20`. Give that one as it's printed.
+- A wait that's too long even to the second is refused, with its exact figures.
+- Whether a wait is needed is decided from the exact time. So once the passengers are ready, the hold
+  turns into a release, even if its minute hasn't come.
+
+Arrivals, the time that passengers need until, releases, other trains' delays and the times of
+reports keep their seconds.
+
 ## Answering back
 
 With `--answers FILE`, the dispatcher can confirm a position or cancel a train by editing a text file
@@ -99,9 +122,9 @@ A transfer time or a clearance that counts from such an arrival ends no sooner t
 time of the board, even if it's 0. The arrival's own time stays as it is, and the waiting limits
 apply to that minute as to any other wait.
 
-Until the arrival is reported, a hold therefore grows at each poll, and may turn into a release for
-the waiting limit, even if the feeder has in fact come in. A release onto that single track gets
-later at each poll in the same way.
+Until the arrival is reported, a hold therefore keeps growing, and may turn into a release for the
+waiting limit, even if the feeder has in fact come in. A release onto that single track gets later
+at each poll.
 
 These rules cover every train whose position is trusted, including one that has no report and isn't
 missed yet. A train that has to be confirmed, and any other arrival, are forecast from the reports
@@ -244,8 +267,12 @@ set aside doesn't.
 - Every departure that's coming up gets advice, which covers exactly the feeders that aren't
   cancelled. One that's reported gone gets none. A train that was never reported, and isn't
   cancelled, isn't dropped while it could still be waiting within its limit.
-- Every hold is for a feeder's passengers, and ends when they're ready. Everyone who is said to make
-  the train has their full transfer time, in the forecast that includes all the holds.
+- Every hold is for a feeder's passengers. It never ends before they're ready, and ends less than a
+  minute after the last of them are. Everyone who is said to make the train has their full transfer
+  time, in the forecast that includes all the holds.
+- A wait that's allowed ends at its passengers' first whole minute, unless that would put a train
+  over its limit or delay a feeder of this or an earlier departure. Then it ends just when they're
+  ready. The hold is the longest of those waits, and is in the forecast as it's given.
 - A hold or a release counts transfer time from the past only if a report has the feeder in. If
   passengers are said to make the train and no report has their feeder in, it stays for at least
   another minute.
@@ -253,14 +280,16 @@ set aside doesn't.
   it, a release onto that track is at least the clearance, and at least a minute, after the time of
   the board.
 - Any departure that the holds make later, alone or together, is within its train's waiting limit.
-- A hold or a release gives up a connection only if waiting for it, on top of the holds on earlier
-  departures, would put a train over its limit or delay a feeder of this or an earlier departure.
-  The reason that's given is true, and the delays that are listed are exactly those of that wait.
+- A hold or a release gives up a connection only if waiting for it to the second, on top of the
+  holds on earlier departures as they're given, would put a train over its limit or delay a feeder of
+  this or an earlier departure. The reason that's given is true, and the delays that are listed for
+  a wait, allowed or refused, are exactly those of that wait.
 - A train is held only as advised, and a release names the soonest time that the forecast allows.
   The forecast never has a train leaving sooner than it's told to.
 - A departure gets a request to confirm just when a train that it relies on is stale, missing or
-  conflicting. Those include its own train, its feeders and any train that's listed as delayed.
-  Which other trains it relies on is only tested.
+  conflicting. Those include its own train, its feeders, any train that's listed as delayed, and any
+  that a whole minute would have delayed, if that minute was ruled out but within the held train's
+  own limit. Which other trains it relies on is only tested.
 
 The proofs start from the timetable's legs, limits and connections. Reading those from the JSON is
 only tested, and so is which train, stop and time a line of the file means, and where one train's
@@ -270,13 +299,14 @@ that return, so they don't rule out a panic: indexes and sums are checked as the
 
 Tested on random days, on a line with halts where trains often go out of turn:
 
-- With every position trusted, the holds and the forecast are those of a minute-by-minute model, and
+- With every position trusted, the holds and the forecast are those of a step-by-step model, and
   nothing asks to confirm (10,000 days each with up-to-date reports, old ones, early trains and
-  branch lines, and 20,000 with cancellations).
+  branch lines, and 20,000 with cancellations). Each day is played in steps of a minute, and again
+  in steps of 20 s, where holds have to be rounded.
 - With one or several trains stale, missing or conflicting, any hold or release is what their true
   positions would have led to (10,000 days of each, and as many with branch lines and with
-  cancellations). That leaves out a train in doubt that has run early, and one that was never
-  reported and is so late that it's taken to have run.
+  cancellations, in steps of both sizes). That leaves out a train in doubt that has run early, and
+  one that was never reported and is so late that it's taken to have run.
 - A train that's cancelled by mistake, after it has left, has to be confirmed, and changes no hold or
   release that's still given (5,000 days).
 - Whichever reports are lost, a feeder that a hold or a release takes to be in had really arrived,
@@ -292,5 +322,5 @@ options, bad lines, rereading the file, polling through failures, and the warnin
 are tested by examples.
 
 A day of 10,000 trains and 150,000 reports, with 200 late connections, takes under 4 s and 120 MB to
-fetch and advise on. Each further late connection adds about 4 ms. A file of 150,000 answers
-adds about 30 MB, and little time.
+fetch and advise on. Each further late connection adds about 4 ms, or twice that if its whole minute
+is ruled out for another train's sake. A file of 150,000 answers adds about 30 MB, and little time.
