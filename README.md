@@ -223,40 +223,40 @@ run out and no departure is left to advise on.
 
 ## What's proved, and what's tested
 
-Proved, for any timetable that's accepted and any reports, answers and cancellations. All of it is
-about the plan, before it's put into words. An answer counts as a report here, and a report that's
-set aside doesn't.
+These rules are proved for any timetable that's accepted, and any reports, answers and cancellations.
+An answer counts as a report here, and a report that's set aside doesn't. A feeder is a train that
+passengers change from. A train is in doubt if it's stale, missing or conflicting, and trusted
+otherwise.
 
 **The reports**
-- A report is filed under its own train, stop and event, unless its dates are impossible. Of two for
-  one event, the one seen later is kept. Swapping two in a poll, or repeating one, changes nothing.
-- A train's position is its furthest report. It's trusted only if no newer one contradicts it, and
-  it's recent or ends the run. A train with no report is trusted only until it's missed, unless
-  it's cancelled from its first station.
-- The list to confirm has exactly the trains that are stale, conflicting or missing, except those
-  taken to have run before our reports began.
-- An arrival counts as done just when it, or a later event of that train, was reported, and it's
-  given that report's time. That this is the *next* such event is only tested.
+- A report is filed under its own train, stop and event, unless it was seen before it happened or
+  over a minute ahead of our clock. Of two for one event, the one seen later is kept. Swapping two in
+  a poll, or repeating one, changes nothing.
+- A train's position is its furthest report along the route. It's trusted only if no newer report has
+  the train further back, and it's recent or ends the run. A train with no report is trusted only
+  until `--stale-after` past its first departure, unless it's cancelled from its first station.
+- The list to confirm has exactly the trains in doubt, except those taken to have run before our
+  reports began.
+- A train counts as in at a station just when that arrival, or a later event of its run, was reported.
+  The arrival has its reported time, or else that of a later event. That it's the *next* such event is
+  only tested.
 
 **Answers and cancellations**
-- An answer sets aside exactly its train's reports of that event or a later one that were seen no
-  later than it, and stands unless a later report of its event is left. That the file's answers are
-  taken in the order that they were learned is only tested.
-- No line counts that was learned over a minute ahead of our clock, nor an answer that was learned
-  before it happened, nor a cancellation that would end a run inside a single track that the train
-  has entered.
-- A train is cancelled from its earliest cancelled stop on, just when no report has it gone from
-  there. Otherwise it's conflicting. A report that has it in or standing there ends its run.
+- An answer sets aside exactly its train's reports, of that event or a later one, that were seen no
+  later than it. It then counts, unless that event has a newer report.
+- A line is ignored if it was learned over a minute ahead of our clock, if it's an answer that was
+  learned before it happened, or if it would cancel a train partway through a single track.
+- A train is cancelled from its earliest cancelled stop on, unless a report has it gone from there,
+  which makes it conflicting. A report that has it in or standing there ends its run.
 - A cancelled departure gets no advice, no wait delays it, and no train queues behind it.
-- No cancellation frees a single track that a report has the train on. A release onto that track
-  comes at least the clearance after that train is forecast to be off it. That it's a request to
-  confirm instead, if that train is in doubt, is only tested.
+- No cancellation frees a single track that the train is reported to have entered. A release onto
+  that track comes at least the clearance after that train is forecast to be off it.
 
 **The forecast**
 - No forecast, advice or described wait has a train leaving before its scheduled time.
-- A train that hasn't left, and isn't cancelled, waits for its own last leg and for the train in
-  front on a single track, and for no other. Each time is the earliest that the schedule, those
-  waits, the reports, the holds and the rules for overdue trains allow.
+- A train that hasn't left, and isn't cancelled, waits only for its own arrival and for the train in
+  front on a single track. Each time is the earliest that the schedule, those waits, the reports, the
+  holds and the rules for overdue trains allow.
 - No train is forecast to enter a single track before every train that has entered it, or is ahead
   in the queue, has cleared it. One taken to have run before our reports began can lose its turn.
 - Every run between two stations of a single track takes part in the meetings there unless it's
@@ -264,38 +264,48 @@ set aside doesn't.
 - Trains never wait for each other in a cycle, and working out a forecast always ends.
 
 **The advice**
-- Every departure that's coming up gets advice, which covers exactly the feeders that aren't
-  cancelled. One that's reported gone gets none. A train that was never reported, and isn't
-  cancelled, isn't dropped while it could still be waiting within its limit.
-- Every hold is for a feeder's passengers. It never ends before they're ready, and ends less than a
-  minute after the last of them are. Everyone who is said to make the train has their full transfer
-  time, in the forecast that includes all the holds.
-- A wait that's allowed ends at its passengers' first whole minute, unless that would put a train
-  over its limit or delay a feeder of this or an earlier departure. Then it ends just when they're
-  ready. The hold is the longest of those waits, and is in the forecast as it's given.
+- Every departure that passengers change to, and that's due by the end of `--ahead`, gets advice,
+  unless it's reported gone, cancelled or taken to have run. The advice covers exactly the feeders
+  that aren't cancelled. No train is taken to have run while it could still be waiting within its
+  limit.
+- Everyone who is said to make the train has their full transfer time, with all the holds in place.
+- A train is held only as advised, and only for a feeder's passengers. The hold never ends before
+  they're ready, and ends less than a minute after the last of them are.
+- A wait that's allowed ends at its passengers' first whole minute. If that would put a train over
+  its limit, or delay a feeder of this or an earlier departure, it ends just when they're ready. The
+  hold is the longest of those waits.
+- Any departure that the holds make later, alone or together, is within its train's waiting limit.
+- A connection is given up only if even a wait to the second would put a train over its limit, or
+  delay a feeder of this or an earlier departure. The reason that's given is true.
+- Each wait is weighed on top of the holds on earlier departures, and the delays listed for it are
+  exactly those that it then causes. A hold on a later departure can add to them.
 - A hold or a release counts transfer time from the past only if a report has the feeder in. If
   passengers are said to make the train and no report has their feeder in, it stays for at least
   another minute.
-- While a trusted train that has entered a single track, or is due onto it first, isn't reported off
-  it, a release onto that track is at least the clearance, and at least a minute, after the time of
-  the board.
-- Any departure that the holds make later, alone or together, is within its train's waiting limit.
-- A hold or a release gives up a connection only if waiting for it to the second, on top of the
-  holds on earlier departures as they're given, would put a train over its limit or delay a feeder of
-  this or an earlier departure. The reason that's given is true, and the delays that are listed for
-  a wait, allowed or refused, are exactly those of that wait.
-- A train is held only as advised, and a release names the soonest time that the forecast allows.
-  The forecast never has a train leaving sooner than it's told to.
-- A departure gets a request to confirm just when a train that it relies on is stale, missing or
-  conflicting. Those include its own train, its feeders, any train that's listed as delayed, and any
-  that a whole minute would have delayed, if that minute was ruled out but within the held train's
-  own limit. Which other trains it relies on is only tested.
+- A release names the soonest time that the forecast allows, and the forecast never has a train
+  leaving sooner than it's told to.
+- A release onto a single track waits while a trusted train that has entered it, or is due onto it
+  first, isn't reported off it. It's then at least the clearance, and at least a minute, after the
+  time of the board.
+- A departure gets a request to confirm just when a train listed under "Relies on" is in doubt. It
+  always gets one if that's true of its own train, a feeder that isn't cancelled, or a train that a
+  wait is shown to delay. The same goes for a train that only the whole minute would have delayed,
+  if that minute was within the held train's own limit.
 
-The proofs start from the timetable's legs, limits and connections. Reading those from the JSON is
-only tested, and so is which train, stop and time a line of the file means, and where one train's
-turn on a single track ends, at a passing place and not at a halt. A limit is weighed only where the
-timetable shows a meeting, so not at a junction halt or a skipped end. The proofs are about calls
-that return, so they don't rule out a panic: indexes and sums are checked as the program runs.
+**Where the proofs stop**
+- Reported times are believed, and aren't checked against each other. A false arrival time still
+  counts once the train is reported further on, so passengers can get less than their transfer time.
+- The end of a hold doesn't mean that the line is free. Only a release's time allows for every hold.
+- Which other trains advice relies on is only tested. That includes asking to confirm when the train
+  in front on a single track is in doubt.
+- A limit is weighed, and a track kept clear, only where the timetable shows a meeting. So they aren't
+  for a train that skips an end, or that stands at a halt where it starts, finishes or branches off.
+  That a train otherwise keeps the track while it stands at a halt is only tested.
+- Reading the trains, limits and connections from the JSON is only tested, and so is putting the
+  advice into words.
+- Of the file of answers, it's only tested that every good line counts, in the order that they were
+  learned, and which train, stop and time it means.
+- A panic isn't ruled out: indexes and sums are checked as the program runs.
 
 Tested on random days, on a line with halts where trains often go out of turn:
 
