@@ -630,6 +630,58 @@ test "a hold relies on a train that only its whole minute would reach, whether o
     == "CONFIRM the position of Os 2 before deciding on Os 1 at Tábor (due out at 09:59)"
 }
 
+// ## A report that a newer one contradicts
+
+fn through_express() -> Document {
+  var document = branch_line()
+  document.trains[0] = train("R 711", 0, "Olbramovice 09:30, Tábor 09:54-09:56, Veselí 10:20")
+  document
+}
+
+const false_arrival = "g: R 711, arrived Tábor 09:54"
+const still_coming = "e: R 711, departed Olbramovice 09:36 09:59"
+
+test "a contradicted arrival doesn't count once the train is known to be further on" {
+  texts: List<Str> = [report_b, false_arrival, still_coming]
+  lines: [Str] = ["2027-03-01 10:00; R 711; standing; Tábor; 10:00"]
+  expect answered(through_express(), texts, lines).lines()[2..4] == [
+    "HOLD Os 1 at Tábor until 10:04 (+5 min)",
+    "  R 711 had arrived by 10:00 (+6 min, line 1), and its passengers need until 10:04. Wait for them:",
+  ]
+
+  for further in ["h: R 711, standing Tábor 10:00", "h: R 711, departed Tábor 10:00"] {
+    expect answered(through_express(), texts + [further], []).lines()[2]
+      == "HOLD Os 1 at Tábor until 10:04 (+5 min)"
+  }
+}
+
+test "until then the train is conflicting, and an arrival that nothing contradicts counts" {
+  expect answered(through_express(), [report_b, false_arrival, still_coming], []).lines()[2..4] == [
+    "CONFIRM the position of R 711 before deciding on Os 1 at Tábor (due out at 09:59)",
+    "  R 711 had arrived by 09:54 (on time, report g), if the reports are right.",
+  ]
+
+  lines: [Str] = ["2027-03-01 10:00; R 711; standing; Tábor; 10:00"]
+  expect answered(through_express(), [report_b, false_arrival], lines).lines()[2]
+    == "RELEASE Os 1 at Tábor, to leave at 10:00 (+1 min)"
+}
+
+test "no clearance counts from a contradicted arrival, even if the train conflicts further on" {
+  var document = slapy()
+  document.trains[1] = train("Os 9", 5, "Slapy 09:48, Tábor 09:57, Chýnov 10:10")
+  texts: List<Str> = [
+    report_a,
+    report_b,
+    "c: Os 9, departed Slapy 09:48 09:59",
+    "d: Os 9, arrived Tábor 09:57",
+    "f: Os 9, standing Tábor 10:00",
+  ]
+  expect answered(document, texts, []).lines()[2]
+    == "RELEASE Os 1 at Tábor, to leave at 10:02 (+3 min)"
+  expect answered(document, texts + ["h: Os 9, departed Tábor 09:58"], []).lines()[2]
+    == confirm_os_9
+}
+
 // ## Random days
 // Each board is read back as a dispatcher would read it, and set beside the plan.
 
