@@ -186,6 +186,35 @@ spec fn is_within_limit(table: Timetable, id: LegId, departure: Moment) -> Bool 
       <= table.trains[table.legs[id].train].waiting_limit
 }
 
+// No hold or release takes a feeder to be in, on the word of a report that's older than one which
+// has it still on its way.
+pub proof fn transfer_counts_from_no_disproved_arrival(
+  table: Timetable,
+  book: Logbook,
+  now: Moment,
+  stale_after: Duration,
+  ahead: Duration,
+  one: Advice,
+  transfer: Transfer,
+) {
+  require book.strands_no_train(table)
+
+  spec situation = Situation(table, book, now, stale_after)
+  spec plan = Plan(table, situation, ahead)
+  spec feeder = transfer.connection.feeder
+
+  require plan.advice.has(one) and one.verdict is not :confirm and one.transfers.has(transfer)
+
+  claim if situation.progress[feeder] is :done(report) {
+    not book.was_seen_short_of(
+      table.trains[table.legs[feeder].train],
+      feeder,
+      :arrived,
+      report.seen_at,
+    )
+  }
+}
+
 // No train is released onto a single track on the strength of a guess that another has come off it.
 // The other is any trusted train that has entered the track, or is due onto it first.
 pub proof fn release_waits_for_track(

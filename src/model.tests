@@ -4,7 +4,7 @@ import random
 import ./advice { Outcome }
 import ./days {
   Advised, Day, Doubt, Hop, muddled, random_day, random_day_with_branches,
-  random_day_with_early_trains, random_day_with_old_reports,
+  random_day_with_early_trains, random_day_with_old_reports, with_some_disproved,
 }
 import ./reports { Report }
 
@@ -294,6 +294,29 @@ test "repeated, corrected and shuffled reports lead to the same plan" {
     expect (seed, other.situation.positions, other.plan.advice, other.plan.times)
       == (seed, plain.situation.positions, plain.plan.advice, plain.plan.times)
   }
+}
+
+test "a report that a newer one from further back contradicts changes no hold or release" {
+  set_time_limit(120s)
+  has_doubts = each(false, true)
+  var given_count = 0
+  for seed in 0..5000 {
+    var rng = random.new(u64(seed))
+    day = random_day(edit rng)
+    reports = if has_doubts { day.reports_with_doubts(edit rng).0 } else { day.reports() }
+    (kept, disproved) = with_some_disproved(reports, edit rng)
+    if disproved.is_empty() { continue }
+
+    (informed, plan) = (day.plan(kept), day.plan(kept + disproved))
+    if not has_doubts { expect (seed, plan.advice) == (seed, informed.advice) }
+    for index, one in plan.advice {
+      if one.verdict is :confirm { continue }
+      expect (seed, one) == (seed, informed.advice[index])
+      given_count += 1
+    }
+  }
+
+  expect given_count > 1000
 }
 
 test "whichever reports are old or lost, advice takes a feeder to be in only if it was" {

@@ -104,6 +104,23 @@ spec fn Logbook.is_newest(self, train: Train, report: Report) -> Bool {
   }
 }
 
+// A report that was seen after `since` has the train short of this event.
+pub spec fn Logbook.was_seen_short_of(
+  self,
+  train: Train,
+  leg: LegId,
+  event: Event,
+  since: Moment,
+) -> Bool {
+  any id in train.legs {
+    any earlier: Event {
+      (id < leg or (id == leg and Int(earlier) < Int(event)))
+        and @find(id, earlier) is some(report)
+        and report.seen_at > since
+    }
+  }
+}
+
 spec fn is_newest_of(history: [Report], report: Report) -> Bool {
   history.has(report) and every other in history { other.seen_at <= report.seen_at }
 }

@@ -48,6 +48,7 @@ pub fn Situation.new(
   proved require book.strands_no_train(table)
   claim result.now == now and result.has_positions_from(table, book, stale_after)
   claim result.has_progress_from(table, book) and result.has_cancellations_from(table, book)
+  claim result.believes_no_disproved_arrival(table, book)
   claim result.awaits_feeders(table) and result.awaits_departures(table)
   claim result.awaits_exits(table)
   claim result.has_right_waits(table)

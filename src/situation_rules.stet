@@ -25,6 +25,17 @@ spec fn Situation.follows(self, table: Timetable, book: Logbook, id: LegId) -> B
     and @is_bounded(table, book, id)
 }
 
+// Unless a train is conflicting, no arrival of its is timed by a report that's older than one which
+// has it still on its way.
+pub spec fn Situation.believes_no_disproved_arrival(self, table: Timetable, book: Logbook) -> Bool {
+  @fits(table) and every id, leg in table.legs {
+    if @progress[id] is :done(report)
+        and book.was_seen_short_of(table.trains[leg.train], id, :arrived, report.seen_at) {
+      @positions[leg.train] is :disputed(_, _) | :overrun(_, _, _)
+    }
+  }
+}
+
 // A leg is cancelled just when a cancellation counts from there or from an earlier stop.
 pub spec fn Situation.has_cancellations_from(self, table: Timetable, book: Logbook) -> Bool {
   every id in 0..table.legs.size { @is_cancelled(id) == is_called_off(table, book, id) }
