@@ -30,6 +30,8 @@
 13. The file of answers is never written to, and only what it held when it was last read counts.
 14. A hold never ends before its passengers are ready.
 15. A hold ends less than a minute after the last of them are ready.
+16. No hold or release counts a transfer or a clearance from an arrival that a newer report from
+    further back contradicts.
 
 An answer counts as a report in all these rules, and a report that's set aside doesn't.
 
@@ -76,7 +78,8 @@ An answer counts as a report in all these rules, and a report that's set aside d
   scheduled arrival. But an arrival that's reported keeps its time, and frees the track.
 - A train's position is its furthest report along the route. A newer report from further back makes
   it conflicting, which has to be confirmed. The board cites the furthest and the newest. Advice
-  that depends on a single track between the two has to be confirmed too.
+  that depends on a single track between the two has to be confirmed too, and so does advice on an
+  earlier one, if a newer report contradicts that train's arrival at the end of it.
 - Of two reports of one event, the one seen later counts.
 - An arrival that wasn't reported is given the time of the train's next reported event.
 - A report is ignored, and counted on standard error, if it's malformed, matches no stop of its

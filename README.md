@@ -110,6 +110,15 @@ doesn't change the exit code. A line is bad if it:
 If the file can't be read at the start, the command exits with 2. Later, it says so on standard error
 and keeps the lines last read.
 
+## When reports disagree
+
+A train is conflicting, and has to be confirmed, while its furthest report is older than one from
+further back on its route. Answers count as reports here.
+
+Unless the train is conflicting, a report doesn't count if one from further back was seen later. Its
+event is then unreported, for transfers and single tracks alike, and takes the time of the next event
+whose report counts. So a false arrival isn't believed again once the train is seen further on.
+
 ## When a train is overdue
 
 The reports can't say whether a train has come in since it was last seen. So a feeder is taken to

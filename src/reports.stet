@@ -158,6 +158,17 @@ fn Logbook.has_gone(self, train: Train, leg: LegId) -> Bool {
   )
 }
 
+// Whether a report that was seen after `since` has the train short of the end of this leg.
+pub fn Logbook.was_on_its_way(self, train: Train, leg: LegId, since: Moment) -> Bool {
+  train.legs.any(
+    id => Event.all.any(
+      event => (id < leg or (id == leg and event is not :arrived))
+        and @find(id, event) is some(report)
+        and report.seen_at > since
+    )
+  )
+}
+
 // Whether the train is reported in at its last station, or at the one that it's cancelled from.
 fn Logbook.has_finished(self, table: Timetable, train: Train) -> Bool {
   claim result == @is_at_end_of_run(table, train)
@@ -175,6 +186,39 @@ fn is_about(report: Report, leg: Leg) -> Bool {
 // Ties are broken by content, so that it doesn't matter which report came first.
 fn rank(report: Report) -> (Moment, Moment, Str, Bool) {
   (report.seen_at, report.actual, report.id, report.is_answer)
+}
+
+// The train's events whose reports are older than one from further back on its route.
+pub fn Logbook.contradicted_events(self, train: Train) -> Set<(LegId, Event)> {
+  proved require train.is_in_order()
+  claim every leg in train.legs {
+    every event: Event {
+      result.has((leg, event)) == @is_contradicted(train, leg, event)
+    }
+  }
+
+  var events = Set<(LegId, Event)>(), newest: Moment? = none
+  for leg in train.legs {
+    for event in Event.all {
+      report = @reports.get((leg, event)) else continue
+      if newest is some(seen_at) and seen_at > report.seen_at {
+        events.add((leg, event))
+      } else {
+        newest = report.seen_at
+      }
+    }
+  }
+
+  events
+}
+
+pub fn Logbook.find_except(
+  self,
+  ignored: Set<(LegId, Event)>,
+  leg: LegId,
+  event: Event,
+) -> Report? {
+  if ignored.has((leg, event)) { none } else { @find(leg, event) }
 }
 
 // All that's known of a train, in the order of its route.
@@ -206,6 +250,8 @@ pub table Position.needs_confirming(self) -> Bool {
   :not_due or :fresh(_) or :finished(_) or :not_running         => false
   :missing or :stale(_) or :disputed(_, _) or :overrun(_, _, _) => true
 }
+
+pub fn Position.is_conflicting(self) -> Bool { self is :disputed(_, _) | :overrun(_, _, _) }
 
 pub fn Position.furthest(self) -> Report? {
   match self {

@@ -121,6 +121,10 @@ pub spec fn Logbook.was_seen_short_of(
   }
 }
 
+pub spec fn Logbook.is_contradicted(self, train: Train, leg: LegId, event: Event) -> Bool {
+  @find(leg, event) is some(report) and @was_seen_short_of(train, leg, event, report.seen_at)
+}
+
 spec fn is_newest_of(history: [Report], report: Report) -> Bool {
   history.has(report) and every other in history { other.seen_at <= report.seen_at }
 }

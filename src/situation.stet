@@ -2,7 +2,7 @@
 part situation_rules
 
 import ./forecast { Bounds, Holds, Wait, has_no_cycle, looks_back, settles_all }
-import ./reports { Cancellation, Logbook, Position, Report }
+import ./reports { Cancellation, Event, Logbook, Position, Report }
 import ./timetable {
   Connection, Interchange, LegId, Passage, Section, SectionId, Times, Timetable, TrainId,
   is_next_leg,
@@ -34,8 +34,8 @@ pub type Situation {
   // Any of them may have gone ahead of it since it was last seen.
   rivals: Map<LegId, List<TrainId>> = Map(),
 
-  // For each single track, the trains that one report has on it or past it, and a newer one
-  // or a cancellation doesn't.
+  // For each single track, the conflicting trains that one report has on it or past it, and a newer
+  // one or a cancellation doesn't.
   disputed_users: List<List<TrainId>> = [],
 }
 
@@ -66,7 +66,7 @@ pub fn Situation.new(
   situation.apply_cancellations(table, book)
   situation.await_arrivals(table)
   situation.await_departures(table)
-  situation.link_legs(table)
+  situation.link_legs(table, book)
   proof waits_have_no_cycle(table, situation)
   situation
 }
@@ -126,7 +126,7 @@ fn Situation.apply_cancellations(edit self, table: Timetable, book: Logbook) {
   }
 }
 
-fn Situation.link_legs(edit self, table: Timetable) {
+fn Situation.link_legs(edit self, table: Timetable, book: Logbook) {
   proved require @fits(table) and every bounds in @bounds { bounds.waits.is_empty() }
   claim @has_times_of(old self)
   claim @has_right_waits(table)
@@ -143,7 +143,7 @@ fn Situation.link_legs(edit self, table: Timetable) {
     }
 
     @link_meetings(table, section)
-    @disputed_users.push(@disputed_users_of(table, section))
+    @disputed_users.push(@disputed_users_of(table, book, section))
   }
 }
 
@@ -215,7 +215,7 @@ pub fn Situation.is_unseen_and_over(self, table: Timetable, train: TrainId) -> B
 pub fn Situation.may_not_have_left(self, table: Timetable, id: LegId) -> Bool {
   if @progress[id] is :cancelled(_) { return false }
   train = table.legs[id].train
-  @positions[train] is :disputed(_, _) | :overrun(_, _, _)
+  @positions[train].is_conflicting()
     or (@progress[id] is :ahead and not @is_unseen_and_over(table, train))
 }
 
@@ -279,7 +279,8 @@ pub fn Situation.cancellations(self, table: Timetable) -> List<Cancellation> {
 }
 
 // An event that the train has passed with no report is given the time of the next that has one.
-// That can only be too late, so it never cuts a transfer short.
+// That can only be too late, so it never cuts a transfer short. A contradicted report is as good as
+// none, except of a conflicting train, where it may yet be the true one.
 fn Situation.follow_train(
   edit self,
   table: Timetable,
@@ -299,6 +300,12 @@ fn Situation.follow_train(
   }
 
   route = table.trains[train].legs
+  disproved = if @positions[train].is_conflicting() {
+    Set<(LegId, Event)>()
+  } else {
+    book.contradicted_events(table.trains[train])
+  }
+
   var next: Report? = none
   for index, id in reverse route {
     invariant every done in index..route.size {
@@ -317,8 +324,8 @@ fn Situation.follow_train(
       none => every done in index..route.size { book.has_nothing_at(route[done]) }
     }
 
-    arrival = book.find(id, :arrived) else next
-    departure = book.find(id, :departed) else arrival
+    arrival = book.find_except(disproved, id, :arrived) else next
+    departure = book.find_except(disproved, id, :departed) else arrival
     @progress[id] = if arrival is some(report) {
       :done(report)
     } else if departure is none {
@@ -334,7 +341,7 @@ fn Situation.follow_train(
     }
 
     @bounds[id] = Bounds { earliest, has_arrived: arrival is not none }
-    next = book.find(id, :standing) else departure
+    next = book.find_except(disproved, id, :standing) else departure
   }
 }
 
@@ -486,7 +493,12 @@ fn Situation.queue_behind(
   }
 }
 
-fn Situation.disputed_users_of(self, table: Timetable, section: Section) -> List<TrainId> {
+fn Situation.disputed_users_of(
+  self,
+  table: Timetable,
+  book: Logbook,
+  section: Section,
+) -> List<TrainId> {
   section.passages.filter_map(passage => {
     exit = table.legs[passage.exit]
     furthest_back = match @positions[exit.train] {
@@ -497,7 +509,10 @@ fn Situation.disputed_users_of(self, table: Timetable, section: Section) -> List
     }
 
     has_entered = @progress[passage.entry].has_left()
-    if has_entered and furthest_back < exit.scheduled.arrival { exit.train } else { none }
+    may_be_on_it = has_entered and furthest_back < exit.scheduled.arrival
+    may_have_left_later = @progress[passage.exit] is :done(report)
+      and book.was_on_its_way(table.trains[exit.train], passage.exit, report.seen_at)
+    if may_be_on_it or may_have_left_later { exit.train } else { none }
   })
 }
 

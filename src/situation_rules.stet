@@ -21,7 +21,7 @@ spec fn Situation.has_progress_from(self, table: Timetable, book: Logbook) -> Bo
 spec fn Situation.follows(self, table: Timetable, book: Logbook, id: LegId) -> Bool {
   @fits(table)
     and id < table.legs.size
-    and is_reported(table, book, id, @progress[id])
+    and is_reported(table, book, id, @positions[table.legs[id].train], @progress[id])
     and @is_bounded(table, book, id)
 }
 
@@ -69,12 +69,18 @@ spec fn Situation.fits(self, table: Timetable) -> Bool {
 }
 
 // A leg is done just when its arrival or a later event of its train was reported. Otherwise it's
-// under way just when its departure was.
-spec fn is_reported(table: Timetable, book: Logbook, id: LegId, progress: Progress) -> Bool {
+// under way just when its departure was. The report that it's done by is one that counts.
+spec fn is_reported(
+  table: Timetable,
+  book: Logbook,
+  id: LegId,
+  position: Position,
+  progress: Progress,
+) -> Bool {
   if progress is :done(report) {
-    if book.find(id, :arrived) is some(arrival) { return report == arrival }
+    if counted(table, book, position, id, :arrived) is some(arrival) { return report == arrival }
     any later in 0..table.legs.size {
-      is_later_leg(table, id, later) and book.has_at(later, report)
+      is_later_leg(table, id, later) and counts_at(table, book, position, later, report)
     }
   } else {
     book.find(id, :arrived) is none
@@ -83,6 +89,32 @@ spec fn is_reported(table: Timetable, book: Logbook, id: LegId, progress: Progre
         if is_later_leg(table, id, later) { book.has_nothing_at(later) }
       }
   }
+}
+
+// Unless its train is conflicting, a report doesn't count if one from further back was seen later.
+spec fn counted(
+  table: Timetable,
+  book: Logbook,
+  position: Position,
+  id: LegId,
+  event: Event,
+) -> Report? {
+  is_disproved = id < table.legs.size
+    and position is not (:disputed(_, _) | :overrun(_, _, _))
+    and book.is_contradicted(table.trains[table.legs[id].train], id, event)
+  if is_disproved { none } else { book.find(id, event) }
+}
+
+spec fn counts_at(
+  table: Timetable,
+  book: Logbook,
+  position: Position,
+  id: LegId,
+  report: Report,
+) -> Bool {
+  counted(table, book, position, id, :standing) == report
+    or counted(table, book, position, id, :departed) == report
+    or counted(table, book, position, id, :arrived) == report
 }
 
 spec fn is_later_leg(table: Timetable, id: LegId, later: LegId) -> Bool {
@@ -95,7 +127,7 @@ spec fn Situation.is_bounded(self, table: Timetable, book: Logbook, id: LegId) -
   if not (@fits(table) and id < table.legs.size) { return false }
   (leg, bounds) = (table.legs[id], @bounds[id])
   seen_at = @positions[leg.train].furthest()?.seen_at
-  has_departure = if book.find(id, :departed) is some(report) {
+  has_departure = if counted(table, book, @positions[leg.train], id, :departed) is some(report) {
     bounds.earliest.departure == report.actual
   } else {
     ready = seen_at else leg.scheduled.departure
