@@ -682,6 +682,30 @@ test "no clearance counts from a contradicted arrival, even if the train conflic
     == confirm_os_9
 }
 
+// ## A train that's standing
+
+test "a shuttle that's answered standing is waiting for its next departure" {
+  var document = through_express()
+  document.trains[1] =
+    train("Os 1", 10, "Tábor 09:00, Slapy 09:10-09:12, Tábor 09:22-10:02, Slapy 10:12")
+  texts: [Str] = [
+    "s: Os 1, departed Tábor 09:00",
+    "t: Os 1, arrived Slapy 09:10",
+    "u: Os 1, departed Slapy 09:12",
+    "v: Os 1, arrived Tábor 09:22",
+    "e: R 711, departed Olbramovice 09:37 10:00",
+  ]
+  for (since, headline) in [
+    ("09:22", "HOLD Os 1 at Tábor until 10:05 (+3 min)"),
+    ("09:11:01", "HOLD Os 1 at Tábor until 10:05 (+3 min)"),
+    ("09:11", "RELEASE Os 1 at Tábor, to leave at 11:02 (+60 min)"),
+    ("08:50", "RELEASE Os 1 at Tábor, to leave at 11:02 (+60 min)"),
+  ] {
+    line = "2027-03-01 10:00; Os 1; standing; Tábor; {since}"
+    expect answered(document, texts, [line]).lines()[2] == headline
+  }
+}
+
 // ## Random days
 // Each board is read back as a dispatcher would read it, and set beside the plan.
 
