@@ -100,6 +100,38 @@ test "of several calls at a station, the nearest is meant, or the earlier on a t
   }
 }
 
+type Run = Int where 1 <= it <= 15
+type Stay = Int where 0 <= it <= 60
+
+test "a standing train is at the call whose stay has that time or is nearest, or the earlier on a tie" (
+  trips: [(Run, Stay); 3],
+) {
+  // The minutes after 10:00 at which a shuttle is due in and out at A.
+  var stays: List<(Int, Int)> = [(0, 0)], route = "A 10:00", leaves = 0
+  for (run, stay) in trips {
+    arrives = leaves + 2 * run
+    route.add(", B {clock(leaves + run)}, A {clock(arrives)}-{clock(arrives + stay)}")
+    leaves = arrives + stay
+    stays.push((arrives, leaves))
+  }
+
+  (table, prague) = (one_train("{route}, B {clock(leaves + 1)}"), czech_zone())
+  for minute in -2..=leaves + 2 {
+    var margin = 0, call: Int? = none
+    while call is none {
+      call = stays.find_where(((from, until)) => from - margin <= minute <= until + margin)
+      margin += 1
+    }
+
+    line = "2027-03-01 16:00; Os 1; standing; A; {clock(minute)}"
+    expect call.map(index => 2 * index) == Int(read_entry(table, prague, line, 1, at("16:00")).leg)
+  }
+}
+
+fn clock(minute: Int) -> Text {
+  "{(10 + minute.floor_div(60)).zero_pad(2)}:{minute.floor_mod(60).zero_pad(2)}"
+}
+
 test "a time that a clock change skips or repeats is refused, and those around it are Czech" {
   (day, before, after) =
     each(("2027-03-28", "+01:00", "+02:00"), ("2027-10-31", "+02:00", "+01:00"))
