@@ -47,6 +47,8 @@ An answer counts as a report in all these rules, and a report that's set aside d
   comes or goes by another single track.
 - A train that was never reported, and is cancelled from a later stop, stays missing for as long as
   if it weren't cancelled.
+- A `standing` line is too far from the schedule only if it's over 12 hours from each of the train's
+  departures there, whichever call it means.
 - If two dates put a line's time equally near when it was learned, the earlier is meant.
 - The file of answers is UTF-8, with or without a byte-order mark. A line that isn't is malformed,
   unless it's a comment. Hours have two digits, and names are spelled exactly as in the timetable,

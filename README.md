@@ -52,7 +52,11 @@ holds counts, so deleting a line undoes it. The command never writes to it.
 - Times are Czech, with optional seconds. The last field takes the date that puts it nearest the
   first, so to cancel a departure that's over 12 hours off, wait until it's nearer.
 - If the train has several such arrivals or departures there, the one scheduled nearest the line's
-  time is meant, or the earlier on a tie.
+  time is meant, or the earlier on a tie. For `standing`, it's the call whose scheduled stay, from
+  arrival to departure, contains that time or is nearest to it. At a first station, the stay is just
+  the departure.
+- So a very late shuttle can still be mistaken for its next call at that station. And a train can't
+  be `standing` where its run ends: answer `arrived`, or an earlier call there would be meant.
 - Spaces around fields, blank lines and lines that start with `#` are skipped. Windows line ends are
   accepted. Line numbers count every line.
 

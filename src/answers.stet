@@ -3,7 +3,7 @@ import time { Date, TimeOfDay }
 import unicode
 import zone { LocalTime, Zone }
 import ./reports { Event, Logbook, Report, clock_tolerance }
-import ./timetable { LegId, Timetable, TrainId, czech_zone }
+import ./timetable { LegId, Timetable, czech_zone }
 
 // A line that makes sense. Its event happened on this leg at `time`, or else it's a departure
 // that's cancelled.
@@ -106,10 +106,13 @@ fn read_entry(table: Timetable, prague: Zone, bytes: [u8], line: Int, now: Momen
   :unique(learned) = prague.to_moment(written) else fail Problem.clock_change
   time = nearest_moment(prague, time_of_day, written.date, learned) else fail Problem.clock_change
   train = table.find_train(name) else fail Problem.no_such_train
-  leg = nearest_leg(table, train, event, station, time)
+  calls = table.trains[train].legs.filter(id => event.station(table.legs[id]) == station)
+
+  // On a tie, this is the earlier call.
+  leg = calls.min_by(id => distance_from_call(table, id, event, time))
     else fail if event is :arrived { Problem.no_such_arrival } else { Problem.no_such_departure }
 
-  if distance(event.scheduled(table.legs[leg]), time) > furthest_from_schedule {
+  if calls.all(id => distance(event.scheduled(table.legs[id]), time) > furthest_from_schedule) {
     fail Problem.far_from_schedule
   }
 
@@ -149,17 +152,14 @@ fn nearest_moment(prague: Zone, clock: TimeOfDay, date: Date, near: Moment) -> M
   if nearest is some(:unique(moment)) { moment } else { none }
 }
 
-// Of the train's legs with this event at the station, the one that's scheduled nearest the time, or
-// the earlier on a tie.
-fn nearest_leg(
-  table: Timetable,
-  train: TrainId,
-  event: Event,
-  station: Str,
-  time: Moment,
-) -> LegId? {
-  calls = table.trains[train].legs.filter(id => event.station(table.legs[id]) == station)
-  calls.min_by(id => distance(event.scheduled(table.legs[id]), time))
+// A train is scheduled to stand from its arrival to its departure, except at its first station.
+fn distance_from_call(table: Timetable, id: LegId, event: Event, time: Moment) -> Duration {
+  scheduled = event.scheduled(table.legs[id])
+  if event is :standing and time < scheduled and table.previous_leg(id) is some(previous) {
+    return max(table.legs[previous].scheduled.arrival - time, 0s)
+  }
+
+  distance(scheduled, time)
 }
 
 fn distance(one: Moment, other: Moment) -> Duration { max(one - other, other - one) }

@@ -132,6 +132,12 @@ fn clock(minute: Int) -> Text {
   "{(10 + minute.floor_div(60)).zero_pad(2)}:{minute.floor_mod(60).zero_pad(2)}"
 }
 
+test "a standing answer has to be within 12 hours of some departure there, however long the stay" {
+  line = "2027-03-01 10:00; Os 1; standing; A; 09:22"
+  expect read_one(line, one_train("A 09:00, B 09:10, A 09:22-22:00, B 22:10")).leg == 2
+  expect read_one(line, one_train("B 09:10, A 09:22-22:00, B 22:10")) fails :far_from_schedule
+}
+
 test "a time that a clock change skips or repeats is refused, and those around it are Czech" {
   (day, before, after) =
     each(("2027-03-28", "+01:00", "+02:00"), ("2027-10-31", "+02:00", "+01:00"))
