@@ -706,6 +706,39 @@ test "a shuttle that's answered standing is waiting for its next departure" {
   }
 }
 
+const standing_since_09_58 = "2027-03-01 09:59; R 711; standing; Tábor; 09:58"
+
+test "a newer arrival that agrees with a standing train is its position" {
+  texts: List<Str> = [report_b, "g: R 711, arrived Tábor 09:58 10:00"]
+  board = answered(through_express(), texts, [standing_since_09_58])
+  expect board.lines()[2] == "HOLD Os 1 at Tábor until 10:02 (+3 min)"
+  expect board.lines().last() == "    R 711: reached Tábor at 09:58 (report g, as of 10:00)"
+  expect answered(through_express(), texts + ["h: R 711, standing Tábor 09:58 09:59"], []) == board
+}
+
+test "they agree if their times are at most a minute apart" {
+  for (time, headline) in [
+    ("09:58:20", "HOLD Os 1 at Tábor until 10:03 (+4 min)"),
+    ("09:57", "HOLD Os 1 at Tábor until 10:01 (+2 min)"),
+    (
+      "09:56:59",
+      "CONFIRM the position of R 711 before deciding on Os 1 at Tábor (due out at 09:59)",
+    ),
+  ] {
+    arrival = "g: R 711, arrived Tábor {time} 10:00"
+    expect answered(through_express(), [report_b, arrival], [standing_since_09_58]).lines()[2]
+      == headline
+  }
+}
+
+test "if the train is cancelled from there, its run is then finished" {
+  (table, now) = (Timetable(through_express()), at("13:00"))
+  var book = logbook(table, ["R 711, arrived Tábor 09:58 10:00"])
+  contents = "{standing_since_09_58}\n2027-03-01 09:59; R 711; cancelled; Tábor; 09:56"
+  expect answers.apply(edit book, table, contents, now) == []
+  expect Situation(table, book, now, 3m).trains_to_confirm(table) == []
+}
+
 // ## Random days
 // Each board is read back as a dispatcher would read it, and set beside the plan.
 
