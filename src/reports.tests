@@ -52,6 +52,45 @@ test "a newer report from further back puts the position in doubt" {
   expect position_at("10:13", [furthest, newer, newest]) == :disputed(said(furthest), said(newest))
 }
 
+test "of two reports, a newer one conflicts just when it has the train somewhere earlier, or in at another time" {
+  table = one_train("A 10:00, B 10:10-10:12, A 10:20-10:22, B 10:30-10:32, A 10:40")
+  (first, second) = (each(0..12), each(0..12))
+  for seconds in [-61, -60, 0, 60, 61] {
+    older = at_step(table, first, at("10:50"), at("10:55"))
+    newer = at_step(table, second, at("10:50") + 1s * seconds, at("11:00"))
+    var book = Logbook()
+    for one in [older, newer] { book.record(table, one, at("11:00")) }
+
+    // Arriving and then standing are the only two steps that leave a train in the same place.
+    is_same_place = newer.event is :arrived and first == second + 1
+    for (now, aged) in [("11:03", Position.fresh(newer)), ("11:03:01", :stale(newer))] {
+      expected: Position = if second < first and not (is_same_place and seconds.abs() <= 60) {
+        :disputed(older, newer)
+      } else if second == 11 {
+        :finished(newer)
+      } else {
+        aged
+      }
+
+      expect book.position(table, table.trains[0], at(now), 3m) == expected
+    }
+  }
+}
+
+// Each leg has three steps, one for each event.
+fn at_step(table: Timetable, step: Int, actual: Moment, seen_at: Moment) -> Report {
+  (leg, event) = (table.legs[step / 3], Event.all[step % 3])
+  Report {
+    id: "{step}",
+    train: "Os 1",
+    station: event.station(leg),
+    event,
+    scheduled: event.scheduled(leg),
+    actual,
+    seen_at,
+  }
+}
+
 test "a report that can't be right is rejected, and changes nothing" {
   table = one_train()
   good = said("Os 1, arrived B 10:11")
