@@ -78,10 +78,11 @@ An answer counts as a report in all these rules, and a report that's set aside d
   Moving a meeting to another station is never proposed.
 - A train that runs early is forecast, and shown, as on time, so it keeps a single track up to its
   scheduled arrival. But an arrival that's reported keeps its time, and frees the track.
-- A train's position is its furthest report along the route. A newer report from further back makes
-  it conflicting, which has to be confirmed. The board cites the furthest and the newest. Advice
-  that depends on a single track between the two has to be confirmed too, and so does advice on an
-  earlier one, if a newer report contradicts that train's arrival at the end of it.
+- A train's position is its furthest report along the route, leaving out one of standing that a
+  newer arrival agrees with. Only a report that's newer than that arrival can then conflict.
+- Of a conflicting train, the board cites the furthest report and the newest. Advice that depends on
+  a single track between the two has to be confirmed. So does advice on any other track, if a newer
+  report contradicts that train's arrival at the end of it.
 - Of two reports of one event, the one seen later counts.
 - An arrival that wasn't reported is given the time of the train's next reported event.
 - A report is ignored, and counted on standard error, if it's malformed, matches no stop of its

@@ -119,6 +119,9 @@ and keeps the lines last read.
 A train is conflicting, and has to be confirmed, while its furthest report is older than one from
 further back on its route. Answers count as reports here.
 
+But an arrival that's seen after a `standing` report for the same call agrees with it, if their times
+are at most 1 min apart. The arrival is then the train's position, which is cited and ages.
+
 Unless the train is conflicting, a report doesn't count if one from further back was seen later. Its
 event is then unreported, for transfers and single tracks alike, and takes the time of the next event
 whose report counts. So a false arrival isn't believed again once the train is seen further on.

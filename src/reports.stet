@@ -33,6 +33,9 @@ pub Report is Json { skip is_answer }
 // How far the reporting server's clock, or the dispatcher's, may be ahead of ours.
 pub const clock_tolerance = 1m
 
+// How far apart two sources may put a train's coming in, and still agree.
+const arrival_tolerance = 1m
+
 pub table Rejection | reason: Str {
   not_in_timetable  | "matches no stop in the timetable"
   from_the_future   | "is dated in the future"
@@ -221,19 +224,34 @@ pub fn Logbook.find_except(
   if ignored.has((leg, event)) { none } else { @find(leg, event) }
 }
 
-// All that's known of a train, in the order of its route.
-fn Logbook.history(self, train: Train) -> List<Report> {
+// Like `find`, except that a report of standing gives way to a newer arrival that agrees with it.
+fn Logbook.sighting(self, table: Timetable, leg: LegId, event: Event) -> Report? {
+  claim result == @placing(table, leg, event)
+
+  report = try @find(leg, event)
+  is_superseded = event is :standing
+    and table.previous_leg(leg) is some(previous)
+    and @find(previous, :arrived) is some(arrival)
+    and arrival.seen_at > report.seen_at
+    and -arrival_tolerance <= arrival.actual - report.actual <= arrival_tolerance
+  if is_superseded { none } else { report }
+}
+
+// Where a train has been seen, in the order of its route.
+fn Logbook.history(self, table: Timetable, train: Train) -> List<Report> {
   claim every report in result {
     any leg in train.legs { @has_at(leg, report) }
   }
 
   claim every leg in train.legs {
-    every event: Event { @find(leg, event) is not some(report) or result.has(report) }
+    every event: Event {
+      @placing(table, leg, event) is not some(report) or result.has(report)
+    }
   }
 
-  claim if result.last() is some(report) { @is_furthest(train, report) }
+  claim if result.last() is some(report) { @is_furthest(table, train, report) }
 
-  train.legs.flat_map(leg => Event.all.filter_map(event => @find(leg, event)))
+  train.legs.flat_map(leg => Event.all.filter_map(event => @sighting(table, leg, event)))
 }
 
 pub type Position =
@@ -271,7 +289,7 @@ pub fn Logbook.position(
   claim @bears_out(result, table, train, now, stale_after)
 
   start = table.legs[train.legs[0]].scheduled.departure
-  history = @history(train)
+  history = @history(table, train)
 
   prove every report in history {
     if is_newest_of(history, report) { @is_newest(train, report) }

@@ -23,19 +23,20 @@ pub spec fn Logbook.bears_out(
     :not_due => @has_nothing_on(train) and cancelled != first and not is_overdue
     :missing => @has_nothing_on(train) and cancelled != first and is_overdue
     :not_running => @has_nothing_on(train) and cancelled == first
-    :fresh(report) => @is_furthest(train, report)
+    :fresh(report) => @is_furthest(table, train, report)
       and @is_newest(train, report)
       and not is_there
       and is_recent(report, now, stale_after)
-    :stale(report) => @is_furthest(train, report)
+    :stale(report) => @is_furthest(table, train, report)
       and @is_newest(train, report)
       and not is_there
       and not is_recent(report, now, stale_after)
-    :disputed(furthest, newer) => @is_furthest(train, furthest)
+    :disputed(furthest, newer) => @is_furthest(table, train, furthest)
       and @is_newest(train, newer)
       and newer.seen_at > furthest.seen_at
-    :finished(report) => @is_furthest(train, report) and @is_newest(train, report) and is_there
-    :overrun(furthest, newest, cancellation) => @is_furthest(train, furthest)
+    :finished(report) =>
+      @is_furthest(table, train, report) and @is_newest(train, report) and is_there
+    :overrun(furthest, newest, cancellation) => @is_furthest(table, train, furthest)
       and @is_newest(train, newest)
       and cancelled == cancellation.leg
       and @cancelling_lines.get(cancellation.leg) == cancellation.line
@@ -89,11 +90,30 @@ pub spec fn Logbook.has_at(self, leg: LegId, report: Report) -> Bool {
     or @find(leg, :arrived) == report
 }
 
-spec fn Logbook.is_furthest(self, train: Train, report: Report) -> Bool {
+spec fn Logbook.is_furthest(self, table: Timetable, train: Train, report: Report) -> Bool {
   any index, leg in train.legs {
-    (@find(leg, :arrived) else @find(leg, :departed) else @find(leg, :standing)) == report
-      and every later in index + 1..train.legs.size { @has_nothing_at(train.legs[later]) }
+    @furthest_on(table, leg) == report and every later in index + 1..train.legs.size {
+      @furthest_on(table, train.legs[later]) is none
+    }
   }
+}
+
+spec fn Logbook.furthest_on(self, table: Timetable, leg: LegId) -> Report? {
+  @find(leg, :arrived) else @find(leg, :departed) else @placing(table, leg, :standing)
+}
+
+// The report of this event, unless it's of standing, and the arrival at that call was seen later,
+// with a time that's at most a minute off.
+spec fn Logbook.placing(self, table: Timetable, leg: LegId, event: Event) -> Report? {
+  report = try @find(leg, event)
+  agrees = any previous in 0..table.legs.size {
+    is_next_leg(table.legs, previous, leg)
+      and @find(previous, :arrived) is some(arrival)
+      and arrival.seen_at > report.seen_at
+      and report.actual - 1m <= arrival.actual <= report.actual + 1m
+  }
+
+  if event is :standing and agrees { none } else { some(report) }
 }
 
 spec fn Logbook.is_newest(self, train: Train, report: Report) -> Bool {
