@@ -739,6 +739,68 @@ test "if the train is cancelled from there, its run is then finished" {
   expect Situation(table, book, now, 3m).trains_to_confirm(table) == []
 }
 
+// ## Advice that relies on many trains
+
+// Os 1 has these feeders, and these trains are in front of it on a single track. It feeds Os 2.
+fn busy_junction(feeders: [Text], in_front: [Text]) -> Document {
+  trains = [train("Os 1", 10, "J 10:50, B 10:51"), train("Os 2", 10, "B 10:55, C 11:00")]
+  var document = network(trains, ["J B"], [change("Os 1", "Os 2", "B", 4)])
+  for name in feeders {
+    document.trains.push(train(name, 0, "X 10:00, J 10:40"))
+    document.connections.push(change(name, "Os 1", "J", 4))
+  }
+
+  for index, name in in_front {
+    (leaves, arrives) = ((2 * index + 2).zero_pad(2), (2 * index + 3).zero_pad(2))
+    document.trains.push(train(name, 0, "X 10:00, J 10:{leaves}, B 10:{arrives}"))
+  }
+
+  document
+}
+
+fn relied_on(advice: Str) -> List<Text> {
+  (_, some(list)) = advice.cut_text("  Relies on:\n") else panic("all advice has that list")
+  list.lines().map(line => "{line.cut(':').0.trim_prefix("    ")}")
+}
+
+test "a request to confirm lists at most 20 trains, with its own, one in doubt and the feeders that fit" {
+  feeders = List.filled_by(each(1, 17, 18, 19, 20, 23), i => "F {i}")
+  in_front = List.filled_by(each(0, 1, 2, 23), i => "Q {i}")
+  (document, others) = (busy_junction(feeders, in_front), feeders + in_front)
+  for stale in others.map(name => List.filled(1, name)) + [others] {
+    texts = others.map(
+      name => "{name}, standing X 09:50 {if stale.has(name) { "09:50" } else { "09:59" }}"
+    )
+    board = board_at("09:59", document, texts.map(text => text[..]))
+    [_, first, second, positions] = board.split_text("\n\n").list() else panic("two departures")
+    expect positions.lines().size == 1 + stale.size
+
+    cases: List<(Str, List<Text>, Int)> = [
+      (first, ["Os 1"] + feeders, others.size + 1),
+      (second, ["Os 2", "Os 1"], others.size + 2),
+    ]
+    for (advice, own_and_feeders, total) in cases {
+      lines = relied_on(advice)
+      listed = lines.first_items(20)
+      expect Set.of(listed).size == min(total, 20) and listed[0] == own_and_feeders[0]
+      expect lines[listed.size..].join("\n") == if total > 20 { "and others" } else { "" }
+
+      named = listed.filter(name => stale.has(name))
+      expect not named.is_empty()
+      expect advice.starts_with("CONFIRM the position of {named.join(", ")} before")
+
+      room = if own_and_feeders.any(name => stale.has(name)) { 20 } else { 19 }
+      expect own_and_feeders.count(name => listed.has(name)) == min(own_and_feeders.size, room)
+    }
+  }
+}
+
+test "a release lists all its trains, however many there are" {
+  (feeders, in_front) = (List.filled_by(23, i => "F {i}"), List.filled_by(23, i => "Q {i}"))
+  board = board_at("09:59", busy_junction(feeders, in_front), [], "J")
+  expect Set.of(relied_on(board)) == Set.of(["Os 1"] + feeders + in_front)
+}
+
 // ## Random days
 // Each board is read back as a dispatcher would read it, and set beside the plan.
 
