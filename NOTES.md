@@ -32,6 +32,8 @@
 15. A hold ends less than a minute after the last of them are ready.
 16. No hold or release counts a transfer or a clearance from an arrival that a newer report from
     further back contradicts.
+17. Advice that depends on a train in doubt is always a request to confirm, and names such a train,
+    however many there are.
 
 An answer counts as a report in all these rules, and a report that's set aside doesn't.
 

@@ -40,7 +40,17 @@ pub data Advice {
   verdict: Verdict,
   departure: Moment,
   transfers: List<Transfer>,  // for each feeder that isn't cancelled
-  relies_on: List<TrainId>,   // the trains whose positions could change it
+
+  // The trains whose positions could change it, beginning with its own and its feeders. A request
+  // to confirm keeps only those that it lists, and one more if there are others.
+  relies_on: List<TrainId>,
+}
+
+// In an outage, a request to confirm may rely on nearly every train of the day.
+const most_listed = 20
+
+pub fn Advice.listed_trains(self) -> [TrainId] {
+  if @verdict is :confirm { @relies_on.first_items(most_listed) } else { @relies_on }
 }
 
 pub type Plan {
@@ -171,7 +181,7 @@ fn Plan.advise(edit self, table: Timetable, situation: Situation, interchange: I
     verdict: :release,
     departure: @next_departure(situation, leg),
     transfers,
-    relies_on,
+    relies_on: shortlist(situation, relies_on),
   }
 
   if relies_on.any(train => situation.positions[train].needs_confirming()) {
@@ -210,7 +220,7 @@ fn Plan.allow_for_later_holds(edit self, table: Timetable, situation: Situation,
 
   edit advice = @advice[index]
   advice.departure = departure
-  advice.relies_on = Set.of(advice.relies_on + inherited).keys()
+  advice.relies_on = shortlist(situation, Set.of(advice.relies_on + inherited).keys())
   if advice.relies_on.any(train => situation.positions[train].needs_confirming()) {
     advice.verdict = :confirm
   }
@@ -395,7 +405,7 @@ fn Plan.trains_relied_on(
   }
 
   starts = legs_at_stake(table, situation, leg, transfers)
-  at_stake = graph.reachable(starts, id => situation.awaited_legs(id))
+  at_stake = with_awaited_legs(table, situation, starts)
   legs = at_stake.keys()
   trains = legs.map(id => table.legs[id].train)
 
@@ -412,6 +422,27 @@ fn Plan.trains_relied_on(
   // Dropping the repeats loses no train.
   prove every id in starts { has_train_of(table, relied_on, id) }
   relied_on
+}
+
+// These legs, and all that they may have to wait for. The search ends once it has met a train in
+// doubt and too many to list, since nothing more could change the request to confirm.
+fn with_awaited_legs(table: Timetable, situation: Situation, starts: [LegId]) -> Set<LegId> {
+  var trains = Set<TrainId>(), has_doubt = false
+  graph.reachable(starts, id => {
+    train = table.legs[id].train
+    if trains.size <= most_listed { trains.add(train) }
+    if situation.positions[train].needs_confirming() { has_doubt = true }
+    if has_doubt and trains.size > most_listed { [] } else { situation.awaited_legs(id) }
+  })
+}
+
+// If any of the trains is in doubt, this keeps just one more than can be listed, and sees that one
+// in doubt is listed.
+fn shortlist(situation: Situation, take trains: List<TrainId>) -> List<TrainId> {
+  first =
+    trains.find_where(train => situation.positions[train].needs_confirming()) else return trains
+  if first >= most_listed { trains.swap(first, most_listed - 1) }
+  copy trains.first_items(most_listed + 1)
 }
 
 // The trains that are due out before this leg, and whose feeders its wait would delay. Whether the

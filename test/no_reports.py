@@ -93,7 +93,7 @@ def requests(*options):
     print(f"{len(run.stdout)} bytes, with options {options}, took {time.monotonic() - began:.1f} s")
     assert (run.returncode, run.stderr) == (0, ""), run.stderr
     found = {}
-    for advice in run.stdout.split("\n\n")[1:-1]:
+    for advice in run.stdout.strip().split("\n\n")[1:-1]:
         named, train, where = re.match(r"CONFIRM the position of (.+) before deciding on (\S+) at (\S+)", advice).groups()
         lines = advice.split("  Relies on:\n")[1].splitlines()
         assert lines[20:] in ([], ["    and others"]), (train, len(lines))
