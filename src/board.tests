@@ -320,6 +320,13 @@ test "an answer sets aside a report from further on, unless that was seen after 
   }
 }
 
+test "an answer that takes back a feeder's arrival brings back its hold" {
+  texts: [Str] = [report_b, "g: R 711, arrived Tábor 09:54 10:00"]
+  lines: [Str] = ["2027-03-01 10:00; R 711; departed; Olbramovice; 09:37"]
+  expect answered(through_express(), texts, lines).lines()[2]
+    == "HOLD Os 1 at Tábor until 10:05 (+6 min)"
+}
+
 test "a newer report from further back conflicts with an answer" {
   texts: [Str] = [report_a, report_b, "c: Os 9, departed Slapy 09:48 10:00"]
   expect answered(slapy(), texts, ["2027-03-01 09:59; Os 9; arrived; Tábor; 09:58"]).lines().last()

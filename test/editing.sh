@@ -17,7 +17,7 @@ wait_for() {
 if [ "$(TZ=Europe/Prague date -d '-2 hours' +%z)" != "$(TZ=Europe/Prague date -d '+2 hours' +%z)" ]; then exit 0; fi
 
 cancel 'R 662' 'Kardašova Řečice' > answers.txt
-timeout 90 python3 "$(dirname "$0")/../demo/tabor.py" "$PROGRAM" --every 1s --answers answers.txt > board 2> errors &
+timeout 90 python3 "$(dirname "$0")/../demo/tabor.py" "$PROGRAM" --every 1s --answers answers.txt >> board 2> errors &
 running=$!
 trap 'kill $running' EXIT
 wait_for 'but cancelled from Kardašova Řečice (line 1)$' board
@@ -30,4 +30,11 @@ rm answers.txt
 wait_for "can't read the answers" errors
 
 cancel 'Os 8408' 'Milevsko' > answers.txt
+wait_for '^  Os 8408: from Milevsko (line 1)$' board
+
+# While a pipe has the file's place, each board keeps the lines last read.
+mkfifo named
+mv named answers.txt
+wait_for "those last read still count: .*it's a pipe" errors
+: > board
 wait_for '^  Os 8408: from Milevsko (line 1)$' board

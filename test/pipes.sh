@@ -1,5 +1,6 @@
 #!/bin/sh
-# Gives the built program its answers through a pipe, which can't be read afresh for each board.
+# Gives the built program a line of answers through pipes and other kinds of file. It has to read the
+# line for its board, or else say that it can't.
 set -e
 demo="$(dirname "$0")/../demo/tabor.py"
 
@@ -11,6 +12,26 @@ refuses() {
   [ $code = 2 ] && [ ! -s board ] && grep -q "can't read the answers: .*$2" errors
 }
 
+reads() {
+  python3 "$demo" timeout 20 "$PROGRAM" --once --answers "$1" > board 2> errors
+  grep 'ignored line 1 of the answers' errors
+}
+
 echo nonsense | refuses /dev/stdin "it's a pipe"
 mkfifo named
 refuses named "it's a pipe"
+ln -s named link_to_named
+refuses link_to_named "it's a pipe"
+refuses . folder
+
+# Opening this makes a terminal, at which nobody types.
+if [ -r /dev/ptmx ]; then refuses /dev/ptmx ""; fi
+
+echo nonsense > plain
+reads plain
+ln -s plain link_to_plain
+reads link_to_plain
+reads /dev/stdin < plain
+
+# This has no lines to lose.
+python3 "$demo" "$PROGRAM" --once --answers /dev/null > board
