@@ -34,6 +34,8 @@
     further back contradicts.
 17. Advice that depends on a train in doubt is always a request to confirm, and names such a train,
     however many there are.
+18. Every line in the file of answers, other than blanks and comments, is used or named as bad, or
+    else the command says that it can't read the file.
 
 An answer counts as a report in all these rules, and a report that's set aside doesn't.
 
@@ -55,6 +57,7 @@ An answer counts as a report in all these rules, and a report that's set aside d
 - The file of answers is UTF-8, with or without a byte-order mark. A line that isn't is malformed,
   unless it's a comment. Hours have two digits, and names are spelled exactly as in the timetable,
   so a name with a semicolon can't be given.
+- Like a pipe, a terminal or any other device can't be the file of answers, except for /dev/null.
 - A train that has been reported is never forgotten just because time passes. If it was last seen on
   a single track, advice there asks to confirm all day. If it had a connection ahead, the command
   never says that the timetable has run out.

@@ -116,7 +116,8 @@ doesn't change the exit code. A line is bad if it:
 - cancels from a halt inside a single track, unless that's the train's first station.
 
 If the file can't be read at the start, the command exits with 2. Later, it says so on standard error
-and keeps the lines last read.
+and keeps the lines last read. A pipe, named or not, can't be read afresh for each board, so it counts
+as a file that can't be read. The command says that it's a pipe, and never waits on it.
 
 ## When reports disagree
 

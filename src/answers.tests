@@ -186,6 +186,27 @@ test "a damaged line doesn't lose the lines after it" (at_byte: u8, junk: List<u
   expect entries.last()?.line == 2 + junk.count(byte => byte == '\n')
 }
 
+type LineKind = good | bad | blank | comment
+
+test "every line but the blanks and comments is kept or named as bad" (
+  kinds: List<LineKind>,
+  has_crlf: Bool,
+) {
+  lines = kinds.map(kind => match kind {
+    :good => "2027-03-01 10:13; Os 1; arrived; B; 10:11"
+    :bad => "Os 1 is in # at last"
+    :blank => " "
+    :comment => "# Os 1 is in"
+  })
+
+  (entries, bad_lines) =
+    read_entries(one_train(), lines.join(if has_crlf { "\r\n" } else { "\n" }), at("10:13"))
+  for index, kind in kinds {
+    expect entries.any(entry => entry.line == index + 1) == (kind is :good)
+    expect bad_lines.any(bad => bad.line == index + 1) == (kind is :bad)
+  }
+}
+
 // ## What an answer sets aside
 
 // The events of Os 1, in the order of its route.

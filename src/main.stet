@@ -1,5 +1,6 @@
 // connections: tells a dispatcher which connections can be held, and how each wait would spread.
 import cli
+import file_details
 import io
 import json { RawJson }
 import system { unquoted_line }
@@ -88,9 +89,24 @@ fn watch(sources: Servers, table: Timetable, options: Options, take written: Lis
   }
 }
 
+type IsPipe {}
+
+IsPipe is Shown {
+  fn text(self) -> LogLine { "it's a pipe, which can't be read afresh for each board" }
+}
+
+// Linux's numbers for /dev/null, which serves as an empty file.
+const null_device = (1, 3)
+
+// A pipe or a terminal gives each line only once, and may keep a board waiting.
 fn read_answers(options: Options) -> List<u8> {
   file = options.answers else return []
-  io.read(file.path())
+  if file_details.metadata(file.path(), follow: true) is some(found) {
+    if found.kind is :pipe { fail IsPipe {} }
+    if found.kind is :char_device and (found.major, found.minor) == null_device { return [] }
+  }
+
+  file_details.open_regular_file(file.path()).read_all()
 }
 
 // The answers go into a copy of the logbook, so that deleting a line brings back what it set aside.
