@@ -808,6 +808,41 @@ test "a release lists all its trains, however many there are" {
   expect Set.of(relied_on(board)) == Set.of(["Os 1"] + feeders + in_front)
 }
 
+// ## A clearance after a reported arrival
+
+fn behind_os_2(route: Str = "Slapy 09:45, Tábor 09:54") -> Document {
+  var document = through_express()
+  document.trains.push(train("Os 2", 10, route))
+  document.single_track.push(SectionEntry { stations: ["Tábor", "Slapy"], clearance_seconds: 180 })
+  document
+}
+
+const report_g = "g: R 711, arrived Tábor 09:54 10:00"
+
+test "a release lists the train whose clearance makes it later" {
+  board = answered(behind_os_2(), [report_b, report_g, "x: Os 2, arrived Tábor 10:00"], []).lines()
+  expect board[2] == "RELEASE Os 1 at Tábor, to leave at 10:03 (+4 min)"
+  expect board.last() == "    Os 2: reached Tábor at 10:00 (report x, as of 10:00)"
+}
+
+test "a clearance that makes no time later isn't relied on" {
+  (express, arrival, headline) = each(
+    (report_g, "09:56", "RELEASE Os 1 at Tábor, to leave at 10:00 (+1 min)"),
+    (report_g, "09:57", "RELEASE Os 1 at Tábor, to leave at 10:00 (+1 min)"),
+    (report_e, "10:00", "HOLD Os 1 at Tábor until 10:06 (+7 min)"),
+  )
+  report_x = "x: Os 2, arrived Tábor {arrival} 10:00"
+  board = answered(behind_os_2(), [report_b, express, report_x], [])
+  expect board.lines()[2] == headline and not board.contains("Os 2")
+}
+
+test "doubt about the train whose clearance it waits for means a request to confirm" {
+  document = behind_os_2("Slapy 09:45, Tábor 09:54, Chýnov 10:10")
+  texts: [Str] = [waiting, "R 711, arrived Tábor 09:54 10:00", "Os 2, arrived Tábor 09:58"]
+  expect board_at("10:00", document, texts, stale_after: 1m).lines()[2]
+    == "CONFIRM the position of Os 2 before deciding on Os 1 at Tábor (due out at 09:59)"
+}
+
 // ## Random days
 // Each board is read back as a dispatcher would read it, and set beside the plan.
 
