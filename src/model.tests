@@ -1,7 +1,7 @@
 // Compares the advice with a slow model, which plays out a small railway a tick at a time. The
 // model shares no code with the program. A tick is a minute, or 20 s on days that need seconds.
 import random
-import ./advice { Outcome }
+import ./advice { Advice, Outcome }
 import ./days {
   Advised, Day, Doubt, Hop, muddled, random_day, random_day_with_branches,
   random_day_with_early_trains, random_day_with_old_reports, with_some_disproved,
@@ -317,6 +317,46 @@ test "a report that a newer one from further back contradicts changes no hold or
   }
 
   expect given_count > 1000
+}
+
+test "no time in the advice is later for the reported arrivals of a train that it doesn't list" {
+  set_time_limit(120s)
+  var changed_count = 0
+  for seed in 0..3000 {
+    var rng = random.new(u64(seed))
+    day = if seed % 2 == 0 { random_day_with_branches(edit rng) } else { random_day(edit rng) }
+    reports = day.reports()
+    plan = day.plan(reports)
+
+    // No clearance is longer than a tick, so only these arrivals can still hold a train up.
+    for hop in day.railway.hops.filter(hop => hop.arrives + day.late[hop.train] == day.now) {
+      sooner = day.plan(
+        reports.map(report => if report.train == "T{hop.train}" and report.event is :arrived {
+          Report { ..report, actual: report.actual - 1h }
+        } else {
+          report
+        })
+      )
+
+      for index, one in plan.advice {
+        if one.has_times_of(sooner.advice[index]) { continue }
+        expect (seed, one.relies_on.any(train => train == hop.train)) == (seed, true)
+        changed_count += 1
+      }
+    }
+  }
+
+  expect changed_count > 500
+}
+
+fn Advice.has_times_of(self, other: Advice) -> Bool {
+  @departure == other.departure
+    and @transfers.all(
+      own => other.transfers.any(
+        one => (one.connection, one.arrival, one.ready) == (own.connection, own.arrival, own.ready)
+          and own.delays.all(delay => one.delays.has(delay))
+      )
+    )
 }
 
 test "whichever reports are old or lost, advice takes a feeder to be in only if it was" {
