@@ -76,6 +76,8 @@ An answer counts as a report in all these rules, and a report that's set aside d
   the line isn't free then.
 - A hold that keeps its seconds relies on the trains that its whole minute would have reached, unless
   that minute is over the held train's own limit. If one is in doubt, the board asks to confirm.
+- A wait also relies on a reported arrival whose clearance makes another train so late that the wait
+  doesn't delay it. A clearance that only ties with another cause isn't relied on.
 - A hold turns into a release once its passengers are ready, even if its minute hasn't come. Until
   the train is reported gone, it's taken to leave no earlier than the time of the board, and is that
   late for its meetings and connections.

@@ -14,6 +14,9 @@ CONFIRM, with the delays that would follow and the reports that it relied on. Ti
         R 711: left Olbramovice at 13:44 (report a17, as of 13:46)
         Os 28406: no report yet, so taken to be ready at its first station
 
+Doubt about any train that advice relies on makes it a request to confirm. That includes a train that's
+reported off a single track, where the clearance after its arrival makes a time in the advice later.
+
 A request to confirm lists at most 20 trains under `Relies on`, followed by `and others` if there are
 more. It lists its own train, at least one train in doubt, and as many of its feeders as fit. Its
 headline names only listed trains. A hold or a release lists all its trains.

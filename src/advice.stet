@@ -3,6 +3,7 @@
 part advice_rules
 
 import graph
+import ./clearances { Clearances }
 import ./forecast { forecast, has_no_cycle, holds_only_delay, is_no_earlier, settles_all }
 import ./reports { Logbook }
 import ./situation {
@@ -204,6 +205,7 @@ fn Plan.advise(edit self, table: Timetable, situation: Situation, interchange: I
 
 // A released train may be queuing for a single track that another has taken out of turn. If that
 // one is held at a halt, it was weighed afterwards, and the release's time depends on its advice.
+// So only now is it known whether that time comes from a clearance.
 fn Plan.allow_for_later_holds(edit self, table: Timetable, situation: Situation, index: Size) {
   proved require @is_sound(table, situation)
   proved require index < @advice.size and @advice[index].verdict is :release
@@ -217,10 +219,11 @@ fn Plan.allow_for_later_holds(edit self, table: Timetable, situation: Situation,
   inherited =
     @advice[index + 1..].filter(later => awaited.has(later.leg)).flat_map(later => later.relies_on)
   departure = @next_departure(situation, leg)
+  cleared = Clearances { table, situation, holds: @holds, times: @times }.behind_departure(leg)
 
   edit advice = @advice[index]
   advice.departure = departure
-  advice.relies_on = shortlist(situation, Set.of(advice.relies_on + inherited).keys())
+  advice.relies_on = shortlist(situation, Set.of(advice.relies_on + inherited + cleared).keys())
   if advice.relies_on.any(train => situation.positions[train].needs_confirming()) {
     advice.verdict = :confirm
   }
@@ -388,7 +391,8 @@ fn Plan.moves_a_feeder(self, interchange: Interchange, times: [Times]) -> Bool {
 
 // The train itself, its feeders, the trains that a wait could reach, and every train that any of
 // those may have to wait for on the way. If one of them may be held itself, then also whatever
-// that decision relies on. And any train for whose passengers a wait may be refused.
+// that decision relies on. And any train for whose passengers a wait may be refused, or whose
+// clearance makes one of the advice's times later.
 fn Plan.trains_relied_on(
   self,
   table: Timetable,
@@ -417,11 +421,35 @@ fn Plan.trains_relied_on(
   fed = transfers.flat_map(
     transfer => trains_fed_late(table, situation, leg, transfer.weighed_delays())
   )
-  relied_on = Set.of(trains + rivals + inherited + fed).keys()
+  cleared = @trains_cleared(table, situation, transfers)
+  relied_on = Set.of(trains + rivals + inherited + fed + cleared).keys()
 
   // Dropping the repeats loses no train.
   prove every id in starts { has_train_of(table, relied_on, id) }
   relied_on
+}
+
+// The trains that are reported off a single track, and whose clearances make a feeder later. Or
+// they make a train so late that a wait doesn't delay it, which may be why the wait is allowed.
+fn Plan.trains_cleared(
+  self,
+  table: Timetable,
+  situation: Situation,
+  transfers: [Transfer],
+) -> List<TrainId> {
+  clearances = Clearances { table, situation, holds: @holds, times: @times }
+  var trains = List<TrainId>()
+  for transfer in transfers {
+    trains.append(clearances.behind_arrival(transfer.connection.feeder))
+    if transfer.outcome is not :can_wait { continue }
+
+    delayed = Set.of(transfer.delays.map(delay => delay.leg))
+    for id in legs_within_reach(table, situation, transfer.delays) {
+      if not delayed.has(id) { trains.append(clearances.behind_departure(id)) }
+    }
+  }
+
+  trains
 }
 
 // These legs, and all that they may have to wait for. The search ends once it has met a train in

@@ -843,6 +843,37 @@ test "doubt about the train whose clearance it waits for means a request to conf
     == "CONFIRM the position of Os 2 before deciding on Os 1 at Tábor (due out at 09:59)"
 }
 
+test "a clearance that makes the feeder later is relied on, unless spare time makes up for it" {
+  trains = [
+    train("Os 2", 10, "Tábor 09:45, Planá 09:54"),
+    train("R 711", 0, "Planá 10:00, Tábor 10:09"),
+    train("Os 1", 10, "Tábor 10:13, Slapy 10:22"),
+  ]
+  var document = network(trains, ["Tábor Planá"], [change("R 711", "Os 1", "Tábor", 4)])
+  texts: [Str] = ["x: Os 2, arrived Planá 10:00"]
+  held = answered(document, texts, []).lines()
+  expect held[2] == "HOLD Os 1 at Tábor until 10:14 (+1 min)"
+  expect held.last() == "    Os 2: reached Planá at 10:00 (report x, as of 10:00)"
+
+  document.trains[1].stops[1].spare_running_seconds = 60
+  expect not answered(document, texts, []).contains("Os 2")
+}
+
+test "so is one that puts a train over its limit, where otherwise the wait would have" {
+  trains = branch_line().trains + [
+    train("Os 2", 0, "Malšice 10:00, Slapy 10:09, Tábor 10:18"),
+    train("Os 3", 0, "Slapy 09:45, Malšice 09:54"),
+  ]
+  document = network(trains, ["Tábor Slapy", "Slapy Malšice"], branch_line().connections)
+  texts: List<Str> = ["Os 1, standing Tábor 09:50 09:59", "R 711, arrived Tábor 09:56"]
+  held = board_at("09:59", document, texts + ["Os 3, arrived Malšice 10:00"])
+  expect held.lines()[2] == "HOLD Os 1 at Tábor until 10:00 (+1 min)" and held.contains("Os 3: ")
+
+  released = board_at("09:59", document, texts + ["Os 3, arrived Malšice 09:59"])
+  expect released.lines()[2] == "RELEASE Os 1 at Tábor, to leave at 09:59 (on time)"
+  expect not released.contains("Os 3")
+}
+
 // ## Random days
 // Each board is read back as a dispatcher would read it, and set beside the plan.
 
