@@ -2,7 +2,7 @@ import random
 import ./answers
 import ./days { Advised, Hop, Railway, random_day }
 import ./reports { Logbook }
-import ./samples { at, change, junction, logbook, network, short_run, slapy, train }
+import ./samples { at, change, junction, logbook, network, short_run, slapy, through_express, train }
 import ./timetable { Document, SectionEntry }
 
 fn board_at(
@@ -638,12 +638,6 @@ test "a hold relies on a train that only its whole minute would reach, whether o
 }
 
 // ## A report that a newer one contradicts
-
-fn through_express() -> Document {
-  var document = branch_line()
-  document.trains[0] = train("R 711", 0, "Olbramovice 09:30, Tábor 09:54-09:56, Veselí 10:20")
-  document
-}
 
 const false_arrival = "g: R 711, arrived Tábor 09:54"
 const still_coming = "e: R 711, departed Olbramovice 09:36 09:59"

@@ -3,7 +3,7 @@ import server/scenarios {
   Behavior, CommandResult, FakeResponse, HostProcess, PeerRequest, Peers, checkpoint, peer_address,
   read_file, remove_file, run_command, set_peer, set_peer_behavior, start_command, wait, write_file,
 }
-import ./samples { at, change, network, report, short_run, slapy, train }
+import ./samples { at, change, network, report, short_run, slapy, through_express, train }
 import ./timetable { Document }
 
 with scenarios
@@ -222,6 +222,30 @@ test "it stops when the timetable has run out" {
     wait(55m)
     expect process.exit_code() is none
     expect process.wait_for_exit(10m) == 3 and process.stderr().contains("has run out")
+  })
+}
+
+// ## The board's time
+
+// Os 1 is waiting, and there's this report of R 711.
+fn run_at(past_ten: Duration, express: Str, check: fn(CommandResult)) {
+  with_railway(() => {
+    set_peer_behavior("timetable", Behavior { body: json.encode(through_express()) })
+    texts: [Str] = ["Os 1, standing Tábor 09:50 10:00", express]
+    Peers.publish(texts.map(text => json.encode(report(Timetable(through_express()), text))))
+    wait(past_ten)
+    check(run_command("--once"))
+  })
+}
+
+test "a fraction of a second on the clock doesn't lengthen a hold" {
+  run_at(400ms, "R 711, departed Olbramovice 09:30 09:59", run => {
+    expect run.stdout.lines()[..4] == [
+      "== 2027-03-01 10:00:00 CET ==",
+      "",
+      "HOLD Os 1 at Tábor until 10:04 (+5 min)",
+      "  R 711 arrives at 10:00 (+6 min), and its passengers need until 10:04. Wait for them:",
+    ]
   })
 }
 

@@ -109,3 +109,12 @@ pub fn slapy() -> Document {
   document.single_track[0].clearance_seconds = 120
   document
 }
+
+// Os 1 waits at Tábor for passengers from R 711, whose run doesn't end there.
+pub fn through_express() -> Document {
+  trains = [
+    train("R 711", 0, "Olbramovice 09:30, Tábor 09:54-09:56, Veselí 10:20"),
+    train("Os 1", 10, "Tábor 09:59, Slapy 10:08"),
+  ]
+  network(trains, [], [change("R 711", "Os 1", "Tábor", 4)])
+}
