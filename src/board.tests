@@ -2,7 +2,9 @@ import random
 import ./answers
 import ./days { Advised, Hop, Railway, random_day }
 import ./reports { Logbook }
-import ./samples { at, change, junction, logbook, network, short_run, slapy, through_express, train }
+import ./samples {
+  at, change, junction, logbook, network, short_run, slapy, through_express, train,
+}
 import ./timetable { Document, SectionEntry }
 
 fn board_at(

@@ -29,6 +29,11 @@ Options is cli.Cli { station as "--station NAME", answers as "--answers FILE" }
 
 type Period = Duration where it >= 1s, "must be at least 1s"
 
+// No rule sees a fraction of a second on the clock.
+claim before Situation.new(now: now) { now == now.round_down(1s) }
+claim before Logbook.record(now: now) { now == now.round_down(1s) }
+claim before answers.apply(now: now) { now == now.round_down(1s) }
+
 fn main() -> u8 {
   options = cli.read<Options>("connections") catch e { return cli.report(e) }
   sources = Servers.from_settings() catch e { return io.report(2, "connections: {e}") }

@@ -249,6 +249,12 @@ test "a fraction of a second on the clock doesn't lengthen a hold" {
   })
 }
 
+test "nor does it make a position stale" {
+  run_at(900ms, "R 711, departed Olbramovice 09:30 09:57", run => {
+    expect run.stdout.lines()[2] == "HOLD Os 1 at Tábor until 10:04 (+5 min)"
+  })
+}
+
 // ## The dispatcher's answers
 
 // R 711 is in, and Os 1 is waiting. There's also this report of Os 9.
