@@ -100,5 +100,6 @@ An answer counts as a report in all these rules, and a report that's set aside d
 - A train may start, finish or turn back at a halt, or leave it by another single track. Any other
   line that branches off there needs the halt to be made an end.
 - If a train calls twice at a connection's station, the closest pair of calls that works is meant.
-- Printed times and delays are rounded up to the second.
+- The servers' times keep their fractions of a second, though our clock's doesn't, even to judge
+  whether a report is ahead of it. Printed times and delays are rounded up to the second.
 - A server's reply may have up to 256 MB.

@@ -4,6 +4,7 @@ A command that tells a dispatcher which connections can be held for a late train
 timetable, polls running reports, and follows each possible wait through later stops, spare time and
 meetings on single track. For each departure that passengers change to, it prints HOLD, RELEASE or
 CONFIRM, with the delays that would follow and the reports that it relied on. Times are Czech time.
+The time of a board is the clock's whole second, with the fraction dropped, in every rule.
 
     HOLD Os 28405 at Tábor until 14:05 (+6 min)
       R 711 arrives at 14:01 (+7 min), and its passengers need until 14:05. Wait for them:

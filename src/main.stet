@@ -73,7 +73,7 @@ fn watch(sources: Servers, table: Timetable, options: Options, take written: Lis
     }
 
     // The clock is read after the poll, so that a slow reply can't make a position look fresher.
-    now = Clock.now()
+    now = read_clock()
     situation = if written.is_empty() {
       Situation(table, book, now, options.stale_after)
     } else {
@@ -93,6 +93,8 @@ fn watch(sources: Servers, table: Timetable, options: Options, take written: Lis
     if tasks.sleep(options.every) is not :woke { return 0 }
   }
 }
+
+fn read_clock() -> Moment { Clock.now().round_down(1s) }
 
 type IsPipe {}
 
@@ -136,7 +138,7 @@ fn poll(sources: Servers, table: Timetable, edit book: Logbook) -> Bool {
     return false
   }
 
-  now = Clock.now()
+  now = read_clock()
   problems = sent.filter_map(raw => record(table, edit book, raw, now))
   if problems.first() is some(first) {
     Log.line(

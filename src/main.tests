@@ -164,15 +164,13 @@ test "until the express is reported in, the hold grows, and then the limit ends 
     process = start_command("--every 2m --stale-after 1h")
     wait(29m)
 
-    // Each board comes a fraction of a second after its poll began, so its hold takes another
-    // minute.
-    for until in ["10:33 (+3 min)", "10:35 (+5 min)", "10:37 (+7 min)"] {
+    for until in ["10:32 (+2 min)", "10:34 (+4 min)", "10:36 (+6 min)", "10:38 (+8 min)"] {
       expect headline(process) == "HOLD Os 2 at J until {until}"
       wait(2m)
     }
 
-    expect headline(process) == "RELEASE Os 2 at J, to leave at 10:34:01 (+4 min 1 s)"
-    expect process.stdout().contains("Don't wait: +8 min 1 s is over the limit of 8 min.")
+    expect headline(process) == "RELEASE Os 2 at J, to leave at 10:36 (+6 min)"
+    expect process.stdout().contains("Don't wait: +10 min is over the limit of 8 min.")
   })
 }
 
@@ -313,12 +311,12 @@ test "deleting a line brings back a report that the server no longer sends" {
     write_file("answers.txt", "2027-03-01 09:59; Os 9; departed; Slapy; 09:48")
     process = start_command("--answers answers.txt")
     wait(10s)
-    expect headline(process) == "RELEASE Os 1 at Tábor, to leave at 10:02:01 (+3 min 1 s)"
+    expect headline(process) == "RELEASE Os 1 at Tábor, to leave at 10:02 (+3 min)"
 
     Peers.publish([])
     write_file("answers.txt", "")
     wait(30s)
-    expect headline(process) == "RELEASE Os 1 at Tábor, to leave at 10:00:31 (+1 min 31 s)"
+    expect headline(process) == "RELEASE Os 1 at Tábor, to leave at 10:00:30 (+1 min 30 s)"
   })
 }
 
@@ -361,7 +359,7 @@ test "cancelling the last train doesn't end the timetable sooner" {
   at_tabor("Os 9, arrived Tábor 09:57", () => {
     write_file("answers.txt", "2027-03-01 09:55; Os 1; cancelled; Tábor; 09:59")
     process = start_command("--answers answers.txt --every 1m")
-    wait(7m + 30s)
+    wait(8m + 30s)
     expect headline(process) == "No connections are coming up." and process.exit_code() is none
     expect process.wait_for_exit(1m) == 3
   })
