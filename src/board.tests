@@ -870,6 +870,21 @@ test "so is one that puts a train over its limit, where otherwise the wait would
   expect not released.contains("Os 3")
 }
 
+// ## A connection that's listed twice
+
+test "an exact repeat counts once, but different transfer times each count" {
+  var twice = through_express()
+  twice.connections = twice.connections + twice.connections
+  lines = when_express_left("09:37", twice)
+  expect lines[0] == "HOLD Os 1 at Tábor until 10:05 (+6 min)"
+  expect lines == when_express_left("09:37", through_express())
+
+  twice.connections[1].transfer_seconds = 300
+  both = when_express_left("09:37", twice)
+  expect both[0] == "HOLD Os 1 at Tábor until 10:06 (+7 min)"
+  expect both.count(line => line.starts_with("  R 711 arrives")) == 2
+}
+
 // ## Random days
 // Each board is read back as a dispatcher would read it, and set beside the plan.
 
