@@ -88,6 +88,7 @@ pub type Timetable {
   claim every leg in @legs { leg.takes_time() }
   claim lists_routes(@trains, @legs)
   claim has_each_leg_once(@interchanges)
+  claim every interchange in @interchanges { has_no_repeat(interchange.connections) }
   claim runs_one_leg_at_a_time(@legs)
   claim every name, id in @train_ids { id < @trains.size and @trains[id].name == name }
   claim every id, train in @trains { @train_ids.get(train.name) == id }
@@ -227,6 +228,9 @@ fn bad_stop(train: TrainEntry, stop: StopEntry, problem: Str) -> Invalid {
 
 fn interchanges_of(table: Timetable, entries: [ConnectionEntry]) -> List<Interchange> {
   claim if succeeds { has_each_leg_once(result) }
+  claim if succeeds {
+    every interchange in result { has_no_repeat(interchange.connections) }
+  }
 
   var by_leg = Map<LegId, List<Connection>>()
   for entry in entries {

@@ -43,6 +43,12 @@ spec fn has_each_leg_once(interchanges: [Interchange]) -> Bool {
   }
 }
 
+spec fn has_no_repeat(connections: [Connection]) -> Bool {
+  every later in 0..connections.size {
+    every earlier in 0..later { connections[earlier] != connections[later] }
+  }
+}
+
 // The same train runs both legs, `id` straight after `previous`.
 pub spec fn is_next_leg(legs: [Leg], previous: LegId, id: LegId) -> Bool {
   previous < id < legs.size
