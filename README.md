@@ -222,6 +222,7 @@ run out and no departure is left to advise on.
 ```
 
 - A waiting limit is the most that a hold may leave the train behind schedule at any departure.
+- A connection that's listed twice counts once, unless the transfer times differ.
 - Spare time is what a late train can make up on the way to a stop, or while it stands there. It's 0
   if left out.
 - A single track runs from one passing place to the next, with any halts between, and takes one

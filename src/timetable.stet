@@ -235,7 +235,7 @@ fn interchanges_of(table: Timetable, entries: [ConnectionEntry]) -> List<Interch
   var by_leg = Map<LegId, List<Connection>>()
   for entry in entries {
     (leg, connection) = resolve(table, entry)
-    by_leg.get_or_insert(leg, []).push(connection)
+    by_leg.get_or_insert(leg, []).push_unique(connection)
   }
 
   by_leg.map((leg, connections) => Interchange { leg, connections }).sorted_by(one => one.leg)
