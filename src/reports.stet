@@ -201,8 +201,12 @@ pub fn Logbook.contradicted_events(self, train: Train) -> Set<(LegId, Event)> {
   }
 
   var events = Set<(LegId, Event)>(), newest: Moment? = none
-  for leg in train.legs {
-    for event in Event.all {
+  for index, leg in train.legs {
+    invariant @is_checked_up_to(train, index, 0, events, newest)
+
+    for step, event in Event.all {
+      invariant @is_checked_up_to(train, index, step, events, newest)
+
       report = @reports.get((leg, event)) else continue
       if newest is some(seen_at) and seen_at > report.seen_at {
         events.add((leg, event))
@@ -286,10 +290,23 @@ pub fn Logbook.position(
   now: Moment,
   stale_after: Duration,
 ) -> Position {
+  proved require table.trains.has(train)
   claim @bears_out(result, table, train, now, stale_after)
 
   start = table.legs[train.legs[0]].scheduled.departure
   history = @history(table, train)
+
+  // A report that's left out of the history is older than the arrival that took its place.
+  prove every leg in train.legs {
+    if @find(leg, :standing) is some(report) {
+      any other in history { other.seen_at >= report.seen_at }
+    }
+  } by {
+    if table.previous_leg(leg) is some(previous) {
+      prove train.legs.has(previous)
+        and @placing(table, previous, :arrived) == @find(previous, :arrived)
+    }
+  }
 
   prove every report in history {
     if is_newest_of(history, report) { @is_newest(train, report) }

@@ -90,7 +90,7 @@ pub spec fn Logbook.has_at(self, leg: LegId, report: Report) -> Bool {
     or @find(leg, :arrived) == report
 }
 
-spec fn Logbook.is_furthest(self, table: Timetable, train: Train, report: Report) -> Bool {
+pub spec fn Logbook.is_furthest(self, table: Timetable, train: Train, report: Report) -> Bool {
   any index, leg in train.legs {
     @furthest_on(table, leg) == report and every later in index + 1..train.legs.size {
       @furthest_on(table, train.legs[later]) is none
@@ -116,7 +116,7 @@ spec fn Logbook.placing(self, table: Timetable, leg: LegId, event: Event) -> Rep
   if event is :standing and agrees { none } else { some(report) }
 }
 
-spec fn Logbook.is_newest(self, train: Train, report: Report) -> Bool {
+pub spec fn Logbook.is_newest(self, train: Train, report: Report) -> Bool {
   (any leg in train.legs { @has_at(leg, report) }) and every leg in train.legs {
     every event: Event {
       @find(leg, event) is not some(other) or other.seen_at <= report.seen_at
@@ -143,6 +143,34 @@ pub spec fn Logbook.was_seen_short_of(
 
 pub spec fn Logbook.is_contradicted(self, train: Train, leg: LegId, event: Event) -> Bool {
   @find(leg, event) is some(report) and @was_seen_short_of(train, leg, event, report.seen_at)
+}
+
+// Of the events before this step of the train's leg at `index`, these are the contradicted ones,
+// and this is when the newest was seen.
+spec fn Logbook.is_checked_up_to(
+  self,
+  train: Train,
+  index: Int,
+  step: Int,
+  events: Set<(LegId, Event)>,
+  newest: Moment?,
+) -> Bool {
+  (every at, leg in train.legs {
+    every event: Event {
+      if at < index or (at == index and Int(event) < step) {
+        events.has((leg, event)) == @is_contradicted(train, leg, event)
+          and (@find(leg, event) is not some(report)
+            or (newest is some(seen_at) and report.seen_at <= seen_at))
+      } else {
+        not events.has((leg, event))
+      }
+    }
+  })
+    and (newest is none or any at, leg in train.legs {
+      any event: Event {
+        (at < index or (at == index and Int(event) < step)) and @find(leg, event)?.seen_at == newest
+      }
+    })
 }
 
 spec fn is_newest_of(history: [Report], report: Report) -> Bool {

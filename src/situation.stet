@@ -74,7 +74,8 @@ pub fn Situation.new(
 fn Situation.apply_reports(edit self, table: Timetable, book: Logbook) {
   proved require @fits(table) and every id in 0..table.legs.size { @is_blank(table, id) }
   proved require every id, train in table.trains {
-    @positions[id].furthest() is not none or book.has_nothing_on(train)
+    (@positions[id].furthest() is not none or book.has_nothing_on(train))
+      and is_borne_out(table, book, id, @positions[id])
   }
 
   claim @has_progress_from(table, book)
@@ -291,6 +292,7 @@ fn Situation.follow_train(
   proved require @fits(table)
     and train < table.trains.size
     and @positions[train].furthest() == furthest
+  proved require is_borne_out(table, book, train, @positions[train])
   claim @fits(table) and every id, leg in table.legs {
     if leg.train == train {
       @follows(table, book, id) and @bounds[id].waits.is_empty() and not @is_cancelled(id)
@@ -320,10 +322,15 @@ fn Situation.follow_train(
     }
 
     invariant match next {
-      some(report) => any done in index..route.size { book.has_at(route[done], report) }
-      none => every done in index..route.size { book.has_nothing_at(route[done]) }
+      some(report) => any done in index..route.size {
+        counts_at(table, book, @positions[train], route[done], report)
+      }
+      none => every done in index..route.size {
+        counts_nothing_at(table, book, @positions[train], route[done])
+      }
     }
 
+    proof furthest_report_counts(table, book, train, @positions[train], id)
     arrival = book.find_except(disproved, id, :arrived) else next
     departure = book.find_except(disproved, id, :departed) else arrival
     @progress[id] = if arrival is some(report) {

@@ -117,6 +117,41 @@ spec fn counts_at(
     or counted(table, book, position, id, :arrived) == report
 }
 
+spec fn counts_nothing_at(table: Timetable, book: Logbook, position: Position, id: LegId) -> Bool {
+  counted(table, book, position, id, :standing) is none
+    and counted(table, book, position, id, :departed) is none
+    and counted(table, book, position, id, :arrived) is none
+}
+
+// Unless the train is conflicting, its position is both its furthest report and its newest.
+spec fn is_borne_out(table: Timetable, book: Logbook, train: TrainId, position: Position) -> Bool {
+  train < table.trains.size
+    and if position.furthest() is some(report) and not position.is_conflicting() {
+      book.is_furthest(table, table.trains[train], report)
+        and book.is_newest(table.trains[train], report)
+    }
+}
+
+// Leaving out the contradicted reports never puts a train further back.
+proof fn furthest_report_counts(
+  table: Timetable,
+  book: Logbook,
+  train: TrainId,
+  position: Position,
+  id: LegId,
+) {
+  require is_borne_out(table, book, train, position) and position.furthest() is not none
+  require table.trains[train].legs.has(id)
+  claim if counted(table, book, position, id, :arrived) is none
+      and every later in table.trains[train].legs {
+        later <= id or counts_nothing_at(table, book, position, later)
+      } {
+    book.find(id, :arrived) is none
+      and counted(table, book, position, id, :departed) == book.find(id, :departed)
+      and every later in table.trains[train].legs { later <= id or book.has_nothing_at(later) }
+  }
+}
+
 spec fn is_later_leg(table: Timetable, id: LegId, later: LegId) -> Bool {
   id < later < table.legs.size and table.legs[later].train == table.legs[id].train
 }

@@ -234,6 +234,8 @@ fn interchanges_of(table: Timetable, entries: [ConnectionEntry]) -> List<Interch
 
   var by_leg = Map<LegId, List<Connection>>()
   for entry in entries {
+    invariant every _, connections in by_leg { has_no_repeat(connections) }
+
     (leg, connection) = resolve(table, entry)
     by_leg.get_or_insert(leg, []).push_unique(connection)
   }
