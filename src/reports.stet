@@ -202,8 +202,6 @@ pub fn Logbook.contradicted_events(self, train: Train) -> Set<(LegId, Event)> {
 
   var events = Set<(LegId, Event)>(), newest: Moment? = none
   for index, leg in train.legs {
-    invariant @is_checked_up_to(train, index, 0, events, newest)
-
     for step, event in Event.all {
       invariant @is_checked_up_to(train, index, step, events, newest)
 
