@@ -1,12 +1,9 @@
 # Notes
 
 ## Open questions
-- A wait is allowed to the second, but its whole minute would put a train over its limit, or delay a
-  feeder. Should that hold be given with seconds? For now it is, and ends when its passengers are
-  ready, since rounding up would break rule 3 or 2, and letting them miss the train would break rule 6.
-- The seconds that rounding adds can cost a later departure its connection, which a hold to the
-  second would have kept. Should the earlier hold keep its seconds then? For now it doesn't, since
-  later connections follow from the hold as it's given, and an earlier hold has first call on a limit.
+- A shuttle has finished at a station that it left earlier in its run. Should `standing` there be a
+  bad line? For now it's taken for the earlier call, since only a call with a departure has a stay.
+  That sets aside the rest of the run, so the dispatcher has to answer `arrived`.
 
 ## Rules that must always hold
 1. No forecast has a train leaving before its scheduled time.

@@ -258,14 +258,18 @@ otherwise.
 - A report is filed under its own train, stop and event, unless it was seen before it happened or
   over a minute ahead of our clock. Of two for one event, the one seen later is kept. Swapping two in
   a poll, or repeating one, changes nothing.
-- A train's position is its furthest report along the route. It's trusted only if no newer report has
-  the train further back, and it's recent or ends the run. A train with no report is trusted only
-  until `--stale-after` past its first departure, unless it's cancelled from its first station.
+- A train's position is its furthest report along the route, leaving out one of standing that a newer
+  arrival agrees with. It's trusted only if no newer report has the train further back, and it's
+  recent or ends the run. A train with no report is trusted only until `--stale-after` past its first
+  departure, unless it's cancelled from its first station.
 - The list to confirm has exactly the trains in doubt, except those taken to have run before our
   reports began.
 - A train counts as in at a station just when that arrival, or a later event of its run, was reported.
-  The arrival has its reported time, or else that of a later event. That it's the *next* such event is
-  only tested.
+  The arrival has its reported time if that report counts, or else that of a later event whose report
+  does. That it's the *next* such event is only tested.
+- Unless a train is conflicting, no arrival of its is timed by a report that's older than one which
+  has it still on its way. No hold or release counts a transfer from such a report.
+- Reports, answers and positions are judged, and advice is given, at a whole second.
 
 **Answers and cancellations**
 - An answer sets aside exactly its train's reports, of that event or a later one, that were seen no
@@ -292,8 +296,8 @@ otherwise.
 **The advice**
 - Every departure that passengers change to, and that's due by the end of `--ahead`, gets advice,
   unless it's reported gone, cancelled or taken to have run. The advice covers exactly the feeders
-  that aren't cancelled. No train is taken to have run while it could still be waiting within its
-  limit.
+  that aren't cancelled, and no connection twice. No train is taken to have run while it could still
+  be waiting within its limit.
 - Everyone who is said to make the train has their full transfer time, with all the holds in place.
 - A train is held only as advised, and only for a feeder's passengers. The hold never ends before
   they're ready, and ends less than a minute after the last of them are.
@@ -316,21 +320,23 @@ otherwise.
 - A departure gets a request to confirm just when a train listed under "Relies on" is in doubt. It
   always gets one if that's true of its own train, a feeder that isn't cancelled, or a train that a
   wait is shown to delay. The same goes for a train that only the whole minute would have delayed,
-  if that minute was within the held train's own limit.
+  if that minute was within the held train's own limit. A request lists at most 20 trains.
 
 **Where the proofs stop**
-- Reported times are believed, and aren't checked against each other. A false arrival time still
-  counts once the train is reported further on, so passengers can get less than their transfer time.
+- The time in a report that counts is believed. So a false arrival that no newer report from further
+  back contradicts can still give passengers less than their transfer time.
 - The end of a hold doesn't mean that the line is free. Only a release's time allows for every hold.
 - Which other trains advice relies on is only tested. That includes asking to confirm when the train
-  in front on a single track is in doubt.
+  in front on a single track is in doubt, which is what keeps a conflicting train's contradicted
+  arrival from freeing the track. That a request lists its own train and its feeders is only tested
+  too.
 - A limit is weighed, and a track kept clear, only where the timetable shows a meeting. So they aren't
   for a train that skips an end, or that stands at a halt where it starts, finishes or branches off.
   That a train otherwise keeps the track while it stands at a halt is only tested.
 - Reading the trains, limits and connections from the JSON is only tested, and so is putting the
   advice into words.
 - Of the file of answers, it's only tested that every good line counts, in the order that they were
-  learned, and which train, stop and time it means.
+  learned, and which train, stop and time it means. So is naming every bad line, and refusing a pipe.
 - A panic isn't ruled out: indexes and sums are checked as the program runs.
 
 Tested on random days, on a line with halts where trains often go out of turn:
@@ -349,6 +355,10 @@ Tested on random days, on a line with halts where trains often go out of turn:
   and no train is sent off at once onto a single track while a reported train in front, trusted or
   not, may still be on it (10,000 days each, and as many for the track with cancellations, right or
   wrong).
+- A false report that a newer one from further back contradicts changes no hold or release that's
+  given (5,000 days, and as many with trains in doubt).
+- No time in the advice is later for the reported arrivals of a train that it doesn't list (3,000
+  days).
 - Repeated, corrected and shuffled reports lead to the same plan (3,000 days).
 - The printed board, read back, has the plan's verdicts, times, delays and reports, both in full and
   for one station (1,500 days).
@@ -357,6 +367,18 @@ What's left of generated reports and answers is compared with a plain model. The
 options, bad lines, rereading the file, polling through failures, and the warning about a skipped end
 are tested by examples.
 
-A day of 10,000 trains and 150,000 reports, with 200 late connections, takes under 4 s and 120 MB to
-fetch and advise on. Each further late connection adds about 4 ms, or twice that if its whole minute
-is ruled out for another train's sake. A file of 150,000 answers adds about 30 MB, and little time.
+## Time and memory
+
+These figures are for fetching and printing one board, on two made-up days of 10,000 trains. They're
+with the default options, unless one is named.
+
+- **200 separate lines** (test/whole_country.py). With 150,000 up-to-date reports and 200 late
+  connections, it takes under 4 s and 120 MB. Each further late connection adds about 4 ms, or twice
+  that if its whole minute is ruled out for another train's sake. A file of 150,000 answers adds about
+  30 MB, and little time.
+- **One grid of single tracks, which all the trains share** (test/no_reports.py). 15 hours into the
+  day, it takes under 5 s and 250 MB, whether the reports are up to date, hours old or missing.
+
+A long `--ahead` is much slower where trains share tracks, since each hold or release relies on more
+of them. An hour into the grid's day, with every train on time, `--ahead 18h` takes about 100 s and
+350 MB, even with `--station`. The board is that old by the time it's printed.
