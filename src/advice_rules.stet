@@ -316,7 +316,9 @@ pub proof fn cancelled_leg_is_not_delayed(
     cancelled_leg_waits_for_nothing(table, situation, delay.leg)
   }
 
+  // Taking the two lists one at a time keeps the search short.
   prove if transfer.delays.has(delay) { not situation.is_cancelled(delay.leg) }
+  prove if transfer.delays_if_rounded.has(delay) { not situation.is_cancelled(delay.leg) }
 }
 
 // ## Which connections are kept
