@@ -1,47 +1,33 @@
 # Notes
 
-## Open questions
-- A shuttle has finished at a station that it left earlier in its run. Should `standing` there be a
-  bad line? For now it's taken for the earlier call, since only a call with a departure has a stay.
-  That sets aside the rest of the run, so the dispatcher has to answer `arrived`.
-
 ## Rules that must always hold
+An answer counts as a report in all these rules, and a report that's set aside doesn't.
+
 1. No forecast has a train leaving before its scheduled time.
-2. A hold is advised only if the passengers it's for get their full transfer time.
+2. A hold gives the passengers that it's for their full transfer time, and ends less than a minute
+   after the last of them are ready.
 3. Holds never push a train past its waiting limit, alone or all together.
-4. A stale position always produces a request to confirm, and no advice to hold or release rests
-   on one. An answer goes stale like a report.
+4. A stale position always produces a request to confirm. Advice that depends on a train in doubt is
+   never a hold or a release, but a request that names such a train, however many there are.
 5. The order in which reports come makes no difference to the advice.
 6. A connection that can be held within these rules isn't given up, unless the wait would delay a
    feeder of that departure or an earlier one.
-7. Advice to hold or release never counts transfer time from an arrival that lies in the past and
-   that no report bears out.
-8. A train whose stops put it on a single track is never left out of the meetings there, unless
-   it's cancelled before it enters.
+7. While no report has a feeder in, no hold or release counts its transfer time from the past, and no
+   train is told to leave at once with "No wait is needed" for it.
+8. No hold or release counts a transfer or a clearance from an arrival that a newer report from
+   further back contradicts.
 9. No advice counts on a train leaving sooner than the same board tells it to.
-10. No train is released to enter a single track at once while a train in front of it, whose
+10. A train whose stops put it on a single track is never left out of the meetings there, unless
+    it's cancelled before it enters. No cancellation frees a track that a report has the train on.
+11. No train is released to enter a single track at once while a train in front of it, whose
     position is trusted, isn't reported off that track.
-11. No train is told to leave at once with "No wait is needed" for a feeder that no report has in.
-12. No cancellation frees a single track that a report or an answer, unless set aside, has the train
-    on.
-13. The file of answers is never written to, and only what it held when it was last read counts.
-14. A hold never ends before its passengers are ready.
-15. A hold ends less than a minute after the last of them are ready.
-16. No hold or release counts a transfer or a clearance from an arrival that a newer report from
-    further back contradicts.
-17. Advice that depends on a train in doubt is always a request to confirm, and names such a train,
-    however many there are.
-18. Every line in the file of answers, other than blanks and comments, is used or named as bad, or
-    else the command says that it can't read the file.
-
-An answer counts as a report in all these rules, and a report that's set aside doesn't.
+12. The file of answers is never written to, and only what it held when it was last read counts.
+13. Every line in that file, other than blanks and comments, is used or named as bad, or else the
+    command says that it can't read the file.
 
 ## Other rules
 - The command reads only the two JSON formats in README.md. A real feed needs an adapter.
 - A waiting limit is on a train's whole delay, so no hold may add to one that's already past it.
-- A train that has finished its run is never stale: its report of arriving at its last station
-  doesn't age. Nor does one that has it in or standing where it's cancelled from.
-- No report can cancel a train. Only a line in the file of answers can.
 - Of two cancellations from the same stop, the one further up the file is cited.
 - A cancellation's time only picks the departure, so it needn't be exactly the scheduled one.
 - No train can be cancelled from a halt after its first station, even if it turns back there, or
@@ -64,7 +50,6 @@ An answer counts as a report in all these rules, and a report that's set aside d
 - Only a departure that gets advice keeps the command going once the timetable has run out. A
   position that's still to be confirmed doesn't.
 - Departures are weighed in scheduled order, so an earlier hold has first call on a train's limit.
-- A departure with several feeders gets one verdict, and waits for the latest that the limits allow.
 - A hold is refused if it would delay a feeder of its own, or of a departure weighed before it, even
   if that connection is lost anyway. If it's in doubt whether that departure has gone, the board
   asks to confirm.
@@ -82,13 +67,11 @@ An answer counts as a report in all these rules, and a report that's set aside d
   Moving a meeting to another station is never proposed.
 - A train that runs early is forecast, and shown, as on time, so it keeps a single track up to its
   scheduled arrival. But an arrival that's reported keeps its time, and frees the track.
-- A train's position is its furthest report along the route, leaving out one of standing that a
-  newer arrival agrees with. Only a report that's newer than that arrival can then conflict.
+- Once an arrival has superseded a report of standing, only a report that's newer than that arrival
+  can conflict.
 - Of a conflicting train, the board cites the furthest report and the newest. Advice that depends on
   a single track between the two has to be confirmed. So does advice on any other track, if a newer
   report contradicts that train's arrival at the end of it.
-- Of two reports of one event, the one seen later counts.
-- An arrival that wasn't reported is given the time of the train's next reported event.
 - A report is ignored, and counted on standard error, if it's malformed, matches no stop of its
   train, was seen before it happened, or is dated over a minute ahead of our clock.
 - A timetable that contradicts itself is refused whole, as when two trains share a single track or
