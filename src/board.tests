@@ -3,21 +3,11 @@ import ./answers
 import ./days { Advised, Hop, Railway, random_day }
 import ./reports { Logbook }
 import ./samples {
-  at, change, junction, logbook, network, short_run, slapy, through_express, train,
+  at, board_at, express_is_in, express_is_late, os_1_is_waiting, os_9_is_stale,
+  os_9_is_on_the_track, change, junction, logbook, network, short_run, slapy, through_express,
+  train,
 }
 import ./timetable { Document, SectionEntry }
-
-fn board_at(
-  now: Str,
-  document: Document,
-  texts: [Str],
-  station: Str? = none,
-  stale_after: Duration = 3m,
-) -> Text {
-  table = Timetable(document)
-  situation = Situation(table, logbook(table, texts), at(now), stale_after)
-  render(table, situation, Plan(table, situation, 1h), station)
-}
 
 test "a hold shows how the wait spreads, and the reports that it relies on" {
   expect board_at("09:37", junction(), ["R 1, departed X 09:36"]) == """
@@ -75,12 +65,12 @@ test "a request to confirm gives no advice either way" {
 
 test "a stale position is shown even where no connection depends on it" {
   texts: [Str] = ["Os 2, departed J 10:00"]
-  expect board_at("10:05", junction(), texts, "B").lines()[2..5]
+  expect board_at("10:05", junction(), texts, station: "B").lines()[2..5]
     == ["No connections are coming up.", "", "CONFIRM these positions"]
 }
 
 test "a station's board leaves out other stations' departures and trains" {
-  expect board_at("09:40", junction(), ["R 1, departed X 09:36"], "B")
+  expect board_at("09:40", junction(), ["R 1, departed X 09:36"], station: "B")
     == "== 2027-03-01 09:40:00 CET ==\n\nNo connections are coming up.\n"
 }
 
@@ -103,7 +93,6 @@ fn tabor(limit: u32 = 10, transfer: u32 = 2) -> Document {
 
 const on_its_way = "R 711, departed Olbramovice 09:30 09:58"
 const last_seen_long_ago = "R 711, departed Olbramovice 09:30 09:35"
-const waiting = "Os 1, standing Tábor 09:50 10:00"
 
 const hold_at_tabor: [Str] = [
   "HOLD Os 1 at Tábor until 10:02 (+3 min)",
@@ -112,40 +101,43 @@ const hold_at_tabor: [Str] = [
 ]
 
 test "a train is held for an express that hasn't come in" {
-  expect board_at("10:00", tabor(), [on_its_way, waiting]).lines()[2..5] == hold_at_tabor
+  expect board_at("10:00", tabor(), [on_its_way, os_1_is_waiting]).lines()[2..5] == hold_at_tabor
 }
 
 test "the whole transfer time is counted from the time of the board" {
-  expect board_at("10:00", tabor(transfer: 4), [on_its_way, waiting]).lines()[2]
+  expect board_at("10:00", tabor(transfer: 4), [on_its_way, os_1_is_waiting]).lines()[2]
     == "HOLD Os 1 at Tábor until 10:04 (+5 min)"
 }
 
 test "an express that's reported in keeps its reported time" {
   arrived = "R 711, arrived Tábor 09:58 09:59"
-  expect board_at("10:00", tabor(), [on_its_way, waiting, arrived]).lines()[2..4] == [
+  expect board_at("10:00", tabor(), [on_its_way, os_1_is_waiting, arrived]).lines()[2..4] == [
     "RELEASE Os 1 at Tábor, to leave at 10:00 (+1 min)",
     "  R 711 had arrived by 09:58 (+3 min, report {arrived}), and its passengers need until 10:00. No wait is needed.",
   ]
 }
 
 test "the wait for an overdue express has to be within the limit" {
-  refused = board_at("10:00", tabor(limit: 2), [on_its_way, waiting]).lines()
+  refused = board_at("10:00", tabor(limit: 2), [on_its_way, os_1_is_waiting]).lines()
   expect refused[2] == "RELEASE Os 1 at Tábor, to leave at 10:00 (+1 min)"
   expect refused[3].ends_with("Don't wait: +3 min is over the limit of 2 min.")
-  expect board_at("10:00", tabor(limit: 3), [on_its_way, waiting]).lines()[2] == hold_at_tabor[0]
+  expect board_at("10:00", tabor(limit: 3), [on_its_way, os_1_is_waiting]).lines()[2]
+    == hold_at_tabor[0]
 }
 
 test "an overdue express that's stale is to be confirmed, and keeps its forecast" {
-  expect board_at("10:00", tabor(), [last_seen_long_ago, waiting]).lines()[2..4] == [
+  expect board_at("10:00", tabor(), [last_seen_long_ago, os_1_is_waiting]).lines()[2..4] == [
     "CONFIRM the position of R 711 before deciding on Os 1 at Tábor (due out at 09:59)",
     "  R 711 arrives at 09:55 (on time), if the reports are right.",
   ]
 }
 
 test "trusting an old report, or the lack of one, doesn't make an overdue express on time" {
-  expect board_at("10:00", tabor(), [last_seen_long_ago, waiting], stale_after: 30m).lines()[2..5]
+  expect board_at("10:00", tabor(), [last_seen_long_ago, os_1_is_waiting], stale_after: 30m)
+      .lines()[2..5]
     == hold_at_tabor
-  expect board_at("10:00", tabor(), [waiting], stale_after: 30m).lines()[2..5] == hold_at_tabor
+  expect board_at("10:00", tabor(), [os_1_is_waiting], stale_after: 30m).lines()[2..5]
+    == hold_at_tabor
 }
 
 test "an overdue express is late for its later connections too" {
@@ -153,7 +145,7 @@ test "an overdue express is late for its later connections too" {
   document.trains[0] = train("R 711", 0, "Olbramovice 09:30, Tábor 09:55-09:57, Veselí 10:15")
   document.trains.push(train("Os 2", 10, "Veselí 10:20, Třeboň 10:45"))
   document.connections.push(change("R 711", "Os 2", "Veselí", 4))
-  lines = board_at("10:00", document, [on_its_way, waiting]).lines()
+  lines = board_at("10:00", document, [on_its_way, os_1_is_waiting]).lines()
   expect lines[2..5] == hold_at_tabor
   expect lines[9..11] == [
     "HOLD Os 2 at Veselí until 10:24 (+4 min)",
@@ -163,17 +155,14 @@ test "an overdue express is late for its later connections too" {
 
 // ## A train that's overdue on a single track
 
-const express_is_in = "R 711, arrived Tábor 09:54"
-const on_the_track = "Os 9, departed Slapy 09:48 09:58"
-
 test "a release waits for a train that isn't reported off the track, and cites its report" {
-  board = board_at("10:00", slapy(), [express_is_in, waiting, on_the_track])
+  board = board_at("10:00", slapy(), [express_is_in, os_1_is_waiting, os_9_is_on_the_track])
   expect board.lines()[2] == "RELEASE Os 1 at Tábor, to leave at 10:02 (+3 min)"
-  expect board.contains("Os 9: left Slapy at 09:48 (report {on_the_track}, as of 09:58)")
+  expect board.contains("Os 9: left Slapy at 09:48 (report c, as of 09:58)")
 }
 
 test "once that train is reported in, the clearance counts from its reported time" {
-  texts = [express_is_in, waiting, on_the_track, "Os 9, arrived Tábor 09:58 09:59"]
+  texts = [express_is_in, os_1_is_waiting, os_9_is_on_the_track, "Os 9, arrived Tábor 09:58 09:59"]
   expect board_at("10:00", slapy(), texts).lines()[2]
     == "RELEASE Os 1 at Tábor, to leave at 10:00 (+1 min)"
 }
@@ -182,7 +171,8 @@ test "the wait for the track spreads to the released train's own connections" {
   var document = slapy()
   document.trains.push(train("Os 3", 10, "Slapy 10:12, Libějice 10:20"))
   document.connections.push(change("Os 1", "Os 3", "Slapy", 4))
-  lines = board_at("10:00", document, [express_is_in, waiting, on_the_track]).lines()
+  lines =
+    board_at("10:00", document, [express_is_in, os_1_is_waiting, os_9_is_on_the_track]).lines()
   expect lines[2] == "RELEASE Os 1 at Tábor, to leave at 10:02 (+3 min)"
   expect lines[9..11] == [
     "HOLD Os 3 at Slapy until 10:15 (+3 min)",
@@ -191,7 +181,7 @@ test "the wait for the track spreads to the released train's own connections" {
 }
 
 test "a stale train on the track is to be confirmed" {
-  texts: [Str] = [express_is_in, waiting, "Os 9, departed Slapy 09:48 09:50"]
+  texts: [Str] = [express_is_in, os_1_is_waiting, os_9_is_stale]
   expect board_at("10:00", slapy(), texts).lines()[2]
     == "CONFIRM the position of Os 9 before deciding on Os 1 at Tábor (due out at 09:59)"
 }
@@ -207,18 +197,19 @@ fn cross_platform(limit: u32 = 10) -> Document {
 }
 
 test "with no transfer time, a train still waits a minute for an express that isn't reported in" {
-  expect board_at("10:00", cross_platform(), [on_its_way, waiting]).lines()[2..4] == [
+  expect board_at("10:00", cross_platform(), [on_its_way, os_1_is_waiting]).lines()[2..4] == [
     "HOLD Os 1 at Tábor until 10:01 (+2 min)",
     "  R 711 arrives at 10:00 (+6 min), and its passengers need until 10:01. Wait for them:",
   ]
 }
 
 test "that minute has to be within the limit" {
-  expect board_at("10:00", cross_platform(limit: 1), [on_its_way, waiting]).lines()[2..4] == [
-    "RELEASE Os 1 at Tábor, to leave at 10:00 (+1 min)",
-    "  R 711 arrives at 10:00 (+6 min), and its passengers need until 10:01. "
-      + "Don't wait: +2 min is over the limit of 1 min.",
-  ]
+  expect board_at("10:00", cross_platform(limit: 1), [on_its_way, os_1_is_waiting]).lines()[2..4]
+    == [
+      "RELEASE Os 1 at Tábor, to leave at 10:00 (+1 min)",
+      "  R 711 arrives at 10:00 (+6 min), and its passengers need until 10:01. "
+        + "Don't wait: +2 min is over the limit of 1 min.",
+    ]
 }
 
 test "the minute counts from the time of the board, and only until the express is reported in" {
@@ -227,7 +218,7 @@ test "the minute counts from the time of the board, and only until the express i
     ("R 711, departed Olbramovice 09:38 10:00", "HOLD Os 1 at Tábor until 10:02 (+3 min)"),
     ("R 711, arrived Tábor 10:00", "RELEASE Os 1 at Tábor, to leave at 10:00 (+1 min)"),
   ] {
-    expect board_at("10:00", cross_platform(), [express, waiting]).lines()[2] == headline
+    expect board_at("10:00", cross_platform(), [express, os_1_is_waiting]).lines()[2] == headline
   }
 }
 
@@ -235,11 +226,11 @@ test "with a short clearance, a release still waits a minute for a train that is
   var document = slapy()
   document.single_track[0].clearance_seconds = each(0, 30)
   for (ahead, leaving) in [
-    (on_the_track, "10:01 (+2 min)"),
+    (os_9_is_on_the_track, "10:01 (+2 min)"),
     ("Os 9, departed Slapy 09:51:20 10:00", "10:01 (+2 min)"),
     ("Os 9, arrived Tábor 09:59:30", "10:00 (+1 min)"),
   ] {
-    expect board_at("10:00", document, [express_is_in, waiting, ahead]).lines()[2]
+    expect board_at("10:00", document, [express_is_in, os_1_is_waiting, ahead]).lines()[2]
       == "RELEASE Os 1 at Tábor, to leave at {leaving}"
   }
 }
@@ -264,31 +255,14 @@ test "it's taken to have run once its last arrival is more than its limit in the
 
 // ## The dispatcher's answers
 
-// The board at 10:00, with these lines in the file. The reports' ids are the letters before them.
-fn answered(document: Document, texts: [Str], lines: [Str], station: Str? = none) -> Text {
-  (table, now) = (Timetable(document), at("10:00"))
-  var book = Logbook()
-  for text in texts {
-    book.record(table, Report { ..samples.report(table, text[3..]), id: text[..1] }, now)
-  }
-
-  expect answers.apply(edit book, table, lines.join("\n"), now) == []
-  situation = Situation(table, book, now, 3m)
-  render(table, situation, Plan(table, situation, 1h), station)
-}
-
-const report_a = "a: R 711, arrived Tábor 09:54"
-const report_b = "b: Os 1, standing Tábor 09:50 10:00"
-const report_c = "c: Os 9, departed Slapy 09:48 09:50"
-
 const confirm_os_9 =
   "CONFIRM the position of Os 9 before deciding on Os 1 at Tábor (due out at 09:59)"
 
 test "an answer settles a request to confirm" {
-  texts: [Str] = [report_a, report_b, report_c]
-  expect answered(slapy(), texts, []).lines()[2] == confirm_os_9
+  texts: [Str] = [express_is_in, os_1_is_waiting, os_9_is_stale]
+  expect board_at("10:00", slapy(), texts).lines()[2] == confirm_os_9
 
-  board = answered(slapy(), texts, ["2027-03-01 10:00; Os 9; arrived; Tábor; 09:59"])
+  board = board_at("10:00", slapy(), texts, ["2027-03-01 10:00; Os 9; arrived; Tábor; 09:59"])
   expect board.lines()[2] == "RELEASE Os 1 at Tábor, to leave at 10:01 (+2 min)"
   expect not board.contains("CONFIRM")
 }
@@ -296,16 +270,17 @@ test "an answer settles a request to confirm" {
 const still_on_the_track = "2027-03-01 09:59; Os 9; departed; Slapy; 09:48"
 
 test "an answer is cited by its line, and goes stale like a report" {
-  texts: [Str] = [report_a, report_b, report_c]
-  fresh = answered(slapy(), texts, [still_on_the_track]).lines()
+  texts: [Str] = [express_is_in, os_1_is_waiting, os_9_is_stale]
+  fresh = board_at("10:00", slapy(), texts, [still_on_the_track]).lines()
   expect fresh[2] == "RELEASE Os 1 at Tábor, to leave at 10:02 (+3 min)"
   expect fresh.last() == "    Os 9: left Slapy at 09:48 (line 1, as of 09:59)"
 
-  stale = answered(slapy(), texts, ["2027-03-01 09:56; Os 9; departed; Slapy; 09:48"]).lines()
+  stale =
+    board_at("10:00", slapy(), texts, ["2027-03-01 09:56; Os 9; departed; Slapy; 09:48"]).lines()
   expect stale[2] == confirm_os_9
   expect stale.last() == "  Os 9: STALE, left Slapy at 09:48 (line 1, as of 09:56)"
 
-  expect answered(slapy(), [], ["", "2027-03-01 09:56; R 711; arrived; Tábor; 09:55"])
+  expect board_at("10:00", slapy(), [], ["", "2027-03-01 09:56; R 711; arrived; Tábor; 09:55"])
     .contains("R 711 had arrived by 09:55 (+1 min, line 2)")
 }
 
@@ -315,23 +290,30 @@ test "an answer sets aside a report from further on, unless that was seen after 
     ("09:59", "10:02 (+3 min)"),
     ("10:00", "10:00 (+1 min)"),
   ] {
-    report_d = "d: Os 9, arrived Tábor 09:57 {seen}"
-    board = answered(slapy(), [report_a, report_b, report_c, report_d], [still_on_the_track])
+    arrived = "d: Os 9, arrived Tábor 09:57 {seen}"
+    board = board_at(
+      "10:00",
+      slapy(),
+      [express_is_in, os_1_is_waiting, os_9_is_stale, arrived],
+      [still_on_the_track],
+    )
     expect board.lines()[2] == "RELEASE Os 1 at Tábor, to leave at {leaving}"
     expect not board.contains("CONFLICTING")
   }
 }
 
 test "an answer that takes back a feeder's arrival brings back its hold" {
-  texts: [Str] = [report_b, "g: R 711, arrived Tábor 09:54 10:00"]
+  texts: [Str] = [os_1_is_waiting, "g: R 711, arrived Tábor 09:54 10:00"]
   lines: [Str] = ["2027-03-01 10:00; R 711; departed; Olbramovice; 09:37"]
-  expect answered(through_express(), texts, lines).lines()[2]
+  expect board_at("10:00", through_express(), texts, lines).lines()[2]
     == "HOLD Os 1 at Tábor until 10:05 (+6 min)"
 }
 
 test "a newer report from further back conflicts with an answer" {
-  texts: [Str] = [report_a, report_b, "c: Os 9, departed Slapy 09:48 10:00"]
-  expect answered(slapy(), texts, ["2027-03-01 09:59; Os 9; arrived; Tábor; 09:58"]).lines().last()
+  texts: [Str] = [express_is_in, os_1_is_waiting, "c: Os 9, departed Slapy 09:48 10:00"]
+  expect board_at("10:00", slapy(), texts, ["2027-03-01 09:59; Os 9; arrived; Tábor; 09:58"])
+      .lines()
+      .last()
     == "  Os 9: CONFLICTING, reached Tábor at 09:58 (line 1, as of 09:59), "
       + "but left Slapy at 09:48 (report c, as of 10:00)"
 }
@@ -341,7 +323,7 @@ test "a newer report from further back conflicts with an answer" {
 const os_9_is_cancelled = "2027-03-01 09:45; Os 9; cancelled; Slapy; 09:48"
 
 test "a cancelled train takes no turn on a single track, and is listed at the end" {
-  board = answered(slapy(), [report_a, report_b], [os_9_is_cancelled])
+  board = board_at("10:00", slapy(), [express_is_in, os_1_is_waiting], [os_9_is_cancelled])
   expect board == """
     == 2027-03-01 10:00:00 CET ==
 
@@ -357,9 +339,9 @@ test "a cancelled train takes no turn on a single track, and is listed at the en
     """
 
   // It's the same once a report that has the train gone is set aside.
-  texts: [Str] = [report_a, report_b, "c: Os 9, departed Slapy 09:48 09:58"]
+  texts: [Str] = [express_is_in, os_1_is_waiting, os_9_is_on_the_track]
   lines: [Str] = [os_9_is_cancelled, "2027-03-01 09:59; Os 9; standing; Slapy; 09:40"]
-  expect answered(slapy(), texts, lines) == board
+  expect board_at("10:00", slapy(), texts, lines) == board
 }
 
 fn without_os_9() -> Document {
@@ -372,20 +354,25 @@ const express_is_cancelled = "2027-03-01 09:20; R 711; cancelled; Olbramovice; 0
 const os_1_is_cancelled = "2027-03-01 09:55; Os 1; cancelled; Tábor; 09:59"
 
 test "a departure doesn't wait for a cancelled feeder, or rely on it" {
-  expect answered(without_os_9(), [report_b], [express_is_cancelled]).lines()[2..] == [
-    "RELEASE Os 1 at Tábor, to leave at 10:00 (+1 min)",
-    "  R 711 is cancelled from Olbramovice (line 1).",
-    "  Relies on:",
-    "    Os 1: standing at Tábor since 09:50 (report b, as of 10:00)",
-    "",
-    "Cancelled",
-    "  R 711: from Olbramovice (line 1)",
-  ]
+  expect board_at("10:00", without_os_9(), [os_1_is_waiting], [express_is_cancelled]).lines()[2..]
+    == [
+      "RELEASE Os 1 at Tábor, to leave at 10:00 (+1 min)",
+      "  R 711 is cancelled from Olbramovice (line 1).",
+      "  Relies on:",
+      "    Os 1: standing at Tábor since 09:50 (report b, as of 10:00)",
+      "",
+      "Cancelled",
+      "  R 711: from Olbramovice (line 1)",
+    ]
 }
 
 test "a cancelled departure gets no advice, and the list is in the timetable's order" {
-  expect answered(without_os_9(), [report_b], [express_is_cancelled, os_1_is_cancelled])
-      .lines()[2..]
+  expect board_at(
+    "10:00",
+    without_os_9(),
+    [os_1_is_waiting],
+    [express_is_cancelled, os_1_is_cancelled],
+  ).lines()[2..]
     == [
       "No connections are coming up.",
       "",
@@ -395,14 +382,15 @@ test "a cancelled departure gets no advice, and the list is in the timetable's o
     ]
 
   lines: [Str] = [os_1_is_cancelled, os_9_is_cancelled, express_is_cancelled]
-  expect answered(slapy(), [], lines).lines()[5..] == [
+  expect board_at("10:00", slapy(), [], lines).lines()[5..] == [
     "  R 711: from Olbramovice (line 3)",
     "  Os 9: from Slapy (line 2)",
     "  Os 1: from Tábor (line 1)",
   ]
-  expect answered(slapy(), [], lines, "Slapy").lines()[5..]
+  expect board_at("10:00", slapy(), [], lines, station: "Slapy").lines()[5..]
     == ["  Os 9: from Slapy (line 2)", "  Os 1: from Tábor (line 1)"]
-  expect not answered(slapy(), [], [os_9_is_cancelled], "Olbramovice").contains("Cancelled")
+  expect not board_at("10:00", slapy(), [], [os_9_is_cancelled], station: "Olbramovice")
+    .contains("Cancelled")
 }
 
 test "a cancelled feeder keeps its place among the others under any verdict, even if it's stale" {
@@ -415,8 +403,8 @@ test "a cancelled feeder keeps its place among the others under any verdict, eve
     ("f: R 5, arrived Tábor 09:54", "RELEASE"),
     ("f: R 5, departed Veselí 09:38", "CONFIRM the position of R 5 before"),
   ] {
-    texts: [Str] = ["a: R 711, departed Benešov 09:15", report_b, other]
-    board = answered(document, texts, [express_is_cancelled]).lines()
+    texts: [Str] = ["a: R 711, departed Benešov 09:15", os_1_is_waiting, other]
+    board = board_at("10:00", document, texts, [express_is_cancelled]).lines()
     expect board[2].starts_with(verdict)
     expect board[3] == "  R 711 is cancelled from Olbramovice (line 1)."
     expect board[4].starts_with("  R 5 ")
@@ -424,25 +412,23 @@ test "a cancelled feeder keeps its place among the others under any verdict, eve
   }
 }
 
-const report_e = "e: R 711, departed Olbramovice 09:38 10:00"
-
 test "a train that's cancelled from the connection's station still brings its passengers" {
   var document = without_os_9()
   document.trains[0] = train("R 711", 0, "Olbramovice 09:30, Tábor 09:54-09:56, Veselí 10:15")
   lines: [Str] = ["2027-03-01 09:55; R 711; cancelled; Tábor; 09:56"]
-  expect answered(document, [report_b, report_e], lines).lines()[2]
+  expect board_at("10:00", document, [os_1_is_waiting, express_is_late], lines).lines()[2]
     == "HOLD Os 1 at Tábor until 10:06 (+7 min)"
 }
 
 test "a cancelled train has no limit to weigh, or delay to show" {
   var document = without_os_9()
   document.trains.push(train("Os 2", 0, "Malšice 10:03, Slapy 10:11-10:12, Tábor 10:21"))
-  refused = answered(document, [report_b, report_e], []).lines()
+  refused = board_at("10:00", document, [os_1_is_waiting, express_is_late]).lines()
   expect refused[2] == "RELEASE Os 1 at Tábor, to leave at 10:00 (+1 min)"
   expect refused[5].starts_with("    Os 2 (limit 0 min): Slapy +5 min (OVER)")
 
   lines: [Str] = ["2027-03-01 09:55; Os 2; cancelled; Slapy; 10:12"]
-  expect answered(document, [report_b, report_e], lines).lines()[2..6] == [
+  expect board_at("10:00", document, [os_1_is_waiting, express_is_late], lines).lines()[2..6] == [
     "HOLD Os 1 at Tábor until 10:06 (+7 min)",
     "  R 711 arrives at 10:02 (+8 min), and its passengers need until 10:06. Wait for them:",
     "    Os 1 (limit 10 min): Tábor +7 min, reaches Slapy +7 min",
@@ -454,14 +440,15 @@ test "cancelling the next train in the queue doesn't free a track that another i
   var document = slapy()
   document.trains[1] = train("Os 9", 5, "Slapy 09:30, Tábor 09:39")
   document.trains.push(train("Os 7", 5, "Tábor 09:45, Slapy 09:54"))
-  texts: [Str] = [report_a, report_b, "c: Os 9, departed Slapy 09:48 09:59"]
-  expect answered(document, texts, ["2027-03-01 09:55; Os 7; cancelled; Tábor; 09:45"]).lines()[2]
+  texts: [Str] = [express_is_in, os_1_is_waiting, "c: Os 9, departed Slapy 09:48 09:59"]
+  expect board_at("10:00", document, texts, ["2027-03-01 09:55; Os 7; cancelled; Tábor; 09:45"])
+      .lines()[2]
     == "RELEASE Os 1 at Tábor, to leave at 10:02 (+3 min)"
 }
 
 test "a train that's reported gone from where it's cancelled is conflicting" {
-  texts: [Str] = [report_a, report_b, "c: Os 9, departed Slapy 09:48 09:58"]
-  board = answered(slapy(), texts, [os_9_is_cancelled]).lines()
+  texts: [Str] = [express_is_in, os_1_is_waiting, os_9_is_on_the_track]
+  board = board_at("10:00", slapy(), texts, [os_9_is_cancelled]).lines()
   expect board[2] == confirm_os_9
   expect board.last_items(2) == [
     "CONFIRM these positions",
@@ -471,8 +458,13 @@ test "a train that's reported gone from where it's cancelled is conflicting" {
 
 test "that wording replaces any other, and the track that it has passed is to be confirmed" {
   arrived = "d: Os 9, arrived Tábor 09:57"
-  other = each(report_c, "c: Os 9, departed Slapy 09:48 09:59")
-  board = answered(slapy(), [report_a, report_b, other, arrived], [os_9_is_cancelled]).lines()
+  other = each(os_9_is_stale, "c: Os 9, departed Slapy 09:48 09:59")
+  board = board_at(
+    "10:00",
+    slapy(),
+    [express_is_in, os_1_is_waiting, other, arrived],
+    [os_9_is_cancelled],
+  ).lines()
   expect board[2] == confirm_os_9
   expect board.last()
     == "  Os 9: CONFLICTING, reached Tábor at 09:57 (report d, as of 09:57), but cancelled from Slapy (line 1)"
@@ -482,8 +474,9 @@ test "a cancellation further on doesn't settle a conflict over a single track" {
   var document = slapy()
   document.trains[1] = train("Os 9", 5, "Slapy 09:48, Tábor 09:57, Chýnov 10:10")
   further = each("d: Os 9, arrived Tábor 09:57", "d: Os 9, departed Tábor 09:57")
-  texts: [Str] = [report_a, report_b, further, "c: Os 9, departed Slapy 09:48 09:59"]
-  expect answered(document, texts, ["2027-03-01 09:45; Os 9; cancelled; Tábor; 09:57"]).lines()[2]
+  texts: [Str] = [express_is_in, os_1_is_waiting, further, "c: Os 9, departed Slapy 09:48 09:59"]
+  expect board_at("10:00", document, texts, ["2027-03-01 09:45; Os 9; cancelled; Tábor; 09:57"])
+      .lines()[2]
     == confirm_os_9
 }
 
@@ -500,7 +493,9 @@ fn when_express_left(
   others: [Str] = [],
 ) -> List<Text> {
   express = "e: R 711, departed Olbramovice {time} 10:00"
-  answered(document, [report_b, express[..]] + others, []).lines()[2..].map(line => "{line}")
+  board_at("10:00", document, [os_1_is_waiting, express[..]] + others)
+    .lines()[2..]
+    .map(line => "{line}")
 }
 
 const rounded_hold: List<Text> = [
@@ -567,10 +562,10 @@ fn with_os_7(take document: Document) -> Document {
   document
 }
 
-const report_f = "f: Os 7, arrived Tábor 09:58:10 09:59"
+const os_7_is_in = "f: Os 7, arrived Tábor 09:58:10 09:59"
 
 test "each feeder's delays are those of its own whole minute, and the hold ends at the latest" {
-  lines = when_express_left("09:37:20", with_os_7(branch_line()), [report_f])
+  lines = when_express_left("09:37:20", with_os_7(branch_line()), [os_7_is_in])
   expect lines[..3] == rounded_hold
   expect lines[3].ends_with("need until 10:02:10. Wait for them:")
   expect lines[4] == "    Os 1 (limit 10 min): Tábor +4 min, reaches Slapy +4 min"
@@ -617,7 +612,7 @@ test "a hold keeps its seconds if its whole minute would be over the train's own
 }
 
 test "or over another train's, though an earlier feeder's wait is still rounded" {
-  lines = when_express_left("09:37:20", with_os_7(with_os_2(limit: 4)), [report_f])
+  lines = when_express_left("09:37:20", with_os_7(with_os_2(limit: 4)), [os_7_is_in])
   expect lines[..4] == [
     "HOLD Os 1 at Tábor until 10:05:20 (+6 min 20 s)",
     rounded_hold[1],
@@ -645,27 +640,29 @@ const false_arrival = "g: R 711, arrived Tábor 09:54"
 const still_coming = "e: R 711, departed Olbramovice 09:36 09:59"
 
 test "a contradicted arrival doesn't count once the train is known to be further on" {
-  texts: List<Str> = [report_b, false_arrival, still_coming]
+  texts: List<Str> = [os_1_is_waiting, false_arrival, still_coming]
   lines: [Str] = ["2027-03-01 10:00; R 711; standing; Tábor; 10:00"]
-  expect answered(through_express(), texts, lines).lines()[2..4] == [
+  expect board_at("10:00", through_express(), texts, lines).lines()[2..4] == [
     "HOLD Os 1 at Tábor until 10:04 (+5 min)",
     "  R 711 had arrived by 10:00 (+6 min, line 1), and its passengers need until 10:04. Wait for them:",
   ]
 
   for further in ["h: R 711, standing Tábor 10:00", "h: R 711, departed Tábor 10:00"] {
-    expect answered(through_express(), texts + [further], []).lines()[2]
+    expect board_at("10:00", through_express(), texts + [further]).lines()[2]
       == "HOLD Os 1 at Tábor until 10:04 (+5 min)"
   }
 }
 
 test "until then the train is conflicting, and an arrival that nothing contradicts counts" {
-  expect answered(through_express(), [report_b, false_arrival, still_coming], []).lines()[2..4] == [
-    "CONFIRM the position of R 711 before deciding on Os 1 at Tábor (due out at 09:59)",
-    "  R 711 had arrived by 09:54 (on time, report g), if the reports are right.",
-  ]
+  expect board_at("10:00", through_express(), [os_1_is_waiting, false_arrival, still_coming])
+      .lines()[2..4]
+    == [
+      "CONFIRM the position of R 711 before deciding on Os 1 at Tábor (due out at 09:59)",
+      "  R 711 had arrived by 09:54 (on time, report g), if the reports are right.",
+    ]
 
   lines: [Str] = ["2027-03-01 10:00; R 711; standing; Tábor; 10:00"]
-  expect answered(through_express(), [report_b, false_arrival], lines).lines()[2]
+  expect board_at("10:00", through_express(), [os_1_is_waiting, false_arrival], lines).lines()[2]
     == "RELEASE Os 1 at Tábor, to leave at 10:00 (+1 min)"
 }
 
@@ -673,15 +670,15 @@ test "no clearance counts from a contradicted arrival, even if the train conflic
   var document = slapy()
   document.trains[1] = train("Os 9", 5, "Slapy 09:48, Tábor 09:57, Chýnov 10:10")
   texts: List<Str> = [
-    report_a,
-    report_b,
+    express_is_in,
+    os_1_is_waiting,
     "c: Os 9, departed Slapy 09:48 09:59",
     "d: Os 9, arrived Tábor 09:57",
     "f: Os 9, standing Tábor 10:00",
   ]
-  expect answered(document, texts, []).lines()[2]
+  expect board_at("10:00", document, texts).lines()[2]
     == "RELEASE Os 1 at Tábor, to leave at 10:02 (+3 min)"
-  expect answered(document, texts + ["h: Os 9, departed Tábor 09:58"], []).lines()[2]
+  expect board_at("10:00", document, texts + ["h: Os 9, departed Tábor 09:58"]).lines()[2]
     == confirm_os_9
 }
 
@@ -705,18 +702,19 @@ test "a shuttle that's answered standing is waiting for its next departure" {
     ("08:50", "RELEASE Os 1 at Tábor, to leave at 11:02 (+60 min)"),
   ] {
     line = "2027-03-01 10:00; Os 1; standing; Tábor; {since}"
-    expect answered(document, texts, [line]).lines()[2] == headline
+    expect board_at("10:00", document, texts, [line]).lines()[2] == headline
   }
 }
 
 const standing_since_09_58 = "2027-03-01 09:59; R 711; standing; Tábor; 09:58"
 
 test "a newer arrival that agrees with a standing train is its position" {
-  texts: List<Str> = [report_b, "g: R 711, arrived Tábor 09:58 10:00"]
-  board = answered(through_express(), texts, [standing_since_09_58])
+  texts: List<Str> = [os_1_is_waiting, "g: R 711, arrived Tábor 09:58 10:00"]
+  board = board_at("10:00", through_express(), texts, [standing_since_09_58])
   expect board.lines()[2] == "HOLD Os 1 at Tábor until 10:02 (+3 min)"
   expect board.lines().last() == "    R 711: reached Tábor at 09:58 (report g, as of 10:00)"
-  expect answered(through_express(), texts + ["h: R 711, standing Tábor 09:58 09:59"], []) == board
+  expect board_at("10:00", through_express(), texts + ["h: R 711, standing Tábor 09:58 09:59"])
+    == board
 }
 
 test "they agree if their times are at most a minute apart" {
@@ -729,7 +727,8 @@ test "they agree if their times are at most a minute apart" {
     ),
   ] {
     arrival = "g: R 711, arrived Tábor {time} 10:00"
-    expect answered(through_express(), [report_b, arrival], [standing_since_09_58]).lines()[2]
+    expect board_at("10:00", through_express(), [os_1_is_waiting, arrival], [standing_since_09_58])
+        .lines()[2]
       == headline
   }
 }
@@ -800,7 +799,7 @@ test "a request to confirm lists at most 20 trains, with its own, one in doubt a
 
 test "a release lists all its trains, however many there are" {
   (feeders, in_front) = (List.filled_by(23, i => "F {i}"), List.filled_by(23, i => "Q {i}"))
-  board = board_at("09:59", busy_junction(feeders, in_front), [], "J")
+  board = board_at("09:59", busy_junction(feeders, in_front), [], station: "J")
   expect Set.of(relied_on(board)) == Set.of(["Os 1"] + feeders + in_front)
 }
 
@@ -813,28 +812,32 @@ fn behind_os_2(route: Str = "Slapy 09:45, Tábor 09:54") -> Document {
   document
 }
 
-const report_g = "g: R 711, arrived Tábor 09:54 10:00"
+const express_is_still_in = "g: R 711, arrived Tábor 09:54 10:00"
 
 test "a release lists the train whose clearance makes it later" {
-  board = answered(behind_os_2(), [report_b, report_g, "x: Os 2, arrived Tábor 10:00"], []).lines()
+  board = board_at("10:00", behind_os_2(), [
+    os_1_is_waiting,
+    express_is_still_in,
+    "x: Os 2, arrived Tábor 10:00",
+  ]).lines()
   expect board[2] == "RELEASE Os 1 at Tábor, to leave at 10:03 (+4 min)"
   expect board.last() == "    Os 2: reached Tábor at 10:00 (report x, as of 10:00)"
 }
 
 test "a clearance that makes no time later isn't relied on" {
   (express, arrival, headline) = each(
-    (report_g, "09:56", "RELEASE Os 1 at Tábor, to leave at 10:00 (+1 min)"),
-    (report_g, "09:57", "RELEASE Os 1 at Tábor, to leave at 10:00 (+1 min)"),
-    (report_e, "10:00", "HOLD Os 1 at Tábor until 10:06 (+7 min)"),
+    (express_is_still_in, "09:56", "RELEASE Os 1 at Tábor, to leave at 10:00 (+1 min)"),
+    (express_is_still_in, "09:57", "RELEASE Os 1 at Tábor, to leave at 10:00 (+1 min)"),
+    (express_is_late, "10:00", "HOLD Os 1 at Tábor until 10:06 (+7 min)"),
   )
-  report_x = "x: Os 2, arrived Tábor {arrival} 10:00"
-  board = answered(behind_os_2(), [report_b, express, report_x], [])
+  cleared = "x: Os 2, arrived Tábor {arrival} 10:00"
+  board = board_at("10:00", behind_os_2(), [os_1_is_waiting, express, cleared])
   expect board.lines()[2] == headline and not board.contains("Os 2")
 }
 
 test "doubt about the train whose clearance it waits for means a request to confirm" {
   document = behind_os_2("Slapy 09:45, Tábor 09:54, Chýnov 10:10")
-  texts: [Str] = [waiting, "R 711, arrived Tábor 09:54 10:00", "Os 2, arrived Tábor 09:58"]
+  texts: [Str] = [os_1_is_waiting, "R 711, arrived Tábor 09:54 10:00", "Os 2, arrived Tábor 09:58"]
   expect board_at("10:00", document, texts, stale_after: 1m).lines()[2]
     == "CONFIRM the position of Os 2 before deciding on Os 1 at Tábor (due out at 09:59)"
 }
@@ -847,12 +850,12 @@ test "a clearance that makes the feeder later is relied on, unless spare time ma
   ]
   var document = network(trains, ["Tábor Planá"], [change("R 711", "Os 1", "Tábor", 4)])
   texts: [Str] = ["x: Os 2, arrived Planá 10:00"]
-  held = answered(document, texts, []).lines()
+  held = board_at("10:00", document, texts).lines()
   expect held[2] == "HOLD Os 1 at Tábor until 10:14 (+1 min)"
   expect held.last() == "    Os 2: reached Planá at 10:00 (report x, as of 10:00)"
 
   document.trains[1].stops[1].spare_running_seconds = 60
-  expect not answered(document, texts, []).contains("Os 2")
+  expect not board_at("10:00", document, texts).contains("Os 2")
 }
 
 test "so is one that puts a train over its limit, where otherwise the wait would have" {

@@ -3,7 +3,10 @@ import server/scenarios {
   Behavior, CommandResult, FakeResponse, HostProcess, PeerRequest, Peers, checkpoint, peer_address,
   read_file, remove_file, run_command, set_peer, set_peer_behavior, start_command, wait, write_file,
 }
-import ./samples { at, change, network, report, short_run, slapy, through_express, train }
+import ./samples {
+  at, express_is_in, os_1_is_waiting, os_9_is_stale, change, network, report, short_run, slapy,
+  through_express, train,
+}
 import ./timetable { Document }
 
 with scenarios
@@ -229,7 +232,7 @@ test "it stops when the timetable has run out" {
 fn run_at(past_ten: Duration, express: Str, check: fn(CommandResult)) {
   with_railway(() => {
     set_peer_behavior("timetable", Behavior { body: json.encode(through_express()) })
-    texts: [Str] = ["Os 1, standing Tábor 09:50 10:00", express]
+    texts: [Str] = [os_1_is_waiting, express]
     Peers.publish(texts.map(text => json.encode(report(Timetable(through_express()), text))))
     wait(past_ten)
     check(run_command("--once"))
@@ -259,18 +262,17 @@ test "nor does it make a position stale" {
 fn at_tabor(os_9: Str, scene: fn()) {
   with_railway(() => {
     set_peer_behavior("timetable", Behavior { body: json.encode(slapy()) })
-    texts: [Str] = ["R 711, arrived Tábor 09:54", "Os 1, standing Tábor 09:50 10:00", os_9]
+    texts: [Str] = [express_is_in, os_1_is_waiting, os_9]
     Peers.publish(texts.map(text => json.encode(report(Timetable(slapy()), text))))
     scene()
   })
 }
 
-const left_slapy = "Os 9, departed Slapy 09:48 09:50"
 const came_in = "2027-03-01 10:00; Os 9; arrived; Tábor; 09:59"
 const release_at_10_01 = "RELEASE Os 1 at Tábor, to leave at 10:01 (+2 min)"
 
 test "bad lines are named, and the good ones still count" {
-  at_tabor(left_slapy, () => {
+  at_tabor(os_9_is_stale, () => {
     contents = """
       # morning shift
       2027-02-28 09:45; Os 1; cancelled; Tábor; 09:59
@@ -295,7 +297,7 @@ test "bad lines are named, and the good ones still count" {
 }
 
 test "an empty file changes nothing, and a missing one exits with 2" {
-  at_tabor(left_slapy, () => {
+  at_tabor(os_9_is_stale, () => {
     missing = run_command("--once --answers answers.txt")
     expect missing.exit_code == 2 and missing.stdout == ""
     expect missing.stderr.starts_with("connections: can't read the answers: ")
@@ -321,7 +323,7 @@ test "deleting a line brings back a report that the server no longer sends" {
 }
 
 test "the file is read even after a failed poll" {
-  at_tabor(left_slapy, () => {
+  at_tabor(os_9_is_stale, () => {
     write_file("answers.txt", "")
     process = start_command("--answers answers.txt")
     wait(10s)
@@ -335,7 +337,7 @@ test "the file is read even after a failed poll" {
 }
 
 test "while the file can't be read, the lines last read count, and are judged at every board" {
-  at_tabor(left_slapy, () => {
+  at_tabor(os_9_is_stale, () => {
     write_file("answers.txt", "nonsense\n2027-03-01 10:01:20; Os 9; arrived; Tábor; 09:59")
     process = start_command("--answers answers.txt")
     wait(10s)

@@ -1,5 +1,9 @@
-// Short ways to write timetables and reports in tests.
+// Short ways to write timetables, reports and boards in tests.
 import time
+import ./advice { Plan }
+import ./answers { apply }
+import ./board { render }
+import ./situation { Situation }
 import ./reports { Event, Logbook, Report }
 import ./timetable {
   ConnectionEntry, Document, SectionEntry, StopEntry, Times, Timetable, TrainEntry,
@@ -47,33 +51,42 @@ pub fn times(departure: Str, arrival: Str) -> Times {
   Times { departure: at(departure), arrival: at(arrival) }
 }
 
-// A report such as "Os 1, departed B 10:15" or "Os 1, arrived C 10:25 10:27". The second time is
-// when the train was seen, if that was later. The report's id is its own text.
+// A report such as "Os 1, departed B 10:15" or "c: Os 1, arrived C 10:25 10:27". The second time is
+// when the train was seen, if that was later. Its id is the letter in front, or else its own text.
 pub fn report(table: Timetable, text: Str) -> Report {
-  (name, some(rest)) = text.cut(',') else panic("a report needs a train")
+  (id, labeled) = text.cut_text(": ")
+  (name, some(rest)) = (labeled else text).cut(',') else panic("a report needs a train")
   words = rest.words().list()
   event = Event.from_name(words[0]) else panic("not an event")
-  id = table.find_train(name) else panic("not a train")
+  own = table.find_train(name) else panic("not a train")
   leg = table.legs.first_where(
-    leg => leg.train == id and words[1] == if event == :arrived { leg.to } else { leg.from }
+    leg => leg.train == own and words[1] == if event == :arrived { leg.to } else { leg.from }
   ) else panic("not a stop")
   scheduled = if event == :arrived { leg.scheduled.arrival } else { leg.scheduled.departure }
   seen_at = at(words[words.size - 1])
-  Report {
-    id: text,
-    train: name,
-    station: words[1],
-    event,
-    scheduled,
-    actual: at(words[2]),
-    seen_at,
-  }
+  Report { id, train: name, station: words[1], event, scheduled, actual: at(words[2]), seen_at }
 }
 
 pub fn logbook(table: Timetable, texts: [Str]) -> Logbook {
   var book = Logbook()
   for text in texts { book.record(table, report(table, text), at("23:59")) }
   book
+}
+
+// `answers` are the lines in the dispatcher's file, and none may be bad.
+pub fn board_at(
+  now: Str,
+  document: Document,
+  texts: [Str],
+  answers: [Str] = [],
+  station: Str? = none,
+  stale_after: Duration = 3m,
+) -> Text {
+  table = Timetable(document)
+  var book = logbook(table, texts)
+  expect apply(edit book, table, answers.join("\n"), at(now)) == []
+  situation = Situation(table, book, at(now), stale_after)
+  render(table, situation, Plan(table, situation, 1h), station)
 }
 
 // Os 1 has a run of 9 minutes, and may wait at Tábor for longer than that.
@@ -118,3 +131,9 @@ pub fn through_express() -> Document {
   ]
   network(trains, [], [change("R 711", "Os 1", "Tábor", 4)])
 }
+
+pub const express_is_in = "a: R 711, arrived Tábor 09:54"
+pub const os_1_is_waiting = "b: Os 1, standing Tábor 09:50 10:00"
+pub const os_9_is_stale = "c: Os 9, departed Slapy 09:48 09:50"
+pub const os_9_is_on_the_track = "c: Os 9, departed Slapy 09:48 09:58"
+pub const express_is_late = "e: R 711, departed Olbramovice 09:38 10:00"
