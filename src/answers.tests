@@ -1,8 +1,4 @@
-import ./samples { at, logbook, network, train }
-
-fn one_train(route: Str = "A 10:00, B 10:10-10:12, C 10:20") -> Timetable {
-  Timetable(network([train("Os 1", 5, route)]))
-}
+import ./samples { at, logbook, network, one_train, train }
 
 // The same train, with its first departure moved to a time such as "2027-03-28T01:50:00+01:00".
 fn leaving_at(start: Str) -> Timetable {

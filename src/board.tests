@@ -4,10 +4,10 @@ import ./days { Advised, Hop, Railway, random_day }
 import ./reports { Logbook }
 import ./samples {
   at, board_at, express_is_in, express_is_late, os_1_is_waiting, os_9_is_stale,
-  os_9_is_on_the_track, change, junction, logbook, network, short_run, slapy, through_express,
-  train,
+  os_9_is_on_the_track, change, junction, logbook, network, short_run, behind_os_9, tabor,
+  tabor_with_os_2, ending_at_tabor, train,
 }
-import ./timetable { Document, SectionEntry }
+import ./timetable { Document }
 
 test "a hold shows how the wait spreads, and the reports that it relies on" {
   expect board_at("09:37", junction(), ["R 1, departed X 09:36"]) == """
@@ -83,25 +83,18 @@ test "a fraction of a second is rounded up" {
 
 // ## A feeder that's overdue
 
-fn tabor(limit: u32 = 10, transfer: u32 = 2) -> Document {
-  trains = [
-    train("R 711", 0, "Olbramovice 09:30, Tábor 09:55"),
-    train("Os 1", limit, "Tábor 09:59, Bechyně 10:20"),
-  ]
-  network(trains, [], [change("R 711", "Os 1", "Tábor", transfer)])
-}
-
 const on_its_way = "R 711, departed Olbramovice 09:30 09:58"
 const last_seen_long_ago = "R 711, departed Olbramovice 09:30 09:35"
 
 const hold_at_tabor: [Str] = [
   "HOLD Os 1 at Tábor until 10:02 (+3 min)",
-  "  R 711 arrives at 10:00 (+5 min), and its passengers need until 10:02. Wait for them:",
-  "    Os 1 (limit 10 min): Tábor +3 min, reaches Bechyně +3 min",
+  "  R 711 arrives at 10:00 (+6 min), and its passengers need until 10:02. Wait for them:",
+  "    Os 1 (limit 10 min): Tábor +3 min, reaches Slapy +3 min",
 ]
 
 test "a train is held for an express that hasn't come in" {
-  expect board_at("10:00", tabor(), [on_its_way, os_1_is_waiting]).lines()[2..5] == hold_at_tabor
+  expect board_at("10:00", tabor(transfer: 2), [on_its_way, os_1_is_waiting]).lines()[2..5]
+    == hold_at_tabor
 }
 
 test "the whole transfer time is counted from the time of the board" {
@@ -111,64 +104,68 @@ test "the whole transfer time is counted from the time of the board" {
 
 test "an express that's reported in keeps its reported time" {
   arrived = "R 711, arrived Tábor 09:58 09:59"
-  expect board_at("10:00", tabor(), [on_its_way, os_1_is_waiting, arrived]).lines()[2..4] == [
-    "RELEASE Os 1 at Tábor, to leave at 10:00 (+1 min)",
-    "  R 711 had arrived by 09:58 (+3 min, report {arrived}), and its passengers need until 10:00. No wait is needed.",
-  ]
+  expect board_at("10:00", tabor(transfer: 2), [on_its_way, os_1_is_waiting, arrived]).lines()[2..4]
+    == [
+      "RELEASE Os 1 at Tábor, to leave at 10:00 (+1 min)",
+      "  R 711 had arrived by 09:58 (+4 min, report {arrived}), and its passengers need until 10:00. No wait is needed.",
+    ]
 }
 
 test "the wait for an overdue express has to be within the limit" {
-  refused = board_at("10:00", tabor(limit: 2), [on_its_way, os_1_is_waiting]).lines()
+  refused = board_at("10:00", tabor(limit: 2, transfer: 2), [on_its_way, os_1_is_waiting]).lines()
   expect refused[2] == "RELEASE Os 1 at Tábor, to leave at 10:00 (+1 min)"
   expect refused[3].ends_with("Don't wait: +3 min is over the limit of 2 min.")
-  expect board_at("10:00", tabor(limit: 3), [on_its_way, os_1_is_waiting]).lines()[2]
+  expect board_at("10:00", tabor(limit: 3, transfer: 2), [on_its_way, os_1_is_waiting]).lines()[2]
     == hold_at_tabor[0]
 }
 
 test "an overdue express that's stale is to be confirmed, and keeps its forecast" {
-  expect board_at("10:00", tabor(), [last_seen_long_ago, os_1_is_waiting]).lines()[2..4] == [
-    "CONFIRM the position of R 711 before deciding on Os 1 at Tábor (due out at 09:59)",
-    "  R 711 arrives at 09:55 (on time), if the reports are right.",
-  ]
+  expect board_at("10:00", tabor(transfer: 2), [last_seen_long_ago, os_1_is_waiting]).lines()[2..4]
+    == [
+      "CONFIRM the position of R 711 before deciding on Os 1 at Tábor (due out at 09:59)",
+      "  R 711 arrives at 09:54 (on time), if the reports are right.",
+    ]
 }
 
 test "trusting an old report, or the lack of one, doesn't make an overdue express on time" {
-  expect board_at("10:00", tabor(), [last_seen_long_ago, os_1_is_waiting], stale_after: 30m)
-      .lines()[2..5]
-    == hold_at_tabor
-  expect board_at("10:00", tabor(), [os_1_is_waiting], stale_after: 30m).lines()[2..5]
+  expect board_at(
+    "10:00",
+    tabor(transfer: 2),
+    [last_seen_long_ago, os_1_is_waiting],
+    stale_after: 30m,
+  ).lines()[2..5] == hold_at_tabor
+  expect board_at("10:00", tabor(transfer: 2), [os_1_is_waiting], stale_after: 30m).lines()[2..5]
     == hold_at_tabor
 }
 
 test "an overdue express is late for its later connections too" {
-  var document = tabor()
-  document.trains[0] = train("R 711", 0, "Olbramovice 09:30, Tábor 09:55-09:57, Veselí 10:15")
+  var document = tabor("Olbramovice 09:30, Tábor 09:54-09:56, Veselí 10:14", transfer: 2)
   document.trains.push(train("Os 2", 10, "Veselí 10:20, Třeboň 10:45"))
   document.connections.push(change("R 711", "Os 2", "Veselí", 4))
   lines = board_at("10:00", document, [on_its_way, os_1_is_waiting]).lines()
   expect lines[2..5] == hold_at_tabor
   expect lines[9..11] == [
     "HOLD Os 2 at Veselí until 10:24 (+4 min)",
-    "  R 711 arrives at 10:20 (+5 min), and its passengers need until 10:24. Wait for them:",
+    "  R 711 arrives at 10:20 (+6 min), and its passengers need until 10:24. Wait for them:",
   ]
 }
 
 // ## A train that's overdue on a single track
 
 test "a release waits for a train that isn't reported off the track, and cites its report" {
-  board = board_at("10:00", slapy(), [express_is_in, os_1_is_waiting, os_9_is_on_the_track])
+  board = board_at("10:00", behind_os_9(), [express_is_in, os_1_is_waiting, os_9_is_on_the_track])
   expect board.lines()[2] == "RELEASE Os 1 at Tábor, to leave at 10:02 (+3 min)"
   expect board.contains("Os 9: left Slapy at 09:48 (report c, as of 09:58)")
 }
 
 test "once that train is reported in, the clearance counts from its reported time" {
   texts = [express_is_in, os_1_is_waiting, os_9_is_on_the_track, "Os 9, arrived Tábor 09:58 09:59"]
-  expect board_at("10:00", slapy(), texts).lines()[2]
+  expect board_at("10:00", behind_os_9(), texts).lines()[2]
     == "RELEASE Os 1 at Tábor, to leave at 10:00 (+1 min)"
 }
 
 test "the wait for the track spreads to the released train's own connections" {
-  var document = slapy()
+  var document = behind_os_9()
   document.trains.push(train("Os 3", 10, "Slapy 10:12, Libějice 10:20"))
   document.connections.push(change("Os 1", "Os 3", "Slapy", 4))
   lines =
@@ -182,29 +179,22 @@ test "the wait for the track spreads to the released train's own connections" {
 
 test "a stale train on the track is to be confirmed" {
   texts: [Str] = [express_is_in, os_1_is_waiting, os_9_is_stale]
-  expect board_at("10:00", slapy(), texts).lines()[2]
+  expect board_at("10:00", behind_os_9(), texts).lines()[2]
     == "CONFIRM the position of Os 9 before deciding on Os 1 at Tábor (due out at 09:59)"
 }
 
 // ## A transfer or a clearance of under a minute
 
-fn cross_platform(limit: u32 = 10) -> Document {
-  trains = [
-    train("R 711", 0, "Olbramovice 09:30, Tábor 09:54"),
-    train("Os 1", limit, "Tábor 09:59, Slapy 10:08"),
-  ]
-  network(trains, [], [change("R 711", "Os 1", "Tábor", 0)])
-}
-
 test "with no transfer time, a train still waits a minute for an express that isn't reported in" {
-  expect board_at("10:00", cross_platform(), [on_its_way, os_1_is_waiting]).lines()[2..4] == [
+  expect board_at("10:00", tabor(transfer: 0), [on_its_way, os_1_is_waiting]).lines()[2..4] == [
     "HOLD Os 1 at Tábor until 10:01 (+2 min)",
     "  R 711 arrives at 10:00 (+6 min), and its passengers need until 10:01. Wait for them:",
   ]
 }
 
 test "that minute has to be within the limit" {
-  expect board_at("10:00", cross_platform(limit: 1), [on_its_way, os_1_is_waiting]).lines()[2..4]
+  expect board_at("10:00", tabor(limit: 1, transfer: 0), [on_its_way, os_1_is_waiting])
+      .lines()[2..4]
     == [
       "RELEASE Os 1 at Tábor, to leave at 10:00 (+1 min)",
       "  R 711 arrives at 10:00 (+6 min), and its passengers need until 10:01. "
@@ -218,12 +208,12 @@ test "the minute counts from the time of the board, and only until the express i
     ("R 711, departed Olbramovice 09:38 10:00", "HOLD Os 1 at Tábor until 10:02 (+3 min)"),
     ("R 711, arrived Tábor 10:00", "RELEASE Os 1 at Tábor, to leave at 10:00 (+1 min)"),
   ] {
-    expect board_at("10:00", cross_platform(), [express, os_1_is_waiting]).lines()[2] == headline
+    expect board_at("10:00", tabor(transfer: 0), [express, os_1_is_waiting]).lines()[2] == headline
   }
 }
 
 test "with a short clearance, a release still waits a minute for a train that isn't reported in" {
-  var document = slapy()
+  var document = behind_os_9()
   document.single_track[0].clearance_seconds = each(0, 30)
   for (ahead, leaving) in [
     (os_9_is_on_the_track, "10:01 (+2 min)"),
@@ -260,9 +250,9 @@ const confirm_os_9 =
 
 test "an answer settles a request to confirm" {
   texts: [Str] = [express_is_in, os_1_is_waiting, os_9_is_stale]
-  expect board_at("10:00", slapy(), texts).lines()[2] == confirm_os_9
+  expect board_at("10:00", behind_os_9(), texts).lines()[2] == confirm_os_9
 
-  board = board_at("10:00", slapy(), texts, ["2027-03-01 10:00; Os 9; arrived; Tábor; 09:59"])
+  board = board_at("10:00", behind_os_9(), texts, ["2027-03-01 10:00; Os 9; arrived; Tábor; 09:59"])
   expect board.lines()[2] == "RELEASE Os 1 at Tábor, to leave at 10:01 (+2 min)"
   expect not board.contains("CONFIRM")
 }
@@ -271,17 +261,22 @@ const still_on_the_track = "2027-03-01 09:59; Os 9; departed; Slapy; 09:48"
 
 test "an answer is cited by its line, and goes stale like a report" {
   texts: [Str] = [express_is_in, os_1_is_waiting, os_9_is_stale]
-  fresh = board_at("10:00", slapy(), texts, [still_on_the_track]).lines()
+  fresh = board_at("10:00", behind_os_9(), texts, [still_on_the_track]).lines()
   expect fresh[2] == "RELEASE Os 1 at Tábor, to leave at 10:02 (+3 min)"
   expect fresh.last() == "    Os 9: left Slapy at 09:48 (line 1, as of 09:59)"
 
-  stale =
-    board_at("10:00", slapy(), texts, ["2027-03-01 09:56; Os 9; departed; Slapy; 09:48"]).lines()
+  stale = board_at("10:00", behind_os_9(), texts, [
+    "2027-03-01 09:56; Os 9; departed; Slapy; 09:48",
+  ]).lines()
   expect stale[2] == confirm_os_9
   expect stale.last() == "  Os 9: STALE, left Slapy at 09:48 (line 1, as of 09:56)"
 
-  expect board_at("10:00", slapy(), [], ["", "2027-03-01 09:56; R 711; arrived; Tábor; 09:55"])
-    .contains("R 711 had arrived by 09:55 (+1 min, line 2)")
+  expect board_at(
+    "10:00",
+    behind_os_9(),
+    [],
+    ["", "2027-03-01 09:56; R 711; arrived; Tábor; 09:55"],
+  ).contains("R 711 had arrived by 09:55 (+1 min, line 2)")
 }
 
 test "an answer sets aside a report from further on, unless that was seen after it" {
@@ -293,7 +288,7 @@ test "an answer sets aside a report from further on, unless that was seen after 
     arrived = "d: Os 9, arrived Tábor 09:57 {seen}"
     board = board_at(
       "10:00",
-      slapy(),
+      behind_os_9(),
       [express_is_in, os_1_is_waiting, os_9_is_stale, arrived],
       [still_on_the_track],
     )
@@ -305,13 +300,13 @@ test "an answer sets aside a report from further on, unless that was seen after 
 test "an answer that takes back a feeder's arrival brings back its hold" {
   texts: [Str] = [os_1_is_waiting, "g: R 711, arrived Tábor 09:54 10:00"]
   lines: [Str] = ["2027-03-01 10:00; R 711; departed; Olbramovice; 09:37"]
-  expect board_at("10:00", through_express(), texts, lines).lines()[2]
+  expect board_at("10:00", tabor(), texts, lines).lines()[2]
     == "HOLD Os 1 at Tábor until 10:05 (+6 min)"
 }
 
 test "a newer report from further back conflicts with an answer" {
   texts: [Str] = [express_is_in, os_1_is_waiting, "c: Os 9, departed Slapy 09:48 10:00"]
-  expect board_at("10:00", slapy(), texts, ["2027-03-01 09:59; Os 9; arrived; Tábor; 09:58"])
+  expect board_at("10:00", behind_os_9(), texts, ["2027-03-01 09:59; Os 9; arrived; Tábor; 09:58"])
       .lines()
       .last()
     == "  Os 9: CONFLICTING, reached Tábor at 09:58 (line 1, as of 09:59), "
@@ -323,7 +318,7 @@ test "a newer report from further back conflicts with an answer" {
 const os_9_is_cancelled = "2027-03-01 09:45; Os 9; cancelled; Slapy; 09:48"
 
 test "a cancelled train takes no turn on a single track, and is listed at the end" {
-  board = board_at("10:00", slapy(), [express_is_in, os_1_is_waiting], [os_9_is_cancelled])
+  board = board_at("10:00", behind_os_9(), [express_is_in, os_1_is_waiting], [os_9_is_cancelled])
   expect board == """
     == 2027-03-01 10:00:00 CET ==
 
@@ -341,38 +336,27 @@ test "a cancelled train takes no turn on a single track, and is listed at the en
   // It's the same once a report that has the train gone is set aside.
   texts: [Str] = [express_is_in, os_1_is_waiting, os_9_is_on_the_track]
   lines: [Str] = [os_9_is_cancelled, "2027-03-01 09:59; Os 9; standing; Slapy; 09:40"]
-  expect board_at("10:00", slapy(), texts, lines) == board
-}
-
-fn without_os_9() -> Document {
-  var document = slapy()
-  _ = document.trains.remove(1)
-  document
+  expect board_at("10:00", behind_os_9(), texts, lines) == board
 }
 
 const express_is_cancelled = "2027-03-01 09:20; R 711; cancelled; Olbramovice; 09:30"
 const os_1_is_cancelled = "2027-03-01 09:55; Os 1; cancelled; Tábor; 09:59"
 
 test "a departure doesn't wait for a cancelled feeder, or rely on it" {
-  expect board_at("10:00", without_os_9(), [os_1_is_waiting], [express_is_cancelled]).lines()[2..]
-    == [
-      "RELEASE Os 1 at Tábor, to leave at 10:00 (+1 min)",
-      "  R 711 is cancelled from Olbramovice (line 1).",
-      "  Relies on:",
-      "    Os 1: standing at Tábor since 09:50 (report b, as of 10:00)",
-      "",
-      "Cancelled",
-      "  R 711: from Olbramovice (line 1)",
-    ]
+  expect board_at("10:00", tabor(), [os_1_is_waiting], [express_is_cancelled]).lines()[2..] == [
+    "RELEASE Os 1 at Tábor, to leave at 10:00 (+1 min)",
+    "  R 711 is cancelled from Olbramovice (line 1).",
+    "  Relies on:",
+    "    Os 1: standing at Tábor since 09:50 (report b, as of 10:00)",
+    "",
+    "Cancelled",
+    "  R 711: from Olbramovice (line 1)",
+  ]
 }
 
 test "a cancelled departure gets no advice, and the list is in the timetable's order" {
-  expect board_at(
-    "10:00",
-    without_os_9(),
-    [os_1_is_waiting],
-    [express_is_cancelled, os_1_is_cancelled],
-  ).lines()[2..]
+  expect board_at("10:00", tabor(), [os_1_is_waiting], [express_is_cancelled, os_1_is_cancelled])
+      .lines()[2..]
     == [
       "No connections are coming up.",
       "",
@@ -382,20 +366,19 @@ test "a cancelled departure gets no advice, and the list is in the timetable's o
     ]
 
   lines: [Str] = [os_1_is_cancelled, os_9_is_cancelled, express_is_cancelled]
-  expect board_at("10:00", slapy(), [], lines).lines()[5..] == [
+  expect board_at("10:00", behind_os_9(), [], lines).lines()[5..] == [
     "  R 711: from Olbramovice (line 3)",
     "  Os 9: from Slapy (line 2)",
     "  Os 1: from Tábor (line 1)",
   ]
-  expect board_at("10:00", slapy(), [], lines, station: "Slapy").lines()[5..]
+  expect board_at("10:00", behind_os_9(), [], lines, station: "Slapy").lines()[5..]
     == ["  Os 9: from Slapy (line 2)", "  Os 1: from Tábor (line 1)"]
-  expect not board_at("10:00", slapy(), [], [os_9_is_cancelled], station: "Olbramovice")
+  expect not board_at("10:00", behind_os_9(), [], [os_9_is_cancelled], station: "Olbramovice")
     .contains("Cancelled")
 }
 
 test "a cancelled feeder keeps its place among the others under any verdict, even if it's stale" {
-  var document = without_os_9()
-  document.trains[0] = train("R 711", 0, "Benešov 09:15, Olbramovice 09:30, Tábor 09:54")
+  var document = tabor("Benešov 09:15, Olbramovice 09:30, Tábor 09:54")
   document.trains.push(train("R 5", 0, "Veselí 09:30, Tábor 09:54"))
   document.connections.push(change("R 5", "Os 1", "Tábor", 4))
   for (other, verdict) in [
@@ -413,16 +396,17 @@ test "a cancelled feeder keeps its place among the others under any verdict, eve
 }
 
 test "a train that's cancelled from the connection's station still brings its passengers" {
-  var document = without_os_9()
-  document.trains[0] = train("R 711", 0, "Olbramovice 09:30, Tábor 09:54-09:56, Veselí 10:15")
   lines: [Str] = ["2027-03-01 09:55; R 711; cancelled; Tábor; 09:56"]
-  expect board_at("10:00", document, [os_1_is_waiting, express_is_late], lines).lines()[2]
+  expect board_at("10:00", tabor(), [os_1_is_waiting, express_is_late], lines).lines()[2]
     == "HOLD Os 1 at Tábor until 10:06 (+7 min)"
 }
 
 test "a cancelled train has no limit to weigh, or delay to show" {
-  var document = without_os_9()
-  document.trains.push(train("Os 2", 0, "Malšice 10:03, Slapy 10:11-10:12, Tábor 10:21"))
+  document = tabor_with_os_2(
+    "Malšice 10:03, Slapy 10:11-10:12, Tábor 10:21",
+    limit: 0,
+    clearance_seconds: 120,
+  )
   refused = board_at("10:00", document, [os_1_is_waiting, express_is_late]).lines()
   expect refused[2] == "RELEASE Os 1 at Tábor, to leave at 10:00 (+1 min)"
   expect refused[5].starts_with("    Os 2 (limit 0 min): Slapy +5 min (OVER)")
@@ -437,8 +421,7 @@ test "a cancelled train has no limit to weigh, or delay to show" {
 }
 
 test "cancelling the next train in the queue doesn't free a track that another is on" {
-  var document = slapy()
-  document.trains[1] = train("Os 9", 5, "Slapy 09:30, Tábor 09:39")
+  var document = behind_os_9("Slapy 09:30, Tábor 09:39")
   document.trains.push(train("Os 7", 5, "Tábor 09:45, Slapy 09:54"))
   texts: [Str] = [express_is_in, os_1_is_waiting, "c: Os 9, departed Slapy 09:48 09:59"]
   expect board_at("10:00", document, texts, ["2027-03-01 09:55; Os 7; cancelled; Tábor; 09:45"])
@@ -448,7 +431,7 @@ test "cancelling the next train in the queue doesn't free a track that another i
 
 test "a train that's reported gone from where it's cancelled is conflicting" {
   texts: [Str] = [express_is_in, os_1_is_waiting, os_9_is_on_the_track]
-  board = board_at("10:00", slapy(), texts, [os_9_is_cancelled]).lines()
+  board = board_at("10:00", behind_os_9(), texts, [os_9_is_cancelled]).lines()
   expect board[2] == confirm_os_9
   expect board.last_items(2) == [
     "CONFIRM these positions",
@@ -461,7 +444,7 @@ test "that wording replaces any other, and the track that it has passed is to be
   other = each(os_9_is_stale, "c: Os 9, departed Slapy 09:48 09:59")
   board = board_at(
     "10:00",
-    slapy(),
+    behind_os_9(),
     [express_is_in, os_1_is_waiting, other, arrived],
     [os_9_is_cancelled],
   ).lines()
@@ -471,8 +454,7 @@ test "that wording replaces any other, and the track that it has passed is to be
 }
 
 test "a cancellation further on doesn't settle a conflict over a single track" {
-  var document = slapy()
-  document.trains[1] = train("Os 9", 5, "Slapy 09:48, Tábor 09:57, Chýnov 10:10")
+  var document = behind_os_9("Slapy 09:48, Tábor 09:57, Chýnov 10:10")
   further = each("d: Os 9, arrived Tábor 09:57", "d: Os 9, departed Tábor 09:57")
   texts: [Str] = [express_is_in, os_1_is_waiting, further, "c: Os 9, departed Slapy 09:48 09:59"]
   expect board_at("10:00", document, texts, ["2027-03-01 09:45; Os 9; cancelled; Tábor; 09:57"])
@@ -482,16 +464,8 @@ test "a cancellation further on doesn't settle a conflict over a single track" {
 
 // ## Holds in whole minutes
 
-fn branch_line() -> Document {
-  network(cross_platform().trains, [], [change("R 711", "Os 1", "Tábor", 4)])
-}
-
 // The board's lines at 10:00, from its first advice on.
-fn when_express_left(
-  time: Str,
-  document: Document = branch_line(),
-  others: [Str] = [],
-) -> List<Text> {
+fn when_express_left(time: Str, document: Document = tabor(), others: [Str] = []) -> List<Text> {
   express = "e: R 711, departed Olbramovice {time} 10:00"
   board_at("10:00", document, [os_1_is_waiting, express[..]] + others)
     .lines()[2..]
@@ -510,11 +484,7 @@ test "a hold ends on the first whole minute at which its passengers are ready" {
   expect when_express_left("09:37:01")[0] == "HOLD Os 1 at Tábor until 10:06 (+7 min)"
 }
 
-fn on_the_half_minute() -> Document {
-  var document = branch_line()
-  document.trains[1] = train("Os 1", 10, "Tábor 09:59:30, Slapy 10:08:30")
-  document
-}
+fn on_the_half_minute() -> Document { tabor(local: "Tábor 09:59:30, Slapy 10:08:30") }
 
 test "it's the clock time that's rounded, and not the delay" {
   expect when_express_left("09:37:20", on_the_half_minute())[0]
@@ -522,7 +492,7 @@ test "it's the clock time that's rounded, and not the delay" {
 }
 
 fn with_os_3(limit: u32) -> Document {
-  var document = branch_line()
+  var document = tabor()
   document.trains.push(train("Os 3", limit, "Slapy 10:12, Libějice 10:20"))
   document.connections.push(change("Os 1", "Os 3", "Slapy", 0))
   document.connections[1].transfer_seconds = 210
@@ -543,15 +513,12 @@ test "later connections follow from the hold as it's given" {
   expect tight[8].ends_with("Don't wait: +6 min 30 s is over the limit of 6 min.")
 }
 
-fn with_os_2(limit: u32) -> Document {
-  var document = branch_line()
-  document.trains.push(train("Os 2", limit, "Slapy 10:12, Tábor 10:21"))
-  document.single_track.push(SectionEntry { stations: ["Tábor", "Slapy"], clearance_seconds: 90 })
-  document
+fn meeting_os_2(limit: u32, route: Str = "Slapy 10:12, Tábor 10:21") -> Document {
+  tabor_with_os_2(route, limit, clearance_seconds: 90)
 }
 
 test "so do meetings, and the other train's delay keeps its seconds" {
-  lines = when_express_left("09:37:20", with_os_2(limit: 10))
+  lines = when_express_left("09:37:20", meeting_os_2(limit: 10))
   expect lines[..3] == rounded_hold
   expect lines[3] == "    Os 2 (limit 10 min): Slapy +4 min 30 s, reaches Tábor +4 min 30 s"
 }
@@ -565,7 +532,7 @@ fn with_os_7(take document: Document) -> Document {
 const os_7_is_in = "f: Os 7, arrived Tábor 09:58:10 09:59"
 
 test "each feeder's delays are those of its own whole minute, and the hold ends at the latest" {
-  lines = when_express_left("09:37:20", with_os_7(branch_line()), [os_7_is_in])
+  lines = when_express_left("09:37:20", with_os_7(tabor()), [os_7_is_in])
   expect lines[..3] == rounded_hold
   expect lines[3].ends_with("need until 10:02:10. Wait for them:")
   expect lines[4] == "    Os 1 (limit 10 min): Tábor +4 min, reaches Slapy +4 min"
@@ -573,8 +540,8 @@ test "each feeder's delays are those of its own whole minute, and the hold ends 
 
 test "once the passengers are ready the hold turns into a release, even before its minute" {
   texts = ["Os 1, standing Tábor 09:50 10:05", "R 711, arrived Tábor 10:01:20 10:02"]
-  expect board_at("10:05:00", branch_line(), texts).lines()[2] == rounded_hold[0]
-  released = board_at("10:05:30", branch_line(), texts).lines()
+  expect board_at("10:05:00", tabor(ending_at_tabor), texts).lines()[2] == rounded_hold[0]
+  released = board_at("10:05:30", tabor(ending_at_tabor), texts).lines()
   expect released[2] == "RELEASE Os 1 at Tábor, to leave at 10:05:30 (+6 min 30 s)"
   expect released[3].ends_with("No wait is needed.")
 }
@@ -586,7 +553,7 @@ test "a wait that's too long even to the second is refused with its exact figure
     "its passengers need until 10:11:20. Don't wait: +12 min 20 s is over the limit of 10 min."
   )
 
-  other = when_express_left("09:37:20", with_os_2(limit: 3))
+  other = when_express_left("09:37:20", meeting_os_2(limit: 3))
   expect other[0] == own[0]
   expect other[2..4] == [
     "    Os 1 (limit 10 min): Tábor +6 min 20 s, reaches Slapy +6 min 20 s",
@@ -594,7 +561,7 @@ test "a wait that's too long even to the second is refused with its exact figure
   ]
 
   // The whole minute would be over the train's own limit, but that isn't the reason that's given.
-  var document = with_os_2(limit: 3)
+  var document = meeting_os_2(limit: 3)
   document.trains[1].waiting_limit_seconds = 400
   expect when_express_left("09:37:20", document)[1] == other[1]
 }
@@ -612,7 +579,7 @@ test "a hold keeps its seconds if its whole minute would be over the train's own
 }
 
 test "or over another train's, though an earlier feeder's wait is still rounded" {
-  lines = when_express_left("09:37:20", with_os_7(with_os_2(limit: 4)), [os_7_is_in])
+  lines = when_express_left("09:37:20", with_os_7(meeting_os_2(limit: 4)), [os_7_is_in])
   expect lines[..4] == [
     "HOLD Os 1 at Tábor until 10:05:20 (+6 min 20 s)",
     rounded_hold[1],
@@ -624,8 +591,7 @@ test "or over another train's, though an earlier feeder's wait is still rounded"
 
 test "a hold relies on a train that only its whole minute would reach, whether or not that's allowed" {
   (limit, until) = each((u32(1), "10:06 (+7 min)"), (u32(0), "10:05:20 (+6 min 20 s)"))
-  var document = with_os_2(limit)
-  document.trains[2] = train("Os 2", limit, "Slapy 10:16, Tábor 10:25")
+  document = meeting_os_2(limit, "Slapy 10:16, Tábor 10:25")
 
   fresh = when_express_left("09:37:20", document, ["h: Os 2, standing Slapy 09:50 10:00"])
   expect fresh[0] == "HOLD Os 1 at Tábor until {until}"
@@ -642,33 +608,31 @@ const still_coming = "e: R 711, departed Olbramovice 09:36 09:59"
 test "a contradicted arrival doesn't count once the train is known to be further on" {
   texts: List<Str> = [os_1_is_waiting, false_arrival, still_coming]
   lines: [Str] = ["2027-03-01 10:00; R 711; standing; Tábor; 10:00"]
-  expect board_at("10:00", through_express(), texts, lines).lines()[2..4] == [
+  expect board_at("10:00", tabor(), texts, lines).lines()[2..4] == [
     "HOLD Os 1 at Tábor until 10:04 (+5 min)",
     "  R 711 had arrived by 10:00 (+6 min, line 1), and its passengers need until 10:04. Wait for them:",
   ]
 
   for further in ["h: R 711, standing Tábor 10:00", "h: R 711, departed Tábor 10:00"] {
-    expect board_at("10:00", through_express(), texts + [further]).lines()[2]
+    expect board_at("10:00", tabor(), texts + [further]).lines()[2]
       == "HOLD Os 1 at Tábor until 10:04 (+5 min)"
   }
 }
 
 test "until then the train is conflicting, and an arrival that nothing contradicts counts" {
-  expect board_at("10:00", through_express(), [os_1_is_waiting, false_arrival, still_coming])
-      .lines()[2..4]
+  expect board_at("10:00", tabor(), [os_1_is_waiting, false_arrival, still_coming]).lines()[2..4]
     == [
       "CONFIRM the position of R 711 before deciding on Os 1 at Tábor (due out at 09:59)",
       "  R 711 had arrived by 09:54 (on time, report g), if the reports are right.",
     ]
 
   lines: [Str] = ["2027-03-01 10:00; R 711; standing; Tábor; 10:00"]
-  expect board_at("10:00", through_express(), [os_1_is_waiting, false_arrival], lines).lines()[2]
+  expect board_at("10:00", tabor(), [os_1_is_waiting, false_arrival], lines).lines()[2]
     == "RELEASE Os 1 at Tábor, to leave at 10:00 (+1 min)"
 }
 
 test "no clearance counts from a contradicted arrival, even if the train conflicts further on" {
-  var document = slapy()
-  document.trains[1] = train("Os 9", 5, "Slapy 09:48, Tábor 09:57, Chýnov 10:10")
+  var document = behind_os_9("Slapy 09:48, Tábor 09:57, Chýnov 10:10")
   texts: List<Str> = [
     express_is_in,
     os_1_is_waiting,
@@ -685,9 +649,7 @@ test "no clearance counts from a contradicted arrival, even if the train conflic
 // ## A train that's standing
 
 test "a shuttle that's answered standing is waiting for its next departure" {
-  var document = through_express()
-  document.trains[1] =
-    train("Os 1", 10, "Tábor 09:00, Slapy 09:10-09:12, Tábor 09:22-10:02, Slapy 10:12")
+  document = tabor(local: "Tábor 09:00, Slapy 09:10-09:12, Tábor 09:22-10:02, Slapy 10:12")
   texts: [Str] = [
     "s: Os 1, departed Tábor 09:00",
     "t: Os 1, arrived Slapy 09:10",
@@ -710,11 +672,10 @@ const standing_since_09_58 = "2027-03-01 09:59; R 711; standing; Tábor; 09:58"
 
 test "a newer arrival that agrees with a standing train is its position" {
   texts: List<Str> = [os_1_is_waiting, "g: R 711, arrived Tábor 09:58 10:00"]
-  board = board_at("10:00", through_express(), texts, [standing_since_09_58])
+  board = board_at("10:00", tabor(), texts, [standing_since_09_58])
   expect board.lines()[2] == "HOLD Os 1 at Tábor until 10:02 (+3 min)"
   expect board.lines().last() == "    R 711: reached Tábor at 09:58 (report g, as of 10:00)"
-  expect board_at("10:00", through_express(), texts + ["h: R 711, standing Tábor 09:58 09:59"])
-    == board
+  expect board_at("10:00", tabor(), texts + ["h: R 711, standing Tábor 09:58 09:59"]) == board
 }
 
 test "they agree if their times are at most a minute apart" {
@@ -727,14 +688,13 @@ test "they agree if their times are at most a minute apart" {
     ),
   ] {
     arrival = "g: R 711, arrived Tábor {time} 10:00"
-    expect board_at("10:00", through_express(), [os_1_is_waiting, arrival], [standing_since_09_58])
-        .lines()[2]
+    expect board_at("10:00", tabor(), [os_1_is_waiting, arrival], [standing_since_09_58]).lines()[2]
       == headline
   }
 }
 
 test "if the train is cancelled from there, its run is then finished" {
-  (table, now) = (Timetable(through_express()), at("13:00"))
+  (table, now) = (Timetable(tabor()), at("13:00"))
   var book = logbook(table, ["R 711, arrived Tábor 09:58 10:00"])
   contents = "{standing_since_09_58}\n2027-03-01 09:59; R 711; cancelled; Tábor; 09:56"
   expect answers.apply(edit book, table, contents, now) == []
@@ -806,10 +766,7 @@ test "a release lists all its trains, however many there are" {
 // ## A clearance after a reported arrival
 
 fn behind_os_2(route: Str = "Slapy 09:45, Tábor 09:54") -> Document {
-  var document = through_express()
-  document.trains.push(train("Os 2", 10, route))
-  document.single_track.push(SectionEntry { stations: ["Tábor", "Slapy"], clearance_seconds: 180 })
-  document
+  tabor_with_os_2(route, clearance_seconds: 180)
 }
 
 const express_is_still_in = "g: R 711, arrived Tábor 09:54 10:00"
@@ -859,11 +816,11 @@ test "a clearance that makes the feeder later is relied on, unless spare time ma
 }
 
 test "so is one that puts a train over its limit, where otherwise the wait would have" {
-  trains = branch_line().trains + [
+  trains = tabor().trains + [
     train("Os 2", 0, "Malšice 10:00, Slapy 10:09, Tábor 10:18"),
     train("Os 3", 0, "Slapy 09:45, Malšice 09:54"),
   ]
-  document = network(trains, ["Tábor Slapy", "Slapy Malšice"], branch_line().connections)
+  document = network(trains, ["Tábor Slapy", "Slapy Malšice"], tabor().connections)
   texts: List<Str> = ["Os 1, standing Tábor 09:50 09:59", "R 711, arrived Tábor 09:56"]
   held = board_at("09:59", document, texts + ["Os 3, arrived Malšice 10:00"])
   expect held.lines()[2] == "HOLD Os 1 at Tábor until 10:00 (+1 min)" and held.contains("Os 3: ")
@@ -876,11 +833,11 @@ test "so is one that puts a train over its limit, where otherwise the wait would
 // ## A connection that's listed twice
 
 test "an exact repeat counts once, but different transfer times each count" {
-  var twice = through_express()
+  var twice = tabor()
   twice.connections = twice.connections + twice.connections
   lines = when_express_left("09:37", twice)
   expect lines[0] == "HOLD Os 1 at Tábor until 10:05 (+6 min)"
-  expect lines == when_express_left("09:37", through_express())
+  expect lines == when_express_left("09:37", tabor())
 
   twice.connections[1].transfer_seconds = 300
   both = when_express_left("09:37", twice)

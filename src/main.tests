@@ -4,8 +4,8 @@ import server/scenarios {
   read_file, remove_file, run_command, set_peer, set_peer_behavior, start_command, wait, write_file,
 }
 import ./samples {
-  at, express_is_in, os_1_is_waiting, os_9_is_stale, change, network, report, short_run, slapy,
-  through_express, train,
+  at, express_is_in, os_1_is_waiting, os_9_is_stale, change, network, report, short_run,
+  behind_os_9, tabor, train,
 }
 import ./timetable { Document }
 
@@ -231,9 +231,9 @@ test "it stops when the timetable has run out" {
 // Os 1 is waiting, and there's this report of R 711.
 fn run_at(past_ten: Duration, express: Str, check: fn(CommandResult)) {
   with_railway(() => {
-    set_peer_behavior("timetable", Behavior { body: json.encode(through_express()) })
+    set_peer_behavior("timetable", Behavior { body: json.encode(tabor()) })
     texts: [Str] = [os_1_is_waiting, express]
-    Peers.publish(texts.map(text => json.encode(report(Timetable(through_express()), text))))
+    Peers.publish(texts.map(text => json.encode(report(Timetable(tabor()), text))))
     wait(past_ten)
     check(run_command("--once"))
   })
@@ -261,9 +261,9 @@ test "nor does it make a position stale" {
 // R 711 is in, and Os 1 is waiting. There's also this report of Os 9.
 fn at_tabor(os_9: Str, scene: fn()) {
   with_railway(() => {
-    set_peer_behavior("timetable", Behavior { body: json.encode(slapy()) })
+    set_peer_behavior("timetable", Behavior { body: json.encode(behind_os_9()) })
     texts: [Str] = [express_is_in, os_1_is_waiting, os_9]
-    Peers.publish(texts.map(text => json.encode(report(Timetable(slapy()), text))))
+    Peers.publish(texts.map(text => json.encode(report(Timetable(behind_os_9()), text))))
     scene()
   })
 }

@@ -1,9 +1,5 @@
 import random
-import ./samples { at, logbook, network, report, train }
-
-fn one_train(route: Str = "A 10:00, B 10:10-10:12, C 10:20") -> Timetable {
-  Timetable(network([train("Os 1", 5, route)]))
-}
+import ./samples { at, logbook, one_train, report }
 
 fn position_at(now: Str, texts: [Str]) -> Position {
   table = one_train()

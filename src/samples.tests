@@ -89,6 +89,10 @@ pub fn board_at(
   render(table, situation, Plan(table, situation, 1h), station)
 }
 
+pub fn one_train(route: Str = "A 10:00, B 10:10-10:12, C 10:20") -> Timetable {
+  Timetable(network([train("Os 1", 5, route)]))
+}
+
 // Os 1 has a run of 9 minutes, and may wait at Tábor for longer than that.
 pub fn short_run(limit_seconds: u32) -> Document {
   trains = [
@@ -111,25 +115,37 @@ pub fn junction(opposing_limit: u32 = 10) -> Document {
   network(trains, ["J B"], [change("R 1", "Os 2", "J", 4)])
 }
 
-// Os 1 waits at Tábor for passengers from R 711, and for Os 9 to come off the single track.
-pub fn slapy() -> Document {
-  trains = [
-    train("R 711", 0, "Olbramovice 09:30, Tábor 09:54"),
-    train("Os 9", 5, "Slapy 09:48, Tábor 09:57"),
-    train("Os 1", 10, "Tábor 09:59, Slapy 10:08"),
-  ]
-  var document = network(trains, ["Tábor Slapy"], [change("R 711", "Os 1", "Tábor", 4)])
-  document.single_track[0].clearance_seconds = 120
+// Os 1 waits at Tábor for passengers from R 711. `express` and `local` are their routes.
+pub fn tabor(
+  express: Str = "Olbramovice 09:30, Tábor 09:54-09:56, Veselí 10:20",
+  local: Str = "Tábor 09:59, Slapy 10:08",
+  limit: u32 = 10,
+  transfer: u32 = 4,
+) -> Document {
+  trains = [train("R 711", 0, express), train("Os 1", limit, local)]
+  network(trains, [], [change("R 711", "Os 1", "Tábor", transfer)])
+}
+
+// On this route, a report that has R 711 in at Tábor never goes stale.
+pub const ending_at_tabor = "Olbramovice 09:30, Tábor 09:54"
+
+pub fn with_track_to_slapy(take document: Document, clearance_seconds: u32) -> Document {
+  document.single_track.push(SectionEntry { stations: ["Tábor", "Slapy"], clearance_seconds })
   document
 }
 
-// Os 1 waits at Tábor for passengers from R 711, whose run doesn't end there.
-pub fn through_express() -> Document {
-  trains = [
-    train("R 711", 0, "Olbramovice 09:30, Tábor 09:54-09:56, Veselí 10:20"),
-    train("Os 1", 10, "Tábor 09:59, Slapy 10:08"),
-  ]
-  network(trains, [], [change("R 711", "Os 1", "Tábor", 4)])
+// Os 1 also shares the single track to Slapy with Os 2, which has this route.
+pub fn tabor_with_os_2(route: Str, limit: u32 = 10, clearance_seconds: u32 = 60) -> Document {
+  var document = with_track_to_slapy(tabor(), clearance_seconds)
+  document.trains.push(train("Os 2", limit, route))
+  document
+}
+
+// R 711 ends at Tábor, where Os 1 also waits for Os 9 to come off the single track.
+pub fn behind_os_9(route: Str = "Slapy 09:48, Tábor 09:57") -> Document {
+  var document = with_track_to_slapy(tabor(ending_at_tabor), 120)
+  document.trains.insert(1, train("Os 9", 5, route))
+  document
 }
 
 pub const express_is_in = "a: R 711, arrived Tábor 09:54"

@@ -108,7 +108,7 @@ test "a train may start, finish or turn back at a halt, or leave it by another s
   expect refusal(network(others + [train("R 3", 5, route)], ["A H B", "H D"])) == "accepted"
 }
 
-fn junction(connections: List<ConnectionEntry>) -> Document {
+fn two_expresses(connections: List<ConnectionEntry>) -> Document {
   trains = [
     train("R 1", 0, "X 09:00, J 09:30, Y 09:40, J 09:56"),
     train("R 2", 0, "Z 09:10, J 09:55"),
@@ -120,7 +120,7 @@ fn junction(connections: List<ConnectionEntry>) -> Document {
 test "connections to one departure are gathered, each from the last call that leaves enough time" {
   for (minutes, feeder) in [(u32(4), 3), (5, 0)] {
     table =
-      Timetable(junction([change("R 1", "Os 3", "J", minutes), change("R 2", "Os 3", "J", 5)]))
+      Timetable(two_expresses([change("R 1", "Os 3", "J", minutes), change("R 2", "Os 3", "J", 5)]))
     connections: List<Connection> = [
       Connection { feeder, transfer: 1m * minutes },
       Connection { feeder: 1, transfer: 5m },
@@ -137,7 +137,7 @@ test "a connection that can't be made is refused" {
     (change("R 1", "Os 3", "Y", 4), "isn't on both routes"),
     (change("R 2", "Os 3", "J", 6), "is too tight even on schedule"),
   ] {
-    expect refusal(junction([entry]))
+    expect refusal(two_expresses([entry]))
       == "the connection from {entry.from} to {entry.to} at {entry.station} {problem}"
   }
 }
