@@ -35,7 +35,7 @@ test "a train may wait up to its own limit, and not a second more" {
   expect advice.outcomes() == [:over_own_limit]
 }
 
-test "the limit of a train that it meets counts too" {
+test "a hold has to be within the limit of a train that the held one meets" {
   expect when_express_leaves("09:36", junction(3)).verdict == :hold
   advice = when_express_leaves("09:36:01", junction(3))
   expect advice.verdict == :release and advice.outcomes() == [:over_limit]
@@ -156,7 +156,7 @@ test "a stale feeder is to be confirmed, whether it looks early, late or hopeles
   }
 }
 
-test "so is a feeder that was never reported, and a stale connecting train" {
+test "a feeder that was never reported is to be confirmed, and so is a stale connecting train" {
   expect advice_at("09:40", junction(), [])[0].verdict == :confirm
   texts: [Str] = ["R 1, departed X 09:40", "Os 2, standing J 09:36"]
   expect advice_at("09:40", junction(), texts)[0].verdict == :confirm

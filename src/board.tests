@@ -97,7 +97,7 @@ test "a train is held for an express that hasn't come in" {
     == hold_at_tabor
 }
 
-test "the whole transfer time is counted from the time of the board" {
+test "an overdue express's whole transfer time is counted from the time of the board" {
   expect board_at("10:00", tabor(transfer: 4), [on_its_way, os_1_is_waiting]).lines()[2]
     == "HOLD Os 1 at Tábor until 10:04 (+5 min)"
 }
@@ -158,7 +158,7 @@ test "a release waits for a train that isn't reported off the track, and cites i
   expect board.contains("Os 9: left Slapy at 09:48 (report c, as of 09:58)")
 }
 
-test "once that train is reported in, the clearance counts from its reported time" {
+test "once a train is reported off the track, the clearance counts from its reported time" {
   texts = [express_is_in, os_1_is_waiting, os_9_is_on_the_track, "Os 9, arrived Tábor 09:58 09:59"]
   expect board_at("10:00", behind_os_9(), texts).lines()[2]
     == "RELEASE Os 1 at Tábor, to leave at 10:00 (+1 min)"
@@ -192,7 +192,7 @@ test "with no transfer time, a train still waits a minute for an express that is
   ]
 }
 
-test "that minute has to be within the limit" {
+test "a minute's wait for an express that isn't reported in has to be within the limit" {
   expect board_at("10:00", tabor(limit: 1, transfer: 0), [on_its_way, os_1_is_waiting])
       .lines()[2..4]
     == [
@@ -202,7 +202,7 @@ test "that minute has to be within the limit" {
     ]
 }
 
-test "the minute counts from the time of the board, and only until the express is reported in" {
+test "the shortest wait counts from the time of the board, and only until the express is reported in" {
   for (express, headline) in [
     ("R 711, departed Olbramovice 09:36:30 10:00", "HOLD Os 1 at Tábor until 10:01 (+2 min)"),
     ("R 711, departed Olbramovice 09:38 10:00", "HOLD Os 1 at Tábor until 10:02 (+3 min)"),
@@ -238,7 +238,7 @@ test "a train that may still be waiting is to be confirmed, though its scheduled
   )
 }
 
-test "it's taken to have run once its last arrival is more than its limit in the past" {
+test "an unreported train is taken to have run once its last arrival is over its limit in the past" {
   expect board_at("10:00", short_run(59), [running_late]).lines()[2..]
     == ["No connections are coming up."]
 }
@@ -439,7 +439,7 @@ test "a train that's reported gone from where it's cancelled is conflicting" {
   ]
 }
 
-test "that wording replaces any other, and the track that it has passed is to be confirmed" {
+test "a conflict with a cancellation is cited over any other, and a track passed since is to be confirmed" {
   arrived = "d: Os 9, arrived Tábor 09:57"
   other = each(os_9_is_stale, "c: Os 9, departed Slapy 09:48 09:59")
   board = board_at(
@@ -486,7 +486,7 @@ test "a hold ends on the first whole minute at which its passengers are ready" {
 
 fn on_the_half_minute() -> Document { tabor(local: "Tábor 09:59:30, Slapy 10:08:30") }
 
-test "it's the clock time that's rounded, and not the delay" {
+test "a hold's clock time is rounded, and not its delay" {
   expect when_express_left("09:37:20", on_the_half_minute())[0]
     == "HOLD Os 1 at Tábor until 10:06 (+6 min 30 s)"
 }
@@ -517,7 +517,7 @@ fn meeting_os_2(limit: u32, route: Str = "Slapy 10:12, Tábor 10:21") -> Documen
   tabor_with_os_2(route, limit, clearance_seconds: 90)
 }
 
-test "so do meetings, and the other train's delay keeps its seconds" {
+test "meetings follow from the hold as it's given, and the other train's delay keeps its seconds" {
   lines = when_express_left("09:37:20", meeting_os_2(limit: 10))
   expect lines[..3] == rounded_hold
   expect lines[3] == "    Os 2 (limit 10 min): Slapy +4 min 30 s, reaches Tábor +4 min 30 s"
@@ -578,7 +578,7 @@ test "a hold keeps its seconds if its whole minute would be over the train's own
   }
 }
 
-test "or over another train's, though an earlier feeder's wait is still rounded" {
+test "only the wait whose whole minute would be over another train's limit keeps its seconds" {
   lines = when_express_left("09:37:20", with_os_7(meeting_os_2(limit: 4)), [os_7_is_in])
   expect lines[..4] == [
     "HOLD Os 1 at Tábor until 10:05:20 (+6 min 20 s)",
@@ -619,7 +619,7 @@ test "a contradicted arrival doesn't count once the train is known to be further
   }
 }
 
-test "until then the train is conflicting, and an arrival that nothing contradicts counts" {
+test "a train conflicts while a contradicted arrival is its furthest report, and any other arrival counts" {
   expect board_at("10:00", tabor(), [os_1_is_waiting, false_arrival, still_coming]).lines()[2..4]
     == [
       "CONFIRM the position of R 711 before deciding on Os 1 at Tábor (due out at 09:59)",
@@ -678,7 +678,7 @@ test "a newer arrival that agrees with a standing train is its position" {
   expect board_at("10:00", tabor(), texts + ["h: R 711, standing Tábor 09:58 09:59"]) == board
 }
 
-test "they agree if their times are at most a minute apart" {
+test "an arrival and a report of standing agree if their times are at most a minute apart" {
   for (time, headline) in [
     ("09:58:20", "HOLD Os 1 at Tábor until 10:03 (+4 min)"),
     ("09:57", "HOLD Os 1 at Tábor until 10:01 (+2 min)"),
@@ -693,7 +693,7 @@ test "they agree if their times are at most a minute apart" {
   }
 }
 
-test "if the train is cancelled from there, its run is then finished" {
+test "a train has finished if it's reported standing, and then in, where it's cancelled from" {
   (table, now) = (Timetable(tabor()), at("13:00"))
   var book = logbook(table, ["R 711, arrived Tábor 09:58 10:00"])
   contents = "{standing_since_09_58}\n2027-03-01 09:59; R 711; cancelled; Tábor; 09:56"
@@ -792,7 +792,7 @@ test "a clearance that makes no time later isn't relied on" {
   expect board.lines()[2] == headline and not board.contains("Os 2")
 }
 
-test "doubt about the train whose clearance it waits for means a request to confirm" {
+test "doubt about the train whose clearance a release waits for means a request to confirm" {
   document = behind_os_2("Slapy 09:45, Tábor 09:54, Chýnov 10:10")
   texts: [Str] = [os_1_is_waiting, "R 711, arrived Tábor 09:54 10:00", "Os 2, arrived Tábor 09:58"]
   expect board_at("10:00", document, texts, stale_after: 1m).lines()[2]
@@ -815,7 +815,7 @@ test "a clearance that makes the feeder later is relied on, unless spare time ma
   expect not board_at("10:00", document, texts).contains("Os 2")
 }
 
-test "so is one that puts a train over its limit, where otherwise the wait would have" {
+test "a clearance is relied on if it puts a train over its limit, as the wait otherwise would" {
   trains = tabor().trains + [
     train("Os 2", 0, "Malšice 10:00, Slapy 10:09, Tábor 10:18"),
     train("Os 3", 0, "Slapy 09:45, Malšice 09:54"),
@@ -832,7 +832,7 @@ test "so is one that puts a train over its limit, where otherwise the wait would
 
 // ## A connection that's listed twice
 
-test "an exact repeat counts once, but different transfer times each count" {
+test "an exact repeat of a connection counts once, but different transfer times each count" {
   var twice = tabor()
   twice.connections = twice.connections + twice.connections
   lines = when_express_left("09:37", twice)

@@ -51,7 +51,7 @@ fn with_railway(scene: fn()) {
   })
 }
 
-test "it fetches the timetable and the reports, and advises" {
+test "the command fetches the timetable and the reports, and advises" {
   with_railway(() => {
     run = run_command("--once")
     expect run.exit_code == 0 and run.stderr == ""
@@ -93,7 +93,7 @@ test "bad reports are named, and the good ones still count" {
   })
 }
 
-test "without reports, it asks to confirm and exits with 1" {
+test "without reports, the command asks to confirm and exits with 1" {
   with_railway(() => {
     set_peer("reports", :status(503))
     run = run_command("--once")
@@ -102,7 +102,7 @@ test "without reports, it asks to confirm and exits with 1" {
   })
 }
 
-test "without a timetable that it can use, it gives no advice" {
+test "without a timetable that it can use, the command gives no advice" {
   with_railway(() => {
     set_peer("timetable", :status(503))
     since = checkpoint()
@@ -124,7 +124,7 @@ test "without a timetable that it can use, it gives no advice" {
   })
 }
 
-test "it warns of a train that seems to skip an end of a single track, and still advises" {
+test "the command warns of a train that seems to skip an end of a single track, and still advises" {
   with_railway(() => {
     var skipping = document()
     skipping.trains[2] = train("Os 3", 10, "B 10:43, J 10:53, X 11:30")
@@ -217,7 +217,7 @@ test "the timetable hasn't run out while a train that was never reported may sti
   })
 }
 
-test "it stops when the timetable has run out" {
+test "the command stops when the timetable has run out" {
   with_railway(() => {
     process = start_command("--every 10m")
     wait(55m)
@@ -250,7 +250,7 @@ test "a fraction of a second on the clock doesn't lengthen a hold" {
   })
 }
 
-test "nor does it make a position stale" {
+test "a fraction of a second on the clock doesn't make a position stale" {
   run_at(900ms, "R 711, departed Olbramovice 09:30 09:57", run => {
     expect run.stdout.lines()[2] == "HOLD Os 1 at Tábor until 10:04 (+5 min)"
   })
@@ -296,7 +296,7 @@ test "bad lines are named, and the good ones still count" {
   })
 }
 
-test "an empty file changes nothing, and a missing one exits with 2" {
+test "an empty file of answers changes nothing, and a missing one exits with 2" {
   at_tabor(os_9_is_stale, () => {
     missing = run_command("--once --answers answers.txt")
     expect missing.exit_code == 2 and missing.stdout == ""
@@ -322,7 +322,7 @@ test "deleting a line brings back a report that the server no longer sends" {
   })
 }
 
-test "the file is read even after a failed poll" {
+test "the file of answers is read even after a failed poll" {
   at_tabor(os_9_is_stale, () => {
     write_file("answers.txt", "")
     process = start_command("--answers answers.txt")
@@ -336,7 +336,7 @@ test "the file is read even after a failed poll" {
   })
 }
 
-test "while the file can't be read, the lines last read count, and are judged at every board" {
+test "while the answers can't be read, the lines last read count, and are judged at every board" {
   at_tabor(os_9_is_stale, () => {
     write_file("answers.txt", "nonsense\n2027-03-01 10:01:20; Os 9; arrived; Tábor; 09:59")
     process = start_command("--answers answers.txt")

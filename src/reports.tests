@@ -112,7 +112,10 @@ test "two calls at one station are told apart" {
 // There are few choices, so that reports often tie.
 type Few = Int where 0 <= it <= 2
 
-test "neither order nor repeats matter" (drawn: List<(Event, Few, Few, Few)>, seed: u64) {
+test "neither the order of reports nor repeats matter" (
+  drawn: List<(Event, Few, Few, Few)>,
+  seed: u64,
+) {
   table = one_train()
   sent = drawn.map(((event, late, unseen, id)) => {
     actual = at("10:12") + 1m * late
@@ -153,7 +156,7 @@ test "a train that's cancelled from its first station needs no confirming" {
   expect cancelled_position([0], [standing]) == :finished(said(standing))
 }
 
-test "one that's cancelled further on runs as usual, and has finished once it's there" {
+test "a train that's cancelled from a later stop runs as usual, and has finished once it's there" {
   expect cancelled_position([1], []) == :missing
   left = "Os 1, departed A 10:00"
   expect cancelled_position([1], [left]) == :stale(said(left))

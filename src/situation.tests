@@ -122,7 +122,7 @@ test "a train that was never reported loses its turn once its run should be over
   expect forecast_at("10:15:01", slow, ["Os 2, departed B 10:13"])[4] == times("10:35", "10:45")
 }
 
-test "it keeps its turn, and is to be confirmed, until its waiting limit has passed too" {
+test "an unreported train keeps its turn, and is to be confirmed, until its run and its limit are over" {
   table = Timetable(branch_line())
   texts: [Str] = ["Os 2, departed B 10:13 10:15"]
   expect forecast_at("10:15", branch_line(), texts)[3] == times("10:35", "10:45")
