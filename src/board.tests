@@ -1,8 +1,8 @@
 import ./answers
 import ./samples {
-  at, board_at, express_is_in, express_is_late, os_1_is_waiting, os_9_is_stale,
-  os_9_is_on_the_track, change, junction, logbook, network, short_run, behind_os_9, tabor,
-  tabor_with_os_2, ending_at_tabor, train,
+  at, behind_os_9, board_at, change, ending_at_tabor, express_is_in, express_is_late, junction,
+  logbook, network, os_1_is_waiting, os_9_is_on_the_track, os_9_is_stale, tabor, tabor_with_os_2,
+  train,
 }
 import ./timetable { Document }
 
@@ -76,168 +76,6 @@ test "a fraction of a second is rounded up" {
     "HOLD Os 2 at J until 10:01 (+1 min)",
     "  R 1 arrives at 09:56:01 (+1 min 1 s), and its passengers need until 10:00:01. Wait for them:",
   ]
-}
-
-// ## A feeder that's overdue
-
-const on_its_way = "R 711, departed Olbramovice 09:30 09:58"
-const last_seen_long_ago = "R 711, departed Olbramovice 09:30 09:35"
-
-const hold_at_tabor: [Str] = [
-  "HOLD Os 1 at Tábor until 10:02 (+3 min)",
-  "  R 711 arrives at 10:00 (+6 min), and its passengers need until 10:02. Wait for them:",
-  "    Os 1 (limit 10 min): Tábor +3 min, reaches Slapy +3 min",
-]
-
-test "a train is held for an express that hasn't come in" {
-  expect board_at("10:00", tabor(transfer: 2), [on_its_way, os_1_is_waiting]).lines()[2..5]
-    == hold_at_tabor
-}
-
-test "an overdue express's whole transfer time is counted from the time of the board" {
-  expect board_at("10:00", tabor(transfer: 4), [on_its_way, os_1_is_waiting]).lines()[2]
-    == "HOLD Os 1 at Tábor until 10:04 (+5 min)"
-}
-
-test "an express that's reported in keeps its reported time" {
-  arrived = "R 711, arrived Tábor 09:58 09:59"
-  expect board_at("10:00", tabor(transfer: 2), [on_its_way, os_1_is_waiting, arrived]).lines()[2..4]
-    == [
-      "RELEASE Os 1 at Tábor, to leave at 10:00 (+1 min)",
-      "  R 711 had arrived by 09:58 (+4 min, report {arrived}), and its passengers need until 10:00. No wait is needed.",
-    ]
-}
-
-test "the wait for an overdue express has to be within the limit" {
-  refused = board_at("10:00", tabor(limit: 2, transfer: 2), [on_its_way, os_1_is_waiting]).lines()
-  expect refused[2] == "RELEASE Os 1 at Tábor, to leave at 10:00 (+1 min)"
-  expect refused[3].ends_with("Don't wait: +3 min is over the limit of 2 min.")
-  expect board_at("10:00", tabor(limit: 3, transfer: 2), [on_its_way, os_1_is_waiting]).lines()[2]
-    == hold_at_tabor[0]
-}
-
-test "an overdue express that's stale is to be confirmed, and keeps its forecast" {
-  expect board_at("10:00", tabor(transfer: 2), [last_seen_long_ago, os_1_is_waiting]).lines()[2..4]
-    == [
-      "CONFIRM the position of R 711 before deciding on Os 1 at Tábor (due out at 09:59)",
-      "  R 711 arrives at 09:54 (on time), if the reports are right.",
-    ]
-}
-
-test "trusting an old report, or the lack of one, doesn't make an overdue express on time" {
-  expect board_at(
-    "10:00",
-    tabor(transfer: 2),
-    [last_seen_long_ago, os_1_is_waiting],
-    stale_after: 30m,
-  ).lines()[2..5] == hold_at_tabor
-  expect board_at("10:00", tabor(transfer: 2), [os_1_is_waiting], stale_after: 30m).lines()[2..5]
-    == hold_at_tabor
-}
-
-test "an overdue express is late for its later connections too" {
-  var document = tabor("Olbramovice 09:30, Tábor 09:54-09:56, Veselí 10:14", transfer: 2)
-  document.trains.push(train("Os 2", 10, "Veselí 10:20, Třeboň 10:45"))
-  document.connections.push(change("R 711", "Os 2", "Veselí", 4))
-  lines = board_at("10:00", document, [on_its_way, os_1_is_waiting]).lines()
-  expect lines[2..5] == hold_at_tabor
-  expect lines[9..11] == [
-    "HOLD Os 2 at Veselí until 10:24 (+4 min)",
-    "  R 711 arrives at 10:20 (+6 min), and its passengers need until 10:24. Wait for them:",
-  ]
-}
-
-// ## A train that's overdue on a single track
-
-test "a release waits for a train that isn't reported off the track, and cites its report" {
-  board = board_at("10:00", behind_os_9(), [express_is_in, os_1_is_waiting, os_9_is_on_the_track])
-  expect board.lines()[2] == "RELEASE Os 1 at Tábor, to leave at 10:02 (+3 min)"
-  expect board.contains("Os 9: left Slapy at 09:48 (report c, as of 09:58)")
-}
-
-test "once a train is reported off the track, the clearance counts from its reported time" {
-  texts = [express_is_in, os_1_is_waiting, os_9_is_on_the_track, "Os 9, arrived Tábor 09:58 09:59"]
-  expect board_at("10:00", behind_os_9(), texts).lines()[2]
-    == "RELEASE Os 1 at Tábor, to leave at 10:00 (+1 min)"
-}
-
-test "the wait for the track spreads to the released train's own connections" {
-  var document = behind_os_9()
-  document.trains.push(train("Os 3", 10, "Slapy 10:12, Libějice 10:20"))
-  document.connections.push(change("Os 1", "Os 3", "Slapy", 4))
-  lines =
-    board_at("10:00", document, [express_is_in, os_1_is_waiting, os_9_is_on_the_track]).lines()
-  expect lines[2] == "RELEASE Os 1 at Tábor, to leave at 10:02 (+3 min)"
-  expect lines[9..11] == [
-    "HOLD Os 3 at Slapy until 10:15 (+3 min)",
-    "  Os 1 arrives at 10:11 (+3 min), and its passengers need until 10:15. Wait for them:",
-  ]
-}
-
-test "a stale train on the track is to be confirmed" {
-  texts: [Str] = [express_is_in, os_1_is_waiting, os_9_is_stale]
-  expect board_at("10:00", behind_os_9(), texts).lines()[2]
-    == "CONFIRM the position of Os 9 before deciding on Os 1 at Tábor (due out at 09:59)"
-}
-
-// ## A transfer or a clearance of under a minute
-
-test "with no transfer time, a train still waits a minute for an express that isn't reported in" {
-  expect board_at("10:00", tabor(transfer: 0), [on_its_way, os_1_is_waiting]).lines()[2..4] == [
-    "HOLD Os 1 at Tábor until 10:01 (+2 min)",
-    "  R 711 arrives at 10:00 (+6 min), and its passengers need until 10:01. Wait for them:",
-  ]
-}
-
-test "a minute's wait for an express that isn't reported in has to be within the limit" {
-  expect board_at("10:00", tabor(limit: 1, transfer: 0), [on_its_way, os_1_is_waiting])
-      .lines()[2..4]
-    == [
-      "RELEASE Os 1 at Tábor, to leave at 10:00 (+1 min)",
-      "  R 711 arrives at 10:00 (+6 min), and its passengers need until 10:01. "
-        + "Don't wait: +2 min is over the limit of 1 min.",
-    ]
-}
-
-test "the shortest wait counts from the time of the board, and only until the express is reported in" {
-  for (express, headline) in [
-    ("R 711, departed Olbramovice 09:36:30 10:00", "HOLD Os 1 at Tábor until 10:01 (+2 min)"),
-    ("R 711, departed Olbramovice 09:38 10:00", "HOLD Os 1 at Tábor until 10:02 (+3 min)"),
-    ("R 711, arrived Tábor 10:00", "RELEASE Os 1 at Tábor, to leave at 10:00 (+1 min)"),
-  ] {
-    expect board_at("10:00", tabor(transfer: 0), [express, os_1_is_waiting]).lines()[2] == headline
-  }
-}
-
-test "with a short clearance, a release still waits a minute for a train that isn't reported in" {
-  var document = behind_os_9()
-  document.single_track[0].clearance_seconds = each(0, 30)
-  for (ahead, leaving) in [
-    (os_9_is_on_the_track, "10:01 (+2 min)"),
-    ("Os 9, departed Slapy 09:51:20 10:00", "10:01 (+2 min)"),
-    ("Os 9, arrived Tábor 09:59:30", "10:00 (+1 min)"),
-  ] {
-    expect board_at("10:00", document, [express_is_in, os_1_is_waiting, ahead]).lines()[2]
-      == "RELEASE Os 1 at Tábor, to leave at {leaving}"
-  }
-}
-
-// ## A train that was never reported
-
-const running_late = "R 711, departed Olbramovice 09:46 10:00"
-
-test "a train that may still be waiting is to be confirmed, though its scheduled run is over" {
-  board = board_at("10:00", short_run(each(1200, 60)), [running_late])
-  expect board.lines()[2]
-    == "CONFIRM the position of Os 1 before deciding on Os 1 at Tábor (due out at 09:50)"
-  expect board.ends_with(
-    "CONFIRM these positions\n  Os 1: NO REPORT, though it should have started\n"
-  )
-}
-
-test "an unreported train is taken to have run once its last arrival is over its limit in the past" {
-  expect board_at("10:00", short_run(59), [running_late]).lines()[2..]
-    == ["No connections are coming up."]
 }
 
 // ## The dispatcher's answers

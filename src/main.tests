@@ -4,8 +4,8 @@ import server/scenarios {
   read_file, remove_file, run_command, set_peer, set_peer_behavior, start_command, wait, write_file,
 }
 import ./samples {
-  at, express_is_in, os_1_is_waiting, os_9_is_stale, change, network, report, short_run,
-  behind_os_9, tabor, train,
+  behind_os_9, change, express_is_in, network, os_1_is_waiting, os_9_is_stale, report, short_run,
+  tabor, train,
 }
 import ./timetable { Document }
 

@@ -1,4 +1,4 @@
-import ./samples { at, change, network, train }
+import ./samples { change, network, train }
 
 fn refusal(document: Document) -> Text {
   _ = Timetable(document) catch e { return e.reason }
