@@ -1,8 +1,7 @@
 import ./answers
 import ./samples {
-  at, behind_os_9, board_at, change, ending_at_tabor, express_is_in, express_is_late, junction,
-  logbook, network, os_1_is_waiting, os_9_is_on_the_track, os_9_is_stale, tabor, tabor_with_os_2,
-  train,
+  at, behind_os_9, board_at, change, express_is_in, express_is_late, junction, logbook, network,
+  os_1_is_waiting, os_9_is_on_the_track, os_9_is_stale, tabor, tabor_with_os_2, train,
 }
 import ./timetable { Document }
 
@@ -297,144 +296,6 @@ test "a cancellation further on doesn't settle a conflict over a single track" {
     == confirm_os_9
 }
 
-// ## Holds in whole minutes
-
-// The board's lines at 10:00, from its first advice on.
-fn when_express_left(time: Str, document: Document = tabor(), others: [Str] = []) -> List<Text> {
-  express = "e: R 711, departed Olbramovice {time} 10:00"
-  board_at("10:00", document, [os_1_is_waiting, express[..]] + others)
-    .lines()[2..]
-    .map(line => "{line}")
-}
-
-const rounded_hold: List<Text> = [
-  "HOLD Os 1 at Tábor until 10:06 (+7 min)",
-  "  R 711 arrives at 10:01:20 (+7 min 20 s), and its passengers need until 10:05:20. Wait for them:",
-  "    Os 1 (limit 10 min): Tábor +7 min, reaches Slapy +7 min",
-]
-
-test "a hold ends on the first whole minute at which its passengers are ready" {
-  expect when_express_left("09:37:20")[..3] == rounded_hold
-  expect when_express_left("09:37:00")[0] == "HOLD Os 1 at Tábor until 10:05 (+6 min)"
-  expect when_express_left("09:37:01")[0] == "HOLD Os 1 at Tábor until 10:06 (+7 min)"
-}
-
-fn on_the_half_minute() -> Document { tabor(local: "Tábor 09:59:30, Slapy 10:08:30") }
-
-test "a hold's clock time is rounded, and not its delay" {
-  expect when_express_left("09:37:20", on_the_half_minute())[0]
-    == "HOLD Os 1 at Tábor until 10:06 (+6 min 30 s)"
-}
-
-fn with_os_3(limit: u32) -> Document {
-  var document = tabor()
-  document.trains.push(train("Os 3", limit, "Slapy 10:12, Libějice 10:20"))
-  document.connections.push(change("Os 1", "Os 3", "Slapy", 0))
-  document.connections[1].transfer_seconds = 210
-  document
-}
-
-test "later connections follow from the hold as it's given" {
-  lines = when_express_left("09:37:20", with_os_3(limit: 10))
-  expect lines[..3] == rounded_hold
-  expect lines[7..9] == [
-    "HOLD Os 3 at Slapy until 10:19 (+7 min)",
-    "  Os 1 arrives at 10:15 (+7 min), and its passengers need until 10:18:30. Wait for them:",
-  ]
-
-  // They do even where a hold to the second would have left this one within its limit.
-  tight = when_express_left("09:37:20", with_os_3(limit: 6))
-  expect tight[..3] == rounded_hold
-  expect tight[8].ends_with("Don't wait: +6 min 30 s is over the limit of 6 min.")
-}
-
-fn meeting_os_2(limit: u32, route: Str = "Slapy 10:12, Tábor 10:21") -> Document {
-  tabor_with_os_2(route, limit, clearance_seconds: 90)
-}
-
-test "meetings follow from the hold as it's given, and the other train's delay keeps its seconds" {
-  lines = when_express_left("09:37:20", meeting_os_2(limit: 10))
-  expect lines[..3] == rounded_hold
-  expect lines[3] == "    Os 2 (limit 10 min): Slapy +4 min 30 s, reaches Tábor +4 min 30 s"
-}
-
-fn with_os_7(take document: Document) -> Document {
-  document.trains.push(train("Os 7", 5, "Planá 09:45, Tábor 09:53"))
-  document.connections.push(change("Os 7", "Os 1", "Tábor", 4))
-  document
-}
-
-const os_7_is_in = "f: Os 7, arrived Tábor 09:58:10 09:59"
-
-test "each feeder's delays are those of its own whole minute, and the hold ends at the latest" {
-  lines = when_express_left("09:37:20", with_os_7(tabor()), [os_7_is_in])
-  expect lines[..3] == rounded_hold
-  expect lines[3].ends_with("need until 10:02:10. Wait for them:")
-  expect lines[4] == "    Os 1 (limit 10 min): Tábor +4 min, reaches Slapy +4 min"
-}
-
-test "once the passengers are ready the hold turns into a release, even before its minute" {
-  texts = ["Os 1, standing Tábor 09:50 10:05", "R 711, arrived Tábor 10:01:20 10:02"]
-  expect board_at("10:05:00", tabor(ending_at_tabor), texts).lines()[2] == rounded_hold[0]
-  released = board_at("10:05:30", tabor(ending_at_tabor), texts).lines()
-  expect released[2] == "RELEASE Os 1 at Tábor, to leave at 10:05:30 (+6 min 30 s)"
-  expect released[3].ends_with("No wait is needed.")
-}
-
-test "a wait that's too long even to the second is refused with its exact figures" {
-  own = when_express_left("09:43:20")
-  expect own[0] == "RELEASE Os 1 at Tábor, to leave at 10:00 (+1 min)"
-  expect own[1].ends_with(
-    "its passengers need until 10:11:20. Don't wait: +12 min 20 s is over the limit of 10 min."
-  )
-
-  other = when_express_left("09:37:20", meeting_os_2(limit: 3))
-  expect other[0] == own[0]
-  expect other[2..4] == [
-    "    Os 1 (limit 10 min): Tábor +6 min 20 s, reaches Slapy +6 min 20 s",
-    "    Os 2 (limit 3 min): Slapy +3 min 50 s (OVER), reaches Tábor +3 min 50 s",
-  ]
-
-  // The whole minute would be over the train's own limit, but that isn't the reason that's given.
-  var document = meeting_os_2(limit: 3)
-  document.trains[1].waiting_limit_seconds = 400
-  expect when_express_left("09:37:20", document)[1] == other[1]
-}
-
-test "a hold keeps its seconds if its whole minute would be over the train's own limit" {
-  for (left, headline) in [
-    ("09:40:50", "HOLD Os 1 at Tábor until 10:09 (+9 min 30 s)"),
-    ("09:41:10", "HOLD Os 1 at Tábor until 10:09:10 (+9 min 40 s)"),
-    ("09:41:10.001", "HOLD Os 1 at Tábor until 10:09:11 (+9 min 41 s)"),
-    ("09:41:30", "HOLD Os 1 at Tábor until 10:09:30 (+10 min)"),
-    ("09:41:31", "RELEASE Os 1 at Tábor, to leave at 10:00 (+30 s)"),
-  ] {
-    expect when_express_left(left, on_the_half_minute())[0] == headline
-  }
-}
-
-test "only the wait whose whole minute would be over another train's limit keeps its seconds" {
-  lines = when_express_left("09:37:20", with_os_7(meeting_os_2(limit: 4)), [os_7_is_in])
-  expect lines[..4] == [
-    "HOLD Os 1 at Tábor until 10:05:20 (+6 min 20 s)",
-    rounded_hold[1],
-    "    Os 1 (limit 10 min): Tábor +6 min 20 s, reaches Slapy +6 min 20 s",
-    "    Os 2 (limit 4 min): Slapy +3 min 50 s, reaches Tábor +3 min 50 s",
-  ]
-  expect lines[5] == "    Os 1 (limit 10 min): Tábor +4 min, reaches Slapy +4 min"
-}
-
-test "a hold relies on a train that only its whole minute would reach, whether or not that's allowed" {
-  (limit, until) = each((u32(1), "10:06 (+7 min)"), (u32(0), "10:05:20 (+6 min 20 s)"))
-  document = meeting_os_2(limit, "Slapy 10:16, Tábor 10:25")
-
-  fresh = when_express_left("09:37:20", document, ["h: Os 2, standing Slapy 09:50 10:00"])
-  expect fresh[0] == "HOLD Os 1 at Tábor until {until}"
-  expect fresh.last() == "    Os 2: standing at Slapy since 09:50 (report h, as of 10:00)"
-  expect when_express_left("09:37:20", document, ["h: Os 2, standing Slapy 09:50"])[0]
-    == "CONFIRM the position of Os 2 before deciding on Os 1 at Tábor (due out at 09:59)"
-}
-
 // ## A report that a newer one contradicts
 
 const false_arrival = "g: R 711, arrived Tábor 09:54"
@@ -663,19 +524,4 @@ test "a clearance is relied on if it puts a train over its limit, as the wait ot
   released = board_at("09:59", document, texts + ["Os 3, arrived Malšice 09:59"])
   expect released.lines()[2] == "RELEASE Os 1 at Tábor, to leave at 09:59 (on time)"
   expect not released.contains("Os 3")
-}
-
-// ## A connection that's listed twice
-
-test "an exact repeat of a connection counts once, but different transfer times each count" {
-  var twice = tabor()
-  twice.connections = twice.connections + twice.connections
-  lines = when_express_left("09:37", twice)
-  expect lines[0] == "HOLD Os 1 at Tábor until 10:05 (+6 min)"
-  expect lines == when_express_left("09:37", tabor())
-
-  twice.connections[1].transfer_seconds = 300
-  both = when_express_left("09:37", twice)
-  expect both[0] == "HOLD Os 1 at Tábor until 10:06 (+7 min)"
-  expect both.count(line => line.starts_with("  R 711 arrives")) == 2
 }

@@ -153,3 +153,10 @@ pub const os_1_is_waiting = "b: Os 1, standing Tábor 09:50 10:00"
 pub const os_9_is_stale = "c: Os 9, departed Slapy 09:48 09:50"
 pub const os_9_is_on_the_track = "c: Os 9, departed Slapy 09:48 09:58"
 pub const express_is_late = "e: R 711, departed Olbramovice 09:38 10:00"
+
+// The board's lines at 10:00, from its first advice on, if R 711 left Olbramovice at this time.
+pub fn lines_at_tabor(time: Str, document: Document = tabor(), others: [Str] = []) -> List<Text> {
+  express = "e: R 711, departed Olbramovice {time} 10:00"
+  board = board_at("10:00", document, [os_1_is_waiting, express[..]] + others)
+  board.lines()[2..].map(line => "{line}")
+}

@@ -1,4 +1,4 @@
-import ./samples { change, network, train }
+import ./samples { change, lines_at_tabor, network, tabor, train }
 
 fn refusal(document: Document) -> Text {
   _ = Timetable(document) catch e { return e.reason }
@@ -140,4 +140,17 @@ test "a connection that can't be made is refused" {
     expect refusal(two_expresses([entry]))
       == "the connection from {entry.from} to {entry.to} at {entry.station} {problem}"
   }
+}
+
+test "an exact repeat of a connection counts once, but different transfer times each count" {
+  var twice = tabor()
+  twice.connections = twice.connections + twice.connections
+  lines = lines_at_tabor("09:37", twice)
+  expect lines[0] == "HOLD Os 1 at Tábor until 10:05 (+6 min)"
+  expect lines == lines_at_tabor("09:37", tabor())
+
+  twice.connections[1].transfer_seconds = 300
+  both = lines_at_tabor("09:37", twice)
+  expect both[0] == "HOLD Os 1 at Tábor until 10:06 (+7 min)"
+  expect both.count(line => line.starts_with("  R 711 arrives")) == 2
 }
