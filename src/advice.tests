@@ -1,6 +1,6 @@
 import ./samples {
-  at, board_at, change, ending_at_tabor, junction, lines_at_tabor, logbook, network, tabor,
-  tabor_with_os_2, times, train,
+  at, board_at, change, ending_at_tabor, express_is_cancelled, express_is_late, junction,
+  lines_at_tabor, logbook, network, os_1_is_waiting, tabor, tabor_with_os_2, times, train,
 }
 import ./timetable { ConnectionEntry, Document }
 
@@ -399,4 +399,43 @@ test "a hold keeps its seconds if its whole minute would delay a feeder of an ea
     advice = advice_at("10:15", document, texts + [own]).last() else panic("Os 2 gets advice")
     expect (advice.verdict, advice.departure) == (verdict, at(departure))
   }
+}
+
+// ## Cancelled trains
+
+test "a departure doesn't wait for a cancelled feeder, or rely on it" {
+  expect board_at("10:00", tabor(), [os_1_is_waiting], [express_is_cancelled]).lines()[2..] == [
+    "RELEASE Os 1 at Tábor, to leave at 10:00 (+1 min)",
+    "  R 711 is cancelled from Olbramovice (line 1).",
+    "  Relies on:",
+    "    Os 1: standing at Tábor since 09:50 (report b, as of 10:00)",
+    "",
+    "Cancelled",
+    "  R 711: from Olbramovice (line 1)",
+  ]
+}
+
+test "a train that's cancelled from the connection's station still brings its passengers" {
+  lines: [Str] = ["2027-03-01 09:55; R 711; cancelled; Tábor; 09:56"]
+  expect board_at("10:00", tabor(), [os_1_is_waiting, express_is_late], lines).lines()[2]
+    == "HOLD Os 1 at Tábor until 10:06 (+7 min)"
+}
+
+test "a cancelled train has no limit to weigh, or delay to show" {
+  document = tabor_with_os_2(
+    "Malšice 10:03, Slapy 10:11-10:12, Tábor 10:21",
+    limit: 0,
+    clearance_seconds: 120,
+  )
+  refused = board_at("10:00", document, [os_1_is_waiting, express_is_late]).lines()
+  expect refused[2] == "RELEASE Os 1 at Tábor, to leave at 10:00 (+1 min)"
+  expect refused[5].starts_with("    Os 2 (limit 0 min): Slapy +5 min (OVER)")
+
+  lines: [Str] = ["2027-03-01 09:55; Os 2; cancelled; Slapy; 10:12"]
+  expect board_at("10:00", document, [os_1_is_waiting, express_is_late], lines).lines()[2..6] == [
+    "HOLD Os 1 at Tábor until 10:06 (+7 min)",
+    "  R 711 arrives at 10:02 (+8 min), and its passengers need until 10:06. Wait for them:",
+    "    Os 1 (limit 10 min): Tábor +7 min, reaches Slapy +7 min",
+    "  Relies on:",
+  ]
 }

@@ -1,4 +1,7 @@
-import ./samples { at, logbook, network, one_train, train }
+import ./samples {
+  at, behind_os_9, board_at, confirm_os_9, express_is_in, logbook, network, one_train,
+  os_1_is_waiting, os_9_is_stale, tabor, train,
+}
 
 // The same train, with its first departure moved to a time such as "2027-03-28T01:50:00+01:00".
 fn leaving_at(start: Str) -> Timetable {
@@ -264,4 +267,91 @@ test "an answer leaves other trains' reports alone" {
   var book = logbook(table, ["Os 2, departed A 10:01"])
   _ = apply(edit book, table, "2027-03-01 10:05; Os 1; standing; A; 10:00", at("10:05"))
   expect book.find(0, :standing)?.id == "1" and book.find(1, :departed) is not none
+}
+
+// ## How an answer changes the board
+
+test "an answer settles a request to confirm" {
+  texts: [Str] = [express_is_in, os_1_is_waiting, os_9_is_stale]
+  expect board_at("10:00", behind_os_9(), texts).lines()[2] == confirm_os_9
+
+  board = board_at("10:00", behind_os_9(), texts, ["2027-03-01 10:00; Os 9; arrived; Tábor; 09:59"])
+  expect board.lines()[2] == "RELEASE Os 1 at Tábor, to leave at 10:01 (+2 min)"
+  expect not board.contains("CONFIRM")
+}
+
+const still_on_the_track = "2027-03-01 09:59; Os 9; departed; Slapy; 09:48"
+
+test "an answer is cited by its line, and goes stale like a report" {
+  texts: [Str] = [express_is_in, os_1_is_waiting, os_9_is_stale]
+  fresh = board_at("10:00", behind_os_9(), texts, [still_on_the_track]).lines()
+  expect fresh[2] == "RELEASE Os 1 at Tábor, to leave at 10:02 (+3 min)"
+  expect fresh.last() == "    Os 9: left Slapy at 09:48 (line 1, as of 09:59)"
+
+  stale = board_at("10:00", behind_os_9(), texts, [
+    "2027-03-01 09:56; Os 9; departed; Slapy; 09:48",
+  ]).lines()
+  expect stale[2] == confirm_os_9
+  expect stale.last() == "  Os 9: STALE, left Slapy at 09:48 (line 1, as of 09:56)"
+
+  expect board_at(
+    "10:00",
+    behind_os_9(),
+    [],
+    ["", "2027-03-01 09:56; R 711; arrived; Tábor; 09:55"],
+  ).contains("R 711 had arrived by 09:55 (+1 min, line 2)")
+}
+
+test "an answer sets aside a report from further on, unless that was seen after it" {
+  for (seen, leaving) in [
+    ("09:57", "10:02 (+3 min)"),
+    ("09:59", "10:02 (+3 min)"),
+    ("10:00", "10:00 (+1 min)"),
+  ] {
+    arrived = "d: Os 9, arrived Tábor 09:57 {seen}"
+    board = board_at(
+      "10:00",
+      behind_os_9(),
+      [express_is_in, os_1_is_waiting, os_9_is_stale, arrived],
+      [still_on_the_track],
+    )
+    expect board.lines()[2] == "RELEASE Os 1 at Tábor, to leave at {leaving}"
+    expect not board.contains("CONFLICTING")
+  }
+}
+
+test "an answer that takes back a feeder's arrival brings back its hold" {
+  texts: [Str] = [os_1_is_waiting, "g: R 711, arrived Tábor 09:54 10:00"]
+  lines: [Str] = ["2027-03-01 10:00; R 711; departed; Olbramovice; 09:37"]
+  expect board_at("10:00", tabor(), texts, lines).lines()[2]
+    == "HOLD Os 1 at Tábor until 10:05 (+6 min)"
+}
+
+test "a newer report from further back conflicts with an answer" {
+  texts: [Str] = [express_is_in, os_1_is_waiting, "c: Os 9, departed Slapy 09:48 10:00"]
+  expect board_at("10:00", behind_os_9(), texts, ["2027-03-01 09:59; Os 9; arrived; Tábor; 09:58"])
+      .lines()
+      .last()
+    == "  Os 9: CONFLICTING, reached Tábor at 09:58 (line 1, as of 09:59), "
+      + "but left Slapy at 09:48 (report c, as of 10:00)"
+}
+
+test "a shuttle that's answered standing is waiting for its next departure" {
+  document = tabor(local: "Tábor 09:00, Slapy 09:10-09:12, Tábor 09:22-10:02, Slapy 10:12")
+  texts: [Str] = [
+    "s: Os 1, departed Tábor 09:00",
+    "t: Os 1, arrived Slapy 09:10",
+    "u: Os 1, departed Slapy 09:12",
+    "v: Os 1, arrived Tábor 09:22",
+    "e: R 711, departed Olbramovice 09:37 10:00",
+  ]
+  for (since, headline) in [
+    ("09:22", "HOLD Os 1 at Tábor until 10:05 (+3 min)"),
+    ("09:11:01", "HOLD Os 1 at Tábor until 10:05 (+3 min)"),
+    ("09:11", "RELEASE Os 1 at Tábor, to leave at 11:02 (+60 min)"),
+    ("08:50", "RELEASE Os 1 at Tábor, to leave at 11:02 (+60 min)"),
+  ] {
+    line = "2027-03-01 10:00; Os 1; standing; Tábor; {since}"
+    expect board_at("10:00", document, texts, [line]).lines()[2] == headline
+  }
 }

@@ -1,5 +1,10 @@
 import random
-import ./samples { at, logbook, one_train, report }
+import ./answers
+import ./situation { Situation }
+import ./samples {
+  at, behind_os_9, board_at, confirm_os_9, express_is_in, logbook, one_train, os_1_is_waiting,
+  os_9_is_cancelled, os_9_is_on_the_track, report, tabor,
+}
 
 fn position_at(now: Str, texts: [Str]) -> Position {
   table = one_train()
@@ -171,4 +176,95 @@ test "only the earliest stop's cancellation is considered, even if the train has
   gone = each("Os 1, departed A 10:00", "Os 1, standing B 10:10", "Os 1, arrived C 10:20")
   expect cancelled_position([1, 0, 0], [gone])
     == :overrun(said(gone), said(gone), Cancellation { leg: 0, line: 2 })
+}
+
+test "a train that's reported gone from where it's cancelled is conflicting" {
+  texts: [Str] = [express_is_in, os_1_is_waiting, os_9_is_on_the_track]
+  board = board_at("10:00", behind_os_9(), texts, [os_9_is_cancelled]).lines()
+  expect board[2] == confirm_os_9
+  expect board.last_items(2) == [
+    "CONFIRM these positions",
+    "  Os 9: CONFLICTING, left Slapy at 09:48 (report c, as of 09:58), but cancelled from Slapy (line 1)",
+  ]
+}
+
+// ## A report that a newer one contradicts
+
+const false_arrival = "g: R 711, arrived Tábor 09:54"
+const still_coming = "e: R 711, departed Olbramovice 09:36 09:59"
+
+test "a contradicted arrival doesn't count once the train is known to be further on" {
+  texts: List<Str> = [os_1_is_waiting, false_arrival, still_coming]
+  lines: [Str] = ["2027-03-01 10:00; R 711; standing; Tábor; 10:00"]
+  expect board_at("10:00", tabor(), texts, lines).lines()[2..4] == [
+    "HOLD Os 1 at Tábor until 10:04 (+5 min)",
+    "  R 711 had arrived by 10:00 (+6 min, line 1), and its passengers need until 10:04. Wait for them:",
+  ]
+
+  for further in ["h: R 711, standing Tábor 10:00", "h: R 711, departed Tábor 10:00"] {
+    expect board_at("10:00", tabor(), texts + [further]).lines()[2]
+      == "HOLD Os 1 at Tábor until 10:04 (+5 min)"
+  }
+}
+
+test "a train conflicts while a contradicted arrival is its furthest report, and any other arrival counts" {
+  expect board_at("10:00", tabor(), [os_1_is_waiting, false_arrival, still_coming]).lines()[2..4]
+    == [
+      "CONFIRM the position of R 711 before deciding on Os 1 at Tábor (due out at 09:59)",
+      "  R 711 had arrived by 09:54 (on time, report g), if the reports are right.",
+    ]
+
+  lines: [Str] = ["2027-03-01 10:00; R 711; standing; Tábor; 10:00"]
+  expect board_at("10:00", tabor(), [os_1_is_waiting, false_arrival], lines).lines()[2]
+    == "RELEASE Os 1 at Tábor, to leave at 10:00 (+1 min)"
+}
+
+test "no clearance counts from a contradicted arrival, even if the train conflicts further on" {
+  var document = behind_os_9("Slapy 09:48, Tábor 09:57, Chýnov 10:10")
+  texts: List<Str> = [
+    express_is_in,
+    os_1_is_waiting,
+    "c: Os 9, departed Slapy 09:48 09:59",
+    "d: Os 9, arrived Tábor 09:57",
+    "f: Os 9, standing Tábor 10:00",
+  ]
+  expect board_at("10:00", document, texts).lines()[2]
+    == "RELEASE Os 1 at Tábor, to leave at 10:02 (+3 min)"
+  expect board_at("10:00", document, texts + ["h: Os 9, departed Tábor 09:58"]).lines()[2]
+    == confirm_os_9
+}
+
+// ## A train that's standing
+
+const standing_since_09_58 = "2027-03-01 09:59; R 711; standing; Tábor; 09:58"
+
+test "a newer arrival that agrees with a standing train is its position" {
+  texts: List<Str> = [os_1_is_waiting, "g: R 711, arrived Tábor 09:58 10:00"]
+  board = board_at("10:00", tabor(), texts, [standing_since_09_58])
+  expect board.lines()[2] == "HOLD Os 1 at Tábor until 10:02 (+3 min)"
+  expect board.lines().last() == "    R 711: reached Tábor at 09:58 (report g, as of 10:00)"
+  expect board_at("10:00", tabor(), texts + ["h: R 711, standing Tábor 09:58 09:59"]) == board
+}
+
+test "an arrival and a report of standing agree if their times are at most a minute apart" {
+  for (time, headline) in [
+    ("09:58:20", "HOLD Os 1 at Tábor until 10:03 (+4 min)"),
+    ("09:57", "HOLD Os 1 at Tábor until 10:01 (+2 min)"),
+    (
+      "09:56:59",
+      "CONFIRM the position of R 711 before deciding on Os 1 at Tábor (due out at 09:59)",
+    ),
+  ] {
+    arrival = "g: R 711, arrived Tábor {time} 10:00"
+    expect board_at("10:00", tabor(), [os_1_is_waiting, arrival], [standing_since_09_58]).lines()[2]
+      == headline
+  }
+}
+
+test "a train has finished if it's reported standing, and then in, where it's cancelled from" {
+  (table, now) = (Timetable(tabor()), at("13:00"))
+  var book = logbook(table, ["R 711, arrived Tábor 09:58 10:00"])
+  contents = "{standing_since_09_58}\n2027-03-01 09:59; R 711; cancelled; Tábor; 09:56"
+  expect answers.apply(edit book, table, contents, now) == []
+  expect Situation(table, book, now, 3m).trains_to_confirm(table) == []
 }

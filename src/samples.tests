@@ -160,3 +160,10 @@ pub fn lines_at_tabor(time: Str, document: Document = tabor(), others: [Str] = [
   board = board_at("10:00", document, [os_1_is_waiting, express[..]] + others)
   board.lines()[2..].map(line => "{line}")
 }
+
+pub const express_is_cancelled = "2027-03-01 09:20; R 711; cancelled; Olbramovice; 09:30"
+pub const os_1_is_cancelled = "2027-03-01 09:55; Os 1; cancelled; Tábor; 09:59"
+pub const os_9_is_cancelled = "2027-03-01 09:45; Os 9; cancelled; Slapy; 09:48"
+
+pub const confirm_os_9 =
+  "CONFIRM the position of Os 9 before deciding on Os 1 at Tábor (due out at 09:59)"

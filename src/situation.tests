@@ -1,6 +1,6 @@
 import ./samples {
-  at, behind_os_9, board_at, change, express_is_in, logbook, network, os_1_is_waiting,
-  os_9_is_on_the_track, os_9_is_stale, short_run, tabor, times, train,
+  at, behind_os_9, board_at, change, confirm_os_9, express_is_in, logbook, network, os_1_is_waiting,
+  os_9_is_cancelled, os_9_is_on_the_track, os_9_is_stale, short_run, tabor, times, train,
 }
 import ./timetable { Document }
 
@@ -303,4 +303,60 @@ test "stale and missing trains are to be confirmed, but not one that ran before 
   expect Situation(table, book, at("10:15:01"), 3m).trains_to_confirm(table).is_empty()
   expect Situation(table, book, at("10:30"), 3m).trains_to_confirm(table) == [1, 2]
   expect Situation(table, book, at("23:00"), 3m).trains_to_confirm(table) == [1]
+}
+
+// ## Cancellations on a single track
+
+test "a cancelled train takes no turn on a single track, and is listed at the end" {
+  board = board_at("10:00", behind_os_9(), [express_is_in, os_1_is_waiting], [os_9_is_cancelled])
+  expect board == """
+    == 2027-03-01 10:00:00 CET ==
+
+    RELEASE Os 1 at Tábor, to leave at 10:00 (+1 min)
+      R 711 had arrived by 09:54 (on time, report a), and its passengers need until 09:58. No wait is needed.
+      Relies on:
+        Os 1: standing at Tábor since 09:50 (report b, as of 10:00)
+        R 711: reached Tábor at 09:54 (report a, as of 09:54)
+
+    Cancelled
+      Os 9: from Slapy (line 1)
+
+    """
+
+  // It's the same once a report that has the train gone is set aside.
+  texts: [Str] = [express_is_in, os_1_is_waiting, os_9_is_on_the_track]
+  lines: [Str] = [os_9_is_cancelled, "2027-03-01 09:59; Os 9; standing; Slapy; 09:40"]
+  expect board_at("10:00", behind_os_9(), texts, lines) == board
+}
+
+test "cancelling the next train in the queue doesn't free a track that another is on" {
+  var document = behind_os_9("Slapy 09:30, Tábor 09:39")
+  document.trains.push(train("Os 7", 5, "Tábor 09:45, Slapy 09:54"))
+  texts: [Str] = [express_is_in, os_1_is_waiting, "c: Os 9, departed Slapy 09:48 09:59"]
+  expect board_at("10:00", document, texts, ["2027-03-01 09:55; Os 7; cancelled; Tábor; 09:45"])
+      .lines()[2]
+    == "RELEASE Os 1 at Tábor, to leave at 10:02 (+3 min)"
+}
+
+test "a conflict with a cancellation is cited over any other, and a track passed since is to be confirmed" {
+  arrived = "d: Os 9, arrived Tábor 09:57"
+  other = each(os_9_is_stale, "c: Os 9, departed Slapy 09:48 09:59")
+  board = board_at(
+    "10:00",
+    behind_os_9(),
+    [express_is_in, os_1_is_waiting, other, arrived],
+    [os_9_is_cancelled],
+  ).lines()
+  expect board[2] == confirm_os_9
+  expect board.last()
+    == "  Os 9: CONFLICTING, reached Tábor at 09:57 (report d, as of 09:57), but cancelled from Slapy (line 1)"
+}
+
+test "a cancellation further on doesn't settle a conflict over a single track" {
+  var document = behind_os_9("Slapy 09:48, Tábor 09:57, Chýnov 10:10")
+  further = each("d: Os 9, arrived Tábor 09:57", "d: Os 9, departed Tábor 09:57")
+  texts: [Str] = [express_is_in, os_1_is_waiting, further, "c: Os 9, departed Slapy 09:48 09:59"]
+  expect board_at("10:00", document, texts, ["2027-03-01 09:45; Os 9; cancelled; Tábor; 09:57"])
+      .lines()[2]
+    == confirm_os_9
 }
