@@ -1,5 +1,5 @@
 import ./samples {
-  at, board_at, change, ending_at_tabor, express_is_cancelled, express_is_late, junction,
+  at, board_at, change, ending_at_tabor, express_is_8_min_late, express_is_cancelled, junction,
   lines_at_tabor, logbook, network, os_1_is_waiting, tabor, tabor_with_os_2, times, train,
 }
 import ./timetable { ConnectionEntry, Document }
@@ -417,7 +417,7 @@ test "a departure doesn't wait for a cancelled feeder, or rely on it" {
 
 test "a train that's cancelled from the connection's station still brings its passengers" {
   lines: [Str] = ["2027-03-01 09:55; R 711; cancelled; Tábor; 09:56"]
-  expect board_at("10:00", tabor(), [os_1_is_waiting, express_is_late], lines).lines()[2]
+  expect board_at("10:00", tabor(), [os_1_is_waiting, express_is_8_min_late], lines).lines()[2]
     == "HOLD Os 1 at Tábor until 10:06 (+7 min)"
 }
 
@@ -427,15 +427,16 @@ test "a cancelled train has no limit to weigh, or delay to show" {
     limit: 0,
     clearance_seconds: 120,
   )
-  refused = board_at("10:00", document, [os_1_is_waiting, express_is_late]).lines()
+  refused = board_at("10:00", document, [os_1_is_waiting, express_is_8_min_late]).lines()
   expect refused[2] == "RELEASE Os 1 at Tábor, to leave at 10:00 (+1 min)"
   expect refused[5].starts_with("    Os 2 (limit 0 min): Slapy +5 min (OVER)")
 
   lines: [Str] = ["2027-03-01 09:55; Os 2; cancelled; Slapy; 10:12"]
-  expect board_at("10:00", document, [os_1_is_waiting, express_is_late], lines).lines()[2..6] == [
-    "HOLD Os 1 at Tábor until 10:06 (+7 min)",
-    "  R 711 arrives at 10:02 (+8 min), and its passengers need until 10:06. Wait for them:",
-    "    Os 1 (limit 10 min): Tábor +7 min, reaches Slapy +7 min",
-    "  Relies on:",
-  ]
+  expect board_at("10:00", document, [os_1_is_waiting, express_is_8_min_late], lines).lines()[2..6]
+    == [
+      "HOLD Os 1 at Tábor until 10:06 (+7 min)",
+      "  R 711 arrives at 10:02 (+8 min), and its passengers need until 10:06. Wait for them:",
+      "    Os 1 (limit 10 min): Tábor +7 min, reaches Slapy +7 min",
+      "  Relies on:",
+    ]
 }

@@ -1,18 +1,13 @@
 import ./samples {
-  at, behind_os_9, board_at, confirm_os_9, express_is_in, logbook, network, one_train,
-  os_1_is_waiting, os_9_is_stale, tabor, train,
+  at, behind_os_9, board_at, confirm_os_9, express_is_7_min_late, express_is_cancelled,
+  express_is_in, logbook, network, one_train, os_1_is_waiting, os_9_is_stale, shifted, tabor,
+  tabor_with_os_2, train,
 }
 
 // The same train, with its first departure moved to a time such as "2027-03-28T01:50:00+01:00".
 fn leaving_at(start: Str) -> Timetable {
-  shift = moment(start) - at("10:00")
-  var entry = train("Os 1", 5, "A 10:00, B 10:10-10:12, C 10:20")
-  for edit stop in entry.stops {
-    stop.arrival = stop.arrival.map(time => time + shift)
-    stop.departure = stop.departure.map(time => time + shift)
-  }
-
-  Timetable(network([entry]))
+  document = network([train("Os 1", 5, "A 10:00, B 10:10-10:12, C 10:20")])
+  Timetable(shifted(document, moment(start) - at("10:00")))
 }
 
 fn moment(text: Str) -> Moment { time.parse(text) else panic("not a timestamp") }
@@ -343,7 +338,7 @@ test "a shuttle that's answered standing is waiting for its next departure" {
     "t: Os 1, arrived Slapy 09:10",
     "u: Os 1, departed Slapy 09:12",
     "v: Os 1, arrived Tábor 09:22",
-    "e: R 711, departed Olbramovice 09:37 10:00",
+    express_is_7_min_late,
   ]
   for (since, headline) in [
     ("09:22", "HOLD Os 1 at Tábor until 10:05 (+3 min)"),
@@ -354,4 +349,39 @@ test "a shuttle that's answered standing is waiting for its next departure" {
     line = "2027-03-01 10:00; Os 1; standing; Tábor; {since}"
     expect board_at("10:00", document, texts, [line]).lines()[2] == headline
   }
+}
+
+test "a shuttle that has finished has to be answered arrived, since standing means its first call" {
+  document = tabor_with_os_2("Tábor 09:00, Slapy 09:10-09:12, Tábor 09:22")
+  texts: [Str] = [os_1_is_waiting, "R 711, arrived Tábor 09:54 10:00"]
+  for (event, leaving) in [("arrived", "10:00 (+1 min)"), ("standing", "10:23 (+24 min)")] {
+    line = "2027-03-01 10:00; Os 2; {event}; Tábor; 09:22"
+    expect board_at("10:00", document, texts, [line]).lines()[2]
+      == "RELEASE Os 1 at Tábor, to leave at {leaving}"
+  }
+}
+
+test "of two cancellations from one stop, the upper is cited, even if its time isn't exact" {
+  lines: [Str] = ["2027-03-01 09:58; R 711; cancelled; Olbramovice; 09:45", express_is_cancelled]
+  board = board_at("10:00", tabor(), [os_1_is_waiting], lines).lines()
+  expect board[2..4] == [
+    "RELEASE Os 1 at Tábor, to leave at 10:00 (+1 min)",
+    "  R 711 is cancelled from Olbramovice (line 1).",
+  ]
+  expect board.last_items(2) == ["Cancelled", "  R 711: from Olbramovice (line 1)"]
+}
+
+test "a false report that a train has left hides its connection, until it's answered standing" {
+  texts: [Str] = [express_is_7_min_late, os_1_is_waiting, "z: Os 1, departed Tábor 09:59"]
+  expect board_at("10:00", tabor(), texts).lines()[2..] == [
+    "No connections are coming up.",
+    "",
+    "CONFIRM these positions",
+    "  Os 1: CONFLICTING, left Tábor at 09:59 (report z, as of 09:59), "
+      + "but standing at Tábor since 09:50 (report b, as of 10:00)",
+  ]
+
+  answered = board_at("10:00", tabor(), texts, ["2027-03-01 10:00; Os 1; standing; Tábor; 09:50"])
+  expect answered.lines()[2] == "HOLD Os 1 at Tábor until 10:05 (+6 min)"
+  expect not answered.contains("CONFIRM")
 }

@@ -1,7 +1,8 @@
+import ./reports { Logbook }
 import ./samples {
-  at, behind_os_9, board_at, change, express_is_cancelled, express_is_in, express_is_late, junction,
-  logbook, network, os_1_is_cancelled, os_1_is_waiting, os_9_is_cancelled, os_9_is_on_the_track,
-  os_9_is_stale, tabor, tabor_with_os_2, train,
+  at, behind_os_9, board_at, change, express_is_7_min_late, express_is_8_min_late,
+  express_is_cancelled, junction, network, os_1_is_cancelled, os_1_is_waiting, os_9_is_cancelled,
+  report, shifted, tabor, tabor_with_os_2, train,
 }
 import ./timetable { Document }
 
@@ -75,6 +76,30 @@ test "a fraction of a second is rounded up" {
     "HOLD Os 2 at J until 10:01 (+1 min)",
     "  R 1 arrives at 09:56:01 (+1 min 1 s), and its passengers need until 10:00:01. Wait for them:",
   ]
+}
+
+test "a hold runs on across midnight and both clock changes, in Czech time" {
+  for (clock, heading, until) in [
+    ("2027-03-01T23:58:00+01:00", "== 2027-03-01 23:58:00 CET ==", "00:03"),
+    ("2027-03-28T01:58:00+01:00", "== 2027-03-28 01:58:00 CET ==", "03:03"),
+    ("2027-10-31T02:58:00+02:00", "== 2027-10-31 02:58:00 CEST ==", "02:03"),
+  ] {
+    now = time.parse(clock) else panic("not a timestamp")
+    shift = now - at("10:00")
+    table = Timetable(shifted(tabor(), shift))
+    var book = Logbook()
+    for text in [express_is_7_min_late, os_1_is_waiting] {
+      var moved = report(Timetable(tabor()), text)
+      moved.scheduled += shift
+      moved.actual += shift
+      moved.seen_at += shift
+      book.record(table, moved, now)
+    }
+
+    situation = Situation(table, book, now, 3m)
+    lines = render(table, situation, Plan(table, situation, 1h), none).lines()
+    expect lines[0] == heading and lines[2] == "HOLD Os 1 at Tábor until {until} (+6 min)"
+  }
 }
 
 // ## Cancellations
@@ -204,7 +229,7 @@ test "a clearance that makes no time later isn't relied on" {
   (express, arrival, headline) = each(
     (express_is_still_in, "09:56", "RELEASE Os 1 at Tábor, to leave at 10:00 (+1 min)"),
     (express_is_still_in, "09:57", "RELEASE Os 1 at Tábor, to leave at 10:00 (+1 min)"),
-    (express_is_late, "10:00", "HOLD Os 1 at Tábor until 10:06 (+7 min)"),
+    (express_is_8_min_late, "10:00", "HOLD Os 1 at Tábor until 10:06 (+7 min)"),
   )
   cleared = "x: Os 2, arrived Tábor {arrival} 10:00"
   board = board_at("10:00", behind_os_2(), [os_1_is_waiting, express, cleared])

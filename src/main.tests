@@ -81,6 +81,15 @@ test "a mistake in the options or settings exits with 2" {
   })
 }
 
+test "a URL that isn't set is named, and the command exits with 2" {
+  (given, missing) = each(("REPORTS_URL", "TIMETABLE_URL"), ("TIMETABLE_URL", "REPORTS_URL"))
+  variables: [Str] = ["{given}={peer_address("timetable")}"]
+  scenarios.run(main, autostart: false, settings: variables, () => {
+    expect run_command("--once")
+      == CommandResult { exit_code: 2, stderr: "connections: \"{missing}\" isn't set\n" }
+  })
+}
+
 test "bad reports are named, and the good ones still count" {
   with_railway(() => {
     future = report_json("R 1, arrived J 10:25")

@@ -268,3 +268,19 @@ test "a train has finished if it's reported standing, and then in, where it's ca
   expect answers.apply(edit book, table, contents, now) == []
   expect Situation(table, book, now, 3m).trains_to_confirm(table) == []
 }
+
+test "once an arrival supersedes a report of standing, only a report newer than it conflicts" {
+  known: List<Str> = [os_1_is_waiting, "s: R 711, standing Tábor 09:58"]
+  (left, arrived) = ("e: R 711, departed Olbramovice 09:34", "g: R 711, arrived Tábor 09:58")
+
+  held = board_at("10:00", tabor(), known + ["{left} 09:59", "{arrived} 10:00"])
+  expect held.lines()[2] == "HOLD Os 1 at Tábor until 10:02 (+3 min)"
+  expect held.lines().last() == "    R 711: reached Tábor at 09:58 (report g, as of 10:00)"
+  expect not held.contains("CONFIRM")
+
+  doubted = board_at("10:00", tabor(), known + ["{left} 10:00", "{arrived} 09:59"]).lines()
+  expect doubted[2].starts_with("CONFIRM the position of R 711 before")
+  expect doubted.last()
+    == "  R 711: CONFLICTING, reached Tábor at 09:58 (report g, as of 09:59), "
+      + "but left Olbramovice at 09:34 (report e, as of 10:00)"
+}

@@ -43,6 +43,18 @@ pub fn network(
   Document { trains, connections, single_track: sections }
 }
 
+// The same timetable, with every time later by `shift`.
+pub fn shifted(take document: Document, shift: Duration) -> Document {
+  for edit entry in document.trains {
+    for edit stop in entry.stops {
+      stop.arrival = stop.arrival.map(moment => moment + shift)
+      stop.departure = stop.departure.map(moment => moment + shift)
+    }
+  }
+
+  document
+}
+
 pub fn change(from: Str, to: Str, station: Str, minutes: u32) -> ConnectionEntry {
   ConnectionEntry { station, from, to, transfer_seconds: minutes * 60 }
 }
@@ -152,7 +164,8 @@ pub const express_is_in = "a: R 711, arrived Tábor 09:54"
 pub const os_1_is_waiting = "b: Os 1, standing Tábor 09:50 10:00"
 pub const os_9_is_stale = "c: Os 9, departed Slapy 09:48 09:50"
 pub const os_9_is_on_the_track = "c: Os 9, departed Slapy 09:48 09:58"
-pub const express_is_late = "e: R 711, departed Olbramovice 09:38 10:00"
+pub const express_is_7_min_late = "e: R 711, departed Olbramovice 09:37 10:00"
+pub const express_is_8_min_late = "e: R 711, departed Olbramovice 09:38 10:00"
 
 // The board's lines at 10:00, from its first advice on, if R 711 left Olbramovice at this time.
 pub fn lines_at_tabor(time: Str, document: Document = tabor(), others: [Str] = []) -> List<Text> {

@@ -1,6 +1,7 @@
 import ./samples {
-  at, behind_os_9, board_at, change, confirm_os_9, express_is_in, logbook, network, os_1_is_waiting,
-  os_9_is_cancelled, os_9_is_on_the_track, os_9_is_stale, short_run, tabor, times, train,
+  at, behind_os_9, board_at, change, confirm_os_9, express_is_7_min_late, express_is_in, logbook,
+  network, os_1_is_waiting, os_9_is_cancelled, os_9_is_on_the_track, os_9_is_stale, short_run,
+  tabor, tabor_with_os_2, times, train,
 }
 import ./timetable { Document }
 
@@ -303,6 +304,18 @@ test "stale and missing trains are to be confirmed, but not one that ran before 
   expect Situation(table, book, at("10:15:01"), 3m).trains_to_confirm(table).is_empty()
   expect Situation(table, book, at("10:30"), 3m).trains_to_confirm(table) == [1, 2]
   expect Situation(table, book, at("23:00"), 3m).trains_to_confirm(table) == [1]
+}
+
+test "a train that's taken to have run still blocks advice on its track, though it isn't listed" {
+  document = tabor_with_os_2("Slapy 06:00, Tábor 06:09")
+  texts: [Str] = [express_is_7_min_late, os_1_is_waiting]
+  board = board_at("10:00", document, texts)
+  expect board.lines()[2]
+    == "CONFIRM the position of Os 2 before deciding on Os 1 at Tábor (due out at 09:59)"
+  expect not board.contains("CONFIRM these positions")
+
+  answered = board_at("10:00", document, texts, ["2027-03-01 10:00; Os 2; arrived; Tábor; 06:09"])
+  expect answered.lines()[2] == "HOLD Os 1 at Tábor until 10:05 (+6 min)"
 }
 
 // ## Cancellations on a single track
