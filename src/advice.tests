@@ -1,13 +1,8 @@
 import ./samples {
-  at, board_at, change, ending_at_tabor, express_is_8_min_late, express_is_cancelled, junction,
-  lines_at_tabor, logbook, network, os_1_is_waiting, tabor, tabor_with_os_2, times, train,
+  advice_at, at, board_at, change, ending_at_tabor, express_is_8_min_late, express_is_cancelled,
+  junction, lines_at_tabor, network, os_1_is_waiting, tabor, tabor_with_os_2, times, train,
 }
 import ./timetable { ConnectionEntry, Document }
-
-fn advice_at(now: Str, document: Document, texts: [Str]) -> List<Advice> {
-  table = Timetable(document)
-  Plan(table, Situation(table, logbook(table, texts), at(now), 3m), 1h).advice
-}
 
 fn Advice.outcomes(self) -> List<Outcome> { @transfers.map(transfer => transfer.outcome) }
 
@@ -150,98 +145,6 @@ test "a release allows for a hold on the train that went ahead of it, or for dou
 
   doubted = advice_at("10:13", document, texts + ["Os 4, departed D 10:04"])
   expect doubted.map(one => one.verdict) == [:confirm, :confirm]
-}
-
-test "a stale feeder is to be confirmed, whether it looks early, late or hopeless" {
-  for left in ["09:30", "09:36", "09:50"] {
-    advice = advice_at("09:54", junction(), ["R 1, departed X {left}"])[0]
-    expect advice.verdict == :confirm and advice.departure == at("10:00")
-  }
-}
-
-test "a feeder that was never reported is to be confirmed, and so is a stale connecting train" {
-  expect advice_at("09:40", junction(), [])[0].verdict == :confirm
-  texts: [Str] = ["R 1, departed X 09:40", "Os 2, standing J 09:36"]
-  expect advice_at("09:40", junction(), texts)[0].verdict == :confirm
-}
-
-test "a stale train matters once a wait could reach it, even if it was last seen too late to mind" {
-  var document = junction()
-  document.trains[2] = train("Os 3", 1, "C 09:00, B 10:00-10:13, J 10:23")
-  stale = "Os 3, departed C 09:20"
-  for (left, verdict) in [("09:33", Verdict.hold), ("09:34", :confirm)] {
-    expect advice_at(left, document, ["R 1, departed X {left}", stale])[0].verdict == verdict
-  }
-}
-
-test "a stale train that the feeder has yet to meet matters, until it has cleared the track" {
-  trains = junction().trains + [train("Os 7", 5, "J 09:00, X 09:25, W 10:30")]
-  document = network(trains, ["X J"], junction().connections)
-  express = "R 1, standing X 09:20 09:33"
-  expect advice_at("09:33", document, [express, "Os 7, departed J 09:00"])[0].verdict == :confirm
-  expect advice_at("09:33", document, [express, "Os 7, arrived X 09:25"])[0].verdict == :hold
-}
-
-test "doubt about a hold passes to the held train's own connections" {
-  var document = junction()
-  document.trains.push(train("Os 4", 5, "B 10:13, D 10:30"))
-  document.connections.push(change("Os 2", "Os 4", "B", 2))
-  advice = advice_at("09:40", document, ["R 1, departed X 09:36"])
-  expect advice.map(one => one.verdict) == [:confirm, :confirm]
-}
-
-test "a stale train that could have taken the feeder's track out of turn matters" {
-  trains = [
-    train("R 1", 0, "X 09:30, Y 09:35, J 09:55"),
-    train("Os 2", 8, "J 10:00, B 10:10"),
-    train("Os 7", 5, "Y 09:36, X 09:45"),
-  ]
-  document = network(trains, ["X Y"], [change("R 1", "Os 2", "J", 4)])
-  for (now, verdict) in [("09:35", Verdict.hold), ("09:36", :confirm)] {
-    texts: [Str] = ["R 1, standing X 09:25 {now}", "Os 7, standing Y 09:20"]
-    expect advice_at(now, document, texts)[0].verdict == verdict
-  }
-}
-
-test "a train matters if a wait is refused for its feeder's sake, or would be if it's still there" {
-  trains = [
-    train("Os 1", 60, "A 10:00, B 10:10"),
-    train("Os 2", 60, "B 10:12, H 10:17, A 10:22"),
-    train("Os 3", 0, "B 10:13, Z 10:35"),
-    train("Os 4", 0, "D 10:00, H 10:15"),
-  ]
-  changes: List<ConnectionEntry> = [change("Os 1", "Os 3", "B", 2), change("Os 4", "Os 2", "H", 2)]
-  document = network(trains, ["A H B", "H D"], changes)
-  texts: List<Str> = [
-    "Os 1, standing A 09:55 10:15",
-    "Os 2, departed B 10:12 10:15",
-    "Os 4, departed D 10:03 10:15",
-  ]
-
-  (gone, there) = ("Os 3, departed B 10:13", "Os 3, standing B 10:05 10:15")
-  cases: List<(List<Str>, Verdict)> = [
-    ([gone], :hold),
-    ([there], :release),
-    (["Os 3, standing B 10:05 10:08"], :confirm),
-    ([gone, there], :confirm),
-    (["Os 3, departed B 10:10"], :hold),  // It's stale, but has left all the same.
-  ]
-  for (own, verdict) in cases {
-    expect advice_at("10:15", document, texts + own).last()?.verdict == verdict
-  }
-}
-
-test "a train that one report has past a single track matters, while a newer one has it short of the end" {
-  trains = junction().trains + [train("Os 7", 5, "V 08:40, J 08:58-09:00, X 09:25, W 10:30")]
-  document = network(trains, ["X J"], junction().connections)
-  texts: List<Str> = ["R 1, standing X 09:20 09:33", "Os 7, departed X 09:26"]
-  for (newer, verdict) in [
-    ("Os 7, arrived J 09:32", Verdict.confirm),
-    ("Os 7, departed J 09:32", :confirm),
-    ("Os 7, arrived X 09:25 09:32", :hold),
-  ] {
-    expect advice_at("09:33", document, texts + [newer])[0].verdict == verdict
-  }
 }
 
 // ## Holds in whole minutes

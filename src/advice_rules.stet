@@ -551,7 +551,3 @@ spec fn Plan.has_same_weighing(self, before: [Advice]) -> Bool {
         and now.transfers == one.transfers)
   }
 }
-
-spec fn has_train_of(table: Timetable, trains: [TrainId], id: LegId) -> Bool {
-  id < table.legs.size and trains.has(table.legs[id].train)
-}

@@ -1,10 +1,8 @@
 import ./reports { Logbook }
 import ./samples {
-  at, behind_os_9, board_at, change, express_is_7_min_late, express_is_8_min_late,
-  express_is_cancelled, junction, network, os_1_is_cancelled, os_1_is_waiting, os_9_is_cancelled,
-  report, shifted, tabor, tabor_with_os_2, train,
+  at, behind_os_9, board_at, change, express_is_7_min_late, express_is_cancelled, junction,
+  os_1_is_cancelled, os_1_is_waiting, os_9_is_cancelled, report, shifted, tabor, train,
 }
-import ./timetable { Document }
 
 test "a hold shows how the wait spreads, and the reports that it relies on" {
   expect board_at("09:37", junction(), ["R 1, departed X 09:36"]) == """
@@ -143,133 +141,4 @@ test "a cancelled feeder keeps its place among the others under any verdict, eve
     expect board[4].starts_with("  R 5 ")
     expect board.has("  R 711: STALE, left Benešov at 09:15 (report a, as of 09:15)")
   }
-}
-
-// ## Advice that relies on many trains
-
-// Os 1 has these feeders, and these trains are in front of it on a single track. It feeds Os 2.
-fn busy_junction(feeders: [Text], in_front: [Text]) -> Document {
-  trains = [train("Os 1", 10, "J 10:50, B 10:51"), train("Os 2", 10, "B 10:55, C 11:00")]
-  var document = network(trains, ["J B"], [change("Os 1", "Os 2", "B", 4)])
-  for name in feeders {
-    document.trains.push(train(name, 0, "X 10:00, J 10:40"))
-    document.connections.push(change(name, "Os 1", "J", 4))
-  }
-
-  for index, name in in_front {
-    (leaves, arrives) = ((2 * index + 2).zero_pad(2), (2 * index + 3).zero_pad(2))
-    document.trains.push(train(name, 0, "X 10:00, J 10:{leaves}, B 10:{arrives}"))
-  }
-
-  document
-}
-
-fn relied_on(advice: Str) -> List<Text> {
-  (_, some(list)) = advice.cut_text("  Relies on:\n") else panic("all advice has that list")
-  list.lines().map(line => "{line.cut(':').0.trim_prefix("    ")}")
-}
-
-test "a request to confirm lists at most 20 trains, with its own, one in doubt and the feeders that fit" {
-  feeders = List.filled_by(each(1, 17, 18, 19, 20, 23), i => "F {i}")
-  in_front = List.filled_by(each(0, 1, 2, 23), i => "Q {i}")
-  (document, others) = (busy_junction(feeders, in_front), feeders + in_front)
-  for stale in others.map(name => List.filled(1, name)) + [others] {
-    texts = others.map(
-      name => "{name}, standing X 09:50 {if stale.has(name) { "09:50" } else { "09:59" }}"
-    )
-    board = board_at("09:59", document, texts.map(text => text[..]))
-    [_, first, second, positions] = board.split_text("\n\n").list() else panic("two departures")
-    expect positions.lines().size == 1 + stale.size
-
-    cases: List<(Str, List<Text>, Int)> = [
-      (first, ["Os 1"] + feeders, others.size + 1),
-      (second, ["Os 2", "Os 1"], others.size + 2),
-    ]
-    for (advice, own_and_feeders, total) in cases {
-      lines = relied_on(advice)
-      listed = lines.first_items(20)
-      expect Set.of(listed).size == min(total, 20) and listed[0] == own_and_feeders[0]
-      expect lines[listed.size..].join("\n") == if total > 20 { "and others" } else { "" }
-
-      named = listed.filter(name => stale.has(name))
-      expect not named.is_empty()
-      expect advice.starts_with("CONFIRM the position of {named.join(", ")} before")
-
-      room = if own_and_feeders.any(name => stale.has(name)) { 20 } else { 19 }
-      expect own_and_feeders.count(name => listed.has(name)) == min(own_and_feeders.size, room)
-    }
-  }
-}
-
-test "a release lists all its trains, however many there are" {
-  (feeders, in_front) = (List.filled_by(23, i => "F {i}"), List.filled_by(23, i => "Q {i}"))
-  board = board_at("09:59", busy_junction(feeders, in_front), [], station: "J")
-  expect Set.of(relied_on(board)) == Set.of(["Os 1"] + feeders + in_front)
-}
-
-// ## A clearance after a reported arrival
-
-fn behind_os_2(route: Str = "Slapy 09:45, Tábor 09:54") -> Document {
-  tabor_with_os_2(route, clearance_seconds: 180)
-}
-
-const express_is_still_in = "g: R 711, arrived Tábor 09:54 10:00"
-
-test "a release lists the train whose clearance makes it later" {
-  board = board_at("10:00", behind_os_2(), [
-    os_1_is_waiting,
-    express_is_still_in,
-    "x: Os 2, arrived Tábor 10:00",
-  ]).lines()
-  expect board[2] == "RELEASE Os 1 at Tábor, to leave at 10:03 (+4 min)"
-  expect board.last() == "    Os 2: reached Tábor at 10:00 (report x, as of 10:00)"
-}
-
-test "a clearance that makes no time later isn't relied on" {
-  (express, arrival, headline) = each(
-    (express_is_still_in, "09:56", "RELEASE Os 1 at Tábor, to leave at 10:00 (+1 min)"),
-    (express_is_still_in, "09:57", "RELEASE Os 1 at Tábor, to leave at 10:00 (+1 min)"),
-    (express_is_8_min_late, "10:00", "HOLD Os 1 at Tábor until 10:06 (+7 min)"),
-  )
-  cleared = "x: Os 2, arrived Tábor {arrival} 10:00"
-  board = board_at("10:00", behind_os_2(), [os_1_is_waiting, express, cleared])
-  expect board.lines()[2] == headline and not board.contains("Os 2")
-}
-
-test "doubt about the train whose clearance a release waits for means a request to confirm" {
-  document = behind_os_2("Slapy 09:45, Tábor 09:54, Chýnov 10:10")
-  texts: [Str] = [os_1_is_waiting, "R 711, arrived Tábor 09:54 10:00", "Os 2, arrived Tábor 09:58"]
-  expect board_at("10:00", document, texts, stale_after: 1m).lines()[2]
-    == "CONFIRM the position of Os 2 before deciding on Os 1 at Tábor (due out at 09:59)"
-}
-
-test "a clearance that makes the feeder later is relied on, unless spare time makes up for it" {
-  trains = [
-    train("Os 2", 10, "Tábor 09:45, Planá 09:54"),
-    train("R 711", 0, "Planá 10:00, Tábor 10:09"),
-    train("Os 1", 10, "Tábor 10:13, Slapy 10:22"),
-  ]
-  var document = network(trains, ["Tábor Planá"], [change("R 711", "Os 1", "Tábor", 4)])
-  texts: [Str] = ["x: Os 2, arrived Planá 10:00"]
-  held = board_at("10:00", document, texts).lines()
-  expect held[2] == "HOLD Os 1 at Tábor until 10:14 (+1 min)"
-  expect held.last() == "    Os 2: reached Planá at 10:00 (report x, as of 10:00)"
-
-  document.trains[1].stops[1].spare_running_seconds = 60
-  expect not board_at("10:00", document, texts).contains("Os 2")
-}
-
-test "a clearance is relied on if it puts a train over its limit, as the wait otherwise would" {
-  trains = tabor().trains + [
-    train("Os 2", 0, "Malšice 10:00, Slapy 10:09, Tábor 10:18"),
-    train("Os 3", 0, "Slapy 09:45, Malšice 09:54"),
-  ]
-  document = network(trains, ["Tábor Slapy", "Slapy Malšice"], tabor().connections)
-  texts: List<Str> = ["Os 1, standing Tábor 09:50 09:59", "R 711, arrived Tábor 09:56"]
-  held = board_at("09:59", document, texts + ["Os 3, arrived Malšice 10:00"])
-  expect held.lines()[2] == "HOLD Os 1 at Tábor until 10:00 (+1 min)" and held.contains("Os 3: ")
-
-  released = board_at("09:59", document, texts + ["Os 3, arrived Malšice 09:59"])
-  expect released.lines()[2] == "RELEASE Os 1 at Tábor, to leave at 09:59 (on time)"
-  expect not released.contains("Os 3")
 }

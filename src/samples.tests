@@ -1,6 +1,6 @@
 // Short ways to write timetables, reports and boards in tests.
 import time
-import ./advice { Plan }
+import ./advice { Advice, Plan }
 import ./answers { apply }
 import ./board { render }
 import ./situation { Situation }
@@ -83,6 +83,11 @@ pub fn logbook(table: Timetable, texts: [Str]) -> Logbook {
   var book = Logbook()
   for text in texts { book.record(table, report(table, text), at("23:59")) }
   book
+}
+
+pub fn advice_at(now: Str, document: Document, texts: [Str]) -> List<Advice> {
+  table = Timetable(document)
+  Plan(table, Situation(table, logbook(table, texts), at(now), 3m), 1h).advice
 }
 
 // `answers` are the lines in the dispatcher's file, and none may be bad.
