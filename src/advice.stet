@@ -2,10 +2,8 @@
 // of the holds before it, so that the advice can all be followed together.
 part advice_rules
 
-import graph
-import ./clearances { Clearances }
 import ./forecast { forecast, has_no_cycle, holds_only_delay, is_no_earlier, settles_all }
-import ./reliance { most_listed, shortlist, trains_relied_on }
+import ./reliance { Reliance, has_one_in_doubt }
 import ./reports { Logbook }
 import ./situation {
   Situation, cancelled_leg_waits_for_nothing, cancels_whole_passage, is_trusted, keeps_track_clear,
@@ -42,14 +40,7 @@ pub data Advice {
   verdict: Verdict,
   departure: Moment,
   transfers: List<Transfer>,  // for each feeder that isn't cancelled
-
-  // The trains whose positions could change it, beginning with its own and its feeders. A request
-  // to confirm keeps only those that it lists, and one more if there are others.
-  relies_on: List<TrainId>,
-}
-
-pub fn Advice.listed_trains(self) -> [TrainId] {
-  if @verdict is :confirm { @relies_on.first_items(most_listed) } else { @relies_on }
+  relies_on: Reliance,
 }
 
 pub type Plan {
@@ -137,9 +128,7 @@ pub fn Plan.new(table: Timetable, situation: Situation, ahead: Duration) -> Plan
     // This pass changes no hold, and no outcome for a feeder's passengers.
     invariant plan.is_sound(table, situation) and plan.has_same_weighing(weighed)
 
-    if plan.advice[index].verdict is :release {
-      plan.allow_for_later_holds(table, situation, index)
-    }
+    if plan.advice[index].verdict is :release { plan.settle_release(table, situation, index) }
   }
 
   plan
@@ -174,19 +163,17 @@ fn Plan.advise(edit self, table: Timetable, situation: Situation, interchange: I
   (transfers, longest) = @weigh_all(table, situation, interchange)
   prove held_before(@holds, interchange.leg) == @holds
   leg = interchange.leg
-  relies_on = trains_relied_on(table, situation, self, leg, transfers)
+  relies_on = reliance.of_weighing(table, situation, self, leg, transfers)
+  verdict = verdict_for(situation, relies_on, has_wait: longest is not none)
   var advice = Advice {
     leg,
-    verdict: :release,
+    verdict,
     departure: @next_departure(situation, leg),
     transfers,
-    relies_on: shortlist(situation, relies_on),
+    relies_on,
   }
 
-  if relies_on.any(train => situation.positions[train].needs_confirming()) {
-    advice.verdict = :confirm
-  } else if longest is some(trial) {
-    advice.verdict = :hold
+  if verdict is :hold and longest is some(trial) {
     advice.departure = trial.until
     @holds = trial.holds
     @times = trial.times
@@ -201,10 +188,9 @@ fn Plan.advise(edit self, table: Timetable, situation: Situation, interchange: I
   @advice.push(advice)
 }
 
-// A released train may be queuing for a single track that another has taken out of turn. If that
-// one is held at a halt, it was weighed afterwards, and the release's time depends on its advice.
-// So only now is it known whether that time comes from a clearance.
-fn Plan.allow_for_later_holds(edit self, table: Timetable, situation: Situation, index: Size) {
+// A released train may be queuing behind one that was weighed, and held, after it. So its time, and
+// what that relies on, are known only once every hold is in place.
+fn Plan.settle_release(edit self, table: Timetable, situation: Situation, index: Size) {
   proved require @is_sound(table, situation)
   proved require index < @advice.size and @advice[index].verdict is :release
   claim @is_sound(table, situation)
@@ -212,19 +198,18 @@ fn Plan.allow_for_later_holds(edit self, table: Timetable, situation: Situation,
   claim every other, one in old @advice { other == index or @advice[other] == one }
   claim @advice[index].departure == @soonest(situation, @advice[index].leg)
 
-  leg = @advice[index].leg
-  awaited = graph.reachable([leg], id => situation.awaited_legs(id))
-  inherited =
-    @advice[index + 1..].filter(later => awaited.has(later.leg)).flat_map(later => later.relies_on)
-  departure = @next_departure(situation, leg)
-  cleared = Clearances { table, situation, holds: @holds, times: @times }.behind_departure(leg)
+  departure = @next_departure(situation, @advice[index].leg)
+  relies_on = reliance.of_release(table, situation, self, index)
 
   edit advice = @advice[index]
   advice.departure = departure
-  advice.relies_on = shortlist(situation, Set.of(advice.relies_on + inherited + cleared).keys())
-  if advice.relies_on.any(train => situation.positions[train].needs_confirming()) {
-    advice.verdict = :confirm
-  }
+  advice.verdict = verdict_for(situation, relies_on, has_wait: false)
+  advice.relies_on = relies_on
+}
+
+fn verdict_for(situation: Situation, relies_on: Reliance, has_wait: Bool) -> Verdict {
+  if not relies_on.in_doubt(situation).is_empty() { return :confirm }
+  if has_wait { :hold } else { :release }
 }
 
 // A train that's still there can't leave in the past.

@@ -141,7 +141,7 @@ test "a release allows for a hold on the train that went ahead of it, or for dou
   held = advice_at("10:13", document, texts + ["Os 4, departed D 10:04 10:13"])
   expect held.map(one => (one.verdict, one.departure))
     == [(:release, at("10:27")), (:hold, at("10:21"))]
-  expect held[0].relies_on.has(3)
+  expect held[0].relies_on.listed.has(3)
 
   doubted = advice_at("10:13", document, texts + ["Os 4, departed D 10:04"])
   expect doubted.map(one => one.verdict) == [:confirm, :confirm]

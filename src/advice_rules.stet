@@ -158,15 +158,8 @@ spec fn Advice.confirms_doubts(self, table: Timetable, situation: Situation) -> 
 
 // It's a request to confirm just when a train that it lists is in doubt, and then lists at most 20.
 spec fn Advice.asks_only_in_doubt(self, situation: Situation) -> Bool {
-  (@verdict is :confirm) == has_one_in_doubt(situation, @listed_trains())
-    and (@verdict is not :confirm or @listed_trains().size <= 20)
-}
-
-spec fn has_one_in_doubt(situation: Situation, trains: [TrainId]) -> Bool {
-  any train in trains {
-    train < situation.positions.size
-      and situation.positions[train] is :missing | :stale(_) | :disputed(_, _) | :overrun(_, _, _)
-  }
+  (@verdict is :confirm) == has_one_in_doubt(situation, @relies_on.listed)
+    and (@verdict is not :confirm or @relies_on.listed.size <= 20)
 }
 
 spec fn spares_trains(

@@ -46,9 +46,8 @@ fn Board.advice(self, one: Advice) -> Text {
   for connection in interchange.connections { text.add(@feeder(one, connection)) }
 
   text.add("  Relies on:\n")
-  listed = one.listed_trains()
-  for train in listed { text.add("    {@position(train)}\n") }
-  if listed.size < one.relies_on.size { text.add("    and others\n") }
+  for train in one.relies_on.listed { text.add("    {@position(train)}\n") }
+  if one.relies_on.has_others { text.add("    and others\n") }
   text
 }
 
@@ -77,8 +76,7 @@ fn Board.headline(self, one: Advice) -> Text {
     :hold => "HOLD {departure} until {leaving}"
     :release => "RELEASE {departure}, to leave at {leaving}"
     :confirm => {
-      doubtful = one.listed_trains().filter(train => @situation.positions[train].needs_confirming())
-      names = doubtful.map(train => @name(train)).join(", ")
+      names = one.relies_on.in_doubt(@situation).map(train => @name(train)).join(", ")
       "CONFIRM the position of {names} before deciding on {departure} (due out at {@clock(leg.scheduled.departure)})"
     }
   }

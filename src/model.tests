@@ -340,7 +340,7 @@ test "no time in the advice is later for the reported arrivals of a train that i
 
       for index, one in plan.advice {
         if one.has_times_of(sooner.advice[index]) { continue }
-        expect (seed, one.relies_on.any(train => train == hop.train)) == (seed, true)
+        expect (seed, one.relies_on.listed.any(train => train == hop.train)) == (seed, true)
         changed_count += 1
       }
     }

@@ -68,7 +68,7 @@ fn Expected.add_advice(edit self, one: Advice) {
   hop = @railway.hops[one.leg]
   departure: List<Fact> = [:train("T{hop.train}"), :station("S{hop.from}")]
   leaving: List<Fact> = [clock(one.departure), @delay(one.departure, hop.departs)]
-  doubted = one.relies_on.filter(train => @situation.positions[train].needs_confirming())
+  doubted = one.relies_on.listed.filter(train => @situation.positions[train].needs_confirming())
   @lines.push(match one.verdict {
     :hold => [Fact.key("HOLD")] + departure + leaving
     :release => [Fact.key("RELEASE")] + departure + leaving
@@ -88,7 +88,7 @@ fn Expected.add_advice(edit self, one: Advice) {
   }
 
   @lines.push([:key("Relies")])
-  for train in one.relies_on { @add_position(train) }
+  for train in one.relies_on.listed { @add_position(train) }
 }
 
 fn Expected.arrival(self, transfer: Transfer) -> List<Fact> {

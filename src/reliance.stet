@@ -1,29 +1,56 @@
 // Works out which trains' positions a piece of advice relies on.
 import graph
-import ./advice { Delay, Plan, Transfer }
+import ./advice { Advice, Delay, Plan, Transfer }
 import ./clearances { Clearances }
 import ./situation { Situation }
 import ./timetable { LegId, Timetable, TrainId }
 
 // In an outage, a request to confirm may rely on nearly every train of the day.
-pub const most_listed = 20
+const most_listed = 20
+
+// The trains whose positions could change some advice, beginning with its own and its feeders.
+pub type Reliance {
+  pub readonly listed: List<TrainId>,
+  pub readonly has_others: Bool,  // there were too many to list
+}
+
+// Lists each train once. If any is in doubt, it lists only as many as fit, and that one among them.
+fn Reliance.new(situation: Situation, trains: [TrainId], has_others: Bool) -> Reliance {
+  claim (every train in trains { result.listed.has(train) })
+    or (result.has_others and has_one_in_doubt(situation, result.listed))
+  claim if has_one_in_doubt(situation, result.listed) { result.listed.size <= 20 }
+
+  var listed = Set.of(trains).keys()
+  doubted = listed.find_where(train => situation.positions[train].needs_confirming())
+    else return Reliance { listed, has_others }
+
+  if doubted >= most_listed { listed.swap(doubted, most_listed - 1) }
+  Reliance {
+    listed: copy listed.first_items(most_listed),
+    has_others: has_others or listed.size > most_listed,
+  }
+}
+
+pub fn Reliance.in_doubt(self, situation: Situation) -> List<TrainId> {
+  @listed.filter(train => situation.positions[train].needs_confirming())
+}
 
 // The train itself, its feeders, the trains that a wait could reach, and every train that any of
 // those may have to wait for on the way. If one of them may be held itself, then also whatever
 // that decision relies on. And any train for whose passengers a wait may be refused, or whose
 // clearance makes one of the advice's times later.
-pub fn trains_relied_on(
+pub fn of_weighing(
   table: Timetable,
   situation: Situation,
   plan: Plan,
   leg: LegId,
   transfers: [Transfer],
-) -> List<TrainId> {
-  claim has_train_of(table, result, leg)
+) -> Reliance {
+  claim result.accounts_for(table, situation, leg)
   claim every transfer in transfers {
-    has_train_of(table, result, transfer.connection.feeder)
+    result.accounts_for(table, situation, transfer.connection.feeder)
       and every delay in transfer.delays + transfer.delays_if_rounded {
-        has_train_of(table, result, delay.leg)
+        result.accounts_for(table, situation, delay.leg)
       }
   }
 
@@ -35,17 +62,38 @@ pub fn trains_relied_on(
   // Without this step and the next, the search for a proof is long, and sometimes misses.
   prove every id in starts { has_train_of(table, trains, id) }
   rivals = legs.flat_map(id => situation.rivals_of(table, id))
-  inherited =
-    plan.advice.filter(earlier => at_stake.has(earlier.leg)).flat_map(earlier => earlier.relies_on)
+  inherited = of_advice_on(at_stake, plan.advice)
   fed = transfers.flat_map(
     transfer => trains_fed_late(table, situation, leg, weighed_delays(transfer))
   )
   cleared = trains_cleared(table, situation, plan, transfers)
-  relied_on = Set.of(trains + rivals + inherited + fed + cleared).keys()
+  reliance =
+    Reliance(situation, trains + rivals + inherited.listed + fed + cleared, inherited.has_others)
+  prove every id in starts { reliance.accounts_for(table, situation, id) }
+  reliance
+}
 
-  // Dropping the repeats loses no train.
-  prove every id in starts { has_train_of(table, relied_on, id) }
-  relied_on
+// What the plan's release at `index` relies on already, and what its time does: the later advice on
+// any train that it's queuing behind, and the clearances that make it later.
+pub fn of_release(table: Timetable, situation: Situation, plan: Plan, index: Size) -> Reliance {
+  release = plan.advice[index]
+  in_front = graph.reachable([release.leg], id => situation.awaited_legs(id))
+  inherited = of_advice_on(in_front, plan.advice[index + 1..])
+  clearances = Clearances { table, situation, holds: plan.holds, times: plan.times }
+  trains = release.relies_on.listed + inherited.listed + clearances.behind_departure(release.leg)
+  Reliance(situation, trains, inherited.has_others)
+}
+
+// All that the advice on these legs relies on, with any repeats.
+fn of_advice_on(legs: Set<LegId>, advice: [Advice]) -> Reliance {
+  var all = Reliance { listed: [], has_others: false }
+  for one in advice {
+    if not legs.has(one.leg) { continue }
+    all.listed.extend(one.relies_on.listed)
+    if one.relies_on.has_others { all.has_others = true }
+  }
+
+  all
 }
 
 // The trains that are reported off a single track, and whose clearances make a feeder later. Or
@@ -83,15 +131,6 @@ fn with_awaited_legs(table: Timetable, situation: Situation, starts: [LegId]) ->
   })
 }
 
-// If any of the trains is in doubt, this keeps just one more than can be listed, and sees that one
-// in doubt is listed.
-pub fn shortlist(situation: Situation, take trains: List<TrainId>) -> List<TrainId> {
-  first =
-    trains.find_where(train => situation.positions[train].needs_confirming()) else return trains
-  if first >= most_listed { trains.swap(first, most_listed - 1) }
-  copy trains.first_items(most_listed + 1)
-}
-
 // The trains that are due out before this leg, and whose feeders its wait would delay. Whether the
 // wait is allowed depends on whether they've gone.
 fn trains_fed_late(
@@ -127,7 +166,7 @@ fn legs_at_stake(
   }
 
   feeders = transfers.map(transfer => transfer.connection.feeder)
-  delays = transfers.flat_map(transfer => weighed_delays(transfer))
+  delays = transfers.flat_map(weighed_delays)
   [leg] + feeders + delays.map(delay => delay.leg) + legs_within_reach(table, situation, delays)
 }
 
@@ -153,4 +192,16 @@ fn weighed_delays(transfer: Transfer) -> List<Delay> {
 
 spec fn has_train_of(table: Timetable, trains: [TrainId], id: LegId) -> Bool {
   id < table.legs.size and trains.has(table.legs[id].train)
+}
+
+// The leg's train is listed, unless the list was cut short, which takes a listed train in doubt.
+spec fn Reliance.accounts_for(self, table: Timetable, situation: Situation, id: LegId) -> Bool {
+  has_train_of(table, @listed, id) or (@has_others and has_one_in_doubt(situation, @listed))
+}
+
+pub spec fn has_one_in_doubt(situation: Situation, trains: [TrainId]) -> Bool {
+  any train in trains {
+    train < situation.positions.size
+      and situation.positions[train] is :missing | :stale(_) | :disputed(_, _) | :overrun(_, _, _)
+  }
 }
