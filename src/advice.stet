@@ -54,7 +54,7 @@ data Trial { until: Moment, holds: List<Moment?>, times: List<Times> }
 
 // Advises on each departure that hasn't happened and is scheduled within `ahead` from now.
 pub fn Plan.new(table: Timetable, situation: Situation, ahead: Duration) -> Plan {
-  proved require situation.awaits_feeders(table) and situation.awaits_departures(table)
+  proved require situation.puts_off_feeders(table) and situation.puts_off_departures(table)
   proved require has_no_cycle(situation.bounds)
   claim result.is_sound(table, situation)
   claim every one in result.advice { one.assumes_no_past_arrival(situation) }
@@ -147,7 +147,7 @@ fn is_open(table: Timetable, situation: Situation, id: LegId, ahead: Duration) -
 
 fn Plan.advise(edit self, table: Timetable, situation: Situation, interchange: Interchange) {
   proved require @is_sound(table, situation) and @holds_as_advised()
-  proved require situation.awaits_departures(table)
+  proved require situation.puts_off_departures(table)
   proved require every one in @advice { one.leg < interchange.leg }
   proved require @keeps_connections(table, situation)
   proved require table.interchanges.has(interchange)

@@ -186,7 +186,7 @@ spec fn is_within_limit(table: Timetable, id: LegId, departure: Moment) -> Bool 
 
 // No hold or release takes a feeder to be in, on the word of a report that's older than one which
 // has it still on its way.
-pub proof fn transfer_counts_from_no_disproved_arrival(
+pub proof fn transfer_counts_from_no_contradicted_arrival(
   table: Timetable,
   book: Logbook,
   now: Moment,

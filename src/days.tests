@@ -370,11 +370,11 @@ pub fn muddled(reports: [Report], edit rng: random.Rng) -> List<Report> {
 
 // Takes out some reports from the middle of each train's run. It also returns false ones of those
 // events, which are older than the reports from further back.
-pub fn with_some_disproved(
+pub fn with_some_contradicted(
   reports: [Report],
   edit rng: random.Rng,
 ) -> (List<Report>, List<Report>) {
-  var kept = List<Report>(), disproved = List<Report>()
+  var kept = List<Report>(), contradicted = List<Report>()
   for own in reports.chunks_by(report => report.train[..]) {
     for index, report in own {
       if index > 0
@@ -382,7 +382,7 @@ pub fn with_some_disproved(
           and report.id != "back"
           and rng.below(2) == 0 {
         seen_at = own[0].seen_at - 1s * (1 + rng.below(600))
-        disproved.push(Report {
+        contradicted.push(Report {
           ..report,
           id: "false",
           actual: seen_at - 1m * rng.below(20),
@@ -394,7 +394,7 @@ pub fn with_some_disproved(
     }
   }
 
-  (kept, disproved)
+  (kept, contradicted)
 }
 
 // Why a train's position is in doubt. The last two are conflicts, with either report the false one.

@@ -4,7 +4,7 @@ import random
 import ./advice { Advice, Outcome }
 import ./days {
   Advised, Day, Doubt, Hop, muddled, random_day, random_day_with_branches,
-  random_day_with_early_trains, random_day_with_old_reports, with_some_disproved,
+  random_day_with_early_trains, random_day_with_old_reports, with_some_contradicted,
 }
 import ./reports { Report }
 
@@ -304,10 +304,10 @@ test "a report that a newer one from further back contradicts changes no hold or
     var rng = random.new(u64(seed))
     day = random_day(edit rng)
     reports = if has_doubts { day.reports_with_doubts(edit rng).0 } else { day.reports() }
-    (kept, disproved) = with_some_disproved(reports, edit rng)
-    if disproved.is_empty() { continue }
+    (kept, contradicted) = with_some_contradicted(reports, edit rng)
+    if contradicted.is_empty() { continue }
 
-    (informed, plan) = (day.plan(kept), day.plan(kept + disproved))
+    (informed, plan) = (day.plan(kept), day.plan(kept + contradicted))
     if not has_doubts { expect (seed, plan.advice) == (seed, informed.advice) }
     for index, one in plan.advice {
       if one.verdict is :confirm { continue }

@@ -55,7 +55,7 @@ pub fn of_weighing(
   }
 
   starts = legs_at_stake(table, situation, leg, transfers)
-  at_stake = with_awaited_legs(table, situation, starts)
+  at_stake = with_legs_waited_for(table, situation, starts)
   legs = at_stake.keys()
   trains = legs.map(id => table.legs[id].train)
 
@@ -77,7 +77,7 @@ pub fn of_weighing(
 // any train that it's queuing behind, and the clearances that make it later.
 pub fn of_release(table: Timetable, situation: Situation, plan: Plan, index: Size) -> Reliance {
   release = plan.advice[index]
-  in_front = graph.reachable([release.leg], id => situation.awaited_legs(id))
+  in_front = graph.reachable([release.leg], id => situation.legs_waited_for(id))
   inherited = of_advice_on(in_front, plan.advice[index + 1..])
   clearances = Clearances { table, situation, holds: plan.holds, times: plan.times }
   trains = release.relies_on.listed + inherited.listed + clearances.behind_departure(release.leg)
@@ -121,13 +121,13 @@ fn trains_cleared(
 
 // These legs, and all that they may have to wait for. The search ends once it has met a train in
 // doubt and too many to list, since nothing more could change the request to confirm.
-fn with_awaited_legs(table: Timetable, situation: Situation, starts: [LegId]) -> Set<LegId> {
+fn with_legs_waited_for(table: Timetable, situation: Situation, starts: [LegId]) -> Set<LegId> {
   var trains = Set<TrainId>(), has_doubt = false
   graph.reachable(starts, id => {
     train = table.legs[id].train
     if trains.size <= most_listed { trains.add(train) }
     if situation.positions[train].needs_confirming() { has_doubt = true }
-    if has_doubt and trains.size > most_listed { [] } else { situation.awaited_legs(id) }
+    if has_doubt and trains.size > most_listed { [] } else { situation.legs_waited_for(id) }
   })
 }
 

@@ -227,8 +227,8 @@ pub fn Logbook.find_except(
 }
 
 // Like `find`, except that a report of standing gives way to a newer arrival that agrees with it.
-fn Logbook.sighting(self, table: Timetable, leg: LegId, event: Event) -> Report? {
-  claim result == @placing(table, leg, event)
+fn Logbook.find_unless_superseded(self, table: Timetable, leg: LegId, event: Event) -> Report? {
+  claim result == @unsuperseded_report(table, leg, event)
 
   report = try @find(leg, event)
   is_superseded = event is :standing
@@ -247,13 +247,15 @@ fn Logbook.history(self, table: Timetable, train: Train) -> List<Report> {
 
   claim every leg in train.legs {
     every event: Event {
-      @placing(table, leg, event) is not some(report) or result.has(report)
+      @unsuperseded_report(table, leg, event) is not some(report) or result.has(report)
     }
   }
 
   claim if result.last() is some(report) { @is_furthest(table, train, report) }
 
-  train.legs.flat_map(leg => Event.all.filter_map(event => @sighting(table, leg, event)))
+  train.legs.flat_map(
+    leg => Event.all.filter_map(event => @find_unless_superseded(table, leg, event))
+  )
 }
 
 pub type Position =
@@ -289,7 +291,7 @@ pub fn Logbook.position(
   stale_after: Duration,
 ) -> Position {
   proved require table.trains.has(train)
-  claim @bears_out(result, table, train, now, stale_after)
+  claim @gives_position(result, table, train, now, stale_after)
 
   start = table.legs[train.legs[0]].scheduled.departure
   history = @history(table, train)
@@ -302,7 +304,7 @@ pub fn Logbook.position(
   } by {
     if table.previous_leg(leg) is some(previous) {
       prove train.legs.has(previous)
-        and @placing(table, previous, :arrived) == @find(previous, :arrived)
+        and @unsuperseded_report(table, previous, :arrived) == @find(previous, :arrived)
     }
   }
 

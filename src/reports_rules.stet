@@ -2,7 +2,7 @@
 part of reports
 
 // The position is the one that this train's reports give.
-pub spec fn Logbook.bears_out(
+pub spec fn Logbook.gives_position(
   self,
   position: Position,
   table: Timetable,
@@ -99,12 +99,12 @@ pub spec fn Logbook.is_furthest(self, table: Timetable, train: Train, report: Re
 }
 
 spec fn Logbook.furthest_on(self, table: Timetable, leg: LegId) -> Report? {
-  @find(leg, :arrived) else @find(leg, :departed) else @placing(table, leg, :standing)
+  @find(leg, :arrived) else @find(leg, :departed) else @unsuperseded_report(table, leg, :standing)
 }
 
 // The report of this event, unless it's of standing, and the arrival at that call was seen later,
 // with a time that's at most a minute off.
-spec fn Logbook.placing(self, table: Timetable, leg: LegId, event: Event) -> Report? {
+spec fn Logbook.unsuperseded_report(self, table: Timetable, leg: LegId, event: Event) -> Report? {
   report = try @find(leg, event)
   agrees = any previous in 0..table.legs.size {
     is_next_leg(table.legs, previous, leg)

@@ -11,7 +11,7 @@ import ./timetable {
 // A transfer or a clearance lasts at least this much longer while its train isn't reported in.
 const shortest_wait = 1m
 
-// `done` has the report of the leg's arrival or, failing that, of the next event that was reported.
+// `done` has the report of the leg's arrival if one counts, or else of the next event that has one.
 // A cancelled leg waits for nothing and nothing waits for it, so its forecast is never used.
 pub type Progress = ahead | under_way | done(Report) | cancelled(Cancellation)
 
@@ -48,9 +48,9 @@ pub fn Situation.new(
   proved require book.strands_no_train(table)
   claim result.now == now and result.has_positions_from(table, book, stale_after)
   claim result.has_progress_from(table, book) and result.has_cancellations_from(table, book)
-  claim result.believes_no_disproved_arrival(table, book)
-  claim result.awaits_feeders(table) and result.awaits_departures(table)
-  claim result.awaits_exits(table)
+  claim result.believes_no_contradicted_arrival(table, book)
+  claim result.puts_off_feeders(table) and result.puts_off_departures(table)
+  claim result.puts_off_exits(table)
   claim result.has_right_waits(table)
   claim has_no_cycle(result.bounds)
 
@@ -64,8 +64,8 @@ pub fn Situation.new(
 
   situation.apply_reports(table, book)
   situation.apply_cancellations(table, book)
-  situation.await_arrivals(table)
-  situation.await_departures(table)
+  situation.put_off_arrivals(table)
+  situation.put_off_departures(table)
   situation.link_legs(table, book)
   proof waits_have_no_cycle(table, situation)
   situation
@@ -75,7 +75,7 @@ fn Situation.apply_reports(edit self, table: Timetable, book: Logbook) {
   proved require @fits(table) and every id in 0..table.legs.size { @is_blank(table, id) }
   proved require every id, train in table.trains {
     (@positions[id].furthest() is not none or book.has_nothing_on(train))
-      and is_borne_out(table, book, id, @positions[id])
+      and is_latest_unless_conflicting(table, book, id, @positions[id])
   }
 
   claim @has_progress_from(table, book)
@@ -149,7 +149,7 @@ fn Situation.link_legs(edit self, table: Timetable, book: Logbook) {
 }
 
 // No trusted feeder can be forecast to have come in before now, unless a report has it in.
-pub spec fn Situation.awaits_feeders(self, table: Timetable) -> Bool {
+pub spec fn Situation.puts_off_feeders(self, table: Timetable) -> Bool {
   every interchange in table.interchanges {
     every connection in interchange.connections {
       id = connection.feeder
@@ -163,7 +163,7 @@ pub spec fn Situation.awaits_feeders(self, table: Timetable) -> Bool {
 
 // No trusted train can be forecast to have come off a single track before now, unless a report has
 // it off.
-spec fn Situation.awaits_exits(self, table: Timetable) -> Bool {
+spec fn Situation.puts_off_exits(self, table: Timetable) -> Bool {
   every section in table.sections {
     every passage in section.passages {
       id = passage.exit
@@ -184,7 +184,7 @@ pub spec fn Situation.soonest_end(self, table: Timetable, id: LegId) -> Moment? 
 
 // No trusted train can be forecast to have left an interchange before now, unless a report has it
 // gone.
-pub spec fn Situation.awaits_departures(self, table: Timetable) -> Bool {
+pub spec fn Situation.puts_off_departures(self, table: Timetable) -> Bool {
   every interchange in table.interchanges {
     id = interchange.leg
     if is_trusted(table, self, id) and @is_ahead(id) {
@@ -235,7 +235,7 @@ fn Situation.is_yet_to_arrive(self, table: Timetable, id: LegId) -> Bool {
 }
 
 // The legs that this one waits for, and that haven't arrived yet.
-pub fn Situation.awaited_legs(self, id: LegId) -> List<LegId> {
+pub fn Situation.legs_waited_for(self, id: LegId) -> List<LegId> {
   @bounds[id].waits.map(wait => wait.leg).filter(leg => @progress[leg] is not :done(_))
 }
 
@@ -292,7 +292,7 @@ fn Situation.follow_train(
   proved require @fits(table)
     and train < table.trains.size
     and @positions[train].furthest() == furthest
-  proved require is_borne_out(table, book, train, @positions[train])
+  proved require is_latest_unless_conflicting(table, book, train, @positions[train])
   claim @fits(table) and every id, leg in table.legs {
     if leg.train == train {
       @follows(table, book, id) and @bounds[id].waits.is_empty() and not @is_cancelled(id)
@@ -302,7 +302,7 @@ fn Situation.follow_train(
   }
 
   route = table.trains[train].legs
-  disproved = if @positions[train].is_conflicting() {
+  contradicted = if @positions[train].is_conflicting() {
     Set<(LegId, Event)>()
   } else {
     book.contradicted_events(table.trains[train])
@@ -331,8 +331,8 @@ fn Situation.follow_train(
     }
 
     proof furthest_report_counts(table, book, train, @positions[train], id)
-    arrival = book.find_except(disproved, id, :arrived) else next
-    departure = book.find_except(disproved, id, :departed) else arrival
+    arrival = book.find_except(contradicted, id, :arrived) else next
+    departure = book.find_except(contradicted, id, :departed) else arrival
     @progress[id] = if arrival is some(report) {
       :done(report)
     } else if departure is none {
@@ -348,40 +348,40 @@ fn Situation.follow_train(
     }
 
     @bounds[id] = Bounds { earliest, has_arrived: arrival is not none }
-    next = book.find_except(disproved, id, :standing) else departure
+    next = book.find_except(contradicted, id, :standing) else departure
   }
 }
 
 // The reports can't say whether a train has come in since it was last seen. So where passengers
 // change from it, or it leaves a single track, it's taken to be still on its way.
-fn Situation.await_arrivals(edit self, table: Timetable) {
-  claim @awaits_feeders(table) and @awaits_exits(table)
+fn Situation.put_off_arrivals(edit self, table: Timetable) {
+  claim @puts_off_feeders(table) and @puts_off_exits(table)
   claim @only_puts_off_arrivals(table, old self)
 
   for interchange in table.interchanges {
-    for connection in interchange.connections { @await_arrival(table, connection.feeder) }
+    for connection in interchange.connections { @put_off_arrival(table, connection.feeder) }
   }
 
   for section in table.sections {
-    for passage in section.passages { @await_arrival(table, passage.exit) }
+    for passage in section.passages { @put_off_arrival(table, passage.exit) }
   }
 }
 
-fn Situation.await_arrival(edit self, table: Timetable, id: LegId) {
+fn Situation.put_off_arrival(edit self, table: Timetable, id: LegId) {
   if not @is_yet_to_arrive(table, id) { return }
   @bounds[id].earliest.arrival = max(@bounds[id].earliest.arrival, @now)
 }
 
 // A departure that gets advice is taken to be still to come, so all that follows it has to be too.
-fn Situation.await_departures(edit self, table: Timetable) {
-  claim @awaits_departures(table)
+fn Situation.put_off_departures(edit self, table: Timetable) {
+  claim @puts_off_departures(table)
   claim @bounds.size == (old @bounds).size and every id, before in old @bounds {
     after = @bounds[id]
     after.waits == before.waits
       and after.has_arrived == before.has_arrived
       and after.earliest.arrival == before.earliest.arrival
       and (after.earliest.departure == before.earliest.departure
-        or (@is_awaited(table, id)
+        or (@may_put_off_departure(table, id)
           and before.earliest.departure < after.earliest.departure
           and after.earliest.departure == @now))
   }

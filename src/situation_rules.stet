@@ -10,7 +10,7 @@ spec fn Situation.has_positions_from(
   stale_after: Duration,
 ) -> Bool {
   @positions.size == table.trains.size and every id, train in table.trains {
-    book.bears_out(@positions[id], table, train, @now, stale_after)
+    book.gives_position(@positions[id], table, train, @now, stale_after)
   }
 }
 
@@ -27,7 +27,11 @@ spec fn Situation.follows(self, table: Timetable, book: Logbook, id: LegId) -> B
 
 // Unless a train is conflicting, no arrival of its is timed by a report that's older than one which
 // has it still on its way.
-pub spec fn Situation.believes_no_disproved_arrival(self, table: Timetable, book: Logbook) -> Bool {
+pub spec fn Situation.believes_no_contradicted_arrival(
+  self,
+  table: Timetable,
+  book: Logbook,
+) -> Bool {
   @fits(table) and every id, leg in table.legs {
     if @progress[id] is :done(report)
         and book.was_seen_short_of(table.trains[leg.train], id, :arrived, report.seen_at) {
@@ -99,10 +103,10 @@ spec fn counted(
   id: LegId,
   event: Event,
 ) -> Report? {
-  is_disproved = id < table.legs.size
+  is_contradicted = id < table.legs.size
     and position is not (:disputed(_, _) | :overrun(_, _, _))
     and book.is_contradicted(table.trains[table.legs[id].train], id, event)
-  if is_disproved { none } else { book.find(id, event) }
+  if is_contradicted { none } else { book.find(id, event) }
 }
 
 spec fn counts_at(
@@ -124,7 +128,12 @@ spec fn counts_nothing_at(table: Timetable, book: Logbook, position: Position, i
 }
 
 // Unless the train is conflicting, its position is both its furthest report and its newest.
-spec fn is_borne_out(table: Timetable, book: Logbook, train: TrainId, position: Position) -> Bool {
+spec fn is_latest_unless_conflicting(
+  table: Timetable,
+  book: Logbook,
+  train: TrainId,
+  position: Position,
+) -> Bool {
   train < table.trains.size
     and if position.furthest() is some(report) and not position.is_conflicting() {
       book.is_furthest(table, table.trains[train], report)
@@ -140,7 +149,8 @@ proof fn furthest_report_counts(
   position: Position,
   id: LegId,
 ) {
-  require is_borne_out(table, book, train, position) and position.furthest() is not none
+  require is_latest_unless_conflicting(table, book, train, position)
+    and position.furthest() is not none
   require table.trains[train].legs.has(id)
   claim if counted(table, book, position, id, :arrived) is none
       and every later in table.trains[train].legs {
@@ -168,7 +178,7 @@ spec fn Situation.is_bounded(self, table: Timetable, book: Logbook, id: LegId) -
     ready = seen_at else leg.scheduled.departure
     @progress[id] is :done(_)
       or bounds.earliest.departure == ready
-      or (@is_awaited(table, id) and bounds.earliest.departure == max(ready, @now))
+      or (@may_put_off_departure(table, id) and bounds.earliest.departure == max(ready, @now))
   }
 
   has_departure
@@ -178,13 +188,13 @@ spec fn Situation.is_bounded(self, table: Timetable, book: Logbook, id: LegId) -
       soonest = seen_at else leg.scheduled.arrival
       not bounds.has_arrived
         and (bounds.earliest.arrival == soonest
-          or (@is_awaited_in(table, id) and bounds.earliest.arrival == max(soonest, @now)))
+          or (@may_put_off_arrival(table, id) and bounds.earliest.arrival == max(soonest, @now)))
     }
 }
 
 // Passengers change from this leg or it leaves a single track, and its train is trusted not to be
 // in.
-spec fn Situation.is_awaited_in(self, table: Timetable, id: LegId) -> Bool {
+spec fn Situation.may_put_off_arrival(self, table: Timetable, id: LegId) -> Bool {
   is_feeder = any interchange in table.interchanges {
     any connection in interchange.connections { connection.feeder == id }
   }
@@ -203,14 +213,14 @@ spec fn Situation.only_puts_off_arrivals(self, table: Timetable, other: Situatio
       and after.has_arrived == before.has_arrived
       and after.earliest.departure == before.earliest.departure
       and (after.earliest.arrival == before.earliest.arrival
-        or (@is_awaited_in(table, id)
+        or (@may_put_off_arrival(table, id)
           and before.earliest.arrival < after.earliest.arrival
           and after.earliest.arrival == @now))
   }
 }
 
 // Passengers change to this leg, and its train is trusted not to have left.
-spec fn Situation.is_awaited(self, table: Timetable, id: LegId) -> Bool {
+spec fn Situation.may_put_off_departure(self, table: Timetable, id: LegId) -> Bool {
   not @has_left(id)
     and is_trusted(table, self, id)
     and any interchange in table.interchanges { interchange.leg == id }
