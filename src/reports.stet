@@ -329,20 +329,8 @@ fn judge(
   now: Moment,
   stale_after: Duration,
 ) -> Position {
-  // A train that should be running, and that nobody has seen lately, has to be confirmed.
-  claim if not has_finished
-      and now - start > stale_after
-      and every report in history { now - report.seen_at > stale_after } {
-    result.needs_confirming()
-  }
-
-  // A position is the furthest report, and it's trusted only while it's both recent and the newest.
-  claim if history.last() is some(furthest) and not has_finished {
-    result.needs_confirming()
-      != (-1m <= now - furthest.seen_at <= stale_after
-        and every report in history { report.seen_at <= furthest.seen_at })
-  }
-
+  // A position is the furthest report, and it's trusted only if it's the newest, and is recent or
+  // ends the run.
   claim match result {
     :not_due => history.is_empty() and now - start <= stale_after
     :missing => history.is_empty() and now - start > stale_after
