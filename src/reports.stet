@@ -16,6 +16,16 @@ pub fn Event.scheduled(self, leg: Leg) -> Moment {
   if self is :arrived { leg.scheduled.arrival } else { leg.scheduled.departure }
 }
 
+// One event of a train's run.
+pub data Step { leg: LegId, event: Event }
+
+// A train's legs are numbered in the order that it runs them.
+fn Step.is_before(self, other: Step) -> Bool {
+  claim result == comes_before(@leg, @event, other.leg, other.event)
+
+  (@leg, Int(@event)) < (other.leg, Int(other.event))
+}
+
 // At `seen_at`, the last thing that the train had done was this event.
 pub data Report {
   id: Name,  // of an answer, its line number
@@ -46,13 +56,13 @@ pub table Rejection | reason: Str {
 pub data Cancellation { leg: LegId, line: Int }
 
 pub type Logbook {
-  reports: Map<(LegId, Event), Report>,  // the newest report of each event
+  reports: Map<Step, Report>,  // the newest report of each event
   cancelling_lines: Map<LegId, Int> = Map(),
 }
 
 pub fn Logbook.new() -> Logbook { Logbook { reports: Map() } }
 
-pub fn Logbook.find(self, leg: LegId, event: Event) -> Report? { @reports.get((leg, event)) }
+pub fn Logbook.find(self, leg: LegId, event: Event) -> Report? { @reports.get(Step { leg, event }) }
 
 // Reports may come in any order, and any number of times. The server may also report trains that
 // aren't in this timetable, which are passed over.
@@ -74,7 +84,7 @@ pub fn Logbook.record(edit self, table: Timetable, report: Report, now: Moment) 
   if report.seen_at < report.actual { fail Rejection.seen_too_soon }
 
   if @find(leg, report.event) is some(known) and rank(known) >= rank(report) { return }
-  @reports[(leg, report.event)] = report
+  @reports[Step { leg, event: report.event }] = report
 }
 
 // The dispatcher's answer sets aside what was known by then of this event and of the train's later
@@ -94,6 +104,7 @@ pub fn Logbook.answer(edit self, table: Timetable, leg: LegId, answer: Report) {
     }
   }
 
+  answered = Step { leg, event: answer.event }
   route = table.trains[table.legs[leg].train].legs
   for index, id in route {
     invariant every other: LegId {
@@ -106,28 +117,29 @@ pub fn Logbook.answer(edit self, table: Timetable, leg: LegId, answer: Report) {
       }
     }
 
-    if id >= leg {
-      @set_aside(id, if id == leg { answer.event } else { :standing }, answer.seen_at)
-    }
+    @set_aside(id, answered, answer.seen_at)
   }
 
-  _ = @reports.get_or_insert((leg, answer.event), answer)
+  _ = @reports.get_or_insert(answered, answer)
 }
 
-// Drops the leg's reports of this event and later ones, unless they were seen after `until`.
-fn Logbook.set_aside(edit self, leg: LegId, first: Event, until: Moment) {
+// Drops the leg's reports from the step `first` on, unless they were seen after `until`.
+fn Logbook.set_aside(edit self, leg: LegId, first: Step, until: Moment) {
   claim every id: LegId {
     every event: Event {
       known = (old self).find(id, event)
-      is_gone =
-        id == leg and Int(event) >= Int(first) and known is some(report) and report.seen_at <= until
+      is_gone = id == leg
+        and not comes_before(id, event, first.leg, first.event)
+        and known is some(report)
+        and report.seen_at <= until
       @find(id, event) == if is_gone { none } else { known }
     }
   }
 
   for event in Event.all {
-    if Int(event) >= Int(first) and @find(leg, event) is some(known) and known.seen_at <= until {
-      _ = @reports.swap_remove((leg, event))
+    step = Step { leg, event }
+    if not step.is_before(first) and @reports.get(step) is some(known) and known.seen_at <= until {
+      _ = @reports.swap_remove(step)
     }
   }
 }
@@ -154,11 +166,19 @@ pub fn Logbook.cancellation(self, train: Train) -> Cancellation? {
 fn Logbook.has_gone(self, train: Train, leg: LegId) -> Bool {
   claim if train.legs.has(leg) { result == @is_gone_from(train, leg) }
 
-  train.legs.any(
-    id => Event.all.any(
-      event => (id > leg or (id == leg and event is not :standing)) and @find(id, event) is not none
-    )
-  )
+  @first_reported_from(train, Step { leg, event: :departed }) is not none
+}
+
+// The first of the train's steps that has a report, from `start` on.
+fn Logbook.first_reported_from(self, train: Train, start: Step) -> Step? {
+  for leg in train.legs {
+    for event in Event.all {
+      step = Step { leg, event }
+      if not step.is_before(start) and @reports.has(step) { return step }
+    }
+  }
+
+  none
 }
 
 // Whether a report that was seen after `since` has the train short of the end of this leg.
@@ -192,22 +212,22 @@ fn rank(report: Report) -> (Moment, Moment, Str, Bool) {
 }
 
 // The train's events whose reports are older than one from further back on its route.
-pub fn Logbook.contradicted_events(self, train: Train) -> Set<(LegId, Event)> {
+pub fn Logbook.contradicted_events(self, train: Train) -> Set<Step> {
   proved require train.is_in_order()
   claim every leg in train.legs {
     every event: Event {
-      result.has((leg, event)) == @is_contradicted(train, leg, event)
+      result.has(Step { leg, event }) == @is_contradicted(train, leg, event)
     }
   }
 
-  var events = Set<(LegId, Event)>(), newest: Moment? = none
+  var events = Set<Step>(), newest: Moment? = none
   for index, leg in train.legs {
     for step, event in Event.all {
       invariant @is_checked_up_to(train, index, step, events, newest)
 
-      report = @reports.get((leg, event)) else continue
+      report = @reports.get(Step { leg, event }) else continue
       if newest is some(seen_at) and seen_at > report.seen_at {
-        events.add((leg, event))
+        events.add(Step { leg, event })
       } else {
         newest = report.seen_at
       }
@@ -217,13 +237,8 @@ pub fn Logbook.contradicted_events(self, train: Train) -> Set<(LegId, Event)> {
   events
 }
 
-pub fn Logbook.find_except(
-  self,
-  ignored: Set<(LegId, Event)>,
-  leg: LegId,
-  event: Event,
-) -> Report? {
-  if ignored.has((leg, event)) { none } else { @find(leg, event) }
+pub fn Logbook.find_except(self, ignored: Set<Step>, leg: LegId, event: Event) -> Report? {
+  if ignored.has(Step { leg, event }) { none } else { @find(leg, event) }
 }
 
 // Like `find`, except that a report of standing gives way to a newer arrival that agrees with it.

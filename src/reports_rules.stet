@@ -124,6 +124,11 @@ pub spec fn Logbook.is_newest(self, train: Train, report: Report) -> Bool {
   }
 }
 
+// Of two events of one train, the first is further back on its route.
+spec fn comes_before(leg: LegId, event: Event, other_leg: LegId, other_event: Event) -> Bool {
+  leg < other_leg or (leg == other_leg and Int(event) < Int(other_event))
+}
+
 // A report that was seen after `since` has the train short of this event.
 pub spec fn Logbook.was_seen_short_of(
   self,
@@ -134,7 +139,7 @@ pub spec fn Logbook.was_seen_short_of(
 ) -> Bool {
   any id in train.legs {
     any earlier: Event {
-      (id < leg or (id == leg and Int(earlier) < Int(event)))
+      comes_before(id, earlier, leg, event)
         and @find(id, earlier) is some(report)
         and report.seen_at > since
     }
@@ -152,17 +157,17 @@ spec fn Logbook.is_checked_up_to(
   train: Train,
   index: Int,
   step: Int,
-  events: Set<(LegId, Event)>,
+  events: Set<Step>,
   newest: Moment?,
 ) -> Bool {
   (every at, leg in train.legs {
     every event: Event {
       if at < index or (at == index and Int(event) < step) {
-        events.has((leg, event)) == @is_contradicted(train, leg, event)
+        events.has(Step { leg, event }) == @is_contradicted(train, leg, event)
           and (@find(leg, event) is not some(report)
             or (newest is some(seen_at) and report.seen_at <= seen_at))
       } else {
-        not events.has((leg, event))
+        not events.has(Step { leg, event })
       }
     }
   })
@@ -204,7 +209,7 @@ spec fn sets_aside(
 ) -> Bool {
   leg <= id < table.legs.size
     and table.legs[id].train == table.legs[leg].train
-    and (id > leg or Int(event) >= Int(answer.event))
+    and not comes_before(id, event, leg, answer.event)
     and report.seen_at <= answer.seen_at
 }
 

@@ -2,7 +2,7 @@
 part situation_rules
 
 import ./forecast { Bounds, Holds, Wait, has_no_cycle, looks_back, settles_all }
-import ./reports { Cancellation, Event, Logbook, Position, Report }
+import ./reports { Cancellation, Event, Logbook, Position, Report, Step }
 import ./timetable {
   Connection, Interchange, LegId, Passage, Section, SectionId, Times, Timetable, TrainId,
   is_next_leg,
@@ -303,7 +303,7 @@ fn Situation.follow_train(
 
   route = table.trains[train].legs
   contradicted = if @positions[train].is_conflicting() {
-    Set<(LegId, Event)>()
+    Set<Step>()
   } else {
     book.contradicted_events(table.trains[train])
   }
