@@ -17,7 +17,7 @@ pub fn Event.scheduled(self, leg: Leg) -> Moment {
 }
 
 // One event of a train's run.
-pub data Step { leg: LegId, event: Event }
+data Step { leg: LegId, event: Event }
 
 // A train's legs are numbered in the order that it runs them.
 fn Step.is_before(self, other: Step) -> Bool {
@@ -181,17 +181,6 @@ fn Logbook.first_reported_from(self, train: Train, start: Step) -> Step? {
   none
 }
 
-// Whether a report that was seen after `since` has the train short of the end of this leg.
-pub fn Logbook.was_on_its_way(self, train: Train, leg: LegId, since: Moment) -> Bool {
-  train.legs.any(
-    id => Event.all.any(
-      event => (id < leg or (id == leg and event is not :arrived))
-        and @find(id, event) is some(report)
-        and report.seen_at > since
-    )
-  )
-}
-
 // Whether the train is reported in at its last station, or at the one that it's cancelled from.
 fn Logbook.has_finished(self, table: Timetable, train: Train) -> Bool {
   claim result == @is_at_end_of_run(table, train)
@@ -211,8 +200,8 @@ fn rank(report: Report) -> (Moment, Moment, Str, Bool) {
   (report.seen_at, report.actual, report.id, report.is_answer)
 }
 
-// The train's events whose reports are older than one from further back on its route.
-pub fn Logbook.contradicted_events(self, train: Train) -> Set<Step> {
+// The train's steps whose reports are older than one from further back on its route.
+fn Logbook.contradicted_steps(self, train: Train) -> Set<Step> {
   proved require train.is_in_order()
   claim every leg in train.legs {
     every event: Event {
@@ -220,25 +209,46 @@ pub fn Logbook.contradicted_events(self, train: Train) -> Set<Step> {
     }
   }
 
-  var events = Set<Step>(), newest: Moment? = none
-  for index, leg in train.legs {
-    for step, event in Event.all {
-      invariant @is_checked_up_to(train, index, step, events, newest)
+  var steps = Set<Step>(), newest: Moment? = none
+  for leg_index, leg in train.legs {
+    for event_index, event in Event.all {
+      invariant @is_checked_up_to(train, leg_index, event_index, steps, newest)
 
-      report = @reports.get(Step { leg, event }) else continue
+      step = Step { leg, event }
+      report = @reports.get(step) else continue
       if newest is some(seen_at) and seen_at > report.seen_at {
-        events.add(Step { leg, event })
+        steps.add(step)
       } else {
         newest = report.seen_at
       }
     }
   }
 
-  events
+  steps
 }
 
-pub fn Logbook.find_except(self, ignored: Set<Step>, leg: LegId, event: Event) -> Report? {
-  if ignored.has(Step { leg, event }) { none } else { @find(leg, event) }
+// Whether the report of this leg's arrival, or failing that of the next event, is contradicted.
+pub fn Logbook.contradicts_arrival(self, train: Train, leg: LegId) -> Bool {
+  proved require train.is_in_order()
+
+  step = @first_reported_from(train, Step { leg, event: :arrived }) else return false
+  @contradicted_steps(train).has(step)
+}
+
+// Those of one train's reports that count.
+pub type CountedReports { book: read Logbook, left_out: Set<Step> }
+
+// A contradicted report is as good as none, except of a conflicting train, where it may yet be the
+// true one.
+pub fn Logbook.counted_reports(self, train: Train, position: Position) -> CountedReports {
+  proved require train.is_in_order()
+
+  left_out = if position.is_conflicting() { Set<Step>() } else { @contradicted_steps(train) }
+  CountedReports { book: self, left_out }
+}
+
+pub fn CountedReports.find(self, leg: LegId, event: Event) -> Report? {
+  if @left_out.has(Step { leg, event }) { none } else { @book.find(leg, event) }
 }
 
 // Like `find`, except that a report of standing gives way to a newer arrival that agrees with it.

@@ -150,30 +150,30 @@ pub spec fn Logbook.is_contradicted(self, train: Train, leg: LegId, event: Event
   @find(leg, event) is some(report) and @was_seen_short_of(train, leg, event, report.seen_at)
 }
 
-// Of the events before this step of the train's leg at `index`, these are the contradicted ones,
-// and this is when the newest was seen.
+// Of the steps that come before these indexes, `steps` has the contradicted ones, and `newest` is
+// when the last was seen.
 spec fn Logbook.is_checked_up_to(
   self,
   train: Train,
-  index: Int,
-  step: Int,
-  events: Set<Step>,
+  leg_index: Int,
+  event_index: Int,
+  steps: Set<Step>,
   newest: Moment?,
 ) -> Bool {
   (every at, leg in train.legs {
     every event: Event {
-      if at < index or (at == index and Int(event) < step) {
-        events.has(Step { leg, event }) == @is_contradicted(train, leg, event)
+      if (at, Int(event)) < (leg_index, event_index) {
+        steps.has(Step { leg, event }) == @is_contradicted(train, leg, event)
           and (@find(leg, event) is not some(report)
             or (newest is some(seen_at) and report.seen_at <= seen_at))
       } else {
-        not events.has(Step { leg, event })
+        not steps.has(Step { leg, event })
       }
     }
   })
     and (newest is none or any at, leg in train.legs {
       any event: Event {
-        (at < index or (at == index and Int(event) < step)) and @find(leg, event)?.seen_at == newest
+        (at, Int(event)) < (leg_index, event_index) and @find(leg, event)?.seen_at == newest
       }
     })
 }

@@ -2,7 +2,7 @@
 part situation_rules
 
 import ./forecast { Bounds, Holds, Wait, has_no_cycle, looks_back, settles_all }
-import ./reports { Cancellation, Event, Logbook, Position, Report, Step }
+import ./reports { Cancellation, Event, Logbook, Position, Report }
 import ./timetable {
   Connection, Interchange, LegId, Passage, Section, SectionId, Times, Timetable, TrainId,
   is_next_leg,
@@ -279,9 +279,8 @@ pub fn Situation.cancellations(self, table: Timetable) -> List<Cancellation> {
   })
 }
 
-// An event that the train has passed with no report is given the time of the next that has one.
-// That can only be too late, so it never cuts a transfer short. A contradicted report is as good as
-// none, except of a conflicting train, where it may yet be the true one.
+// An event that the train has passed with no report that counts is given the time of the next that
+// has one. That can only be too late, so it never cuts a transfer short.
 fn Situation.follow_train(
   edit self,
   table: Timetable,
@@ -302,12 +301,7 @@ fn Situation.follow_train(
   }
 
   route = table.trains[train].legs
-  contradicted = if @positions[train].is_conflicting() {
-    Set<Step>()
-  } else {
-    book.contradicted_events(table.trains[train])
-  }
-
+  own = book.counted_reports(table.trains[train], @positions[train])
   var next: Report? = none
   for index, id in reverse route {
     invariant every done in index..route.size {
@@ -331,8 +325,8 @@ fn Situation.follow_train(
     }
 
     proof furthest_report_counts(table, book, train, @positions[train], id)
-    arrival = book.find_except(contradicted, id, :arrived) else next
-    departure = book.find_except(contradicted, id, :departed) else arrival
+    arrival = own.find(id, :arrived) else next
+    departure = own.find(id, :departed) else arrival
     @progress[id] = if arrival is some(report) {
       :done(report)
     } else if departure is none {
@@ -348,7 +342,7 @@ fn Situation.follow_train(
     }
 
     @bounds[id] = Bounds { earliest, has_arrived: arrival is not none }
-    next = book.find_except(contradicted, id, :standing) else departure
+    next = own.find(id, :standing) else departure
   }
 }
 
@@ -515,11 +509,12 @@ fn Situation.disputed_users_of(
       else => return none
     }
 
-    has_entered = @progress[passage.entry].has_left()
-    may_be_on_it = has_entered and furthest_back < exit.scheduled.arrival
-    may_have_left_later = @progress[passage.exit] is :done(report)
-      and book.was_on_its_way(table.trains[exit.train], passage.exit, report.seen_at)
-    if may_be_on_it or may_have_left_later { exit.train } else { none }
+    if not @progress[passage.entry].has_left() { return none }
+
+    // It may still be on the track, or have come off it later than was reported.
+    is_disputed = furthest_back < exit.scheduled.arrival
+      or book.contradicts_arrival(table.trains[exit.train], passage.exit)
+    if is_disputed { exit.train } else { none }
   })
 }
 
