@@ -5,16 +5,13 @@ import zone { LocalTime, Zone }
 import ./reports { Event, Logbook, Report, clock_tolerance }
 import ./timetable { LegId, Timetable, czech_zone }
 
-// A line that makes sense. Its event happened on this leg at `time`, or else it's a departure
-// that's cancelled.
-data Entry {
-  line: Int,
-  learned: Moment,
-  leg: LegId,
-  event: Event,
-  time: Moment,
-  is_cancelled: Bool = false,
-}
+type Kind = answer(Event) | cancellation
+
+// A line as it's written, before it's looked up in the timetable.
+data Fields { learned: Moment, train: Str, kind: Kind, station: Str, time: Moment }
+
+// A line, and the leg that it's about. A cancellation's `time` served only to pick that leg.
+data Entry { line: Int, learned: Moment, leg: LegId, kind: Kind, time: Moment }
 
 pub data BadLine { line: Int, problem: Problem }
 
@@ -42,24 +39,25 @@ pub fn apply(edit book: Logbook, table: Timetable, contents: [u8], now: Moment) 
   claim if (old book).strands_no_train(table) { book.strands_no_train(table) }
 
   (entries, bad_lines) = read_entries(table, contents, now)
-  for entry in entries.filter(entry => entry.is_cancelled) { book.cancel(entry.leg, entry.line) }
+  for entry in entries {
+    if entry.kind is :cancellation { book.cancel(entry.leg, entry.line) }
+  }
 
-  answers = entries.filter(entry => not entry.is_cancelled)
-  for entry in answers.sorted_by(entry => (entry.learned, entry.line)) {
-    book.answer(table, entry.leg, entry.report(table))
+  for entry in entries.sorted_by(entry => (entry.learned, entry.line)) {
+    if entry.kind is :answer(event) { book.answer(table, entry.leg, entry.report(table, event)) }
   }
 
   bad_lines
 }
 
-fn Entry.report(self, table: Timetable) -> Report {
+fn Entry.report(self, table: Timetable, event: Event) -> Report {
   leg = table.legs[@leg]
   Report {
     id: "{@line}",
     train: table.trains[leg.train].name,
-    station: @event.station(leg),
-    event: @event,
-    scheduled: @event.scheduled(leg),
+    station: event.station(leg),
+    event,
+    scheduled: event.scheduled(leg),
     actual: @time,
     seen_at: @learned,
     is_answer: true,
@@ -95,38 +93,62 @@ fn is_skipped(bytes: [u8]) -> Bool {
 fn read_entry(table: Timetable, prague: Zone, bytes: [u8], line: Int, now: Moment) -> Entry {
   claim if succeeds { result.is_possible(table, now) }
 
+  fields = parse_line(prague, bytes)
+  leg = fields.pick_leg(table)
+  entry = Entry { line, learned: fields.learned, leg, kind: fields.kind, time: fields.time }
+  entry.check_possible(table, now)
+  entry
+}
+
+fn parse_line(prague: Zone, bytes: [u8]) -> Fields {
   text = bytes.utf8() else fail Problem.not_utf8
-  [first, name, word, station, last] =
+  [first, train, word, station, last] =
     text.split(';').map(field => unicode.trim(field)) else fail Problem.wrong_fields
   written = parse_date_and_time(first) else fail Problem.bad_learned
-  is_cancelled = word == "cancelled"
-  event = Event.from_name(if is_cancelled { "departed" } else { word }) else fail Problem.bad_event
+  kind = parse_kind(word) else fail Problem.bad_event
   time_of_day = parse_time(last) else fail Problem.bad_time
 
   :unique(learned) = prague.to_moment(written) else fail Problem.clock_change
   time = nearest_moment(prague, time_of_day, written.date, learned) else fail Problem.clock_change
-  train = table.find_train(name) else fail Problem.no_such_train
-  calls = table.trains[train].legs.filter(id => event.station(table.legs[id]) == station)
+  Fields { learned, train, kind, station, time }
+}
 
-  // On a tie, this is the earlier call.
-  leg = calls.min_by(id => distance_from_call(table, id, event, time))
+// Of several calls at the station, this takes the nearest in time, or the earlier on a tie.
+fn Fields.pick_leg(self, table: Timetable) -> LegId {
+  event: Event = match @kind {
+    :answer(reported) => reported
+    :cancellation => :departed  // It names the departure that won't happen.
+  }
+
+  train = table.find_train(@train) else fail Problem.no_such_train
+  calls = table.trains[train].legs.filter(id => event.station(table.legs[id]) == @station)
+  leg = calls.min_by(id => distance_from_call(table, id, event, @time))
     else fail if event is :arrived { Problem.no_such_arrival } else { Problem.no_such_departure }
 
-  if calls.all(id => distance(event.scheduled(table.legs[id]), time) > furthest_from_schedule) {
+  if calls.all(id => distance(event.scheduled(table.legs[id]), @time) > furthest_from_schedule) {
     fail Problem.far_from_schedule
   }
 
-  if learned > now + clock_tolerance { fail Problem.from_the_future }
-  if not is_cancelled and learned < time { fail Problem.learned_too_soon }
-  if is_cancelled and not table.may_cancel_from(leg) { fail Problem.cancels_at_a_halt }
-  Entry { line, learned, leg, event, time, is_cancelled }
+  leg
+}
+
+fn Entry.check_possible(self, table: Timetable, now: Moment) {
+  if @learned > now + clock_tolerance { fail Problem.from_the_future }
+  match @kind {
+    :answer(_) => if @learned < @time { fail Problem.learned_too_soon }
+    :cancellation => if not table.may_cancel_from(@leg) { fail Problem.cancels_at_a_halt }
+  }
 }
 
 // It isn't from the future. An answer had happened by then, and a cancellation leaves no train on a
 // single track.
 spec fn Entry.is_possible(self, table: Timetable, now: Moment) -> Bool {
   @learned <= now + 1m
-    and if @is_cancelled { not table.is_inside_passage(@leg) } else { @time <= @learned }
+    and if @kind is :cancellation { not table.is_inside_passage(@leg) } else { @time <= @learned }
+}
+
+fn parse_kind(word: Str) -> Kind? {
+  if word == "cancelled" { :cancellation } else { :answer(try Event.from_name(word)) }
 }
 
 fn parse_date_and_time(text: Str) -> LocalTime? {

@@ -18,9 +18,14 @@ fn read_one(text: [u8], table: Timetable = one_train(), now: Moment = at("23:00"
 
 test "a line gives when it was learned, and an event on a leg" {
   expect read_one("2027-03-01 10:13; Os 1; arrived; B; 10:11")
-    == Entry { line: 1, learned: at("10:13"), leg: 0, event: :arrived, time: at("10:11") }
-  expect read_one(" 2027-03-01 10:13:20;Os 1 ;\tstanding;B;10:11:05 ")
-    == Entry { line: 1, learned: at("10:13:20"), leg: 1, event: :standing, time: at("10:11:05") }
+    == Entry { line: 1, learned: at("10:13"), leg: 0, kind: :answer(:arrived), time: at("10:11") }
+  expect read_one(" 2027-03-01 10:13:20;Os 1 ;\tstanding;B;10:11:05 ") == Entry {
+    line: 1,
+    learned: at("10:13:20"),
+    leg: 1,
+    kind: :answer(:standing),
+    time: at("10:11:05"),
+  }
 }
 
 test "comments and blank lines are skipped but counted, and a file from Windows is read" {
@@ -152,7 +157,7 @@ test "a clock change on the day before doesn't spoil a time" {
 
 test "a cancellation may be learned before its time, but not in the future" {
   line = "2027-03-01 09:00; Os 1; cancelled; B; 10:12"
-  expect read_one(line).is_cancelled and read_one(line).leg == 1
+  expect read_one(line).kind == :cancellation and read_one(line).leg == 1
   expect read_one(line, now: at("08:58")) fails :from_the_future
   expect read_one("2027-03-01 09:00; Os 1; cancelled; C; 10:20") fails :no_such_departure
 }
@@ -168,7 +173,7 @@ test "a train can't be cancelled from a halt, unless it starts there" {
   }
 
   for line in ["Os 2; cancelled; Tábor; 11:21", "Os 3; cancelled; Slapy; 12:00"] {
-    expect read_one("2027-03-01 09:55; {line}", table).is_cancelled
+    expect read_one("2027-03-01 09:55; {line}", table).kind == :cancellation
   }
 }
 
