@@ -53,14 +53,13 @@ pub fn apply(edit book: Logbook, table: Timetable, contents: [u8], now: Moment) 
 fn Entry.report(self, table: Timetable, event: Event) -> Report {
   leg = table.legs[@leg]
   Report {
-    id: "{@line}",
+    source: :answer(@line),
     train: table.trains[leg.train].name,
     station: event.station(leg),
     event,
     scheduled: event.scheduled(leg),
     actual: @time,
     seen_at: @learned,
-    is_answer: true,
   }
 }
 

@@ -1,3 +1,4 @@
+import ./reports { Source }
 import ./samples {
   at, behind_os_9, board_at, confirm_os_9, express_is_7_min_late, express_is_cancelled,
   express_is_in, logbook, network, one_train, os_1_is_waiting, os_9_is_stale, shifted, tabor,
@@ -222,19 +223,20 @@ const steps: [(LegId, Event, Str); 6] = [
 type Step = Int where 0 <= it <= 5
 type Minute = Int where 0 <= it <= 3
 
-// A report or, if it has a line, an answer.
-data News { id: Text, step: Step, seen: Minute, line: Int? }
+// A report or an answer.
+data News { source: Source, step: Step, seen: Minute }
 
 // This and `counted` are the rules as the owner put them, with every report kept.
 fn News.sets_aside(self, other: News) -> Bool {
-  line = @line else return false
-  is_later = @seen > other.seen or (@seen == other.seen and line > (other.line else 0))
+  :answer(line) = @source else return false
+  other_line = if other.source is :answer(number) { number } else { 0 }
+  is_later = @seen > other.seen or (@seen == other.seen and line > other_line)
   is_later and other.step >= @step
 }
 
-fn counted(news: [News], step: Int) -> Text? {
+fn counted(news: [News], step: Int) -> Source? {
   left = news.filter(one => one.step == step and not news.any(other => other.sets_aside(one)))
-  left.max_by(one => one.seen)?.id
+  left.max_by(one => one.seen)?.source
 }
 
 test "of each event, the newest that no answer sets aside counts" (
@@ -246,19 +248,19 @@ test "of each event, the newest that no answer sets aside counts" (
     (_, event, station) = steps[step]
     id = "Os 1, {event.name} {station} 10:00 10:0{seen}"
     texts.push(id)
-    news.push(News { id, step, seen, line: none })
+    news.push(News { source: :server(id), step, seen })
   }
 
   for index, (step, seen) in answered {
     (_, event, station) = steps[step]
     contents.add("2027-03-01 10:0{seen}; Os 1; {event.name}; {station}; 10:00\n")
-    news.push(News { id: "{index + 1}", step, seen, line: index + 1 })
+    news.push(News { source: :answer(index + 1), step, seen })
   }
 
   table = one_train()
   var book = logbook(table, texts.map(text => text[..]))
   expect apply(edit book, table, contents, at("10:03")) == []
-  for step, (leg, event, _) in steps { expect book.find(leg, event)?.id == counted(news, step) }
+  for step, (leg, event, _) in steps { expect book.find(leg, event)?.source == counted(news, step) }
 }
 
 test "an answer leaves other trains' reports alone" {
@@ -266,7 +268,7 @@ test "an answer leaves other trains' reports alone" {
     Timetable(network([train("Os 1", 5, "A 10:00, B 10:10"), train("Os 2", 5, "A 10:01, B 10:11")]))
   var book = logbook(table, ["Os 2, departed A 10:01"])
   _ = apply(edit book, table, "2027-03-01 10:05; Os 1; standing; A; 10:00", at("10:05"))
-  expect book.find(0, :standing)?.id == "1" and book.find(1, :departed) is not none
+  expect book.find(0, :standing)?.source == :answer(1) and book.find(1, :departed) is not none
 }
 
 // ## How an answer changes the board

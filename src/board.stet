@@ -155,7 +155,10 @@ fn Board.cancellation(self, cancellation: Cancellation) -> Text {
 }
 
 fn source(report: Report) -> Text {
-  if report.is_answer { "line {report.id}" } else { "report {report.id}" }
+  match report.source {
+    :server(id) => "report {id}"
+    :answer(line) => "line {line}"
+  }
 }
 
 fn Board.name(self, train: TrainId) -> Text { @table.trains[train].name }

@@ -339,7 +339,7 @@ fn Day.reports_of(self, train: Int, seen: Int) -> List<Report> {
     for (event, station, scheduled, actual) in events {
       if actual > seen or (@is_cancelled(hop) and event is not :standing) { continue }
       reports.push(Report {
-        id: "r{train}.{reports.size}",
+        source: :server("r{train}.{reports.size}"),
         train: "T{train}",
         station: "S{station}",
         event,
@@ -360,7 +360,12 @@ pub fn muddled(reports: [Report], edit rng: random.Rng) -> List<Report> {
     sent.grow_by(1 + rng.below(2), report)
     for _ in 0..rng.below(3) {
       seen_at = report.seen_at - 1m * (1 + rng.below(10))
-      sent.push(Report { ..report, id: "wrong", actual: seen_at - 1m * rng.below(10), seen_at })
+      sent.push(Report {
+        ..report,
+        source: :server("wrong"),
+        actual: seen_at - 1m * rng.below(10),
+        seen_at,
+      })
     }
   }
 
@@ -379,12 +384,12 @@ pub fn with_some_contradicted(
     for index, report in own {
       if index > 0
           and own.any(other => other.scheduled > report.scheduled)
-          and report.id != "back"
+          and report.source != :server("back")
           and rng.below(2) == 0 {
         seen_at = own[0].seen_at - 1s * (1 + rng.below(600))
         contradicted.push(Report {
           ..report,
-          id: "false",
+          source: :server("false"),
           actual: seen_at - 1m * rng.below(20),
           seen_at,
         })
@@ -436,12 +441,13 @@ fn Day.doubtful_reports(self, train: Int, doubt: Doubt, edit rng: random.Rng) ->
     }
     :put_back => {
       behind = try rng.choice(known[..known.size - 1])
-      known + [Report { ..behind, id: "back", seen_at: @moment(seen) + @railway.tick / 2 }]
+      known
+        + [Report { ..behind, source: :server("back"), seen_at: @moment(seen) + @railway.tick / 2 }]
     }
     :put_ahead => {
       ahead = try rng.choice(whole_run[known.size..])
       when = @moment(seen - 1 - rng.below(3))
-      known + [Report { ..ahead, id: "ahead", actual: when, seen_at: when }]
+      known + [Report { ..ahead, source: :server("ahead"), actual: when, seen_at: when }]
     }
   }
 }

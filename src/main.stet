@@ -9,7 +9,7 @@ import ./advice { Plan }
 import ./answers
 import ./board
 import ./bypass
-import ./reports { Logbook, Report }
+import ./reports { Logbook, Report, ReportEntry }
 import ./servers { Servers }
 import ./situation { Situation }
 import ./timetable { Timetable }
@@ -151,7 +151,8 @@ fn poll(sources: Servers, table: Timetable, edit book: Logbook) -> Bool {
 
 // Returns what's wrong with the report, if anything is.
 fn record(table: Timetable, edit book: Logbook, raw: RawJson, now: Moment) -> Text? {
-  report = raw.decode<Report>() catch e { return "{e}" }
-  book.record(table, report, now) catch e { return "{report.id} {e.reason}" }
+  entry = raw.decode<ReportEntry>() catch e { return "{e}" }
+  id = entry.id
+  book.record(table, Report(entry), now) catch e { return "{id} {e.reason}" }
   none
 }

@@ -4,8 +4,8 @@ import server/scenarios {
   read_file, remove_file, run_command, set_peer, set_peer_behavior, start_command, wait, write_file,
 }
 import ./samples {
-  behind_os_9, change, express_is_in, network, os_1_is_waiting, os_9_is_stale, report, short_run,
-  tabor, train,
+  behind_os_9, change, express_is_in, network, os_1_is_waiting, os_9_is_stale, report_entry,
+  short_run, tabor, train,
 }
 import ./timetable { Document }
 
@@ -20,7 +20,7 @@ fn document() -> Document {
   network(trains, ["J B"], [change("R 1", "Os 2", "J", 4)])
 }
 
-fn report_json(text: Str) -> Text { json.encode(report(Timetable(document()), text)) }
+fn report_json(text: Str) -> Text { json.encode(report_entry(Timetable(document()), text)) }
 
 shared type Railway { reports: List<Text> = [] }
 
@@ -219,7 +219,7 @@ test "the timetable hasn't run out while a train that was never reported may sti
   with_railway(() => {
     (limit_seconds, exit_code) = each((u32(1200), 0), (u32(59), 3))
     timetable = short_run(limit_seconds)
-    express = report(Timetable(timetable), "R 711, departed Olbramovice 09:46 10:00")
+    express = report_entry(Timetable(timetable), "R 711, departed Olbramovice 09:46 10:00")
     set_peer_behavior("timetable", Behavior { body: json.encode(timetable) })
     Peers.publish([json.encode(express)])
     expect run_command("--once").exit_code == exit_code
@@ -242,7 +242,7 @@ fn run_at(past_ten: Duration, express: Str, check: fn(CommandResult)) {
   with_railway(() => {
     set_peer_behavior("timetable", Behavior { body: json.encode(tabor()) })
     texts: [Str] = [os_1_is_waiting, express]
-    Peers.publish(texts.map(text => json.encode(report(Timetable(tabor()), text))))
+    Peers.publish(texts.map(text => json.encode(report_entry(Timetable(tabor()), text))))
     wait(past_ten)
     check(run_command("--once"))
   })
@@ -272,7 +272,7 @@ fn at_tabor(os_9: Str, scene: fn()) {
   with_railway(() => {
     set_peer_behavior("timetable", Behavior { body: json.encode(behind_os_9()) })
     texts: [Str] = [express_is_in, os_1_is_waiting, os_9]
-    Peers.publish(texts.map(text => json.encode(report(Timetable(behind_os_9()), text))))
+    Peers.publish(texts.map(text => json.encode(report_entry(Timetable(behind_os_9()), text))))
     scene()
   })
 }

@@ -3,12 +3,12 @@ import random
 import ./advice { Advice, Delay, Plan, Transfer }
 import ./board { render }
 import ./days { Advised, Hop, Railway, random_day }
-import ./reports { Report }
+import ./reports { Report, Source }
 import ./samples { at }
 import ./situation { Situation }
 
 // What a line says, without the words that only join it up.
-type Fact = key(Text) | train(Text) | station(Text) | cites(Text) | clock(Moment) | span(Duration)
+type Fact = key(Text) | train(Text) | station(Text) | cites(Source) | clock(Moment) | span(Duration)
 
 const key_words: List<Text> = [
   "HOLD", "RELEASE", "CONFIRM", "No", "Wait", "Don't", "OVER", "delay", "arrives", "arrived",
@@ -25,7 +25,7 @@ fn read_line(line: Str) -> List<Fact> {
     } else if word.has(':') {
       facts.push(:clock(at(word)))
     } else if before == "report" and word != "yet" {
-      facts.push(:cites(word))
+      facts.push(:cites(:server(word)))
     } else if word.size > 1 and word[1].is_digit() and word[0] is 'T' | 'S' {
       facts.push(if word[0] == 'T' { :train(word) } else { :station(word) })
     } else if before == "on" and word == "time" {
@@ -96,7 +96,7 @@ fn Expected.arrival(self, transfer: Transfer) -> List<Fact> {
   name = Fact.train("T{feeder.train}")
   (time, late) = (clock(transfer.arrival), @delay(transfer.arrival, feeder.arrives))
   match @situation.progress[transfer.connection.feeder] {
-    :done(report) => [name, :key("arrived"), time, late, :cites(report.id)]
+    :done(report) => [name, :key("arrived"), time, late, :cites(report.source)]
     :ahead | :under_way => [name, :key("arrives"), time, late]
     :cancelled(_) => panic("nothing is cancelled on these days")
   }
@@ -162,7 +162,7 @@ fn citation(report: Report) -> List<Fact> {
     :key(verb),
     :station(report.station),
     clock(report.actual),
-    :cites(report.id),
+    :cites(report.source),
     clock(report.seen_at),
   ]
 }

@@ -26,19 +26,35 @@ fn Step.is_before(self, other: Step) -> Bool {
   (@leg, Int(@event)) < (other.leg, Int(other.event))
 }
 
+// A report's id on the server, or an answer's line in the dispatcher's file.
+pub type Source = server(id: Name) | answer(line: Int)
+
 // At `seen_at`, the last thing that the train had done was this event.
 pub data Report {
-  id: Name,  // of an answer, its line number
+  source: Source,
   train: Name,
   station: Name,
   event: Event,
   scheduled: Moment,  // tells apart the runs of different days, and two calls at one station
   actual: Moment,
   seen_at: Moment,
-  is_answer: Bool = false,  // it's from the dispatcher, and not from the server
 }
 
-pub Report is Json { skip is_answer }
+// A report as the server sends it.
+pub data ReportEntry is Json {
+  id: Name,
+  train: Name,
+  station: Name,
+  event: Event,
+  scheduled: Moment,
+  actual: Moment,
+  seen_at: Moment,
+}
+
+pub fn Report.new(take entry: ReportEntry) -> Report {
+  ReportEntry { id, train, station, event, scheduled, actual, seen_at } = take entry
+  Report { source: :server(id), train, station, event, scheduled, actual, seen_at }
+}
 
 // How far the reporting server's clock, or the dispatcher's, may be ahead of ours.
 pub const clock_tolerance = 1m
@@ -196,8 +212,11 @@ fn is_about(report: Report, leg: Leg) -> Bool {
 }
 
 // Ties are broken by content, so that it doesn't matter which report came first.
-fn rank(report: Report) -> (Moment, Moment, Str, Bool) {
-  (report.seen_at, report.actual, report.id, report.is_answer)
+fn rank(report: Report) -> (Moment, Moment, Str, Int) {
+  match report.source {
+    :server(id) => (report.seen_at, report.actual, id, 0)
+    :answer(line) => (report.seen_at, report.actual, "", line)
+  }
 }
 
 // The train's steps whose reports are older than one from further back on its route.

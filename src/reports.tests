@@ -3,7 +3,7 @@ import ./answers
 import ./situation { Situation }
 import ./samples {
   at, behind_os_9, board_at, confirm_os_9, express_is_in, logbook, one_train, os_1_is_waiting,
-  os_9_is_cancelled, os_9_is_on_the_track, report, tabor,
+  os_9_is_cancelled, os_9_is_on_the_track, report, report_entry, tabor,
 }
 
 fn position_at(now: Str, texts: [Str]) -> Position {
@@ -82,7 +82,7 @@ test "of two reports, a newer one conflicts just when it has the train somewhere
 fn at_step(table: Timetable, step: Int, actual: Moment, seen_at: Moment) -> Report {
   (leg, event) = (table.legs[step / 3], Event.all[step % 3])
   Report {
-    id: "{step}",
+    source: :server("{step}"),
     train: "Os 1",
     station: event.station(leg),
     event,
@@ -126,7 +126,7 @@ test "neither the order of reports nor repeats matter" (
     actual = at("10:12") + 1m * late
     Report {
       ..said("Os 1, {event.name} B 10:12"),
-      id: "{id}",
+      source: :server("{id}"),
       actual,
       seen_at: actual + 1m * unseen,
     }
@@ -142,8 +142,9 @@ test "neither the order of reports nor repeats matter" (
 }
 
 test "the server can't pass a report off as the dispatcher's answer" {
-  report = said("Os 1, arrived B 10:11")
-  expect json.decode<Report>(`{"is_answer": true,` + json.encode(report)[1..]) == report
+  entry = json.encode(report_entry(one_train(), "1: Os 1, arrived B 10:11"))
+  forged = json.decode<ReportEntry>(`{"is_answer": true, "source": {"answer": 1},` + entry[1..])
+  expect Report(forged) == Report { ..said("Os 1, arrived B 10:11"), source: :server("1") }
 }
 
 // ## A cancelled train

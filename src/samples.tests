@@ -4,7 +4,7 @@ import ./advice { Advice, Plan }
 import ./answers { apply }
 import ./board { render }
 import ./situation { Situation }
-import ./reports { Event, Logbook, Report }
+import ./reports { Event, Logbook, Report, ReportEntry }
 import ./timetable {
   ConnectionEntry, Document, SectionEntry, StopEntry, Times, Timetable, TrainEntry,
 }
@@ -65,7 +65,7 @@ pub fn times(departure: Str, arrival: Str) -> Times {
 
 // A report such as "Os 1, departed B 10:15" or "c: Os 1, arrived C 10:25 10:27". The second time is
 // when the train was seen, if that was later. Its id is the letter in front, or else its own text.
-pub fn report(table: Timetable, text: Str) -> Report {
+pub fn report_entry(table: Timetable, text: Str) -> ReportEntry {
   (id, labeled) = text.cut_text(": ")
   (name, some(rest)) = (labeled else text).cut(',') else panic("a report needs a train")
   words = rest.words().list()
@@ -76,8 +76,18 @@ pub fn report(table: Timetable, text: Str) -> Report {
   ) else panic("not a stop")
   scheduled = if event == :arrived { leg.scheduled.arrival } else { leg.scheduled.departure }
   seen_at = at(words[words.size - 1])
-  Report { id, train: name, station: words[1], event, scheduled, actual: at(words[2]), seen_at }
+  ReportEntry {
+    id,
+    train: name,
+    station: words[1],
+    event,
+    scheduled,
+    actual: at(words[2]),
+    seen_at,
+  }
 }
+
+pub fn report(table: Timetable, text: Str) -> Report { Report(report_entry(table, text)) }
 
 pub fn logbook(table: Timetable, texts: [Str]) -> Logbook {
   var book = Logbook()
