@@ -1,4 +1,4 @@
-// The file in which the dispatcher answers the board.
+// What the lines in the dispatcher's file mean: answers to the board, and cancellations.
 import time { Date, TimeOfDay }
 import unicode
 import zone { LocalTime, Zone }

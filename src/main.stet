@@ -1,12 +1,12 @@
 // connections: tells a dispatcher which connections can be held, and how each wait would spread.
 import cli
-import file_details
 import io
 import json { RawJson }
 import system { unquoted_line }
 import tasks
 import ./advice { Plan }
 import ./answers
+import ./answers_file { AnswersFile }
 import ./board
 import ./bypass
 import ./reports { Logbook, Report, ReportEntry }
@@ -37,7 +37,7 @@ claim before answers.apply(now: now) { now == now.round_down(1s) }
 fn main() -> u8 {
   options = cli.read<Options>("connections") catch e { return cli.report(e) }
   sources = Servers.from_settings() catch e { return io.report(2, "connections: {e}") }
-  written = read_answers(options) catch e {
+  file = AnswersFile.open(options.answers) catch e {
     return io.report(2, "connections: can't read the answers: {e}")
   }
 
@@ -58,28 +58,20 @@ fn main() -> u8 {
     Log.line("connections: {unquoted_line(suspect.warning(table))}")
   }
 
-  watch(sources, table, options, written)
+  watch(sources, table, options, file)
 }
 
-// Prints a board after each poll, and returns the exit code. `written` is what the file of answers
-// held when it was last read.
-fn watch(sources: Servers, table: Timetable, options: Options, take written: List<u8>) -> u8 {
+// Prints a board after each poll, and returns the exit code.
+fn watch(sources: Servers, table: Timetable, options: Options, take file: AnswersFile) -> u8 {
   var book = Logbook()
   loop {
     has_polled = poll(sources, table, edit book)
-    written = read_answers(options) catch e {
+    file.reread() catch e {
       Log.line("connections: can't read the answers, so those last read still count: {e}")
-      written
     }
 
     // The clock is read after the poll, so that a slow reply can't make a position look fresher.
-    now = read_clock()
-    situation = if written.is_empty() {
-      Situation(table, book, now, options.stale_after)
-    } else {
-      Situation(table, with_answers(table, copy book, written, now), now, options.stale_after)
-    }
-
+    situation = situation_now(table, book, file.contents, options.stale_after)
     plan = Plan(table, situation, options.ahead)
     Console.print(board.render(table, situation, plan, options.station))
     if plan.advice.is_empty() and table.is_over(situation.now) {
@@ -96,38 +88,29 @@ fn watch(sources: Servers, table: Timetable, options: Options, take written: Lis
 
 fn read_clock() -> Moment { Clock.now().round_down(1s) }
 
-type IsPipe {}
-
-IsPipe is Shown {
-  fn text(self) -> LogLine { "it's a pipe, which can't be read afresh for each board" }
-}
-
-// Linux's numbers for /dev/null, which serves as an empty file.
-const null_device = (1, 3)
-
-// A pipe or a terminal gives each line only once, and may keep a board waiting.
-fn read_answers(options: Options) -> List<u8> {
-  file = options.answers else return []
-  if file_details.metadata(file.path(), follow: true) is some(found) {
-    if found.kind is :pipe { fail IsPipe {} }
-    if found.kind is :char_device and (found.major, found.minor) == null_device { return [] }
-  }
-
-  file_details.open_regular_file(file.path()).read_all()
-}
-
-// The answers go into a copy of the logbook, so that deleting a line brings back what it set aside.
-fn with_answers(table: Timetable, take book: Logbook, written: [u8], now: Moment) -> Logbook {
+// The situation by the server's reports and the dispatcher's lines. It names the bad lines.
+fn situation_now(
+  table: Timetable,
+  book: Logbook,
+  written: [u8],
+  stale_after: Duration,
+) -> Situation {
   proved require book.strands_no_train(table)
-  claim result.strands_no_train(table)
 
-  for bad in answers.apply(edit book, table, written, now) {
+  now = read_clock()
+
+  // A whole country's logbook is large, so it isn't copied if there's nothing to add.
+  if written.is_empty() { return Situation(table, book, now, stale_after) }
+
+  // The answers go into a copy, so that deleting a line brings back what it set aside.
+  var answered = copy book
+  for bad in answers.apply(edit answered, table, written, now) {
     Log.line(
       "connections: ignored line {bad.line} of the answers: it {unquoted_line(bad.problem.reason)}"
     )
   }
 
-  book
+  Situation(table, answered, now, stale_after)
 }
 
 // Adds the server's reports to the logbook, and returns whether it got them. If not, the old ones
