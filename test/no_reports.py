@@ -4,14 +4,10 @@
 import bisect
 import collections
 import datetime
-import http.server
-import json
-import os
 import random
 import re
-import subprocess
-import threading
-import time
+
+from harness import board, serve
 
 side, hours_in = 35, 15
 rng = random.Random(1)
@@ -66,34 +62,13 @@ for name, place, start in starts:
             due_soon.add(name)
 
 single_track = [{"stations": [station(end) for end in track], "clearance_seconds": 60} for track in taken]
-bodies = {
-    "/timetable": json.dumps({"trains": trains, "connections": connections, "single_track": single_track}).encode(),
-    "/reports": b'{"reports": []}',
-}
-
-
-class Railway(http.server.BaseHTTPRequestHandler):
-    def do_GET(self):
-        self.send_response(200)
-        self.send_header("Content-Length", str(len(bodies[self.path])))
-        self.end_headers()
-        self.wfile.write(bodies[self.path])
-
-
-server = http.server.HTTPServer(("127.0.0.1", int(os.environ["PORT"])), Railway)
-threading.Thread(target=server.serve_forever, daemon=True).start()
-url = f"http://127.0.0.1:{server.server_port}"
-settings = {"TIMETABLE_URL": f"{url}/timetable", "REPORTS_URL": f"{url}/reports"}
+serve(trains, connections, single_track, reports=[])
 
 
 # Checks each request on the board, and returns them by train and station.
 def requests(*options):
-    began = time.monotonic()
-    run = subprocess.run([os.environ["PROGRAM"], "--once", *options], env={**os.environ, **settings}, capture_output=True, text=True, timeout=20)
-    print(f"{len(run.stdout)} bytes, with options {options}, took {time.monotonic() - began:.1f} s")
-    assert (run.returncode, run.stderr) == (0, ""), run.stderr
     found = {}
-    for advice in run.stdout.strip().split("\n\n")[1:-1]:
+    for advice in board(*options, timeout=20).strip().split("\n\n")[1:-1]:
         named, train, where = re.match(r"CONFIRM the position of (.+) before deciding on (\S+) at (\S+)", advice).groups()
         lines = advice.split("  Relies on:\n")[1].splitlines()
         assert lines[20:] in ([], ["    and others"]), (train, len(lines))

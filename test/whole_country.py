@@ -2,14 +2,11 @@
 # Runs the built program on a day about as big as the Czech network's: 10,000 trains of 16 stops,
 # with every express late, and a report of everything that has happened so far.
 import datetime
-import http.server
-import json
-import os
 import re
-import subprocess
-import threading
-import time
+import tempfile
 import zoneinfo
+
+from harness import board, serve
 
 now = datetime.datetime.now(datetime.timezone.utc).replace(microsecond=0)
 trains, connections, single_track, reports = [], [], [], []
@@ -46,32 +43,7 @@ for line in range(200):
         add_train(up, branch[::-1], hour * 60 + 32, 0)
         connections.append({"station": branch[0], "from": express, "to": down, "transfer_seconds": 240})
 
-bodies = {
-    "/timetable": json.dumps({"trains": trains, "connections": connections, "single_track": single_track}).encode(),
-    "/reports": json.dumps({"reports": reports[::-1]}).encode(),
-}
-
-
-class Railway(http.server.BaseHTTPRequestHandler):
-    def do_GET(self):
-        self.send_response(200)
-        self.send_header("Content-Length", str(len(bodies[self.path])))
-        self.end_headers()
-        self.wfile.write(bodies[self.path])
-
-
-server = http.server.HTTPServer(("127.0.0.1", int(os.environ["PORT"])), Railway)
-threading.Thread(target=server.serve_forever, daemon=True).start()
-url = f"http://127.0.0.1:{server.server_port}"
-settings = {"TIMETABLE_URL": f"{url}/timetable", "REPORTS_URL": f"{url}/reports"}
-
-
-def board(*options):
-    began = time.monotonic()
-    run = subprocess.run([os.environ["PROGRAM"], "--once", *options], env={**os.environ, **settings}, capture_output=True, text=True, timeout=120)
-    print(f"{len(trains)} trains and {len(reports)} reports, with options {options}, took {time.monotonic() - began:.1f} s")
-    assert (run.returncode, run.stderr) == (0, ""), run.stderr
-    return run.stdout
+serve(trains, connections, single_track, reports[::-1])
 
 
 def verdicts(text):
@@ -81,7 +53,7 @@ def verdicts(text):
 # Its passengers have 30 s in hand and it makes up about a minute, so an express that left up to 11
 # minutes late needs a wait within the limit of 10.
 expected = {f"{line}/0": "HOLD" if 4 + line % 12 <= 11 else "RELEASE" for line in range(200)}
-plain = board()
+plain = board(timeout=120)
 given = verdicts(plain)
 assert given == expected, given
 
@@ -101,9 +73,10 @@ def answer(learned, train, event, station, when):
 # The dispatcher repeats every report, and cancels every other line's next departure. On the day of
 # a clock change, some of those times couldn't be given.
 if czech(at(-600)).utcoffset() == czech(at(120)).utcoffset():
-    with open("answers.txt", "w") as file:
+    with tempfile.NamedTemporaryFile("w") as file:
         file.writelines(answer(one["seen_at"], one["train"], one["event"], one["station"], one["actual"]) for one in reports)
         file.writelines(answer(at(0), f"Down {line}/0", "cancelled", f"B{line}-0", at(7)) for line in range(0, 200, 2))
-    answered = board("--answers", "answers.txt")
+        file.flush()
+        answered = board("--answers", file.name, timeout=120)
     assert verdicts(answered) == {f"{line}/0": expected[f"{line}/0"] for line in range(1, 200, 2)}, verdicts(answered)
     assert "(report " not in answered and answered.split("\nCancelled\n")[1].count("(line ") == 100
