@@ -62,13 +62,12 @@ pub fn of_weighing(
   // Without this step and the next, the search for a proof is long, and sometimes misses.
   prove every id in starts { has_train_of(table, trains, id) }
   rivals = legs.flat_map(id => situation.rivals_of(table, id))
-  inherited = of_advice_on(at_stake, plan.advice)
+  (inherited, has_others) = inherited_from(at_stake, plan.advice)
   fed = transfers.flat_map(
     transfer => trains_fed_late(table, situation, leg, weighed_delays(transfer))
   )
   cleared = trains_cleared(table, situation, plan, transfers)
-  reliance =
-    Reliance(situation, trains + rivals + inherited.listed + fed + cleared, inherited.has_others)
+  reliance = Reliance(situation, trains + rivals + inherited + fed + cleared, has_others)
   prove every id in starts { reliance.accounts_for(table, situation, id) }
   reliance
 }
@@ -78,22 +77,22 @@ pub fn of_weighing(
 pub fn of_release(table: Timetable, situation: Situation, plan: Plan, index: Size) -> Reliance {
   release = plan.advice[index]
   in_front = graph.reachable([release.leg], id => situation.legs_waited_for(id))
-  inherited = of_advice_on(in_front, plan.advice[index + 1..])
+  (inherited, has_others) = inherited_from(in_front, plan.advice[index + 1..])
   clearances = Clearances { table, situation, holds: plan.holds, times: plan.times }
-  trains = release.relies_on.listed + inherited.listed + clearances.behind_departure(release.leg)
-  Reliance(situation, trains, inherited.has_others)
+  trains = release.relies_on.listed + inherited + clearances.behind_departure(release.leg)
+  Reliance(situation, trains, has_others)
 }
 
-// All that the advice on these legs relies on, with any repeats.
-fn of_advice_on(legs: Set<LegId>, advice: [Advice]) -> Reliance {
-  var all = Reliance { listed: [], has_others: false }
+// The trains that the advice on these legs lists, and whether any of it relies on others too.
+fn inherited_from(legs: Set<LegId>, advice: [Advice]) -> (List<TrainId>, Bool) {
+  var trains = List<TrainId>(), has_others = false
   for one in advice {
     if not legs.has(one.leg) { continue }
-    all.listed.extend(one.relies_on.listed)
-    if one.relies_on.has_others { all.has_others = true }
+    trains.extend(one.relies_on.listed)
+    if one.relies_on.has_others { has_others = true }
   }
 
-  all
+  (trains, has_others)
 }
 
 // The trains that are reported off a single track, and whose clearances make a feeder later. Or
