@@ -26,12 +26,8 @@ An answer counts as a report in all these rules, and a report that's set aside d
     command says that it can't read the file.
 
 ## Other rules
-- The command reads only the two JSON formats in README.md. A real feed needs an adapter.
-- A waiting limit is on a train's whole delay, so no hold may add to one that's already past it.
 - Of two cancellations from the same stop, the one further up the file is cited.
 - A cancellation's time only picks the departure, so it needn't be exactly the scheduled one.
-- No train can be cancelled from a halt after its first station, even if it turns back there, or
-  comes or goes by another single track.
 - A train that was never reported, and is cancelled from a later stop, stays missing for as long as
   if it weren't cancelled.
 - A `standing` line is too far from the schedule only if it's over 12 hours from each of the train's
@@ -44,27 +40,17 @@ An answer counts as a report in all these rules, and a report that's set aside d
 - A train that has been reported is never forgotten just because time passes. If it was last seen on
   a single track, advice there asks to confirm all day. If it had a connection ahead, the command
   never says that the timetable has run out.
-- A train that's taken to have run before our reports began gets no advice, leaves the list to
-  confirm, and loses its turn on any single track that a later train has entered. Advice that still
-  relies on it asks to confirm.
 - Only a departure that gets advice keeps the command going once the timetable has run out. A
   position that's still to be confirmed doesn't.
 - Departures are weighed in scheduled order, so an earlier hold has first call on a train's limit.
 - A hold is refused if it would delay a feeder of its own, or of a departure weighed before it, even
   if that connection is lost anyway. If it's in doubt whether that departure has gone, the board
   asks to confirm.
-- A release's time allows for every hold, even one weighed after it, and has to be confirmed if
-  that one does. A hold's time is the first whole minute at which its passengers are ready, even if
-  the line isn't free then.
-- A hold that keeps its seconds relies on the trains that its whole minute would have reached, unless
-  that minute is over the held train's own limit. If one is in doubt, the board asks to confirm.
-- A wait also relies on a reported arrival whose clearance makes another train so late that the wait
+- A release that's queuing behind a departure weighed after it has to be confirmed if that one does.
+- A wait relies on a reported arrival whose clearance makes another train so late that the wait
   doesn't delay it. A clearance that only ties with another cause isn't relied on.
-- A hold turns into a release once its passengers are ready, even if its minute hasn't come. Until
-  the train is reported gone, it's taken to leave no earlier than the time of the board, and is that
-  late for its meetings and connections.
+- A train that's released late is that late for its own meetings and connections.
 - Trains take a single track in scheduled order, behind any that have entered it out of turn.
-  Moving a meeting to another station is never proposed.
 - A train that runs early is forecast, and shown, as on time, so it keeps a single track up to its
   scheduled arrival. But an arrival that's reported keeps its time, and frees the track.
 - Once an arrival has superseded a report of standing, only a report that's newer than that arrival

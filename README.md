@@ -1,51 +1,173 @@
 # Connections Worth Holding
 
-A command that tells a dispatcher which connections can be held for a late train. It fetches a
-timetable, polls running reports, and follows each possible wait through later stops, spare time and
-meetings on single track. For each departure that passengers change to, it prints HOLD, RELEASE or
-CONFIRM, with the delays that would follow and the reports that it relied on. Times are Czech time.
-The time of a board is the clock's whole second, with the fraction dropped, in every rule.
+When an express runs late, a Czech dispatcher has to decide whether the branch line trains should
+wait for its passengers. This command advises on that. It fetches a timetable, polls running reports,
+and follows each possible wait through later stops, spare time and meetings on single track. After
+each poll it prints a *board*, which says whether to hold or release each departure that passengers
+change to, or asks to confirm where a train is.
 
-    HOLD Os 28405 at Tábor until 14:05 (+6 min)
-      R 711 arrives at 14:01 (+7 min), and its passengers need until 14:05. Wait for them:
+This page shows how to [run it](#try-it) and [read the board](#reading-the-board). It then gives
+[the rules in detail](#the-rules-in-detail), [the limits](#limits), and
+[what's proved and what's only tested](#whats-proved-and-whats-tested).
+
+## Try it
+
+From the project's top folder, build the command and run it on a made-up railway around Tábor:
+
+    stet build
+    python3 demo/tabor.py tmp/main --once
+
+The demo builds its timetable around the current minute. So the date and every time of day follow
+your clock, in Czech time, while the verdicts and delays are as shown. At 10:00 it prints this:
+
+    == 2027-03-01 10:00:00 CET ==
+
+    HOLD Os 28405 at Tábor until 10:19 (+6 min)
+      R 711 arrives at 10:15 (+7 min), and its passengers need until 10:19. Wait for them:
         Os 28405 (limit 10 min): Tábor +6 min, Slapy +5 min, Malšice +5 min, reaches Bechyně +2 min
         Os 28406 (limit 5 min): Malšice +3 min, Slapy +2 min, reaches Tábor +1 min
       Relies on:
         Os 28405: no report yet, so taken to be ready at its first station
-        R 711: left Olbramovice at 13:44 (report a17, as of 13:46)
+        R 711: left Olbramovice at 09:58 (report a17, as of 10:00)
         Os 28406: no report yet, so taken to be ready at its first station
 
-Doubt about any train that advice relies on makes it a request to confirm. That includes a train that's
-reported off a single track, where the clearance after its arrival makes a time in the advice later.
+    RELEASE Os 8407 at Tábor, to leave at 10:14 (on time)
+      R 711 arrives at 10:15 (+7 min), and its passengers need until 10:19. Don't wait, as it would put a train over its limit:
+        Os 8407 (limit 10 min): Tábor +5 min, reaches Milevsko +5 min
+        Os 8408 (limit 2 min): Milevsko +5 min (OVER), reaches Tábor +5 min
+      Relies on:
+        Os 8407: no report yet, so taken to be ready at its first station
+        R 711: left Olbramovice at 09:58 (report a17, as of 10:00)
+        Os 8408: no report yet, so taken to be ready at its first station
 
-A request to confirm lists at most 20 trains under `Relies on`, followed by `and others` if there are
-more. It lists its own train, at least one train in doubt, and as many of its feeders as fit. Its
-headline names only listed trains. A hold or a release lists all its trains.
+    CONFIRM the position of R 662 before deciding on Os 8711 at Veselí (due out at 10:21)
+      R 662 arrives at 10:17 (+2 min), if the reports are right.
+      Relies on:
+        Os 8711: no report yet, so taken to be ready at its first station
+        R 662: STALE, left Kardašova Řečice at 09:53 (report b40, as of 09:53)
 
-## Holds in whole minutes
+    CONFIRM these positions
+      R 662: STALE, left Kardašova Řečice at 09:53 (report b40, as of 09:53)
 
-A hold ends on the first whole minute of the clock at or after the time when its passengers are
-ready. It's the time that's rounded, so a train that's due out on a half minute gets a delay with
-seconds.
+## Reading the board
 
-    HOLD Os 1 at Tábor until 10:06 (+7 min)
-      R 711 arrives at 10:01:20 (+7 min 20 s), and its passengers need until 10:05:20. Wait for them:
-        Os 1 (limit 10 min): Tábor +7 min, reaches Slapy +7 min
+This page uses a few terms throughout.
 
-- The delays under a feeder that's waited for are those of waiting until its own whole minute. With
-  several, the hold ends at the latest.
-- The train's later stops, meetings and connections follow from the hold as it's given. So the added
-  seconds can put the wait for a later connection over its limit.
-- If the whole minute would put a train over its limit or delay a feeder, and the exact wait wouldn't,
-  the hold keeps its seconds, as in `until 10:05:20`. Give that one as it's printed.
-- A wait that's too long even to the second is refused, with its exact figures.
-- Whether a wait is needed is decided from the exact time. So once the passengers are ready, the hold
-  turns into a release, even if its minute hasn't come.
+- A *feeder* is a train that passengers change from, such as R 711 above.
+- A train's *waiting limit* is the most that a hold may leave it behind schedule at any departure.
+- A *single track* takes one train at a time between two passing places, and any station between
+  those is a *halt*. Its *clearance* is the time from one train's coming off until the next may enter.
+- A train is *in doubt* if it's stale, missing or conflicting, and is *trusted* otherwise. It's
+  *stale* if its position is over 3 minutes old (`--stale-after`) and it hasn't finished its run. It's
+  *missing* if it should have started and has no report, and *conflicting* if its reports disagree.
+  The board marks these `STALE`, `NO REPORT` and `CONFLICTING`.
 
-Arrivals, the time that passengers need until, releases, other trains' delays and the times of
-reports keep their seconds.
+Each departure gets one verdict, however many feeders it has.
 
-## Answering back
+- **HOLD** means keep the train until the time shown. It waits for the latest feeder that the limits
+  allow. The lines under a feeder show how that wait spreads: above, Os 28405 leaves 6 min late, and
+  makes Os 28406 wait 3 min for the single track at Malšice.
+- **RELEASE** means let the train leave at the time shown, which may be later than scheduled if the
+  train is late or the line isn't free. Each feeder's line says either "No wait is needed" or "Don't
+  wait", with the reason. Delays under "Don't wait" are those that the wait would have caused: above,
+  it would have put Os 8408 `OVER` its limit of 2 min.
+- **CONFIRM** gives no advice either way, because a train that the advice relies on is in doubt. Find
+  out where the named train is, and answer as the next section shows.
+
+`Relies on` lists the trains whose positions could change the advice, each with its report. That
+includes a train that's reported off a single track, if the clearance after it makes a time in the
+advice later. A hold or a release lists all its trains. A request to confirm lists at most 20,
+followed by `and others` if there are more. It lists its own train, at least one train in doubt, and
+as many of its feeders as fit, and its headline names only listed trains.
+
+`CONFIRM these positions` lists trains in doubt, whether or not any advice relies on them.
+
+## Answering a request to confirm
+
+Write what you learned in a text file, and name that file with `--answers`. A line gives when you
+learned it, the train, the event, the station and the event's time. Suppose you hear that R 662 has
+only just left Kardašova Řečice. Both times have to follow the clock, so here `date` fills them in:
+
+    TZ=Europe/Prague date '+%F %R; R 662; departed; Kardašova Řečice; %R' > tmp/answers.txt
+    python3 demo/tabor.py tmp/main --once --station Veselí --answers tmp/answers.txt
+
+At 10:00, the line is `2027-03-01 10:00; R 662; departed; Kardašova Řečice; 10:00`. If both commands
+run within the same minute, the request turns into this hold:
+
+    HOLD Os 8711 at Veselí until 10:28 (+7 min)
+      R 662 arrives at 10:24 (+9 min), and its passengers need until 10:28. Wait for them:
+        Os 8711 (limit 10 min): Veselí +7 min, reaches Třeboň +7 min
+      Relies on:
+        Os 8711: no report yet, so taken to be ready at its first station
+        R 662: left Kardašova Řečice at 10:00 (line 1, as of 10:00)
+
+[The file of answers](#the-file-of-answers) can also cancel a train.
+
+## Running it on your own servers
+
+Set `TIMETABLE_URL` and `REPORTS_URL`, and run `tmp/main`. It prints a board after every poll.
+
+| Option | Meaning |
+|-|-|
+| `--station NAME` | Show only this station's departures, and the trains that call there |
+| `--once` | Poll once, print the advice and stop |
+| `--every 30s` | How long to wait between polls |
+| `--ahead 1h` | How far ahead to advise |
+| `--stale-after 3m` | A position older than this has to be confirmed |
+| `--answers FILE` | Read the dispatcher's answers and cancellations from this file, for every board |
+
+If a poll fails, it says so and carries on with the reports that it has, until they go stale. It
+exits with 1 if it has no usable timetable or the poll of `--once` fails, with 2 for a wrong option
+or setting or a file of answers that it can't read at the start, and with 3 when the timetable has
+run out and no departure is left to advise on.
+
+## What the servers send
+
+`TIMETABLE_URL` is read once:
+
+```json
+{
+  "trains": [
+    {"name": "R 711", "waiting_limit_seconds": 0, "stops": [
+      {"station": "Olbramovice", "departure": "2027-03-01T09:36:00+01:00"},
+      {"station": "Tábor", "arrival": "2027-03-01T09:54:00+01:00", "spare_running_seconds": 60}]},
+    {"name": "Os 28405", "waiting_limit_seconds": 600, "stops": [
+      {"station": "Tábor", "departure": "2027-03-01T09:59:00+01:00"},
+      {"station": "Slapy", "arrival": "2027-03-01T10:08:00+01:00",
+       "departure": "2027-03-01T10:09:00+01:00", "spare_standing_seconds": 30},
+      {"station": "Malšice", "arrival": "2027-03-01T10:16:00+01:00"}]}
+  ],
+  "connections": [{"station": "Tábor", "from": "R 711", "to": "Os 28405", "transfer_seconds": 240}],
+  "single_track": [{"stations": ["Tábor", "Slapy", "Malšice"], "clearance_seconds": 60}]
+}
+```
+
+- A connection that's listed twice counts once, unless the transfer times differ.
+- Spare time is what a late train can make up on the way to a stop, or while it stands there. It's 0
+  if left out.
+- A single track lists its stations in order, from one passing place to the next. A train that uses it
+  must list both ends as stops, even if it runs through. The timetable is refused if a train gets to
+  or from a halt without listing the end that it passes.
+- A train that skips an end and calls at no halt may be on another line, so it meets no trains
+  there. If some other train takes a single track between the same two stations, the command warns
+  of that on standard error as it starts. Otherwise it can't tell.
+
+`REPORTS_URL` is polled:
+
+```json
+{"reports": [
+  {"id": "a17", "train": "R 711", "event": "departed", "station": "Olbramovice",
+   "scheduled": "2027-03-01T09:36:00+01:00", "actual": "2027-03-01T09:44:00+01:00",
+   "seen_at": "2027-03-01T09:46:00+01:00"}
+]}
+```
+
+- `event` is `arrived`, `departed` or `standing`. `scheduled` is that event's time in the timetable.
+  For `standing`, it's the departure that the train is waiting for, and `actual` is since when.
+- `seen_at` is when that was last known to be the train's latest event. Staleness is counted from it.
+- Reports may be repeated, and come in any order. Trains that aren't in the timetable are skipped.
+
+## The file of answers
 
 With `--answers FILE`, the dispatcher can confirm a position or cancel a train by editing a text file
 while the command runs. Every board reads it afresh, even after a failed poll. Only what it then
@@ -63,8 +185,6 @@ holds counts, so deleting a line undoes it. The command never writes to it.
   time is meant, or the earlier on a tie. For `standing`, it's the call whose scheduled stay, from
   arrival to departure, contains that time or is nearest to it. At a first station, the stay is just
   the departure.
-- So a very late shuttle can still be mistaken for its next call at that station. And a train can't
-  be `standing` where its run ends: answer `arrived`, or an earlier call there would be meant.
 - Spaces around fields, blank lines and lines that start with `#` are skipped. Windows line ends are
   accepted. Line numbers count every line.
 
@@ -117,13 +237,41 @@ doesn't change the exit code. A line is bad if it:
 - is malformed, or names no such train, or no such arrival or departure
 - was learned over a minute ahead of our clock, or, for an answer, before it happened
 - has a time over 12 hours from the scheduled one, or a time that a clock change skips or repeats
-- cancels from a halt inside a single track, unless that's the train's first station.
+- cancels from a halt other than the train's first station, even if the train turns back there, or
+  comes or goes by another single track.
 
 If the file can't be read at the start, the command exits with 2. Later, it says so on standard error
 and keeps the lines last read. A pipe, named or not, can't be read afresh for each board, so it counts
 as a file that can't be read. The command says that it's a pipe, and never waits on it.
 
-## When reports disagree
+## The rules in detail
+
+In every rule, the time of a board is the clock's whole second, with the fraction dropped.
+
+### Holds in whole minutes
+
+A hold ends on the first whole minute of the clock at or after the time when its passengers are
+ready. It's the time that's rounded, so a train that's due out on a half minute gets a delay with
+seconds.
+
+    HOLD Os 1 at Tábor until 10:06 (+7 min)
+      R 711 arrives at 10:01:20 (+7 min 20 s), and its passengers need until 10:05:20. Wait for them:
+        Os 1 (limit 10 min): Tábor +7 min, reaches Slapy +7 min
+
+- The delays under a feeder that's waited for are those of waiting until its own whole minute. With
+  several, the hold ends at the latest.
+- The train's later stops, meetings and connections follow from the hold as it's given. So the added
+  seconds can put the wait for a later connection over its limit.
+- If the whole minute would put a train over its limit or delay a feeder, and the exact wait wouldn't,
+  the hold keeps its seconds, as in `until 10:05:20`. Give that one as it's printed.
+- A wait that's too long even to the second is refused, with its exact figures.
+- Whether a wait is needed is decided from the exact time. So once the passengers are ready, the hold
+  turns into a release, even if its minute hasn't come.
+
+Arrivals, the time that passengers need until, releases, other trains' delays and the times of
+reports keep their seconds.
+
+### When reports disagree
 
 A train is conflicting, and has to be confirmed, while its furthest report is older than one from
 further back on its route. Answers count as reports here.
@@ -135,7 +283,7 @@ Unless the train is conflicting, a report doesn't count if one from further back
 event is then unreported, for transfers and single tracks alike, and takes the time of the next event
 whose report counts. So a false arrival isn't believed again once the train is seen further on.
 
-## When a train is overdue
+### When a train is overdue
 
 The reports can't say whether a train has come in since it was last seen. So a feeder is taken to
 reach the connection's station no earlier than the time of the board, unless that arrival or a later
@@ -158,101 +306,65 @@ alone, so they can still be put in the past.
 Likewise, a trusted train that passengers change to is taken to leave no earlier than the time of
 the board, until it's reported gone.
 
-## When a train was never reported
+### When a train was never reported
 
 It's taken to be ready at its first station until its first departure is `--stale-after` in the
 past. Then it's missing: it has to be confirmed, and it keeps its turn on a single track. Only once
 its last scheduled arrival is more than its waiting limit in the past is it taken to have run before
-our reports began.
+our reports began. It then gets no advice, leaves the list to confirm, and loses its turn on any
+single track that a later train has entered. Advice that still relies on it asks to confirm.
 
-## What the advice doesn't cover
+## Limits
 
-- A train that leaves a junction halt by another single track is taken to stand clear of the one
-  that it came by. So it can be held there while another train is due through, and that train's
-  limit isn't weighed.
+**What the advice doesn't weigh**
+- Passenger numbers aren't known, and nor is a vehicle's next working.
+- Meetings are never moved to another station, so a very late train keeps its turn on a single track.
+- A train at a halt is released even though another is reported coming towards it.
+- A limit is weighed, and a track kept clear, only where the timetable shows a meeting. So they aren't
+  for a train that skips an end of the track.
+- A train that starts or finishes at a halt is taken to stand clear of the line, and so is one that's
+  cancelled from a halt where it starts. A train that leaves a halt by another single track is taken
+  to stand clear of the one that it came by, so it can be held there while another is due through.
+- A train in doubt is taken not to have run early.
+
+**What the board doesn't show**
+- A hold doesn't show the later connections that it breaks.
+- `--station` hides holds at other stations, though its advice counts on them.
+- The end of a hold doesn't mean that the line is free. Only a release's time allows for every hold.
 - With `--every` over a minute, a hold for a feeder that isn't reported in can run out between
   boards, before the next one extends it. So can the wait for a single track to be reported clear.
-- A train that's cancelled from its first station is taken to stand clear of the line, even if that's
-  a halt.
+- A long `--ahead` can take minutes, and the board is that old when it's printed. See
+  [Time and memory](#time-and-memory).
+
+**Reports**
+- The command reads only the two JSON formats above, so a real feed needs an adapter.
+- Reports of an arrival at a first stop, or a departure from a last one, are ignored.
+- The time in a report that counts is believed. So a false arrival that no newer report from further
+  back contradicts can still give passengers less than their transfer time.
+- A false report that a train has left hides its connection, even if a newer report has the train
+  standing. The train is then listed as conflicting, but the board may say that no connections are
+  coming up. Answer that it's `standing` to get the advice back.
+- A train that's taken to have run before our reports began still blocks advice on its single track,
+  until a later train has entered that track. The request names it, though `CONFIRM these positions`
+  doesn't. Answer that it `arrived` at its last station.
+
+**Answers and cancellations**
+- The board doesn't show which call a line was taken to mean. A very late shuttle can be mistaken for
+  its next call at that station.
+- A train can't be `standing` where its run ends. For a shuttle that left that station earlier, the
+  earlier call is meant, which sets aside the rest of its run. Answer `arrived` instead.
 - A cancellation is believed until a report or an answer has the train gone, even while the train's
   position is stale.
 
-## Running it
-
-Build it, and try it on a made-up railway:
-
-    stet build
-    python3 demo/tabor.py tmp/main --once
-
-To use your own servers, set `TIMETABLE_URL` and `REPORTS_URL`, and run `tmp/main`.
-
-| Option | Meaning |
-|-|-|
-| `--station NAME` | Show only this station's departures, and the trains that call there |
-| `--once` | Poll once, print the advice and stop |
-| `--every 30s` | How long to wait between polls |
-| `--ahead 1h` | How far ahead to advise |
-| `--stale-after 3m` | A position older than this has to be confirmed |
-| `--answers FILE` | Read the dispatcher's answers and cancellations from this file, for every board |
-
-If a poll fails, it says so and carries on with the reports that it has, until they go stale. It
-exits with 1 if it has no usable timetable or the poll of `--once` fails, with 2 for a wrong option
-or setting or a file of answers that it can't read at the start, and with 3 when the timetable has
-run out and no departure is left to advise on.
-
-## What the servers send
-
-`TIMETABLE_URL` is read once:
-
-```json
-{
-  "trains": [
-    {"name": "R 711", "waiting_limit_seconds": 0, "stops": [
-      {"station": "Olbramovice", "departure": "2027-03-01T09:36:00+01:00"},
-      {"station": "Tábor", "arrival": "2027-03-01T09:54:00+01:00", "spare_running_seconds": 60}]},
-    {"name": "Os 28405", "waiting_limit_seconds": 600, "stops": [
-      {"station": "Tábor", "departure": "2027-03-01T09:59:00+01:00"},
-      {"station": "Slapy", "arrival": "2027-03-01T10:08:00+01:00",
-       "departure": "2027-03-01T10:09:00+01:00", "spare_standing_seconds": 30},
-      {"station": "Malšice", "arrival": "2027-03-01T10:16:00+01:00"}]}
-  ],
-  "connections": [{"station": "Tábor", "from": "R 711", "to": "Os 28405", "transfer_seconds": 240}],
-  "single_track": [{"stations": ["Tábor", "Slapy", "Malšice"], "clearance_seconds": 60}]
-}
-```
-
-- A waiting limit is the most that a hold may leave the train behind schedule at any departure.
-- A connection that's listed twice counts once, unless the transfer times differ.
-- Spare time is what a late train can make up on the way to a stop, or while it stands there. It's 0
-  if left out.
-- A single track runs from one passing place to the next, with any halts between, and takes one
-  train at a time. A train that uses it must list both ends as stops, even if it runs through.
-  The timetable is refused if a train gets to or from a halt without listing the end that it passes.
-- A train that skips an end and calls at no halt may be on another line, so it meets no trains
-  there. If some other train takes a single track between the same two stations, the command warns
-  of that on standard error as it starts. Otherwise it can't tell.
-
-`REPORTS_URL` is polled:
-
-```json
-{"reports": [
-  {"id": "a17", "train": "R 711", "event": "departed", "station": "Olbramovice",
-   "scheduled": "2027-03-01T09:36:00+01:00", "actual": "2027-03-01T09:44:00+01:00",
-   "seen_at": "2027-03-01T09:46:00+01:00"}
-]}
-```
-
-- `event` is `arrived`, `departed` or `standing`. `scheduled` is that event's time in the timetable.
-  For `standing`, it's the departure that the train is waiting for, and `actual` is since when.
-- `seen_at` is when that was last known to be the train's latest event. Staleness is counted from it.
-- Reports may be repeated, and come in any order. Trains that aren't in the timetable are skipped.
-
 ## What's proved, and what's tested
 
-These rules are proved for any timetable that's accepted, and any reports, answers and cancellations.
-An answer counts as a report here, and a report that's set aside doesn't. A feeder is a train that
-passengers change from. A train is in doubt if it's stale, missing or conflicting, and trusted
-otherwise.
+Three promises are proved. No forecast has a train leaving before its scheduled time. A hold gives its
+passengers their full transfer time, going by the reports, and puts no train over its waiting limit.
+A stale train is always on the list to confirm. Reading the input, wording the board and finding every
+train that advice relies on are only tested.
+
+The rules below are proved for any timetable that's accepted, and any reports, answers and
+cancellations. An answer counts as a report here, and a report that's set aside doesn't.
 
 **The reports**
 - A report is filed under its own train, stop and event, unless it was seen before it happened or
@@ -322,24 +434,19 @@ otherwise.
   wait is shown to delay. The same goes for a train that only the whole minute would have delayed,
   if that minute was within the held train's own limit. A request lists at most 20 trains.
 
-**Where the proofs stop**
-- The time in a report that counts is believed. So a false arrival that no newer report from further
-  back contradicts can still give passengers less than their transfer time.
-- The end of a hold doesn't mean that the line is free. Only a release's time allows for every hold.
+**What's only tested**
 - Which other trains advice relies on is only tested. That includes asking to confirm when the train
   in front on a single track is in doubt, which is what keeps a conflicting train's contradicted
   arrival from freeing the track. That a request lists its own train and its feeders is only tested
   too.
-- A limit is weighed, and a track kept clear, only where the timetable shows a meeting. So they aren't
-  for a train that skips an end, or that stands at a halt where it starts, finishes or branches off.
-  That a train otherwise keeps the track while it stands at a halt is only tested.
+- That a train keeps a single track while it stands at a halt on its way through is only tested.
 - Reading the trains, limits and connections from the JSON is only tested, and so is putting the
   advice into words.
 - Of the file of answers, it's only tested that every good line counts, in the order that they were
   learned, and which train, stop and time it means. So is naming every bad line, and refusing a pipe.
 - A panic isn't ruled out: indexes and sums are checked as the program runs.
 
-Tested on random days, on a line with halts where trains often go out of turn:
+These rules are tested on random days, on a line with halts where trains often go out of turn:
 
 - With every position trusted, the holds and the forecast are those of a step-by-step model, and
   nothing asks to confirm (10,000 days each with up-to-date reports, old ones, early trains and
